@@ -1,0 +1,76 @@
+// An amount, and the rule that decides whether two of them agree.
+import ./currency { Currencies }
+import ./ratio { Ratio }
+
+pub table Rate | parts: u64 | sign: Str | singular: Str | plural: Str {
+  per_cent     | 100        | "%"       | "per cent"    | "per cent"
+  per_mille    | 1000       | "‰"       | "per mille"   | "per mille"
+  basis_points | 10_000     | " bps"    | "basis point" | "basis points"
+}
+
+pub type Unit = number | rate(Rate) | money(Currencies)
+
+pub data Amount { value: Ratio, unit: Unit = :number }
+
+pub table Difference | text: Str {
+  value              | "in value"
+  currency           | "in currency"
+  value_and_currency | "in value and currency"
+  unit               | "in unit"
+}
+
+// How many of the unit make one.
+fn Unit.parts(self) -> u64 {
+  claim result == parts_of(self)
+
+  if self is :rate(rate) { rate.parts } else { 1 }
+}
+
+spec fn parts_of(unit: Unit) -> Int {
+  match unit {
+    :rate(:per_cent) => 100
+    :rate(:per_mille) => 1000
+    :rate(:basis_points) => 10_000
+    :number | :money(_) => 1
+  }
+}
+
+// Whether the two are the same quantity of the same thing. A plain number can equal a rate, as
+// one-half equals 50%, but only money can equal money.
+pub spec fn is_same_amount(a: Amount, b: Amount) -> Bool {
+  ratio.is_same_value(a.value, parts_of(a.unit), b.value, parts_of(b.unit))
+    and match (a.unit, b.unit) {
+      (:money(ours), :money(theirs)) => any currency in ours { theirs.has(currency) }
+      (:money(_), _) | (_, :money(_)) => false
+      else => true
+    }
+}
+
+// Returns none if the two agree.
+pub fn difference(a: Amount, b: Amount) -> Difference? {
+  claim (result is none) == is_same_amount(a, b)
+
+  is_equal = a.value.divided_by(a.unit.parts()).equals(b.value.divided_by(b.unit.parts()))
+  match (a.unit, b.unit) {
+    (:money(ours), :money(theirs)) if currency.in_common(ours, theirs) is none => if is_equal {
+      :currency
+    } else {
+      :value_and_currency
+    }
+    (:money(_), :number | :rate(_)) | (:number | :rate(_), :money(_)) => :unit
+    else => if is_equal { none } else { :value }
+  }
+}
+
+// Writes it exactly, as in "USD 1,250.50", "1,250.50 dollars" or "2.5%".
+pub fn Amount.show(self) -> Text {
+  match @unit {
+    :number => @value.show()
+    :rate(rate) => "{@value.show()}{rate.sign}"
+    :money([only]) => "{only.code()} {@value.show(only.places)}"
+    :money(several) => {
+      nouns = Set.of(several.map(currency => currency.noun(is_one: false))).keys()
+      "{@value.show(several[0].places)} {nouns.join(" or ")}"
+    }
+  }
+}
