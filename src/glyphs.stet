@@ -1,0 +1,96 @@
+// The characters of a wording as its reader sees them, without the marks that only format them.
+import unicode
+
+// A character, and the bytes of the wording that it stands for.
+pub data Glyph { char: Char, start: Int, end: Int }
+
+// Stands for a whole marked blank. One that's typed in the wording is a blank too.
+pub const blank: Char = '●'
+
+// A blank's spelling chooses the capitals of what fills it.
+pub const blank_markers: List<Text> = ["[words]", "[Words]", "[WORDS]"]
+
+const emphasis_tags: List<Text> = ["b", "i", "u", "em", "strong", "mark", "ins"]
+
+const stand_ins: List<(Text, Char)> = [
+  ("&nbsp;", ' '),
+  ("&pound;", '£'),
+  ("&euro;", '€'),
+  ("<br>", '\n'),
+  ("<br/>", '\n'),
+  ("<br />", '\n'),
+  ("\r\n", '\n'),
+]
+
+// Returns the first character that can be seen at or after byte `from`.
+pub fn next(wording: Str, from: Int) -> Glyph? {
+  var at = from
+  loop {
+    (char, size) = try wording.bytes.decode_char(at)
+    rest = wording.bytes[at..]
+    if char is '&' | '<' | '\r' | '[' and stand_in(rest) is some((meant, length)) {
+      return Glyph { char: meant, start: at, end: at + length }
+    }
+
+    if char == '_' or rest.starts_with(`\_`) {
+      end = wording.bytes.skip(at, underscores)
+      if is_blank_line(wording, at, end) { return Glyph { char: blank, start: at, end } }
+      at = end
+    } else if char == '<' and emphasis_tag_size(rest) is some(length) {
+      at += length
+    } else if is_formatting(char) and not is_bullet(wording, at) {
+      at += size
+    } else {
+      return Glyph { char: plain_form(char), start: at, end: at + size }
+    }
+  }
+}
+
+const underscores = ascii_set(`_\`)  // Markdown may escape each one.
+const blank_edges = ascii_set(" \t\r\n()[]*,.;:")
+
+fn stand_in(rest: [u8]) -> (Char, Int)? {
+  if blank_markers.first_where(marker => rest.starts_with(marker)) is some(marker) {
+    return (blank, marker.size)
+  }
+
+  (spelling, char) = try stand_ins.first_where(((spelling, _)) => rest.starts_with(spelling))
+  (char, spelling.size)
+}
+
+// Three underscores that touch a word are bold italics, and not a blank.
+fn is_blank_line(wording: Str, start: Int, end: Int) -> Bool {
+  count = wording.bytes[start..end].count(byte => byte == '_')
+  count > 3 or (count == 3 and is_edge(wording.get(start - 1)) and is_edge(wording.get(end)))
+}
+
+fn is_edge(neighbor: u8?) -> Bool {
+  if neighbor is some(byte) { blank_edges.has(byte) } else { true }
+}
+
+fn emphasis_tag_size(rest: [u8]) -> Int? {
+  end = try rest.first_items("</strong>".size).find('>')
+  tag = rest[1..end]
+  name = tag.strip_prefix("/") else tag
+  if emphasis_tags.any(known => name.equals_no_case_ascii(known)) { end + 1 } else { none }
+}
+
+// Quotes go too, since they can stand between an amount and its bracket.
+fn is_formatting(char: Char) -> Bool {
+  char is '*' | '`' | '\\' | '"' | '\'' | '‘' | '’' | '“' | '”'
+    or (Int(char) > 0x7f and unicode.is_default_ignorable(char))
+}
+
+// An asterisk with space on both sides emphasizes nothing.
+fn is_bullet(wording: Str, at: Int) -> Bool {
+  wording[at] == '*'
+    and (at == 0 or wording[at - 1].is_space())
+    and wording.get(at + 1) is some(' ' | '\t')
+}
+
+table plain_form(char: Char) -> Char {
+  '\r' or '\u{c}' or '\u{2028}' => '\n'
+  '\u{2010}'..='\u{2013}'       => '-'
+  '\u{2044}'                    => '/'
+  else                          => char
+}
