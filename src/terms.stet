@@ -1,0 +1,94 @@
+// Turns a wording into terms: tokens, or phrases of several, with what they mean.
+import unicode
+import ./currency
+import ./tokens { Gap, Token }
+import ./vocabulary { Meaning, english }
+
+// `text` is in lower case, except for a blank's. `start` and `end` are byte offsets in the wording.
+pub data Term { meaning: Meaning, text: Text, is_capitalized: Bool, gap: Gap, start: Int, end: Int }
+
+pub fn read(wording: Str) -> List<Term> {
+  whole = join_broken_words(tokens.split(wording))
+  var terms = List<Term>(), at = 0
+  while at < whole.size {
+    (term, count) = longest_phrase(whole[at..])
+    push_term(edit terms, term)
+    at += count
+  }
+
+  terms
+}
+
+// Whether it's a word that spells a number, or a part of one.
+pub fn Term.is_number_word(self) -> Bool {
+  @meaning is :small(_) | :tens(_) | :scale(_) | :ordinal(_)
+}
+
+pub fn Term.is_unit(self) -> Bool { @meaning is :currency(_) | :minor(_) | :rate(_) }
+
+// Mends "thou-sand", but leaves "twenty-five" as two words.
+fn join_broken_words(take pieces: List<Token>) -> List<Token> {
+  var whole = List<Token>()
+  for piece in take pieces {
+    if piece.gap == :hyphen and piece.kind == :word {
+      edit last = whole[whole.size - 1]
+      if english.has_word((last.text + piece.text).lower_ascii()) {
+        last.text += piece.text
+        last.end = piece.end
+        continue
+      }
+    }
+
+    whole.push(piece)
+  }
+
+  whole
+}
+
+// Returns the term that `rest` begins with, and how many tokens it takes.
+fn longest_phrase(rest: [Token]) -> (Term, Int) {
+  first = rest[0]
+  var term = unknown_term(first), count = 1, phrase = ""
+  for at, token in rest {
+    vocabulary.extend_phrase(edit phrase, token)
+    if english.meaning(phrase) is some(meaning) {
+      term = Term { ..term, meaning, text: phrase, end: token.end }
+      count = at + 1
+    }
+
+    if not english.is_opening(phrase) { break }
+  }
+
+  (term, count)
+}
+
+fn unknown_term(token: Token) -> Term {
+  Term {
+    meaning: match token.kind {
+      :word => :word
+      :numeral => :numeral
+      :blank => :blank
+      :mark => :mark
+    },
+    text: if token.kind == :word { token.text.lower_ascii() } else { token.text },
+    is_capitalized: token.text.bytes.decode_char(0) is some((char, _)) and unicode.is_upper(char),
+    gap: token.gap,
+    start: token.start,
+    end: token.end,
+  }
+}
+
+// Two names for one currency make one term, as in "USD $" or "dollars in Canadian currency".
+fn push_term(edit terms: List<Term>, take term: Term) {
+  at = terms.size - if terms.last()?.text == "in" { 2 } else { 1 }
+  if term.meaning is :currency(named)
+      and term.gap != :paragraph
+      and terms.get(at)?.meaning is some(:currency(earlier))
+      and currency.in_common(earlier, named) is some(both) {
+    terms.truncate(at + 1)
+    terms[at].meaning = :currency(both)
+    terms[at].end = term.end
+  } else {
+    terms.push(term)
+  }
+}

@@ -1,0 +1,181 @@
+// The words and phrases that matter in an amount, and what each means.
+import ./amount { Rate }
+import ./currency { Currencies, Currency, names }
+import ./tokens { Token }
+
+pub type Meaning =
+  | small(u64)    // zero to nineteen
+  | tens(u64)     // twenty to ninety
+  | scale(Size)   // hundred, thousand and so on, as a power of ten
+  | ordinal(u64)  // the denominator of a fraction, such as half or fifths
+  | numeral
+  | currency(Currencies)
+  | minor(Currencies)  // cents, pence and so on
+  | rate(Rate)
+  | measure(Text)  // days, tonnes and so on, in the singular
+  | reference      // clause, schedule and so on
+  | blank
+  | open
+  | close
+  | word
+  | mark
+
+pub const small_names = names("""
+  zero, one, two, three, four, five, six, seven, eight, nine, ten, eleven, twelve, thirteen,
+  fourteen, fifteen, sixteen, seventeen, eighteen, nineteen
+  """)
+
+// From twenty up.
+pub const tens_names = names("twenty, thirty, forty, fifty, sixty, seventy, eighty, ninety")
+
+// Each is a thousand times the one before.
+pub const scale_names = names("""
+  thousand, million, billion, trillion, quadrillion, quintillion, sextillion, septillion, octillion,
+  nonillion, decillion
+  """)
+
+// From first up.
+pub const small_ordinals = names("""
+  first, second, third, fourth, fifth, sixth, seventh, eighth, ninth, tenth, eleventh, twelfth,
+  thirteenth, fourteenth, fifteenth, sixteenth, seventeenth, eighteenth, nineteenth
+  """)
+
+// From twentieth up.
+pub const tens_ordinals =
+  names("twentieth, thirtieth, fortieth, fiftieth, sixtieth, seventieth, eightieth, ninetieth")
+
+const other_ordinals: List<(Text, u64)> = [
+  ("quarter", 4),
+  ("hundredth", 100),
+  ("thousandth", 1000),
+  ("millionth", 1_000_000),
+]
+
+const other_meanings: List<(Text, Meaning)> = [
+  ("nil, nought", :small(0)),
+  ("hundred", :scale(2)),
+  ("lakh, lakhs, lac, lacs", :scale(5)),
+  ("millions", :scale(6)),
+  ("crore, crores", :scale(7)),
+  ("half, halves", :ordinal(2)),
+  ("%, percent, per cent, per centum, pct, percentage point, percentage points", :rate(:per_cent)),
+  ("‰, permille, per mille, per mil, per mill", :rate(:per_mille)),
+  ("basis point, basis points, bp, bps", :rate(:basis_points)),
+  ("mt", :measure("tonne")),
+  ("kg, kgs", :measure("kilogram")),
+  ("foot, feet", :measure("foot")),
+  ("appendices, annexes", :reference),
+  ("(, [", :open),
+  ("), ]", :close),
+]
+
+const measures = names(
+  "minute, hour, day, week, month, year, ton, tonne, kilogram, metre, meter, mile, knot, package"
+)
+
+const measure_qualifiers =
+  names("calendar, business, working, banking, consecutive, clear, running, metric, nautical")
+
+const references = names("""
+  clause, subclause, section, subsection, paragraph, subparagraph, para, article, schedule, part,
+  item, annex, appendix, chapter, rule, endorsement, exhibit, condition, exclusion, note, page
+  """)
+
+pub type Vocabulary {
+  meanings: Map<Text, Meaning> = Map(),
+  openings: Set<Text> = Set(),  // the starts of phrases, up to each token but the last
+  words: Set<Text> = Set(),
+}
+
+pub const english = build()
+
+pub fn Vocabulary.meaning(self, phrase: Str) -> read Meaning? { @meanings.get(phrase) }
+
+pub fn Vocabulary.has_word(self, word: Str) -> Bool { @words.has(word) }
+
+pub fn Vocabulary.is_opening(self, phrase: Str) -> Bool { @openings.has(phrase) }
+
+// Adds a token to a phrase, in the form that's looked up. "A$" is a currency, but "a $" isn't.
+pub fn extend_phrase(edit phrase: Text, token: Token) {
+  if not phrase.is_empty() and not (token.text == "$" and token.gap == :nothing) {
+    phrase.push(' ')
+  }
+
+  phrase.add(token.text.lower_ascii())
+}
+
+fn build() -> Vocabulary {
+  var vocabulary = Vocabulary {}
+  vocabulary.add_numbers()
+  for currency in Currency.all { vocabulary.add_currency(currency) }
+
+  for (list, meaning) in other_meanings {
+    for name in names(list) { vocabulary.add(name, meaning) }
+  }
+
+  for name in references { vocabulary.add_with_plural(name, :reference) }
+
+  for name in measures {
+    vocabulary.add_with_plural(name, :measure(name))
+    for qualifier in measure_qualifiers {
+      vocabulary.add_with_plural("{qualifier} {name}", :measure(name))
+    }
+  }
+
+  vocabulary
+}
+
+fn Vocabulary.add_numbers(edit self) {
+  for at, name in small_names { @add(name, :small(u64(at))) }
+  for at, name in tens_names { @add(name, :tens(u64(20 + 10 * at))) }
+  for at, name in scale_names { @add(name, :scale(3 + 3 * at)) }
+  for at, name in small_ordinals { @add_with_plural(name, :ordinal(u64(1 + at))) }
+  for at, name in tens_ordinals { @add_with_plural(name, :ordinal(u64(20 + 10 * at))) }
+  for (name, value) in other_ordinals { @add_with_plural(name, :ordinal(value)) }
+}
+
+fn Vocabulary.add_currency(edit self, currency: Currency) {
+  meaning = Meaning.currency([currency])
+  @add(currency.name, meaning)
+  for name in names(currency.minor) { @add(name, :minor([currency])) }
+  for name in names(currency.nouns) + names(currency.signs) { @add(name, meaning) }
+
+  for country in names(currency.countries) {
+    @add("{country} currency", meaning)
+    for name in names(currency.minor) { @add("{country} {name}", :minor([currency])) }
+    for noun in names(currency.nouns) {
+      for phrase in ["{country} {noun}", "{noun} {country}", "{noun} of the {country}"] {
+        @add(phrase, meaning)
+      }
+
+      @add("{noun} {country} currency", meaning)
+    }
+
+    for sign in names(currency.signs) {
+      @add("{country}{sign}", meaning)
+      @add("{country} {sign}", meaning)
+    }
+  }
+}
+
+fn Vocabulary.add_with_plural(edit self, name: Str, meaning: Meaning) {
+  @add(name, meaning)
+  @add("{name}s", meaning)
+}
+
+// A name that several currencies share comes to mean any of them.
+fn Vocabulary.add(edit self, name: Str, meaning: Meaning) {
+  var phrase = ""
+  for token in tokens.split(name) {
+    if not phrase.is_empty() { @openings.add(phrase) }
+    @words.add(token.text.lower_ascii())
+    extend_phrase(edit phrase, token)
+  }
+
+  @meanings[phrase] = match (@meanings.get(phrase), meaning) {
+    (none, _) => meaning
+    (some(:currency(known)), :currency(added)) => :currency(Set.of(known + added).keys())
+    (some(:minor(known)), :minor(added)) => :minor(Set.of(known + added).keys())
+    else => panic("a phrase has one meaning")
+  }
+}
