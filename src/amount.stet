@@ -12,6 +12,12 @@ pub type Unit = number | rate(Rate) | money(Currencies)
 
 pub data Amount { value: Ratio, unit: Unit = :number }
 
+// How an amount was put: as a lone fraction, as so many of a minor unit, or in any other way.
+pub type Form = fraction | minor(parts: u64) | ordinary
+
+// One side of a pair, as it reads without the other.
+pub data Stated { amount: Amount, form: Form = :ordinary }
+
 pub table Difference | text: Str {
   value              | "in value"
   currency           | "in currency"
@@ -72,5 +78,14 @@ pub fn Amount.show(self) -> Text {
       nouns = Set.of(several.map(currency => currency.noun(is_one: false))).keys()
       "{@value.show(several[0].places)} {nouns.join(" or ")}"
     }
+  }
+}
+
+// An amount that's given only in a minor unit, such as fifty cents.
+pub fn in_minor_units(count: Ratio, currencies: Currencies) -> Stated? {
+  parts = try currency.minor_parts(currencies)
+  Stated {
+    amount: Amount { value: count.divided_by(parts), unit: :money(currencies) },
+    form: :minor(parts),
   }
 }

@@ -6,11 +6,11 @@
 // - `minor`: the smallest unit, named as in `nouns`. `places` is its number of decimal places.
 pub table Currency | nouns: Str                | signs: Str                        | countries: Str         | minor: Str                              | places: Size {
   usd              | "dollar, dollars"         | "$"                               | "US, U.S., USA, U.S.A., United States, American" | "cent, cents" | 2
-  cad              | "dollar, dollars"         | "$, C$, CA$, Can$"                | "Canadian"             | "cent, cents"                           | 2
-  aud              | "dollar, dollars"         | "$, A$, AU$"                      | "Australian"           | "cent, cents"                           | 2
-  nzd              | "dollar, dollars"         | "$"                               | "New Zealand, NZ"      | "cent, cents"                           | 2
-  sgd              | "dollar, dollars"         | "$, S$, SG$"                      | "Singapore"            | "cent, cents"                           | 2
-  hkd              | "dollar, dollars"         | "$"                               | "Hong Kong, HK"        | "cent, cents"                           | 2
+  cad              | "dollar, dollars"         | "$, C$, CA$, Can$"                | "Canadian"             | "cent, cents, ¢"                        | 2
+  aud              | "dollar, dollars"         | "$, A$, AU$"                      | "Australian"           | "cent, cents, ¢"                        | 2
+  nzd              | "dollar, dollars"         | "$"                               | "New Zealand, NZ"      | "cent, cents, ¢"                        | 2
+  sgd              | "dollar, dollars"         | "$, S$, SG$"                      | "Singapore"            | "cent, cents, ¢"                        | 2
+  hkd              | "dollar, dollars"         | "$"                               | "Hong Kong, HK"        | "cent, cents, ¢"                        | 2
   gbp              | "pound, pounds, sterling" | "£, stg"                          | "British, GB, UK"      | "penny, pence"                          | 2
   eur              | "euro, euros"             | "€"                               | ""                     | "cent, cents, euro cent, euro cents"    | 2
   chf              | "franc, francs"           | "SFr"                             | "Swiss"                | "centime, centimes, rappen"             | 2
@@ -25,7 +25,7 @@ pub table Currency | nouns: Str                | signs: Str                     
   sar              | "riyal, riyals"           | ""                                | "Saudi"                | "halala, halalas"                       | 2
   kwd              | "dinar, dinars"           | "KD"                              | "Kuwaiti"              | "fils, fils"                            | 3
   bhd              | "dinar, dinars"           | "BD"                              | "Bahraini"             | "fils, fils"                            | 3
-  zar              | "rand, rand"              | ""                                | "South African"        | "cent, cents"                           | 2
+  zar              | "rand, rand"              | ""                                | "South African"        | "cent, cents, ¢"                        | 2
   brl              | "real, reais"             | "R$"                              | "Brazilian"            | "centavo, centavos"                     | 2
   mxn              | "peso, pesos"             | "MX$"                             | "Mexican"              | "centavo, centavos"                     | 2
   xdr              | "Special Drawing Right, Special Drawing Rights, SDRs" | "SDR" | ""                     | ""                                      | 0
@@ -51,4 +51,10 @@ pub fn in_common(first: Currencies, second: Currencies) -> Currencies? {
 
 pub fn Currency.noun(self, is_one: Bool) -> Str {
   names(@nouns)[if is_one { 0 } else { 1 }]
+}
+
+// The number of minor units in one major unit, or none if that depends on which currency is meant.
+pub fn minor_parts(currencies: Currencies) -> u64? {
+  places = currencies[0].places
+  if currencies.all(currency => currency.places == places) { u64(10.pow(places)) } else { none }
 }

@@ -1,0 +1,97 @@
+// Reads an amount in figures, such as "US$1.5m" or "33 1/3%".
+import ./amount { Amount, Stated }
+import ./numerals
+import ./ratio { Ratio }
+import ./terms { Term }
+import ./vocabulary
+import ./words
+
+// `size` is the number of terms that it takes.
+pub data Figure { stated: Stated, size: Int }
+
+// Reads the figure that the terms begin with. Returns none if there isn't one, or it's malformed.
+pub fn read_start(terms: [Term]) -> Figure? {
+  has_currency = terms.first()?.meaning is some(:currency(_))
+  var rest = if has_currency { terms[1..] } else { terms }
+  form: amount.Form = if numerals.is_fraction((try rest.first()).text) {
+    :fraction
+  } else {
+    :ordinary
+  }
+
+  (number, number_size) = try read_number(rest)
+  var value = number
+  rest = rest[number_size..]
+
+  is_money = has_currency or rest.get(1)?.meaning is some(:currency(_))
+  if rest is [word, ..] and scale_of(word, is_money) is some(exponent) {
+    value = value.times(ratio.power_of_ten(exponent))
+    rest = rest[1..]
+  }
+
+  if rest is [of, one, rate, ..]
+      and of.text == "of"
+      and one.text == "1"
+      and rate.meaning is :rate(_) {
+    rest = rest[2..]
+  }
+
+  unit = if rest is [next, ..] { unit_of(next) } else { none }
+  size = terms.size - rest.size + if unit is none { 0 } else { 1 }
+  stated = match unit {
+    some(:rate(_) | :minor(_)) if has_currency => return none
+    some(:rate(rate)) => Stated { amount: Amount { value, unit: :rate(rate) }, form }
+    some(:minor(currencies)) => try amount.in_minor_units(value, currencies)
+    none if not has_currency => Stated { amount: Amount { value }, form }
+    else => Stated {
+      amount: Amount { value, unit: :money(try words.named_currencies(terms[..size])) },
+    }
+  }
+
+  Figure { stated, size }
+}
+
+// Reads "1,250.50", "1 250", "33 1/3" or "3/4ths" from the start, and says how many terms it takes.
+fn read_number(terms: [Term]) -> (Ratio, Int)? {
+  if (try terms.first()).meaning != :numeral { return none }
+
+  var numeral = copy terms[0].text, rest = terms[1..]
+  while rest is [group, ..]
+      and group.meaning == :numeral
+      and group.gap is :space | :line
+      and not numerals.is_fraction(group.text) {
+    numeral.add(",{group.text}")
+    rest = rest[1..]
+  }
+
+  var value = try numerals.value(numeral)
+  if rest is [part, ..] and part.meaning == :numeral and numerals.is_fraction(part.text) {
+    value = value.plus(try numerals.value(part.text))
+    numeral = part.text
+    rest = rest[1..]
+  }
+
+  if numerals.is_fraction(numeral) and rest.first()?.text is some("th" | "ths" | "rd" | "rds") {
+    rest = rest[1..]
+  }
+
+  (value, terms.size - rest.size)
+}
+
+// Only money is abbreviated, since "2m" alone is two metres.
+fn scale_of(term: Term, is_money: Bool) -> Size? {
+  if term.meaning is :scale(exponent) { return exponent }
+  if is_money { abbreviated_scale(term.text) } else { none }
+}
+
+table abbreviated_scale(text: Str) -> Size? {
+  "k"                          => 3
+  "m" or "mm" or "mn" or "mio" => 6
+  "b" or "bn"                  => 9
+  else                         => none
+}
+
+fn unit_of(term: Term) -> vocabulary.Meaning? {
+  if term.text == "p" and term.gap == :nothing { return :minor([:gbp]) }
+  if term.is_unit() { term.meaning } else { none }
+}

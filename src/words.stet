@@ -1,0 +1,110 @@
+// Reads a spelled-out amount: a number, with its currency or rate if it has one.
+import ./amount { Amount, Stated }
+import ./currency { Currencies }
+import ./numbers { without_first, without_last }
+import ./numerals
+import ./ratio { Ratio }
+import ./terms { Term }
+
+// Returns none unless all of the terms make one amount.
+pub fn read(terms: [Term]) -> Stated? {
+  last = try terms.last()
+  if last.meaning is :rate(rate) {
+    return Stated {
+      amount: Amount { value: try count(terms[..terms.size - 1]), unit: :rate(rate) },
+    }
+  }
+
+  if terms.any(term => term.is_unit()) { return money(terms) }
+
+  form: amount.Form = if numbers.fraction(terms) is none { :ordinary } else { :fraction }
+  Stated { amount: Amount { value: try numbers.number(terms) }, form }
+}
+
+// Reads what comes before a unit, where "a" and "half a" are numbers too.
+fn count(terms: [Term]) -> Ratio? {
+  if numbers.is_article(terms) { return ratio.of(1) }
+  numbers.number(terms) else numbers.fraction_of_one(terms)
+}
+
+// The currency may come before the number, after it, or between it and the minor units.
+fn money(terms: [Term]) -> Stated? {
+  currencies = try named_currencies(terms)
+  if not terms.any(is_currency) {
+    return amount.in_minor_units(try minor_count(terms), currencies)
+  }
+
+  var body = terms
+  if is_currency(body[0]) { body = body[1..] }
+  if body.last() is some(last) and is_currency(last) { body = body[..body.size - 1] }
+
+  value = if body.find_where(is_currency) is some(at) {
+    (try count(body[..at])).plus(try remainder(body[at + 1..], currencies))
+  } else if body.find_where(is_minor) is some(at) {
+    try with_minor_units(body, at, currencies)
+  } else {
+    try count(body)
+  }
+
+  Stated { amount: Amount { value, unit: :money(currencies) } }
+}
+
+fn is_currency(term: Term) -> Bool { term.meaning is :currency(_) }
+
+fn is_minor(term: Term) -> Bool { term.meaning is :minor(_) }
+
+// The currencies that fit every name in the terms. None fits "ten dollars and five pence".
+pub fn named_currencies(terms: [Term]) -> Currencies? {
+  var fitting: Currencies? = none
+  for term in terms {
+    if term.meaning is :currency(named) | :minor(named) {
+      fitting = if fitting is some(so_far) { try currency.in_common(so_far, named) } else { named }
+    }
+  }
+
+  fitting
+}
+
+// Reads what follows the currency in "USD ten and five cents" or "USD ten and cents five".
+fn with_minor_units(body: [Term], minor_at: Int, currencies: Currencies) -> Ratio? {
+  split = if minor_at < body.size - 1 {
+    some(minor_at)
+  } else {
+    body.find_last_where(term => term.text == "and")
+  }
+
+  at = split else return amount.in_minor_units(try minor_count(body), currencies)?.amount.value
+  major = try count(without_last(without_last(body[..at], "and"), ","))
+  major.plus(try remainder(body[at..], currencies))
+}
+
+// Reads what follows "ten dollars": "and five cents", "and 05/100" or just "fifty".
+fn remainder(terms: [Term], currencies: Currencies) -> Ratio? {
+  rest = without_first(without_first(terms, ","), "and")
+  value = numbers.fraction(rest) else {
+    units = if rest.size == terms.size {
+      numbers.whole(rest) else minor_count(rest)
+    } else {
+      minor_count(rest)
+    }
+
+    (try units).divided_by(try currency.minor_parts(currencies))
+  }
+
+  if value.is_below(ratio.of(1)) { value } else { none }
+}
+
+// Reads "fifty cents", "cents fifty", "50 cents" or "no cents".
+fn minor_count(terms: [Term]) -> Ratio? {
+  rest = match terms {
+    [.., last] if is_minor(last) => terms[..terms.size - 1]
+    [first, ..] if is_minor(first) => terms[1..]
+    else => return none
+  }
+
+  match rest {
+    [only] if only.text == "no" => ratio.of(0)
+    [only] if only.meaning == :numeral => numerals.value(only.text)
+    else => count(rest)
+  }
+}
