@@ -1,0 +1,125 @@
+// Finds where a spelled-out amount begins, given where it ends.
+import ./amount { Stated }
+import ./numerals
+import ./terms { Term }
+import ./words
+
+// Trying each start takes quadratic time, so a run of more terms than this is reported as
+// unreadable. The longest whole number that has a name takes about 80.
+pub const max_terms = 200
+
+// `first` is the index of its first term. `stated` is none if the words are garbled.
+pub data Phrase { first: Int, stated: Stated? }
+
+// - `unit`: one that the words share from after their bracket, as in "ten (10) per cent".
+// - `is_count`: only a plain number is wanted, as for the bracket in "ten dollars thirty (30)".
+pub data Context { unit: Term? = none, is_count: Bool = false }
+
+// Returns the amount whose last term is just before `end`, or none if no amount ends there.
+pub fn ending_at(terms: [Term], end: Int, context: Context = Context {}) -> Phrase? {
+  last = try terms.get(end - 1)
+  if not is_amount_term(terms, end - 1) or is_connector(last) { return none }
+
+  start = run_start(terms, end, context.is_count)
+  run = terms[start..end]
+  if not run.any(term => term.is_number_word()) {
+    if end > start + 1
+        and read(terms[end - 2..end], none) is some(stated)
+        and terms[end - 2].text == "a" {
+      return Phrase { first: end - 2, stated }  // "A dollar" has no number word.
+    }
+
+    return if lacks_its_number(terms, end - 1) {
+      Phrase { first: end - 2, stated: none }
+    } else {
+      none
+    }
+  }
+
+  garbled = Phrase {
+    first: start + (try run.find_where(term => not is_connector(term))),
+    stated: none,
+  }
+
+  if run.size > max_terms { return garbled }
+
+  for first in start..end {
+    if terms[first].text == "point" and follows_determiner(terms, first) { continue }
+    stated = read(terms[first..end], context.unit) else continue
+    if first > start and is_stray_number(terms, first - 1) { return garbled }
+
+    // What can be read of "fourty-five" is only a part of it.
+    if terms[first].gap == :hyphen { return Phrase { first: first - 1, stated: none } }
+    return Phrase { first, stated }
+  }
+
+  if last.meaning is :ordinal(_) { none } else { garbled }
+}
+
+pub fn read(phrase: [Term], unit: Term?) -> Stated? {
+  if unit is some(shared) { words.read(phrase + [shared]) } else { words.read(phrase) }
+}
+
+pub fn is_connector(term: Term) -> Bool {
+  term.text is "and" | "," | "of" | "a" | "an" | "point" | "no"
+}
+
+// Whether it could be part of an amount in words. A numeral can, as in "and 50/100" or "5 cents".
+pub fn is_amount_term(terms: [Term], at: Int) -> Bool {
+  term = terms[at]
+  if term.meaning == :numeral {
+    return numerals.is_fraction(term.text)
+      or terms.get(at + 1)?.meaning is some(:scale(_) | :minor(_))
+  }
+
+  term.is_number_word() or term.is_unit() or is_connector(term)
+}
+
+// Goes back over the terms that could belong to the amount, and at most one more than `max_terms`.
+fn run_start(terms: [Term], end: Int, is_count: Bool) -> Int {
+  var start = end - 1
+  while start > 0 and end - start <= max_terms and is_amount_term(terms, start - 1) {
+    before = terms[start - 1]
+    if starts_afresh(terms, start) or (is_count and (before.is_unit() or before.text == "of")) {
+      break
+    }
+
+    start -= 1
+  }
+
+  start
+}
+
+// Whether a term begins a paragraph, or the line after a heading such as "Section Twenty". A blank
+// line before a small letter is only a page break or double spacing.
+fn starts_afresh(terms: [Term], at: Int) -> Bool {
+  if terms[at].gap == :paragraph { return terms[at].is_capitalized }
+
+  terms[at].gap == :line
+    and terms.get(at - 2) is some(heading)
+    and heading.meaning == :reference
+    and heading.gap.starts_line()
+    and heading.is_capitalized
+}
+
+// Whether the term at `at` is a number that's left over beside the amount, as a hurried edit leaves
+// "twenty thirty days". The numbers in "any one", "Section Two" and "the first" have a job.
+fn is_stray_number(terms: [Term], at: Int) -> Bool {
+  terms[at].meaning is :small(_) | :tens(_) | :scale(_)
+    and not (terms[at].text == "one" and follows_determiner(terms, at))
+    and terms.get(at - 1)?.meaning != some(:reference)
+}
+
+fn follows_determiner(terms: [Term], at: Int) -> Bool {
+  terms.get(at - 1)?.text
+    is some("any" | "each" | "every" | "the" | "this" | "that" | "which" | "such")
+}
+
+// Whether a unit's name follows a word that should be its number, as in "fourty dollars".
+fn lacks_its_number(terms: [Term], at: Int) -> Bool {
+  is_spelled_out = terms[at].is_unit() and terms[at].text.size > "usd".size
+  is_spelled_out
+    and terms.get(at - 1) is some(before)
+    and before.meaning == :word
+    and before.text is not "in" | "into" | "the" | "such" | "equivalent" | "per"
+}
