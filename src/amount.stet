@@ -12,8 +12,10 @@ pub type Unit = number | rate(Rate) | money(Currencies)
 
 pub data Amount { value: Ratio, unit: Unit = :number }
 
+pub type Parts = u64 where it > 0
+
 // How an amount was put: as a lone fraction, as so many of a minor unit, or in any other way.
-pub type Form = fraction | minor(parts: u64) | ordinary
+pub type Form = fraction | minor(Parts) | ordinary
 
 // One side of a pair, as it reads without the other.
 pub data Stated { amount: Amount, form: Form = :ordinary }

@@ -93,13 +93,13 @@ fn run_start(terms: [Term], end: Int, is_count: Bool) -> Int {
 // Whether a term begins a paragraph, or the line after a heading such as "Section Twenty". A blank
 // line before a small letter is only a page break or double spacing.
 fn starts_afresh(terms: [Term], at: Int) -> Bool {
-  if terms[at].gap == :paragraph { return terms[at].is_capitalized }
+  if terms[at].gap == :paragraph { return terms[at].casing != :lower }
 
   terms[at].gap == :line
     and terms.get(at - 2) is some(heading)
     and heading.meaning == :reference
     and heading.gap.starts_line()
-    and heading.is_capitalized
+    and heading.casing != :lower
 }
 
 // Whether the term at `at` is a number that's left over beside the amount, as a hurried edit leaves

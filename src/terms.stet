@@ -4,8 +4,10 @@ import ./currency
 import ./tokens { Gap, Token }
 import ./vocabulary { Meaning, english }
 
+pub type Casing = lower | capitalized | upper
+
 // `text` is in lower case, except for a blank's. `start` and `end` are byte offsets in the wording.
-pub data Term { meaning: Meaning, text: Text, is_capitalized: Bool, gap: Gap, start: Int, end: Int }
+pub data Term { meaning: Meaning, text: Text, casing: Casing, gap: Gap, start: Int, end: Int }
 
 pub fn read(wording: Str) -> List<Term> {
   whole = join_broken_words(tokens.split(wording))
@@ -71,10 +73,19 @@ fn unknown_term(token: Token) -> Term {
       :mark => :mark
     },
     text: if token.kind == :word { token.text.lower_ascii() } else { token.text },
-    is_capitalized: token.text.bytes.decode_char(0) is some((char, _)) and unicode.is_upper(char),
+    casing: casing_of(token.text),
     gap: token.gap,
     start: token.start,
     end: token.end,
+  }
+}
+
+fn casing_of(text: Str) -> Casing {
+  if text.chars.all(unicode.is_upper) { return :upper }
+  if text.bytes.decode_char(0) is some((first, _)) and unicode.is_upper(first) {
+    :capitalized
+  } else {
+    :lower
   }
 }
 

@@ -61,7 +61,7 @@ const other_meanings: List<(Text, Meaning)> = [
   ("%, percent, per cent, per centum, pct, percentage point, percentage points", :rate(:per_cent)),
   ("‰, permille, per mille, per mil, per mill", :rate(:per_mille)),
   ("basis point, basis points, bp, bps", :rate(:basis_points)),
-  ("mt", :measure("tonne")),
+  ("mt, metric ton, metric tons, metric tonne, metric tonnes", :measure("tonne")),
   ("kg, kgs", :measure("kilogram")),
   ("foot, feet", :measure("foot")),
   ("appendices, annexes", :reference),
@@ -74,7 +74,7 @@ const measures = names(
 )
 
 const measure_qualifiers =
-  names("calendar, business, working, banking, consecutive, clear, running, metric, nautical")
+  names("calendar, business, working, banking, consecutive, clear, running, nautical")
 
 const references = names("""
   clause, subclause, section, subsection, paragraph, subparagraph, para, article, schedule, part,
@@ -172,7 +172,7 @@ fn Vocabulary.add(edit self, name: Str, meaning: Meaning) {
     extend_phrase(edit phrase, token)
   }
 
-  @meanings[phrase] = match (@meanings.get(phrase), meaning) {
+  @meanings[phrase] = match (copy @meanings.get(phrase), meaning) {
     (none, _) => meaning
     (some(:currency(known)), :currency(added)) => :currency(Set.of(known + added).keys())
     (some(:minor(known)), :minor(added)) => :minor(Set.of(known + added).keys())

@@ -1,0 +1,89 @@
+// Finds the brackets in a wording, and reads the figure that one holds.
+import ./amount { Stated }
+import ./figures
+import ./terms { Term }
+
+// These are indexes of terms. What it holds runs from `first` up to `end`, which is the next
+// bracket of either kind. `first` is after any words that only introduce an amount, such as "say".
+pub data Bracket { open: Int, first: Int, end: Int, is_closed: Bool }
+
+// - `stated` is none if the figure is malformed.
+// - `size` is the number of terms that it takes.
+// - `measure` is what it counts, as in "(30 days)".
+// - `has_remark` is true if other words follow it, as in "($500 each loss)".
+pub data Held { stated: Stated?, size: Int, measure: Text? = none, has_remark: Bool = false }
+
+pub fn find(terms: [Term]) -> List<Bracket> {
+  var brackets = List<Bracket>()
+  for open, opener in terms {
+    if opener.meaning != :open { continue }
+
+    rest = terms[open + 1..]
+    size = rest.find_where(term => term.meaning is :open | :close) else rest.size
+    end = open + 1 + size
+    first = open + 1 + (rest[..size].find_where(term => not is_introduction(term)) else size)
+    brackets.push(Bracket { open, first, end, is_closed: terms.get(end)?.meaning == some(:close) })
+  }
+
+  brackets
+}
+
+// "i.e." is two terms.
+fn is_introduction(term: Term) -> Bool {
+  term.text is "say" | "being" | "in" | "words" | "figures" | "i" | "e" | "ie" | ":" | ","
+}
+
+pub fn Bracket.content(self, terms: [Term]) -> [Term] { terms[@first..@end] }
+
+// Returns none if the bracket holds something other than a figure.
+pub fn Bracket.figure(self, terms: [Term]) -> Held? {
+  content = @content(terms)
+  malformed = Held { stated: none, size: content.size }
+  figure = figures.read_start(content) else {
+    return if looks_like_figure(content) { malformed } else { none }
+  }
+
+  held = Held { stated: figure.stated, size: figure.size }
+  rest = content[figure.size..]
+  if figure.stated.amount.unit == :number {
+    return match rest {
+      [] if @is_closed => held
+      [only] if only.meaning is :measure(measure) => Held { ..held, size: content.size, measure }
+      else => none
+    }
+  }
+
+  if rest.all(is_flourish) { return held }
+  if is_remark(rest) { Held { ..held, has_remark: true } } else { malformed }
+}
+
+// What may close a sum of money, as in "USD 500.-" or "Rs. 500/- only".
+pub fn is_flourish(term: Term) -> Bool { term.text is "." | "-" | "/" | "=" | "only" }
+
+// A letter that touches the figure, or more digits, are more likely a slip than a remark.
+fn is_remark(rest: [Term]) -> Bool {
+  at = rest.find_where(term => term.meaning != :mark) else return true
+  rest[at].meaning is not :numeral | :currency(_) and (at > 0 or rest[at].gap != :nothing)
+}
+
+// Whether terms that can't be read as a figure were meant for one. "(4.2.1)" and "(1,2)" weren't.
+fn looks_like_figure(content: [Term]) -> Bool {
+  match content {
+    [only] if only.meaning == :numeral =>
+      only.text.has(',') and only.text.split(',').any(group => group.size > 1)
+    [first, second, ..] if first.is_unit() and second.meaning is :numeral | :blank => true
+    [_, ..] if content.all(term => term.is_unit() or term.meaning is :numeral | :blank | :mark) =>
+      content.any(term => term.is_unit()) and content.any(term => term.meaning is :numeral | :blank)
+    else => false
+  }
+}
+
+// Whether it holds a figure in a currency that isn't known, such as "(THB 500)" or "(NT$500)".
+pub fn Bracket.has_unknown_currency(self, terms: [Term]) -> Bool {
+  match @content(terms) {
+    [code, number] => code.casing == :upper and code.text.size == 3 and number.meaning == :numeral
+    [code, sign, number] =>
+      code.casing == :upper and sign.text == "$" and number.meaning == :numeral
+    else => false
+  }
+}

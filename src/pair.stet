@@ -1,0 +1,71 @@
+// A pair of words and a figure, and whether the two agree.
+import ./amount { Amount, Difference, Stated }
+import ./ratio
+
+// Byte offsets in the wording.
+pub data Span { start: Int, end: Int }
+
+// `stated` is none if the side can't be read. `unit` is where its unit stands, if that's apart from
+// the rest, as in "ten (10) per cent".
+pub data Side { span: Span, stated: Stated?, unit: Span? = none }
+
+pub data Pair { words: Side, figure: Side }
+
+pub type Verdict = agrees | disagrees(Difference) | unreadable
+
+pub fn Pair.verdict(self) -> Verdict {
+  // A pair agrees exactly if both of the amounts that it's reported with are the same.
+  claim (result == :agrees)
+    == (@words_amount() is some(a) and @figure_amount() is some(b) and amount.is_same_amount(a, b))
+
+  words = @words_amount() else return :unreadable
+  figure = @figure_amount() else return :unreadable
+  if amount.difference(words, figure) is some(difference) {
+    :disagrees(difference)
+  } else {
+    :agrees
+  }
+}
+
+pub fn Pair.words_amount(self) -> Amount? { completed(try @words.stated, @figure.stated) }
+
+pub fn Pair.figure_amount(self) -> Amount? { completed(try @figure.stated, @words.stated) }
+
+// A side with no unit takes the other's, so "ten (10%)" is ten per cent twice. But "one-half (50%)"
+// is a proportion, and the figure in "fifty cents (50)" counts cents.
+fn completed(side: Stated, other_side: Stated?) -> Amount {
+  // Neither side is corrected to suit the other.
+  claim if side.amount.unit != :number { result == side.amount }
+  claim if other_side?.form is not some(:minor(_)) { result.value == side.amount.value }
+
+  other = other_side else return side.amount
+  if side.amount.unit != :number { return side.amount }
+
+  value = side.amount.value
+  one = ratio.of(1)
+  if side.form == :fraction
+      and other.amount.unit is :rate(_)
+      and not other.amount.value.is_below(one) {
+    return side.amount
+  }
+
+  if other.form is :minor(parts) and not value.is_below(one) {
+    return Amount { value: value.divided_by(parts), unit: other.amount.unit }
+  }
+
+  Amount { value, unit: other.amount.unit }
+}
+
+// The harm to rule out: two sums of money pass as one, though they're in different currencies or
+// differ by some fraction of a cent.
+pub proof fn different_money_never_agrees(pair: Pair, words: Stated, figure: Stated) {
+  require pair.words.stated == some(words), pair.figure.stated == some(figure)
+  require words.amount.unit is :money(_), figure.amount.unit is :money(_)
+
+  claim if pair.verdict() == :agrees {
+    ratio.is_same_value(words.amount.value, 1, figure.amount.value, 1)
+      and words.amount.unit is :money(ours)
+      and figure.amount.unit is :money(theirs)
+      and ours.any(currency => theirs.has(currency))
+  }
+}

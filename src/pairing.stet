@@ -1,0 +1,86 @@
+// Decides which words and figures in a wording form pairs.
+import ./amount { Stated }
+import ./brackets { Bracket, Held }
+import ./pair { Pair, Side, Span }
+import ./phrases { Context }
+import ./terms { Term }
+
+// Returns the pairs in the order that they're written.
+pub fn find(wording: Str) -> List<Pair> {
+  all = terms.read(wording)
+  brackets.find(all).filter_map(bracket => words_then_figure(all, bracket))
+}
+
+// Pairs "ten dollars ($10)", "ten (10) per cent" or "ten days (10)".
+fn words_then_figure(terms: [Term], bracket: Bracket) -> Pair? {
+  known = bracket.figure(terms)
+  if known is none and not bracket.has_unknown_currency(terms) { return none }
+
+  held = known else Held { stated: none, size: bracket.end - bracket.first }
+  end = try words_end(terms, bracket, held)
+  unit = shared_unit(terms, end, bracket, held)
+  is_count = is_plain(held.stated)
+    and held.stated?.amount.value.is_whole() == some(true)
+    and terms[end - 1].is_number_word()
+  phrase = try phrases.ending_at(terms, end, Context { unit, is_count })
+
+  if known is none and phrase.stated?.amount.unit is not some(:money(_)) { return none }
+  if held.measure is not none and phrase.stated is not none and not is_plain(phrase.stated) {
+    return none
+  }
+
+  if held.has_remark and not is_same_kind(phrase.stated, held.stated) { return none }
+
+  Pair {
+    words: Side {
+      span: span_of(terms[phrase.first..end]),
+      stated: phrase.stated,
+      unit: unit.map(term => span_of([term])),
+    },
+    figure: Side { span: span_of(bracket.content(terms)[..held.size]), stated: held.stated },
+  }
+}
+
+// Returns where the words would end, after stepping back over what may stand before the bracket.
+// Returns none if the two count different things, as in "one year (12 months)".
+fn words_end(terms: [Term], bracket: Bracket, held: Held) -> Int? {
+  var end = bracket.open
+  if (try terms.get(end - 1)).meaning is :measure(measure) {
+    is_same_measure = is_plain(held.stated) and (held.measure else measure) == measure
+    return if is_same_measure and end > 1 { end - 1 } else { none }
+  }
+
+  // Punctuation before a plain number marks it as a label. "per cent." is an abbreviation.
+  if not is_plain(held.stated) and end > 1 {
+    is_abbreviated = terms[end - 1].text == "." and terms[end - 2].text == "per cent"
+    if is_abbreviated or terms[end - 1].text == "," { end -= 1 }
+  }
+
+  if end > 1 and terms[end - 1].text is "only" | "exactly" { end -= 1 }
+  end
+}
+
+// The unit after the bracket, if the words end without one and it doesn't begin another amount.
+fn shared_unit(terms: [Term], words_end: Int, bracket: Bracket, held: Held) -> Term? {
+  unit = try terms.get(bracket.end + 1)
+  if not bracket.is_closed or not unit.is_unit() or terms[words_end - 1].is_unit() { return none }
+
+  is_prefix = is_plain(held.stated)
+    and unit.meaning is :currency(_)
+    and terms.get(bracket.end + 2) is some(next)
+    and not next.gap.starts_line()
+    and (next.meaning == :numeral or next.is_number_word())
+  if is_prefix { none } else { unit }
+}
+
+fn is_plain(stated: Stated?) -> Bool { stated?.amount.unit == some(:number) }
+
+// Whether both are money, or both are rates.
+fn is_same_kind(first: Stated?, second: Stated?) -> Bool {
+  (first?.amount.unit, second?.amount.unit) is (some(:money(_)), some(:money(_)))
+    | (some(:rate(_)), some(:rate(_)))
+}
+
+fn span_of(terms: [Term]) -> Span {
+  Span { start: terms[0].start, end: terms[terms.size - 1].end }
+}

@@ -1,0 +1,88 @@
+// Shows each pair as its two amounts, with = between them if they agree.
+fn pairs(wording: Str) -> Text {
+  find(wording)
+    .map(pair => {
+      words = pair.words_amount().map(amount => amount.show()) else "?"
+      figure = pair.figure_amount().map(amount => amount.show()) else "?"
+      "{words} {if pair.verdict() == :agrees { "=" } else { "≠" }} {figure}"
+    })
+    .join("; ")
+}
+
+test "words pair with the figure in the bracket after them" {
+  expect pairs("ten euros (€10) or five pounds [£6]")
+    == "EUR 10.00 = EUR 10.00; GBP 5.00 ≠ GBP 6.00"
+  expect pairs("**Ten Euros** only\n(say *€10.-*)") == "EUR 10.00 = EUR 10.00"
+  expect pairs("ten euros and one cent, (€10.10)") == "EUR 10.01 ≠ EUR 10.10"
+  expect pairs("ten US dollars (C$10)") == "USD 10.00 ≠ CAD 10.00"
+  expect pairs("ten per cent. (10%)") == "10% = 10%"
+  expect pairs("ten per cent (€10)") == "10% ≠ EUR 10.00"
+  expect pairs("one-third per cent (0.33%)") == "1/3% ≠ 0.33%"
+}
+
+test "a side with no unit takes the other's" {
+  expect pairs("ten thousand (€10,000)") == "EUR 10,000.00 = EUR 10,000.00"
+  expect pairs("ten thousand euros (10,000)") == "EUR 10,000.00 = EUR 10,000.00"
+  expect pairs("fifty pence (50), fifty pence (0.50)") == "GBP 0.50 = GBP 0.50; GBP 0.50 = GBP 0.50"
+  expect pairs("two and a half (2.5%)") == "2.5% = 2.5%"
+}
+
+test "a lone fraction is a proportion" {
+  expect pairs("three-fourths (75%)") == "0.75 = 75%"
+  expect pairs("seventy-five per cent (3/4)") == "75% = 0.75"
+  expect pairs("one-half (1/2) per cent") == "0.5% = 0.5%"
+  expect pairs("one-half (25%)") == "0.5 ≠ 25%"
+}
+
+test "a unit after the bracket belongs to the words" {
+  expect pairs("ten (10) per cent") == "10% = 10%"
+  expect pairs("ten (£10) euros") == "EUR 10.00 ≠ GBP 10.00"
+  expect pairs("ten euros and five (€10.05) cents") == "EUR 10.05 = EUR 10.05"
+  expect pairs("ten (10) USD 500 notes") == "10 = 10"
+}
+
+test "a count doesn't reach back into another amount" {
+  expect pairs("pay ten euros thirty (30) days later") == "30 = 30"
+  expect pairs("one-half of one (1) per cent") == "1% = 1%"
+}
+
+test "a measure may stand before the bracket or in it" {
+  expect pairs("thirty calendar days (60)") == "30 ≠ 60"
+  expect pairs("five hundred metric tons (500 MT)") == "500 = 500"
+  expect pairs("one year (12 months), ten days (€5), ten euros (30 days)") == ""
+}
+
+test "a figure with a remark pairs only with its own kind" {
+  expect pairs("ten euros (€20 each loss)") == "EUR 10.00 ≠ EUR 20.00"
+  expect pairs("ten euros (€10, the “Fee” (net))") == "EUR 10.00 = EUR 10.00"
+  expect pairs("ten per cent (€500 minimum), ten euros (about £9), two (20 foot boxes)") == ""
+}
+
+test "a malformed figure is paired, so that it's reported" {
+  figure = each(
+    "€10,00",
+    "€1O",
+    "10,00",
+    "€1.000,00",
+    "€10, 000",
+    "€10-€12",
+    "-€10",
+    "€____",
+    "THB 10",
+    "NT$10",
+  )
+  expect pairs("ten euros ({figure})") == "EUR 10.00 ≠ ?"
+}
+
+test "garbled words are paired, so that they're reported" {
+  expect pairs("twenty thirty (30) days") == "? ≠ 30"
+  expect pairs("fourty euros (€40)") == "? ≠ EUR 40.00"
+}
+
+test "other brackets are left alone" {
+  expect pairs("two (a), two (iv), two (4.2.1), two (1,2), two (2nd), two (1/1/09), two () two (2")
+    == ""
+  expect pairs("any one vessel (€500), payable in euros (€500), two (ICC 2009), ten euros. (€5)")
+    == ""
+  expect pairs("(€5) ten") == ""
+}
