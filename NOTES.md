@@ -5,7 +5,8 @@
   English ("one hundred and five US dollars and ten cents"), and take `[words]` or a line of
   underscores as a blank.
 - **What if a bracket could be a label or an amount?** SPEC.md says that labels are never paired, so
-  the label wins.
+  the label wins, and "five hundred dollars (50)" isn't checked. A figure with a currency, a per cent
+  sign or a thousands comma is never taken as a label.
 
 ## Rules that must always hold
 1. Words and figures are said to agree only if they're exactly the same amount. A cent is a

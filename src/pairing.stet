@@ -1,18 +1,40 @@
 // Decides which words and figures in a wording form pairs.
 import ./amount { Stated }
 import ./brackets { Bracket, Held }
+import ./labels { Candidate }
 import ./pair { Pair, Side, Span }
 import ./phrases { Context }
 import ./terms { Term }
 
-// Returns the pairs in the order that they're written.
-pub fn find(wording: Str) -> List<Pair> {
-  all = terms.read(wording)
-  brackets.find(all).filter_map(bracket => words_then_figure(all, bracket))
+// `labels` are the brackets that follow an amount in words, but were taken as labels. Each list is
+// in the order of the wording.
+pub data Findings { pairs: List<Pair> = [], labels: List<Span> = [] }
+
+pub fn find(wording: Str) -> Findings {
+  all_terms = terms.read(wording)
+  all_brackets = brackets.find(all_terms)
+  var proposed = List<(Bracket, Pair)>(), candidates = Map<Int, Candidate>()
+  for bracket in all_brackets {
+    (pair, candidate) = words_then_figure(all_terms, bracket) else continue
+    proposed.push((bracket, pair))
+    candidates[bracket.open] = candidate
+  }
+
+  label_opens = labels.find(all_terms, all_brackets, candidates)
+  var findings = Findings {}
+  for (bracket, pair) in take proposed {
+    if label_opens.has(bracket.open) {
+      findings.labels.push(span_of(all_terms[bracket.open..bracket.end + 1]))
+    } else {
+      findings.pairs.push(pair)
+    }
+  }
+
+  findings
 }
 
 // Pairs "ten dollars ($10)", "ten (10) per cent" or "ten days (10)".
-fn words_then_figure(terms: [Term], bracket: Bracket) -> Pair? {
+fn words_then_figure(terms: [Term], bracket: Bracket) -> (Pair, Candidate)? {
   known = bracket.figure(terms)
   if known is none and not bracket.has_unknown_currency(terms) { return none }
 
@@ -31,7 +53,7 @@ fn words_then_figure(terms: [Term], bracket: Bracket) -> Pair? {
 
   if held.has_remark and not is_same_kind(phrase.stated, held.stated) { return none }
 
-  Pair {
+  pair = Pair {
     words: Side {
       span: span_of(terms[phrase.first..end]),
       stated: phrase.stated,
@@ -39,6 +61,11 @@ fn words_then_figure(terms: [Term], bracket: Bracket) -> Pair? {
     },
     figure: Side { span: span_of(bracket.content(terms)[..held.size]), stated: held.stated },
   }
+
+  is_complete = end < bracket.open or terms[end - 1].is_unit()
+  is_measured = not is_complete and terms.get(bracket.end + 1)?.meaning is some(:measure(_))
+  is_counting = unit is not none or is_measured
+  (pair, Candidate { first: phrase.first, stated: phrase.stated, is_counting, is_complete })
 }
 
 // Returns where the words would end, after stepping back over what may stand before the bracket.

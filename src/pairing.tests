@@ -1,6 +1,6 @@
 // Shows each pair as its two amounts, with = between them if they agree.
 fn pairs(wording: Str) -> Text {
-  find(wording)
+  find(wording).pairs
     .map(pair => {
       words = pair.words_amount().map(amount => amount.show()) else "?"
       figure = pair.figure_amount().map(amount => amount.show()) else "?"
