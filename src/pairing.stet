@@ -10,6 +10,12 @@ import ./terms { Term }
 // in the order of the wording.
 pub data Findings { pairs: List<Pair> = [], labels: List<Span> = [] }
 
+pub fn Findings.is_clean(self) -> Bool {
+  claim result == every pair in @pairs { pair.verdict() == :agrees }
+
+  @pairs.all(pair => pair.verdict() == :agrees)
+}
+
 pub fn find(wording: Str) -> Findings {
   all_terms = terms.read(wording)
   all_brackets = brackets.find(all_terms)

@@ -1,0 +1,82 @@
+// These tests run the real main on a simulated machine.
+import server/scenarios { CommandResult, run_command, write_file }
+
+const policy = """
+  (1) The limit is **ten thousand
+  US dollars** (USD 12,000).
+  (2) Notice is due in thirty (30) days, for a fee of five euros
+  (3) Interest is £ — fourty per cent (40%).
+  """
+
+const problems = """
+  policy:1:20: words and figure disagree in value
+    words:  ten thousand US dollars = USD 10,000.00
+    figure: USD 12,000 = USD 12,000.00
+  policy:4:21: words and figure can't be compared
+    words:  fourty per cent (can't be read)
+    figure: 40% = 40%
+  policy: 3 pairs, 1 agrees, 1 disagrees, 1 can't be read, 1 label left alone
+
+  """
+
+fn with_tool(scene: fn()) {
+  scenarios.run(
+    main,
+    autostart: false,
+    files: [("policy", policy), ("good", "two (2) days")],
+    scene,
+  )
+}
+
+test "each problem is shown with both of its sides" with scenarios {
+  with_tool(() => {
+    expect run_command("check policy") == CommandResult { exit_code: 1, stdout: problems }
+    expect run_command("check", input: "ten (£10) euros") == CommandResult {
+      exit_code: 1,
+      stdout: """
+        stdin:1:1: words and figure disagree in currency
+          words:  ten … euros = EUR 10.00
+          figure: £10 = GBP 10.00
+        stdin: 1 pair, 1 disagrees
+
+        """,
+    }
+  })
+}
+
+test "only a wording with no problems exits with 0" with scenarios {
+  with_tool(() => {
+    expect run_command("check good") == CommandResult { stdout: "good: 1 pair, 1 agrees\n" }
+    expect run_command("check -", input: "") == CommandResult { stdout: "stdin: 0 pairs\n" }
+    expect run_command("check", input: "ten euros (€1O)").exit_code == 1
+    expect run_command("check policy good")
+      == CommandResult { exit_code: 1, stdout: problems + "good: 1 pair, 1 agrees\n" }
+  })
+}
+
+test "--all lists what agrees, and the labels" with scenarios {
+  with_tool(() => {
+    expect run_command("check --all", input: "Clause one (2):\r\n> twenty-\r\n> one (21)").stdout
+      == """
+        stdin:1:12: (2) is taken as a label
+        stdin:2:3: words and figure agree
+          words:  twenty-one = 21
+          figure: 21 = 21
+        stdin: 1 pair, 1 agrees, 1 label left alone
+
+        """
+  })
+}
+
+test "a file that can't be read exits with 2, and the rest are still checked" with scenarios {
+  with_tool(() => {
+    write_file("latin", concat(["ten pounds (", [0xa3], "11)"]))
+    expect run_command("check missing latin policy") == CommandResult {
+      exit_code: 2,
+      stdout: problems,
+      stderr: "agree: missing: no such file or folder\nagree: latin: it isn't UTF-8 text\n",
+    }
+
+    expect run_command("").exit_code == 2
+  })
+}

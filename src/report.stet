@@ -1,0 +1,103 @@
+// Words the findings for the person who has to mend the wording.
+import printf
+import ./amount { Amount }
+import ./glyphs
+import ./pair { Pair, Side, Span }
+import ./pairing { Findings }
+
+// What's said about one place. `start` is a byte offset in the wording.
+data Entry { start: Int, text: Text }
+
+// Lists each problem, and with `lists_all` everything else that was looked at too.
+pub fn listing(file: Str, wording: Str, findings: Findings, lists_all: Bool) -> Text {
+  listed = findings.pairs.filter(pair => lists_all or pair.verdict() != :agrees)
+  var entries = listed.map(pair => pair_entry(wording, pair))
+  if lists_all {
+    for span in findings.labels {
+      entries.push(Entry { start: span.start, text: "{quote(wording, span)} is taken as a label" })
+    }
+  }
+
+  entries.sort_by(entry => entry.start)
+  var lines = "", position = Position {}
+  for entry in entries {
+    position.advance(wording, entry.start)
+    lines.add(
+      "{printf.replace_control_chars(file)}:{position.line}:{position.column}: {entry.text}\n"
+    )
+  }
+
+  lines
+}
+
+pub fn summary(file: Str, findings: Findings) -> Text {
+  verdicts = findings.pairs.map(pair => pair.verdict())
+  counts: List<(Int, Str, Str)> = [
+    (verdicts.count(verdict => verdict == :agrees), "agrees", "agree"),
+    (verdicts.count(verdict => verdict is :disagrees(_)), "disagrees", "disagree"),
+    (verdicts.count(verdict => verdict == :unreadable), "can't be read", "can't be read"),
+    (findings.labels.size, "label left alone", "labels left alone"),
+  ]
+
+  var parts: List<Text> = [verdicts.size.with_noun("pair", "pairs")]
+  for (count, singular, plural) in counts {
+    if count > 0 { parts.push(count.with_noun(singular, plural)) }
+  }
+
+  "{printf.replace_control_chars(file)}: {parts.join(", ")}\n"
+}
+
+fn pair_entry(wording: Str, pair: Pair) -> Entry {
+  heading = match pair.verdict() {
+    :agrees => "words and figure agree"
+    :disagrees(difference) => "words and figure disagree {difference.text}"
+    :unreadable => "words and figure can't be compared"
+  }
+
+  words = side_text(wording, pair.words, pair.words_amount())
+  figure = side_text(wording, pair.figure, pair.figure_amount())
+  Entry {
+    start: min(pair.words.span.start, pair.figure.span.start),
+    text: "{heading}\n  words:  {words}\n  figure: {figure}",
+  }
+}
+
+fn side_text(wording: Str, side: Side, amount: Amount?) -> Text {
+  var text = quote(wording, side.span)
+  if side.unit is some(unit) { text.add(" … {quote(wording, unit)}") }
+  if amount is some(known) { "{text} = {known.show()}" } else { "{text} (can't be read)" }
+}
+
+// Returns a passage on one line, without its emphasis marks.
+fn quote(wording: Str, span: Span) -> Text {
+  var text = "", at = span.start
+  while glyphs.next(wording, at) is some(glyph) and glyph.start < span.end {
+    if glyph.char == glyphs.blank {
+      text.add(wording[glyph.start..glyph.end])
+    } else if not glyph.char.is_space() and glyph.char != '>' {
+      text.push_char(glyph.char)
+    } else if not text.ends_with(" ") and not text.ends_with("-") {
+      text.push(' ')
+    }
+
+    at = glyph.end
+  }
+
+  printf.replace_control_chars(text)
+}
+
+// It only moves forward, so that a long wording is gone through once.
+type Position { offset: Int = 0, line: Int = 1, column: Int = 1 }
+
+fn Position.advance(edit self, wording: Str, offset: Int) {
+  for char in wording[@offset..offset].chars {
+    if char == '\n' {
+      @line += 1
+      @column = 1
+    } else {
+      @column += 1
+    }
+  }
+
+  @offset = offset
+}
