@@ -21,9 +21,12 @@ pub fn find(wording: Str) -> Findings {
   all_brackets = brackets.find(all_terms)
   var proposed = List<(Bracket, Pair)>(), candidates = Map<Int, Candidate>()
   for bracket in all_brackets {
-    (pair, candidate) = words_then_figure(all_terms, bracket) else continue
-    proposed.push((bracket, pair))
-    candidates[bracket.open] = candidate
+    if words_then_figure(all_terms, bracket) is some((pair, candidate)) {
+      proposed.push((bracket, pair))
+      candidates[bracket.open] = candidate
+    } else if qualified_words_then_figure(all_terms, bracket) is some(pair) {
+      proposed.push((bracket, pair))
+    }
   }
 
   label_opens = labels.find(all_terms, all_brackets, candidates)
@@ -72,6 +75,47 @@ fn words_then_figure(terms: [Term], bracket: Bracket) -> (Pair, Candidate)? {
   is_measured = not is_complete and terms.get(bracket.end + 1)?.meaning is some(:measure(_))
   is_counting = unit is not none or is_measured
   (pair, Candidate { first: phrase.first, stated: phrase.stated, is_counting, is_complete })
+}
+
+// Pairs "ten dollars any one vessel ($10)" or "five per cent per annum (5%)". At that distance,
+// only a figure of the words' own kind is taken to repeat them.
+fn qualified_words_then_figure(terms: [Term], bracket: Bracket) -> Pair? {
+  held = try bracket.figure(terms)
+  end = try qualifier_start(terms, bracket.open)
+  phrase = try phrases.ending_at(terms, end)
+  if not is_same_kind(phrase.stated, held.stated) { return none }
+
+  Pair {
+    words: Side { span: span_of(terms[phrase.first..end]), stated: phrase.stated },
+    figure: Side { span: span_of(bracket.content(terms)[..held.size]), stated: held.stated },
+  }
+}
+
+const max_qualifier_words = 6
+
+// Finds a few words before `end` that follow a unit, and only say what the amount applies to.
+fn qualifier_start(terms: [Term], end: Int) -> Int? {
+  from = max(end - max_qualifier_words - 1, 0)
+  start = from + 1 + (try terms[from..end].find_last_where(term => term.is_unit()))
+  qualifier = terms[start..end]
+  if (try qualifier.first()).text is not "per" | "each" | "any" | "every" | "a" | "in" | "of" {
+    return none
+  }
+
+  for at, term in qualifier {
+    is_idiom =
+      (qualifier.get(at - 1)?.text else "", term.text[..]) is ("each", "and") | ("any", "one")
+    is_neutral = term.meaning is :word | :measure(_) | :reference and not changes_amount(term.text)
+    if term.gap == :paragraph or not (is_idiom or is_neutral) { return none }
+  }
+
+  start
+}
+
+// After one of these, a figure is likely to be some other amount.
+fn changes_amount(word: Str) -> Bool {
+  word is "and" | "or" | "but" | "plus" | "less" | "minus" | "with" | "to" | "than" | "over"
+    | "excess"
 }
 
 // Returns where the words would end, after stepping back over what may stand before the bracket.

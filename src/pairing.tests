@@ -86,3 +86,22 @@ test "other brackets are left alone" {
     == ""
   expect pairs("(€5) ten") == ""
 }
+
+test "a short qualifier may stand between money or a rate and its figure" {
+  expect pairs("ten euros any one vessel (€20)") == "EUR 10.00 ≠ EUR 20.00"
+  expect pairs("ten euros each and every loss (€10)") == "EUR 10.00 = EUR 10.00"
+  expect pairs("ten euros a day (€10)") == "EUR 10.00 = EUR 10.00"
+  expect pairs("five per cent per annum (6%)") == "5% ≠ 6%"
+}
+
+test "a figure for something else nearby isn't paired" {
+  wording = each(
+    "ten per cent of the value (€500)",
+    "ten euros per day less the fee (€5)",
+    "ten euros covers surveys (€5)",
+    "ten euros per day. Fee (€5)",
+    "ten euros per day (5)",
+    "ten euros in the event that the vessel is late (€5)",
+  )
+  expect pairs(wording) == ""
+}
