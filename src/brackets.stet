@@ -87,3 +87,16 @@ pub fn Bracket.has_unknown_currency(self, terms: [Term]) -> Bool {
     else => false
   }
 }
+
+// The unit after the bracket, if the words end without one and it doesn't begin another amount.
+pub fn Bracket.shared_unit(self, terms: [Term], last_word: Term, figure: Stated?) -> Term? {
+  unit = try terms.get(@end + 1)
+  if not @is_closed or not unit.is_unit() or last_word.is_unit() { return none }
+
+  is_prefix = amount.is_plain(figure)
+    and unit.meaning is :currency(_)
+    and terms.get(@end + 2) is some(next)
+    and not next.gap.starts_line()
+    and (next.meaning == :numeral or next.is_number_word())
+  if is_prefix { none } else { unit }
+}

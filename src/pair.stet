@@ -1,9 +1,14 @@
 // A pair of words and a figure, and whether the two agree.
 import ./amount { Amount, Difference, Stated }
 import ./ratio
+import ./terms { Term }
 
 // Byte offsets in the wording.
 pub data Span { start: Int, end: Int }
+
+pub fn span_of(terms: [Term]) -> Span {
+  Span { start: terms[0].start, end: terms[terms.size - 1].end }
+}
 
 // `stated` is none if the side can't be read. `unit` is where its unit stands, if that's apart from
 // the rest, as in "ten (10) per cent".

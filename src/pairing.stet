@@ -1,9 +1,10 @@
 // Decides which words and figures in a wording form pairs.
-import ./amount { Stated }
+import ./amount { is_plain, is_same_kind }
 import ./brackets { Bracket, Held }
 import ./labels { Candidate }
-import ./pair { Pair, Side, Span }
+import ./pair { Pair, Side, Span, span_of }
 import ./phrases { Context }
+import ./restated
 import ./terms { Term }
 
 // `labels` are the brackets that follow an amount in words, but were taken as labels. Each list is
@@ -25,6 +26,8 @@ pub fn find(wording: Str) -> Findings {
       proposed.push((bracket, pair))
       candidates[bracket.open] = candidate
     } else if qualified_words_then_figure(all_terms, bracket) is some(pair) {
+      proposed.push((bracket, pair))
+    } else if restated.figure_then_words(all_terms, bracket) is some(pair) {
       proposed.push((bracket, pair))
     }
   }
@@ -49,7 +52,7 @@ fn words_then_figure(terms: [Term], bracket: Bracket) -> (Pair, Candidate)? {
 
   held = known else Held { stated: none, size: bracket.end - bracket.first }
   end = try words_end(terms, bracket, held)
-  unit = shared_unit(terms, end, bracket, held)
+  unit = bracket.shared_unit(terms, terms[end - 1], held.stated)
   is_count = is_plain(held.stated)
     and held.stated?.amount.value.is_whole() == some(true)
     and terms[end - 1].is_number_word()
@@ -135,29 +138,4 @@ fn words_end(terms: [Term], bracket: Bracket, held: Held) -> Int? {
 
   if end > 1 and terms[end - 1].text is "only" | "exactly" { end -= 1 }
   end
-}
-
-// The unit after the bracket, if the words end without one and it doesn't begin another amount.
-fn shared_unit(terms: [Term], words_end: Int, bracket: Bracket, held: Held) -> Term? {
-  unit = try terms.get(bracket.end + 1)
-  if not bracket.is_closed or not unit.is_unit() or terms[words_end - 1].is_unit() { return none }
-
-  is_prefix = is_plain(held.stated)
-    and unit.meaning is :currency(_)
-    and terms.get(bracket.end + 2) is some(next)
-    and not next.gap.starts_line()
-    and (next.meaning == :numeral or next.is_number_word())
-  if is_prefix { none } else { unit }
-}
-
-fn is_plain(stated: Stated?) -> Bool { stated?.amount.unit == some(:number) }
-
-// Whether both are money, or both are rates.
-fn is_same_kind(first: Stated?, second: Stated?) -> Bool {
-  (first?.amount.unit, second?.amount.unit) is (some(:money(_)), some(:money(_)))
-    | (some(:rate(_)), some(:rate(_)))
-}
-
-fn span_of(terms: [Term]) -> Span {
-  Span { start: terms[0].start, end: terms[terms.size - 1].end }
 }

@@ -105,3 +105,35 @@ test "a figure for something else nearby isn't paired" {
   )
   expect pairs(wording) == ""
 }
+
+test "a figure pairs with the words in the bracket after it" {
+  expect pairs("USD 500.- (say: US Dollars Five Hundred only)") == "USD 500.00 = USD 500.00"
+  expect pairs("in 2027 €1 500 (fifteen hundred pounds)") == "GBP 1,500.00 ≠ EUR 1,500.00"
+  expect pairs("within 30 (thirteen) days, 5 days (five days)") == "13 ≠ 30; 5 = 5"
+  expect pairs("at 10 (ten) per cent, 2½% (two and a half percent)") == "10% = 10%; 2.5% = 2.5%"
+  expect pairs("10,000 (ten thousand euros)") == "EUR 10,000.00 = EUR 10,000.00"
+  expect pairs("€10 (twenty euros a day)") == "EUR 20.00 ≠ EUR 10.00"
+}
+
+test "a slip in a figure or in its bracketed words is reported" {
+  expect pairs("€10,00 (ten euros), €10 00 (ten euros)") == "EUR 10.00 ≠ ?; EUR 10.00 ≠ ?"
+  expect pairs("10,00% (ten per cent)") == "10% ≠ ?"
+  words = each("twenty thirty euros", "fourty euros", "one hundred fourty five euros")
+  expect pairs("€40 ({words})") == "? ≠ EUR 40.00"
+}
+
+test "other numbers before a bracket, and other words in it, are left alone" {
+  wording = each(
+    "Clause 5 (two)",
+    "Layer 1 (five million euros)",
+    "4.2 (one)",
+    "on 1/1/09 (two)",
+    "€500 (two vessels)",
+    "€500 (minimum ten euros)",
+    "€500 (in euros)",
+    "€500 (first)",
+    "12 months (one year)",
+    "€500 ()",
+  )
+  expect pairs(wording) == ""
+}
