@@ -58,3 +58,9 @@ pub fn minor_parts(currencies: Currencies) -> u64? {
   places = currencies[0].places
   if currencies.all(currency => currency.places == places) { u64(10.pow(places)) } else { none }
 }
+
+pub fn Currency.minor_noun(self, is_one: Bool) -> Str {
+  require @places > 0
+
+  names(@minor)[if is_one { 0 } else { 1 }]
+}

@@ -1,4 +1,5 @@
 // The words and phrases that matter in an amount, and what each means.
+import unicode
 import ./amount { Rate }
 import ./currency { Currencies, Currency, names }
 import ./tokens { Token }
@@ -101,7 +102,7 @@ pub fn extend_phrase(edit phrase: Text, token: Token) {
     phrase.push(' ')
   }
 
-  phrase.add(token.text.lower_ascii())
+  phrase.add(unicode.lower(token.text))
 }
 
 fn build() -> Vocabulary {
