@@ -54,6 +54,17 @@ fn stand_in(rest: [u8]) -> (Char, Int)? {
     return (blank, marker.size)
   }
 
+  // "[____]" is one blank, and not a blank in a bracket.
+  if rest[0] == '[' {
+    end = if rest[1..].starts_with("{blank}") {
+      1 + blank.utf8_size()
+    } else {
+      rest.skip(1, underscores)
+    }
+
+    if end > 1 and rest.get(end) == some(']') { return (blank, end + 1) }
+  }
+
   (spelling, char) = try stand_ins.first_where(((spelling, _)) => rest.starts_with(spelling))
   (char, spelling.size)
 }

@@ -80,3 +80,22 @@ test "a file that can't be read exits with 2, and the rest are still checked" wi
     expect run_command("").exit_code == 2
   })
 }
+
+test "an unfilled blank is a problem, but a line for a signature isn't" with scenarios {
+  with_tool(() => {
+    input = "Pay ____ euros (€5) and [words].\nWitness ______ (1)\nDate ______"
+    expect run_command("check", input: input) == CommandResult {
+      exit_code: 1,
+      stdout: """
+        stdin:1:5: a blank isn't filled
+          words:  ____ euros
+          figure: €5 = EUR 5.00
+        stdin:1:25: [words] has no figure of its own
+        stdin: 1 pair, 2 blanks unfilled
+
+        """,
+    }
+
+    expect run_command("check", input: "[WORDS]").exit_code == 1
+  })
+}

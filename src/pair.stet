@@ -14,16 +14,21 @@ pub fn span_of(terms: [Term]) -> Span {
 // the rest, as in "ten (10) per cent".
 pub data Side { span: Span, stated: Stated?, unit: Span? = none }
 
-pub data Pair { words: Side, figure: Side }
+// A blank among a pair's words.
+// - `has_unit` is true if the words around it already name a currency or a rate.
+// - `passage` is enough of the wording to read the pair again, once the blank is filled.
+pub data Blank { span: Span, has_unit: Bool, passage: Span }
 
-pub type Verdict = agrees | disagrees(Difference) | unreadable
+pub data Pair { words: Side, figure: Side, blank: Blank? = none }
+
+pub type Verdict = agrees | disagrees(Difference) | unreadable | blank
 
 pub fn Pair.verdict(self) -> Verdict {
   // A pair agrees exactly if both of the amounts that it's reported with are the same.
   claim (result == :agrees)
     == (@words_amount() is some(a) and @figure_amount() is some(b) and amount.is_same_amount(a, b))
 
-  words = @words_amount() else return :unreadable
+  words = @words_amount() else return if @blank is none { :unreadable } else { :blank }
   figure = @figure_amount() else return :unreadable
   if amount.difference(words, figure) is some(difference) {
     :disagrees(difference)

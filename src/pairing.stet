@@ -1,20 +1,22 @@
 // Decides which words and figures in a wording form pairs.
 import ./amount { is_plain, is_same_kind }
+import ./blanks
 import ./brackets { Bracket, Held }
 import ./labels { Candidate }
 import ./pair { Pair, Side, Span, span_of }
-import ./phrases { Context }
+import ./phrases { Context, Phrase }
 import ./restated
 import ./terms { Term }
 
-// `labels` are the brackets that follow an amount in words, but were taken as labels. Each list is
-// in the order of the wording.
-pub data Findings { pairs: List<Pair> = [], labels: List<Span> = [] }
+// Each list is in the order of the wording.
+// - `labels`: the brackets that follow an amount in words, but were taken as labels.
+// - `stray_blanks`: the blanks that are marked for words, but have no figure.
+pub data Findings { pairs: List<Pair> = [], labels: List<Span> = [], stray_blanks: List<Span> = [] }
 
 pub fn Findings.is_clean(self) -> Bool {
-  claim result == every pair in @pairs { pair.verdict() == :agrees }
+  claim result == (@stray_blanks.is_empty() and every pair in @pairs { pair.verdict() == :agrees })
 
-  @pairs.all(pair => pair.verdict() == :agrees)
+  @stray_blanks.is_empty() and @pairs.all(pair => pair.verdict() == :agrees)
 }
 
 pub fn find(wording: Str) -> Findings {
@@ -37,11 +39,12 @@ pub fn find(wording: Str) -> Findings {
   for (bracket, pair) in take proposed {
     if label_opens.has(bracket.open) {
       findings.labels.push(span_of(all_terms[bracket.open..bracket.end + 1]))
-    } else {
-      findings.pairs.push(pair)
+    } else if blanks.noted(pair, all_terms, bracket) is some(kept) {
+      findings.pairs.push(kept)
     }
   }
 
+  findings.stray_blanks = blanks.stray(all_terms, findings.pairs)
   findings
 }
 
@@ -63,7 +66,7 @@ fn words_then_figure(terms: [Term], bracket: Bracket) -> (Pair, Candidate)? {
     return none
   }
 
-  if held.has_remark and not is_same_kind(phrase.stated, held.stated) { return none }
+  if held.has_remark and not could_repeat(held, phrase, terms[phrase.first..end]) { return none }
 
   pair = Pair {
     words: Side {
@@ -86,7 +89,7 @@ fn qualified_words_then_figure(terms: [Term], bracket: Bracket) -> Pair? {
   held = try bracket.figure(terms)
   end = try qualifier_start(terms, bracket.open)
   phrase = try phrases.ending_at(terms, end)
-  if not is_same_kind(phrase.stated, held.stated) { return none }
+  if not could_repeat(held, phrase, terms[phrase.first..end]) { return none }
 
   Pair {
     words: Side { span: span_of(terms[phrase.first..end]), stated: phrase.stated },
@@ -94,12 +97,19 @@ fn qualified_words_then_figure(terms: [Term], bracket: Bracket) -> Pair? {
   }
 }
 
+// Whether the figure is of the words' own kind. A blank is of any kind that has a unit.
+fn could_repeat(held: Held, phrase: Phrase, words: [Term]) -> Bool {
+  is_same_kind(phrase.stated, held.stated)
+    or (words.any(term => term.meaning == :blank) and not is_plain(held.stated))
+}
+
 const max_qualifier_words = 6
 
 // Finds a few words before `end` that follow a unit, and only say what the amount applies to.
 fn qualifier_start(terms: [Term], end: Int) -> Int? {
   from = max(end - max_qualifier_words - 1, 0)
-  start = from + 1 + (try terms[from..end].find_last_where(term => term.is_unit()))
+  start =
+    from + 1 + (try terms[from..end].find_last_where(term => term.is_unit() or term.is_marker()))
   qualifier = terms[start..end]
   if (try qualifier.first()).text is not "per" | "each" | "any" | "every" | "a" | "in" | "of" {
     return none

@@ -8,7 +8,8 @@ import ./words
 // unreadable. The longest whole number that has a name takes about 80.
 pub const max_terms = 200
 
-// `first` is the index of its first term. `stated` is none if the words are garbled.
+// `first` is the index of its first term. `stated` is none if the words are garbled, or if they
+// have a blank in them.
 pub data Phrase { first: Int, stated: Stated? }
 
 // - `unit`: one that the words share from after their bracket, as in "ten (10) per cent".
@@ -22,6 +23,8 @@ pub fn ending_at(terms: [Term], end: Int, context: Context = Context {}) -> Phra
 
   start = run_start(terms, end, context.is_count)
   run = terms[start..end]
+  if run.any(term => term.meaning == :blank) { return unread(terms, start, end) }
+
   if not run.any(term => term.is_number_word()) {
     if end > start + 1
         and read(terms[end - 2..end], none) is some(stated)
@@ -36,16 +39,15 @@ pub fn ending_at(terms: [Term], end: Int, context: Context = Context {}) -> Phra
     }
   }
 
-  garbled = Phrase {
-    first: start + (try run.find_where(term => not is_connector(term))),
-    stated: none,
-  }
-
+  garbled = unread(terms, start, end)
   if run.size > max_terms { return garbled }
 
   for first in start..end {
     if terms[first].text == "point" and follows_determiner(terms, first) { continue }
     stated = read(terms[first..end], context.unit) else continue
+
+    // $2 million
+    if terms[first].is_unit() and terms[first + 1].meaning == :numeral { return none }
     if first > start and is_stray_number(terms, first - 1) { return garbled }
 
     // What can be read of "fourty-five" is only a part of it.
@@ -54,6 +56,14 @@ pub fn ending_at(terms: [Term], end: Int, context: Context = Context {}) -> Phra
   }
 
   if last.meaning is :ordinal(_) { none } else { garbled }
+}
+
+// All of a run, apart from any connectors that it begins with.
+fn unread(terms: [Term], start: Int, end: Int) -> Phrase? {
+  Phrase {
+    first: start + (try terms[start..end].find_where(term => not is_connector(term))),
+    stated: none,
+  }
 }
 
 pub fn read(phrase: [Term], unit: Term?) -> Stated? {
@@ -72,7 +82,7 @@ pub fn is_amount_term(terms: [Term], at: Int) -> Bool {
       or terms.get(at + 1)?.meaning is some(:scale(_) | :minor(_))
   }
 
-  term.is_number_word() or term.is_unit() or is_connector(term)
+  term.is_number_word() or term.is_unit() or is_connector(term) or term.meaning == :blank
 }
 
 // Goes back over the terms that could belong to the amount, and at most one more than `max_terms`.
@@ -80,6 +90,8 @@ fn run_start(terms: [Term], end: Int, is_count: Bool) -> Int {
   var start = end - 1
   while start > 0 and end - start <= max_terms and is_amount_term(terms, start - 1) {
     before = terms[start - 1]
+
+    if before.meaning == :blank and stands_alone(terms[start..end]) { break }
     if starts_afresh(terms, start) or (is_count and (before.is_unit() or before.text == "of")) {
       break
     }
@@ -88,6 +100,12 @@ fn run_start(terms: [Term], end: Int, is_count: Bool) -> Int {
   }
 
   start
+}
+
+// Whether the terms after a blank need nothing from it, as in "Signed ______ Ten dollars".
+fn stands_alone(rest: [Term]) -> Bool {
+  first = if rest.size > 1 and rest[0].meaning is :currency(_) { rest[1] } else { rest[0] }
+  first.meaning is :small(_) | :tens(_) or rest[0].text is "," | "a" | "of"
 }
 
 // Whether a term begins a paragraph, or the line after a heading such as "Section Twenty". A blank

@@ -29,6 +29,10 @@ test last_amount {
   "fourty thousand euros"                 => "thousand euros?"
   "within fourty-five"                    => "fourty-five?"
   "one hundred thousnd euros"             => "thousnd euros?"
+  "Signed ____ Ten euros"                 => "EUR 10.00"
+  "of ____ and 00/100 euros"              => "____ and 00/100 euros?"
+  "Assured ____ Euros Ten"                => "EUR 10.00"
+  "$2 million"                            => none
   "payable in euros"                      => none
   "for a euro"                            => "EUR 1.00"
   "50 cents"                              => none

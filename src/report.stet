@@ -12,6 +12,13 @@ data Entry { start: Int, text: Text }
 pub fn listing(file: Str, wording: Str, findings: Findings, lists_all: Bool) -> Text {
   listed = findings.pairs.filter(pair => lists_all or pair.verdict() != :agrees)
   var entries = listed.map(pair => pair_entry(wording, pair))
+  for span in findings.stray_blanks {
+    entries.push(Entry {
+      start: span.start,
+      text: "{quote(wording, span)} has no figure of its own",
+    })
+  }
+
   if lists_all {
     for span in findings.labels {
       entries.push(Entry { start: span.start, text: "{quote(wording, span)} is taken as a label" })
@@ -32,10 +39,12 @@ pub fn listing(file: Str, wording: Str, findings: Findings, lists_all: Bool) -> 
 
 pub fn summary(file: Str, findings: Findings) -> Text {
   verdicts = findings.pairs.map(pair => pair.verdict())
+  blanks = verdicts.count(verdict => verdict == :blank) + findings.stray_blanks.size
   counts: List<(Int, Str, Str)> = [
     (verdicts.count(verdict => verdict == :agrees), "agrees", "agree"),
     (verdicts.count(verdict => verdict is :disagrees(_)), "disagrees", "disagree"),
     (verdicts.count(verdict => verdict == :unreadable), "can't be read", "can't be read"),
+    (blanks, "blank unfilled", "blanks unfilled"),
     (findings.labels.size, "label left alone", "labels left alone"),
   ]
 
@@ -52,20 +61,25 @@ fn pair_entry(wording: Str, pair: Pair) -> Entry {
     :agrees => "words and figure agree"
     :disagrees(difference) => "words and figure disagree {difference.text}"
     :unreadable => "words and figure can't be compared"
+    :blank => "a blank isn't filled"
   }
 
-  words = side_text(wording, pair.words, pair.words_amount())
-  figure = side_text(wording, pair.figure, pair.figure_amount())
+  words = quote_side(wording, pair.words)
+    + if pair.blank is none { reading(pair.words_amount()) } else { "" }
+  figure = quote_side(wording, pair.figure) + reading(pair.figure_amount())
   Entry {
     start: min(pair.words.span.start, pair.figure.span.start),
     text: "{heading}\n  words:  {words}\n  figure: {figure}",
   }
 }
 
-fn side_text(wording: Str, side: Side, amount: Amount?) -> Text {
-  var text = quote(wording, side.span)
-  if side.unit is some(unit) { text.add(" … {quote(wording, unit)}") }
-  if amount is some(known) { "{text} = {known.show()}" } else { "{text} (can't be read)" }
+fn reading(amount: Amount?) -> Text {
+  if amount is some(known) { " = {known.show()}" } else { " (can't be read)" }
+}
+
+fn quote_side(wording: Str, side: Side) -> Text {
+  text = quote(wording, side.span)
+  if side.unit is some(unit) { "{text} … {quote(wording, unit)}" } else { text }
 }
 
 // Returns a passage on one line, without its emphasis marks.

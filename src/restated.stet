@@ -65,7 +65,7 @@ fn words_within(terms: [Term], bracket: Bracket, content: [Term], figure: Leadin
   run = leading[..(leading.find_last_where(term => not phrases.is_connector(term)) else -1) + 1]
   rest = content[run.size..]
 
-  if run.any(term => term.is_number_word()) {
+  if run.any(term => term.is_number_word() or term.meaning == :blank) {
     unit = if rest.is_empty() {
       bracket.shared_unit(terms, run[run.size - 1], figure.stated)
     } else {

@@ -1,6 +1,7 @@
 // Turns a wording into terms: tokens, or phrases of several, with what they mean.
 import unicode
 import ./currency
+import ./glyphs
 import ./tokens { Gap, Token }
 import ./vocabulary { Meaning, english }
 
@@ -27,6 +28,9 @@ pub fn Term.is_number_word(self) -> Bool {
 }
 
 pub fn Term.is_unit(self) -> Bool { @meaning is :currency(_) | :minor(_) | :rate(_) }
+
+// Whether it's a blank that can only be meant for words. A line may be for a name or a signature.
+pub fn Term.is_marker(self) -> Bool { @meaning == :blank and glyphs.blank_markers.has(@text) }
 
 // Mends "thou-sand", but leaves "twenty-five" as two words.
 fn join_broken_words(take pieces: List<Token>) -> List<Token> {

@@ -38,6 +38,7 @@ test "a numeral keeps its separators, but not the punctuation after it" {
 }
 
 test "blanks are told from emphasis" {
+  expect outline("[___] [●] [_a_]") == "? ? [|a|]"
   expect outline("___ ___ten___ _____(5) [words] \\_\\_\\_\\_ __") == "? ten ?|(|5|) ? ?"
 }
 

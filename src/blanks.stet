@@ -1,0 +1,42 @@
+// Finds the blank among a pair's words.
+import ./amount
+import ./brackets { Bracket }
+import ./pair { Blank, Pair, Span, span_of }
+import ./terms { Term }
+
+// Returns the pair with its blank noted, if it has one. Returns none if that turns out to be a line
+// for something else, as in "Witness ______ (1)".
+pub fn noted(take pair: Pair, terms: [Term], bracket: Bracket) -> Pair? {
+  first = index_at(terms, pair.words.span.start)
+  words = terms[first..index_at(terms, pair.words.span.end)]
+  at = words.find_last_where(term => term.meaning == :blank) else return pair
+
+  has_unit = pair.words.unit is not none
+    or words[at..].any(term => term.is_unit())
+    or words.get(at - 1)?.meaning is some(:currency(_) | :minor(_))
+  is_in_sentence = terms.get(bracket.end + 1) is some(next)
+    and next.meaning is :word | :measure(_)
+    and not next.gap.starts_line()
+  is_bare = amount.is_plain(pair.figure.stated) and not has_unit
+  if is_bare and not is_in_sentence and not words[at].is_marker() { return none }
+
+  // The term on either side can change how the pair reads, as in "any one" or "per cent".
+  from = max(min(first, index_at(terms, pair.figure.span.start)) - 1, 0)
+  passage = span_of(terms[from..min(bracket.end + 2, terms.size)])
+  Pair { ..pair, blank: Blank { span: span_of([words[at]]), has_unit, passage } }
+}
+
+// The markers that aren't among any pair's words, and so have no figure to be filled from.
+pub fn stray(terms: [Term], pairs: [Pair]) -> List<Span> {
+  var paired = Set<Int>()
+  for pair in pairs {
+    if pair.blank is some(blank) { paired.add(blank.span.start) }
+  }
+
+  terms.filter(term => term.is_marker() and not paired.has(term.start)).map(term => span_of([term]))
+}
+
+// The index of the first term that begins at or after a byte offset.
+fn index_at(terms: [Term], offset: Int) -> Int {
+  terms.partition_point(term => term.start < offset)
+}
