@@ -97,6 +97,6 @@ pub fn Bracket.shared_unit(self, terms: [Term], last_word: Term, figure: Stated?
     and unit.meaning is :currency(_)
     and terms.get(@end + 2) is some(next)
     and not next.gap.starts_line()
-    and (next.meaning == :numeral or next.is_number_word())
+    and (next.meaning is :numeral | :blank or next.is_number_word())
   if is_prefix { none } else { unit }
 }

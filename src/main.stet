@@ -1,12 +1,14 @@
 // The command line, and all of the reading and printing.
 import cli
 import io
+import ./filling
 import ./pairing
 import ./report
 
 // Checks that the amounts in a wording are the same in words as in figures.
 type Command =
   | check(files: List<cli.FileOrDash>, CheckOptions)  // report each pair that disagrees
+  | fill(file: cli.FileOrDash?)                       // print the wording with its blanks filled
 
 data CheckOptions {
   all: Bool,  // also list the pairs that agree, and the labels
@@ -30,6 +32,7 @@ fn main() -> u8 {
   outcome = match command {
     :check([], options) => check(none, options)
     :check(files, options) => check_each(files, options)
+    :fill(file) => fill(file)
   }
 
   outcome.exit_code
@@ -57,6 +60,22 @@ fn check(file: cli.FileOrDash?, options: CheckOptions) -> Outcome {
   text = report.listing(name, wording, findings, options.all) + report.summary(name, findings)
   io.with_stdout(add => add(text)) catch e { return give_up(e) }
   if findings.is_clean() { :clean } else { :problems }
+}
+
+// Checks what it prints, so that a problem that's still there doesn't pass unnoticed.
+fn fill(file: cli.FileOrDash?) -> Outcome {
+  claim if result == :clean {
+    any pairing.find(_) returned findings { findings.is_clean() }
+  }
+
+  filled = filling.fill(read_wording(file) catch e { return give_up(e) })
+  findings = pairing.find(filled)
+  io.with_stdout(add => add(filled)) catch e { return give_up(e) }
+  if findings.is_clean() { return :clean }
+
+  name = name_of(file)
+  io.print_error(report.listing(name, filled, findings, lists_all: false).trim_end())
+  :problems
 }
 
 // Reads standard input if there's no file.

@@ -99,3 +99,27 @@ test "an unfilled blank is a problem, but a line for a signature isn't" with sce
     expect run_command("check", input: "[WORDS]").exit_code == 1
   })
 }
+
+test "fill prints the filled wording, and leaves the file alone" with scenarios {
+  with_tool(() => {
+    write_file("draft", "Pay *[words]* (€5).\n")
+    expect run_command("fill draft") == CommandResult { stdout: "Pay *five euros* (€5).\n" }
+    expect scenarios.read_file("draft") == "Pay *[words]* (€5).\n"
+    expect run_command("fill missing").exit_code == 2
+  })
+}
+
+test "fill reports a disagreement, and doesn't correct it" with scenarios {
+  with_tool(() => {
+    expect run_command("fill", input: "[words] (5%)\nten (11) days\n") == CommandResult {
+      exit_code: 1,
+      stdout: "five per cent (5%)\nten (11) days\n",
+      stderr: """
+        stdin:2:1: words and figure disagree in value
+          words:  ten = 10
+          figure: 11 = 11
+
+        """,
+    }
+  })
+}

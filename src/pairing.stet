@@ -1,10 +1,10 @@
 // Decides which words and figures in a wording form pairs.
-import ./amount { is_plain, is_same_kind }
+import ./amount { is_plain }
 import ./blanks
 import ./brackets { Bracket, Held }
 import ./labels { Candidate }
 import ./pair { Pair, Side, Span, span_of }
-import ./phrases { Context, Phrase }
+import ./phrases { Context, could_repeat }
 import ./restated
 import ./terms { Term }
 
@@ -40,6 +40,12 @@ pub fn find(wording: Str) -> Findings {
     if label_opens.has(bracket.open) {
       findings.labels.push(span_of(all_terms[bracket.open..bracket.end + 1]))
     } else if blanks.noted(pair, all_terms, bracket) is some(kept) {
+      // The words in "€7 (five euros (€5))" go with the figure that follows them, and not with
+      // both.
+      if findings.pairs.last() is some(last) and last.words.span.end > kept.words.span.start {
+        _ = findings.pairs.pop()
+      }
+
       findings.pairs.push(kept)
     }
   }
@@ -66,7 +72,9 @@ fn words_then_figure(terms: [Term], bracket: Bracket) -> (Pair, Candidate)? {
     return none
   }
 
-  if held.has_remark and not could_repeat(held, phrase, terms[phrase.first..end]) { return none }
+  if held.has_remark and not could_repeat(held.stated, phrase.stated, terms[phrase.first..end]) {
+    return none
+  }
 
   pair = Pair {
     words: Side {
@@ -89,18 +97,12 @@ fn qualified_words_then_figure(terms: [Term], bracket: Bracket) -> Pair? {
   held = try bracket.figure(terms)
   end = try qualifier_start(terms, bracket.open)
   phrase = try phrases.ending_at(terms, end)
-  if not could_repeat(held, phrase, terms[phrase.first..end]) { return none }
+  if not could_repeat(held.stated, phrase.stated, terms[phrase.first..end]) { return none }
 
   Pair {
     words: Side { span: span_of(terms[phrase.first..end]), stated: phrase.stated },
     figure: Side { span: span_of(bracket.content(terms)[..held.size]), stated: held.stated },
   }
-}
-
-// Whether the figure is of the words' own kind. A blank is of any kind that has a unit.
-fn could_repeat(held: Held, phrase: Phrase, words: [Term]) -> Bool {
-  is_same_kind(phrase.stated, held.stated)
-    or (words.any(term => term.meaning == :blank) and not is_plain(held.stated))
 }
 
 const max_qualifier_words = 6

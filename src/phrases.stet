@@ -70,6 +70,12 @@ pub fn read(phrase: [Term], unit: Term?) -> Stated? {
   if unit is some(shared) { words.read(phrase + [shared]) } else { words.read(phrase) }
 }
 
+// Whether a figure is of the words' own kind. Words with a blank are of any kind that has a unit.
+pub fn could_repeat(figure: Stated?, stated: Stated?, phrase: [Term]) -> Bool {
+  amount.is_same_kind(stated, figure)
+    or (phrase.any(term => term.meaning == :blank) and not amount.is_plain(figure))
+}
+
 pub fn is_connector(term: Term) -> Bool {
   term.text is "and" | "," | "of" | "a" | "an" | "point" | "no"
 }

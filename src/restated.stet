@@ -1,5 +1,5 @@
 // Pairs a figure with words in the bracket after it, as in "USD 500 (say five hundred dollars)".
-import ./amount { Stated, is_plain, is_same_kind }
+import ./amount { Stated, is_plain }
 import ./brackets { Bracket }
 import ./figures
 import ./numbers
@@ -65,6 +65,9 @@ fn words_within(terms: [Term], bracket: Bracket, content: [Term], figure: Leadin
   run = leading[..(leading.find_last_where(term => not phrases.is_connector(term)) else -1) + 1]
   rest = content[run.size..]
 
+  // Once it's filled, a blank before an inner bracket could pair with that one's figure instead.
+  if not bracket.is_closed and run.any(term => term.meaning == :blank) { return none }
+
   if run.any(term => term.is_number_word() or term.meaning == :blank) {
     unit = if rest.is_empty() {
       bracket.shared_unit(terms, run[run.size - 1], figure.stated)
@@ -80,7 +83,7 @@ fn words_within(terms: [Term], bracket: Bracket, content: [Term], figure: Leadin
       return side
     }
 
-    if is_same_kind(stated, figure.stated) { return side }
+    if phrases.could_repeat(figure.stated, stated, run) { return side }
   }
 
   // One unknown word among the amount's is a misspelling, unless an amount follows it whole, as in

@@ -1,0 +1,96 @@
+// Fills each blank with the words for its figure.
+import ./pair { Blank, Pair, Span }
+import ./pairing
+import ./spelling
+import ./terms { Casing }
+
+// The words that take the place of a span.
+data Filling { span: Span, words: Text }
+
+// A blank is left as it is if no words would make its pair agree.
+pub fn fill(wording: Str) -> Text {
+  splice(wording, pairing.find(wording).pairs.filter_map(pair => filling_for(wording, pair)))
+}
+
+fn filling_for(wording: Str, pair: Pair) -> Filling? {
+  // Only a blank is ever replaced, and only by words that have been read back.
+  claim if result is some(filling) {
+    pair.blank is some(blank)
+      and filling.span == blank.span
+      and reads_back(wording, blank, filling.words)
+  }
+
+  blank = try pair.blank
+  figure = try pair.figure.stated
+  choices: List<Text> = if blank.has_unit {
+    spelling.without_unit(figure)
+  } else {
+    [try spelling.with_unit(figure)]
+  }
+
+  for choice in choices {
+    words = spelling.in_casing(choice, casing_of(wording[blank.span.start..blank.span.end]))
+    spaced = with_spaces(wording, blank.span, words)
+    if reads_back(wording, blank, spaced) { return Filling { span: blank.span, words: spaced } }
+  }
+
+  none
+}
+
+table casing_of(marker: Str) -> Casing {
+  "[Words]" => :capitalized
+  "[WORDS]" => :upper
+  else      => :lower
+}
+
+// A blank may touch a word, as in "____dollars", but what fills it mustn't.
+fn with_spaces(wording: Str, blank: Span, words: Str) -> Text {
+  before = if wording.get(blank.start - 1) is some(byte) and byte.is_letter() { " " } else { "" }
+  after = if wording.get(blank.end) is some(byte) and byte.is_letter() { " " } else { "" }
+  before + words + after
+}
+
+// Whether the passage, with these words in its blank, has a pair that takes them all in and agrees.
+fn reads_back(wording: Str, blank: Blank, words: Str) -> Bool {
+  before = wording[blank.passage.start..blank.span.start]
+  after = wording[blank.span.end..blank.passage.end]
+  start = before.size + words.size - words.trim_start().size
+  end = before.size + words.trim_end().size
+  pairing.find(before + words + after).pairs.any(pair => {
+    pair.words.span.start <= start and end <= pair.words.span.end and pair.verdict() == :agrees
+  })
+}
+
+// Where the last of the fillings ends.
+spec fn end_of(fillings: [Filling]) -> Int {
+  if fillings.last() is some(last) { last.span.end } else { 0 }
+}
+
+// The wording as far as `end_of(fillings)`: each stretch that lies before a blank, and its filling.
+spec fn spliced(wording: [u8], fillings: [Filling]) -> [u8] {
+  last = fillings.last() else return []
+  earlier = fillings[..fillings.size - 1]
+  spliced(wording, earlier)
+    + (wording.slice(end_of(earlier), last.span.start) else [])
+    + last.words.bytes
+}
+
+// The fillings are in order, and don't overlap.
+fn splice(wording: Str, fillings: [Filling]) -> Text {
+  // Every byte outside the blanks is kept.
+  claim wording.bytes.slice(end_of(fillings), wording.size) is some(rest)
+    and result.bytes == spliced(wording.bytes, fillings) + rest
+
+  var filled = "", kept_from = 0
+  for at, filling in fillings {
+    invariant kept_from == end_of(fillings[..at])
+    invariant filled.bytes == spliced(wording.bytes, fillings[..at])
+
+    filled.add(wording[kept_from..filling.span.start])
+    filled.add(filling.words)
+    kept_from = filling.span.end
+  }
+
+  filled.add(wording[kept_from..])
+  filled
+}

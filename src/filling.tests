@@ -1,0 +1,84 @@
+test fill {
+  "**[words]** (USD 1,200.50)\r\n"          => "**one thousand two hundred US dollars and fifty cents** (USD 1,200.50)\r\n"
+  "[Words] (£21), [WORDS] (2½%)"            => "Twenty-One Pounds Sterling (£21), TWO POINT FIVE PER CENT (2½%)"
+  "within ____ (30) days, or [●] (€1 each)" => "within thirty (30) days, or one euro (€1 each)"
+  "[words] any one vessel (€5)"             => "five euros any one vessel (€5)"
+  "any one ____ (40) foot box"              => "any one forty (40) foot box"
+  "€5 (say ____ only), 30 (____) days"      => "€5 (say five euros only), 30 (thirty) days"
+}
+
+test "a unit that's already written isn't repeated" {
+  expect fill("____ (5) per cent, ____ per cent per annum (6%)")
+    == "five (5) per cent, six per cent per annum (6%)"
+  expect fill("US Dollars____only (USD 5.25)") == "US Dollars five and 25/100 only (USD 5.25)"
+  expect fill("____ and 00/100 euros (€5.00)") == "five and 00/100 euros (€5.00)"
+  expect fill("five euros and ____ cents (€5.25)") == "five euros and twenty-five cents (€5.25)"
+}
+
+test "a blank is left if no words would make its pair agree" {
+  wording = each(
+    "____ euros (£5)",
+    "____ (£5) euros",
+    "____ (€5,00)",
+    "ten thousand ____ (€10,500)",
+    "____ and five (5) days",
+    "____ euros and ____ cents (€5.25)",
+    "____ (¥500)",
+    "[words] and nothing",
+  )
+  expect fill(wording) == wording
+}
+
+test "a blank between two figures goes with the second" {
+  expect fill("€7( euros____ (2)") == "€7( euros two (2)"
+  expect disagreements("€7( euros two (2)") == 0
+  expect fill("5 days (____ days (6) more") == "5 days (six days (6) more"
+  expect fill("€7(____ (2)") == "€7(____ (2)"
+}
+
+test "a blank in a remark doesn't hide a disagreement" {
+  expect disagreements("€7 (five euros within ____ (2) days)") == 1
+}
+
+test "words that are already there, and blanks for other things, are left" {
+  wording = each(
+    "ten euros (€20)",
+    "Witness ______ (1)\nWitness ______ (2)",
+    "(1) the vessel ______\n(2) the voyage",
+    "Clause ____ (4) applies",
+    "Policy 12 (______)",
+  )
+  expect fill(wording) == wording
+}
+
+table Piece | text: Str {
+  marker    | "[words]"
+  line      | "____"
+  money     | " (€5.25)"
+  count     | " (2)"
+  figure    | "€7"
+  open      | "("
+  close     | ")"
+  five      | " five"
+  hundred   | " hundred"
+  euros     | " euros"
+  joiner    | " and "
+  days      | " days"
+  clause    | " Clause "
+  space     | " "
+  newline   | "\n"
+  bold      | "**"
+}
+
+fn disagreements(wording: Str) -> Int {
+  pairing.find(wording).pairs.count(pair => pair.verdict() is :disagrees(_))
+}
+
+test "filling neither makes a disagreement nor hides one" (pieces: List<Piece>) {
+  wording = pieces.map(piece => piece.text).join("")
+  expect disagreements(fill(wording)) == disagreements(wording)
+}
+
+test "the currency before a blank is the blank's, and not the last bracket's" {
+  expect disagreements("Clause five (2) euros ____ (2)") == 0
+}
