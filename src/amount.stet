@@ -78,7 +78,17 @@ pub fn Amount.show(self) -> Text {
     :money([only]) => "{only.code()} {@value.show(only.places)}"
     :money(several) => {
       nouns = Set.of(several.map(currency => currency.noun(is_one: false))).keys()
-      "{@value.show(several[0].places)} {nouns.join(" or ")}"
+
+      // "Fifty cents" could be dollars or euros, but it's cents in either.
+      first = several[0]
+      if nouns.size > 1
+          and several.all(
+            other => other.places == 2 and other.minor_noun(false) == first.minor_noun(false)
+          ) {
+        return "{@value.times(ratio.of(100)).show()} {first.minor_noun(is_one: false)}"
+      }
+
+      "{@value.show(first.places)} {nouns.join(" or ")}"
     }
   }
 }

@@ -6,13 +6,13 @@
 // - `minor`: the smallest unit, named as in `nouns`. `places` is its number of decimal places.
 pub table Currency | nouns: Str                | signs: Str                        | countries: Str         | minor: Str                              | places: Size {
   usd              | "dollar, dollars"         | "$"                               | "US, U.S., USA, U.S.A., United States, American" | "cent, cents" | 2
-  cad              | "dollar, dollars"         | "$, C$, CA$, Can$"                | "Canadian"             | "cent, cents, ¢"                        | 2
+  cad              | "dollar, dollars"         | "$, C$, CA$, Can$"                | "Canadian, Cdn"        | "cent, cents, ¢"                        | 2
   aud              | "dollar, dollars"         | "$, A$, AU$"                      | "Australian"           | "cent, cents, ¢"                        | 2
   nzd              | "dollar, dollars"         | "$"                               | "New Zealand, NZ"      | "cent, cents, ¢"                        | 2
   sgd              | "dollar, dollars"         | "$, S$, SG$"                      | "Singapore"            | "cent, cents, ¢"                        | 2
   hkd              | "dollar, dollars"         | "$"                               | "Hong Kong, HK"        | "cent, cents, ¢"                        | 2
   gbp              | "pound, pounds, sterling" | "£, stg"                          | "British, GB, UK"      | "penny, pence"                          | 2
-  eur              | "euro, euros"             | "€"                               | ""                     | "cent, cents, euro cent, euro cents"    | 2
+  eur              | "euro, euros"             | "€"                               | ""                     | "cent, cents, euro cent, euro cents, ¢" | 2
   chf              | "franc, francs"           | "SFr"                             | "Swiss"                | "centime, centimes, rappen"             | 2
   nok              | "krone, kroner"           | "kr, NKr"                         | "Norwegian"            | "øre, øre"                              | 2
   dkk              | "krone, kroner"           | "kr, DKr"                         | "Danish"               | "øre, øre"                              | 2

@@ -36,7 +36,7 @@ pub fn read_start(terms: [Term]) -> Figure? {
     rest = rest[2..]
   }
 
-  unit = if rest is [next, ..] { unit_of(next) } else { none }
+  unit = if rest is [next, ..] { unit_of(next, has_currency) } else { none }
   size = terms.size - rest.size + if unit is none { 0 } else { 1 }
   stated = match unit {
     some(:rate(_) | :minor(_)) if has_currency => return none
@@ -91,7 +91,8 @@ table abbreviated_scale(text: Str) -> Size? {
   else                         => none
 }
 
-fn unit_of(term: Term) -> vocabulary.Meaning? {
+// A country can finish a currency's name, as in "$10 Canadian".
+fn unit_of(term: Term, has_currency: Bool) -> vocabulary.Meaning? {
   if term.text == "p" and term.gap == :nothing { return :minor([:gbp]) }
-  if term.is_unit() { term.meaning } else { none }
+  if term.is_unit() or (has_currency and term.meaning is :country(_)) { term.meaning } else { none }
 }

@@ -13,6 +13,7 @@ test shown {
   "$10,000 CAD"     => "CAD 10,000.00"
   "U.S.$ 10 000"    => "USD 10,000.00"
   "Rs. 1,00,000/-"  => "INR 100,000.00 + / + -"
+  "$10 Canadian"    => "CAD 10.00"
   "£1.5m"           => "GBP 1,500,000.00"
   "2 million euros" => "EUR 2,000,000.00"
   "2m"              => "2 + m"

@@ -27,9 +27,7 @@ pub fn find(wording: Str) -> Findings {
     if words_then_figure(all_terms, bracket) is some((pair, candidate)) {
       proposed.push((bracket, pair))
       candidates[bracket.open] = candidate
-    } else if qualified_words_then_figure(all_terms, bracket) is some(pair) {
-      proposed.push((bracket, pair))
-    } else if restated.figure_then_words(all_terms, bracket) is some(pair) {
+    } else if other_pair(all_terms, bracket) is some(pair) {
       proposed.push((bracket, pair))
     }
   }
@@ -52,6 +50,13 @@ pub fn find(wording: Str) -> Findings {
 
   findings.stray_blanks = blanks.stray(all_terms, findings.pairs)
   findings
+}
+
+// The pairs whose bracket can't be a label, since it holds a unit or words.
+fn other_pair(terms: [Term], bracket: Bracket) -> Pair? {
+  qualified_words_then_figure(terms, bracket)
+    else misspelled_then_figure(terms, bracket)
+    else restated.figure_then_words(terms, bracket)
 }
 
 // Pairs "ten dollars ($10)", "ten (10) per cent" or "ten days (10)".
@@ -82,7 +87,7 @@ fn words_then_figure(terms: [Term], bracket: Bracket) -> (Pair, Candidate)? {
       stated: phrase.stated,
       unit: unit.map(term => span_of([term])),
     },
-    figure: Side { span: span_of(bracket.content(terms)[..held.size]), stated: held.stated },
+    figure: figure_side(terms, bracket, held),
   }
 
   is_complete = end < bracket.open or terms[end - 1].is_unit()
@@ -101,8 +106,29 @@ fn qualified_words_then_figure(terms: [Term], bracket: Bracket) -> Pair? {
 
   Pair {
     words: Side { span: span_of(terms[phrase.first..end]), stated: phrase.stated },
-    figure: Side { span: span_of(bracket.content(terms)[..held.size]), stated: held.stated },
+    figure: figure_side(terms, bracket, held),
   }
+}
+
+// Pairs "ten dolars ($10)", so that it's reported. The word has to begin as the figure's currency
+// does, since "two vessels ($10)" is no pair.
+fn misspelled_then_figure(terms: [Term], bracket: Bracket) -> Pair? {
+  held = try bracket.figure(terms)
+  :money(currencies) = (try held.stated).amount.unit else return none
+  word = try terms.get(bracket.open - 1)
+  is_alike =
+    currencies.any(currency => word.text.starts_with(currency.noun(is_one: true).first_bytes(3)))
+  if word.meaning != :word or not is_alike { return none }
+
+  phrase = try phrases.ending_at(terms, bracket.open - 1)
+  Pair {
+    words: Side { span: span_of(terms[phrase.first..bracket.open]), stated: none },
+    figure: figure_side(terms, bracket, held),
+  }
+}
+
+fn figure_side(terms: [Term], bracket: Bracket, held: Held) -> Side {
+  Side { span: span_of(bracket.content(terms)[..held.size]), stated: held.stated }
 }
 
 const max_qualifier_words = 6

@@ -76,6 +76,7 @@ test "a malformed figure is paired, so that it's reported" {
 
 test "garbled words are paired, so that they're reported" {
   expect pairs("twenty thirty (30) days") == "? ≠ 30"
+  expect pairs("ten dolars (USD 10), two vessels (USD 10)") == "? ≠ USD 10.00"
   expect pairs("fourty euros (€40)") == "? ≠ EUR 40.00"
 }
 

@@ -144,6 +144,6 @@ fn lacks_its_number(terms: [Term], at: Int) -> Bool {
   is_spelled_out = terms[at].is_unit() and terms[at].text.size > "usd".size
   is_spelled_out
     and terms.get(at - 1) is some(before)
-    and before.meaning == :word
+    and before.meaning is :word | :country(_)
     and before.text is not "in" | "into" | "the" | "such" | "equivalent" | "per"
 }

@@ -76,7 +76,11 @@ fn unknown_term(token: Token) -> Term {
       :blank => :blank
       :mark => :mark
     },
-    text: if token.kind == :word { token.text.lower_ascii() } else { token.text },
+    text: match token.kind {
+      :word => token.text.lower_ascii()
+      :mark if token.text == "&" => "and"
+      else => token.text
+    },
     casing: casing_of(token.text),
     gap: token.gap,
     start: token.start,

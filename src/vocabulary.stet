@@ -11,7 +11,8 @@ pub type Meaning =
   | ordinal(u64)  // the denominator of a fraction, such as half or fifths
   | numeral
   | currency(Currencies)
-  | minor(Currencies)  // cents, pence and so on
+  | minor(Currencies)    // cents, pence and so on
+  | country(Currencies)  // Canadian, US and so on
   | rate(Rate)
   | measure(Text)  // days, tonnes and so on, in the singular
   | reference      // clause, schedule and so on
@@ -142,6 +143,7 @@ fn Vocabulary.add_currency(edit self, currency: Currency) {
   for name in names(currency.nouns) + names(currency.signs) { @add(name, meaning) }
 
   for country in names(currency.countries) {
+    @add(country, :country([currency]))
     @add("{country} currency", meaning)
     for name in names(currency.minor) { @add("{country} {name}", :minor([currency])) }
     for noun in names(currency.nouns) {

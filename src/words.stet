@@ -57,7 +57,7 @@ fn is_minor(term: Term) -> Bool { term.meaning is :minor(_) }
 pub fn named_currencies(terms: [Term]) -> Currencies? {
   var fitting: Currencies? = none
   for term in terms {
-    if term.meaning is :currency(named) | :minor(named) {
+    if term.meaning is :currency(named) | :minor(named) | :country(named) {
       fitting = if fitting is some(so_far) { try currency.in_common(so_far, named) } else { named }
     }
   }

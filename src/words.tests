@@ -7,6 +7,8 @@ test shown {
   "ten thousand dollars"                    => "10,000.00 dollars"
   "Ten Thousand and 50/100 U.S. Dollars"    => "USD 10,000.50"
   "ten dollars and no/100"                  => "10.00 dollars"
+  "ten & 05/100 euros"                      => "EUR 10.05"
+  "fifty cents"                             => "50 cents"
   "ten euros and no cents"                  => "EUR 10.00"
   "ten dollars, and 5 cents CAD"            => "CAD 10.05"
   "ten pounds fifty"                        => "GBP 10.50"
