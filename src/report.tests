@@ -1,0 +1,87 @@
+// Compares the whole report with a plain model, which writes its own words in American style and
+// works in whole cents.
+import ./pairing
+
+const ones = "zero one two three four five six seven eight nine ten eleven twelve thirteen fourteen fifteen sixteen seventeen eighteen nineteen".words()
+  .list()
+
+const tens = "- - twenty thirty forty fifty sixty seventy eighty ninety".words().list()
+
+const scales: List<(Int, Text)> = [
+  (1_000_000_000, "billion"),
+  (1_000_000, "million"),
+  (1000, "thousand"),
+  (100, "hundred"),
+]
+
+fn say(number: Int) -> Text {
+  for (size, name) in scales {
+    if number >= size {
+      return "{say(number / size)} {name}"
+        + if number % size == 0 { "" } else { " {say(number % size)}" }
+    }
+  }
+
+  if number < 20 { return ones[number] }
+  tens[number / 10] + if number % 10 == 0 { "" } else { "-{ones[number % 10]}" }
+}
+
+type Cents = Int where 0 <= it < 90_000_000_000_000
+
+table Money | code: Str | sign: Str | major: Str              | minor: Str {
+  us        | "USD"     | "US$"     | "United States dollars" | "cents"
+  canadian  | "CAD"     | "CAD "    | "Canadian dollars"      | "cents"
+  british   | "GBP"     | "£"       | "pounds"                | "pence"
+}
+
+table Slip | cents: Int {
+  nothing  | 0
+  cent     | 1
+  unit     | 100
+  million  | 100_000_000
+}
+
+// What's put in place of a space.
+table Spacing | text: Str {
+  plain       | " "
+  wrapped     | "\n"
+  quoted      | "\r\n> "
+  bold        | "** **"
+  italic      | " _"
+  tagged      | "</b>\u{a0}<b>"
+}
+
+fn in_figures(cents: Int) -> Text { "{(cents / 100).with_commas()}.{(cents % 100).zero_pad(2)}" }
+
+test "the report matches a model, however the wording is laid out" (
+  cents: Cents,
+  slip: Slip,
+  spoken: Money,
+  written: Money,
+  is_figure_first: Bool,
+  spacings: List<Spacing>,
+) {
+  words = "{say(cents / 100)} {spoken.major} and {say(cents % 100)} {spoken.minor}"
+  figure = "{written.sign}{in_figures(cents + slip.cents)}"
+  plain = if is_figure_first { "{figure} ({words}) in all." } else { "{words} ({figure}) in all." }
+  var wording = ""
+  for at, piece in plain.split(' ').list() {
+    wording.add(piece + (spacings.get(at) else :plain).text)
+  }
+
+  verdict = match (slip == :nothing, spoken == written) {
+    (true, true) => "agree"
+    (true, false) => "disagree in currency"
+    (false, true) => "disagree in value"
+    (false, false) => "disagree in value and currency"
+  }
+
+  findings = pairing.find(wording)
+  expect findings.is_clean() == (verdict == "agree")
+  expect listing("policy", wording, findings, lists_all: true) == """
+    policy:1:1: words and figure {verdict}
+      words:  {words} = {spoken.code} {in_figures(cents)}
+      figure: {figure} = {written.code} {in_figures(cents + slip.cents)}
+
+    """
+}
