@@ -48,7 +48,10 @@ pub fn ending_at(terms: [Term], end: Int, context: Context = Context {}) -> Phra
 
     // $2 million
     if terms[first].is_unit() and terms[first + 1].meaning == :numeral { return none }
-    if first > start and is_stray_number(terms, first - 1) { return garbled }
+    if first > start
+        and (is_stray_number(terms, first - 1) or is_stray_currency(terms, first - 1)) {
+      return garbled
+    }
 
     // What can be read of "fourty-five" is only a part of it.
     if terms[first].gap == :hyphen { return Phrase { first: first - 1, stated: none } }
@@ -132,6 +135,15 @@ fn is_stray_number(terms: [Term], at: Int) -> Bool {
   terms[at].meaning is :small(_) | :tens(_) | :scale(_)
     and not (terms[at].text == "one" and follows_determiner(terms, at))
     and terms.get(at - 1)?.meaning != some(:reference)
+}
+
+// Whether the term at `at` names a second currency for the amount, as in "US dollars ten euros". It
+// may instead end another amount, or be the verb in "has won ten euros".
+fn is_stray_currency(terms: [Term], at: Int) -> Bool {
+  terms[at].meaning is :currency(_)
+    and terms[at].text != "won"
+    and not (terms.get(at - 1) is some(before)
+      and (before.is_number_word() or before.text == "in" or before.meaning is :close | :numeral))
 }
 
 fn follows_determiner(terms: [Term], at: Int) -> Bool {

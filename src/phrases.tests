@@ -26,6 +26,9 @@ test last_amount {
   "one hundred\n\nthousand"               => "100,000"
   "within twenty thirty"                  => "twenty thirty?"
   "of one thousand two thousand euros"    => "one thousand two thousand euros?"
+  "of US dollars ten euros"               => "US dollars ten euros?"
+  "payable in dollars ten per cent"       => "10%"
+  "has won ten euros"                     => "EUR 10.00"
   "fourty thousand euros"                 => "thousand euros?"
   "within fourty-five"                    => "fourty-five?"
   "one hundred thousnd euros"             => "thousnd euros?"
