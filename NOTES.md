@@ -16,3 +16,41 @@
 4. Emphasis marks and line breaks don't hide an amount or change its value.
 5. A filled blank says exactly what its figure says, and the rest of my wording is untouched.
 6. The command never reports success while a pair disagrees or can't be read.
+
+## Other rules
+Reading
+- "Dollars" and "$" agree with any dollar, and likewise for other shared names and signs.
+- A side with no unit takes the other's. A lone fraction beside a rate of 1 or more is a proportion,
+  so "one-half (50%)" agrees. Per cent, per mille and basis points are compared as proportions.
+- Nothing is rounded, so "one-third (33.33%)" disagrees.
+- A point is always a decimal point, so "EUR 10.000" is ten euros. Commas have to group digits in the
+  Western or the Indian way. A billion is a thousand million.
+- Amounts have no sign. "(-$5)" can't be read, and "(-18)" isn't paired. Nor are ordinals.
+- Garbled words ("twenty thirty", "fourty dollars"), malformed figures and unknown currency codes
+  after money are reported. A misspelled number with no unit, as in "fourty (40) days", isn't noticed,
+  and nor is an amount whose words name an unknown currency, as in "ten baht (THB 10)".
+- A run of over 200 number words, or a figure of over 5,000 digits, can't be read.
+- A blank line ends an amount only if a capital follows it.
+
+Pairing
+- Round and square brackets both count. Words belong to one pair at most.
+- Up to six words such as "per annum" or "each and every loss" may stand before the bracket, and a
+  remark may follow the figure in it. The two then pair only if both are money or both are rates.
+- A conversion between measures, as in "one year (12 months)", isn't a pair. One between currencies
+  is a disagreement, unless its bracket begins with a word such as "about".
+
+Labels. A plain number in brackets is a label in these cases. If a unit or a measure follows it, as
+in "two (2) days", only the first applies, and only when the next label comes after its number.
+- It continues the numbering of the labels around it.
+- Its words follow "Clause", "Schedule" or the like, or it's a dotted number that begins some line.
+- It's below 100 and begins a paragraph, or begins a line before a capital or after a unit.
+- It's below 100, follows words that end with their unit, and either has fewer digits than they do
+  or is in square brackets.
+
+Filling
+- A unit that's written beside the blank isn't repeated, and cents are then written as "and 25/100".
+- A blank stays if no words make its pair agree, if its sign has no one name ("¥" or "kr"), or if its
+  figure is 10^36 or more. So do two blanks in one amount. A blank for a figure is never filled.
+- Underscores with no figure, or with just a number after which the sentence stops, are taken as a
+  line for something else, such as a signature. `[words]` with no figure is reported.
+- The positions that `fill` reports are those in its output.
