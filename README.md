@@ -47,8 +47,7 @@ codes are as for `check`.
 Proved, for every input:
 - A pair agrees exactly when the two amounts that were read from it are equal, with no rounding, and
   could be in the same currency. A side that states its own unit is compared just as it was read.
-- A wording counts as clean only if every pair that was found agrees, and no blank that was found is
-  unfilled.
+- A wording counts as clean only if every pair that was found agrees.
 - Filling keeps every byte outside the blanks that were found.
 - The command only reads files.
 

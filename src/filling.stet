@@ -84,6 +84,8 @@ fn splice(wording: Str, fillings: [Filling]) -> Text {
   var filled = "", kept_from = 0
   for at, filling in fillings {
     invariant kept_from == end_of(fillings[..at])
+
+    // What's built so far is the wording up to there, with the earlier blanks filled.
     invariant filled.bytes == spliced(wording.bytes, fillings[..at])
 
     filled.add(wording[kept_from..filling.span.start])
