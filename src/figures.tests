@@ -16,6 +16,8 @@ test shown {
   "$10 Canadian"    => "CAD 10.00"
   "£1.5m"           => "GBP 1,500,000.00"
   "2 million euros" => "EUR 2,000,000.00"
+  "$25k"            => "25,000.00 dollars"
+  "€1.2bn"          => "EUR 1,200,000,000.00"
   "2m"              => "2 + m"
   "50p"             => "GBP 0.50"
   "33 1/3 %"        => "33 1/3%"

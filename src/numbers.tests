@@ -24,6 +24,7 @@ test shown {
   "twenty-one hundredths"             => "0.21"
   "twenty one-hundredths"             => "0.2"
   "three ten-thousandths"             => "0.0003"
+  "three hundred-thousandths"         => "0.00003"
   "ten thousand and 05/100"           => "10,000.05"
   "one and a half million"            => "1,500,000"
   "half a million"                    => "500,000"

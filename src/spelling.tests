@@ -24,6 +24,7 @@ test spelled {
   "3/4"                                   => "three-quarters"
   "21/32"                                 => "twenty-one thirty-seconds"
   "1 bp"                                  => "one basis point"
+  "EUR 1 1/3"                             => "one and one-third euros"
   "¥500"                                  => none
   "1/101"                                 => none
   "1000000000000000000000000000000000000" => none

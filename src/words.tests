@@ -11,6 +11,7 @@ test shown {
   "fifty cents"                             => "50 cents"
   "ten euros and no cents"                  => "EUR 10.00"
   "ten dollars, and 5 cents CAD"            => "CAD 10.05"
+  "fifty cents USD"                         => "USD 0.50"
   "ten pounds fifty"                        => "GBP 10.50"
   "a pound and a half"                      => "GBP 1.50"
   "US Dollars Ten Thousand and Fifty Cents" => "USD 10,000.50"
