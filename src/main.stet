@@ -28,6 +28,19 @@ fn main() -> u8 {
   // A wording is never changed.
   claim never uses files except [files.read]
 
+  // Once the command line is understood, the exit code is 0 just if each wording came out clean,
+  // and none of those that it names is left out.
+  claim cli.report called or (result == 0) == is_all_clean()
+  claim cli.report called or any cli.read<Command>(_, _, _, _, _) returned command {
+    match command {
+      :check([], _) => is_checked(none)
+      :check(files, _) => every file in files { is_checked(file) }
+      :fill(file) => any fill(named) returned _ { named == file }
+    }
+  }
+
+  claim before cli.report(_) { cli.read<Command> failed _ }
+
   command = cli.read<Command>("agree") catch e { return cli.report(e) }
   outcome = match command {
     :check([], options) => check(none, options)
@@ -38,10 +51,27 @@ fn main() -> u8 {
   outcome.exit_code
 }
 
+spec fn is_checked(file: cli.FileOrDash?) -> Bool {
+  any check(named, _) returned _ { named == file }
+}
+
+spec fn is_all_clean() -> Bool {
+  (every check returned outcome { outcome == :clean })
+    and (every fill returned outcome { outcome == :clean })
+}
+
+spec fn has_failed() -> Bool { read_wording failed _ or io.with_stdout failed _ }
+
 // A file that can't be read doesn't stop the others from being checked.
 fn check_each(files: [cli.FileOrDash], options: CheckOptions) -> Outcome {
+  claim every file in files { is_checked(file) }
+  claim (result == :clean) == is_all_clean()
+
   var worst = Outcome.clean
-  for file in files {
+  for at, file in files {
+    invariant every done in files[..at] { is_checked(done) }
+    invariant (worst == :clean) == is_all_clean()
+
     outcome = check(file, options)
     if outcome.exit_code > worst.exit_code { worst = outcome }
   }
@@ -50,8 +80,15 @@ fn check_each(files: [cli.FileOrDash], options: CheckOptions) -> Outcome {
 }
 
 fn check(file: cli.FileOrDash?, options: CheckOptions) -> Outcome {
-  claim if result == :clean {
-    any pairing.find(_) returned findings { findings.is_clean() }
+  claim (result == :trouble) == has_failed()
+
+  // The outcome and the listing are both about the wording that was read from this file.
+  claim result == :trouble or any read_wording(named) returned wording {
+    findings = pairing.find(wording)
+    named == file
+      and (result == :clean) == findings.is_clean()
+      and io.printed() is some(out)
+      and out.starts_with(report.listing(name_of(file), wording, findings, options.all))
   }
 
   wording = read_wording(file) catch e { return give_up(e) }
@@ -64,8 +101,14 @@ fn check(file: cli.FileOrDash?, options: CheckOptions) -> Outcome {
 
 // Checks what it prints, so that a problem that's still there doesn't pass unnoticed.
 fn fill(file: cli.FileOrDash?) -> Outcome {
-  claim if result == :clean {
-    any pairing.find(_) returned findings { findings.is_clean() }
+  claim (result == :trouble) == has_failed()
+
+  // It prints this file's wording once filled, and nothing else. The outcome is about that.
+  claim result == :trouble or any read_wording(named) returned wording {
+    filled = filling.fill(wording)
+    named == file
+      and io.printed() == filled.bytes
+      and (result == :clean) == pairing.find(filled).is_clean()
   }
 
   filled = filling.fill(read_wording(file) catch e { return give_up(e) })
@@ -80,6 +123,15 @@ fn fill(file: cli.FileOrDash?) -> Outcome {
 
 // Reads standard input if there's no file.
 fn read_wording(file: cli.FileOrDash?) -> Text {
+  // The wording is all that the file holds, byte for byte.
+  claim if succeeds {
+    any io.reader_or_stdin(path) returned opened {
+      path == file?.path() and any io.Reader.read_all(input, _) returned contents {
+        identical(input, opened) and contents == result.bytes
+      }
+    }
+  }
+
   contents = io.reader_or_stdin(file?.path()).read_all()
   contents.into_text() else fail io.Error { path: name_of(file), reason: :not_utf8 }
 }

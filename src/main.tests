@@ -54,6 +54,20 @@ test "only a wording with no problems exits with 0" with scenarios {
   })
 }
 
+table Sample | exit_code: Int {
+  good       | 0
+  policy     | 1
+  missing    | 2
+}
+
+test "the exit code is that of the worst file, wherever it comes" with scenarios {
+  files = [each(Sample.all), each(Sample.all), each(Sample.all)]
+  with_tool(() => {
+    ended = run_command("check {files.map(file => file.name).join(" ")}")
+    expect ended.exit_code == files.map(file => file.exit_code).max()
+  })
+}
+
 test "--all lists what agrees, and the labels" with scenarios {
   with_tool(() => {
     expect run_command("check --all", input: "Clause one (2):\r\n> twenty-\r\n> one (21)").stdout
