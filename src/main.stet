@@ -111,6 +111,14 @@ fn fill(file: cli.FileOrDash?) -> Outcome {
       and (result == :clean) == pairing.find(filled).is_clean()
   }
 
+  // The problems that are left are listed.
+  claim result != :problems or any read_wording returned wording {
+    filled = filling.fill(wording)
+    any io.print_error(text) returned _ {
+      text == report.listing(name_of(file), filled, pairing.find(filled), false).trim_end()
+    }
+  }
+
   filled = filling.fill(read_wording(file) catch e { return give_up(e) })
   findings = pairing.find(filled)
   io.with_stdout(add => add(filled)) catch e { return give_up(e) }

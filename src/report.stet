@@ -10,6 +10,11 @@ data Entry { start: Int, text: Text }
 
 // Lists each problem, and with `lists_all` everything else that was looked at too.
 pub fn listing(file: Str, wording: Str, findings: Findings, lists_all: Bool) -> Text {
+  // No pair that's a problem is left out, and nor is either of its sides.
+  claim every pair in findings.pairs {
+    if pair.verdict() != :agrees { result.contains(both_sides(wording, pair)) }
+  }
+
   listed = findings.pairs.filter(pair => lists_all or pair.verdict() != :agrees)
   var entries = listed.map(pair => pair_entry(wording, pair))
   for span in findings.stray_blanks {
@@ -26,8 +31,23 @@ pub fn listing(file: Str, wording: Str, findings: Findings, lists_all: Bool) -> 
   }
 
   entries.sort_by(entry => entry.start)
+
+  // Adding to the entries and sorting them loses none.
+  prove every pair in listed {
+    entries.any(entry => entry.text.contains(both_sides(wording, pair)))
+  }
+
+  with_positions(file, wording, entries)
+}
+
+// The entries are in the order of the wording.
+fn with_positions(file: Str, wording: Str, entries: [Entry]) -> Text {
+  claim every entry in entries { result.contains(entry.text) }
+
   var lines = "", position = Position {}
-  for entry in entries {
+  for at, entry in entries {
+    invariant every done in entries[..at] { lines.contains(done.text) }
+
     position.advance(wording, entry.start)
     lines.add(
       "{printf.replace_control_chars(file)}:{position.line}:{position.column}: {entry.text}\n"
@@ -57,6 +77,8 @@ pub fn summary(file: Str, findings: Findings) -> Text {
 }
 
 fn pair_entry(wording: Str, pair: Pair) -> Entry {
+  claim result.text.contains(both_sides(wording, pair))
+
   heading = match pair.verdict() {
     :agrees => "words and figure agree"
     :disagrees(difference) => "words and figure disagree {difference.text}"
@@ -64,13 +86,25 @@ fn pair_entry(wording: Str, pair: Pair) -> Entry {
     :blank => "a blank isn't filled"
   }
 
-  words = quote_side(wording, pair.words)
-    + if pair.blank is none { reading(pair.words_amount()) } else { "" }
-  figure = quote_side(wording, pair.figure) + reading(pair.figure_amount())
   Entry {
     start: min(pair.words.span.start, pair.figure.span.start),
-    text: "{heading}\n  words:  {words}\n  figure: {figure}",
+    text: "{heading}\n{both_sides(wording, pair)}",
   }
+}
+
+fn both_sides(wording: Str, pair: Pair) -> Text {
+  // Each side of a disagreement is quoted from its own place, beside its own amount.
+  claim if pair.verdict() is :disagrees(_) {
+    pair.words_amount() is some(spelled)
+      and pair.figure_amount() is some(written)
+      and result
+        == "  words:  {quote_side(wording, pair.words)} = {spelled.show()}\n  figure: {quote_side(wording, pair.figure)} = {written.show()}"
+  }
+
+  words = quote_side(wording, pair.words)
+    + if pair.verdict() == :blank { "" } else { reading(pair.words_amount()) }
+  figure = quote_side(wording, pair.figure) + reading(pair.figure_amount())
+  "  words:  {words}\n  figure: {figure}"
 }
 
 fn reading(amount: Amount?) -> Text {

@@ -85,3 +85,23 @@ test "the report matches a model, however the wording is laid out" (
 
     """
 }
+
+table Line  | text: Str          | problem: Str {
+  agreeing  | "two (2) days"     | ""
+  differing | "ten (11) days"    | "words and figure disagree in value\n  words:  ten = 10\n  figure: 11 = 11"
+  reversed  | "€5 (five pounds)" | "words and figure disagree in currency\n  words:  five pounds = GBP 5.00\n  figure: €5 = EUR 5.00"
+  malformed | "one euro (€1O)"   | "words and figure can't be compared\n  words:  one euro = EUR 1.00\n  figure: €1O (can't be read)"
+  unfilled  | "[words] (5%)"     | "a blank isn't filled\n  words:  [words]\n  figure: 5% = 5%"
+  stray     | "[words] later"    | "[words] has no figure of its own"
+}
+
+// The claim on `listing` would be met if two problems that read alike were listed only once.
+test "each problem is listed once, at its own place and in order" (lines: List<Line>) {
+  wording = lines.map(line => "§ {line.text}.\n").join("")
+  var expected = ""
+  for at, line in lines {
+    if line != :agreeing { expected.add("policy:{at + 1}:3: {line.problem}\n") }
+  }
+
+  expect listing("policy", wording, pairing.find(wording), lists_all: false) == expected
+}
