@@ -15,6 +15,13 @@ test "a unit that's already written isn't repeated" {
   expect fill("five euros and ____ cents (€5.25)") == "five euros and twenty-five cents (€5.25)"
 }
 
+test "a backslash is replaced only if it escapes a part of the blank" {
+  expect fill(`Pay \_\_\_\_\(€5\)`) == `Pay five euros\(€5\)`
+  expect fill(`Pay \[\_\_\_\] (€5)`) == "Pay five euros (€5)"
+  expect fill("Pay ____\\\n(€5)") == "Pay five euros\\\n(€5)"
+  expect fill(`Pay [\] (€5)`) == `Pay [\] (€5)`
+}
+
 test "a blank is left if no words would make its pair agree" {
   wording = each(
     "____ euros (£5)",

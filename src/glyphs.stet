@@ -28,12 +28,12 @@ pub fn next(wording: Str, from: Int) -> Glyph? {
   loop {
     (char, size) = try wording.bytes.decode_char(at)
     rest = wording.bytes[at..]
-    if char is '&' | '<' | '\r' | '[' and stand_in(rest) is some((meant, length)) {
+    if char is '&' | '<' | '\r' | '[' | '\\' and stand_in(rest) is some((meant, length)) {
       return Glyph { char: meant, start: at, end: at + length }
     }
 
     if char == '_' or rest.starts_with(`\_`) {
-      end = wording.bytes.skip(at, underscores)
+      end = underscores_end(wording, at)
       if is_blank_line(wording, at, end) { return Glyph { char: blank, start: at, end } }
       at = end
     } else if char == '<' and emphasis_tag_size(rest) is some(length) {
@@ -46,7 +46,13 @@ pub fn next(wording: Str, from: Int) -> Glyph? {
   }
 }
 
-const underscores = ascii_set(`_\`)  // Markdown may escape each one.
+// Markdown may escape each underscore. A backslash after the last one escapes something else.
+fn underscores_end(bytes: [u8], from: Int) -> Int {
+  var end = from
+  while bytes.get(end) == some('_') or bytes[end..].starts_with(`\_`) { end += 1 }
+  end
+}
+
 const blank_edges = ascii_set(" \t\r\n()[]*,.;:")
 
 fn stand_in(rest: [u8]) -> (Char, Int)? {
@@ -54,19 +60,22 @@ fn stand_in(rest: [u8]) -> (Char, Int)? {
     return (blank, marker.size)
   }
 
-  // "[____]" is one blank, and not a blank in a bracket.
-  if rest[0] == '[' {
-    end = if rest[1..].starts_with("{blank}") {
-      1 + blank.utf8_size()
-    } else {
-      rest.skip(1, underscores)
-    }
-
-    if end > 1 and rest.get(end) == some(']') { return (blank, end + 1) }
+  if rest.starts_with("[●]") { return (blank, "[●]".size) }
+  if (bracketed_line_size(rest, "[", "]") else bracketed_line_size(rest, `\[`, `\]`))
+      is some(size) {
+    return (blank, size)
   }
 
   (spelling, char) = try stand_ins.first_where(((spelling, _)) => rest.starts_with(spelling))
   (char, spelling.size)
+}
+
+// "[____]" is one blank, and not a blank in a bracket.
+fn bracketed_line_size(rest: [u8], open: Str, close: Str) -> Int? {
+  if not rest.starts_with(open) { return none }
+
+  end = underscores_end(rest, open.size)
+  if end > open.size and rest[end..].starts_with(close) { end + close.size } else { none }
 }
 
 // Three underscores that touch a word are bold italics, and not a blank.
