@@ -7,6 +7,12 @@ import ./terms { Term }
 // Returns the pair with its blank noted, if it has one. Returns none if that turns out to be a line
 // for something else, as in "Witness ______ (1)".
 pub fn noted(take pair: Pair, terms: [Term], bracket: Bracket) -> Pair? {
+  claim if (old pair).blank is none and result?.blank is some(blank) {
+    any term in terms {
+      term.meaning is :blank and blank.span.start == term.start and blank.span.end == term.end
+    }
+  }
+
   first = index_at(terms, pair.words.span.start)
   words = terms[first..index_at(terms, pair.words.span.end)]
   at = words.find_last_where(term => term.meaning == :blank) else return pair

@@ -1,4 +1,5 @@
 // Fills each blank with the words for its figure.
+import ./glyphs
 import ./pair { Blank, Pair, Span }
 import ./pairing
 import ./spelling
@@ -9,7 +10,35 @@ data Filling { span: Span, words: Text }
 
 // A blank is left as it is if no words would make its pair agree.
 pub fn fill(wording: Str) -> Text {
-  splice(wording, pairing.find(wording).pairs.filter_map(pair => filling_for(wording, pair)))
+  // The result is the wording with its fillings spliced in, and every other byte kept.
+  claim is_spliced(result.bytes, wording.bytes, fillings_of(wording))
+
+  // The harm to rule out: some of a wording that has no blank is rewritten.
+  claim glyphs.could_have_blank(wording) or result == wording
+
+  prove every filling in fillings_of(wording) { glyphs.could_have_blank(wording) } by {
+    glyphs.blank_leaves_a_sign(wording, filling.span.start, filling.span.end)
+  }
+
+  splice(wording, fillings_of(wording))
+}
+
+fn fillings_of(wording: Str) -> List<Filling> {
+  // Nothing is replaced but a blank's marker.
+  claim every filling in result {
+    glyphs.is_blank_at(wording, filling.span.start, filling.span.end)
+  }
+
+  // What replaces it has been read back beside its figure.
+  claim every filling in result {
+    any pair in pairing.find(wording).pairs {
+      pair.blank is some(blank)
+        and filling.span == blank.span
+        and reads_back(wording, blank, filling.words)
+    }
+  }
+
+  pairing.find(wording).pairs.filter_map(pair => filling_for(wording, pair))
 }
 
 fn filling_for(wording: Str, pair: Pair) -> Filling? {
@@ -75,15 +104,21 @@ spec fn spliced(wording: [u8], fillings: [Filling]) -> [u8] {
     + last.words.bytes
 }
 
-// The fillings are in order, and don't overlap.
+// Whether the fillings are in order and don't overlap, and `filled` is the wording with each in the
+// place of its span.
+spec fn is_spliced(filled: [u8], wording: [u8], fillings: [Filling]) -> Bool {
+  (every at, filling in fillings { end_of(fillings[..at]) <= filling.span.start })
+    and wording.slice(end_of(fillings), wording.size) is some(rest)
+    and filled == spliced(wording, fillings) + rest
+}
+
 fn splice(wording: Str, fillings: [Filling]) -> Text {
-  // Every byte outside the blanks is kept.
-  claim wording.bytes.slice(end_of(fillings), wording.size) is some(rest)
-    and result.bytes == spliced(wording.bytes, fillings) + rest
+  claim is_spliced(result.bytes, wording.bytes, fillings)
 
   var filled = "", kept_from = 0
   for at, filling in fillings {
     invariant kept_from == end_of(fillings[..at])
+    invariant every done in 0..at { end_of(fillings[..done]) <= fillings[done].span.start }
 
     // What's built so far is the wording up to there, with the earlier blanks filled.
     invariant filled.bytes == spliced(wording.bytes, fillings[..at])

@@ -22,8 +22,55 @@ const stand_ins: List<(Text, Char)> = [
   ("\r\n", '\n'),
 ]
 
+// Whether these bytes of the wording are the marker of one blank, and nothing more.
+pub spec fn is_blank_at(wording: [u8], start: Int, end: Int) -> Bool {
+  opaque
+  0 <= start <= end <= wording.size and is_blank_marker(wording[start..end])
+}
+
+pub spec fn could_have_blank(wording: [u8]) -> Bool {
+  wording.has('_') or wording.has('[') or wording.contains("●")
+}
+
+pub proof fn blank_leaves_a_sign(wording: [u8], start: Int, end: Int) {
+  require is_blank_at(wording, start, end)
+  claim could_have_blank(wording)
+
+  text = wording[start..end]
+  prove if text == "●" { appears_at(wording, "●", start) }
+  prove text == "●" or wording[start] is '_' | '[' or wording[start + 1] is '_' | '['
+}
+
+spec fn is_blank_marker(text: [u8]) -> Bool {
+  text == "[words]"
+    or text == "[Words]"
+    or text == "[WORDS]"
+    or text == "●"
+    or text == "[●]"
+    or (text.size >= 3 and is_underscores(text))
+    or is_bracketed_line(text, "[", "]")
+    or is_bracketed_line(text, `\[`, `\]`)
+}
+
+spec fn is_bracketed_line(text: [u8], open: [u8], close: [u8]) -> Bool {
+  text.size > open.size + close.size
+    and text.starts_with(open)
+    and text.ends_with(close)
+    and is_underscores(text[open.size..text.size - close.size])
+}
+
+spec fn is_underscores(text: [u8]) -> Bool {
+  every at, byte in text {
+    byte == '_' or (byte == '\\' and text.get(at + 1) == some('_'))
+  }
+}
+
 // Returns the first character that can be seen at or after byte `from`.
 pub fn next(wording: Str, from: Int) -> Glyph? {
+  claim if result is some(glyph) and glyph.char == blank {
+    is_blank_at(wording, glyph.start, glyph.end)
+  }
+
   var at = from
   loop {
     (char, size) = try wording.bytes.decode_char(at)
@@ -48,14 +95,25 @@ pub fn next(wording: Str, from: Int) -> Glyph? {
 
 // Markdown may escape each underscore. A backslash after the last one escapes something else.
 fn underscores_end(bytes: [u8], from: Int) -> Int {
+  claim from <= result <= bytes.size and is_underscores(bytes[from..result])
+
   var end = from
-  while bytes.get(end) == some('_') or bytes[end..].starts_with(`\_`) { end += 1 }
+  while bytes.get(end) == some('_') or bytes[end..].starts_with(`\_`) {
+    invariant every at in from..end { bytes[at] == '_' or bytes[at..].starts_with(`\_`) }
+
+    end += 1
+  }
+
   end
 }
 
 const blank_edges = ascii_set(" \t\r\n()[]*,.;:")
 
 fn stand_in(rest: [u8]) -> (Char, Int)? {
+  claim if result is some((char, size)) and char == blank {
+    0 <= size <= rest.size and is_blank_marker(rest[..size])
+  }
+
   if blank_markers.first_where(marker => rest.starts_with(marker)) is some(marker) {
     return (blank, marker.size)
   }
@@ -72,6 +130,10 @@ fn stand_in(rest: [u8]) -> (Char, Int)? {
 
 // "[____]" is one blank, and not a blank in a bracket.
 fn bracketed_line_size(rest: [u8], open: Str, close: Str) -> Int? {
+  claim if result is some(size) {
+    0 <= size <= rest.size and is_bracketed_line(rest[..size], open, close)
+  }
+
   if not rest.starts_with(open) { return none }
 
   end = underscores_end(rest, open.size)

@@ -1,5 +1,6 @@
 // A pair of words and a figure, and whether the two agree.
 import ./amount { Amount, Difference, Stated }
+import ./glyphs
 import ./ratio
 import ./terms { Term }
 
@@ -20,6 +21,15 @@ pub data Side { span: Span, stated: Stated?, unit: Span? = none }
 pub data Blank { span: Span, has_unit: Bool, passage: Span }
 
 pub data Pair { words: Side, figure: Side, blank: Blank? = none }
+
+// Whether its blank, if it has one, spans just a blank's marker.
+pub spec fn Pair.is_faithful(self, wording: [u8]) -> Bool {
+  if @blank is some(blank) {
+    glyphs.is_blank_at(wording, blank.span.start, blank.span.end)
+  } else {
+    true
+  }
+}
 
 pub type Verdict = agrees | disagrees(Difference) | unreadable | blank
 

@@ -20,10 +20,14 @@ pub fn Findings.is_clean(self) -> Bool {
 }
 
 pub fn find(wording: Str) -> Findings {
+  claim every pair in result.pairs { pair.is_faithful(wording) }
+
   all_terms = terms.read(wording)
   all_brackets = brackets.find(all_terms)
   var proposed = List<(Bracket, Pair)>(), candidates = Map<Int, Candidate>()
   for bracket in all_brackets {
+    invariant every (_, pair) in proposed { pair.blank is none }
+
     if words_then_figure(all_terms, bracket) is some((pair, candidate)) {
       proposed.push((bracket, pair))
       candidates[bracket.open] = candidate
@@ -35,6 +39,8 @@ pub fn find(wording: Str) -> Findings {
   label_opens = labels.find(all_terms, all_brackets, candidates)
   var findings = Findings {}
   for (bracket, pair) in take proposed {
+    invariant every kept in findings.pairs { kept.is_faithful(wording) }
+
     if label_opens.has(bracket.open) {
       findings.labels.push(span_of(all_terms[bracket.open..bracket.end + 1]))
     } else if blanks.noted(pair, all_terms, bracket) is some(kept) {
@@ -54,6 +60,8 @@ pub fn find(wording: Str) -> Findings {
 
 // The pairs whose bracket can't be a label, since it holds a unit or words.
 fn other_pair(terms: [Term], bracket: Bracket) -> Pair? {
+  claim result?.blank is none
+
   qualified_words_then_figure(terms, bracket)
     else misspelled_then_figure(terms, bracket)
     else restated.figure_then_words(terms, bracket)
@@ -61,6 +69,8 @@ fn other_pair(terms: [Term], bracket: Bracket) -> Pair? {
 
 // Pairs "ten dollars ($10)", "ten (10) per cent" or "ten days (10)".
 fn words_then_figure(terms: [Term], bracket: Bracket) -> (Pair, Candidate)? {
+  claim if result is some((pair, _)) { pair.blank is none }
+
   known = bracket.figure(terms)
   if known is none and not bracket.has_unknown_currency(terms) { return none }
 

@@ -10,10 +10,20 @@ pub type Casing = lower | capitalized | upper
 // `text` is in lower case, except for a blank's. `start` and `end` are byte offsets in the wording.
 pub data Term { meaning: Meaning, text: Text, casing: Casing, gap: Gap, start: Int, end: Int }
 
+// Whether a term that's a blank spans just a blank's marker.
+pub spec fn Term.is_faithful(self, wording: [u8]) -> Bool {
+  @meaning is not :blank or glyphs.is_blank_at(wording, @start, @end)
+}
+
 pub fn read(wording: Str) -> List<Term> {
+  claim every term in result { term.is_faithful(wording) }
+
   whole = join_broken_words(tokens.split(wording))
+  prove every token in whole { token.is_faithful(wording) }
   var terms = List<Term>(), at = 0
   while at < whole.size {
+    invariant every term in terms { term.is_faithful(wording) }
+
     (term, count) = longest_phrase(whole[at..])
     push_term(edit terms, term)
     at += count
@@ -34,11 +44,15 @@ pub fn Term.is_marker(self) -> Bool { @meaning == :blank and glyphs.blank_marker
 
 // Mends "thou-sand", but leaves "twenty-five" as two words.
 fn join_broken_words(take pieces: List<Token>) -> List<Token> {
+  claim every token in result { token.kind != :blank or (old pieces).has(token) }
+
   var whole = List<Token>()
   for piece in take pieces {
+    invariant every token in whole { token.kind != :blank or (old pieces).has(token) }
+
     if piece.gap == :hyphen and piece.kind == :word {
       edit last = whole[whole.size - 1]
-      if english.has_word((last.text + piece.text).lower_ascii()) {
+      if last.kind != :blank and english.has_word((last.text + piece.text).lower_ascii()) {
         last.text += piece.text
         last.end = piece.end
         continue
@@ -53,6 +67,13 @@ fn join_broken_words(take pieces: List<Token>) -> List<Token> {
 
 // Returns the term that `rest` begins with, and how many tokens it takes.
 fn longest_phrase(rest: [Token]) -> (Term, Int) {
+  claim if result.0.meaning is :blank {
+    rest.first() is some(token)
+      and token.kind == :blank
+      and result.0.start == token.start
+      and result.0.end == token.end
+  }
+
   first = rest[0]
   var term = unknown_term(first), count = 1, phrase = ""
   for at, token in rest {
@@ -99,6 +120,10 @@ fn casing_of(text: Str) -> Casing {
 
 // Two names for one currency make one term, as in "USD $" or "dollars in Canadian currency".
 fn push_term(edit terms: List<Term>, take term: Term) {
+  claim every kept in terms {
+    kept.meaning is not :blank or (old terms).has(kept) or kept == old term
+  }
+
   at = terms.size - if terms.last()?.text == "in" { 2 } else { 1 }
   if term.meaning is :currency(named)
       and term.gap != :paragraph

@@ -13,9 +13,18 @@ pub data Token { kind: Kind, text: Text, gap: Gap, start: Int, end: Int }
 // A full stop after one of these, or after an initial, doesn't end a sentence.
 const abbreviations: List<Text> = ["rs", "dhs", "kr", "sfr", "stg"]
 
+// Whether a token that's a blank spans just a blank's marker.
+pub spec fn Token.is_faithful(self, wording: [u8]) -> Bool {
+  @kind != :blank or glyphs.is_blank_at(wording, @start, @end)
+}
+
 pub fn split(wording: Str) -> List<Token> {
+  claim every token in result { token.is_faithful(wording) }
+
   var tokens = List<Token>(), gap = Gap.paragraph, at = 0
   while glyphs.next(wording, at) is some(glyph) {
+    invariant every token in tokens { token.is_faithful(wording) }
+
     if widened(gap, glyph, wording) is some(wider) {
       gap = wider
       at = glyph.end
@@ -61,6 +70,10 @@ fn is_margin(char: Char) -> Bool { is_space(char) or char == '>' }
 fn is_letter(char: Char) -> Bool { unicode.is_letter(char) }
 
 fn read_token(wording: Str, first: Glyph, gap: Gap) -> Token {
+  claim if result.kind == :blank {
+    first.char == glyphs.blank and result.start == first.start and result.end == first.end
+  }
+
   var token = Token { kind: :mark, text: "{first.char}", gap, start: first.start, end: first.end }
   if first.char == glyphs.blank {
     token.kind = :blank

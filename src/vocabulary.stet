@@ -88,6 +88,8 @@ pub type Vocabulary {
   openings: Set<Text> = Set(),  // the starts of phrases, up to each token but the last
   words: Set<Text> = Set(),
 }
+  // No word or phrase is ever taken as a blank, and so none is ever replaced.
+  claim every _, meaning in @meanings { meaning is not :blank }
 
 pub const english = build()
 
@@ -168,6 +170,8 @@ fn Vocabulary.add_with_plural(edit self, name: Str, meaning: Meaning) {
 
 // A name that several currencies share comes to mean any of them.
 fn Vocabulary.add(edit self, name: Str, meaning: Meaning) {
+  require meaning is not :blank
+
   var phrase = ""
   for token in tokens.split(name) {
     if not phrase.is_empty() { @openings.add(phrase) }
