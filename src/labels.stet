@@ -2,6 +2,7 @@
 // happens to follow an amount in words, as in "(1) a fee of ten euros (2) the survey costs".
 import ./amount { Stated }
 import ./brackets { Bracket }
+import ./numbering { Item, Reading }
 import ./ratio
 import ./terms { Term }
 
@@ -11,9 +12,6 @@ import ./terms { Term }
 // - `is_complete` is true if it comes before, as in "ten days". A figure for such words would
 //   usually repeat it, so a plain number after them is suspect.
 pub data Candidate { first: Int, stated: Stated?, is_counting: Bool, is_complete: Bool }
-
-// A bracket that holds a number that a list could have.
-data Item { open: Int, number: Int, starts_line: Bool, paragraph: Int }
 
 // Returns the labels among the candidates. Both are known by the index of their opening bracket.
 pub fn find(terms: [Term], all: [Bracket], candidates: Map<Int, Candidate>) -> Set<Int> {
@@ -33,9 +31,12 @@ pub fn find(terms: [Term], all: [Bracket], candidates: Map<Int, Candidate>) -> S
     }
   }
 
-  items = list_items(terms, all).filter(item => not references.has(item.open))
-  add_margin_lists(edit labels, items, candidates)
-  add_paragraph_lists(edit labels, items, candidates)
+  items = list_items(terms, all, open => {
+    if references.has(open) { return none }
+    if labels.has(open) { :label } else { candidates.get(open)?.reading() else :label }
+  })
+
+  labels.extend(numbering.labels_among(items).keys().filter(open => candidates.has(open)))
   labels
 }
 
@@ -109,76 +110,23 @@ fn looks_like_label(
   words.is_complete and (has_fewer_digits or opener.text == "[")
 }
 
-fn list_items(terms: [Term], all: [Bracket]) -> List<Item> {
+// The brackets that a list could have as its labels.
+fn list_items(terms: [Term], all: [Bracket], reading_of: fn(Int) -> Reading?) -> List<Item> {
   var items = List<Item>(), paragraph = 0, seen = 0
   for bracket in all {
     paragraph += terms[seen..bracket.open + 1].count(term => term.gap == :paragraph)
     seen = bracket.open + 1
     digits = plain_number(terms, bracket) else continue
+    reading = reading_of(bracket.open) else continue
     if digits.size <= 3 and digits.to_int() is some(number) {
-      starts_line = terms[bracket.open].gap.starts_line()
-      items.push(Item { open: bracket.open, number, starts_line, paragraph })
+      gap = terms[bracket.open].gap
+      items.push(Item { open: bracket.open, number, gap, paragraph, reading })
     }
   }
 
   items
 }
 
-// Adds the candidates that take their place in a list whose labels begin lines.
-fn add_margin_lists(edit labels: Set<Int>, items: [Item], candidates: Map<Int, Candidate>) {
-  margin = items.filter(item => item.starts_line)
-  others = margin.filter(item => candidates.get(item.open)?.is_counting != some(true))
-  for item in margin {
-    words = candidates.get(item.open) else continue
-    (above, below) = neighbors(others, item)
-    if precedes(item, above, below) or (not words.is_counting and follows(item, above, below)) {
-      labels.add(item.open)
-    }
-  }
-}
-
-// Adds those that take their place in a list within a paragraph. Each label that's found vouches
-// for the next, so this goes through the items once in each direction.
-fn add_paragraph_lists(edit labels: Set<Int>, items: [Item], candidates: Map<Int, Candidate>) {
-  for paragraph in items.chunks_by(item => item.paragraph) {
-    certain = paragraph.filter(item => labels.has(item.open) or not candidates.has(item.open))
-    var before: Item? = none
-    for item in paragraph {
-      if candidates.get(item.open) is some(words) and not labels.has(item.open) {
-        // The next item of a list that runs down the margin would begin a line too.
-        is_in_line = item.starts_line or before?.starts_line == some(false)
-        if words.is_counting or not (is_in_line or words.is_complete) { continue }
-        if not follows(item, before, neighbors(certain, item).1) { continue }
-        labels.add(item.open)
-      }
-
-      before = item
-    }
-
-    var after: Item? = none
-    for item in reverse paragraph {
-      if candidates.has(item.open) and not labels.has(item.open) {
-        if not precedes(item, neighbors(certain, item).0, after) { continue }
-        labels.add(item.open)
-      }
-
-      after = item
-    }
-  }
-}
-
-fn neighbors(items: [Item], item: Item) -> (Item?, Item?) {
-  before = items.partition_point(other => other.open < item.open) - 1
-  after = items.partition_point(other => other.open <= item.open)
-  (items.get(before), items.get(after))
-}
-
-// Whether the next label comes after its number, which no other label has taken.
-fn precedes(item: Item, before: Item?, after: Item?) -> Bool {
-  after?.number == some(item.number + 1) and before?.number != some(item.number)
-}
-
-// Whether its number comes after the last label, and the next label doesn't take it.
-fn follows(item: Item, before: Item?, after: Item?) -> Bool {
-  before?.number == some(item.number - 1) and after?.number != some(item.number)
+fn Candidate.reading(self) -> Reading {
+  if @is_counting { :counting } else if @is_complete { :complete } else { :bare }
 }

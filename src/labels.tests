@@ -31,6 +31,36 @@ test "a list's labels aren't amounts" {
   expect paired("five per cent. (7) The Assured") == ""
 }
 
+test "a run-in list may begin a line" {
+  expect paired("(1) loss of any one (2) theft") == ""
+  expect paired("(1) any one (2) any one (3) any one") == ""
+  expect paired("(1) any one\n(2) any one\n(3) a\n\n(1) b; (2) c;\n(3) d") == ""
+}
+
+test "a list may have another inside it" {
+  expect paired("(1) any one\n  (1) any one\n  (2) any one\n(2) costs") == ""
+  expect paired("(1) perils: (1) any one (2) any one\n(2) costs") == ""
+  expect paired("(1) the following two (1) fire (2) flood (2) costs") == ""
+  expect paired("(1) a; (2) b: (1) ten (3) copies; (2) costs; (3) c") == "3"
+  expect paired("(1) a; (2) b: (1) ten (3) copies of any one (2) costs; (3) c") == ""
+  expect paired("(1) a\n(1) b\n(1) c\n(2) any one\n(2) any one\n(2) costs") == ""
+}
+
+test "a label before a measure is told by the gap that it fills" {
+  expect paired("(1) any one (2) days lost by any one (3) hours of any one (4) costs") == ""
+  expect paired("(1) a\n(2) b: (1) c (2) d (3) within ten (2) days\n(3) costs") == "2"
+}
+
+test "an amount doesn't take the number of a label" {
+  expect paired("(1) send ten (1) copies; (2) pay; (3) wait") == "1"
+  expect paired("(1) send ten (1) copies; (2) pay ten (2) fees; (3) wait") == "1 2"
+  expect paired("(1) pay; (2) send ten (2) copies; (3) wait") == "2"
+  expect paired("(1) send ten (2) originals and five (3) copies; (2) pay") == "2 3"
+  expect paired("(1) Send ten (2) copies.\n\n(2) Send ten (3) copies.") == "2 3"
+  expect paired("(1) Send ten\n(2) copies.\n\n(2) Pay.") == "2"
+  expect paired("(1) a\n(2) b\n(3) c\n" + "(1) a\n(2) b\n".repeat(3) + "ten\n(4) copies") == "4"
+}
+
 test "an amount within a list is still an amount" {
   expect paired("(1) Send ten (1) copies.\n(2) Send two (3) copies.") == "1 3"
   expect paired("(1) Wait ten\n(2) days, then send two\n(2) copies.\n(2) Pay.") == "2 2"
@@ -73,4 +103,56 @@ test "no label of a list is paired, however its items end" (
   for at, ending in endings { items.push("({Int(start) + at + 1}) {ending.text}") }
   expected = endings.filter(ending => ending == :paired).map(_ => "2").join(" ")
   expect paired(items.join(layout.separator)) == expected
+}
+
+// Spaces and "and" leave nothing between an item's last word and the next label.
+table Style    | separator: Str | is_run_in: Bool {
+  lines        | "\n"           | false
+  paragraphs   | "\n\n"         | false
+  spaces       | " "            | true
+  semicolons   | "; "           | true
+  conjunctions | " and "        | true
+}
+
+table Marks | open: Str | close: Str {
+  round     | "("       | ")"
+  square    | "["       | "]"
+  bold      | "**("     | ")**"
+}
+
+type Endings = List<Ending> where it.size <= 4
+data Entry { ending: Ending, inner: Endings }
+
+// A wording, and the figures in it that are amounts.
+data Draft { text: Text = "", figures: List<Text> = [] }
+
+fn Draft.add_item(edit self, lead: Str, label: Str, ending: Ending) {
+  @text.add("{lead}{label} {ending.text}")
+  if ending == :paired { @figures.push("2") }
+}
+
+// A run-in list needs one sure label, which a colon makes of its first. So does a list of one item.
+fn Style.lead(self, at: Int, size: Int) -> Text {
+  if at == 0 and (@is_run_in or size == 1) { ": " } else { @separator }
+}
+
+test "no label is paired in a list that's run in or nested" (
+  entries: List<Entry>,
+  outer: Style,
+  inner: Style,
+  marks: Marks,
+  is_lettered: Bool,
+) {
+  // The inner list of a run-in list is run in too.
+  inside = if outer.is_run_in and not inner.is_run_in { outer } else { inner }
+  var draft = Draft { text: "the value of any one" }
+  for at, entry in entries {
+    draft.add_item(outer.lead(at, entries.size), "{marks.open}{at + 1}{marks.close}", entry.ending)
+    for inner_at, ending in entry.inner {
+      label = if is_lettered { "({"abcd"[inner_at..inner_at + 1]})" } else { "({inner_at + 1})" }
+      draft.add_item(inside.lead(inner_at, entry.inner.size), label, ending)
+    }
+  }
+
+  expect paired(draft.text) == draft.figures.join(" ")
 }
