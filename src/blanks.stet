@@ -20,9 +20,7 @@ pub fn noted(take pair: Pair, terms: [Term], bracket: Bracket) -> Pair? {
   has_unit = pair.words.unit is not none
     or words[at..].any(term => term.is_unit())
     or words.get(at - 1)?.meaning is some(:currency(_) | :minor(_))
-  is_in_sentence = terms.get(bracket.end + 1) is some(next)
-    and next.meaning is :word | :measure(_)
-    and not next.gap.starts_line()
+  is_in_sentence = terms.get(bracket.end + 1) is some(next) and carries_on(next)
   is_bare = amount.is_plain(pair.figure.stated) and not has_unit
   if is_bare and not is_in_sentence and not words[at].is_marker() { return none }
 
@@ -30,6 +28,16 @@ pub fn noted(take pair: Pair, terms: [Term], bracket: Bracket) -> Pair? {
   from = max(min(first, index_at(terms, pair.figure.span.start)) - 1, 0)
   passage = span_of(terms[from..min(bracket.end + 2, terms.size)])
   Pair { ..pair, blank: Blank { span: span_of([words[at]]), has_unit, passage } }
+}
+
+// Whether a sentence runs on into this term. On a new line, a capital begins something else, unless
+// it's a measure's, as in "Business Days".
+fn carries_on(term: Term) -> Bool {
+  match term.meaning {
+    :measure(_) => term.gap != :paragraph or term.casing == :lower
+    :word => not term.gap.starts_line() or term.casing == :lower
+    else => false
+  }
 }
 
 // The markers that aren't among any pair's words, and so have no figure to be filled from.

@@ -15,6 +15,11 @@ test "a unit that's already written isn't repeated" {
   expect fill("five euros and ____ cents (€5.25)") == "five euros and twenty-five cents (€5.25)"
 }
 
+test "a line break after its figure doesn't hide a blank" {
+  rest = each("\ndays", "\nBusiness Days", "\n\ndays", "\ncopies")
+  expect fill("within ____ (30){rest}") == "within thirty (30){rest}"
+}
+
 test "a backslash is replaced only if it escapes a part of the blank" {
   expect fill(`Pay \_\_\_\_\(€5\)`) == `Pay five euros\(€5\)`
   expect fill(`Pay \[\_\_\_\] (€5)`) == "Pay five euros (€5)"

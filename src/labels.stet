@@ -32,7 +32,7 @@ pub fn find(terms: [Term], all: [Bracket], candidates: Map<Int, Candidate>) -> S
   }
 
   items = list_items(terms, all, open => {
-    if references.has(open) { return none }
+    if references.has(open) { return :unlikely }
     if labels.has(open) { :label } else { candidates.get(open)?.reading() else :label }
   })
 
@@ -47,30 +47,37 @@ fn plain_number(terms: [Term], bracket: Bracket) -> Str? {
 }
 
 // A bracket that numbers a clause. `is_plural` is true after "Clauses", where more may follow.
-data Reference { end: Int, is_plural: Bool }
+data Reference { end: Int, is_plural: Bool = false, has_words: Bool = false }
 
-// Finds "Clause four (4)", "clause 4(2)", and the second bracket of "Clauses (4) and five (5)".
-// `first` is where the bracket's words begin, or the bracket itself if it has none.
+// Finds "Clause four (4)", "clause 4(2)", "(2) above", and the second bracket of "Clauses (4) and
+// five (5)". `first` is where the bracket's words begin, or the bracket itself if it has none.
 fn reference_at(terms: [Term], bracket: Bracket, first: Int, previous: Reference?) -> Reference? {
   before = try terms.get(first - 1)
+  has_words = first < bracket.open
+  is_pointed_at = terms.get(bracket.end + 1)?.text is some("above" | "below")
+  if is_pointed_at and not has_words and before.meaning == :word {
+    return Reference { end: bracket.end }
+  }
+
   if terms[first].gap == :paragraph or terms[first].meaning == :open and terms[first].gap == :line {
     return none
   }
 
   if before.meaning == :reference {
-    return Reference { end: bracket.end, is_plural: before.text.ends_with("s") }
+    return Reference { end: bracket.end, is_plural: before.text.ends_with("s"), has_words }
   }
 
-  if first == bracket.open
-      and terms[first].gap == :nothing
-      and before.meaning is :numeral | :close {
-    return Reference { end: bracket.end, is_plural: false }
+  if not has_words and terms[first].gap == :nothing and before.meaning is :numeral | :close {
+    return Reference { end: bracket.end }
   }
 
+  // After "Clauses two (2) and three (3)", a bracket with no words is a list's next label.
   list = try previous
+  if list.has_words and not has_words { return none }
+
   between = terms[min(list.end + 1, first)..first]
   is_next = between.all(term => term.text is "," | "and" | "or" | "to")
-  if list.is_plural and is_next { Reference { ..list, end: bracket.end } } else { none }
+  if list.is_plural and is_next { Reference { ..list, end: bracket.end, has_words } } else { none }
 }
 
 // The dotted numbers that begin lines, such as 4.2.
@@ -111,22 +118,28 @@ fn looks_like_label(
 }
 
 // The brackets that a list could have as its labels.
-fn list_items(terms: [Term], all: [Bracket], reading_of: fn(Int) -> Reading?) -> List<Item> {
+fn list_items(terms: [Term], all: [Bracket], reading_of: fn(Int) -> Reading) -> List<Item> {
   var items = List<Item>(), paragraph = 0, seen = 0
   for bracket in all {
     paragraph += terms[seen..bracket.open + 1].count(term => term.gap == :paragraph)
     seen = bracket.open + 1
-    digits = plain_number(terms, bracket) else continue
-    reading = reading_of(bracket.open) else continue
-    if digits.size <= 3 and digits.to_int() is some(number) {
-      gap = terms[bracket.open].gap
-      items.push(Item { open: bracket.open, number, gap, paragraph, reading })
-    }
+    number = list_number(plain_number(terms, bracket) else continue) else continue
+    open = bracket.open
+    items.push(Item { open, number, gap: terms[open].gap, paragraph, reading: reading_of(open) })
   }
 
   items
 }
 
+// Gives "4.2" the number after that of "4.1", which no undotted label has.
+fn list_number(digits: Str) -> Int? {
+  (major, minor) = digits.cut('.')
+  if major.size > 3 or (minor else "").size > 3 { return none }
+
+  number = try major.to_int()
+  if minor is some(part) { (number + 1) * 10_000 + try part.to_int() } else { number }
+}
+
 fn Candidate.reading(self) -> Reading {
-  if @is_counting { :counting } else if @is_complete { :complete } else { :bare }
+  if @is_counting { :unlikely } else if @is_complete { :complete } else { :bare }
 }

@@ -1,3 +1,4 @@
+import ./filling
 import ./pairing
 
 // The figures that were paired, as they're written.
@@ -29,6 +30,17 @@ test "a list's labels aren't amounts" {
   expect paired("only one\n(7) The Assured") == ""
   expect paired("only one\n\n(7) the Assured") == ""
   expect paired("five per cent. (7) The Assured") == ""
+}
+
+test "a list's labels may be dotted" {
+  expect paired("(4.1) any one\n(4.2) two and a half (2.5) times") == "2.5"
+}
+
+test "a reference within a list doesn't break its numbering" {
+  expect paired("(1) any one (2) any one (3) as in (2) above") == ""
+  expect paired("(1) Clauses two (2) and three (3) (2) within ten (2) days (3) costs") == "2"
+  expect paired("(1) any one (2) as in\n(2) above") == ""
+  expect paired("(1) under this clause (2) any one (3) costs") == ""
 }
 
 test "a run-in list may begin a line" {
@@ -73,19 +85,48 @@ test "an amount that's wrapped onto a new line is still an amount" {
   expect paired("within thirty\n(30) Business Days") == "30"
   expect paired("one (1) original and two\n(2) copies") == "1 2"
   expect paired("five hundred euros\n(500)") == "500"
+  expect paired("(1) a (2) within ten\n(3) days (3) b\n(4) c") == "3"
 }
 
 test "a plain figure of about the words' size is an amount" {
   expect paired("thirty days (31), ten per cent (12), five hundred euros (50.00)") == "31 12 50.00"
 }
 
-table Ending | text: Str {
-  count      | "the value of any one"
-  money      | "a fee of five euros"
-  rate       | "two per cent"
-  measure    | "three days"
-  paired     | "within two (2) days"
-  no_amount  | "the survey costs"
+// `figure` is the amount that's paired, if there is one. `words` is what fills its blank.
+table Ending    | text: Str                             | figure: Str | words: Str {
+  count         | "the value of any one"                | ""          | ""
+  money         | "a fee of five euros"                 | ""          | ""
+  rate          | "two per cent"                        | ""          | ""
+  measure       | "three days"                          | ""          | ""
+  paired        | "within two (2) days"                 | "2"         | ""
+  no_amount     | "the survey costs"                    | ""          | ""
+  copies        | "send nine hundred (900) copies"      | "900"       | ""
+  marker        | "a fee of [words]"                    | ""          | ""
+  line          | "the vessel ____"                     | ""          | ""
+  line_and_unit | "a fee of ____ euros"                 | ""          | ""
+  blank_money   | "a fee of ____ (€5)"                  | "€5"        | "five euros"
+  blank_count   | "within ____ (3) days"                | "3"         | "three"
+  clause        | "as in Clause four (4)"               | ""          | ""
+  clauses       | "as in Clauses two (2) and three (3)" | ""          | ""
+  blank_clause  | "as in Clause ____ (2)"               | ""          | ""
+  subclause     | "as in clause 4(2)"                   | ""          | ""
+  item          | "as in (2) above"                     | ""          | ""
+}
+
+// A wording, the figures in it that are amounts, and the same wording with just their blanks
+// filled.
+data Draft { text: Text = "", figures: List<Text> = [], filled: Text = "" }
+
+fn Draft.add_item(edit self, lead: Str, label: Str, ending: Ending) {
+  item = "{lead}{label} {ending.text}"
+  @text.add(item)
+  @filled.add(if ending.words.is_empty() { item } else { item.replace("____", ending.words) })
+  if not ending.figure.is_empty() { @figures.push(ending.figure) }
+}
+
+fn Draft.expect_labels_left_alone(self) {
+  expect paired(@text) == @figures.join(" ")
+  expect filling.fill(@text) == @filled
 }
 
 table Layout | separator: Str {
@@ -98,11 +139,15 @@ test "no label of a list is paired, however its items end" (
   endings: List<Ending>,
   layout: Layout,
   start: u8,
+  is_dotted: Bool,
 ) {
-  var items = List<Text>()
-  for at, ending in endings { items.push("({Int(start) + at + 1}) {ending.text}") }
-  expected = endings.filter(ending => ending == :paired).map(_ => "2").join(" ")
-  expect paired(items.join(layout.separator)) == expected
+  var draft = Draft {}
+  for at, ending in endings {
+    label = "({if is_dotted { "4." } else { "" }}{Int(start) + at + 1})"
+    draft.add_item(if at == 0 { "" } else { layout.separator }, label, ending)
+  }
+
+  draft.expect_labels_left_alone()
 }
 
 // Spaces and "and" leave nothing between an item's last word and the next label.
@@ -123,14 +168,6 @@ table Marks | open: Str | close: Str {
 type Endings = List<Ending> where it.size <= 4
 data Entry { ending: Ending, inner: Endings }
 
-// A wording, and the figures in it that are amounts.
-data Draft { text: Text = "", figures: List<Text> = [] }
-
-fn Draft.add_item(edit self, lead: Str, label: Str, ending: Ending) {
-  @text.add("{lead}{label} {ending.text}")
-  if ending == :paired { @figures.push("2") }
-}
-
 // A run-in list needs one sure label, which a colon makes of its first. So does a list of one item.
 fn Style.lead(self, at: Int, size: Int) -> Text {
   if at == 0 and (@is_run_in or size == 1) { ": " } else { @separator }
@@ -145,7 +182,7 @@ test "no label is paired in a list that's run in or nested" (
 ) {
   // The inner list of a run-in list is run in too.
   inside = if outer.is_run_in and not inner.is_run_in { outer } else { inner }
-  var draft = Draft { text: "the value of any one" }
+  var draft = Draft { text: "any one", filled: "any one" }
   for at, entry in entries {
     draft.add_item(outer.lead(at, entries.size), "{marks.open}{at + 1}{marks.close}", entry.ending)
     for inner_at, ending in entry.inner {
@@ -154,5 +191,31 @@ test "no label is paired in a list that's run in or nested" (
     }
   }
 
-  expect paired(draft.text) == draft.figures.join(" ")
+  draft.expect_labels_left_alone()
+}
+
+type Width = Int where 12 <= it <= 80
+
+fn wrapped(text: Str, width: Int) -> Text {
+  var lines = "", column = 0
+  for word in text.words() {
+    if column > 0 {
+      lines.add(if column + word.size > width { "\n" } else { " " })
+    }
+
+    column = word.size + 1 + if lines.ends_with("\n") { 0 } else { column }
+    lines.add(word)
+  }
+
+  lines
+}
+
+test "no label of a run-in list is paired, wherever its lines are broken" (
+  endings: List<Ending>,
+  width: Width,
+) {
+  var draft = Draft { text: "Perils:" }
+  for at, ending in endings { draft.add_item(" ", "({at + 1})", ending) }
+
+  expect paired(wrapped(draft.text, width)) == draft.figures.join(" ")
 }

@@ -7,14 +7,14 @@ pub type Reading =
   | label     // it follows no amount in words, or is a label by its shape
   | complete  // "ten days (2)"
   | bare      // "ten (2) copies"
-  | counting  // "ten (2) days"
+  | unlikely  // "ten (2) days", or "clause (2)", which usually numbers something elsewhere
 
 // A bracket that holds a number that a list could have. `open` is the index of its first term.
 pub data Item { open: Int, number: Int, gap: Gap, paragraph: Int, reading: Reading }
 
 // Returns the `open` of each item that takes its place in a list.
 pub fn labels_among(items: [Item]) -> Set<Int> {
-  margin_lists = lists_in(items.filter(item => item.gap.starts_line()))
+  margin_lists = lists_in(at_margin(items))
   var labels = Set.of(margin_lists.flat_map(list => list.map(item => item.open)))
   for stretch in stretches(items, margin_lists) {
     // "One (1) original and two (2) copies" counts upward too, but nothing there has to be a label.
@@ -27,6 +27,16 @@ pub fn labels_among(items: [Item]) -> Set<Int> {
 }
 
 fn is_label(item: Item) -> Bool { item.reading == :label }
+
+// Leaves out a count that's wrapped onto a new line, if a run-in label nearby has its number.
+fn at_margin(items: [Item]) -> List<Item> {
+  run_in = items.filter(item => not item.gap.starts_line() and item.reading != :unlikely)
+  taken = Set.of(run_in.map(item => (item.paragraph, item.number)))
+  items.filter(item => {
+    item.gap.starts_line()
+      and not (item.reading == :unlikely and taken.has((item.paragraph, item.number)))
+  })
+}
 
 // Splits the items at each paragraph and at each label of a margin list, since a run-in list lies
 // between those. But a run-in list that's wrapped may have a few labels at the margin by chance, so
@@ -64,13 +74,13 @@ fn stretches(items: [Item], margin_lists: [List<Item>]) -> List<List<Item>> {
 
 // Returns each run of two or more items that count upward.
 fn lists_in(items: [Item]) -> List<List<Item>> {
-  var outline = Outline {}, counts_from = 0
+  var outline = Outline {}, skipped_from = 0
   for at, item in items {
-    if item.reading == :counting { continue }
+    if item.reading == :unlikely { continue }
 
-    for missing in outline.missing_before(item, items[counts_from..at]) { outline.add(missing) }
+    for missing in outline.missing_before(item, items[skipped_from..at]) { outline.add(missing) }
     outline.add(item)
-    counts_from = at + 1
+    skipped_from = at + 1
   }
 
   outline.finish()
@@ -102,13 +112,13 @@ fn Outline.awaiting(self, number: Int) -> Int? {
   @latest(list => list[0].number + list.size == number)
 }
 
-// A bracket before a unit or a measure is only a label if its number would otherwise be missing.
-// Returns those of the counts that fill such a gap before the item.
-fn Outline.missing_before(self, item: Item, counts: [Item]) -> List<Item> {
+// An unlikely bracket is only a label if its number would otherwise be missing. Returns those that
+// fill such a gap before the item.
+fn Outline.missing_before(self, item: Item, unlikely: [Item]) -> List<Item> {
   var missing = List<Item>(), number = item.number
-  for count in reverse counts {
-    if count.number == number - 1 and @awaiting(number) is none {
-      missing.push(count)
+  for other in reverse unlikely {
+    if other.number == number - 1 and @awaiting(number) is none {
+      missing.push(other)
       number -= 1
     }
   }
