@@ -140,10 +140,50 @@ fn bracketed_line_size(rest: [u8], open: Str, close: Str) -> Int? {
   if end > open.size and rest[end..].starts_with(close) { end + close.size } else { none }
 }
 
-// Three underscores that touch a word are bold italics, and not a blank.
+// Three underscores are bold italics, and not a blank, if they touch a word or enclose a passage.
 fn is_blank_line(wording: Str, start: Int, end: Int) -> Bool {
   count = wording.bytes[start..end].count(byte => byte == '_')
-  count > 3 or (count == 3 and is_edge(wording.get(start - 1)) and is_edge(wording.get(end)))
+  if count != 3 { return count > 3 }
+
+  is_edge(wording.get(start - 1)) and is_edge(wording.get(end)) and not encloses(wording, start)
+}
+
+const triple = "___"
+
+// Whether the underscores at `at` and the nearest others enclose a passage, as in "___($5)___".
+fn encloses(wording: [u8], at: Int) -> Bool {
+  if opens(wording, at) and wording[at + triple.size..].find('_') is some(distance) {
+    return is_emphasized(wording, at, at + triple.size + distance)
+  }
+
+  closes(wording, at)
+    and wording[..at].find_last('_') is some(last)
+    and is_emphasized(wording, last + 1 - triple.size, at)
+}
+
+fn is_emphasized(wording: [u8], opener: Int, closer: Int) -> Bool {
+  opens(wording, opener)
+    and closes(wording, closer)
+    and not wording[opener..closer].contains("\n\n")
+    and not wording[opener..closer].contains("\n\r\n")
+}
+
+const before_passage = ascii_set(" \t\r\n([*;>\u{c}")
+const after_passage = ascii_set(" \t\r\n)]*,.;:&<\\")
+
+fn opens(wording: [u8], at: Int) -> Bool { sides(wording, at) == some((false, true)) }
+
+fn closes(wording: [u8], at: Int) -> Bool { sides(wording, at) == some((true, false)) }
+
+// Whether a passage ends just before `at`, and whether one begins just after the underscores there.
+// Returns none unless there are three of them.
+fn sides(wording: [u8], at: Int) -> (Bool, Bool)? {
+  (before, after) = (wording.get(at - 1) else ' ', wording.get(at + triple.size) else ' ')
+  if (try wording.slice(at, at + triple.size)) != triple or before == '_' or after == '_' {
+    return none
+  }
+
+  (not before_passage.has(before), not after_passage.has(after))
 }
 
 fn is_edge(neighbor: u8?) -> Bool {

@@ -59,7 +59,7 @@ fn reference_at(terms: [Term], bracket: Bracket, first: Int, previous: Reference
     return Reference { end: bracket.end }
   }
 
-  if terms[first].gap == :paragraph or terms[first].meaning == :open and terms[first].gap == :line {
+  if terms[first].starts_paragraph() or (not has_words and terms[first].gap.starts_line()) {
     return none
   }
 
@@ -106,9 +106,11 @@ fn looks_like_label(
   (major, minor) = number.cut('.')
   if major.size is not 1..=2 or major == "0" or minor is some("00") { return false }
 
+  // A label has its item after it, and not a comma.
   opener = terms[bracket.open]
-  if opener.gap.starts_line() {
-    begins_sentence = terms.get(bracket.end + 1)?.casing is some(:capitalized | :upper)
+  next = terms.get(bracket.end + 1)
+  if opener.gap.starts_line() and next?.text is not some("," | ";") {
+    begins_sentence = next?.casing is some(:capitalized | :upper)
     return words.is_complete or begins_sentence or opener.gap == :paragraph
   }
 

@@ -9,8 +9,10 @@ fn paired(wording: Str) -> Text {
 
 test "a clause's number isn't an amount" {
   expect paired("Clause four (4), **sub-clause** One (2), Schedule\nTwo (3)") == ""
+  expect paired("under Clause\n\nfour (4)") == ""
   expect paired("Clauses four (4), five (5) and six (7)") == ""
   expect paired("4.2 Notice\n\nAny one (4.2) and two and a half (2.5) times") == "2.5"
+  expect paired("the costs\n4.2 notice of any one (4.2)") == ""
   expect paired("five hundred euros (4.2), ten per cent (3), five days [1]") == ""
 }
 
@@ -85,6 +87,8 @@ test "an amount that's wrapped onto a new line is still an amount" {
   expect paired("within thirty\n(30) Business Days") == "30"
   expect paired("one (1) original and two\n(2) copies") == "1 2"
   expect paired("five hundred euros\n(500)") == "500"
+  expect paired("thirty days\n(31), or") == "31"
+  expect paired("at\n1.5 (one and a third) times") == "1.5"
   expect paired("(1) a (2) within ten\n(3) days (3) b\n(4) c") == "3"
 }
 

@@ -157,7 +157,7 @@ fn qualifier_start(terms: [Term], end: Int) -> Int? {
     is_idiom =
       (qualifier.get(at - 1)?.text else "", term.text[..]) is ("each", "and") | ("any", "one")
     is_neutral = term.meaning is :word | :measure(_) | :reference and not changes_amount(term.text)
-    if term.gap == :paragraph or not (is_idiom or is_neutral) { return none }
+    if term.starts_paragraph() or not (is_idiom or is_neutral) { return none }
   }
 
   start

@@ -117,10 +117,9 @@ fn stands_alone(rest: [Term]) -> Bool {
   first.meaning is :small(_) | :tens(_) or rest[0].text is "," | "a" | "of"
 }
 
-// Whether a term begins a paragraph, or the line after a heading such as "Section Twenty". A blank
-// line before a small letter is only a page break or double spacing.
+// Whether a term begins a paragraph, or the line after a heading such as "Section Twenty".
 fn starts_afresh(terms: [Term], at: Int) -> Bool {
-  if terms[at].gap == :paragraph { return terms[at].casing != :lower }
+  if terms[at].gap == :paragraph { return terms[at].starts_paragraph() }
 
   terms[at].gap == :line
     and terms.get(at - 2) is some(heading)

@@ -14,7 +14,7 @@ const scales: List<(Int, Text)> = [
   (100, "hundred"),
 ]
 
-fn say(number: Int) -> Text {
+pub fn say(number: Int) -> Text {
   for (size, name) in scales {
     if number >= size {
       return "{say(number / size)} {name}"

@@ -100,7 +100,10 @@ fn words_within(terms: [Term], bracket: Bracket, content: [Term], figure: Leadin
 fn is_other_number(terms: [Term], figure: Leading, words: Side) -> Bool {
   numeral = terms[figure.first]
   has_own_unit = words.unit is none and not is_plain(words.stated) and words.stated is not none
-  is_heading = numeral.gap.starts_line() and numeral.text.has('.')
+  is_mid_sentence = terms.get(figure.first - 1) is some(before)
+    and before.meaning == :word
+    and before.casing == :lower
+  is_heading = numeral.gap.starts_line() and numeral.text.has('.') and not is_mid_sentence
   looks_like_sum = numeral.text.has(',') or numeral.text.ends_with(".00")
   follows_reference = terms.get(figure.first - 1)?.meaning == some(:reference)
     and figure.measure is none

@@ -39,6 +39,9 @@ pub fn Term.is_number_word(self) -> Bool {
 
 pub fn Term.is_unit(self) -> Bool { @meaning is :currency(_) | :minor(_) | :rate(_) }
 
+// A blank line before a small letter is only a page break or double spacing.
+pub fn Term.starts_paragraph(self) -> Bool { @gap == :paragraph and @casing != :lower }
+
 // Whether it's a blank that can only be meant for words. A line may be for a name or a signature.
 pub fn Term.is_marker(self) -> Bool { @meaning == :blank and glyphs.blank_markers.has(@text) }
 

@@ -39,6 +39,9 @@ test "a numeral keeps its separators, but not the punctuation after it" {
 
 test "blanks are told from emphasis" {
   expect outline("[___] [●] [_a_]") == "? ? [|a|]"
+  expect outline("___($5)___ ___Fee:___ ___five (5)___, a") == "(|$|5|) Fee|: five (|5|)|, a"
+  expect outline("___(5) a ___(6) (___) **___** Fee:___") == "?|(|5|) a ?|(|6|) (|?|) ? Fee|:|?"
+  expect outline("___(5)\n\nFee:___") == "?|(|5|)\n\nFee|:|?"
   expect outline("___ ___ten___ _____(5) [words] \\_\\_\\_\\_ __") == "? ten ?|(|5|) ? ?"
 }
 
