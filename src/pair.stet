@@ -89,3 +89,16 @@ pub proof fn different_money_never_agrees(pair: Pair, words: Stated, figure: Sta
       and ours.any(currency => theirs.has(currency))
   }
 }
+
+// The same harm for counts, fractions and rates. This also rules out a false alarm.
+pub proof fn like_amounts_agree_if_equal(pair: Pair, words: Stated, figure: Stated) {
+  require pair.words.stated == some(words), pair.figure.stated == some(figure)
+  require words.amount.unit == figure.amount.unit
+  require words.amount.unit is :rate(_)
+    or (words.amount.unit is :number
+      and words.form is not :minor(_)
+      and figure.form is not :minor(_))
+
+  claim (pair.verdict() == :agrees)
+    == ratio.is_same_value(words.amount.value, 1, figure.amount.value, 1)
+}
