@@ -26,6 +26,16 @@ has_line err 'agree: missing: no such file or folder'
 printf 'Pay **[Words]** (USD 1,200).\r\n' | run 0 fill
 printf 'Pay **One Thousand Two Hundred US Dollars** (USD 1,200).\r\n' | cmp - out
 
+# Output that's lost isn't a success, even for a clean wording.
+if [ -c /dev/full ]; then
+  echo 'ten (10) days' > clean
+  for command in check fill; do
+    code=0
+    "$PROGRAM" "$command" clean > /dev/full 2> err || code=$?
+    [ "$code" = 2 ] || { echo "$command to a full disk: exited with $code, not 2"; exit 1; }
+  done
+fi
+
 # A wording of 10 MB, which is far longer than any policy, with one slip at its very end.
 yes '(1) A limit of **[words]** (USD 1,250,000.50), with notice in thirty (30) days of the loss.' |
   head -n 110000 > long
@@ -37,7 +47,8 @@ has_line out 'filled:110001:1: words and figure disagree in value'
 has_line out 'filled: 220,001 pairs, 220,000 agree, 1 disagrees'
 
 # A megabyte of one piece over and over, on one line, would show any quadratic step.
-for piece in '(' '*' '_' '[_' '1' '1,' '1 ' 'a-' 'one ' 'one and ' 'USD ' 'two (3) ' 'one (1) (2) '; do
+for piece in '(' '*' '_' '[_' '1' '1,' '1 ' 'a-' 'one ' 'one and ' 'USD ' 'two (3) ' 'one (1) (2) ' \
+  '(1) one (1) (2) one (2) ' 'two (2) days (4) ' ' ___(' ')___ ' '\[_'; do
   { printf 'ten ('; yes "$piece" | tr -d '\n' | head -c 1000000; echo ' (5) ten (11) days'; } > odd
   run 1 check odd
   has_line out '  figure: 11 = 11'
