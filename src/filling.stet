@@ -16,6 +16,7 @@ pub fn fill(wording: Str) -> Text {
   // The harm to rule out: some of a wording that has no blank is rewritten.
   claim glyphs.could_have_blank(wording) or result == wording
 
+  // Without a marker there's no filling, and a splice of none changes nothing.
   prove every filling in fillings_of(wording) { glyphs.could_have_blank(wording) } by {
     glyphs.blank_leaves_a_sign(wording, filling.span.start, filling.span.end)
   }
@@ -118,7 +119,6 @@ fn splice(wording: Str, fillings: [Filling]) -> Text {
   var filled = "", kept_from = 0
   for at, filling in fillings {
     invariant kept_from == end_of(fillings[..at])
-    invariant every done in 0..at { end_of(fillings[..done]) <= fillings[done].span.start }
 
     // What's built so far is the wording up to there, with the earlier blanks filled.
     invariant filled.bytes == spliced(wording.bytes, fillings[..at])

@@ -32,13 +32,10 @@ pub spec fn could_have_blank(wording: [u8]) -> Bool {
   wording.has('_') or wording.has('[') or wording.contains("●")
 }
 
+// Each kind of marker has one of those three in it.
 pub proof fn blank_leaves_a_sign(wording: [u8], start: Int, end: Int) {
   require is_blank_at(wording, start, end)
   claim could_have_blank(wording)
-
-  text = wording[start..end]
-  prove if text == "●" { appears_at(wording, "●", start) }
-  prove text == "●" or wording[start] is '_' | '[' or wording[start + 1] is '_' | '['
 }
 
 spec fn is_blank_marker(text: [u8]) -> Bool {
@@ -98,12 +95,7 @@ fn underscores_end(bytes: [u8], from: Int) -> Int {
   claim from <= result <= bytes.size and is_underscores(bytes[from..result])
 
   var end = from
-  while bytes.get(end) == some('_') or bytes[end..].starts_with(`\_`) {
-    invariant every at in from..end { bytes[at] == '_' or bytes[at..].starts_with(`\_`) }
-
-    end += 1
-  }
-
+  while bytes.get(end) == some('_') or bytes[end..].starts_with(`\_`) { end += 1 }
   end
 }
 

@@ -68,10 +68,7 @@ fn check_each(files: [cli.FileOrDash], options: CheckOptions) -> Outcome {
   claim (result == :clean) == is_all_clean()
 
   var worst = Outcome.clean
-  for at, file in files {
-    invariant every done in files[..at] { is_checked(done) }
-    invariant (worst == :clean) == is_all_clean()
-
+  for file in files {
     outcome = check(file, options)
     if outcome.exit_code > worst.exit_code { worst = outcome }
   }

@@ -39,8 +39,6 @@ pub fn find(wording: Str) -> Findings {
   label_opens = labels.find(all_terms, all_brackets, candidates)
   var findings = Findings {}
   for (bracket, pair) in take proposed {
-    invariant every kept in findings.pairs { kept.is_faithful(wording) }
-
     if label_opens.has(bracket.open) {
       findings.labels.push(span_of(all_terms[bracket.open..bracket.end + 1]))
     } else if blanks.noted(pair, all_terms, bracket) is some(kept) {

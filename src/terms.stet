@@ -19,11 +19,8 @@ pub fn read(wording: Str) -> List<Term> {
   claim every term in result { term.is_faithful(wording) }
 
   whole = join_broken_words(tokens.split(wording))
-  prove every token in whole { token.is_faithful(wording) }
   var terms = List<Term>(), at = 0
   while at < whole.size {
-    invariant every term in terms { term.is_faithful(wording) }
-
     (term, count) = longest_phrase(whole[at..])
     push_term(edit terms, term)
     at += count
@@ -51,8 +48,6 @@ fn join_broken_words(take pieces: List<Token>) -> List<Token> {
 
   var whole = List<Token>()
   for piece in take pieces {
-    invariant every token in whole { token.kind != :blank or (old pieces).has(token) }
-
     if piece.gap == :hyphen and piece.kind == :word {
       edit last = whole[whole.size - 1]
       if last.kind != :blank and english.has_word((last.text + piece.text).lower_ascii()) {

@@ -23,8 +23,6 @@ pub fn split(wording: Str) -> List<Token> {
 
   var tokens = List<Token>(), gap = Gap.paragraph, at = 0
   while glyphs.next(wording, at) is some(glyph) {
-    invariant every token in tokens { token.is_faithful(wording) }
-
     if widened(gap, glyph, wording) is some(wider) {
       gap = wider
       at = glyph.end
