@@ -6,7 +6,14 @@
   underscores as a blank.
 - **What if a bracket could be a label or an amount?** SPEC.md says that labels are never paired, so
   the label wins, and "five hundred dollars (50)" isn't checked. A figure with a currency, a per cent
-  sign or a thousands comma is never taken as a label.
+  sign or a thousands comma is never taken as a label. This overrides rule 4 where a line break
+  leaves a figure as a label would stand ("thirty days" and then "(31) of loss" on a new line). It
+  also leaves a count unchecked if it fits a list's numbering, as in "(1) send ten (2) copies".
+  Should such a bracket fail the check when it differs from the words? Today it's only counted.
+- **Are there lists that can't be told from counts?** Three shapes are still paired, against rule 2,
+  since real counts look the same: a run-in list in which every label follows a number ("the
+  following two (1) loss of one (2) theft"), a run-in label after a number at the end of a list that
+  has kept to the margin, and a last label between a number and a measure ("any one (3) days lost").
 
 ## Rules that must always hold
 1. Words and figures are said to agree only if they're exactly the same amount. A cent is a
@@ -36,21 +43,28 @@ Pairing
 - Round and square brackets both count. Words belong to one pair at most.
 - Up to six words such as "per annum" or "each and every loss" may stand before the bracket, and a
   remark may follow the figure in it. The two then pair only if both are money or both are rates.
+- A dotted number that begins a line, as in "4.2 (one)", is a clause's and isn't paired with the words
+  after it, unless the line before ends with an ordinary word in small letters.
 - A conversion between measures, as in "one year (12 months)", isn't a pair. One between currencies
   is a disagreement, unless its bracket begins with a word such as "about".
 
 Labels. A plain number in brackets is a label in these cases. If a unit or a measure follows it, as
 in "two (2) days", only the first applies, and only when the next label comes after its number.
-- It continues the numbering of the labels around it.
+- It continues the numbering of a list, which may be run in, dotted as in "(4.2)", or nested up to
+  three deep. A number that a surer label has isn't taken again, and "(2) above" is no list's label.
 - Its words follow "Clause", "Schedule" or the like, or it's a dotted number that begins some line.
-- It's below 100 and begins a paragraph, or begins a line before a capital or after a unit.
+- It's below 100 and begins a paragraph, or begins a line before a capital or after a unit. That
+  doesn't apply if a comma or a semicolon follows it.
 - It's below 100, follows words that end with their unit, and either has fewer digits than they do
   or is in square brackets.
 
 Filling
 - A unit that's written beside the blank isn't repeated, and cents are then written as "and 25/100".
 - A blank stays if no words make its pair agree, if its sign has no one name ("¥" or "kr"), or if its
-  figure is 10^36 or more. So do two blanks in one amount. A blank for a figure is never filled.
+  figure is 10^36 or more. So do two blanks in one amount, but of two side by side the second is
+  filled. A blank for a figure is never filled.
 - Underscores with no figure, or with just a number after which the sentence stops, are taken as a
   line for something else, such as a signature. `[words]` with no figure is reported.
+- Three underscores are bold italics if they touch a word, or if they and the next three enclose a
+  passage in one paragraph, as in `___(€5)___`.
 - The positions that `fill` reports are those in its output.

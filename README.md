@@ -44,16 +44,33 @@ codes are as for `check`.
 
 ## How sure you can be
 
-Proved, for every input:
-- A pair agrees exactly when the two amounts that were read from it are equal, with no rounding, and
-  could be in the same currency. A side that states its own unit is compared just as it was read.
-- A wording counts as clean only if every pair that was found agrees.
-- Filling keeps every byte outside the blanks that were found.
+Proved, for every input on which the command doesn't crash:
+- **Comparing.** A pair agrees exactly when the two amounts that were read from it are equal, with no
+  rounding, and could be in the same currency. A side that states its own unit is compared just as
+  it was read. Reading the amounts is only tested.
+- **Exit code.** Given a valid command line, it's 0 exactly when each wording that's named was read,
+  its output was written, every pair that was found agrees, and no `[words]` was found without a
+  figure. `check` judges all of the text that it read, and `fill` the text that it printed. Finding
+  the pairs is only tested, and so is whether a failure exits with 1 or 2.
+- **Report.** Every pair that was found and doesn't agree is in the printed listing, with both of its
+  sides. In a disagreement, each side stands beside its own amount. How a side is quoted and an
+  amount is written, the positions and the summary are only tested, and so is that two problems that
+  read alike are both listed.
+- **Filling.** `fill` replaces nothing but the markers of blanks: `[words]` in its three spellings,
+  `●`, `[●]`, and underscores with any square brackets or backslashes of their own. Every other byte
+  is printed as it was, in order. Telling three underscores from bold italics, choosing a blank's
+  figure, and that a blank does get filled are only tested.
 - The command only reads files.
 
 Checked on every run: the words for a blank are read back beside their figure, and are used only if
-they agree.
+they agree. That uses the same reader as `check`, and the house style is only tested.
 
-Only tested: reading words and figures, finding pairs and blanks, telling labels from amounts, the
-house style, the report and the exit codes. Finding pairs and labels in prose goes by rules of thumb,
-so an unusual wording can be missed. A wording of 10 MB is checked in about 1.5 s and 600 MB.
+Only tested, by examples and on generated wordings:
+- Labels and clause numbers aren't paired or filled from, in flat, run-in, wrapped and nested lists,
+  with blanks and clause references among their items.
+- Emphasis and line breaks don't hide or change money, rates, fractions or counts, except where a
+  break leaves a figure just as a label would stand.
+- Each currency agrees with its own figures and with no other's.
+
+Finding pairs and labels in prose goes by rules of thumb, so an unusual wording can be missed.
+[NOTES.md](NOTES.md) has the known cases. A wording of 10 MB is checked in about 1.5 s and 600 MB.
