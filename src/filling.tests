@@ -41,6 +41,16 @@ test "a blank is left if no words would make its pair agree" {
   expect fill(wording) == wording
 }
 
+test "an amount that's partly written isn't written out again in its blank" {
+  wording = each(
+    "Ten Thousand and ____ Dollars ($10,000.50)",
+    "ten dollars and ____ ($12.50)",
+    "one million, ____ dollars ($1,500,000)",
+    "twenty-____ (5) days",
+  )
+  expect fill(wording) == wording
+}
+
 test "a blank between two figures goes with the second" {
   expect fill("€7( euros____ (2)") == "€7( euros two (2)"
   expect disagreements("€7( euros two (2)") == 0
