@@ -1,3 +1,5 @@
+import ./report
+
 test fill {
   "**[words]** (USD 1,200.50)\r\n"          => "**one thousand two hundred US dollars and fifty cents** (USD 1,200.50)\r\n"
   "[Words] (£21), [WORDS] (2½%)"            => "Twenty-One Pounds Sterling (£21), TWO POINT FIVE PER CENT (2½%)"
@@ -103,4 +105,45 @@ test "filling neither makes a disagreement nor hides one" (pieces: List<Piece>) 
 
 test "the currency before a blank is the blank's, and not the last bracket's" {
   expect disagreements("Clause five (2) euros ____ (2)") == 0
+}
+
+type Major = Int where 1 <= it <= 9_999_999
+type Minor = Int where 1 <= it <= 99
+type Place = Int where 0 <= it <= 20
+
+// W and w stand for the major and minor units in words, and f for the minor units in figures.
+table Sum        | text: Str {
+  plain          | "W dollars and w cents"
+  cheque         | "W and f/100 dollars"
+  currency_first | "dollars W and cents w"
+}
+
+// A blank takes the place of the words from `from` on, over `more` others.
+test "whichever words of an amount are blank, what's filled reads as that amount once" (
+  major: Major,
+  minor: Minor,
+  sum: Sum,
+  from: Place,
+  more: Place,
+  has_commas: Bool,
+) {
+  spoken = report.say(major).replace("hundred ", "hundred and ").replace("-", "- ")
+  pieces = sum.text
+    .replace("f", minor.zero_pad(2))
+    .replace("w", report.say(minor))
+    .replace("W", if has_commas { spoken.replace("thousand ", "thousand, ") } else { spoken })
+    .words()
+    .list()
+  first = from % pieces.size
+  kept = pieces[..first] + ["____"] + pieces[min(first + more + 1, pieces.size)..]
+  wording = "{kept.join(" ").replace("- ", "-")} (${major}.{minor.zero_pad(2)})"
+
+  filled = fill(wording)
+  findings = pairing.find(filled)
+  if filled == wording {
+    expect (wording, findings.is_clean()) == (wording, false)
+  } else {
+    expect (filled, findings.pairs.map(pair => (pair.words.span.start, pair.verdict())))
+      == (filled, [(0, :agrees)])
+  }
 }
