@@ -62,7 +62,8 @@ Filling
 - A unit that's written beside the blank isn't repeated, and cents are then written as "and 25/100".
 - A blank stays if no words make its pair agree, if its sign has no one name ("¥" or "kr"), or if its
   figure is 10^36 or more. So do two blanks in one amount, but of two side by side the second is
-  filled. A blank for a figure is never filled.
+  filled. A blank for a figure is never filled. Words that run on into a blank, as in "ten thousand
+  and ____", are a part of its amount, and aren't written out again.
 - Underscores with no figure, or with just a number after which the sentence stops, are taken as a
   line for something else, such as a signature. `[words]` with no figure is reported.
 - Three underscores are bold italics if they touch a word, or if they and the next three enclose a

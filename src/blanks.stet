@@ -1,6 +1,7 @@
 // Finds the blank among a pair's words.
 import ./amount
 import ./brackets { Bracket }
+import ./numbers
 import ./pair { Blank, Pair, Span, span_of }
 import ./terms { Term }
 
@@ -27,7 +28,16 @@ pub fn noted(take pair: Pair, terms: [Term], bracket: Bracket) -> Pair? {
   // The term on either side can change how the pair reads, as in "any one" or "per cent".
   from = max(min(first, index_at(terms, pair.figure.span.start)) - 1, 0)
   passage = span_of(terms[from..min(bracket.end + 2, terms.size)])
-  Pair { ..pair, blank: Blank { span: span_of([words[at]]), has_unit, passage } }
+  carries_on_from = last_joined_number(words[..at])
+  Pair { ..pair, blank: Blank { span: span_of([words[at]]), has_unit, passage, carries_on_from } }
+}
+
+// The offset of the last number before a blank, if the blank would carry on its amount. The numbers
+// in "any one ____", "in year one, ____" and "five per cent of ____" may stand by themselves.
+fn last_joined_number(earlier: [Term]) -> Int? {
+  last = try numbers.without_last(earlier, ",").last()
+  if last.meaning is :small(_) | :tens(_) or last.text == "of" { return none }
+  earlier.last_where(term => term.is_number_word() or term.meaning == :numeral)?.start
 }
 
 // Whether a sentence runs on into this term. On a new line, a capital begins something else, unless

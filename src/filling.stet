@@ -80,11 +80,17 @@ fn with_spaces(wording: Str, blank: Span, words: Str) -> Text {
   before + words + after
 }
 
-// Whether the passage, with these words in its blank, has a pair that takes them all in and agrees.
+// Whether the passage, with these words in its blank, has a pair that agrees and takes in all of
+// them, and any number that they carry on from.
 fn reads_back(wording: Str, blank: Blank, words: Str) -> Bool {
   before = wording[blank.passage.start..blank.span.start]
   after = wording[blank.span.end..blank.passage.end]
-  start = before.size + words.size - words.trim_start().size
+  start = if blank.carries_on_from is some(offset) {
+    offset - blank.passage.start
+  } else {
+    before.size + words.size - words.trim_start().size
+  }
+
   end = before.size + words.trim_end().size
   pairing.find(before + words + after).pairs.any(pair => {
     pair.words.span.start <= start and end <= pair.words.span.end and pair.verdict() == :agrees

@@ -53,6 +53,11 @@ test "an amount that's partly written isn't written out again in its blank" {
   expect fill(wording) == wording
 }
 
+test "a blank after another amount is filled" {
+  before = each("five per cent of", "in year one,", "five euros (€5) and")
+  expect fill("{before} ____ (€6)") == "{before} six euros (€6)"
+}
+
 test "a blank between two figures goes with the second" {
   expect fill("€7( euros____ (2)") == "€7( euros two (2)"
   expect disagreements("€7( euros two (2)") == 0

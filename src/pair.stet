@@ -18,7 +18,8 @@ pub data Side { span: Span, stated: Stated?, unit: Span? = none }
 // A blank among a pair's words.
 // - `has_unit` is true if the words around it already name a currency or a rate.
 // - `passage` is enough of the wording to read the pair again, once the blank is filled.
-pub data Blank { span: Span, has_unit: Bool, passage: Span }
+// - `carries_on_from` is the offset of a number that it's joined to, as in "ten thousand and ____".
+pub data Blank { span: Span, has_unit: Bool, passage: Span, carries_on_from: Int? }
 
 pub data Pair { words: Side, figure: Side, blank: Blank? = none }
 

@@ -162,12 +162,13 @@ fn next_line(wording: Str, from: Int) -> Int? {
   if glyph.char == '\n' { skip(wording, glyph.end, is_margin) } else { none }
 }
 
-// If a hyphen at `from` joins on a word or a numeral, returns where that begins.
+// If a hyphen at `from` joins on a word, a numeral or a blank, returns where that begins.
 fn hyphen_end(wording: Str, from: Int) -> Int? {
   hyphen = try glyphs.next(wording, from)
   if hyphen.char != '-' { return none }
 
   end = next_line(wording, hyphen.end) else hyphen.end
   char = (try glyphs.next(wording, end)).char
-  if is_letter(char) or char.is_digit() or is_vulgar_fraction(char) { end } else { none }
+  is_joined = is_letter(char) or char.is_digit() or is_vulgar_fraction(char) or char == glyphs.blank
+  if is_joined { end } else { none }
 }
