@@ -80,6 +80,13 @@ test "garbled words are paired, so that they're reported" {
   expect pairs("fourty euros (€40)") == "? ≠ EUR 40.00"
 }
 
+test "a misspelled number word doesn't cut an amount short, or hide it" {
+  expect pairs("one milion five hundred thousand euros (€500,000)") == "? ≠ EUR 500,000.00"
+  expect pairs("€10 (Euros Ten Thousnd Only)") == "? ≠ EUR 10.00"
+  expect pairs("ten euros (€10 milion)") == "EUR 10.00 ≠ ?"
+  expect pairs("fourty (50) days, twentyfive (26) days") == "? ≠ 50; ? ≠ 26"
+}
+
 test "other brackets are left alone" {
   expect pairs("two (a), two (iv), two (4.2.1), two (1,2), two (2nd), two (1/1/09), two () two (2")
     == ""
