@@ -1,0 +1,59 @@
+// A slip of the pen is reported. It doesn't hide a pair, or leave a part of a side to agree alone.
+import ./pair { Verdict }
+import ./pairing
+import ./report
+
+fn verdicts(wording: Str) -> List<Verdict> {
+  pairing.find(wording).pairs.map(pair => pair.verdict())
+}
+
+type Count = Int where 1 <= it <= 2_000_000_000
+type Place = Int where 0 <= it <= 30
+type Typo = dropped | doubled | swapped | changed
+
+// The first letter is left alone.
+fn mistyped(word: Str, typo: Typo, place: Place) -> Text {
+  at = 1 + place % (word.size - 2)
+  (letter, next) = (word[at..at + 1], word[at + 1..at + 2])
+  middle: Text = match typo {
+    :dropped => next
+    :doubled => "{letter}{letter}{next}"
+    :swapped => "{next}{letter}"
+    :changed => "q{next}"
+  }
+
+  word[..at] + middle + word[at + 2..]
+}
+
+// W stands for a number in words, and F for one in figures.
+table Order       | text: Str {
+  count           | "W (F) days"
+  restated_count  | "F (W) days"
+  money           | "W euros (€F)"
+  currency_first  | "Euros W Only (EUR F)"
+  restated_money  | "€F (W euros)"
+  restated_prefix | "EUR F (Euros W Only)"
+}
+
+fn Order.with_sides(self, words: Str, figure: Str) -> Text {
+  "We pay {@text.replace("F", figure).replace("W", words)}."
+}
+
+// A word of five letters or fewer is too like other words, unless it's one of the tens.
+test "an amount with a mistyped word can't be read, whatever its figure" (
+  count: Count,
+  figure: Count,
+  typo: Typo,
+  word_place: Place,
+  letter_place: Place,
+  order: Order,
+) {
+  var words = report.say(count).replace("-", " ").words().map(word => "{word}")
+  edit word = words[word_place % words.size]
+  slip = mistyped(word, typo, letter_place)
+  if (word.size <= 5 and not word.ends_with("ty")) or slip == word { return }
+
+  word = slip
+  wording = order.with_sides(words.join(" "), figure.with_commas())
+  expect (wording, verdicts(wording)) == (wording, [:unreadable])
+}
