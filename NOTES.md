@@ -34,8 +34,11 @@ Reading
   Western or the Indian way. A billion is a thousand million.
 - Amounts have no sign. "(-$5)" can't be read, and "(-18)" isn't paired. Nor are ordinals.
 - Garbled words ("twenty thirty", "fourty dollars"), malformed figures and unknown currency codes
-  after money are reported. A misspelled number with no unit, as in "fourty (40) days", isn't noticed,
-  and nor is an amount whose words name an unknown currency, as in "ten baht (THB 10)".
+  after money are reported. An amount whose words name an unknown currency, as in "ten baht (THB
+  10)", isn't noticed.
+- A word that's one slip from "eleven" or a larger number word, as "fourty" and "milion" are, makes
+  its amount unreadable. A slip in a shorter word or in a first letter, as in "fve (6) days", can
+  pass unnoticed.
 - A run of over 200 number words, or a figure of over 5,000 digits, can't be read.
 - A blank line ends an amount only if a capital follows it.
 

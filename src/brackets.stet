@@ -63,7 +63,8 @@ pub fn is_flourish(term: Term) -> Bool { term.text is "." | "-" | "/" | "=" | "o
 // A letter that touches the figure, or more digits, are more likely a slip than a remark.
 fn is_remark(rest: [Term]) -> Bool {
   at = rest.find_where(term => term.meaning != :mark) else return true
-  rest[at].meaning is not :numeral | :currency(_) and (at > 0 or rest[at].gap != :nothing)
+  rest[at].meaning is not :numeral | :misspelled | :currency(_)
+    and (at > 0 or rest[at].gap != :nothing)
 }
 
 // Whether terms that can't be read as a figure were meant for one. "(4.2.1)" and "(1,2)" weren't.

@@ -40,7 +40,7 @@ pub fn ending_at(terms: [Term], end: Int, context: Context = Context {}) -> Phra
   }
 
   garbled = unread(terms, start, end)
-  if run.size > max_terms { return garbled }
+  if run.size > max_terms or run.any(term => term.meaning == :misspelled) { return garbled }
 
   for first in start..end {
     if terms[first].text == "point" and follows_determiner(terms, first) { continue }
@@ -53,7 +53,7 @@ pub fn ending_at(terms: [Term], end: Int, context: Context = Context {}) -> Phra
       return garbled
     }
 
-    // What can be read of "fourty-five" is only a part of it.
+    // What can be read of "twnt-five" is only a part of it.
     if terms[first].gap == :hyphen { return Phrase { first: first - 1, stated: none } }
     return Phrase { first, stated }
   }
@@ -150,7 +150,7 @@ fn follows_determiner(terms: [Term], at: Int) -> Bool {
     is some("any" | "each" | "every" | "the" | "this" | "that" | "which" | "such")
 }
 
-// Whether a unit's name follows a word that should be its number, as in "fourty dollars".
+// Whether a unit's name follows a word that should be its number, as in "fve dollars".
 fn lacks_its_number(terms: [Term], at: Int) -> Bool {
   is_spelled_out = terms[at].is_unit() and terms[at].text.size > "usd".size
   is_spelled_out

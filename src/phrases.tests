@@ -29,9 +29,12 @@ test last_amount {
   "of US dollars ten euros"               => "US dollars ten euros?"
   "payable in dollars ten per cent"       => "10%"
   "has won ten euros"                     => "EUR 10.00"
-  "fourty thousand euros"                 => "thousand euros?"
+  "fourty thousand euros"                 => "fourty thousand euros?"
+  "fve thousand euros"                    => "thousand euros?"
+  "within twnt-five"                      => "twnt-five?"
+  "of fve euros"                          => "fve euros?"
   "within fourty-five"                    => "fourty-five?"
-  "one hundred thousnd euros"             => "thousnd euros?"
+  "one hundred thousnd euros"             => "one hundred thousnd euros?"
   "Signed ____ Ten euros"                 => "EUR 10.00"
   "of ____ and 00/100 euros"              => "____ and 00/100 euros?"
   "Assured ____ Euros Ten"                => "EUR 10.00"

@@ -2,6 +2,7 @@
 import unicode
 import ./currency
 import ./glyphs
+import ./misspellings
 import ./tokens { Gap, Token }
 import ./vocabulary { Meaning, english }
 
@@ -31,7 +32,7 @@ pub fn read(wording: Str) -> List<Term> {
 
 // Whether it's a word that spells a number, or a part of one.
 pub fn Term.is_number_word(self) -> Bool {
-  @meaning is :small(_) | :tens(_) | :scale(_) | :ordinal(_)
+  @meaning is :small(_) | :tens(_) | :scale(_) | :ordinal(_) | :misspelled
 }
 
 pub fn Term.is_unit(self) -> Bool { @meaning is :currency(_) | :minor(_) | :rate(_) }
@@ -84,6 +85,7 @@ fn longest_phrase(rest: [Token]) -> (Term, Int) {
     if not english.is_opening(phrase) { break }
   }
 
+  if term.meaning == :word and misspellings.is_number(term.text) { term.meaning = :misspelled }
   (term, count)
 }
 

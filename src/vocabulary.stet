@@ -9,6 +9,7 @@ pub type Meaning =
   | tens(u64)     // twenty to ninety
   | scale(Size)   // hundred, thousand and so on, as a power of ten
   | ordinal(u64)  // the denominator of a fraction, such as half or fifths
+  | misspelled    // a number word with a slip in it, which has no value
   | numeral
   | currency(Currencies)
   | minor(Currencies)    // cents, pence and so on
