@@ -58,6 +58,14 @@ test "a figure with a remark pairs only with its own kind" {
   expect pairs("ten per cent (€500 minimum), ten euros (about £9), two (20 foot boxes)") == ""
 }
 
+test "the rest of an amount isn't taken for a remark" {
+  expect pairs("ten euros (€10 mln)") == "EUR 10.00 ≠ EUR 10,000,000.00"
+  expect pairs("ten rupees (Rs 10 Cr)") == "INR 10.00 ≠ INR 100,000,000.00"
+  expect pairs("ten US dollars ($10 in Canadian funds)") == "USD 10.00 ≠ CAD 10.00"
+  expect pairs("ten euros (€10 and 50 cents)") == "EUR 10.00 ≠ ?"
+  expect pairs("€10,000 (Euros Ten Thousand Fve Hundred)") == "? ≠ EUR 10,000.00"
+}
+
 test "a malformed figure is paired, so that it's reported" {
   figure = each(
     "€10,00",
