@@ -1,4 +1,5 @@
 // A slip of the pen is reported. It doesn't hide a pair, or leave a part of a side to agree alone.
+import ./filling
 import ./pair { Verdict }
 import ./pairing
 import ./report
@@ -56,4 +57,43 @@ test "an amount with a mistyped word can't be read, whatever its figure" (
   word = slip
   wording = order.with_sides(words.join(" "), figure.with_commas())
   expect (wording, verdicts(wording)) == (wording, [:unreadable])
+}
+
+// What follows the first part of an amount in its bracket, in figures and in words.
+table Tail     | figures: Str           | words: Str             | is_remark: Bool {
+  nothing      | ""                     | ""                     | true
+  each_loss    | " each and every loss" | " each and every loss" | true
+  any_one      | " any one vessel"      | " any one vessel"      | true
+  per_thousand | " per thousand"        | " per thousand"        | true
+  noun         | " deductible"          | " deductible"          | true
+  capitals     | " NET"                 | " NET"                 | true
+  alternative  | " or 5% if greater"    | " or 5% if greater"    | true
+  costs        | " and costs"           | " and costs"           | true
+  aside        | ", one claim a year"   | "; one claim a year"   | true
+  short_scale  | " mil"                 | " mil"                 | false
+  long_scale   | " bln"                 | " bln"                 | false
+  two_scales   | " hundred thousand"    | " fve hundred"         | false
+  cents        | " and 50 cents"        | " and fve cents"       | false
+  fraction     | " and 50/100"          | " - and a half"        | false
+  range        | " to $900"             | " to nine hundred"     | false
+  funds        | " in Canadian funds"   | " in Canadian funds"   | false
+  other_code   | " TWD"                 | " TWD"                 | false
+}
+
+type Head = Int where 2 <= it <= 99
+
+test "an amount agrees with its first part alone just if the rest is a remark" (head: Head) {
+  words = report.say(head)
+  for tail in Tail.all {
+    for wording in [
+      "{words} US dollars (${head}{tail.figures})",
+      "USD {head} (Dollars {words}{tail.words})",
+    ] {
+      agrees = verdicts(wording).map(verdict => verdict == :agrees)
+      expect (wording, agrees) == (wording, [tail.is_remark])
+    }
+
+    filled = filling.fill("[words] (${head}{tail.figures})")
+    expect (filled, filled.starts_with("{words} dollars (")) == (filled, tail.is_remark)
+  }
 }
