@@ -1,6 +1,7 @@
 // Finds the brackets in a wording, and reads the figure that one holds.
 import ./amount { Stated }
 import ./figures
+import ./remarks
 import ./terms { Term }
 
 // These are indexes of terms. What it holds runs from `first` up to `end`, which is the next
@@ -53,18 +54,8 @@ pub fn Bracket.figure(self, terms: [Term]) -> Held? {
     }
   }
 
-  if rest.all(is_flourish) { return held }
-  if is_remark(rest) { Held { ..held, has_remark: true } } else { malformed }
-}
-
-// What may close a sum of money, as in "USD 500.-" or "Rs. 500/- only".
-pub fn is_flourish(term: Term) -> Bool { term.text is "." | "-" | "/" | "=" | "only" }
-
-// A letter that touches the figure, or more digits, are more likely a slip than a remark.
-fn is_remark(rest: [Term]) -> Bool {
-  at = rest.find_where(term => term.meaning != :mark) else return true
-  rest[at].meaning is not :numeral | :misspelled | :currency(_)
-    and (at > 0 or rest[at].gap != :nothing)
+  if rest.all(remarks.is_flourish) { return held }
+  if remarks.is_remark(rest) { Held { ..held, has_remark: true } } else { malformed }
 }
 
 // Whether terms that can't be read as a figure were meant for one. "(4.2.1)" and "(1,2)" weren't.

@@ -31,6 +31,17 @@ pub table Currency | nouns: Str                | signs: Str                     
   xdr              | "Special Drawing Right, Special Drawing Rights, SDRs" | "SDR" | ""                     | ""                                         | 0
 }
 
+// The codes of the currencies that it doesn't know, apart from ALL and TOP, which are words too.
+pub const other_codes = names("""
+  AFN, AMD, ANG, AOA, ARS, AWG, AZN, BAM, BBD, BDT, BGN, BIF, BMD, BND, BOB, BSD, BTN, BWP, BYN,
+  BZD, CDF, CLP, CNH, COP, CRC, CUP, CVE, CZK, DJF, DOP, DZD, EGP, ERN, ETB, FJD, FKP, GEL, GHS,
+  GIP, GMD, GNF, GTQ, GYD, HNL, HTG, HUF, IDR, ILS, IQD, IRR, ISK, JMD, JOD, KES, KGS, KHR, KMF,
+  KPW, KYD, KZT, LAK, LBP, LKR, LRD, LSL, LYD, MAD, MDL, MGA, MKD, MMK, MNT, MOP, MRU, MUR, MVR,
+  MWK, MYR, MZN, NAD, NGN, NIO, NPR, NTD, OMR, PAB, PEN, PGK, PHP, PKR, PLN, PYG, QAR, RON, RSD,
+  RUB, RWF, SBD, SCR, SDG, SHP, SLE, SOS, SRD, SSP, STN, SYP, SZL, THB, TJS, TMT, TND, TRY, TTD,
+  TWD, TZS, UAH, UGX, UYU, UZS, VES, VND, VUV, WST, XAF, XCD, XCG, XOF, XPF, YER, ZMW, ZWG
+  """)
+
 // The currencies that a name could mean. "Dollars" and "$" don't say which dollar.
 pub type Currencies = List<Currency> where it.size > 0
 

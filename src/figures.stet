@@ -24,7 +24,7 @@ pub fn read_start(terms: [Term]) -> Figure? {
   rest = rest[number_size..]
 
   is_money = has_currency or rest.get(1)?.meaning is some(:currency(_))
-  if rest is [word, ..] and scale_of(word, is_money) is some(exponent) {
+  if rest is [word, ..] and scale_of(word, is_money, terms[0]) is some(exponent) {
     value = value.times(ratio.power_of_ten(exponent))
     rest = rest[1..]
   }
@@ -34,6 +34,13 @@ pub fn read_start(terms: [Term]) -> Figure? {
       and one.text == "1"
       and rate.meaning is :rate(_) {
     rest = rest[2..]
+  }
+
+  if has_currency
+      and rest is [word, name, ..]
+      and word.text == "in"
+      and name.meaning is :currency(_) {
+    rest = rest[1..]
   }
 
   unit = if rest is [next, ..] { unit_of(next, has_currency) } else { none }
@@ -78,17 +85,19 @@ fn read_number(terms: [Term]) -> (Ratio, Int)? {
   (value, terms.size - rest.size)
 }
 
-// Only money is abbreviated, since "2m" alone is two metres.
-fn scale_of(term: Term, is_money: Bool) -> Size? {
+// Only money is abbreviated, since "2m" alone is two metres. "Cr" is a crore if the figure begins
+// with rupees, and otherwise a credit.
+fn scale_of(term: Term, is_money: Bool, first: Term) -> Size? {
   if term.meaning is :scale(exponent) { return exponent }
+  if term.text == "cr" and first.meaning == :currency([:inr]) { return 7 }
   if is_money { abbreviated_scale(term.text) } else { none }
 }
 
-table abbreviated_scale(text: Str) -> Size? {
-  "k"                          => 3
-  "m" or "mm" or "mn" or "mio" => 6
-  "b" or "bn"                  => 9
-  else                         => none
+pub table abbreviated_scale(text: Str) -> Size? {
+  "k"                           => 3
+  "m" or "mm" or "mn" or "mio" or "mil" or "mill" or "mln" => 6
+  "b" or "bn" or "bil" or "bln" => 9
+  else                          => none
 }
 
 // A country can finish a currency's name, as in "$10 Canadian".

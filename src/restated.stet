@@ -5,6 +5,7 @@ import ./figures
 import ./numbers
 import ./pair { Pair, Side, span_of }
 import ./phrases
+import ./remarks
 import ./terms { Term }
 
 // The figure before a bracket runs from `first` up to `end`. `stated` is none if it's malformed.
@@ -83,7 +84,13 @@ fn words_within(terms: [Term], bracket: Bracket, content: [Term], figure: Leadin
       return side
     }
 
-    if phrases.could_repeat(figure.stated, stated, run) { return side }
+    if phrases.could_repeat(figure.stated, stated, run) {
+      return if remarks.is_remark(rest) {
+        side
+      } else {
+        Side { span: span_of(content), stated: none }
+      }
+    }
   }
 
   // One unknown word among the amount's is a misspelling, unless an amount follows it whole, as in

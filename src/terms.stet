@@ -37,6 +37,11 @@ pub fn Term.is_number_word(self) -> Bool {
 
 pub fn Term.is_unit(self) -> Bool { @meaning is :currency(_) | :minor(_) | :rate(_) }
 
+// Whether it's the code of a currency that can't be read, such as THB.
+pub fn Term.is_other_currency(self) -> Bool {
+  @casing == :upper and @text.size == 3 and currency.other_codes.has(@text.upper_ascii())
+}
+
 // A blank line before a small letter is only a page break or double spacing.
 pub fn Term.starts_paragraph(self) -> Bool { @gap == :paragraph and @casing != :lower }
 

@@ -147,7 +147,7 @@ fn Vocabulary.add_currency(edit self, currency: Currency) {
 
   for country in names(currency.countries) {
     @add(country, :country([currency]))
-    @add("{country} currency", meaning)
+    for word in names("currency, funds") { @add("{country} {word}", meaning) }
     for name in names(currency.minor) { @add("{country} {name}", :minor([currency])) }
     for noun in names(currency.nouns) {
       for phrase in ["{country} {noun}", "{noun} {country}", "{noun} of the {country}"] {

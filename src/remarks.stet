@@ -1,0 +1,34 @@
+// Tells a remark after an amount in a bracket, as in "($500 each loss)", from more of the amount.
+import ./figures
+import ./terms { Term }
+
+// What may close a sum of money, as in "USD 500.-" or "Rs. 500/- only".
+pub fn is_flourish(term: Term) -> Bool { term.text is "." | "-" | "/" | "=" | "only" }
+
+// Whether the amount before `rest` is whole without it. If it isn't, it can't be read.
+pub fn is_remark(rest: [Term]) -> Bool {
+  at = rest.find_where(term => term.meaning != :mark and not is_flourish(term)) else return true
+  words = rest[at..]
+
+  // A letter that touches a figure is more likely a slip.
+  if at == 0 and words[0].gap == :nothing { return false }
+  if words.all(term => term.is_number_word() or is_flourish(term)) { return false }
+
+  match words {
+    [first, ..] if first.text is "per" | "each" | "every" | "a" => true
+    [first, next, ..] if first.text == "in" and next.meaning is :currency(_) => false
+    [first, next, ..] if first.text is "and" | "to" =>
+      not next.is_number_word() and not carries_on(words[1..])
+    else => not carries_on(words)
+  }
+}
+
+// As "50 cents", "TWD", "a half" and "fve hundred" do, but not "one way" or "first loss".
+fn carries_on(words: [Term]) -> Bool {
+  first = words[0]
+  first.meaning is :numeral | :scale(_) | :misspelled | :currency(_) | :minor(_)
+    or first.is_other_currency()
+    or figures.abbreviated_scale(first.text) is not none
+    or words.get(1)?.meaning is some(:scale(_) | :minor(_))
+    or (first.text == "a" and words.get(1)?.meaning is some(:ordinal(_)))
+}
