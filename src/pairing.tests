@@ -95,6 +95,14 @@ test "a misspelled number word doesn't cut an amount short, or hide it" {
   expect pairs("fourty (50) days, twentyfive (26) days") == "? ≠ 50; ? ≠ 26"
 }
 
+test "a side that can't be read doesn't hide its pair" {
+  expect pairs("fourty euros per day (€50)") == "? ≠ EUR 50.00"
+  expect pairs("ten euros per day (€12,00)") == "EUR 10.00 ≠ ?"
+  expect pairs("€12 (ten eurros)") == "? ≠ EUR 12.00"
+  expect pairs("ten euros ({each("1O,000", "12.000.000", "12 THB", "$A12")})") == "EUR 10.00 ≠ ?"
+  expect pairs("thirty (3O) days") == "30 ≠ ?"
+}
+
 test "other brackets are left alone" {
   expect pairs("two (a), two (iv), two (4.2.1), two (1,2), two (2nd), two (1/1/09), two () two (2")
     == ""
