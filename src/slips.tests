@@ -97,3 +97,46 @@ test "an amount agrees with its first part alone just if the rest is a remark" (
     expect (filled, filled.starts_with("{words} dollars (")) == (filled, tail.is_remark)
   }
 }
+
+// Each way to join two sides, where W and F have their units.
+table Joining       | text: Str {
+  adjacent          | "W (F)"
+  qualified         | "W any one vessel (F)"
+  remarked          | "W (F each loss)"
+  restated          | "F (W)"
+  restated_remarked | "F (W each loss)"
+}
+
+const garbled_words: List<Text> = [
+  "twenty thirty euros",
+  "fourty euros",
+  "ten thousand two thousand euros",
+  "Euros Ten Ten",
+]
+
+const malformed_figures: List<Text> = ["€10,00", "€1.000,00", "EUR 10 00", "10,00 EUR", "€1,0000"]
+
+test "a side that can't be read is reported, however it's joined to the other" {
+  joining = each(Joining.all)
+  sides = garbled_words.map(words => (words, "€10"))
+    + malformed_figures.map(figure => ("ten euros", figure))
+  for (words, figure) in sides {
+    wording = "We pay {joining.text.replace("F", figure).replace("W", words)}."
+    expect (wording, verdicts(wording)) == (wording, [:unreadable])
+  }
+}
+
+type Thousands = Int where 1000 <= it <= 999_999_999
+
+test "a letter O in a figure is reported, with or without its sign" (
+  count: Thousands,
+  place: Place,
+  order: Order,
+) {
+  digits = count.with_commas()
+  at = place % digits.size
+  if digits[at] == ',' or order is :restated_count | :restated_money | :restated_prefix { return }
+
+  wording = order.with_sides(report.say(count), "{digits[..at]}O{digits[at + 1..]}")
+  expect (wording, verdicts(wording)) == (wording, [:unreadable])
+}
