@@ -104,9 +104,3 @@ pub fn in_minor_units(count: Ratio, currencies: Currencies) -> Stated? {
 
 // Whether it was read, and has no unit.
 pub fn is_plain(stated: Stated?) -> Bool { stated?.amount.unit == some(:number) }
-
-// Whether both are money, or both are rates.
-pub fn is_same_kind(first: Stated?, second: Stated?) -> Bool {
-  (first?.amount.unit, second?.amount.unit) is (some(:money(_)), some(:money(_)))
-    | (some(:rate(_)), some(:rate(_)))
-}

@@ -41,7 +41,7 @@ pub fn Bracket.figure(self, terms: [Term]) -> Held? {
   content = @content(terms)
   malformed = Held { stated: none, size: content.size }
   figure = figures.read_start(content) else {
-    return if looks_like_figure(content) { malformed } else { none }
+    return if figures.is_attempted(content) { malformed } else { none }
   }
 
   held = Held { stated: figure.stated, size: figure.size }
@@ -50,24 +50,12 @@ pub fn Bracket.figure(self, terms: [Term]) -> Held? {
     return match rest {
       [] if @is_closed => held
       [only] if only.meaning is :measure(measure) => Held { ..held, size: content.size, measure }
-      else => none
+      else => if figures.is_attempted(content) { malformed } else { none }
     }
   }
 
   if rest.all(remarks.is_flourish) { return held }
   if remarks.is_remark(rest) { Held { ..held, has_remark: true } } else { malformed }
-}
-
-// Whether terms that can't be read as a figure were meant for one. "(4.2.1)" and "(1,2)" weren't.
-fn looks_like_figure(content: [Term]) -> Bool {
-  match content {
-    [only] if only.meaning == :numeral =>
-      only.text.has(',') and only.text.split(',').any(group => group.size > 1)
-    [first, second, ..] if first.is_unit() and second.meaning is :numeral | :blank => true
-    [_, ..] if content.all(term => term.is_unit() or term.meaning is :numeral | :blank | :mark) =>
-      content.any(term => term.is_unit()) and content.any(term => term.meaning is :numeral | :blank)
-    else => false
-  }
 }
 
 // Whether it holds a figure in a currency that isn't known, such as "(THB 500)" or "(NT$500)".

@@ -100,8 +100,53 @@ pub table abbreviated_scale(text: Str) -> Size? {
   else                          => none
 }
 
+// The "p" of "50p".
+pub fn is_pence(term: Term) -> Bool { term.text == "p" and term.gap == :nothing }
+
 // A country can finish a currency's name, as in "$10 Canadian".
 fn unit_of(term: Term, has_currency: Bool) -> vocabulary.Meaning? {
-  if term.text == "p" and term.gap == :nothing { return :minor([:gbp]) }
+  if is_pence(term) { return :minor([:gbp]) }
   if term.is_unit() or (has_currency and term.meaning is :country(_)) { term.meaning } else { none }
 }
+
+// Whether terms that can't be read as a figure were meant for one. "4.2.1" and "2nd" weren't.
+pub fn is_attempted(terms: [Term]) -> Bool {
+  if terms is [first, second, ..] {
+    if first.is_unit() and second.meaning is :numeral | :blank { return true }
+    if first.meaning == :numeral and second.is_unit() { return true }
+  }
+
+  every at in 0..terms.size { could_be_in_figure(terms, at) }
+    and terms.any(term => term.meaning is :numeral | :blank)
+    and terms.any(marks_a_figure)
+}
+
+// A few letters may be a currency's, as in "NT$5", "$A5" and "R 5".
+fn could_be_in_figure(terms: [Term], at: Int) -> Bool {
+  term = terms[at]
+  if term.meaning != :word {
+    return term.is_unit() or term.meaning is :numeral | :blank | :mark | :country(_) | :scale(_)
+  }
+
+  touches = terms.get(at + 1)?.gap == some(:nothing)
+    or (term.gap == :nothing and terms.get(at - 1) is some(before) and before.is_unit())
+  term.text == "only"
+    or is_letter_o(term)
+    or term.is_other_currency()
+    or abbreviated_scale(term.text) is not none
+    or (term.casing == :upper and (term.text.size == 1 or (touches and term.text.size <= 3)))
+}
+
+// What a clause's number, a date or a time wouldn't have.
+fn marks_a_figure(term: Term) -> Bool {
+  if term.meaning != :numeral {
+    return term.is_unit() or term.is_other_currency() or is_letter_o(term)
+  }
+
+  dotted = term.text.split('.').list()
+  (term.text.has(',') and term.text.split(',').any(group => group.size > 1))
+    or (dotted.size > 2 and dotted[1..].all(group => group.size == 3))
+    or term.text.starts_with("000")
+}
+
+pub fn is_letter_o(term: Term) -> Bool { term.text is "o" | "oo" | "ooo" }

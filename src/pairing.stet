@@ -5,6 +5,7 @@ import ./brackets { Bracket, Held }
 import ./labels { Candidate }
 import ./pair { Pair, Side, Span, span_of }
 import ./phrases { Context, could_repeat }
+import ./qualifiers
 import ./restated
 import ./terms { Term }
 
@@ -85,7 +86,8 @@ fn words_then_figure(terms: [Term], bracket: Bracket) -> (Pair, Candidate)? {
     return none
   }
 
-  if held.has_remark and not could_repeat(held.stated, phrase.stated, terms[phrase.first..end]) {
+  if held.has_remark
+      and not could_repeat(figure_terms(terms, bracket, held), terms[phrase.first..end]) {
     return none
   }
 
@@ -108,9 +110,12 @@ fn words_then_figure(terms: [Term], bracket: Bracket) -> (Pair, Candidate)? {
 // only a figure of the words' own kind is taken to repeat them.
 fn qualified_words_then_figure(terms: [Term], bracket: Bracket) -> Pair? {
   held = try bracket.figure(terms)
-  end = try qualifier_start(terms, bracket.open)
+  end = try qualifiers.start_before(terms, bracket.open)
   phrase = try phrases.ending_at(terms, end)
-  if not could_repeat(held.stated, phrase.stated, terms[phrase.first..end]) { return none }
+
+  // At that distance a line may be for something else, as in "M/V ______ of London ($10)".
+  if not terms[phrase.first..end].any(term => term.is_unit() or term.is_marker()) { return none }
+  if not could_repeat(figure_terms(terms, bracket, held), terms[phrase.first..end]) { return none }
 
   Pair {
     words: Side { span: span_of(terms[phrase.first..end]), stated: phrase.stated },
@@ -122,11 +127,9 @@ fn qualified_words_then_figure(terms: [Term], bracket: Bracket) -> Pair? {
 // does, since "two vessels ($10)" is no pair.
 fn misspelled_then_figure(terms: [Term], bracket: Bracket) -> Pair? {
   held = try bracket.figure(terms)
-  :money(currencies) = (try held.stated).amount.unit else return none
-  word = try terms.get(bracket.open - 1)
-  is_alike =
-    currencies.any(currency => word.text.starts_with(currency.noun(is_one: true).first_bytes(3)))
-  if word.meaning != :word or not is_alike { return none }
+  if not phrases.is_misspelled_currency(try terms.get(bracket.open - 1), held.stated) {
+    return none
+  }
 
   phrase = try phrases.ending_at(terms, bracket.open - 1)
   Pair {
@@ -136,35 +139,11 @@ fn misspelled_then_figure(terms: [Term], bracket: Bracket) -> Pair? {
 }
 
 fn figure_side(terms: [Term], bracket: Bracket, held: Held) -> Side {
-  Side { span: span_of(bracket.content(terms)[..held.size]), stated: held.stated }
+  Side { span: span_of(figure_terms(terms, bracket, held)), stated: held.stated }
 }
 
-const max_qualifier_words = 6
-
-// Finds a few words before `end` that follow a unit, and only say what the amount applies to.
-fn qualifier_start(terms: [Term], end: Int) -> Int? {
-  from = max(end - max_qualifier_words - 1, 0)
-  start =
-    from + 1 + (try terms[from..end].find_last_where(term => term.is_unit() or term.is_marker()))
-  qualifier = terms[start..end]
-  if (try qualifier.first()).text is not "per" | "each" | "any" | "every" | "a" | "in" | "of" {
-    return none
-  }
-
-  for at, term in qualifier {
-    is_idiom =
-      (qualifier.get(at - 1)?.text else "", term.text[..]) is ("each", "and") | ("any", "one")
-    is_neutral = term.meaning is :word | :measure(_) | :reference and not changes_amount(term.text)
-    if term.starts_paragraph() or not (is_idiom or is_neutral) { return none }
-  }
-
-  start
-}
-
-// After one of these, a figure is likely to be some other amount.
-fn changes_amount(word: Str) -> Bool {
-  word is "and" | "or" | "but" | "plus" | "less" | "minus" | "with" | "to" | "than" | "over"
-    | "excess"
+fn figure_terms(terms: [Term], bracket: Bracket, held: Held) -> [Term] {
+  bracket.content(terms)[..held.size]
 }
 
 // Returns where the words would end, after stepping back over what may stand before the bracket.

@@ -115,6 +115,7 @@ test "a short qualifier may stand between money or a rate and its figure" {
   expect pairs("ten euros any one vessel (€20)") == "EUR 10.00 ≠ EUR 20.00"
   expect pairs("ten euros each and every loss (€10)") == "EUR 10.00 = EUR 10.00"
   expect pairs("ten euros a day (€10)") == "EUR 10.00 = EUR 10.00"
+  expect pairs("Euros Ten any one vessel (€20)") == "EUR 10.00 ≠ EUR 20.00"
   expect pairs("five per cent per annum (6%)") == "5% ≠ 6%"
   expect pairs("five per cent per\n\nannum (6%)") == "5% ≠ 6%"
 }
@@ -126,6 +127,8 @@ test "a figure for something else nearby isn't paired" {
     "ten euros covers surveys (€5)",
     "ten euros per day. Fee (€5)",
     "ten euros per day (5)",
+    "ten per cent of the value (THB 500)",
+    "M/V ______ of London (€5)",
     "ten euros per day\n\nFee (€5)",
     "ten euros in the event that the vessel is late (€5)",
   )

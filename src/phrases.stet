@@ -1,5 +1,6 @@
 // Finds where a spelled-out amount begins, given where it ends.
 import ./amount { Stated }
+import ./figures
 import ./numerals
 import ./terms { Term }
 import ./words
@@ -73,10 +74,29 @@ pub fn read(phrase: [Term], unit: Term?) -> Stated? {
   if unit is some(shared) { words.read(phrase + [shared]) } else { words.read(phrase) }
 }
 
-// Whether a figure is of the words' own kind. Words with a blank are of any kind that has a unit.
-pub fn could_repeat(figure: Stated?, stated: Stated?, phrase: [Term]) -> Bool {
-  amount.is_same_kind(stated, figure)
-    or (phrase.any(term => term.meaning == :blank) and not amount.is_plain(figure))
+type Kind = money | rate
+
+// Whether a figure is of the words' own kind, even if one of them can't be read. Words with a blank
+// are of either kind.
+pub fn could_repeat(figure: [Term], phrase: [Term]) -> Bool {
+  kind = kind_of(figure) else return false
+  phrase.any(term => term.meaning == :blank)
+    or (kind_of(phrase) == kind and phrase.any(term => term.is_number_word() or term.text == "a"))
+}
+
+fn kind_of(side: [Term]) -> Kind? {
+  if side.any(term => term.meaning is :rate(_)) { return :rate }
+  is_money = side.any(term => term.is_unit() or term.is_other_currency() or figures.is_pence(term))
+  if is_money { :money } else { none }
+}
+
+// Whether it's an unknown word that begins as the name of the figure's currency does.
+pub fn is_misspelled_currency(word: Term, figure: Stated?) -> Bool {
+  word.meaning == :word
+    and figure?.amount.unit is some(:money(currencies))
+    and currencies.any(
+      currency => word.text.starts_with(currency.noun(is_one: true).first_bytes(3))
+    )
 }
 
 pub fn is_connector(term: Term) -> Bool {

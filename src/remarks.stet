@@ -28,6 +28,7 @@ fn carries_on(words: [Term]) -> Bool {
   first = words[0]
   first.meaning is :numeral | :scale(_) | :misspelled | :currency(_) | :minor(_)
     or first.is_other_currency()
+    or figures.is_letter_o(first)
     or figures.abbreviated_scale(first.text) is not none
     or words.get(1)?.meaning is some(:scale(_) | :minor(_))
     or (first.text == "a" and words.get(1)?.meaning is some(:ordinal(_)))

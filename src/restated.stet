@@ -84,12 +84,12 @@ fn words_within(terms: [Term], bracket: Bracket, content: [Term], figure: Leadin
       return side
     }
 
-    if phrases.could_repeat(figure.stated, stated, run) {
-      return if remarks.is_remark(rest) {
-        side
-      } else {
-        Side { span: span_of(content), stated: none }
-      }
+    if rest is [word] and phrases.is_misspelled_currency(word, figure.stated) {
+      return garbled(content)
+    }
+
+    if phrases.could_repeat(terms[figure.first..figure.end], run) {
+      return if remarks.is_remark(rest) { side } else { garbled(content) }
     }
   }
 
@@ -100,8 +100,10 @@ fn words_within(terms: [Term], bracket: Bracket, content: [Term], figure: Leadin
   is_garbled = content[misspelled].meaning == :word
     and content[content.size - 1].is_unit()
     and (tail.stated is none or misspelled > 0)
-  if is_garbled { Side { span: span_of(content), stated: none } } else { none }
+  if is_garbled { garbled(content) } else { none }
 }
+
+fn garbled(words: [Term]) -> Side { Side { span: span_of(words), stated: none } }
 
 // Whether a plain figure is a clause's number, a year or the like, as in "Layer 1 (ten dollars)".
 fn is_other_number(terms: [Term], figure: Leading, words: Side) -> Bool {
