@@ -151,6 +151,13 @@ test "a slip in a figure or in its bracketed words is reported" {
   expect pairs("€40 ({words})") == "? ≠ EUR 40.00"
 }
 
+test "a side isn't read from its middle" {
+  expect pairs("{each("€10, 500", "€1O,500", "NT$500", "USD 500 EUR")} (five hundred euros)")
+    == "EUR 500.00 ≠ ?"
+  expect pairs("USD: 10,000 (ten thousand euros)") == "EUR 10,000.00 ≠ USD 10,000.00"
+  expect pairs("US Dollars: Ten Thousand (EUR 10,000)") == "USD 10,000.00 ≠ EUR 10,000.00"
+}
+
 test "other numbers before a bracket, and other words in it, are left alone" {
   wording = each(
     "Clause 5 (two)",
