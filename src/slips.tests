@@ -135,8 +135,35 @@ test "a letter O in a figure is reported, with or without its sign" (
 ) {
   digits = count.with_commas()
   at = place % digits.size
-  if digits[at] == ',' or order is :restated_count | :restated_money | :restated_prefix { return }
+  if digits[at] == ',' { return }
 
   wording = order.with_sides(report.say(count), "{digits[..at]}O{digits[at + 1..]}")
   expect (wording, verdicts(wording)) == (wording, [:unreadable])
+}
+
+// F stands for a number in figures.
+const figure_forms: List<Text> = [
+  "$F", "US$F", "USD F", "USD: F", "USD. F", "F USD", "EUR: F", "NT$F", "THB F", "F THB",
+  "EUR F USD",
+]
+
+// A bracket shows where a side begins, so what's read there is all of it.
+test "a figure reads the same before a bracket as in one" (count: Thousands, has_space: Bool) {
+  words = "{report.say(count)} US dollars"
+  digits = count.with_commas().replace(",", if has_space { ", " } else { "," })
+  for form in figure_forms {
+    figure = form.replace("F", digits)
+    within = verdicts("We pay {words} ({figure}).")
+    expect (figure, within.size) == (figure, 1)
+    expect (figure, verdicts("We pay {figure} ({words}).")) == (figure, within)
+  }
+}
+
+test "words read the same before a bracket as in one" (count: Count) {
+  for lead in ["Euros ", "Euros: ", "EUR:\n", "US Dollars: "] {
+    (words, figure) = (lead + report.say(count), "USD {count}")
+    expected: List<Verdict> = [if lead.starts_with("US") { :agrees } else { :disagrees(:currency) }]
+    expect (words, verdicts("We pay {words} ({figure}).")) == (words, expected)
+    expect (words, verdicts("We pay {figure} ({words}).")) == (words, expected)
+  }
 }
