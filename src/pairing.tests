@@ -154,8 +154,18 @@ test "a slip in a figure or in its bracketed words is reported" {
 test "a side isn't read from its middle" {
   expect pairs("{each("€10, 500", "€1O,500", "NT$500", "USD 500 EUR")} (five hundred euros)")
     == "EUR 500.00 ≠ ?"
-  expect pairs("USD: 10,000 (ten thousand euros)") == "EUR 10,000.00 ≠ USD 10,000.00"
+  expect pairs("(a) USD: 10,000 (ten thousand euros)") == "EUR 10,000.00 ≠ USD 10,000.00"
   expect pairs("US Dollars: Ten Thousand (EUR 10,000)") == "USD 10,000.00 ≠ EUR 10,000.00"
+}
+
+test "what comes before a whole side isn't taken into it" {
+  expect pairs("{each("in 2027,", "Clause 4,", "5 USD", "in USD.", "in USD:")} €500 (five hundred)")
+    == "EUR 500.00 = EUR 500.00"
+  expect pairs("{each("in 2027,", "Clause 4,")} 500 EUR (five hundred)")
+    == "EUR 500.00 = EUR 500.00"
+  expect pairs("€5,000, 120 (one hundred and twenty) days") == "120 = 120"
+  expect pairs("€5,000, 100% (one hundred per cent)") == "100% = 100%"
+  expect pairs("Euros: five per cent (5%), USD: 5% (five per cent)") == "5% = 5%; 5% = 5%"
 }
 
 test "other numbers before a bracket, and other words in it, are left alone" {

@@ -2,7 +2,7 @@
 import ./amount { Stated }
 import ./figures
 import ./numerals
-import ./terms { Term }
+import ./terms { Term, begins_money }
 import ./words
 
 // Trying each start takes quadratic time, so a run of more terms than this is reported as
@@ -50,7 +50,7 @@ pub fn ending_at(terms: [Term], end: Int, context: Context = Context {}) -> Phra
     // $2 million
     if terms[first].is_unit() and terms[first + 1].meaning == :numeral { return none }
     if first > start
-        and (is_stray_number(terms, first - 1) or is_stray_currency(terms, first - 1)) {
+        and (is_stray_number(terms, first - 1) or is_stray_currency(terms, first - 1, stated)) {
       return garbled
     }
 
@@ -157,12 +157,9 @@ fn is_stray_number(terms: [Term], at: Int) -> Bool {
 }
 
 // Whether the term at `at` names a second currency for the amount, as in "US dollars ten euros". It
-// may instead end another amount, or be the verb in "has won ten euros".
-fn is_stray_currency(terms: [Term], at: Int) -> Bool {
-  terms[at].meaning is :currency(_)
-    and terms[at].text != "won"
-    and not (terms.get(at - 1) is some(before)
-      and (before.is_number_word() or before.text == "in" or before.meaning is :close | :numeral))
+// may instead be the verb in "has won ten euros", or head a rate, as in "Euros: five per cent".
+fn is_stray_currency(terms: [Term], at: Int, stated: Stated) -> Bool {
+  begins_money(terms, at) and terms[at].text != "won" and stated.amount.unit is not :rate(_)
 }
 
 fn follows_determiner(terms: [Term], at: Int) -> Bool {

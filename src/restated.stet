@@ -6,7 +6,7 @@ import ./numbers
 import ./pair { Pair, Side, span_of }
 import ./phrases
 import ./remarks
-import ./terms { Term }
+import ./terms { Term, begins_money }
 
 // The figure before a bracket runs from `first` up to `end`. `stated` is none if it's malformed.
 data Leading { first: Int, end: Int, stated: Stated?, measure: Text? }
@@ -15,7 +15,7 @@ data Leading { first: Int, end: Int, stated: Stated?, measure: Text? }
 const max_figure_terms = 12
 
 pub fn figure_then_words(terms: [Term], bracket: Bracket) -> Pair? {
-  figure = try figure_before(terms, bracket.open)
+  figure = try figure_before(terms, bracket)
   content = numbers.without_last(numbers.without_last(bracket.content(terms), "."), "only")
   words = try words_within(terms, bracket, content, figure)
   if is_plain(figure.stated) and is_other_number(terms, figure, words) { return none }
@@ -26,8 +26,8 @@ pub fn figure_then_words(terms: [Term], bracket: Bracket) -> Pair? {
   }
 }
 
-fn figure_before(terms: [Term], open: Int) -> Leading? {
-  var end = open, measure: Text? = none
+fn figure_before(terms: [Term], bracket: Bracket) -> Leading? {
+  var end = bracket.open, measure: Text? = none
   if terms.get(end - 1)?.meaning is some(:measure(name)) {
     measure = name
     end -= 1
@@ -35,25 +35,70 @@ fn figure_before(terms: [Term], open: Int) -> Leading? {
     end -= 2
   }
 
+  (first, stated) = try figure_ending_at(terms, end)
+  is_count = measure is not none or terms.get(bracket.end + 1)?.meaning is some(:measure(_))
+  could_be_money = not is_count and stated?.amount.unit is not some(:rate(_))
+  var start = first
+  while joined_before(terms, start, could_be_money) is some(earlier) { start = earlier }
+
+  // What can be read of "NT$500" or "USD 10, 000" is only a part of it.
+  if start < first and figures.is_attempted(terms[start..end]) {
+    return Leading { first: start, end, stated: none, measure }
+  }
+
+  Leading { first, end, stated, measure }
+}
+
+// Returns where the longest figure that ends there begins, and its amount unless it's malformed.
+fn figure_ending_at(terms: [Term], end: Int) -> (Int, Stated?)? {
   from = max(end - max_figure_terms, 0)
   for first in from..end {
     if figures.read_start(terms[first..end]) is some(figure) and figure.size == end - first {
-      return Leading { first, end, stated: figure.stated, measure }
+      return (first, figure.stated)
     }
 
-    // What can be read of "USD 10 00" is only a part of it.
-    if terms[first..end] is [unit, ..]
-        and unit.is_unit()
-        and terms[first + 1..end].all(is_numeral)
-        and first + 1 < end {
-      return Leading { first, end, stated: none, measure }
+    // Such as "USD 10 00".
+    if terms[first].is_unit() and first + 1 < end and terms[first + 1..end].all(is_numeral) {
+      return (first, none)
     }
   }
 
   // Such as "10,00%", but not a clause's number or a date.
-  numeral = from + (try terms[from..end].find_last_where(term => not term.is_unit()))
-  is_malformed = is_numeral(terms[numeral]) and terms[numeral].text.has(',')
-  if is_malformed { Leading { first: numeral, end, stated: none, measure } } else { none }
+  numeral = from + (try terms[from..end].find_last_where(is_numeral))
+  is_malformed = terms[numeral + 1..end].all(
+    term => term.is_unit() or term.is_other_currency() or figures.is_letter_o(term)
+  ) and figures.is_attempted(terms[numeral..end])
+  if is_malformed { (numeral, none) } else { none }
+}
+
+// If the figure at `at` carries on from an earlier term, returns that term's index.
+fn joined_before(terms: [Term], at: Int, could_be_money: Bool) -> Int? {
+  (term, before) = (terms[at], try terms.get(at - 1))
+  if term.gap == :nothing and before.meaning is :word | :numeral { return at - 1 }
+  if could_be_money and is_numeral(term) and begins_money(terms, at - 1) { return at - 1 }
+
+  earlier = try terms.get(at - 2)
+  is_joined = before.gap == :nothing and match before.text {
+    "," if term.gap == :nothing => is_numeral(earlier) or figures.is_letter_o(earlier)
+    "," => could_be_money and could_be_groups(terms, at - 2, term)
+    "." => could_be_money
+      and is_numeral(term)
+      and not term.gap.starts_line()
+      and earlier.text.size <= "usd".size
+      and begins_money(terms, at - 2)
+    else => false
+  }
+
+  if is_joined { at - 2 } else { none }
+}
+
+// As in "10, 000", but not "2027, 500" or "Clause 4, 500".
+fn could_be_groups(terms: [Term], at: Int, next: Term) -> Bool {
+  is_numeral(terms[at])
+    and is_numeral(next)
+    and terms[at].text.cut(',').0.size <= 3
+    and next.text.cut(',').0.cut('.').0.size == 3
+    and terms.get(at - 1)?.meaning != some(:reference)
 }
 
 fn is_numeral(term: Term) -> Bool { term.meaning == :numeral }

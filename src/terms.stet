@@ -42,6 +42,22 @@ pub fn Term.is_other_currency(self) -> Bool {
   @casing == :upper and @text.size == 3 and currency.other_codes.has(@text.upper_ascii())
 }
 
+// Whether the term at `at` names the currency of what follows it. In "ten euros" and "payable in
+// euros" it belongs with what comes before.
+pub fn begins_money(terms: [Term], at: Int) -> Bool {
+  if terms[at].meaning is not :currency(_) and not terms[at].is_other_currency() { return false }
+
+  before = terms.get(at - 1) else return true
+  if before.meaning == :close {
+    // A label that begins its line ends no amount, but the bracket in "ten (10) euros" does.
+    return terms.get(at - 3) is some(opener)
+      and opener.meaning == :open
+      and opener.gap.starts_line()
+  }
+
+  not before.is_number_word() and before.text != "in" and before.meaning != :numeral
+}
+
 // A blank line before a small letter is only a page break or double spacing.
 pub fn Term.starts_paragraph(self) -> Bool { @gap == :paragraph and @casing != :lower }
 
@@ -123,10 +139,19 @@ fn casing_of(text: Str) -> Casing {
   }
 }
 
-// Two names for one currency make one term, as in "USD $" or "dollars in Canadian currency".
+// Two names for one currency make one term, as in "USD $" or "dollars in Canadian currency". The
+// colon in "USD: 500" is dropped.
 fn push_term(edit terms: List<Term>, take term: Term) {
   claim every kept in terms {
     kept.meaning is not :blank or (old terms).has(kept) or kept == old term
+  }
+
+  is_number = term.is_number_word() or term.meaning is :numeral | :blank
+  if is_number
+      and terms is [.., _, colon]
+      and colon.text == ":"
+      and begins_money(terms, terms.size - 2) {
+    terms.truncate(terms.size - 1)
   }
 
   at = terms.size - if terms.last()?.text == "in" { 2 } else { 1 }
