@@ -144,6 +144,21 @@ test "a figure pairs with the words in the bracket after it" {
   expect pairs("€10 (twenty euros a day)") == "EUR 20.00 ≠ EUR 10.00"
 }
 
+test "the usual words and marks around a sum don't hide its pair" {
+  wording = each(
+    "€12 only (Euros Ten Only)",
+    "€12.-- (Euros Ten)",
+    "€12 any one vessel (Euros Ten)",
+    "€12 (Say Total Euros Ten Only)",
+    "ten euros (12/-)",
+    "ten euros only. (€12)",
+    "ten euros: (€12)",
+    "ten euros and 00/100ths (€12)",
+  )
+  expect pairs(wording) == "EUR 10.00 ≠ EUR 12.00"
+  expect pairs("five per cent p.a. (6%)") == "5% ≠ 6%"
+}
+
 test "a slip in a figure or in its bracketed words is reported" {
   expect pairs("€10,00 (ten euros), €10 00 (ten euros)") == "EUR 10.00 ≠ ?; EUR 10.00 ≠ ?"
   expect pairs("10,00% (ten per cent)") == "10% ≠ ?"
