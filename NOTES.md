@@ -44,8 +44,9 @@ Reading
 
 Pairing
 - Round and square brackets both count. Words belong to one pair at most.
-- Up to six words such as "per annum" or "each and every loss" may stand before the bracket, and a
-  remark may follow the amount in it. The two then pair only if both are money or both are rates.
+- Up to six words such as "per annum" or "each and every loss" may stand before the bracket, as may a
+  colon, a dash or "only.", and a remark may follow the amount in it. The two then pair only if both
+  are money or both are rates. A figure at such a distance isn't paired with words that have a remark.
   If the bracket goes on with more of its amount, as in "($10 and 50 cents)", it can't be read.
 - A dotted number that begins a line, as in "4.2 (one)", is a clause's and isn't paired with the words
   after it, unless the line before ends with an ordinary word in small letters.

@@ -22,16 +22,26 @@ pub fn find(terms: [Term]) -> List<Bracket> {
     rest = terms[open + 1..]
     size = rest.find_where(term => term.meaning is :open | :close) else rest.size
     end = open + 1 + size
-    first = open + 1 + (rest[..size].find_where(term => not is_introduction(term)) else size)
+    var first = open + 1
+    while first < end and is_introduction(terms[first - 1], terms[first], terms.get(first + 1)) {
+      first += 1
+    }
+
     brackets.push(Bracket { open, first, end, is_closed: terms.get(end)?.meaning == some(:close) })
   }
 
   brackets
 }
 
-// "i.e." is two terms.
-fn is_introduction(term: Term) -> Bool {
-  term.text is "say" | "being" | "in" | "words" | "figures" | "i" | "e" | "ie" | ":" | ","
+// "i.e." is two terms. Alone, "total" and "amount" bring in another sum, and a dash is a sign.
+fn is_introduction(before: Term, term: Term, after: Term?) -> Bool {
+  match term.text {
+    "say" | "being" | "only" | "in" | "words" | "figures" | "i" | "e" | "ie" | ":" | "," => true
+    "total" => before.text == "say"
+    "amount" => after?.text == "in"
+    "-" => before.meaning != :open and after?.gap != some(:nothing)
+    else => false
+  }
 }
 
 pub fn Bracket.content(self, terms: [Term]) -> [Term] { terms[@first..@end] }
@@ -49,6 +59,8 @@ pub fn Bracket.figure(self, terms: [Term]) -> Held? {
   if figure.stated.amount.unit == :number {
     return match rest {
       [] if @is_closed => held
+      [only] if only.meaning == :mark => none  // "(2.)" is a label.
+      _ if @is_closed and rest.all(remarks.is_flourish) => held
       [only] if only.meaning is :measure(measure) => Held { ..held, size: content.size, measure }
       else => if figures.is_attempted(content) { malformed } else { none }
     }

@@ -58,7 +58,7 @@ pub fn read_start(terms: [Term]) -> Figure? {
   Figure { stated, size }
 }
 
-// Reads "1,250.50", "1 250", "33 1/3" or "3/4ths" from the start, and says how many terms it takes.
+// Reads "1,250.50", "1 250" or "33 1/3" from the start, and says how many terms it takes.
 fn read_number(terms: [Term]) -> (Ratio, Int)? {
   if (try terms.first()).meaning != :numeral { return none }
 
@@ -74,11 +74,6 @@ fn read_number(terms: [Term]) -> (Ratio, Int)? {
   var value = try numerals.value(numeral)
   if rest is [part, ..] and part.meaning == :numeral and numerals.is_fraction(part.text) {
     value = value.plus(try numerals.value(part.text))
-    numeral = part.text
-    rest = rest[1..]
-  }
-
-  if numerals.is_fraction(numeral) and rest.first()?.text is some("th" | "ths" | "rd" | "rds") {
     rest = rest[1..]
   }
 

@@ -2,10 +2,10 @@
 import ./amount { is_plain }
 import ./blanks
 import ./brackets { Bracket, Held }
+import ./joints
 import ./labels { Candidate }
 import ./pair { Pair, Side, Span, span_of }
 import ./phrases { Context, could_repeat }
-import ./qualifiers
 import ./restated
 import ./terms { Term }
 
@@ -64,6 +64,7 @@ fn other_pair(terms: [Term], bracket: Bracket) -> Pair? {
   qualified_words_then_figure(terms, bracket)
     else misspelled_then_figure(terms, bracket)
     else restated.figure_then_words(terms, bracket)
+    else restated.qualified_figure_then_words(terms, bracket)
 }
 
 // Pairs "ten dollars ($10)", "ten (10) per cent" or "ten days (10)".
@@ -110,7 +111,7 @@ fn words_then_figure(terms: [Term], bracket: Bracket) -> (Pair, Candidate)? {
 // only a figure of the words' own kind is taken to repeat them.
 fn qualified_words_then_figure(terms: [Term], bracket: Bracket) -> Pair? {
   held = try bracket.figure(terms)
-  end = try qualifiers.start_before(terms, bracket.open)
+  end = try joints.start_before(terms, bracket.open)
   phrase = try phrases.ending_at(terms, end)
 
   // At that distance a line may be for something else, as in "M/V ______ of London ($10)".

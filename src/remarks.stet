@@ -3,7 +3,9 @@ import ./figures
 import ./terms { Term }
 
 // What may close a sum of money, as in "USD 500.-" or "Rs. 500/- only".
-pub fn is_flourish(term: Term) -> Bool { term.text is "." | "-" | "/" | "=" | "only" }
+pub fn is_flourish(term: Term) -> Bool {
+  term.text is "." | "-" | "/" | "=" | "," | "only" | "exactly"
+}
 
 // Whether the amount before `rest` is whole without it. If it isn't, it can't be read.
 pub fn is_remark(rest: [Term]) -> Bool {

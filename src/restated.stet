@@ -2,7 +2,7 @@
 import ./amount { Stated, is_plain }
 import ./brackets { Bracket }
 import ./figures
-import ./numbers
+import ./joints
 import ./pair { Pair, Side, span_of }
 import ./phrases
 import ./remarks
@@ -15,19 +15,37 @@ data Leading { first: Int, end: Int, stated: Stated?, measure: Text? }
 const max_figure_terms = 12
 
 pub fn figure_then_words(terms: [Term], bracket: Bracket) -> Pair? {
-  figure = try figure_before(terms, bracket)
-  content = numbers.without_last(numbers.without_last(bracket.content(terms), "."), "only")
-  words = try words_within(terms, bracket, content, figure)
+  figure = try figure_before(terms, bracket.open, bracket)
+  words = try words_within(terms, bracket, figure)
   if is_plain(figure.stated) and is_other_number(terms, figure, words) { return none }
 
-  Pair {
-    words,
-    figure: Side { span: span_of(terms[figure.first..figure.end]), stated: figure.stated },
-  }
+  Pair { words, figure: figure.side(terms) }
 }
 
-fn figure_before(terms: [Term], bracket: Bracket) -> Leading? {
-  var end = bracket.open, measure: Text? = none
+// Pairs "$10 any one vessel (ten dollars)". At that distance, the bracket has to hold just an
+// amount of the figure's own kind.
+pub fn qualified_figure_then_words(terms: [Term], bracket: Bracket) -> Pair? {
+  figure = try figure_before(terms, try joints.start_before(terms, bracket.open), bracket)
+  words = try words_within(terms, bracket, figure)
+  content = content_of(terms, bracket)
+  is_repeat = words.span == span_of(content)
+    and phrases.could_repeat(terms[figure.first..figure.end], content)
+  if is_repeat { Pair { words, figure: figure.side(terms) } } else { none }
+}
+
+fn Leading.side(self, terms: [Term]) -> Side {
+  Side { span: span_of(terms[@first..@end]), stated: @stated }
+}
+
+// What the bracket holds, without any closing such as "only".
+fn content_of(terms: [Term], bracket: Bracket) -> [Term] {
+  content = bracket.content(terms)
+  content[..(content.find_last_where(term => not remarks.is_flourish(term)) else -1) + 1]
+}
+
+// The bracket's figure, with any measure or closing mark of its own, runs up to `limit`.
+fn figure_before(terms: [Term], limit: Int, bracket: Bracket) -> Leading? {
+  var end = limit, measure: Text? = none
   if terms.get(end - 1)?.meaning is some(:measure(name)) {
     measure = name
     end -= 1
@@ -104,7 +122,8 @@ fn could_be_groups(terms: [Term], at: Int, next: Term) -> Bool {
 fn is_numeral(term: Term) -> Bool { term.meaning == :numeral }
 
 // The amount in words that the bracket begins with. Any other words after it are a remark.
-fn words_within(terms: [Term], bracket: Bracket, content: [Term], figure: Leading) -> Side? {
+fn words_within(terms: [Term], bracket: Bracket, figure: Leading) -> Side? {
+  content = content_of(terms, bracket)
   foreign =
     List.filled_by(content.size, at => at).filter(at => not phrases.is_amount_term(content, at))
   leading = content[..foreign.first() else content.size]

@@ -3,6 +3,7 @@ import unicode
 import ./currency
 import ./glyphs
 import ./misspellings
+import ./numerals
 import ./tokens { Gap, Token }
 import ./vocabulary { Meaning, english }
 
@@ -139,8 +140,8 @@ fn casing_of(text: Str) -> Casing {
   }
 }
 
-// Two names for one currency make one term, as in "USD $" or "dollars in Canadian currency". The
-// colon in "USD: 500" is dropped.
+// Two names for one currency make one term, as in "USD $" or "dollars in Canadian currency". So do
+// "50/100" and "ths". The colon in "USD: 500" is dropped.
 fn push_term(edit terms: List<Term>, take term: Term) {
   claim every kept in terms {
     kept.meaning is not :blank or (old terms).has(kept) or kept == old term
@@ -162,6 +163,11 @@ fn push_term(edit terms: List<Term>, take term: Term) {
     terms.truncate(at + 1)
     terms[at].meaning = :currency(both)
     terms[at].end = term.end
+  } else if term.text is "th" | "ths" | "rd" | "rds"
+      and terms.last() is some(last)
+      and last.meaning == :numeral
+      and numerals.is_fraction(last.text) {
+    terms[terms.size - 1].end = term.end
   } else {
     terms.push(term)
   }
