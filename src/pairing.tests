@@ -20,6 +20,14 @@ test "words pair with the figure in the bracket after them" {
   expect pairs("one-third per cent (0.33%)") == "1/3% ≠ 0.33%"
 }
 
+test "a page break or double spacing doesn't cut an amount short" {
+  expect pairs("One Million\n\n\u{c}Five Hundred Thousand Euros (€500,000)")
+    == "EUR 1,500,000.00 ≠ EUR 500,000.00"
+  expect pairs("Ten Thousand\n\nEuros (€12,000)") == "EUR 10,000.00 ≠ EUR 12,000.00"
+  expect pairs("twenty-{each("\n\n", "\n\u{c}", " ")}five (5) days") == "25 ≠ 5"
+  expect pairs("thir\u{ad}\nty (31) days") == "30 ≠ 31"
+}
+
 test "a side with no unit takes the other's" {
   expect pairs("ten thousand (€10,000)") == "EUR 10,000.00 = EUR 10,000.00"
   expect pairs("ten thousand euros (10,000)") == "EUR 10,000.00 = EUR 10,000.00"
