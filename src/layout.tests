@@ -1,6 +1,8 @@
 // Emphasis marks and line breaks don't hide an amount or change its value, whatever its form.
 import ./pairing
 import ./report
+import ./spelling
+import ./terms { Casing }
 
 // W stands for a number in words and F for one in figures. N stands for either, once it's read.
 table Form         | text: Str                                | reading: Str {
@@ -113,4 +115,41 @@ test "no layout hides an amount or changes it" (count: Count, has_slip: Bool, la
       expect (wording, found) == (wording, [expected])
     }
   }
+}
+
+type Sum = Int where 1 <= it <= 2_000_000_000
+
+// W stands for a number in words.
+table Wording    | text: Str                 | sign: Str {
+  euros          | "W euros"                 | "€"
+  sterling       | "W pounds sterling only"  | "£"
+  currency_first | "Canadian dollars W only" | "CAD "
+}
+
+// A break takes the place of each space, follows each hyphen, and splits each "thousand".
+test "no break cuts a sum short, whatever its capitals" (
+  sum: Sum,
+  wording: Wording,
+  casing: Casing,
+  breaks: [Break; 12],
+  has_soft_hyphens: Bool,
+) {
+  cased = spelling.in_casing(wording.text.replace("W", report.say(sum)), casing)
+  var laid_out = "We pay"
+  for at, word in cased.words().list() {
+    gap = breaks[at % 12]
+    hyphen = if has_soft_hyphens and gap.text[0] is '\n' | '\r' { "\u{ad}" } else { "-" }
+    broken = word.replace("-", "-{gap.text}").replace("sand", "{hyphen}{gap.text}sand")
+    laid_out.add(breaks[(at + 5) % 12].text + broken)
+  }
+
+  laid_out.add(" ({wording.sign}{sum})")
+  found = pairing.find(laid_out).pairs.map(pair => pair.verdict() == :agrees)
+  expect (laid_out, found) == (laid_out, [true])
+}
+
+test "a heading or an earlier paragraph isn't taken into an amount" {
+  before = each("Section Twenty", "PART TWO", "Layer One", "a fee of twenty", "Two Euros")
+  found = pairing.find("{before}\n\nFive Hundred Euros (€500)").pairs
+  expect found.map(pair => pair.verdict() == :agrees) == [true]
 }
