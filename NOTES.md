@@ -40,7 +40,8 @@ Reading
   its amount unreadable. A slip in a shorter word or in a first letter, as in "fve (6) days", can
   pass unnoticed.
 - A run of over 200 number words, or a figure of over 5,000 digits, can't be read.
-- A blank line ends an amount only if a capital follows it.
+- A blank line ends an amount only if a capital follows it. Even then the amount is read across it
+  if the word before has a capital too, and isn't in a heading such as "Section Twenty".
 
 Pairing
 - Round and square brackets both count. Words belong to one pair at most.

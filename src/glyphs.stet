@@ -82,7 +82,7 @@ pub fn next(wording: Str, from: Int) -> Glyph? {
       at = end
     } else if char == '<' and emphasis_tag_size(rest) is some(length) {
       at += length
-    } else if is_formatting(char) and not is_bullet(wording, at) {
+    } else if is_formatting(char) and not is_bullet(wording, at) and not is_shown_hyphen(rest) {
       at += size
     } else {
       return Glyph { char: plain_form(char), start: at, end: at + size }
@@ -202,9 +202,14 @@ fn is_bullet(wording: Str, at: Int) -> Bool {
     and wording.get(at + 1) is some(' ' | '\t')
 }
 
+// A soft hyphen is seen only where it ends a line.
+fn is_shown_hyphen(rest: [u8]) -> Bool {
+  rest.strip_prefix("\u{ad}")?.first() is some('\n' | '\r' | 0x0c)
+}
+
 table plain_form(char: Char) -> Char {
-  '\r' or '\u{c}' or '\u{2028}' => '\n'
-  '\u{2010}'..='\u{2013}'       => '-'
-  '\u{2044}'                    => '/'
-  else                          => char
+  '\r' or '\u{c}' or '\u{2028}'       => '\n'
+  '\u{ad}' or '\u{2010}'..='\u{2013}' => '-'
+  '\u{2044}'                          => '/'
+  else                                => char
 }

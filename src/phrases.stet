@@ -50,6 +50,7 @@ pub fn ending_at(terms: [Term], end: Int, context: Context = Context {}) -> Phra
     // $2 million
     if terms[first].is_unit() and terms[first + 1].meaning == :numeral { return none }
     if first > start
+        and not terms[first].starts_paragraph()
         and (is_stray_number(terms, first - 1) or is_stray_currency(terms, first - 1, stated)) {
       return garbled
     }
@@ -139,13 +140,20 @@ fn stands_alone(rest: [Term]) -> Bool {
 
 // Whether a term begins a paragraph, or the line after a heading such as "Section Twenty".
 fn starts_afresh(terms: [Term], at: Int) -> Bool {
-  if terms[at].gap == :paragraph { return terms[at].starts_paragraph() }
-
-  terms[at].gap == :line
-    and terms.get(at - 2) is some(heading)
+  follows_heading = terms.get(at - 2) is some(heading)
     and heading.meaning == :reference
     and heading.gap.starts_line()
     and heading.casing != :lower
+  if terms[at].starts_paragraph() { return follows_heading or not could_span_break(terms, at) }
+  terms[at].gap == :line and follows_heading
+}
+
+// In an amount that's written in capitals, a capital after a blank line shows nothing.
+fn could_span_break(terms: [Term], at: Int) -> Bool {
+  before = terms[at - 1]
+  if before.text == "and" { return true }
+  if before.casing == :lower or before.meaning == :misspelled { return false }
+  not before.is_unit() or begins_money(terms, at - 1) or terms[at].text == "and"
 }
 
 // Whether the term at `at` is a number that's left over beside the amount, as a hurried edit leaves

@@ -71,7 +71,14 @@ fn join_broken_words(take pieces: List<Token>) -> List<Token> {
 
   var whole = List<Token>()
   for piece in take pieces {
-    if piece.gap == :hyphen and piece.kind == :word {
+    // A page break or a space after the hyphen has left it as a mark.
+    has_loose_hyphen = whole is [.., word, hyphen]
+      and hyphen.text == "-"
+      and hyphen.gap == :nothing
+      and belong_together(word, piece)
+    if has_loose_hyphen { _ = whole.pop() }
+
+    if (piece.gap == :hyphen or has_loose_hyphen) and piece.kind == :word {
       edit last = whole[whole.size - 1]
       if last.kind != :blank and english.has_word((last.text + piece.text).lower_ascii()) {
         last.text += piece.text
@@ -80,10 +87,18 @@ fn join_broken_words(take pieces: List<Token>) -> List<Token> {
       }
     }
 
-    whole.push(piece)
+    whole.push(if has_loose_hyphen { Token { ..piece, gap: :hyphen } } else { piece })
   }
 
   whole
+}
+
+// Whether they're the halves of a known word, or of a number such as "twenty-five".
+fn belong_together(first: Token, second: Token) -> Bool {
+  (head, tail) = (first.text.lower_ascii(), second.text.lower_ascii())
+  is_number = english.meaning(head) is some(:tens(_))
+    and english.meaning(tail) is some(:small(_) | :ordinal(_))
+  first.kind == :word and second.kind == :word and (is_number or english.has_word(head + tail))
 }
 
 // Returns the term that `rest` begins with, and how many tokens it takes.
