@@ -28,6 +28,17 @@ test "a page break or double spacing doesn't cut an amount short" {
   expect pairs("thir\u{ad}\nty (31) days") == "30 ≠ 31"
 }
 
+test "square brackets that mark a draft's open points don't hide a pair" {
+  wording = each(
+    "[ten euros] (€12)",
+    "[ten] euros (EUR [12])",
+    "ten euros ([€12])",
+    "EUR [12] ([ten] euros)",
+  )
+  expect pairs(wording) == "EUR 10.00 ≠ EUR 12.00"
+  expect pairs("within [thirty] ([31]) days") == "30 ≠ 31"
+}
+
 test "a side with no unit takes the other's" {
   expect pairs("ten thousand (€10,000)") == "EUR 10,000.00 = EUR 10,000.00"
   expect pairs("ten thousand euros (10,000)") == "EUR 10,000.00 = EUR 10,000.00"
