@@ -45,6 +45,7 @@ Reading
 
 Pairing
 - Round and square brackets both count. Words belong to one pair at most.
+- Square brackets that only mark a part of a pair, as in "[ten] euros (EUR [10])", are read through.
 - Up to six words such as "per annum" or "each and every loss" may stand before the bracket, as may a
   colon, a dash or "only.", and a remark may follow the amount in it. The two then pair only if both
   are money or both are rates. A figure at such a distance isn't paired with words that have a remark.

@@ -1,3 +1,4 @@
+import ./filling
 import ./pairing
 
 fn readings(wording: Str) -> List<(Text?, Text?)> {
@@ -51,4 +52,14 @@ test "a pair's own square brackets still count" {
   for wording in ["{pair} (the Fee)", "(1) {pair} (2) costs", "({pair})"] {
     expect (wording, readings(wording)) == (wording, [("EUR 10.00", "EUR 12.00")])
   }
+}
+
+test "a label or a footnote's number before a pair isn't a part of it" {
+  pair = each("100 (one hundred)", "one hundred (100)", "[100] (one hundred)")
+  expect readings("[1] costs [2] {pair} days") == [("100", "100")]
+}
+
+test "a blank is filled from a marked figure" {
+  expect filling.fill("[12] ([words]) days, [words] (EUR [5])")
+    == "[12] (twelve) days, five euros (EUR [5])"
 }

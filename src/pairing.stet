@@ -2,6 +2,7 @@
 import ./amount { is_plain }
 import ./blanks
 import ./brackets { Bracket, Held }
+import ./drafting
 import ./joints
 import ./labels { Candidate }
 import ./pair { Pair, Side, Span, span_of }
@@ -23,7 +24,7 @@ pub fn Findings.is_clean(self) -> Bool {
 pub fn find(wording: Str) -> Findings {
   claim every pair in result.pairs { pair.is_faithful(wording) }
 
-  all_terms = terms.read(wording)
+  all_terms = drafting.without_marks(terms.read(wording))
   all_brackets = brackets.find(all_terms)
   var proposed = List<(Bracket, Pair)>(), candidates = Map<Int, Candidate>()
   for bracket in all_brackets {

@@ -1,0 +1,100 @@
+// Reads through the square brackets that mark a draft's open points, as in "[ten] ([10]) days".
+import ./joints
+import ./phrases
+import ./remarks
+import ./terms { Term }
+
+// Looking further than any usual side for each bracket would take quadratic time.
+const max_side_terms = 40
+
+// Each such bracket becomes a part of the term inside it.
+pub fn without_marks(take terms: List<Term>) -> List<Term> {
+  claim every term in result { term.meaning is not :blank or (old terms).has(term) }
+
+  var dropped = Set<Int>()
+  for open in 0..terms.size {
+    invariant every term in terms { term.meaning is not :blank or (old terms).has(term) }
+
+    close = marked_end(terms, open) else continue
+    dropped.extend([terms[open].start, terms[close].start])
+    terms[open + 1].gap = terms[open].gap
+    terms[open + 1].start = terms[open].start
+    terms[close - 1].end = terms[close].end
+  }
+
+  terms.retain(term => not (is_square(term) and dropped.has(term.start)))
+  terms
+}
+
+// If the term at `open` begins such a mark, returns the index of the one that ends it. It holds a
+// part of an amount that's in a round bracket or just before one.
+fn marked_end(terms: [Term], open: Int) -> Int? {
+  claim if result is some(end) {
+    open + 1 < end < terms.size
+      and every term in terms[open + 1..end] { term.meaning is not :blank }
+  }
+
+  if terms[open].text != "[" { return none }
+
+  close = open
+    + 1
+    + (try terms[open + 1..].first_items(max_side_terms)
+      .find_where(term => term.meaning is :blank or not is_plain_part(term)))
+  content = terms[open + 1..close]
+  if terms[close].text != "]" or not content.any(term => is_number(term) or term.is_unit()) {
+    return none
+  }
+
+  is_marked = not repeats_earlier(terms, open, content)
+    and (is_in_round(terms[..open]) or leads_up_to_round(content, terms[close + 1..]))
+  if is_marked { close } else { none }
+}
+
+// As the bracket in "ten euros [€10]" does, which is the pair's own.
+fn repeats_earlier(terms: [Term], open: Int, content: [Term]) -> Bool {
+  earlier = terms[..joints.start_before(terms, open) else open].last_items(max_side_terms)
+  earlier.last_where(term => is_number(term) or not is_plain_part(term)) is some(last)
+    and are_counterparts(content, last)
+}
+
+fn is_in_round(before: [Term]) -> Bool {
+  before.last_items(max_side_terms).last_where(ends_side)?.text == "("
+}
+
+// A label such as the one in "[2] 100 (one hundred)" has another figure after it.
+fn leads_up_to_round(content: [Term], after: [Term]) -> Bool {
+  round = after.first_items(max_side_terms).find_where(ends_side) else return false
+  if after[round].text != "(" { return false }
+  if not content.any(is_number) { return true }
+
+  held = after[round + 1..].first_items(max_side_terms)
+  not (content.any(is_numeral) and after[..round].any(is_number))
+    and held.first_where(term => is_number(term) or term.meaning == :blank or term.text == ")")
+      is some(first)
+    and (first.meaning == :blank or are_counterparts(content, first))
+}
+
+// Whether one is in words and the other in figures.
+fn are_counterparts(content: [Term], other: Term) -> Bool {
+  is_number(other)
+    and content.first_where(is_number) is some(own)
+    and is_numeral(own) != is_numeral(other)
+}
+
+fn ends_side(term: Term) -> Bool {
+  not is_plain_part(term) and not is_square(term) and term.text != "say"
+}
+
+fn is_plain_part(term: Term) -> Bool {
+  is_number(term)
+    or term.is_unit()
+    or term.meaning is :measure(_)
+    or phrases.is_connector(term)
+    or remarks.is_flourish(term)
+}
+
+fn is_number(term: Term) -> Bool { term.is_number_word() or is_numeral(term) }
+
+fn is_numeral(term: Term) -> Bool { term.meaning == :numeral }
+
+fn is_square(term: Term) -> Bool { term.text is "[" | "]" }
