@@ -29,6 +29,14 @@ test "a backslash is replaced only if it escapes a part of the blank" {
   expect fill(`Pay [\] (€5)`) == `Pay [\] (€5)`
 }
 
+test "the end of nested emphasis isn't a blank" {
+  expect fill("__Limit _(a)___ (€5)") == "__Limit _(a)___ (€5)"
+}
+
+test "a marker that Markdown has escaped is still a blank" {
+  expect fill(`Pay \[Words\] (€5)`) == "Pay Five Euros (€5)"
+}
+
 test "a blank is left if no words would make its pair agree" {
   wording = each(
     "____ euros (£5)",

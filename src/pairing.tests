@@ -39,6 +39,18 @@ test "square brackets that mark a draft's open points don't hide a pair" {
   expect pairs("within [thirty] ([31]) days") == "30 ≠ 31"
 }
 
+test "the markup that converters write doesn't hide a pair" {
+  wording = each(
+    `<span class="sum">ten euros</span> (€12)`,
+    `[ten euros]{.underline} (€12)`,
+    "==ten euros== (€12)",
+    "ten euros<BR>(€12)",
+    "ten euros&#160;(€12)",
+    "ten euros ___(€12)_ each__",
+  )
+  expect pairs(wording) == "EUR 10.00 ≠ EUR 12.00"
+}
+
 test "a side with no unit takes the other's" {
   expect pairs("ten thousand (€10,000)") == "EUR 10,000.00 = EUR 10,000.00"
   expect pairs("ten thousand euros (10,000)") == "EUR 10,000.00 = EUR 10,000.00"
