@@ -39,15 +39,21 @@ table Break   | text: Str | starts_line: Bool {
   tag         | "<br>"    | true
   page        | "\n\u{c}" | true
   blank_line  | "\n\n"    | true
+  numbered    | "&#160;"  | false
+  capital_tag | "<BR />"  | true
 }
 
-table Emphasis | open: Str  | close: Str {
-  stars        | "*"        | "*"
-  bold         | "**"       | "**"
-  underscore   | "_"        | "_"
-  bold_italic  | "___"      | "___"
-  code         | "`"        | "`"
-  tags         | "<strong>" | "</strong>"
+table Emphasis | open: Str                  | close: Str {
+  stars        | "*"                        | "*"
+  bold         | "**"                       | "**"
+  underscore   | "_"                        | "_"
+  bold_italic  | "___"                      | "___"
+  code         | "`"                        | "`"
+  tags         | "<strong>"                 | "</strong>"
+  code_tags    | "<code>"                   | "</code>"
+  span         | `<span class="underline">` | "</span>"
+  highlight    | "=="                       | "=="
+  underline    | "["                        | `]{.underline}`
 }
 
 type Count = Int where 2 <= it <= 120

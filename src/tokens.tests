@@ -45,6 +45,21 @@ test "blanks are told from emphasis" {
   expect outline("___ ___ten___ _____(5) [words] \\_\\_\\_\\_ __") == "? ten ?|(|5|) ? ?"
 }
 
+test "emphasis that's nested in any order is no blank, and doesn't hide one" {
+  (outer, inner) = each(("_", "__"), ("__", "_"))
+  passage = each("(a)", "Fee:", "a")
+  for emphasized in [
+    "{outer}{inner}{passage}{inner} {passage}{outer}",
+    "{outer}{passage} {inner}{passage}{inner}{outer}",
+  ] {
+    expect outline(emphasized) == outline("{passage} {passage}")
+    expect outline("{emphasized} ___(5) {emphasized}")
+      == outline("{passage} {passage} ●(5) {passage} {passage}")
+  }
+
+  expect outline("{outer}Pay ___(5) days{outer}") == "Pay ?|(|5|) days"
+}
+
 test "tokens are in order, and lie on whole characters" (wording: Text) {
   var end = 0
   for token in split(wording) {
