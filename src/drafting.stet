@@ -36,6 +36,7 @@ fn marked_end(terms: [Term], open: Int) -> Int? {
 
   if terms[open].text != "[" { return none }
 
+  // A blank keeps its own span, since that's what is replaced.
   close = open
     + 1
     + (try terms[open + 1..].first_items(max_side_terms)

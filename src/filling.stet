@@ -68,9 +68,9 @@ fn filling_for(wording: Str, pair: Pair) -> Filling? {
 }
 
 table casing_of(marker: Str) -> Casing {
-  "[Words]" => :capitalized
-  "[WORDS]" => :upper
-  else      => :lower
+  "[Words]" or `\[Words\]` => :capitalized
+  "[WORDS]" or `\[WORDS\]` => :upper
+  else                     => :lower
 }
 
 // A blank may touch a word, as in "____dollars", but what fills it mustn't.

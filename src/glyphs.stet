@@ -8,12 +8,21 @@ pub data Glyph { char: Char, start: Int, end: Int }
 pub const blank: Char = '●'
 
 // A blank's spelling chooses the capitals of what fills it.
-pub const blank_markers: List<Text> = ["[words]", "[Words]", "[WORDS]"]
+pub const blank_markers: List<Text> = [
+  "[words]",
+  "[Words]",
+  "[WORDS]",
+  `\[words\]`,
+  `\[Words\]`,
+  `\[WORDS\]`,
+]
 
-const emphasis_tags: List<Text> = ["b", "i", "u", "em", "strong", "mark", "ins"]
+const emphasis_tags: List<Text> = ["b", "i", "u", "em", "strong", "mark", "ins", "code", "span"]
 
 const stand_ins: List<(Text, Char)> = [
   ("&nbsp;", ' '),
+  ("&#160;", ' '),
+  ("&amp;", '&'),
   ("&pound;", '£'),
   ("&euro;", '€'),
   ("<br>", '\n'),
@@ -42,6 +51,9 @@ spec fn is_blank_marker(text: [u8]) -> Bool {
   text == "[words]"
     or text == "[Words]"
     or text == "[WORDS]"
+    or text == `\[words\]`
+    or text == `\[Words\]`
+    or text == `\[WORDS\]`
     or text == "●"
     or text == "[●]"
     or (text.size >= 3 and is_underscores(text))
@@ -80,7 +92,7 @@ pub fn next(wording: Str, from: Int) -> Glyph? {
       end = underscores_end(wording, at)
       if is_blank_line(wording, at, end) { return Glyph { char: blank, start: at, end } }
       at = end
-    } else if char == '<' and emphasis_tag_size(rest) is some(length) {
+    } else if markup_size(wording, at) is some(length) {
       at += length
     } else if is_formatting(char) and not is_bullet(wording, at) and not is_shown_hyphen(rest) {
       at += size
@@ -116,7 +128,9 @@ fn stand_in(rest: [u8]) -> (Char, Int)? {
     return (blank, size)
   }
 
-  (spelling, char) = try stand_ins.first_where(((spelling, _)) => rest.starts_with(spelling))
+  (spelling, char) = try stand_ins.first_where(
+    ((spelling, _)) => rest.first_items(spelling.size).equals_no_case_ascii(spelling)
+  )
   (char, spelling.size)
 }
 
@@ -137,44 +151,56 @@ fn is_blank_line(wording: Str, start: Int, end: Int) -> Bool {
   count = wording.bytes[start..end].count(byte => byte == '_')
   if count != 3 { return count > 3 }
 
-  is_edge(wording.get(start - 1)) and is_edge(wording.get(end)) and not encloses(wording, start)
+  is_escaped = end - start > count
+  is_edge(wording.get(start - 1))
+    and is_edge(wording.get(end))
+    and (is_escaped or not encloses(wording, Run { start, end }))
 }
 
-const triple = "___"
+// A whole run of underscores.
+data Run { start: Int, end: Int }
 
-// Whether the underscores at `at` and the nearest others enclose a passage, as in "___($5)___".
-fn encloses(wording: [u8], at: Int) -> Bool {
-  if opens(wording, at) and wording[at + triple.size..].find('_') is some(distance) {
-    return is_emphasized(wording, at, at + triple.size + distance)
+// Whether other underscores in the paragraph match these three, so that they enclose a passage.
+// That may take two runs, as in "___($5)_ each__".
+fn encloses(wording: [u8], triple: Run) -> Bool {
+  is_opener = opens(wording, triple)
+  if not is_opener and not closes(wording, triple) { return false }
+
+  var run = triple, matched = 0
+  while matched < 3 {
+    other =
+      (if is_opener { run_after(wording, run) } else { run_before(wording, run) }) else return false
+    between = wording[min(run.end, other.end)..max(run.start, other.start)]
+    is_match = if is_opener { closes(wording, other) } else { opens(wording, other) }
+    if not is_match or between.contains("\n\n") or between.contains("\n\r\n") { return false }
+
+    run = other
+    matched += run.end - run.start
   }
 
-  closes(wording, at)
-    and wording[..at].find_last('_') is some(last)
-    and is_emphasized(wording, last + 1 - triple.size, at)
+  matched == 3
 }
 
-fn is_emphasized(wording: [u8], opener: Int, closer: Int) -> Bool {
-  opens(wording, opener)
-    and closes(wording, closer)
-    and not wording[opener..closer].contains("\n\n")
-    and not wording[opener..closer].contains("\n\r\n")
+fn run_after(wording: [u8], run: Run) -> Run? {
+  start = run.end + (try wording[run.end..].find('_'))
+  Run { start, end: wording.skip(start, "_") }
+}
+
+fn run_before(wording: [u8], run: Run) -> Run? {
+  end = (try wording[..run.start].find_last('_')) + 1
+  Run { start: (wording[..end].find_last_where(byte => byte != '_') else -1) + 1, end }
 }
 
 const before_passage = ascii_set(" \t\r\n([*;>\u{c}")
 const after_passage = ascii_set(" \t\r\n)]*,.;:&<\\")
 
-fn opens(wording: [u8], at: Int) -> Bool { sides(wording, at) == some((false, true)) }
+fn opens(wording: [u8], run: Run) -> Bool { sides(wording, run) == (false, true) }
 
-fn closes(wording: [u8], at: Int) -> Bool { sides(wording, at) == some((true, false)) }
+fn closes(wording: [u8], run: Run) -> Bool { sides(wording, run) == (true, false) }
 
-// Whether a passage ends just before `at`, and whether one begins just after the underscores there.
-// Returns none unless there are three of them.
-fn sides(wording: [u8], at: Int) -> (Bool, Bool)? {
-  (before, after) = (wording.get(at - 1) else ' ', wording.get(at + triple.size) else ' ')
-  if (try wording.slice(at, at + triple.size)) != triple or before == '_' or after == '_' {
-    return none
-  }
-
+// Whether a passage ends just before the run, and whether one begins just after it.
+fn sides(wording: [u8], run: Run) -> (Bool, Bool) {
+  (before, after) = (wording.get(run.start - 1) else ' ', wording.get(run.end) else ' ')
   (not before_passage.has(before), not after_passage.has(after))
 }
 
@@ -182,11 +208,41 @@ fn is_edge(neighbor: u8?) -> Bool {
   if neighbor is some(byte) { blank_edges.has(byte) } else { true }
 }
 
+// The size of any tag, span or highlight that begins or ends at `at`.
+fn markup_size(wording: [u8], at: Int) -> Int? {
+  rest = wording[at..]
+  match rest[0] {
+    '<' => emphasis_tag_size(rest)
+    ']' => span_end_size(rest)
+    '['
+      if rest[1..].find_in(square_brackets) is some(end)
+        and span_end_size(rest[end + 1..]) is not none => 1
+    '=' if is_highlight(wording, at) => 2
+    else => none
+  }
+}
+
+const square_brackets = ascii_set("[]")
+const angle_brackets = ascii_set("<>")
+
 fn emphasis_tag_size(rest: [u8]) -> Int? {
-  end = try rest.first_items("</strong>".size).find('>')
-  tag = rest[1..end]
+  end = 1 + (try rest[1..].find_in(angle_brackets))
+  tag = rest[1..end].cut(' ').0
   name = tag.strip_prefix("/") else tag
-  if emphasis_tags.any(known => name.equals_no_case_ascii(known)) { end + 1 } else { none }
+  is_emphasis = rest[end] == '>' and emphasis_tags.any(known => name.equals_no_case_ascii(known))
+  if is_emphasis { end + 1 } else { none }
+}
+
+// Pandoc writes a word processor's underlining as "[ten]{.underline}".
+const span_ends: List<Text> = [`]{.underline}`, `]{.mark}`, `]{.smallcaps}`]
+
+fn span_end_size(rest: [u8]) -> Int? { span_ends.first_where(end => rest.starts_with(end))?.size }
+
+// As in "==ten==", but not in a heading's underline or the sum "500.==".
+fn is_highlight(wording: [u8], at: Int) -> Bool {
+  wording[at..].starts_with("==")
+    and wording.get(at + 2) != some('=')
+    and wording.get(at - 1) is not some('=' | '.' | '/')
 }
 
 // Quotes go too, since they can stand between an amount and its bracket.
