@@ -22,6 +22,22 @@ test "an amount after a clause's name is still an amount" {
   expect paired("Schedule\n\nTen (12) crates") == "12"
 }
 
+test "a clause's number is told however it's cited" {
+  expect paired("Clause No. four (5), Schedule number two (3)") == ""
+  expect paired("Clauses four (4) through six (7)") == ""
+  expect paired("five per cent (2)(a)") == ""
+}
+
+test "a label after a bullet or a rule isn't filled from" {
+  wording = each("● (1) the vessel\n● (2) the voyage", "is covered.\n________\n(1) see the slip")
+  expect filling.fill(wording) == wording
+}
+
+test "an amount for each item isn't an item's number" {
+  expect paired("per item five hundred (600) cartons") == "600"
+  expect paired("under this Section five hundred euros (600)") == "600"
+}
+
 test "a list's labels aren't amounts" {
   expect paired("the following two\n(1) loss of one\n(2) damage to two\n(3) delay") == ""
   expect paired("the following two (1) fire and\n(2) flood") == ""
