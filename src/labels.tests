@@ -113,24 +113,28 @@ test "a plain figure of about the words' size is an amount" {
 }
 
 // `figure` is the amount that's paired, if there is one. `words` is what fills its blank.
-table Ending    | text: Str                             | figure: Str | words: Str {
-  count         | "the value of any one"                | ""          | ""
-  money         | "a fee of five euros"                 | ""          | ""
-  rate          | "two per cent"                        | ""          | ""
-  measure       | "three days"                          | ""          | ""
-  paired        | "within two (2) days"                 | "2"         | ""
-  no_amount     | "the survey costs"                    | ""          | ""
-  copies        | "send nine hundred (900) copies"      | "900"       | ""
-  marker        | "a fee of [words]"                    | ""          | ""
-  line          | "the vessel ____"                     | ""          | ""
-  line_and_unit | "a fee of ____ euros"                 | ""          | ""
-  blank_money   | "a fee of ____ (€5)"                  | "€5"        | "five euros"
-  blank_count   | "within ____ (3) days"                | "3"         | "three"
-  clause        | "as in Clause four (4)"               | ""          | ""
-  clauses       | "as in Clauses two (2) and three (3)" | ""          | ""
-  blank_clause  | "as in Clause ____ (2)"               | ""          | ""
-  subclause     | "as in clause 4(2)"                   | ""          | ""
-  item          | "as in (2) above"                     | ""          | ""
+table Ending    | text: Str                                    | figure: Str | words: Str {
+  count         | "the value of any one"                       | ""          | ""
+  money         | "a fee of five euros"                        | ""          | ""
+  rate          | "two per cent"                               | ""          | ""
+  measure       | "three days"                                 | ""          | ""
+  paired        | "within two (2) days"                        | "2"         | ""
+  no_amount     | "the survey costs"                           | ""          | ""
+  copies        | "send nine hundred (900) copies"             | "900"       | ""
+  marker        | "a fee of [words]"                           | ""          | ""
+  line          | "the vessel ____"                            | ""          | ""
+  line_and_unit | "a fee of ____ euros"                        | ""          | ""
+  blank_money   | "a fee of ____ (€5)"                         | "€5"        | "five euros"
+  blank_count   | "within ____ (3) days"                       | "3"         | "three"
+  clause        | "as in Clause four (4)"                      | ""          | ""
+  clauses       | "as in Clauses two (2) and three (3)"        | ""          | ""
+  blank_clause  | "as in Clause ____ (2)"                      | ""          | ""
+  subclause     | "as in clause 4(2)"                          | ""          | ""
+  item          | "as in (2) above"                            | ""          | ""
+  numbered      | "as in Clause No. four (4)"                  | ""          | ""
+  range         | "as in Items number two (2) through six (6)" | ""          | ""
+  per_item      | "per item nine hundred (900) copies"         | "900"       | ""
+  section_sum   | "in this Section nine hundred euros (900)"   | "900"       | ""
 }
 
 // A wording, the figures in it that are amounts, and the same wording with just their blanks
@@ -138,9 +142,14 @@ table Ending    | text: Str                             | figure: Str | words: S
 data Draft { text: Text = "", figures: List<Text> = [], filled: Text = "" }
 
 fn Draft.add_item(edit self, lead: Str, label: Str, ending: Ending) {
-  item = "{lead}{label} {ending.text}"
-  @text.add(item)
-  @filled.add(if ending.words.is_empty() { item } else { item.replace("____", ending.words) })
+  filled = if ending.words.is_empty() {
+    "{ending.text}"
+  } else {
+    ending.text.replace("____", ending.words)
+  }
+
+  @text.add("{lead}{label} {ending.text}")
+  @filled.add("{lead}{label} {filled}")
   if not ending.figure.is_empty() { @figures.push(ending.figure) }
 }
 
@@ -153,6 +162,8 @@ table Layout | separator: Str {
   lines      | "\n"
   paragraphs | "\n\n"
   quoted     | "\n>   "
+  bulleted   | "\n● "
+  ruled      | "\n______\n"
 }
 
 test "no label of a list is paired, however its items end" (
