@@ -59,7 +59,9 @@ Labels. A plain number in brackets is a label in these cases. If a unit or a mea
 in "two (2) days", only the first applies, and only when the next label comes after its number.
 - It continues the numbering of a list, which may be run in, dotted as in "(4.2)", or nested up to
   three deep. A number that a surer label has isn't taken again, and "(2) above" is no list's label.
-- Its words follow "Clause", "Schedule" or the like, or it's a dotted number that begins some line.
+- Its words have no unit and follow "Clause", "Schedule No." or the like, though not "per item". Or
+  it's a dotted number that begins some line.
+- It's below 100, and follows a ● bullet or a rule of underscores, or has a subclause as in "(2)(a)".
 - It's below 100 and begins a paragraph, or begins a line before a capital or after a unit. That
   doesn't apply if a comma or a semicolon follows it.
 - It's below 100, follows words that end with their unit, and either has fewer digits than they do

@@ -20,7 +20,7 @@ pub fn find(terms: [Term], all: [Bracket], candidates: Map<Int, Candidate>) -> S
   var previous: Reference? = none
   for bracket in all {
     candidate = candidates.get(bracket.open)
-    previous = reference_at(terms, bracket, candidate?.first else bracket.open, previous)
+    previous = reference_at(terms, bracket, candidate, previous)
     if plain_number(terms, bracket) is none { continue }
 
     if previous is not none { references.add(bracket.open) }
@@ -50,8 +50,14 @@ fn plain_number(terms: [Term], bracket: Bracket) -> Str? {
 data Reference { end: Int, is_plural: Bool = false, has_words: Bool = false }
 
 // Finds "Clause four (4)", "clause 4(2)", "(2) above", and the second bracket of "Clauses (4) and
-// five (5)". `first` is where the bracket's words begin, or the bracket itself if it has none.
-fn reference_at(terms: [Term], bracket: Bracket, first: Int, previous: Reference?) -> Reference? {
+// five (5)".
+fn reference_at(
+  terms: [Term],
+  bracket: Bracket,
+  words: read Candidate?,
+  previous: Reference?,
+) -> Reference? {
+  first = words?.first else bracket.open
   before = try terms.get(first - 1)
   has_words = first < bracket.open
   is_pointed_at = terms.get(bracket.end + 1)?.text is some("above" | "below")
@@ -63,8 +69,20 @@ fn reference_at(terms: [Term], bracket: Bracket, first: Int, previous: Reference
     return none
   }
 
+  // "Five euros" numbers no clause, and "per item" names none.
+  is_for_each = terms.get(first - 2)?.text is some("per" | "each" | "every")
+    or (terms.get(first - 3)?.text == "any" and terms[first - 2].text == "one")
+  if words?.is_complete == some(true)
+      or (has_words and is_for_each and before.meaning == :reference) {
+    return none
+  }
+
   if before.meaning == :reference {
-    return Reference { end: bracket.end, is_plural: before.text.ends_with("s"), has_words }
+    return Reference {
+      end: bracket.end,
+      is_plural: before.text.cut(' ').0.ends_with("s"),
+      has_words,
+    }
   }
 
   if not has_words and terms[first].gap == :nothing and before.meaning is :numeral | :close {
@@ -76,7 +94,7 @@ fn reference_at(terms: [Term], bracket: Bracket, first: Int, previous: Reference
   if list.has_words and not has_words { return none }
 
   between = terms[min(list.end + 1, first)..first]
-  is_next = between.all(term => term.text is "," | "and" | "or" | "to")
+  is_next = between.all(term => term.text is "," | "and" | "or" | "to" | "through")
   if list.is_plural and is_next { Reference { ..list, end: bracket.end, has_words } } else { none }
 }
 
@@ -109,6 +127,10 @@ fn looks_like_label(
   // A label has its item after it, and not a comma.
   opener = terms[bracket.open]
   next = terms.get(bracket.end + 1)
+  if follows_bullet_or_rule(terms, bracket) or has_subclause(terms[bracket.end + 1..]) {
+    return true
+  }
+
   if opener.gap.starts_line() and next?.text is not some("," | ";") {
     begins_sentence = next?.casing is some(:capitalized | :upper)
     return words.is_complete or begins_sentence or opener.gap == :paragraph
@@ -119,6 +141,20 @@ fn looks_like_label(
   words.is_complete and (has_fewer_digits or opener.text == "[")
 }
 
+// A ● that begins a line looks like a blank, and so do underscores on a line of their own.
+fn follows_bullet_or_rule(terms: [Term], bracket: Bracket) -> Bool {
+  before = terms.get(bracket.open - 1) else return false
+  before.meaning == :blank
+    and before.gap.starts_line()
+    and not before.is_marker()
+    and (before.text == "●" or terms[bracket.open].gap.starts_line())
+}
+
+// As "(2)(a)" has.
+fn has_subclause(after: [Term]) -> Bool {
+  after is [open, _, close, ..] and open.text == "(" and open.gap == :nothing and close.text == ")"
+}
+
 // The brackets that a list could have as its labels.
 fn list_items(terms: [Term], all: [Bracket], reading_of: fn(Int) -> Reading) -> List<Item> {
   var items = List<Item>(), paragraph = 0, seen = 0
@@ -127,7 +163,8 @@ fn list_items(terms: [Term], all: [Bracket], reading_of: fn(Int) -> Reading) -> 
     seen = bracket.open + 1
     number = list_number(plain_number(terms, bracket) else continue) else continue
     open = bracket.open
-    items.push(Item { open, number, gap: terms[open].gap, paragraph, reading: reading_of(open) })
+    gap = if follows_bullet_or_rule(terms, bracket) { terms[open - 1].gap } else { terms[open].gap }
+    items.push(Item { open, number, gap, paragraph, reading: reading_of(open) })
   }
 
   items

@@ -31,10 +31,12 @@ test "a clause's number is told however it's cited" {
 test "a label after a bullet or a rule isn't filled from" {
   wording = each("● (1) the vessel\n● (2) the voyage", "is covered.\n________\n(1) see the slip")
   expect filling.fill(wording) == wording
+  expect paired("● (99) the vessel\n● (100) the voyage") == ""
 }
 
 test "an amount for each item isn't an item's number" {
-  expect paired("per item five hundred (600) cartons") == "600"
+  expect paired("{each("per", "any one")} item five hundred (600) cartons") == "600"
+  expect paired("Schedule One Clause four (5)") == ""
   expect paired("under this Section five hundred euros (600)") == "600"
 }
 

@@ -118,7 +118,12 @@ fn build() -> Vocabulary {
     for name in names(list) { vocabulary.add(name, meaning) }
   }
 
-  for name in references { vocabulary.add_with_plural(name, :reference) }
+  for name in references {
+    for number in ["", " no", " no.", " nos", " nos.", " number", " numbers"] {
+      vocabulary.add("{name}{number}", :reference)
+      vocabulary.add("{name}s{number}", :reference)
+    }
+  }
 
   for name in measures {
     vocabulary.add_with_plural(name, :measure(name))
