@@ -17,6 +17,10 @@ test "a unit that's already written isn't repeated" {
   expect fill("five euros and ____ cents (€5.25)") == "five euros and twenty-five cents (€5.25)"
 }
 
+test "a blank for a period is filled at the end of a sentence" {
+  expect fill("within ____ days (30).") == "within thirty days (30)."
+}
+
 test "a line break after its figure doesn't hide a blank" {
   rest = each("\ndays", "\nBusiness Days", "\n\ndays", "\ncopies")
   expect fill("within ____ (30){rest}") == "within thirty (30){rest}"
