@@ -21,6 +21,23 @@ test "a blank for a period is filled at the end of a sentence" {
   expect fill("within ____ days (30).") == "within thirty days (30)."
 }
 
+test "a line that has a unit or a measure is filled just as a marker is" {
+  pair = each(
+    "# days (30)",
+    "# (30) days",
+    "# Business Days (30)",
+    "# metric tons (30 MT)",
+    "30 days (#)",
+    "30 days (# days)",
+    "# euros (30)",
+    "# (30%)",
+  )
+  wording = "within {pair}{each("", ".", "; or", " of loss", "\nThe", "\n\nThe")}"
+  filled = fill(wording.replace("#", "[words]"))
+  expect filled.contains("thirty")
+  expect fill(wording.replace("#", "____")) == filled
+}
+
 test "a line break after its figure doesn't hide a blank" {
   rest = each("\ndays", "\nBusiness Days", "\n\ndays", "\ncopies")
   expect fill("within ____ (30){rest}") == "within thirty (30){rest}"
@@ -88,6 +105,7 @@ test "words that are already there, and blanks for other things, are left" {
     "(1) the vessel ______\n(2) the voyage",
     "Clause ____ (4) applies",
     "Policy 12 (______)",
+    "Built ______ Year (2019)",
   )
   expect fill(wording) == wording
 }
