@@ -73,8 +73,8 @@ Filling
   figure is 10^36 or more. So do two blanks in one amount, but of two side by side the second is
   filled. A blank for a figure is never filled. Words that run on into a blank, as in "ten thousand
   and ____", are a part of its amount, and aren't written out again.
-- Underscores with no figure, or with just a number after which the sentence stops, are taken as a
-  line for something else, such as a signature. `[words]` with no figure is reported.
+- Underscores with no figure, or with just a number after which the sentence stops and no measure
+  such as "days", are taken as a line for something else, such as a signature. `[words]` with no figure is reported.
 - Three underscores are bold italics if they touch a word, or if they and the next three enclose a
   passage in one paragraph, as in `___(€5)___`.
 - The positions that `fill` reports are those in its output.

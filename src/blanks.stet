@@ -22,11 +22,14 @@ pub fn noted(take pair: Pair, terms: [Term], bracket: Bracket) -> Pair? {
     or words[at..].any(term => term.is_unit())
     or words.get(at - 1)?.meaning is some(:currency(_) | :minor(_))
   is_in_sentence = terms.get(bracket.end + 1) is some(next) and carries_on(next)
-  is_bare = amount.is_plain(pair.figure.stated) and not has_unit
+  start = min(first, index_at(terms, pair.figure.span.start))
+  is_bare = amount.is_plain(pair.figure.stated)
+    and not has_unit
+    and not terms[start..bracket.end].any(is_counted)
   if is_bare and not is_in_sentence and not words[at].is_marker() { return none }
 
   // The term on either side can change how the pair reads, as in "any one" or "per cent".
-  from = max(min(first, index_at(terms, pair.figure.span.start)) - 1, 0)
+  from = max(start - 1, 0)
   passage = span_of(terms[from..min(bracket.end + 2, terms.size)])
   carries_on_from = last_joined_number(words[..at])
   Pair { ..pair, blank: Blank { span: span_of([words[at]]), has_unit, passage, carries_on_from } }
@@ -39,6 +42,9 @@ fn last_joined_number(earlier: [Term]) -> Int? {
   if last.meaning is :small(_) | :tens(_) or last.text == "of" { return none }
   earlier.last_where(term => term.is_number_word() or term.meaning == :numeral)?.start
 }
+
+// "Days" are counted, but "Year" may head a line on a form.
+fn is_counted(term: Term) -> Bool { term.meaning is :measure(_) and term.text.ends_with("s") }
 
 // Whether a sentence runs on into this term. On a new line, a capital begins something else, unless
 // it's a measure's, as in "Business Days".
