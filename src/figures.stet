@@ -123,13 +123,17 @@ fn could_be_in_figure(terms: [Term], at: Int) -> Bool {
     return term.is_unit() or term.meaning is :numeral | :blank | :mark | :country(_) | :scale(_)
   }
 
-  touches = terms.get(at + 1)?.gap == some(:nothing)
-    or (term.gap == :nothing and terms.get(at - 1) is some(before) and before.is_unit())
+  is_prefix = if at == 0 {
+    term.text.size == 1 or terms.get(1)?.gap == some(:nothing)
+  } else {
+    term.gap == :nothing and terms[at - 1].is_unit()
+  }
+
   term.text == "only"
     or is_letter_o(term)
     or term.is_other_currency()
-    or abbreviated_scale(term.text) is not none
-    or (term.casing == :upper and (term.text.size == 1 or (touches and term.text.size <= 3)))
+    or (abbreviated_scale(term.text) is not none and terms[0].meaning != :numeral)
+    or (is_prefix and term.casing == :upper and term.text.size <= 3)
 }
 
 // What a clause's number, a date or a time wouldn't have.

@@ -227,7 +227,9 @@ const angle_brackets = ascii_set("<>")
 
 fn emphasis_tag_size(rest: [u8]) -> Int? {
   end = 1 + (try rest[1..].find_in(angle_brackets))
-  tag = rest[1..end].cut(' ').0
+  (tag, attributes) = rest[1..end].cut(' ')
+  if attributes is some(text) and not text.cut(' ').0.has('=') { return none }
+
   name = tag.strip_prefix("/") else tag
   is_emphasis = rest[end] == '>' and emphasis_tags.any(known => name.equals_no_case_ascii(known))
   if is_emphasis { end + 1 } else { none }

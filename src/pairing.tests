@@ -214,6 +214,14 @@ test "what comes before a whole side isn't taken into it" {
   expect pairs("Euros: five per cent (5%), USD: 5% (five per cent)") == "5% = 5%; 5% = 5%"
 }
 
+test "ordinary prose isn't taken for a slip" {
+  expect pairs("ten per cent (10% in real terms)") == "10% = 10%"
+  expect pairs("€10 (ten euros, 2027 prices)") == "EUR 10.00 = EUR 10.00"
+  expect pairs("USD 500,EUR 10 (ten euros)") == "EUR 10.00 = EUR 10.00"
+  expect pairs("if a <b and ten (12) days > c") == "10 ≠ 12"
+  expect pairs("five thousand (5,000 M/T), five thousand (5,000 m), two (B/L 10,20)") == ""
+}
+
 test "other numbers before a bracket, and other words in it, are left alone" {
   wording = each(
     "Clause 5 (two)",

@@ -18,7 +18,7 @@ pub fn is_remark(rest: [Term]) -> Bool {
 
   match words {
     [first, ..] if first.text is "per" | "each" | "every" | "a" => true
-    [first, next, ..] if first.text == "in" and next.meaning is :currency(_) => false
+    [first, next, ..] if first.text == "in" and next.meaning is :currency(_) => next.text == "real"
     [first, next, ..] if first.text is "and" | "to" =>
       not next.is_number_word() and not carries_on(words[1..])
     else => not carries_on(words)

@@ -97,7 +97,7 @@ fn joined_before(terms: [Term], at: Int, could_be_money: Bool) -> Int? {
 
   earlier = try terms.get(at - 2)
   is_joined = before.gap == :nothing and match before.text {
-    "," if term.gap == :nothing => is_numeral(earlier) or figures.is_letter_o(earlier)
+    "," if term.gap == :nothing => is_digits(earlier) and is_digits(term)
     "," => could_be_money and could_be_groups(terms, at - 2, term)
     "." => could_be_money
       and is_numeral(term)
@@ -118,6 +118,8 @@ fn could_be_groups(terms: [Term], at: Int, next: Term) -> Bool {
     and next.text.cut(',').0.cut('.').0.size == 3
     and terms.get(at - 1)?.meaning != some(:reference)
 }
+
+fn is_digits(term: Term) -> Bool { is_numeral(term) or figures.is_letter_o(term) }
 
 fn is_numeral(term: Term) -> Bool { term.meaning == :numeral }
 
@@ -153,7 +155,9 @@ fn words_within(terms: [Term], bracket: Bracket, figure: Leading) -> Side? {
     }
 
     if phrases.could_repeat(terms[figure.first..figure.end], run) {
-      return if remarks.is_remark(rest) { side } else { garbled(content) }
+      // After words, unlike a figure, digits that follow a comma aren't a slip.
+      is_aside = rest is [comma, next, ..] and comma.text is "," | ";" and is_numeral(next)
+      return if is_aside or remarks.is_remark(rest) { side } else { garbled(content) }
     }
   }
 
