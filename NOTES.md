@@ -41,7 +41,8 @@ Reading
   pass unnoticed.
 - A run of over 200 number words, or a figure of over 5,000 digits, can't be read.
 - A blank line ends an amount only if a capital follows it. Even then the amount is read across it
-  if the word before has a capital too, and isn't in a heading such as "Section Twenty".
+  if the word before has a capital too, and isn't in a heading such as "Section Twenty", or if a
+  currency's name ends the amount.
 
 Pairing
 - Round and square brackets both count. Words belong to one pair at most.

@@ -128,6 +128,7 @@ type Sum = Int where 1 <= it <= 2_000_000_000
 // W stands for a number in words.
 table Wording    | text: Str                 | sign: Str {
   euros          | "W euros"                 | "€"
+  american       | "W US dollars"            | "$"
   sterling       | "W pounds sterling only"  | "£"
   currency_first | "Canadian dollars W only" | "CAD "
 }
@@ -156,6 +157,7 @@ test "no break cuts a sum short, whatever its capitals" (
 
 test "a heading or an earlier paragraph isn't taken into an amount" {
   before = each("Section Twenty", "PART TWO", "Layer One", "a fee of twenty", "Two Euros")
-  found = pairing.find("{before}\n\nFive Hundred Euros (€500)").pairs
+  sum = each("Five Hundred Euros (€500)", "Euros Fifty (€50)")
+  found = pairing.find("{before}\n\n{sum}").pairs
   expect found.map(pair => pair.verdict() == :agrees) == [true]
 }

@@ -152,6 +152,12 @@ fn starts_afresh(terms: [Term], at: Int) -> Bool {
 fn could_span_break(terms: [Term], at: Int) -> Bool {
   before = terms[at - 1]
   if before.text == "and" { return true }
+
+  // "US dollars" has a capital anyway. With a number after it, it begins an amount of its own.
+  if before.is_number_word() and terms[at].meaning is :currency(_) {
+    return not (terms.get(at + 1) is some(next) and next.is_number_word())
+  }
+
   if before.casing == :lower or before.meaning == :misspelled { return false }
   not before.is_unit() or begins_money(terms, at - 1) or terms[at].text == "and"
 }
