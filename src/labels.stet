@@ -42,7 +42,10 @@ pub fn find(terms: [Term], all: [Bracket], candidates: Map<Int, Candidate>) -> S
 
 fn plain_number(terms: [Term], bracket: Bracket) -> Str? {
   [only] = terms[bracket.open + 1..bracket.end] else return none
-  is_plain = only.meaning == :numeral and not only.text.has(',') and not only.text.has('/')
+  is_plain = only.meaning == :numeral
+    and not only.text.has(',')
+    and not only.text.has('/')
+    and only.text.count(".") <= 1
   if is_plain { only.text[..] } else { none }
 }
 

@@ -131,6 +131,7 @@ test "a side that can't be read doesn't hide its pair" {
   expect pairs("ten euros per day (€12,00)") == "EUR 10.00 ≠ ?"
   expect pairs("€12 (ten eurros)") == "? ≠ EUR 12.00"
   expect pairs("ten euros ({each("1O,000", "12.000.000", "12 THB", "$A12")})") == "EUR 10.00 ≠ ?"
+  expect pairs("ten thousand euros (12.000.000)") == "EUR 10,000.00 ≠ ?"
   expect pairs("thirty (3O) days") == "30 ≠ ?"
 }
 

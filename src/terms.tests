@@ -26,6 +26,7 @@ test "a qualified name means one currency" {
     "United States\ndollars",
     "dollars U.S.",
     "dollars in US currency",
+    "dollars U.S. funds",
     "dollars of the United States",
   )
   expect meanings(name) == [:currency([:usd])]

@@ -84,6 +84,8 @@ const references = names("""
   item, annex, appendix, chapter, rule, endorsement, exhibit, condition, exclusion, note, page
   """)
 
+const money_words = names("currency, funds")
+
 pub type Vocabulary {
   meanings: Map<Text, Meaning> = Map(),
   openings: Set<Text> = Set(),  // the starts of phrases, up to each token but the last
@@ -152,14 +154,14 @@ fn Vocabulary.add_currency(edit self, currency: Currency) {
 
   for country in names(currency.countries) {
     @add(country, :country([currency]))
-    for word in names("currency, funds") { @add("{country} {word}", meaning) }
+    for word in money_words { @add("{country} {word}", meaning) }
     for name in names(currency.minor) { @add("{country} {name}", :minor([currency])) }
     for noun in names(currency.nouns) {
       for phrase in ["{country} {noun}", "{noun} {country}", "{noun} of the {country}"] {
         @add(phrase, meaning)
       }
 
-      @add("{noun} {country} currency", meaning)
+      for word in money_words { @add("{noun} {country} {word}", meaning) }
     }
 
     for sign in names(currency.signs) {
