@@ -95,7 +95,13 @@ test "a blank between two figures goes with the second" {
 }
 
 test "a blank in a remark doesn't hide a disagreement" {
-  expect disagreements("€7 (five euros within ____ (2) days)") == 1
+  wording = each(
+    "€7 (five euros within ____ (2) days)",
+    "€7 (five euros to ____ (2) ports)",
+    "five euros (€7 ____ (2) days)",
+    "five euros(€7 euros____ (€5.25)",
+  )
+  expect (disagreements(wording), disagreements(fill(wording))) == (1, 1)
 }
 
 test "words that are already there, and blanks for other things, are left" {
