@@ -67,7 +67,7 @@ pub fn Bracket.figure(self, terms: [Term]) -> Held? {
   }
 
   if rest.all(remarks.is_flourish) { return held }
-  if remarks.is_remark(rest) { Held { ..held, has_remark: true } } else { malformed }
+  if remarks.is_remark(rest, @is_closed) { Held { ..held, has_remark: true } } else { malformed }
 }
 
 // Whether it holds a figure in a currency that isn't known, such as "(THB 500)" or "(NT$500)".

@@ -7,8 +7,11 @@ pub fn is_flourish(term: Term) -> Bool {
   term.text is "." | "-" | "/" | "=" | "," | "only" | "exactly"
 }
 
-// Whether the amount before `rest` is whole without it. If it isn't, it can't be read.
-pub fn is_remark(rest: [Term]) -> Bool {
+// Whether the amount before `after` is whole without it. If it isn't, it can't be read. Unless its
+// bracket `is_closed`, another comes next, and any number or blank here may belong with that one.
+pub fn is_remark(after: [Term], is_closed: Bool) -> Bool {
+  inner = after.find_where(term => term.meaning is :small(_) | :tens(_) | :blank)
+  rest = if not is_closed and inner is some(start) { after[..start] } else { after }
   at = rest.find_where(term => term.meaning != :mark and not is_flourish(term)) else return true
   words = rest[at..]
 

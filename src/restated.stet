@@ -157,7 +157,11 @@ fn words_within(terms: [Term], bracket: Bracket, figure: Leading) -> Side? {
     if phrases.could_repeat(terms[figure.first..figure.end], run) {
       // After words, unlike a figure, digits that follow a comma aren't a slip.
       is_aside = rest is [comma, next, ..] and comma.text is "," | ";" and is_numeral(next)
-      return if is_aside or remarks.is_remark(rest) { side } else { garbled(content) }
+      return if is_aside or remarks.is_remark(rest, bracket.is_closed) {
+        side
+      } else {
+        garbled(content)
+      }
     }
   }
 
