@@ -50,9 +50,11 @@ pub fn Bracket.content(self, terms: [Term]) -> [Term] { terms[@first..@end] }
 pub fn Bracket.figure(self, terms: [Term]) -> Held? {
   content = @content(terms)
   malformed = Held { stated: none, size: content.size }
-  figure = figures.read_start(content) else {
-    return if figures.is_attempted(content) { malformed } else { none }
-  }
+
+  // A blank before an inner bracket stands for that one's words, and not for a figure.
+  is_attempted = figures.is_attempted(content)
+    and (@is_closed or not content.any(term => term.meaning == :blank))
+  figure = figures.read_start(content) else return if is_attempted { malformed } else { none }
 
   held = Held { stated: figure.stated, size: figure.size }
   rest = content[figure.size..]
@@ -62,7 +64,7 @@ pub fn Bracket.figure(self, terms: [Term]) -> Held? {
       [only] if only.meaning == :mark => none  // "(2.)" is a label.
       _ if @is_closed and rest.all(remarks.is_flourish) => held
       [only] if only.meaning is :measure(measure) => Held { ..held, size: content.size, measure }
-      else => if figures.is_attempted(content) { malformed } else { none }
+      else => if is_attempted { malformed } else { none }
     }
   }
 

@@ -100,6 +100,7 @@ test "a blank in a remark doesn't hide a disagreement" {
     "€7 (five euros to ____ (2) ports)",
     "five euros (€7 ____ (2) days)",
     "five euros(€7 euros____ (€5.25)",
+    "€7 (five euros (euros [words] (€5.25)))",
   )
   expect (disagreements(wording), disagreements(fill(wording))) == (1, 1)
 }
