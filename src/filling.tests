@@ -87,6 +87,12 @@ test "a blank after another amount is filled" {
   expect fill("{before} ____ (€6)") == "{before} six euros (€6)"
 }
 
+test "a blank's words are read back as they will be in the whole wording" {
+  expect fill("Clause five\neuros [words] (€5.25)") == "Clause five\neuros five and 25/100 (€5.25)"
+  expect fill("per item [words] (5) copies") == "per item five (5) copies"
+  expect fill("(1) Send ____ (2) copies.\n(2) Pay.") == "(1) Send two (2) copies.\n(2) Pay."
+}
+
 test "a blank between two figures goes with the second" {
   expect fill("€7( euros____ (2)") == "€7( euros two (2)"
   expect disagreements("€7( euros two (2)") == 0
