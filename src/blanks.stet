@@ -28,11 +28,19 @@ pub fn noted(take pair: Pair, terms: [Term], bracket: Bracket) -> Pair? {
     and not terms[start..bracket.end].any(is_counted)
   if is_bare and not is_in_sentence and not words[at].is_marker() { return none }
 
-  // The term on either side can change how the pair reads, as in "any one" or "per cent".
-  from = max(start - 1, 0)
-  passage = span_of(terms[from..min(bracket.end + 2, terms.size)])
+  // The term after the pair can change how it reads, as "per cent" does.
+  passage = span_of(terms[context_start(terms, start)..min(bracket.end + 2, terms.size)])
   carries_on_from = last_joined_number(words[..at])
   Pair { ..pair, blank: Blank { span: span_of([words[at]]), has_unit, passage, carries_on_from } }
+}
+
+const max_context_terms = 4
+
+// A few terms before a pair can change how it reads, as "any one item" or a heading does. An
+// earlier bracket is left out, since a part of a list would be misread without the rest.
+fn context_start(terms: [Term], start: Int) -> Int {
+  from = max(start - max_context_terms, 0)
+  from + (terms[from..start].find_last_where(term => term.meaning == :close) else 0)
 }
 
 // The offset of the last number before a blank, if the blank would carry on its amount. The numbers
