@@ -8,12 +8,25 @@
   the label wins, and "five hundred dollars (50)" isn't checked. A figure with a currency, a per cent
   sign or a thousands comma is never taken as a label. This overrides rule 4 where a line break
   leaves a figure as a label would stand ("thirty days" and then "(31) of loss" on a new line). It
-  also leaves a count unchecked if it fits a list's numbering, as in "(1) send ten (2) copies".
+  also leaves a count unchecked if it fits a list's numbering, as in "(1) send ten (2) copies", and
+  a figure that has lost a digit, as in "thirty days (3)".
   Should such a bracket fail the check when it differs from the words? Today it's only counted.
 - **Are there lists that can't be told from counts?** Three shapes are still paired, against rule 2,
   since real counts look the same: a run-in list in which every label follows a number ("the
   following two (1) loss of one (2) theft"), a run-in label after a number at the end of a list that
   has kept to the margin, and a last label between a number and a measure ("any one (3) days lost").
+  So is the clause number in "five per cent (4.2)", unless some line begins with 4.2.
+- **Should "EUR 10.000" be refused?** We read it as ten euros, and fill its blank so, though a
+  European drafter means ten thousand. Refusing it would also refuse a price such as "USD 1.125".
+- **Should a figure near words be reported when the two weren't paired?** These pass unchecked today,
+  with exit code 0: a full stop, a footnote mark, a table's bar, a page's header or other words
+  between the two ("ten dollars net ($12)"), a figure with no bracket or before its words in one,
+  "500 (six hundred dollars)", "two copies (3)", "(60c)", "(R600)" and "(6 p.c.)". Reporting them
+  would also report figures for other things, as in "two vessels ($10)".
+- **Which currencies do the policies use?** Only those in src/currency.stet are compared. "Ten baht
+  (THB 12)" isn't noticed, and "Egyptian Pounds Ten (GBP 10)" agrees.
+- **Should only `[words]` be filled?** Underscores and ● are also used for names and as bullets, so
+  "Vessel ____ (2019) built" and a bulleted "● (USD 500) deductible" are filled too.
 
 ## Rules that must always hold
 1. Words and figures are said to agree only if they're exactly the same amount. A cent is a
@@ -33,9 +46,10 @@ Reading
 - A point is always a decimal point, so "EUR 10.000" is ten euros. Commas have to group digits in the
   Western or the Indian way. A billion is a thousand million.
 - Amounts have no sign. "(-$5)" can't be read, and "(-18)" isn't paired. Nor are ordinals.
-- Garbled words ("twenty thirty", "fourty dollars"), malformed figures and unknown currency codes
-  after money are reported. An amount whose words name an unknown currency, as in "ten baht (THB
-  10)", isn't noticed.
+- Garbled words ("twenty thirty"), malformed figures ("1O,000", "USD 10, 000") and a figure's unknown
+  currency ("THB 10", "NT$10") are reported.
+- The words are the longest amount that ends at the bracket, so "ten dollars and fifty pence (£0.50)"
+  agrees.
 - A word that's one slip from "eleven" or a larger number word, as "fourty" and "milion" are, makes
   its amount unreadable. A slip in a shorter word or in a first letter, as in "fve (6) days", can
   pass unnoticed.
@@ -75,7 +89,8 @@ Filling
   filled. A blank for a figure is never filled. Words that run on into a blank, as in "ten thousand
   and ____", are a part of its amount, and aren't written out again.
 - Underscores with no figure, or with just a number after which the sentence stops and no measure
-  such as "days", are taken as a line for something else, such as a signature. `[words]` with no figure is reported.
-- Three underscores are bold italics if they touch a word, or if they and the next three enclose a
+  such as "days", are taken as a line for something else, such as a signature. `[words]` with no
+  figure is reported.
+- Three underscores are bold italics if they touch a word, or if they and three more enclose a
   passage in one paragraph, as in `___(€5)___`.
 - The positions that `fill` reports are those in its output.

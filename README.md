@@ -27,6 +27,7 @@ These are all pairs:
     three-fourths (3/4ths)
     ten (10) per cent
     USD 500 (say US Dollars Five Hundred only)
+    [thirty] ([30]) days
 
 [src/currency.stet](src/currency.stet) lists the currencies, and [NOTES.md](NOTES.md) has the finer
 rules.
@@ -47,7 +48,7 @@ codes are as for `check`.
 Proved, for every input on which the command doesn't crash:
 - **Comparing.** A pair agrees exactly when the two amounts that were read from it are equal, with no
   rounding, and could be in the same currency. A side that states its own unit is compared just as
-  it was read. Reading the amounts is only tested.
+  it was read. Reading the amounts is only tested, and so is which unit a side without one is given.
 - **Exit code.** Given a valid command line, it's 0 exactly when each wording that's named was read,
   its output was written, every pair that was found agrees, and no `[words]` was found without a
   figure. `check` judges all of the text that it read, and `fill` the text that it printed. Finding
@@ -57,19 +58,22 @@ Proved, for every input on which the command doesn't crash:
   amount is written, the positions and the summary are only tested, and so is that two problems that
   read alike are both listed.
 - **Filling.** `fill` replaces nothing but the markers of blanks: `[words]` in its three spellings,
-  `●`, `[●]`, and underscores with any square brackets or backslashes of their own. Every other byte
-  is printed as it was, in order. Telling three underscores from bold italics, choosing a blank's
-  figure, and that a blank does get filled are only tested.
+  `●`, `[●]` and underscores, with any square brackets or backslashes of their own. Every other byte
+  is printed as it was, in order. Telling a blank from bold italics, a bullet or a rule, choosing its
+  figure, and that it does get filled are only tested.
 - The command only reads files.
 
 Checked on every run: the words for a blank are read back beside their figure, and are used only if
-they agree. That uses the same reader as `check`, and the house style is only tested.
+they agree. That uses the same reader as `check`, so it can't catch a figure that's misread. The house
+style is only tested.
 
 Only tested, by examples and on generated wordings:
 - Labels and clause numbers aren't paired or filled from, in flat, run-in, wrapped and nested lists,
   with blanks and clause references among their items.
 - Emphasis and line breaks don't hide or change money, rates, fractions or counts, except where a
-  break leaves a figure just as a label would stand.
+  break leaves a figure just as a label would stand, or a blank line could end a paragraph.
+- A mistyped number word or a malformed figure is reported, in either order of pair.
+- "Only", "any one vessel", punctuation and a draft's square brackets don't hide a pair.
 - Each currency agrees with its own figures and with no other's.
 
 Finding pairs and labels in prose goes by rules of thumb, so an unusual wording can be missed.
