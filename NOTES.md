@@ -23,6 +23,8 @@
   between the two ("ten dollars net ($12)"), a figure with no bracket or before its words in one,
   "500 (six hundred dollars)", "two copies (3)", "(60c)", "(R600)" and "(6 p.c.)". Reporting them
   would also report figures for other things, as in "two vessels ($10)".
+- **Should a wording with no pairs pass?** It does, and so does UTF-16 with no byte-order mark. A page
+  number within an amount also leaves just the words after it to be compared.
 - **Which currencies do the policies use?** Only those in src/currency.stet are compared. "Ten baht
   (THB 12)" isn't noticed, and "Egyptian Pounds Ten (GBP 10)" agrees.
 - **Should only `[words]` be filled?** Underscores and ● are also used for names and as bullets, so
