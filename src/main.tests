@@ -137,3 +137,44 @@ test "fill reports a disagreement, and doesn't correct it" with scenarios {
     }
   })
 }
+
+test "dotted thousands don't fill a blank" with scenarios {
+  with_tool(() => {
+    refused = "Limit: [words] (EUR 250.000).\nExcess: [words] euros (5.000).\n"
+    expect run_command("fill", input: refused + "Fee: [words] (KWD 8.441).\n") == CommandResult {
+      exit_code: 1,
+      stdout: refused
+        + "Fee: eight Kuwaiti dinars and four hundred and forty-one fils (KWD 8.441).\n",
+      stderr: """
+        stdin:1:8: a blank isn't filled
+          words:  [words]
+          figure: EUR 250.000 (can't be read)
+        stdin:2:9: a blank isn't filled
+          words:  [words] euros
+          figure: 5.000 (can't be read)
+
+        """,
+    }
+  })
+}
+
+test "dotted thousands can't be read, but a price, a rate and a scale can" with scenarios {
+  with_tool(() => {
+    input = """
+      A fee of ten euros (EUR 10.000).
+      A rate of twelve and one-half cents ($0.125), or one and one-eighth per cent (1.125%).
+      A limit of one million one hundred and twenty-five thousand dollars (USD 1.125 million).
+
+      """
+    expect run_command("check", input: input) == CommandResult {
+      exit_code: 1,
+      stdout: """
+        stdin:1:10: words and figure can't be compared
+          words:  ten euros = EUR 10.00
+          figure: EUR 10.000 (can't be read)
+        stdin: 4 pairs, 3 agree, 1 can't be read
+
+        """,
+    }
+  })
+}
