@@ -16,8 +16,6 @@
   following two (1) loss of one (2) theft"), a run-in label after a number at the end of a list that
   has kept to the margin, and a last label between a number and a measure ("any one (3) days lost").
   So is the clause number in "five per cent (4.2)", unless some line begins with 4.2.
-- **Should "EUR 10.000" be refused?** We read it as ten euros, and fill its blank so, though a
-  European drafter means ten thousand. Refusing it would also refuse a price such as "USD 1.125".
 - **Should a figure near words be reported when the two weren't paired?** These pass unchecked today,
   with exit code 0: a full stop, a footnote mark, a table's bar, a page's header or other words
   between the two ("ten dollars net ($12)"), a figure with no bracket or before its words in one,
@@ -38,6 +36,7 @@
 4. Emphasis marks and line breaks don't hide an amount or change its value.
 5. A filled blank says exactly what its figure says, and the rest of my wording is untouched.
 6. The command never reports success while a pair disagrees or can't be read.
+7. Money that's written as "250.000", and so is refused, never agrees and never fills a blank.
 
 ## Other rules
 Reading
@@ -45,8 +44,11 @@ Reading
 - A side with no unit takes the other's. A lone fraction beside a rate of 1 or more is a proportion,
   so "one-half (50%)" agrees. Per cent, per mille and basis points are compared as proportions.
 - Nothing is rounded, so "one-third (33.33%)" disagrees.
-- A point is always a decimal point, so "EUR 10.000" is ten euros. Commas have to group digits in the
-  Western or the Indian way. A billion is a thousand million.
+- Money that's written as one to three digits, not beginning with 0, a point and just three more
+  can't be read, unless it has a scale or its currency has three decimal places. That goes for cents
+  too, and where only the words name the currency, as in "ten thousand euros (10.000)". Any other
+  point is a decimal point.
+- Commas have to group digits in the Western or the Indian way. A billion is a thousand million.
 - Amounts have no sign. "(-$5)" can't be read, and "(-18)" isn't paired. Nor are ordinals.
 - Garbled words ("twenty thirty"), malformed figures ("1O,000", "USD 10, 000") and a figure's unknown
   currency ("THB 10", "NT$10") are reported.
@@ -83,6 +85,7 @@ in "two (2) days", only the first applies, and only when the next label comes af
   doesn't apply if a comma or a semicolon follows it.
 - It's below 100, follows words that end with their unit, and either has fewer digits than they do
   or is in square brackets.
+- A unit before it doesn't count in those two cases if it's money and the number is like "10.000".
 
 Filling
 - A unit that's written beside the blank isn't repeated, and cents are then written as "and 25/100".

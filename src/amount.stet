@@ -17,8 +17,9 @@ pub type Parts = u64 where it > 0
 // How an amount was put: as a lone fraction, as so many of a minor unit, or in any other way.
 pub type Form = fraction | minor(Parts) | ordinary
 
-// One side of a pair, as it reads without the other.
-pub data Stated { amount: Amount, form: Form = :ordinary }
+// One side of a pair, as it reads without the other. `is_dotted` is true of a figure such as
+// "250.000", with no scale, whose point could mark its thousands.
+pub data Stated { amount: Amount, form: Form = :ordinary, is_dotted: Bool = false }
 
 pub table Difference | text: Str {
   value              | "in value"

@@ -20,12 +20,13 @@ pub fn read_start(terms: [Term]) -> Figure? {
   }
 
   (number, number_size) = try read_number(rest)
-  var value = number
+  var value = number, is_dotted = numerals.is_dotted(rest[0].text)
   rest = rest[number_size..]
 
   is_money = has_currency or rest.get(1)?.meaning is some(:currency(_))
   if rest is [word, ..] and scale_of(word, is_money, terms[0]) is some(exponent) {
     value = value.times(ratio.power_of_ten(exponent))
+    is_dotted = false
     rest = rest[1..]
   }
 
@@ -55,7 +56,7 @@ pub fn read_start(terms: [Term]) -> Figure? {
     }
   }
 
-  Figure { stated, size }
+  Figure { stated: Stated { ..stated, is_dotted }, size }
 }
 
 // Reads "1,250.50", "1 250" or "33 1/3" from the start, and says how many terms it takes.

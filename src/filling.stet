@@ -50,8 +50,11 @@ fn filling_for(wording: Str, pair: Pair) -> Filling? {
       and reads_back(wording, blank, filling.words)
   }
 
+  // Nothing is guessed from a figure such as "EUR 250.000".
+  claim result is none or not pair.has_dotted_sum()
+
   blank = try pair.blank
-  figure = try pair.figure.stated
+  figure = try pair.readable_figure()
   choices: List<Text> = if blank.has_unit {
     spelling.without_unit(figure)
   } else {

@@ -11,7 +11,15 @@ import ./terms { Term }
 // - `is_counting` is true if their unit or measure comes after the bracket, as in "ten (10) days".
 // - `is_complete` is true if it comes before, as in "ten days". A figure for such words would
 //   usually repeat it, so a plain number after them is suspect.
-pub data Candidate { first: Int, stated: Stated?, is_counting: Bool, is_complete: Bool }
+// - `is_dotted_sum` is true if they're money and the bracket is like "(10.000)". It may then have
+//   as many digits as they do, so it isn't suspect.
+pub data Candidate {
+  first: Int,
+  stated: Stated?,
+  is_counting: Bool,
+  is_complete: Bool,
+  is_dotted_sum: Bool,
+}
 
 // Returns the labels among the candidates. Both are known by the index of their opening bracket.
 pub fn find(terms: [Term], all: [Bracket], candidates: Map<Int, Candidate>) -> Set<Int> {
@@ -134,14 +142,15 @@ fn looks_like_label(
     return true
   }
 
+  is_suspect = words.is_complete and not words.is_dotted_sum
   if opener.gap.starts_line() and next?.text is not some("," | ";") {
     begins_sentence = next?.casing is some(:capitalized | :upper)
-    return words.is_complete or begins_sentence or opener.gap == :paragraph
+    return is_suspect or begins_sentence or opener.gap == :paragraph
   }
 
   has_fewer_digits = words.stated is some(stated)
     and not stated.amount.value.is_below(ratio.power_of_ten(major.size))
-  words.is_complete and (has_fewer_digits or opener.text == "[")
+  is_suspect and (has_fewer_digits or opener.text == "[")
 }
 
 // A ● that begins a line looks like a blank, and so do underscores on a line of their own.

@@ -14,6 +14,12 @@ pub fn value(numeral: Str) -> Ratio? {
 
 pub fn is_fraction(numeral: Str) -> Bool { numeral.has('/') }
 
+// Whether a European drafter could mean thousands by its point, as in "250.000".
+pub fn is_dotted(numeral: Str) -> Bool {
+  (whole, some(places)) = numeral.cut('.') else return false
+  whole.size is 1..=3 and whole[0] != '0' and places.size == 3
+}
+
 // Whether the commas stand as in 1,250,000, or as in the Indian 12,50,000. A lost or an extra digit
 // usually shows here first.
 fn is_well_grouped(groups: [Str]) -> Bool {

@@ -1,8 +1,10 @@
 // A pair of words and a figure, and whether the two agree.
 import ./amount { Amount, Difference, Stated }
+import ./currency { Currencies }
 import ./glyphs
 import ./ratio
 import ./terms { Term }
+import ./words { named_currencies }
 
 // Byte offsets in the wording.
 pub data Span { start: Int, end: Int }
@@ -11,9 +13,28 @@ pub fn span_of(terms: [Term]) -> Span {
   Span { start: terms[0].start, end: terms[terms.size - 1].end }
 }
 
-// `stated` is none if the side can't be read. `unit` is where its unit stands, if that's apart from
-// the rest, as in "ten (10) per cent".
-pub data Side { span: Span, stated: Stated?, unit: Span? = none }
+// - `stated` is none if the side can't be read.
+// - `unit` is where its unit stands, if that's apart from the rest, as in "ten (10) per cent".
+// - `named` is the money that it names, which is known even of "____ euros".
+pub data Side { span: Span, stated: Stated?, unit: Span? = none, named: Currencies? = none }
+
+pub fn side_of(terms: [Term], stated: Stated?, unit: Term? = none) -> Side {
+  all = if unit is some(shared) { terms + [shared] } else { copy terms }
+
+  // A currency before a comma or a rate is another amount's, as in "in euros, ____ (5) times".
+  other_end = all.find_last_where(term => term.text == "," or term.meaning is :rate(_)) else -1
+  Side {
+    span: span_of(terms),
+    stated,
+    unit: unit.map(term => span_of([term])),
+    named: named_currencies(all[other_end + 1..]),
+  }
+}
+
+fn Side.currencies(self) -> Currencies? {
+  stated = @stated else return @named
+  if stated.amount.unit is :money(currencies) { currencies } else { none }
+}
 
 // A blank among a pair's words.
 // - `has_unit` is true if the words around it already name a currency or a rate.
@@ -48,9 +69,23 @@ pub fn Pair.verdict(self) -> Verdict {
   }
 }
 
-pub fn Pair.words_amount(self) -> Amount? { completed(try @words.stated, @figure.stated) }
+pub fn Pair.words_amount(self) -> Amount? { completed(try @words.stated, @readable_figure()) }
 
-pub fn Pair.figure_amount(self) -> Amount? { completed(try @figure.stated, @words.stated) }
+pub fn Pair.figure_amount(self) -> Amount? { completed(try @readable_figure(), @words.stated) }
+
+// Returns none if the figure is malformed, or could be read in two ways.
+pub fn Pair.readable_figure(self) -> Stated? {
+  if @has_dotted_sum() { none } else { @figure.stated }
+}
+
+// Whether its figure is money such as "EUR 250.000", which may be 250 euros or 250,000.
+pub fn Pair.has_dotted_sum(self) -> Bool {
+  figure = @figure.stated else return false
+  if not figure.is_dotted or figure.amount.unit is :rate(_) { return false }
+
+  (@figure.currencies() else @words.currencies()) is some(currencies)
+    and currencies.any(currency => currency.places != 3)
+}
 
 // A side with no unit takes the other's, so "ten (10%)" is ten per cent twice. But "one-half (50%)"
 // is a proportion, and the figure in "fifty cents (50)" counts cents.
@@ -91,7 +126,16 @@ pub proof fn different_money_never_agrees(pair: Pair, words: Stated, figure: Sta
   }
 }
 
-// The same harm for counts, fractions and rates. This also rules out a false alarm.
+// The harm to rule out: a sum passes for a thousandth of what its drafter meant.
+pub proof fn dotted_money_never_agrees(pair: Pair, figure: Stated) {
+  require pair.figure.stated == some(figure), figure.is_dotted
+
+  claim if pair.verdict() == :agrees and pair.figure_amount()?.unit is some(:money(currencies)) {
+    every currency in currencies { currency is :kwd | :bhd }
+  }
+}
+
+// Nor do counts, fractions or rates pass as one if they differ. This also rules out a false alarm.
 pub proof fn like_amounts_agree_if_equal(pair: Pair, words: Stated, figure: Stated) {
   require pair.words.stated == some(words), pair.figure.stated == some(figure)
   require words.amount.unit == figure.amount.unit

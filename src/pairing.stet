@@ -5,7 +5,7 @@ import ./brackets { Bracket, Held }
 import ./drafting
 import ./joints
 import ./labels { Candidate }
-import ./pair { Pair, Side, Span, span_of }
+import ./pair { Pair, Side, Span, side_of, span_of }
 import ./phrases { Context, could_repeat }
 import ./restated
 import ./terms { Term }
@@ -81,7 +81,8 @@ fn words_then_figure(terms: [Term], bracket: Bracket) -> (Pair, Candidate)? {
   is_count = is_plain(held.stated)
     and held.stated?.amount.value.is_whole() == some(true)
     and terms[end - 1].is_number_word()
-  phrase = try phrases.ending_at(terms, end, Context { unit, is_count })
+  is_dotted = held.stated?.is_dotted == some(true)
+  phrase = try phrases.ending_at(terms, end, Context { unit, is_count, is_dotted })
 
   if known is none and phrase.stated?.amount.unit is not some(:money(_)) { return none }
   if held.measure is not none and phrase.stated is not none and not is_plain(phrase.stated) {
@@ -94,18 +95,24 @@ fn words_then_figure(terms: [Term], bracket: Bracket) -> (Pair, Candidate)? {
   }
 
   pair = Pair {
-    words: Side {
-      span: span_of(terms[phrase.first..end]),
-      stated: phrase.stated,
-      unit: unit.map(term => span_of([term])),
-    },
+    words: side_of(terms[phrase.first..end], phrase.stated, unit),
     figure: figure_side(terms, bracket, held),
   }
 
   is_complete = end < bracket.open or terms[end - 1].is_unit()
   is_measured = not is_complete and terms.get(bracket.end + 1)?.meaning is some(:measure(_))
   is_counting = unit is not none or is_measured
-  (pair, Candidate { first: phrase.first, stated: phrase.stated, is_counting, is_complete })
+  is_dotted_sum = pair.has_dotted_sum()
+  (
+    pair,
+    Candidate {
+      first: phrase.first,
+      stated: phrase.stated,
+      is_counting,
+      is_complete,
+      is_dotted_sum,
+    },
+  )
 }
 
 // Pairs "ten dollars any one vessel ($10)" or "five per cent per annum (5%)". At that distance,
@@ -120,7 +127,7 @@ fn qualified_words_then_figure(terms: [Term], bracket: Bracket) -> Pair? {
   if not could_repeat(figure_terms(terms, bracket, held), terms[phrase.first..end]) { return none }
 
   Pair {
-    words: Side { span: span_of(terms[phrase.first..end]), stated: phrase.stated },
+    words: side_of(terms[phrase.first..end], phrase.stated),
     figure: figure_side(terms, bracket, held),
   }
 }
@@ -135,13 +142,13 @@ fn misspelled_then_figure(terms: [Term], bracket: Bracket) -> Pair? {
 
   phrase = try phrases.ending_at(terms, bracket.open - 1)
   Pair {
-    words: Side { span: span_of(terms[phrase.first..bracket.open]), stated: none },
+    words: side_of(terms[phrase.first..bracket.open], none),
     figure: figure_side(terms, bracket, held),
   }
 }
 
 fn figure_side(terms: [Term], bracket: Bracket, held: Held) -> Side {
-  Side { span: span_of(figure_terms(terms, bracket, held)), stated: held.stated }
+  side_of(figure_terms(terms, bracket, held), held.stated)
 }
 
 fn figure_terms(terms: [Term], bracket: Bracket, held: Held) -> [Term] {

@@ -3,7 +3,7 @@ import ./amount { Stated, is_plain }
 import ./brackets { Bracket }
 import ./figures
 import ./joints
-import ./pair { Pair, Side, span_of }
+import ./pair { Pair, Side, side_of, span_of }
 import ./phrases
 import ./remarks
 import ./terms { Term, begins_money }
@@ -17,9 +17,8 @@ const max_figure_terms = 12
 pub fn figure_then_words(terms: [Term], bracket: Bracket) -> Pair? {
   figure = try figure_before(terms, bracket.open, bracket)
   words = try words_within(terms, bracket, figure)
-  if is_plain(figure.stated) and is_other_number(terms, figure, words) { return none }
-
-  Pair { words, figure: figure.side(terms) }
+  pair = Pair { words, figure: figure.side(terms) }
+  if is_plain(figure.stated) and is_other_number(terms, figure, pair) { none } else { pair }
 }
 
 // Pairs "$10 any one vessel (ten dollars)". At that distance, the bracket has to hold just an
@@ -33,9 +32,7 @@ pub fn qualified_figure_then_words(terms: [Term], bracket: Bracket) -> Pair? {
   if is_repeat { Pair { words, figure: figure.side(terms) } } else { none }
 }
 
-fn Leading.side(self, terms: [Term]) -> Side {
-  Side { span: span_of(terms[@first..@end]), stated: @stated }
-}
+fn Leading.side(self, terms: [Term]) -> Side { side_of(terms[@first..@end], @stated) }
 
 // What the bracket holds, without any closing such as "only".
 fn content_of(terms: [Term], bracket: Bracket) -> [Term] {
@@ -143,7 +140,7 @@ fn words_within(terms: [Term], bracket: Bracket, figure: Leading) -> Side? {
     }
 
     stated = if run.size > phrases.max_terms { none } else { phrases.read(run, unit) }
-    side = Side { span: span_of(run), stated, unit: unit.map(term => span_of([term])) }
+    side = side_of(run, stated, unit)
     is_position = stated is none and run[run.size - 1].meaning is :ordinal(_)
     if rest.is_empty() and bracket.is_closed and not is_position { return side }
     if rest is [only] and only.meaning is :measure(name) and figure.measure == some(name) {
@@ -175,19 +172,24 @@ fn words_within(terms: [Term], bracket: Bracket, figure: Leading) -> Side? {
   if is_garbled { garbled(content) } else { none }
 }
 
-fn garbled(words: [Term]) -> Side { Side { span: span_of(words), stated: none } }
+fn garbled(words: [Term]) -> Side { side_of(words, none) }
 
 // Whether a plain figure is a clause's number, a year or the like, as in "Layer 1 (ten dollars)".
-fn is_other_number(terms: [Term], figure: Leading, words: Side) -> Bool {
-  numeral = terms[figure.first]
+fn is_other_number(terms: [Term], figure: Leading, pair: Pair) -> Bool {
+  (numeral, words) = (terms[figure.first], pair.words)
   has_own_unit = words.unit is none and not is_plain(words.stated) and words.stated is not none
   is_mid_sentence = terms.get(figure.first - 1) is some(before)
     and before.meaning == :word
     and before.casing == :lower
   is_heading = numeral.gap.starts_line() and numeral.text.has('.') and not is_mid_sentence
-  looks_like_sum = numeral.text.has(',') or numeral.text.ends_with(".00")
+  looks_like_sum = numeral.text.has(',')
+    or numeral.text.ends_with(".00")
+    or (pair.has_dotted_sum() and numeral.text.ends_with(".000"))
   follows_reference = terms.get(figure.first - 1)?.meaning == some(:reference)
     and figure.measure is none
     and words.unit is none
-  not looks_like_sum and (follows_reference or has_own_unit or (is_heading and words.unit is none))
+  not looks_like_sum
+    and (follows_reference
+      or (has_own_unit and not pair.has_dotted_sum())
+      or (is_heading and words.unit is none))
 }

@@ -92,6 +92,7 @@ test "dotted thousands are refused beside any name for money" {
     "ten cents (10.000)",
     "ten pence (10.000p)",
     "ten yen (¥10.000)",
+    "Euros Ten (10.000)",
     "fourty euros (40.000)",
     "250.000 (two hundred and fifty euros)",
   )
