@@ -178,3 +178,37 @@ test "dotted thousands can't be read, but a price, a rate and a scale can" with 
     }
   })
 }
+
+test "a count that could be a label is in doubt, for check and fill alike" with scenarios {
+  with_tool(() => {
+    input = "(1) The Assured shall send ten (2) copies.\n"
+    doubt = "stdin:1:32: (2) could be a label or the figure for \"ten\"\n"
+    expect run_command(each("check", "check --all"), input: input)
+      == CommandResult { exit_code: 1, stdout: doubt + "stdin: 0 pairs, 1 label in doubt\n" }
+    expect run_command("fill", input: input)
+      == CommandResult { exit_code: 1, stdout: input, stderr: doubt }
+  })
+}
+
+test "a label in doubt isn't among those that are left alone" with scenarios {
+  with_tool(() => {
+    input = """
+      Notice is **thirty days** (3), as in Clause Four (2).
+      The fee is five hundred dollars (50).
+      Cover ends after (1) ten days (2) sixty days (3) ninety days.
+
+      """
+    expect run_command("check --all", input: input) == CommandResult {
+      exit_code: 1,
+      stdout: """
+        stdin:1:27: (3) could be a label or the figure for "thirty days"
+        stdin:1:50: (2) is taken as a label
+        stdin:2:33: (50) could be a label or the figure for "five hundred dollars"
+        stdin:3:31: (2) is taken as a label
+        stdin:3:46: (3) is taken as a label
+        stdin: 0 pairs, 2 labels in doubt, 3 labels left alone
+
+        """,
+    }
+  })
+}
