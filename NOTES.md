@@ -4,13 +4,6 @@
 - **What is the house style, and how is a blank marked?** SPEC.md doesn't say. We write British
   English ("one hundred and five US dollars and ten cents"), and take `[words]` or a line of
   underscores as a blank.
-- **What if a bracket could be a label or an amount?** SPEC.md says that labels are never paired, so
-  the label wins, and "five hundred dollars (50)" isn't checked. A figure with a currency, a per cent
-  sign or a thousands comma is never taken as a label. This overrides rule 4 where a line break
-  leaves a figure as a label would stand ("thirty days" and then "(31) of loss" on a new line). It
-  also leaves a count unchecked if it fits a list's numbering, as in "(1) send ten (2) copies", and
-  a figure that has lost a digit, as in "thirty days (3)".
-  Should such a bracket fail the check when it differs from the words? Today it's only counted.
 - **Are there lists that can't be told from counts?** Three shapes are still paired, against rule 2,
   since real counts look the same: a run-in list in which every label follows a number ("the
   following two (1) loss of one (2) theft"), a run-in label after a number at the end of a list that
@@ -37,6 +30,7 @@
 5. A filled blank says exactly what its figure says, and the rest of my wording is untouched.
 6. The command never reports success while a pair disagrees or can't be read.
 7. Money that's written as "250.000", and so is refused, never agrees and never fills a blank.
+8. The command never reports success while a bracket is in doubt.
 
 ## Other rules
 Reading
@@ -86,6 +80,14 @@ in "two (2) days", only the first applies, and only when the next label comes af
 - It's below 100, follows words that end with their unit, and either has fewer digits than they do
   or is in square brackets.
 - A unit before it doesn't count in those two cases if it's money and the number is like "10.000".
+
+Doubts
+- A label is in doubt if it's a whole number in round brackets that follows an amount in words on the
+  same line, and isn't the same number. That doesn't go for a clause's, as in "Clause Four (2)" or
+  "(2)(a)", or for one of a list of three or more. It's a problem, but it isn't paired.
+- A measure, "only" and a draft's square brackets count as a part of those words. Words that can't be
+  read are never the same number, and words with a blank leave no doubt.
+- An inner list's labels are counted by themselves, and a run-in list ends with its paragraph.
 
 Filling
 - A unit that's written beside the blank isn't repeated, and cents are then written as "and 25/100".

@@ -51,7 +51,7 @@ test "outside a longer list, a whole number after words passes just if it's the 
 
 test doubts {
   "thirty\ndays (3)"            => [`(3) could be a label or the figure for "thirty days"`]
-  "Euros Ten Only (1)"          => [`(1) could be a label or the figure for "Euros Ten Only"`]
+  "Ten Euros Only (1)"          => [`(1) could be a label or the figure for "Ten Euros Only"`]
   "ten per cent (2) above base" => [`(2) could be a label or the figure for "ten per cent"`]
   "(1) pay a euro (2) wait"     => [`(2) could be a label or the figure for "a euro"`]
   "(1) send fourty (2) copies"  => [`(2) could be a label or the figure for "fourty"`]

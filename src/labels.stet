@@ -21,8 +21,14 @@ pub data Candidate {
   is_dotted_sum: Bool,
 }
 
+// A label is `unsure` if it could as well be the figure for the words before it.
+pub type Label = sure | unsure
+
+// Two numbers may follow one another by chance.
+const min_sure_list = 3
+
 // Returns the labels among the candidates. Both are known by the index of their opening bracket.
-pub fn find(terms: [Term], all: [Bracket], candidates: Map<Int, Candidate>) -> Set<Int> {
+pub fn find(terms: [Term], all: [Bracket], candidates: Map<Int, Candidate>) -> Map<Int, Label> {
   clause_numbers = clause_numbers_of(terms)
   var references = Set<Int>(), labels = Set<Int>()
   var previous: Reference? = none
@@ -44,8 +50,33 @@ pub fn find(terms: [Term], all: [Bracket], candidates: Map<Int, Candidate>) -> S
     if labels.has(open) { :label } else { candidates.get(open)?.reading() else :label }
   })
 
-  labels.extend(numbering.labels_among(items).keys().filter(open => candidates.has(open)))
-  labels
+  list_sizes = numbering.labels_among(items)
+  var found = Map<Int, Label>()
+  for bracket in all {
+    open = bracket.open
+    if not labels.has(open) and not list_sizes.has(open) { continue }
+
+    words = candidates.get(open) else continue
+    is_clause =
+      (references.has(open) and not words.is_counting) or has_subclause(terms[bracket.end + 1..])
+    is_listed = list_sizes.get(open) is some(size) and size >= min_sure_list
+    found[open] = if is_clause or is_listed or not stands_as_figure(terms, bracket, words) {
+      :sure
+    } else {
+      :unsure
+    }
+  }
+
+  found
+}
+
+// Whether it's a whole number in round brackets, on the same line as an amount that's written out.
+fn stands_as_figure(terms: [Term], bracket: Bracket, words: Candidate) -> Bool {
+  (phrase, opener) = (terms[words.first..bracket.open], terms[bracket.open])
+  is_written_out = (words.stated is not none or phrase.any(term => term.is_number_word()))
+    and not phrase.any(term => term.meaning == :blank)
+  is_whole = plain_number(terms, bracket) is some(number) and not number.has('.')
+  is_written_out and is_whole and opener.text == "(" and not opener.gap.starts_line()
 }
 
 fn plain_number(terms: [Term], bracket: Bracket) -> Str? {

@@ -160,6 +160,13 @@ fn Draft.expect_labels_left_alone(self) {
   expect filling.fill(@text) == @filled
 }
 
+// `sizes` has the number of labels in each list. Only a list of one or two leaves any in doubt.
+fn expect_no_doubt(wording: Str, sizes: [Int]) {
+  if not sizes.any(size => size is 1..=2) {
+    expect (wording, pairing.find(wording).doubts) == (wording, [])
+  }
+}
+
 table Layout | separator: Str {
   lines      | "\n"
   paragraphs | "\n\n"
@@ -225,6 +232,7 @@ test "no label is paired in a list that's run in or nested" (
   }
 
   draft.expect_labels_left_alone()
+  expect_no_doubt(draft.text, [entries.size] + entries.map(entry => entry.inner.size))
 }
 
 type Width = Int where 12 <= it <= 80
@@ -251,4 +259,5 @@ test "no label of a run-in list is paired, wherever its lines are broken" (
   for at, ending in endings { draft.add_item(" ", "({at + 1})", ending) }
 
   expect paired(wrapped(draft.text, width)) == draft.figures.join(" ")
+  expect_no_doubt(wrapped(draft.text, width), [endings.size])
 }

@@ -12,18 +12,26 @@ pub type Reading =
 // A bracket that holds a number that a list could have. `open` is the index of its first term.
 pub data Item { open: Int, number: Int, gap: Gap, paragraph: Int, reading: Reading }
 
-// Returns the `open` of each item that takes its place in a list.
-pub fn labels_among(items: [Item]) -> Set<Int> {
+// Maps the `open` of each item that takes its place in a list to the number of labels in that list.
+pub fn labels_among(items: [Item]) -> Map<Int, Int> {
   margin_lists = lists_in(at_margin(items))
-  var labels = Set.of(margin_lists.flat_map(list => list.map(item => item.open)))
+  var sizes = Map<Int, Int>()
+  for list in margin_lists { add_list(edit sizes, list) }
+
   for stretch in stretches(items, margin_lists) {
     // "One (1) original and two (2) copies" counts upward too, but nothing there has to be a label.
     for list in lists_in(stretch) {
-      if list.any(is_label) { labels.extend(list.map(item => item.open)) }
+      if list.any(is_label) { add_list(edit sizes, list) }
     }
   }
 
-  labels
+  sizes
+}
+
+// A run-in list that shares a label with a margin list takes in all of that one's.
+fn add_list(edit sizes: Map<Int, Int>, list: [Item]) {
+  size = list.sum(item => sizes.get(item.open) else 1)
+  for item in list { sizes[item.open] = size }
 }
 
 fn is_label(item: Item) -> Bool { item.reading == :label }
@@ -62,7 +70,9 @@ fn stretches(items: [Item], margin_lists: [List<Item>]) -> List<List<Item>> {
       found.push(replace(edit stretch, []))
 
       // If a list has kept to the margin since (1), "two (3) copies" in its last item is a count.
-      could_carry_on = list[0].number > 1 or paragraph.get(at + 1)?.reading == some(:complete)
+      could_carry_on = list[0].number > 1
+        or (paragraph.get(at + 1) is some(next)
+          and (next.reading == :complete or (is_label(next) and next.number == item.number + 1)))
       if could_carry_on and item == list[list.size - 1] { stretch.push(label) }
     }
 

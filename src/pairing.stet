@@ -10,15 +10,26 @@ import ./phrases { Context, could_repeat }
 import ./restated
 import ./terms { Term }
 
+// A bracket that could be a label, or a wrong figure for the words before it.
+pub data Doubt { bracket: Span, words: Span }
+
 // Each list is in the order of the wording.
-// - `labels`: the brackets that follow an amount in words, but were taken as labels.
+// - `labels`: the brackets that follow an amount in words, but were taken as labels beyond doubt.
 // - `stray_blanks`: the blanks that are marked for words, but have no figure.
-pub data Findings { pairs: List<Pair> = [], labels: List<Span> = [], stray_blanks: List<Span> = [] }
+pub data Findings {
+  pairs: List<Pair> = [],
+  labels: List<Span> = [],
+  doubts: List<Doubt> = [],
+  stray_blanks: List<Span> = [],
+}
 
 pub fn Findings.is_clean(self) -> Bool {
-  claim result == (@stray_blanks.is_empty() and every pair in @pairs { pair.verdict() == :agrees })
+  claim result
+    == (@doubts.is_empty()
+      and @stray_blanks.is_empty()
+      and every pair in @pairs { pair.verdict() == :agrees })
 
-  @stray_blanks.is_empty() and @pairs.all(pair => pair.verdict() == :agrees)
+  @doubts.is_empty() and @stray_blanks.is_empty() and @pairs.all(pair => pair.verdict() == :agrees)
 }
 
 pub fn find(wording: Str) -> Findings {
@@ -38,11 +49,18 @@ pub fn find(wording: Str) -> Findings {
     }
   }
 
-  label_opens = labels.find(all_terms, all_brackets, candidates)
+  found_labels = labels.find(all_terms, all_brackets, candidates)
   var findings = Findings {}
   for (bracket, pair) in take proposed {
-    if label_opens.has(bracket.open) {
-      findings.labels.push(span_of(all_terms[bracket.open..bracket.end + 1]))
+    if found_labels.get(bracket.open) is some(label) {
+      span = span_of(all_terms[bracket.open..bracket.end + 1])
+      if label == :unsure and pair.verdict() != :agrees {
+        // A measure isn't in the pair's words, but it's quoted here, as in "thirty days".
+        words = Span { ..pair.words.span, end: all_terms[bracket.open - 1].end }
+        findings.doubts.push(Doubt { bracket: span, words })
+      } else {
+        findings.labels.push(span)
+      }
     } else if blanks.noted(pair, all_terms, bracket) is some(kept) {
       // The words in "€7 (five euros (€5))" go with the figure that follows them, and not with
       // both.

@@ -3,7 +3,7 @@ import printf
 import ./amount { Amount }
 import ./glyphs
 import ./pair { Pair, Side, Span }
-import ./pairing { Findings }
+import ./pairing { Doubt, Findings }
 
 // What's said about one place. `start` is a byte offset in the wording.
 data Entry { start: Int, text: Text }
@@ -15,8 +15,15 @@ pub fn listing(file: Str, wording: Str, findings: Findings, lists_all: Bool) -> 
     if pair.verdict() != :agrees { result.contains(both_sides(wording, pair)) }
   }
 
+  // Nor is a bracket that's in doubt.
+  claim every doubt in findings.doubts { result.contains(doubt_text(wording, doubt)) }
+
   listed = findings.pairs.filter(pair => lists_all or pair.verdict() != :agrees)
-  var entries = listed.map(pair => pair_entry(wording, pair))
+  var entries = listed.map(pair => pair_entry(wording, pair)) + findings.doubts.map(doubt => Entry {
+    start: doubt.bracket.start,
+    text: doubt_text(wording, doubt),
+  })
+
   for span in findings.stray_blanks {
     entries.push(Entry {
       start: span.start,
@@ -65,6 +72,7 @@ pub fn summary(file: Str, findings: Findings) -> Text {
     (verdicts.count(verdict => verdict is :disagrees(_)), "disagrees", "disagree"),
     (verdicts.count(verdict => verdict == :unreadable), "can't be read", "can't be read"),
     (blanks, "blank unfilled", "blanks unfilled"),
+    (findings.doubts.size, "label in doubt", "labels in doubt"),
     (findings.labels.size, "label left alone", "labels left alone"),
   ]
 
@@ -74,6 +82,10 @@ pub fn summary(file: Str, findings: Findings) -> Text {
   }
 
   "{printf.replace_control_chars(file)}: {parts.join(", ")}\n"
+}
+
+fn doubt_text(wording: Str, doubt: Doubt) -> Text {
+  "{quote(wording, doubt.bracket)} could be a label or the figure for \"{quote(wording, doubt.words)}\""
 }
 
 fn pair_entry(wording: Str, pair: Pair) -> Entry {
