@@ -212,3 +212,44 @@ test "a label in doubt isn't among those that are left alone" with scenarios {
     }
   })
 }
+
+test "another country's money can't be read, in either order of pair" with scenarios {
+  with_tool(() => {
+    input = """
+      Limit: Pakistani Rupees Ten Thousand (INR 10,000).
+      Excess: GBP 10 (Egyptian Pounds Ten).
+      Sum Insured Rupees Ten Thousand (INR 10,000).
+
+      """
+    expect run_command("check", input: input) == CommandResult {
+      exit_code: 1,
+      stdout: """
+        stdin:1:8: words and figure can't be compared
+          words:  Pakistani Rupees Ten Thousand (can't be read)
+          figure: INR 10,000 = INR 10,000.00
+        stdin:2:9: words and figure can't be compared
+          words:  Egyptian Pounds Ten (can't be read)
+          figure: GBP 10 = GBP 10.00
+        stdin: 3 pairs, 1 agrees, 2 can't be read
+
+        """,
+    }
+  })
+}
+
+test "a blank for another country's money stays" with scenarios {
+  with_tool(() => {
+    refused = "Limit: Jamaican Dollars [words] (USD 10,000).\n"
+    expect run_command("fill", input: refused + "Excess: Canadian Dollars [words] (CAD 500).\n")
+      == CommandResult {
+        exit_code: 1,
+        stdout: refused + "Excess: Canadian Dollars five hundred (CAD 500).\n",
+        stderr: """
+          stdin:1:8: a blank isn't filled
+            words:  Jamaican Dollars [words]
+            figure: USD 10,000 = USD 10,000.00
+
+          """,
+      }
+  })
+}
