@@ -1,0 +1,159 @@
+// Money that's named as one country's never agrees with another's.
+import ./filling
+import ./pair { Verdict }
+import ./pairing
+
+fn verdicts(wording: Str) -> List<Verdict> {
+  pairing.find(wording).pairs.map(pair => pair.verdict())
+}
+
+// These are written out again, so that a slip in the table of countries isn't in the test too.
+// `code` is that of a known currency with the same name.
+table Money   | noun: Str | code: Str | adjective: Str   | place: Str {
+  jamaica     | "Dollars" | "USD"     | "Jamaican"       | "Jamaica"
+  taiwan      | "Dollars" | "HKD"     | "New Taiwanese"  | "New Taiwan"
+  trinidad    | "Dollars" | "CAD"     | "Trinidadian"    | "Trinidad & Tobago"
+  lucia       | "Dollars" | "USD"     | "East Caribbean" | "St. Lucia"
+  egypt       | "Pounds"  | "GBP"     | "Egyptian"       | "Egypt"
+  sudan       | "Pounds"  | "GBP"     | "South Sudanese" | "South Sudan"
+  congo       | "Francs"  | "CHF"     | "Congolese"      | "Congo"
+  ivory_coast | "Francs"  | "CHF"     | "CFA"            | "Côte d’Ivoire"
+  france      | "Francs"  | "CHF"     | "French"         | "France"
+  iceland     | "Kronor"  | "SEK"     | "Icelandic"      | "Iceland"
+  faroes      | "Kroner"  | "NOK"     | "Faroese"        | "Faroe Islands"
+  north_korea | "Won"     | "KRW"     | "North Korean"   | "North Korea"
+  pakistan    | "Rupees"  | "INR"     | "Pakistani"      | "Pakistan"
+  sri_lanka   | "Rupees"  | "INR"     | "Sri Lankan"     | "Sri Lanka"
+  morocco     | "Dirhams" | "AED"     | "Moroccan"       | "Morocco"
+  qatar       | "Riyals"  | "SAR"     | "Qatari"         | "Qatar"
+  jordan      | "Dinars"  | "KWD"     | "Jordanian"      | "Jordan"
+  philippines | "Pesos"   | "MXN"     | "Philippine"     | "Philippines"
+  chile       | "Pesos"   | "MXN"     | "Chilean"        | "Chile"
+}
+
+// # stands for the money's name, ~ for a number in words, @ for it in figures, and ¤ for a code.
+const shapes: List<Text> = [
+  "# ~ (¤ @)",
+  "#: ~ Only (¤ @)",
+  "# ~ (@)",
+  "~ # (¤ @)",
+  "~ # (@)",
+  "~ # any one vessel (¤ @)",
+  "~ (¤ @) #",
+  "¤ @ (# ~)",
+  "¤ @ (say ~ # only)",
+  "¤ @ any one vessel (# ~ Only)",
+  "@ (# ~)",
+]
+
+fn worded(shape: Str, name: Str, code: Str, number: Str = "Ten Thousand") -> Text {
+  "We pay {shape.replace("#", name).replace("~", number).replace("¤", code).replace("@", "10,000")}."
+}
+
+type Naming = adjective | place | adjective_after | of_place
+
+fn Money.called(self, naming: Naming) -> Text {
+  match naming {
+    :adjective => "{@adjective} {@noun}"
+    :place => "{@place} {@noun}"
+    :adjective_after => "{@noun} {@adjective}"
+    :of_place => "{@noun} of {@place}"
+  }
+}
+
+type Style = plain | capitals | wrapped | bold
+
+fn styled(name: Str, style: Style) -> Text {
+  match style {
+    :plain => name
+    :capitals => name.upper_ascii()
+    :wrapped => name.replace(" ", "\n")
+    :bold => "**{name.replace(" ", "** **")}**"
+  }
+}
+
+test "an unknown country's money is quoted whole, can't be read and isn't filled" (
+  money: Money,
+  naming: Naming,
+  style: Style,
+) {
+  name = styled(money.called(naming), style)
+  for shape in shapes {
+    wording = worded(shape, name, money.code)
+    expect (wording, verdicts(wording)) == (wording, [:unreadable])
+
+    words = pairing.find(wording).pairs[0].words
+    span = words.unit else words.span
+    expect (wording, wording[span.start..span.end].contains(name.trim_chars("*")))
+      == (wording, true)
+
+    draft = worded(shape, name, money.code, "[words]")
+    expect filling.fill(draft) == draft
+  }
+}
+
+test "a figure in an unknown country's money can't be read either" {
+  wording = each(
+    "ten US dollars (Jamaican $10)",
+    "ten US dollars (10 Jamaican dollars)",
+    "ten US dollars ($10 Jamaican)",
+    "ten US dollars ($10 in Jamaican currency)",
+    "Jamaican $1m (one million US dollars)",
+    "Pakistani Rs. 10 (ten Indian rupees)",
+    "Egyptian £10 (ten pounds sterling)",
+  )
+  expect verdicts(wording) == [:unreadable]
+}
+
+test "no other way of naming a country lets its money agree with another's" {
+  wording = each(
+    "Jamaican cents fifty (USD 0.50)",
+    "ten dollars in Jamaican currency (USD 10)",
+    "ten dollars of the Bahamas (USD 10)",
+    "Jamaican Dollars (USD 10)",
+    "Egyptian Pounds Sterling Ten (GBP 10)",
+    "Egyptian Dollars Ten (USD 10)",
+    "Canadian Pounds Ten (GBP 10)",
+    "Swedish Kroner Ten (NOK 10)",
+    "USD 10 (Dollars Ten Jamaican)",
+    "USD 10 (Dollars Ten Canadian)",
+  )
+  expect verdicts(wording) == [:unreadable]
+}
+
+test "a known country's money agrees with its own figures alone, however the country is named" {
+  (name, own, other) = each(
+    ("Canada Dollars", "CAD", "USD"),
+    ("Australia Dollars", "AUD", "NZD"),
+    ("Singaporean Dollars", "SGD", "USD"),
+    ("United States of America Dollars", "USD", "CAD"),
+    ("Norway Kroner", "NOK", "DKK"),
+    ("Denmark Kroner", "DKK", "NOK"),
+    ("Kuwait Dinars", "KWD", "BHD"),
+    ("Dinars of Bahrain", "BHD", "KWD"),
+  )
+  for shape in shapes.filter(shape => shape.contains("¤")) {
+    expect verdicts(worded(shape, name, own)) == [:agrees]
+    expect verdicts(worded(shape, name, other)) == [:disagrees(:currency)]
+  }
+}
+
+test "a word or a country that doesn't name the money changes nothing" {
+  wording = each(
+    "Total Dollars Ten (USD 10)",
+    "pay us Rupees Ten (INR 10)",
+    "Saudi Arabian Riyals Ten (SAR 10)",
+    "United Arab Emirates Dirhams Ten (AED 10)",
+    "South Korean Won Ten (KRW 10)",
+    "shipped to Jamaica US Dollars Ten (USD 10)",
+    "shipped to Jamaica, Dollars Ten (USD 10)",
+    "shipped to Jamaica $10 (ten US dollars)",
+    "shipped to Egypt Dollars Ten (USD 10)",
+    "shipped to France Euros Ten (EUR 10)",
+    "ten dollars any one Liberian vessel (USD 10)",
+    "ten dollars per day in Jamaica (USD 10)",
+    "ten dollars (USD 10 Egyptian stamp duty)",
+    "payable in Jamaican dollars thirty (30) days later",
+  )
+  expect verdicts(wording) == [:agrees]
+}
