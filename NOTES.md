@@ -17,7 +17,7 @@
 - **Should a wording with no pairs pass?** It does, and so does UTF-16 with no byte-order mark. A page
   number within an amount also leaves just the words after it to be compared.
 - **Which currencies do the policies use?** Only those in src/currency.stet are compared. "Ten baht
-  (THB 12)" isn't noticed, and "Egyptian Pounds Ten (GBP 10)" agrees.
+  (THB 12)" isn't noticed.
 - **Should only `[words]` be filled?** Underscores and ● are also used for names and as bullets, so
   "Vessel ____ (2019) built" and a bulleted "● (USD 500) deductible" are filled too.
 
@@ -31,10 +31,16 @@
 6. The command never reports success while a pair disagrees or can't be read.
 7. Money that's written as "250.000", and so is refused, never agrees and never fills a blank.
 8. The command never reports success while a bracket is in doubt.
+9. Money named as one country's never agrees with another's.
 
 ## Other rules
 Reading
 - "Dollars" and "$" agree with any dollar, and likewise for other shared names and signs.
+- A side can't be read if it names the money of a country whose currency isn't known, as "Egyptian
+  Pounds", "Egypt Pounds", "pounds of Egypt", "Egyptian £10" and "$10 Jamaican" do. src/countries.stet
+  lists those countries. Nor can "Canadian Pounds", or "(Dollars Ten Canadian)" with its country last.
+- A country's name counts only beside the name of its own money, so "to Egypt Dollars Ten" and "to
+  Jamaica $10" are any dollars. "Canada Dollars" are Canadian.
 - A side with no unit takes the other's. A lone fraction beside a rate of 1 or more is a proportion,
   so "one-half (50%)" agrees. Per cent, per mille and basis points are compared as proportions.
 - Nothing is rounded, so "one-third (33.33%)" disagrees.

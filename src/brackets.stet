@@ -69,6 +69,7 @@ pub fn Bracket.figure(self, terms: [Term]) -> Held? {
   }
 
   if rest.all(remarks.is_flourish) { return held }
+  if figure.stated.amount.unit is :money(_) and remarks.is_nationality(rest) { return malformed }
   if remarks.is_remark(rest, @is_closed) { Held { ..held, has_remark: true } } else { malformed }
 }
 

@@ -108,6 +108,7 @@ test "a figure in an unknown country's money can't be read either" {
 test "no other way of naming a country lets its money agree with another's" {
   wording = each(
     "Jamaican cents fifty (USD 0.50)",
+    "Sri Lankan Rupees Ten and Fifty Cents (USD 0.50)",
     "ten dollars in Jamaican currency (USD 10)",
     "ten dollars of the Bahamas (USD 10)",
     "Jamaican Dollars (USD 10)",
@@ -153,6 +154,7 @@ test "a word or a country that doesn't name the money changes nothing" {
     "ten dollars any one Liberian vessel (USD 10)",
     "ten dollars per day in Jamaica (USD 10)",
     "ten dollars (USD 10 Egyptian stamp duty)",
+    "fifty per cent (50% Canadian)",
     "payable in Jamaican dollars thirty (30) days later",
   )
   expect verdicts(wording) == [:agrees]

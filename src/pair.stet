@@ -19,13 +19,18 @@ pub fn span_of(terms: [Term]) -> Span {
 pub data Side { span: Span, stated: Stated?, unit: Span? = none, named: Currencies? = none }
 
 pub fn side_of(terms: [Term], stated: Stated?, unit: Term? = none) -> Side {
+  // Money of a country whose currency isn't known is never read, and so never agrees.
+  claim if unit?.is_foreign == some(true) or any term in terms { term.is_foreign } {
+    result.stated is none
+  }
+
   all = if unit is some(shared) { terms + [shared] } else { copy terms }
 
   // A currency before a comma or a rate is another amount's, as in "in euros, ____ (5) times".
   other_end = all.find_last_where(term => term.text == "," or term.meaning is :rate(_)) else -1
   Side {
     span: span_of(terms),
-    stated,
+    stated: if all.any(term => term.is_foreign) { none } else { stated },
     unit: unit.map(term => span_of([term])),
     named: named_currencies(all[other_end + 1..]),
   }

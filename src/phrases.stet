@@ -34,6 +34,7 @@ pub fn ending_at(terms: [Term], end: Int, context: Context = Context {}) -> Phra
       return Phrase { first: end - 2, stated }  // "A dollar" has no number word.
     }
 
+    if last.is_foreign { return Phrase { first: end - 1, stated: none } }
     return if lacks_its_number(terms, end - 1) {
       Phrase { first: end - 2, stated: none }
     } else {
@@ -53,6 +54,11 @@ pub fn ending_at(terms: [Term], end: Int, context: Context = Context {}) -> Phra
     if first > start
         and not terms[first].starts_paragraph()
         and (is_stray_number(terms, first - 1) or is_stray_currency(terms, first - 1, stated)) {
+      return garbled
+    }
+
+    // The cents in "Sri Lankan Rupees Ten and Fifty Cents" are that country's too.
+    if stated.form is :minor(_) and terms[start..first].any(term => term.is_foreign) {
       return garbled
     }
 
@@ -133,7 +139,9 @@ fn run_start(terms: [Term], end: Int, context: Context) -> Int {
 
 // Whether only a count is wanted, and the term at `at` is no part of it.
 fn is_before_count(terms: [Term], at: Int, context: Context) -> Bool {
-  if context.is_dotted and begins_money(terms, at) { return false }
+  // Money that would be refused doesn't pass as a count.
+  if (context.is_dotted or terms[at].is_foreign) and begins_money(terms, at) { return false }
+
   context.is_count and (terms[at].is_unit() or terms[at].text == "of")
 }
 

@@ -28,6 +28,13 @@ pub fn is_remark(after: [Term], is_closed: Bool) -> Bool {
   }
 }
 
+// Whether what follows a sum only says whose money it is, as in "($10 Jamaican)".
+pub fn is_nationality(after: [Term]) -> Bool {
+  after is [first, ..]
+    and (first.is_foreign or first.meaning is :country(_))
+    and after[1..].all(is_flourish)
+}
+
 // As "50 cents", "TWD", "a half" and "fve hundred" do, but not "one way" or "first loss".
 fn carries_on(words: [Term]) -> Bool {
   first = words[0]

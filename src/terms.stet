@@ -9,8 +9,19 @@ import ./vocabulary { Meaning, english }
 
 pub type Casing = lower | capitalized | upper
 
-// `text` is in lower case, except for a blank's. `start` and `end` are byte offsets in the wording.
-pub data Term { meaning: Meaning, text: Text, casing: Casing, gap: Gap, start: Int, end: Int }
+// - `text` is in lower case, except for a blank's.
+// - `start` and `end` are byte offsets in the wording.
+// - `is_foreign` is true of money that isn't the currency it looks like, such as "Egyptian pounds",
+//   and of such a country's adjective.
+pub data Term {
+  meaning: Meaning,
+  text: Text,
+  casing: Casing,
+  gap: Gap,
+  start: Int,
+  end: Int,
+  is_foreign: Bool = false,
+}
 
 // Whether a term that's a blank spans just a blank's marker.
 pub spec fn Term.is_faithful(self, wording: [u8]) -> Bool {
@@ -115,7 +126,14 @@ fn longest_phrase(rest: [Token]) -> (Term, Int) {
   for at, token in rest {
     vocabulary.extend_phrase(edit phrase, token)
     if english.meaning(phrase) is some(meaning) {
-      term = Term { ..term, meaning, text: phrase, end: token.end }
+      term = Term {
+        ..term,
+        meaning,
+        text: phrase,
+        end: token.end,
+        is_foreign: english.is_foreign(phrase),
+      }
+
       count = at + 1
     }
 
@@ -178,6 +196,7 @@ fn push_term(edit terms: List<Term>, take term: Term) {
     terms.truncate(at + 1)
     terms[at].meaning = :currency(both)
     terms[at].end = term.end
+    if term.is_foreign { terms[at].is_foreign = true }
   } else if term.text is "th" | "ths" | "rd" | "rds"
       and terms.last() is some(last)
       and last.meaning == :numeral

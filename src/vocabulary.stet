@@ -1,6 +1,7 @@
 // The words and phrases that matter in an amount, and what each means.
 import unicode
 import ./amount { Rate }
+import ./countries { Namesakes }
 import ./currency { Currencies, Currency, names }
 import ./tokens { Token }
 
@@ -90,6 +91,7 @@ pub type Vocabulary {
   meanings: Map<Text, Meaning> = Map(),
   openings: Set<Text> = Set(),  // the starts of phrases, up to each token but the last
   words: Set<Text> = Set(),
+  foreign: Set<Text> = Set(),  // the phrases that name money of no known currency by its country
 }
   // No word or phrase is ever taken as a blank, and so none is ever replaced.
   claim every _, meaning in @meanings { meaning is not :blank }
@@ -101,6 +103,8 @@ pub fn Vocabulary.meaning(self, phrase: Str) -> read Meaning? { @meanings.get(ph
 pub fn Vocabulary.has_word(self, word: Str) -> Bool { @words.has(word) }
 
 pub fn Vocabulary.is_opening(self, phrase: Str) -> Bool { @openings.has(phrase) }
+
+pub fn Vocabulary.is_foreign(self, phrase: Str) -> Bool { @foreign.has(phrase) }
 
 // Adds a token to a phrase, in the form that's looked up. "A$" is a currency, but "a $" isn't.
 pub fn extend_phrase(edit phrase: Text, token: Token) {
@@ -115,6 +119,7 @@ fn build() -> Vocabulary {
   var vocabulary = Vocabulary {}
   vocabulary.add_numbers()
   for currency in Currency.all { vocabulary.add_currency(currency) }
+  vocabulary.add_countries()
 
   for (list, meaning) in other_meanings {
     for name in names(list) { vocabulary.add(name, meaning) }
@@ -169,6 +174,59 @@ fn Vocabulary.add_currency(edit self, currency: Currency) {
       @add("{country} {sign}", meaning)
     }
   }
+}
+
+// The known currencies have to be there already, since a phrase that's one of theirs isn't foreign.
+fn Vocabulary.add_countries(edit self) {
+  for (currency, places) in countries.known_places {
+    for phrase in with_places(currency.nouns, places) { @add(phrase, :currency([currency])) }
+  }
+
+  for adjective in countries.known_adjectives { @add_adjective(adjective) }
+  for namesakes in countries.namesakes { @add_namesakes(namesakes) }
+}
+
+fn Vocabulary.add_namesakes(edit self, namesakes: Namesakes) {
+  for noun in names(namesakes.nouns) {
+    meaning = copy @meanings[noun]
+    for phrase in with_places(noun, namesakes.places) { @add_foreign(phrase, meaning) }
+    for adjective in countries.spellings(namesakes.adjectives) {
+      @add_foreign("{adjective} {noun}", meaning)
+      @add_foreign("{noun} {adjective}", meaning)
+      for word in money_words { @add_foreign("{adjective} {word}", meaning) }
+    }
+  }
+
+  for adjective in countries.spellings(namesakes.adjectives) { @add_adjective(adjective) }
+}
+
+fn Vocabulary.add_adjective(edit self, adjective: Str) {
+  @add_foreign(adjective, :word)
+  @add_foreign("{adjective}$", copy @meanings["$"])
+  for name in countries.shared_names {
+    @add_foreign("{adjective} {name}", copy @meanings[name.lower_ascii()])
+  }
+}
+
+fn with_places(nouns: Str, places: Str) -> List<Text> {
+  var phrases = List<Text>()
+  for place in countries.spellings(places) {
+    for noun in names(nouns) {
+      phrases.extend(["{place} {noun}", "{noun} of {place}", "{noun} of the {place}"])
+    }
+  }
+
+  phrases
+}
+
+// It means what it would without its country, so that its pair is found in the same way.
+fn Vocabulary.add_foreign(edit self, name: Str, meaning: Meaning) {
+  var phrase = ""
+  for token in tokens.split(name) { extend_phrase(edit phrase, token) }
+  if @meanings.has(phrase) { return }
+
+  @add(name, meaning)
+  @foreign.add(phrase)
 }
 
 fn Vocabulary.add_with_plural(edit self, name: Str, meaning: Meaning) {
