@@ -253,3 +253,25 @@ test "a blank for another country's money stays" with scenarios {
       }
   })
 }
+
+test "a bullet isn't filled, and is still reported" with scenarios {
+  with_tool(() => {
+    input = "● (USD 500) deductible\n\nA fee of ● (USD 50).\n\n[●] (USD 5) for each certificate.\n"
+    unfilled = "stdin:1:1: a blank isn't filled\n  words:  ●\n  figure: USD 500 = USD 500.00\n"
+    expect run_command("fill", input: input) == CommandResult {
+      exit_code: 1,
+      stdout: """
+        ● (USD 500) deductible
+
+        A fee of fifty US dollars (USD 50).
+
+        five US dollars (USD 5) for each certificate.
+
+        """,
+      stderr: unfilled,
+    }
+
+    expect run_command("check", input: "● (USD 500) deductible")
+      == CommandResult { exit_code: 1, stdout: unfilled + "stdin: 1 pair, 1 blank unfilled\n" }
+  })
+}
