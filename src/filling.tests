@@ -123,6 +123,39 @@ test "words that are already there, and blanks for other things, are left" {
   expect fill(wording) == wording
 }
 
+// What may end the line before a bullet, and what may indent it.
+const line_ends: List<Text> = [
+  "",
+  "Excess:\n",
+  "Excess.\r\n\r\n",
+  "Excess\r",
+  "Excess\u{c}",
+  "Excess<br>",
+  "Euros-\n",
+  "Euros:\n",
+]
+
+const indents: List<Text> = ["", "  ", "\t", "\u{a0}", "&nbsp;", "> ", " **"]
+
+test "a ● that begins a line is kept and reported, wherever a [●] would be filled" {
+  pair = each("# (€500) each loss", "# euros (€500)", "# (500) euros", "# (500) days", "#\n(€500)")
+  for line_end in line_ends {
+    for indent in indents {
+      (bulleted, marked) = (pair.replace("#", "●"), pair.replace("#", "[●]"))
+      wording = line_end + indent + bulleted
+      expect fill(wording) == wording
+      expect (wording, pairing.find(wording).pairs.map(found => found.verdict()))
+        == (wording, [:blank])
+      expect fill(line_end + indent + marked).contains("five hundred")
+      expect fill("{line_end}{indent}● Pay {bulleted}").contains("● Pay five hundred")
+    }
+  }
+}
+
+test "a ● after a hyphen on the same line is filled" {
+  expect fill("Euros-● (€5)") == "Euros-five (€5)"
+}
+
 table Piece | text: Str {
   marker    | "[words]"
   line      | "____"
