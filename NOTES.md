@@ -18,8 +18,8 @@
   number within an amount also leaves just the words after it to be compared.
 - **Which currencies do the policies use?** Only those in src/currency.stet are compared. "Ten baht
   (THB 12)" isn't noticed.
-- **Should only `[words]` be filled?** Underscores and ● are also used for names and as bullets, so
-  "Vessel ____ (2019) built" and a bulleted "● (USD 500) deductible" are filled too.
+- **Should only `[words]` be filled?** Underscores are also used for names, so "Vessel ____ (2019)
+  built" is filled too.
 
 ## Rules that must always hold
 1. Words and figures are said to agree only if they're exactly the same amount. A cent is a
@@ -104,6 +104,8 @@ Filling
 - Underscores with no figure, or with just a number after which the sentence stops and no measure
   such as "days", are taken as a line for something else, such as a signature. `[words]` with no
   figure is reported.
+- A bare ● that begins a line is never filled, even after an indent, a quotation's > or emphasis. If
+  it has a figure it's still reported as a blank.
 - Three underscores are bold italics if they touch a word, or if they and three more enclose a
   passage in one paragraph, as in `___(€5)___`.
 - The positions that `fill` reports are those in its output.

@@ -4,10 +4,11 @@ import ./brackets { Bracket }
 import ./numbers
 import ./pair { Blank, Pair, Span, span_of }
 import ./terms { Term }
+import ./tokens
 
 // Returns the pair with its blank noted, if it has one. Returns none if that turns out to be a line
 // for something else, as in "Witness ______ (1)".
-pub fn noted(take pair: Pair, terms: [Term], bracket: Bracket) -> Pair? {
+pub fn noted(take pair: Pair, wording: Str, terms: [Term], bracket: Bracket) -> Pair? {
   claim if (old pair).blank is none and result?.blank is some(blank) {
     any term in terms {
       term.meaning is :blank and blank.span.start == term.start and blank.span.end == term.end
@@ -31,7 +32,23 @@ pub fn noted(take pair: Pair, terms: [Term], bracket: Bracket) -> Pair? {
   // The term after the pair can change how it reads, as "per cent" does.
   passage = span_of(terms[context_start(terms, start)..min(bracket.end + 2, terms.size)])
   carries_on_from = last_joined_number(words[..at])
-  Pair { ..pair, blank: Blank { span: span_of([words[at]]), has_unit, passage, carries_on_from } }
+  could_be_bullet = words[at].text == "●" and begins_line(wording, terms, first + at)
+  Pair {
+    ..pair,
+    blank: Blank {
+      span: span_of([words[at]]),
+      has_unit,
+      passage,
+      carries_on_from,
+      could_be_bullet,
+    },
+  }
+}
+
+// A gap doesn't show the line break after a hyphen.
+fn begins_line(wording: Str, terms: [Term], at: Int) -> Bool {
+  terms[at].gap.starts_line()
+    or (terms[at].gap == :hyphen and tokens.hyphen_ends_line(wording, terms[at - 1].end))
 }
 
 const max_context_terms = 4

@@ -8,7 +8,7 @@ import ./terms { Casing }
 // The words that take the place of a span.
 data Filling { span: Span, words: Text }
 
-// A blank is left as it is if no words would make its pair agree.
+// A blank is left as it is if it could be a bullet, or if no words would make its pair agree.
 pub fn fill(wording: Str) -> Text {
   // The result is the wording with its fillings spliced in, and every other byte kept.
   claim is_spliced(result.bytes, wording.bytes, fillings_of(wording))
@@ -54,6 +54,8 @@ fn filling_for(wording: Str, pair: Pair) -> Filling? {
   claim result is none or not pair.has_dotted_sum()
 
   blank = try pair.blank
+  if blank.could_be_bullet { return none }
+
   figure = try pair.readable_figure()
   choices: List<Text> = if blank.has_unit {
     spelling.without_unit(figure)

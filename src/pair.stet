@@ -45,7 +45,14 @@ fn Side.currencies(self) -> Currencies? {
 // - `has_unit` is true if the words around it already name a currency or a rate.
 // - `passage` is enough of the wording to read the pair again, once the blank is filled.
 // - `carries_on_from` is the offset of a number that it's joined to, as in "ten thousand and ____".
-pub data Blank { span: Span, has_unit: Bool, passage: Span, carries_on_from: Int? }
+// - `could_be_bullet` is true of a bare ● that begins a line.
+pub data Blank {
+  span: Span,
+  has_unit: Bool,
+  passage: Span,
+  carries_on_from: Int?,
+  could_be_bullet: Bool,
+}
 
 pub data Pair { words: Side, figure: Side, blank: Blank? = none }
 

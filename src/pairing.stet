@@ -61,7 +61,7 @@ pub fn find(wording: Str) -> Findings {
       } else {
         findings.labels.push(span)
       }
-    } else if blanks.noted(pair, all_terms, bracket) is some(kept) {
+    } else if blanks.noted(pair, wording, all_terms, bracket) is some(kept) {
       // The words in "€7 (five euros (€5))" go with the figure that follows them, and not with
       // both.
       if findings.pairs.last() is some(last) and last.words.span.end > kept.words.span.start {

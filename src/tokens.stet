@@ -162,6 +162,11 @@ fn next_line(wording: Str, from: Int) -> Int? {
   if glyph.char == '\n' { skip(wording, glyph.end, is_margin) } else { none }
 }
 
+// Whether the line has nothing more after the hyphen at `from`.
+pub fn hyphen_ends_line(wording: Str, from: Int) -> Bool {
+  glyphs.next(wording, from) is some(hyphen) and next_line(wording, hyphen.end) is not none
+}
+
 // If a hyphen at `from` joins on a word, a numeral or a blank, returns where that begins.
 fn hyphen_end(wording: Str, from: Int) -> Int? {
   hyphen = try glyphs.next(wording, from)
