@@ -275,3 +275,11 @@ test "a bullet isn't filled, and is still reported" with scenarios {
       == CommandResult { exit_code: 1, stdout: unfilled + "stdin: 1 pair, 1 blank unfilled\n" }
   })
 }
+
+test "UTF-16 with no byte-order mark isn't taken for UTF-8" with scenarios {
+  with_tool(() => {
+    input = "ten dollars ($12)\n".chars.map(char => "{char}\u{0}").join("")
+    expect run_command(each("check", "fill"), input: input)
+      == CommandResult { exit_code: 2, stderr: "agree: stdin: it isn't UTF-8 text\n" }
+  })
+}
