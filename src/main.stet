@@ -137,6 +137,9 @@ fn read_wording(file: cli.FileOrDash?) -> Text {
     }
   }
 
+  // UTF-16 can be valid UTF-8 too, but with a NUL beside each letter, which would hide every pair.
+  claim if succeeds { not result.bytes.has(0) }
+
   contents = io.reader_or_stdin(file?.path()).read_all()
   contents.into_text() else fail io.Error { path: name_of(file), reason: :not_utf8 }
 }
