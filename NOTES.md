@@ -14,7 +14,7 @@
   between the two ("ten dollars net ($12)"), a figure with no bracket or before its words in one,
   "500 (six hundred dollars)", "two copies (3)", "(60c)", "(R600)" and "(6 p.c.)". Reporting them
   would also report figures for other things, as in "two vessels ($10)".
-- **Should a wording with no pairs pass?** It does, and so does UTF-16 with no byte-order mark. A page
+- **Should a wording with no pairs pass?** It does. A page
   number within an amount also leaves just the words after it to be compared.
 - **Which currencies do the policies use?** Only those in src/currency.stet are compared. "Ten baht
   (THB 12)" isn't noticed.
@@ -35,6 +35,7 @@
 
 ## Other rules
 Reading
+- A wording with a NUL byte isn't taken as UTF-8, and exits with 2.
 - "Dollars" and "$" agree with any dollar, and likewise for other shared names and signs.
 - A side can't be read if it names the money of a country whose currency isn't known, as "Egyptian
   Pounds", "Egypt Pounds", "pounds of Egypt", "Egyptian £10" and "$10 Jamaican" do. src/countries.stet

@@ -141,7 +141,9 @@ fn read_wording(file: cli.FileOrDash?) -> Text {
   claim if succeeds { not result.bytes.has(0) }
 
   contents = io.reader_or_stdin(file?.path()).read_all()
-  contents.into_text() else fail io.Error { path: name_of(file), reason: :not_utf8 }
+  not_utf8 = io.Error { path: name_of(file), reason: :not_utf8 }
+  if contents.has(0) { fail not_utf8 }
+  contents.into_text() else fail not_utf8
 }
 
 fn name_of(file: cli.FileOrDash?) -> Text {
