@@ -1,32 +1,16 @@
 # Notes
 
 ## Open questions
-- **What is the house style, and how is a blank marked?** SPEC.md doesn't say. We write British
-  English ("one hundred and five US dollars and ten cents"), and take `[words]` or a line of
-  underscores as a blank.
-- **Are there lists that can't be told from counts?** Three shapes are still paired, against rule 2,
-  since real counts look the same: a run-in list in which every label follows a number ("the
-  following two (1) loss of one (2) theft"), a run-in label after a number at the end of a list that
-  has kept to the margin, and a last label between a number and a measure ("any one (3) days lost").
-  So is the clause number in "five per cent (4.2)", unless some line begins with 4.2.
-- **Should a figure near words be reported when the two weren't paired?** These pass unchecked today,
-  with exit code 0: a full stop, a footnote mark, a table's bar, a page's header or other words
-  between the two ("ten dollars net ($12)"), a figure with no bracket or before its words in one,
-  "500 (six hundred dollars)", "two copies (3)", "(60c)", "(R600)" and "(6 p.c.)". Reporting them
-  would also report figures for other things, as in "two vessels ($10)".
-- **Should a wording with no pairs pass?** It does. A page
-  number within an amount also leaves just the words after it to be compared.
-- **Which currencies do the policies use?** Only those in src/currency.stet are compared. "Ten baht
-  (THB 12)" isn't noticed.
-- **Should only `[words]` be filled?** Underscores are also used for names, so "Vessel ____ (2019)
-  built" is filled too.
+None.
 
 ## Rules that must always hold
 1. Words and figures are said to agree only if they're exactly the same amount. A cent is a
    difference, and so is another currency.
-2. A clause number or a list label is never paired as an amount.
+2. A clause number or a list label is never paired as an amount, apart from the shapes that README.md
+   gives as limits.
 3. When words and figures disagree, I'm shown both, and neither is changed.
-4. Emphasis marks and line breaks don't hide an amount or change its value.
+4. Emphasis marks and line breaks don't hide an amount or change its value, unless a break leaves a
+   figure just as a label would stand.
 5. A filled blank says exactly what its figure says, and the rest of my wording is untouched.
 6. The command never reports success while a pair disagrees or can't be read.
 7. Money that's written as "250.000", and so is refused, never agrees and never fills a blank.
@@ -76,7 +60,8 @@ Pairing
   is a disagreement, unless its bracket begins with a word such as "about".
 
 Labels. A plain number in brackets is a label in these cases. If a unit or a measure follows it, as
-in "two (2) days", only the first applies, and only when the next label comes after its number.
+in "two (2) days", only the first applies, and only when the next label comes after its number. A
+figure with a currency, a per cent sign or a thousands comma is never a label.
 - It continues the numbering of a list, which may be run in, dotted as in "(4.2)", or nested up to
   three deep. A number that a surer label has isn't taken again, and "(2) above" is no list's label.
 - Its words have no unit and follow "Clause", "Schedule No." or the like, though not "per item". Or

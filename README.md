@@ -16,7 +16,8 @@ Build it with `stet build`, and put `tmp/main` on your PATH as `agree`.
 
 `agree check FILE...` checks files. With `--all` it also lists the pairs that agree and the brackets
 that it took as labels, which shows just what was checked. It exits with 0 if all is well, with 1 if
-a pair disagrees or can't be read or a blank is unfilled, and with 2 if it can't read or write.
+a pair disagrees or can't be read, a blank is unfilled or a label is in doubt, and with 2 if it can't
+read or write.
 
 These are all pairs:
 
@@ -39,9 +40,35 @@ rules.
 
 `agree fill FILE > NEW` prints the wording with its blanks filled. Use a new name, since the shell
 empties that file first. `[words]`, `[Words]` and `[WORDS]` choose the capitals. Three or more
-underscores, `[___]` and `[●]` get small letters. The house style is British, with "and" after the
-hundreds, "per cent" and no commas. Any problem that's left is listed on standard error, and the exit
-codes are as for `check`.
+underscores, `[___]`, `[●]` and a `●` within a line get small letters. The house style is British,
+with "and" after the hundreds, "per cent" and no commas. These are all fixed. Any problem that's left
+is listed on standard error, and the exit codes are as for `check`.
+
+## What it won't guess at
+
+| The wording has | What happens | Write instead |
+|-|-|-|
+| `EUR 250.000` or `ten euros (10.000)` | The point could mark thousands, so the figure can't be read and its blank stays. Dinars, rates, counts and `USD 1.125 million` are read. | `EUR 250,000`, or `USD 1.1250` for a price |
+| `thirty days (3)` or `(1) send ten (2) copies` | The bracket could be a label or a wrong figure, so it's in doubt. A clause's number isn't, and nor is one of a list of three or more. | The right figure, or a comma or a line break before a true label |
+| `Egyptian Pounds Ten` or `Jamaican $10` | That country's currency isn't known, so the amount can't be read and its blank stays. | `ten (10) in Egyptian pounds`, which checks the number, or a comma after a country that's only a place |
+| `● (USD 500)` at the start of a line | It could be a bullet, so it's reported as a blank and never filled. | `[●]` for a blank, or `-` for a bullet |
+| A NUL byte, as UTF-16 has | It isn't UTF-8 text, and the exit code is 2. | The same wording, saved as UTF-8 |
+
+## Limits
+
+| The wording has | What happens | Write instead |
+|-|-|-|
+| Underscores for something else before a figure, as in `Vessel ____ (2019) built` | They're a blank, and are filled. | `Vessel [name] (2019) built` |
+| A run-in list whose every label follows a number, as in `the following two (1) loss of one (2) theft` | The labels are paired as counts. | A comma before each label |
+| A run-in label after a number, at the end of a list that has kept to the margin | The label is paired as a count. | A comma before it |
+| A last label between a number and a measure, as in `any one (3) days lost` | The label is paired as a count. | A comma before it |
+| A clause's number, as in `five per cent (4.2)`, when no line begins with 4.2 | It's paired as a rate. | `five per cent (Clause 4.2)` |
+| A wrong figure that stands as a label would: at the start of a line, in square brackets, with a point, or in its place in a list of three | It's left alone as a label. `--all` lists it. | The figure with its unit, as in `thirty days (30 days)` |
+| A looser pair, such as `ten dollars net ($12)`, `two copies (3)`, `500 (six hundred dollars)`, `(60c)`, `(R600)` or `(6 p.c.)`, a figure with no bracket, or a full stop, a footnote mark or a table's bar before the bracket | It isn't checked. | `ten dollars ($10) net`, with the bracket beside the words and a usual sign in it |
+| A currency that's set apart from its words, as in `Euros, Ten (USD 10)` | Only the numbers are compared. | `Euros Ten` or `Euros: Ten` |
+| Another currency, as in `ten baht (THB 12)` | It isn't checked. | `ten (10) baht`, which checks the number |
+| A page number or a header within a pair | Only the words after it are compared, if there are any. | The wording without them |
+| No pairs at all | It passes. | Nothing, but see that the summary counts the pairs that you expect |
 
 ## How sure you can be
 
@@ -49,14 +76,18 @@ Proved, for every input on which the command doesn't crash:
 - **Comparing.** A pair agrees exactly when the two amounts that were read from it are equal, with no
   rounding, and could be in the same currency. A side that states its own unit is compared just as
   it was read. Reading the amounts is only tested, and so is which unit a side without one is given.
+- **Dotted thousands.** A figure that was seen to be like "250.000" never agrees as money, unless it's
+  in dinars, and one that's refused fills no blank. Seeing that shape is only tested, and so is
+  finding its currency among the words.
 - **Exit code.** Given a valid command line, it's 0 exactly when each wording that's named was read,
-  its output was written, every pair that was found agrees, and no `[words]` was found without a
-  figure. `check` judges all of the text that it read, and `fill` the text that it printed. Finding
-  the pairs is only tested, and so is whether a failure exits with 1 or 2.
+  its output was written, every pair that was found agrees, no bracket was found to be in doubt, and
+  no `[words]` was found without a figure. `check` judges all of the text that it read, and `fill` the
+  text that it printed. A wording with a NUL byte is never read. Finding the pairs and the doubts is
+  only tested, and so is whether a failure exits with 1 or 2.
 - **Report.** Every pair that was found and doesn't agree is in the printed listing, with both of its
-  sides. In a disagreement, each side stands beside its own amount. How a side is quoted and an
-  amount is written, the positions and the summary are only tested, and so is that two problems that
-  read alike are both listed.
+  sides, and so is every doubt. In a disagreement, each side stands beside its own amount. How a side
+  is quoted and an amount is written, the positions and the summary are only tested, and so is that
+  two problems that read alike are both listed.
 - **Filling.** `fill` replaces nothing but the markers of blanks: `[words]` in its three spellings,
   `●`, `[●]` and underscores, with any square brackets or backslashes of their own. Every other byte
   is printed as it was, in order. Telling a blank from bold italics, a bullet or a rule, choosing its
@@ -75,6 +106,11 @@ Only tested, by examples and on generated wordings:
 - A mistyped number word or a malformed figure is reported, in either order of pair.
 - "Only", "any one vessel", punctuation and a draft's square brackets don't hide a pair.
 - Each currency agrees with its own figures and with no other's.
+- Money that's named as another country's doesn't agree or fill a blank, in either order of pair.
+  [src/countries.stet](src/countries.stet) lists the countries that are recognized.
+- A whole number in round brackets, just after an amount in words and on its line, passes only if
+  it's the same number, a clause's, or a label in a list of three or more.
+- A `●` that begins a line is kept, after any line break or indent.
 
 Finding pairs and labels in prose goes by rules of thumb, so an unusual wording can be missed.
-[NOTES.md](NOTES.md) has the known cases. A wording of 10 MB is checked in about 1.5 s and 600 MB.
+The known cases are under [Limits](#limits). A wording of 10 MB is checked in about 1.5 s and 600 MB.
