@@ -46,10 +46,11 @@ run 1 check filled
 has_line out 'filled:110001:1: words and figure disagree in value'
 has_line out 'filled: 220,001 pairs, 220,000 agree, 1 disagrees'
 
-# A megabyte of one piece over and over, on one line, would show any quadratic step.
+# A megabyte of one piece over and over, on one line, would show any quadratic step. The size of a
+# piece that isn't ASCII has to divide 1,000,000, or a character could be cut in two.
 for piece in '(' '*' '_' '[_' '1' '1,' '1 ' 'a-' 'one ' 'one and ' 'USD ' 'two (3) ' 'one (1) (2) ' \
   '(1) one (1) (2) one (2) ' 'two (2) days (4) ' ' ___(' ')___ ' '\[_' '[1] ' '([1] ' '[a' '<b ' \
-  '1O' '1, 000' '/- ('; do
+  '1O' '1, 000' '/- (' 'ten days (3) ' 'Egyptian Pounds ' 'EUR 1.000 (ten) ' '● ($50) '; do
   { printf 'ten ('; yes "$piece" | tr -d '\n' | head -c 1000000; echo ' (5) ten (11) days'; } > odd
   run 1 check odd
   has_line out '  figure: 11 = 11'
