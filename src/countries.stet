@@ -73,7 +73,9 @@ pub const namesakes: List<Namesakes> = [
   },
   Namesakes {
     nouns: "dinar, dinars",
-    adjectives: "Algerian, Iraqi, Jordanian, Libyan, Macedonian, North Macedonian, Serbian, Tunisian, Yugoslav",
+    adjectives: """
+      Algerian, Iraqi, Jordanian, Libyan, Macedonian, North Macedonian, Serbian, Tunisian, Yugoslav
+      """,
     places: "Algeria, Iraq, Jordan, Libya, Macedonia, North Macedonia, Serbia, Tunisia",
   },
   Namesakes {

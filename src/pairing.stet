@@ -96,11 +96,16 @@ fn words_then_figure(terms: [Term], bracket: Bracket) -> (Pair, Candidate)? {
   held = known else Held { stated: none, size: bracket.end - bracket.first }
   end = try words_end(terms, bracket, held)
   unit = bracket.shared_unit(terms, terms[end - 1], held.stated)
+  has_measure_after = terms.get(bracket.end + 1)?.meaning is some(:measure(_))
+
+  // "Euros Ten (10.000)" doesn't pass as a count.
+  could_be_dotted_sum =
+    held.stated?.is_dotted == some(true) and unit is none and not has_measure_after
   is_count = is_plain(held.stated)
+    and not could_be_dotted_sum
     and held.stated?.amount.value.is_whole() == some(true)
     and terms[end - 1].is_number_word()
-  is_dotted = held.stated?.is_dotted == some(true)
-  phrase = try phrases.ending_at(terms, end, Context { unit, is_count, is_dotted })
+  phrase = try phrases.ending_at(terms, end, Context { unit, is_count })
 
   if known is none and phrase.stated?.amount.unit is not some(:money(_)) { return none }
   if held.measure is not none and phrase.stated is not none and not is_plain(phrase.stated) {
@@ -118,7 +123,7 @@ fn words_then_figure(terms: [Term], bracket: Bracket) -> (Pair, Candidate)? {
   }
 
   is_complete = end < bracket.open or terms[end - 1].is_unit()
-  is_measured = not is_complete and terms.get(bracket.end + 1)?.meaning is some(:measure(_))
+  is_measured = not is_complete and has_measure_after
   is_counting = unit is not none or is_measured
   is_dotted_sum = pair.has_dotted_sum()
   (

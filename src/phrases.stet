@@ -15,15 +15,14 @@ pub data Phrase { first: Int, stated: Stated? }
 
 // - `unit`: one that the words share from after their bracket, as in "ten (10) per cent".
 // - `is_count`: only a plain number is wanted, as for the bracket in "ten dollars thirty (30)".
-// - `is_dotted`: the figure is like "10.000", so it matters even then whether the words are money.
-pub data Context { unit: Term? = none, is_count: Bool = false, is_dotted: Bool = false }
+pub data Context { unit: Term? = none, is_count: Bool = false }
 
 // Returns the amount whose last term is just before `end`, or none if no amount ends there.
 pub fn ending_at(terms: [Term], end: Int, context: Context = Context {}) -> Phrase? {
   last = try terms.get(end - 1)
   if not is_amount_term(terms, end - 1) or is_connector(last) { return none }
 
-  start = run_start(terms, end, context)
+  start = run_start(terms, end, context.is_count)
   run = terms[start..end]
   if run.any(term => term.meaning == :blank) { return unread(terms, start, end) }
 
@@ -123,13 +122,13 @@ pub fn is_amount_term(terms: [Term], at: Int) -> Bool {
 }
 
 // Goes back over the terms that could belong to the amount, and at most one more than `max_terms`.
-fn run_start(terms: [Term], end: Int, context: Context) -> Int {
+fn run_start(terms: [Term], end: Int, is_count: Bool) -> Int {
   var start = end - 1
   while start > 0 and end - start <= max_terms and is_amount_term(terms, start - 1) {
     before = terms[start - 1]
 
     if before.meaning == :blank and stands_alone(terms[start..end]) { break }
-    if starts_afresh(terms, start) or is_before_count(terms, start - 1, context) { break }
+    if starts_afresh(terms, start) or (is_count and is_before_count(terms, start - 1)) { break }
 
     start -= 1
   }
@@ -137,12 +136,10 @@ fn run_start(terms: [Term], end: Int, context: Context) -> Int {
   start
 }
 
-// Whether only a count is wanted, and the term at `at` is no part of it.
-fn is_before_count(terms: [Term], at: Int, context: Context) -> Bool {
-  // Money that would be refused doesn't pass as a count.
-  if (context.is_dotted or terms[at].is_foreign) and begins_money(terms, at) { return false }
-
-  context.is_count and (terms[at].is_unit() or terms[at].text == "of")
+// Whether the term at `at` is no part of a count. "Egyptian Pounds Ten" doesn't pass as one.
+fn is_before_count(terms: [Term], at: Int) -> Bool {
+  term = terms[at]
+  (term.is_unit() or term.text == "of") and not (term.is_foreign and begins_money(terms, at))
 }
 
 // Whether the terms after a blank need nothing from it, as in "Signed ______ Ten dollars".

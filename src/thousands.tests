@@ -71,6 +71,7 @@ test "any other point is a decimal point" (whole: Whole, thousandths: Thousandth
     worded("# (@) per cent", words, figure),
     worded("# (@) times", words, figure),
     worded("in euros, # (@) times", words, figure),
+    worded("in euros # (@) tonnes", report.say(whole), "{whole}.000"),
     worded("# euros (EUR @0)", words, figure),
     worded("# euros (EUR 0@)", words, figure),
     worded("one thousand # euros (EUR @)", words, "{1000 + whole}.{places}"),
@@ -93,6 +94,7 @@ test "dotted thousands are refused beside any name for money" {
     "ten pence (10.000p)",
     "ten yen (¥10.000)",
     "Euros Ten (10.000)",
+    "payable in Euros Ten (10.000)",
     "fourty euros (40.000)",
     "250.000 (two hundred and fifty euros)",
   )
