@@ -16,6 +16,10 @@ None.
 7. Money that's written as "250.000", and so is refused, never agrees and never fills a blank.
 8. The command never reports success while a bracket is in doubt.
 9. Money named as one country's never agrees with another's.
+10. With `--strict`, each sum of money and each rate is accounted for exactly once: in a pair, in a
+    doubt or as lone.
+11. With `--strict`, the command never reports success while words stand alone.
+12. `--strict` never drops or changes a pair, a doubt or a blank that plain `check` finds.
 
 ## Other rules
 Reading
@@ -80,6 +84,25 @@ Doubts
 - A measure, "only" and a draft's square brackets count as a part of those words. Words that can't be
   read are never the same number, and words with a blank leave no doubt.
 - An inner list's labels are counted by themselves, and a run-in list ends with its paragraph.
+
+Lone amounts, with `--strict`
+- A lone amount is money or a rate that's in no pair, with its unit directly beside its number. It's
+  the longest amount that stands there, and is read, quoted and refused as a side of a pair is. An
+  amount in a pair's remark is lone.
+- Counts, dates, clause numbers, labels, blanks and the words of a label in doubt are never lone. Nor
+  is a number that a measure follows.
+- "Pounds" is money even as a weight. "Won" and "real" are money only beside their country.
+- Lone words are a problem, and so is a lone figure that can't be read. Any other lone figure is
+  listed only with `--all`. The summary counts them all.
+
+Certificates, with `--strict`
+- The cues are "in words" and "say" before words, and "in figures" before a figure, in any capitals.
+  Only spaces, line breaks, emphasis, punctuation and a table's bars may come before the amount.
+- Cued lone words of money, from the top down, each take a lone figure of money that's still free.
+  It's in their paragraph or the next on either side, with no other money or rate between them. A
+  figure after the words needs its cue.
+- With a figure on each side, the later is taken only if the earlier has no cue. Their values play
+  no part. The two are then a pair like any other.
 
 Filling
 - A unit that's written beside the blank isn't repeated, and cents are then written as "and 25/100".
