@@ -92,6 +92,6 @@ pub fn stray(terms: [Term], pairs: [Pair]) -> List<Span> {
 }
 
 // The index of the first term that begins at or after a byte offset.
-fn index_at(terms: [Term], offset: Int) -> Int {
+pub fn index_at(terms: [Term], offset: Int) -> Int {
   terms.partition_point(term => term.start < offset)
 }

@@ -4,6 +4,7 @@ import io
 import ./filling
 import ./pairing
 import ./report
+import ./strict
 
 // Checks that the amounts in a wording are the same in words as in figures.
 type Command =
@@ -11,7 +12,8 @@ type Command =
   | fill(file: cli.FileOrDash?)                       // print the wording with its blanks filled
 
 data CheckOptions {
-  all: Bool,  // also list the pairs that agree, and the labels
+  all: Bool,     // also list the pairs that agree, the labels and any lone figures
+  strict: Bool,  // also account for the money and rates that are in no pair
 }
 
 Command is cli.Cli {}
@@ -81,7 +83,7 @@ fn check(file: cli.FileOrDash?, options: CheckOptions) -> Outcome {
 
   // The outcome and the listing are both about the wording that was read from this file.
   claim result == :trouble or any read_wording(named) returned wording {
-    findings = pairing.find(wording)
+    findings = if options.strict { strict.find(wording) } else { pairing.find(wording) }
     named == file
       and (result == :clean) == findings.is_clean()
       and io.printed() is some(out)
@@ -89,7 +91,7 @@ fn check(file: cli.FileOrDash?, options: CheckOptions) -> Outcome {
   }
 
   wording = read_wording(file) catch e { return give_up(e) }
-  findings = pairing.find(wording)
+  findings = if options.strict { strict.find(wording) } else { pairing.find(wording) }
   name = name_of(file)
   text = report.listing(name, wording, findings, options.all) + report.summary(name, findings)
   io.with_stdout(add => add(text)) catch e { return give_up(e) }

@@ -283,3 +283,44 @@ test "UTF-16 with no byte-order mark isn't taken for UTF-8" with scenarios {
       == CommandResult { exit_code: 2, stderr: "agree: stdin: it isn't UTF-8 text\n" }
   })
 }
+
+test "--strict counts a lone figure, and lists it with --all" with scenarios {
+  with_tool(() => {
+    input = """
+      4.2 Under Clause 7 the limit is USD 5 million at 0.05%, payable in euros ten days after 8 January 2027.
+      The fee is ten dollars ($10, or EUR 9). No one won.
+
+      """
+    summary = "stdin: 1 pair, 1 agrees, 3 in figures alone\n"
+    expect run_command("check --strict", input: input) == CommandResult { stdout: summary }
+    expect run_command("check --strict --all", input: input) == CommandResult {
+      stdout: """
+        stdin:1:33: a figure stands alone
+          figure: USD 5 million = USD 5,000,000.00
+        stdin:1:50: a figure stands alone
+          figure: 0.05% = 0.05%
+        stdin:2:12: words and figure agree
+          words:  ten dollars = 10.00 dollars
+          figure: $10 = 10.00 dollars
+        stdin:2:33: a figure stands alone
+          figure: EUR 9 = EUR 9.00
+        {summary}
+        """,
+    }
+  })
+}
+
+test "a lone figure that can't be read is a problem, but only with --strict" with scenarios {
+  with_tool(() => {
+    expect run_command("check", input: "THB 12") == CommandResult { stdout: "stdin: 0 pairs\n" }
+    expect run_command("check --strict", input: "THB 12") == CommandResult {
+      exit_code: 1,
+      stdout: """
+        stdin:1:1: a figure stands alone
+          figure: THB 12 (can't be read)
+        stdin: 0 pairs, 1 in figures alone
+
+        """,
+    }
+  })
+}

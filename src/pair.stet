@@ -41,6 +41,19 @@ fn Side.currencies(self) -> Currencies? {
   if stated.amount.unit is :money(currencies) { currencies } else { none }
 }
 
+// The amount of a side that's in no pair, or none if it's refused.
+pub fn Side.amount_alone(self) -> Amount? {
+  if @is_dotted_sum(@currencies()) { none } else { @stated?.amount }
+}
+
+// Whether it's a figure such as "250.000", in money that has no thousandths.
+fn Side.is_dotted_sum(self, money: Currencies?) -> Bool {
+  figure = @stated else return false
+  if not figure.is_dotted or figure.amount.unit is :rate(_) { return false }
+
+  money is some(currencies) and currencies.any(currency => currency.places != 3)
+}
+
 // A blank among a pair's words.
 // - `has_unit` is true if the words around it already name a currency or a rate.
 // - `passage` is enough of the wording to read the pair again, once the blank is filled.
@@ -92,11 +105,7 @@ pub fn Pair.readable_figure(self) -> Stated? {
 
 // Whether its figure is money such as "EUR 250.000", which may be 250 euros or 250,000.
 pub fn Pair.has_dotted_sum(self) -> Bool {
-  figure = @figure.stated else return false
-  if not figure.is_dotted or figure.amount.unit is :rate(_) { return false }
-
-  (@figure.currencies() else @words.currencies()) is some(currencies)
-    and currencies.any(currency => currency.places != 3)
+  @figure.is_dotted_sum(@figure.currencies() else @words.currencies())
 }
 
 // A side with no unit takes the other's, so "ten (10%)" is ten per cent twice. But "one-half (50%)"

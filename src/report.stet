@@ -31,6 +31,12 @@ pub fn listing(file: Str, wording: Str, findings: Findings, lists_all: Bool) -> 
     })
   }
 
+  for figure in findings.lone_figures {
+    if lists_all or figure.amount_alone() is none {
+      entries.push(Entry { start: figure.span.start, text: lone_figure_text(wording, figure) })
+    }
+  }
+
   if lists_all {
     for span in findings.labels {
       entries.push(Entry { start: span.start, text: "{quote(wording, span)} is taken as a label" })
@@ -74,6 +80,7 @@ pub fn summary(file: Str, findings: Findings) -> Text {
     (blanks, "blank unfilled", "blanks unfilled"),
     (findings.doubts.size, "label in doubt", "labels in doubt"),
     (findings.labels.size, "label left alone", "labels left alone"),
+    (findings.lone_figures.size, "in figures alone", "in figures alone"),
   ]
 
   var parts: List<Text> = [verdicts.size.with_noun("pair", "pairs")]
@@ -86,6 +93,10 @@ pub fn summary(file: Str, findings: Findings) -> Text {
 
 fn doubt_text(wording: Str, doubt: Doubt) -> Text {
   "{quote(wording, doubt.bracket)} could be a label or the figure for \"{quote(wording, doubt.words)}\""
+}
+
+fn lone_figure_text(wording: Str, figure: Side) -> Text {
+  "a figure stands alone\n  figure: {quote_side(wording, figure)}{reading(figure.amount_alone())}"
 }
 
 fn pair_entry(wording: Str, pair: Pair) -> Entry {

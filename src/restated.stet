@@ -50,18 +50,22 @@ fn figure_before(terms: [Term], limit: Int, bracket: Bracket) -> Leading? {
     end -= 2
   }
 
-  (first, stated) = try figure_ending_at(terms, end)
   is_count = measure is not none or terms.get(bracket.end + 1)?.meaning is some(:measure(_))
+  (first, stated) = try whole_figure(terms, end, is_count)
+  Leading { first, end, stated, measure }
+}
+
+// Returns where the figure that ends at `end` begins, and its amount unless it's malformed.
+pub fn whole_figure(terms: [Term], end: Int, is_count: Bool) -> (Int, Stated?)? {
+  (first, stated) = try figure_ending_at(terms, end)
   could_be_money = not is_count and stated?.amount.unit is not some(:rate(_))
   var start = first
   while joined_before(terms, start, could_be_money) is some(earlier) { start = earlier }
 
   // What can be read of "NT$500" or "USD 10, 000" is only a part of it.
-  if start < first and figures.is_attempted(terms[start..end]) {
-    return Leading { first: start, end, stated: none, measure }
-  }
+  if start < first and figures.is_attempted(terms[start..end]) { return (start, none) }
 
-  Leading { first, end, stated, measure }
+  (first, stated)
 }
 
 // Returns where the longest figure that ends there begins, and its amount unless it's malformed.

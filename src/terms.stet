@@ -54,10 +54,12 @@ pub fn Term.is_other_currency(self) -> Bool {
   @casing == :upper and @text.size == 3 and currency.other_codes.has(@text.upper_ascii())
 }
 
+pub fn Term.is_any_currency(self) -> Bool { @meaning is :currency(_) or @is_other_currency() }
+
 // Whether the term at `at` names the currency of what follows it. In "ten euros" and "payable in
 // euros" it belongs with what comes before.
 pub fn begins_money(terms: [Term], at: Int) -> Bool {
-  if terms[at].meaning is not :currency(_) and not terms[at].is_other_currency() { return false }
+  if not terms[at].is_any_currency() { return false }
 
   before = terms.get(at - 1) else return true
   if before.meaning == :close {

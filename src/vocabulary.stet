@@ -23,6 +23,7 @@ pub type Meaning =
   | close
   | word
   | mark
+  | set_aside  // it has a job already, and so is no part of a lone amount
 
 pub const small_names = names("""
   zero, one, two, three, four, five, six, seven, eight, nine, ten, eleven, twelve, thirteen,

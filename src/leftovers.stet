@@ -1,0 +1,29 @@
+// Sets aside the terms that have a job already, so that lone amounts are found only in the rest.
+import ./blanks { index_at }
+import ./drafting
+import ./pair { Span }
+import ./pairing { Findings }
+import ./terms { Term }
+
+pub fn of(wording: Str, findings: Findings) -> List<Term> {
+  var all = drafting.without_marks(terms.read(wording))
+  for pair in findings.pairs {
+    for side in [pair.words, pair.figure] {
+      set_aside_span(edit all, side.span)
+      if side.unit is some(unit) { set_aside_span(edit all, unit) }
+    }
+  }
+
+  for doubt in findings.doubts { set_aside_span(edit all, doubt.words) }
+  all
+}
+
+fn set_aside_span(edit terms: [Term], span: Span) {
+  for at in index_at(terms, span.start)..index_at(terms, span.end) { set_aside(edit terms[at]) }
+}
+
+// Its text goes too, since a word such as "and" is known by that.
+fn set_aside(edit term: Term) {
+  term.meaning = :set_aside
+  term.text = ""
+}
