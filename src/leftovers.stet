@@ -1,6 +1,7 @@
 // Sets aside the terms that have a job already, so that lone amounts are found only in the rest.
 import ./blanks { index_at }
 import ./drafting
+import ./other_numbers
 import ./pair { Span }
 import ./pairing { Findings }
 import ./terms { Term }
@@ -15,7 +16,23 @@ pub fn of(wording: Str, findings: Findings) -> List<Term> {
   }
 
   for doubt in findings.doubts { set_aside_span(edit all, doubt.words) }
+
+  for at in 0..all.size {
+    if is_ordinary_word(all, at) { all[at].meaning = :word }
+    first = other_numbers.start(all, at) else continue
+    for edit term in all[first..at + 1] { set_aside(edit term) }
+  }
+
   all
+}
+
+// "Korean won" is one term, but "Korea won" is two.
+fn is_ordinary_word(terms: [Term], at: Int) -> Bool {
+  match terms[at].text {
+    "won" => terms.get(at - 1)?.text != "korea"
+    "real" => terms.get(at - 1)?.text != "brazil"
+    else => false
+  }
 }
 
 fn set_aside_span(edit terms: [Term], span: Span) {

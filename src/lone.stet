@@ -1,11 +1,15 @@
 // Finds the money and rates that are in no pair, by looking on both sides of each unit.
 import ./figures
 import ./lone_figures
+import ./lone_words
+import ./numerals
 import ./pair { Side, side_of }
-import ./terms { Term }
+import ./phrases
+import ./terms { Term, begins_money }
+import ./words
 
 // An amount's terms run from `first` up to `end`.
-pub data Lone { first: Int, end: Int }
+pub data Lone { first: Int, end: Int, is_words: Bool }
 
 // They're in the order of the wording, and no term is in two of them.
 pub fn find(terms: [Term]) -> List<Lone> {
@@ -23,6 +27,10 @@ pub fn find(terms: [Term]) -> List<Lone> {
 
 pub fn Lone.side(self, terms: [Term]) -> Side {
   own = terms[@first..@end]
+  if @is_words {
+    return side_of(own, if own.size > phrases.max_terms { none } else { words.read(own) })
+  }
+
   figure = figures.read_start(own)
   side_of(own, if figure?.size == own.size { figure?.stated } else { none })
 }
@@ -32,16 +40,72 @@ fn around(terms: [Term], at: Int) -> Lone? {
   unit = terms[at]
   if not (unit.is_unit() or unit.is_other_currency() or figures.is_pence(unit)) { return none }
 
-  beginning_at(terms, at) else ending_with(terms, at)
+  earlier = ending_with(terms, at) else return beginning_at(terms, at)
+  later = beginning_at(terms, at) else return earlier
+  if goes_with_later(terms, earlier, later) { later } else { earlier }
 }
 
-// As "5%" does.
+// As "5%" does. The fraction in "ten and 50/100 dollars" is a part of the words.
 fn ending_with(terms: [Term], at: Int) -> Lone? {
-  Lone { first: try lone_figures.start(terms, at), end: at + 1 }
+  spelled = lone_words.start(terms, at)
+  if lone_figures.start(terms, at) is some(first)
+      and not (spelled is some(earlier)
+        and earlier < first
+        and numerals.is_fraction(terms[first].text)) {
+    return Lone { first, end: at + 1, is_words: false }
+  }
+
+  Lone { first: try spelled, end: at + 1, is_words: true }
 }
 
-// As "USD 5" does. The number in "USD: 5%" has a unit of its own.
+// As "USD 5" does. The numbers in "USD: 5%" and "in dollars ten euros" have units of their own.
 fn beginning_at(terms: [Term], at: Int) -> Lone? {
-  lone = Lone { first: at, end: try lone_figures.end(terms, at) }
-  if terms.get(lone.end)?.meaning is some(:rate(_)) { none } else { lone }
+  lone = if lone_figures.end(terms, at) is some(end) {
+    Lone { first: at, end, is_words: false }
+  } else {
+    Lone { first: at, end: try lone_words.end(terms, at), is_words: true }
+  }
+
+  next = terms.get(lone.end) else return lone
+  has_own_unit = not next.begins_field()
+    and (next.meaning is :rate(_)
+      or (next.is_unit() and not begins_money(terms, at) and not has_number_after(terms, lone.end)))
+  if has_own_unit { none } else { lone }
+}
+
+// Whether the currency at `at` could begin the next amount, as in "USD 500 EUR 600".
+fn has_number_after(terms: [Term], at: Int) -> Bool {
+  terms[at].is_any_currency()
+    and terms.get(at + 1) is some(next)
+    and (next.meaning == :numeral or lone_words.is_cardinal(next))
+    and (terms[at].gap.starts_line() or not next.gap.starts_line())
+}
+
+// Whether a currency that stands between two numbers is the later one's. Words get the benefit of
+// the doubt, since they mustn't pass unnoticed.
+fn goes_with_later(terms: [Term], earlier: Lone, later: Lone) -> Bool {
+  (unit, next) = (terms[later.first], terms[later.first + 1])
+  if next.gap == :nothing { return true }
+  if not has_number_after(terms, later.first) { return false }
+
+  // "two USD 500 notes"
+  if earlier.is_words {
+    return not later.is_words and not unit.is_spelled_out() and earlier.first == later.first - 1
+  }
+
+  if unit.gap != :space { return unit.gap.starts_line() }
+
+  // But not "50 euros two times".
+  if later.is_words {
+    return not (terms[later.first + 1..later.end] is [only]
+      and only.meaning is :small(_)
+      and only.casing == :lower)
+  }
+
+  // "Layer 1 USD 500", but not "500 USD 600 USD 700 USD".
+  is_chain = terms[earlier.first].text.size > 2
+    and terms.get(later.end) is some(after)
+    and after.is_any_currency()
+    and not after.gap.starts_line()
+  not unit.is_spelled_out() and not is_chain
 }

@@ -5,9 +5,10 @@ import ./strict
 // What's said of each lone amount, without its heading.
 pub fn alone(wording: Str) -> Text {
   found = strict.find(wording)
-  report.listing("", wording, pairing.Findings { lone_figures: found.lone_figures }, true)
+  lone = pairing.Findings { lone_words: found.lone_words, lone_figures: found.lone_figures }
+  report.listing("", wording, lone, lists_all: true)
     .lines()
-    .filter_map(line => line.strip_prefix("  figure: "))
+    .filter_map(line => line.strip_prefix("  words:  ") else line.strip_prefix("  figure: "))
     .join("; ")
 }
 
@@ -33,4 +34,68 @@ test "a pair's sides aren't lone, but an amount in its remark is" {
   expect alone("ten euros (€12), 5% (five per cent), 10 (ten) euros, [words] (€5)") == ""
   expect alone("ten dollars ($10, or EUR 9)") == "EUR 9 = EUR 9.00"
   expect alone("€7 (five euros (€5))") == "€7 = EUR 7.00"
+}
+
+// The lone amounts as they're quoted, with a ? after one that can't be read.
+pub fn quoted(wording: Str) -> Text {
+  alone(wording)
+    .split_text("; ")
+    .map(line => line.cut_text(" = ").0.replace(" (can't be read)", "?"))
+    .join("; ")
+}
+
+test "lone words are read as a pair's are" {
+  expect alone("at **fifteen\nper cent**") == "fifteen per cent = 15%"
+  expect alone("Euros Ten Only") == "Euros Ten = EUR 10.00"
+  expect alone("ten and 50/100 euros") == "ten and 50/100 euros = EUR 10.50"
+  expect alone("USD one and a half million") == "USD one and a half million = USD 1,500,000.00"
+  expect alone("half a per cent") == "half a per cent = 0.5%"
+  expect alone("a euro a day") == "a euro = EUR 1.00"
+}
+
+test "lone words are refused as a pair's are" {
+  words = each(
+    "fourty dollars",
+    "twenty thirty euros",
+    "twnt-five euros",
+    "Egyptian Pounds Ten",
+    "ten pounds of Egypt",
+    "Euros Ten Ten",
+    "Euros Twenty-fve",
+    "Euros One Hundred and Fourty",
+  )
+  expect quoted("We pay {words} now.") == "{words}?"
+}
+
+test quoted {
+  "between ten and twenty dollars"            => "twenty dollars"
+  "ten euros, two pounds and five per cent"   => "ten euros; two pounds; five per cent"
+  "Euros Ten, five per cent"                  => "Euros Ten; five per cent"
+  "Euros Ten and Euros Twenty"                => "Euros Ten; Euros Twenty"
+  "fourty dollars, ten dollars"               => "fourty dollars?; ten dollars"
+  "ten dollars and fifty pence (£0.50)"       => "ten dollars"
+  "payable in dollars ten euros"              => "ten euros"
+  "payable in euros\n\nTwo copies"            => ""
+  "a USD account, a sterling account"         => ""
+  "the first dollar, in euros half-yearly"    => ""
+  "ten baht, two copies, ten (10) euros"      => ""
+  "five hundred dollars (50), Euros Ten (10)" => ""
+}
+
+test "a currency between two numbers goes with just one of them" {
+  expect quoted("a USD 500 excess, two USD 500 notes") == "USD 500; USD 500"
+  expect quoted("Layer 1 USD 500 EUR 600") == "USD 500; EUR 600"
+  expect quoted("500 USD 600 USD 700 USD") == "500 USD; 600 USD; 700 USD"
+  expect quoted("500 USD\n600 EUR") == "500 USD; 600 EUR"
+  expect quoted("Invoice 123\nUSD 500") == "USD 500"
+  expect quoted("in 2027 Euros Ten") == "Euros Ten"
+  expect quoted("50 euros two times") == "50 euros"
+  expect quoted("five hundred dollars 500") == "five hundred dollars"
+  expect quoted("five hundred USD 500") == "five hundred USD"
+}
+
+test "won and real are money only beside their country" {
+  expect quoted("No one won ten prizes, in two real cases or 5 real ones") == ""
+  expect quoted("ten Korean won, Brazil Real Ten, 5 reais") == "ten Korean won; Real Ten; 5 reais"
+  expect quoted("has won ten euros, or €5 in real terms") == "ten euros; €5"
 }

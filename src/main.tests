@@ -324,3 +324,80 @@ test "a lone figure that can't be read is a problem, but only with --strict" wit
     }
   })
 }
+
+test "lone words are a problem" with scenarios {
+  with_tool(() => {
+    input = """
+      Deductible: five hundred dollars net ($750).
+      Brokerage is **fifteen
+      per cent**, paid in thirty (30) days.
+
+      """
+    expect run_command("check --strict", input: input) == CommandResult {
+      exit_code: 1,
+      stdout: """
+        stdin:1:13: words stand alone
+          words:  five hundred dollars = 500.00 dollars
+        stdin:2:16: words stand alone
+          words:  fifteen per cent = 15%
+        stdin: 1 pair, 1 agrees, 2 in words alone, 1 in figures alone
+
+        """,
+    }
+  })
+}
+
+test "lone amounts are refused as a pair's sides are" with scenarios {
+  with_tool(() => {
+    input = """
+      Premium: one million baht (THB 2,000,000).
+      The excess is EUR 250.000 at sea, fourty dollars by air, and on land Egyptian Pounds Ten.
+
+      """
+    expect run_command("check --strict", input: input) == CommandResult {
+      exit_code: 1,
+      stdout: """
+        stdin:1:28: a figure stands alone
+          figure: THB 2,000,000 (can't be read)
+        stdin:2:15: a figure stands alone
+          figure: EUR 250.000 (can't be read)
+        stdin:2:35: words stand alone
+          words:  fourty dollars (can't be read)
+        stdin:2:70: words stand alone
+          words:  Egyptian Pounds Ten (can't be read)
+        stdin: 0 pairs, 2 in words alone, 2 in figures alone
+
+        """,
+    }
+  })
+}
+
+test "the words before a label are lone, unless it's in doubt" with scenarios {
+  with_tool(() => {
+    input = """
+      The fee is five hundred dollars (50).
+
+      The excess is (1) ten dollars (2) sixty dollars (3) ninety dollars.
+
+      Pay [words] (USD 5).
+
+      """
+    expect run_command("check --strict", input: input) == CommandResult {
+      exit_code: 1,
+      stdout: """
+        stdin:1:33: (50) could be a label or the figure for "five hundred dollars"
+        stdin:3:19: words stand alone
+          words:  ten dollars = 10.00 dollars
+        stdin:3:35: words stand alone
+          words:  sixty dollars = 60.00 dollars
+        stdin:3:53: words stand alone
+          words:  ninety dollars = 90.00 dollars
+        stdin:5:5: a blank isn't filled
+          words:  [words]
+          figure: USD 5 = USD 5.00
+        stdin: 1 pair, 1 blank unfilled, 1 label in doubt, 2 labels left alone, 3 in words alone
+
+        """,
+    }
+  })
+}

@@ -16,12 +16,14 @@ pub data Doubt { bracket: Span, words: Span }
 // Each list is in the order of the wording.
 // - `labels`: the brackets that follow an amount in words, but were taken as labels beyond doubt.
 // - `stray_blanks`: the blanks that are marked for words, but have no figure.
-// - `lone_figures`: the money and rates that are in no pair. Only `strict.find` looks for them.
+// - `lone_words` and `lone_figures`: the money and rates that are in no pair. Only `strict.find`
+//   looks for them.
 pub data Findings {
   pairs: List<Pair> = [],
   labels: List<Span> = [],
   doubts: List<Doubt> = [],
   stray_blanks: List<Span> = [],
+  lone_words: List<Side> = [],
   lone_figures: List<Side> = [],
 }
 
@@ -29,11 +31,13 @@ pub fn Findings.is_clean(self) -> Bool {
   claim result
     == (@doubts.is_empty()
       and @stray_blanks.is_empty()
+      and @lone_words.is_empty()
       and (every figure in @lone_figures { figure.amount_alone() is not none })
       and every pair in @pairs { pair.verdict() == :agrees })
 
   @doubts.is_empty()
     and @stray_blanks.is_empty()
+    and @lone_words.is_empty()
     and @lone_figures.all(figure => figure.amount_alone() is not none)
     and @pairs.all(pair => pair.verdict() == :agrees)
 }

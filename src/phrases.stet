@@ -149,7 +149,7 @@ fn stands_alone(rest: [Term]) -> Bool {
 }
 
 // Whether a term begins a paragraph, or the line after a heading such as "Section Twenty".
-fn starts_afresh(terms: [Term], at: Int) -> Bool {
+pub fn starts_afresh(terms: [Term], at: Int) -> Bool {
   follows_heading = terms.get(at - 2) is some(heading)
     and heading.meaning == :reference
     and heading.gap.starts_line()
@@ -193,8 +193,7 @@ fn follows_determiner(terms: [Term], at: Int) -> Bool {
 
 // Whether a unit's name follows a word that should be its number, as in "fve dollars".
 fn lacks_its_number(terms: [Term], at: Int) -> Bool {
-  is_spelled_out = terms[at].is_unit() and terms[at].text.size > "usd".size
-  is_spelled_out
+  terms[at].is_spelled_out()
     and terms.get(at - 1) is some(before)
     and before.meaning is :word | :country(_)
     and before.text is not "in" | "into" | "the" | "such" | "equivalent" | "per"

@@ -31,6 +31,10 @@ pub fn listing(file: Str, wording: Str, findings: Findings, lists_all: Bool) -> 
     })
   }
 
+  for words in findings.lone_words {
+    entries.push(Entry { start: words.span.start, text: lone_words_text(wording, words) })
+  }
+
   for figure in findings.lone_figures {
     if lists_all or figure.amount_alone() is none {
       entries.push(Entry { start: figure.span.start, text: lone_figure_text(wording, figure) })
@@ -80,6 +84,7 @@ pub fn summary(file: Str, findings: Findings) -> Text {
     (blanks, "blank unfilled", "blanks unfilled"),
     (findings.doubts.size, "label in doubt", "labels in doubt"),
     (findings.labels.size, "label left alone", "labels left alone"),
+    (findings.lone_words.size, "in words alone", "in words alone"),
     (findings.lone_figures.size, "in figures alone", "in figures alone"),
   ]
 
@@ -93,6 +98,10 @@ pub fn summary(file: Str, findings: Findings) -> Text {
 
 fn doubt_text(wording: Str, doubt: Doubt) -> Text {
   "{quote(wording, doubt.bracket)} could be a label or the figure for \"{quote(wording, doubt.words)}\""
+}
+
+fn lone_words_text(wording: Str, words: Side) -> Text {
+  "words stand alone\n  words:  {quote_side(wording, words)}{reading(words.amount_alone())}"
 }
 
 fn lone_figure_text(wording: Str, figure: Side) -> Text {

@@ -6,6 +6,10 @@ import ./pairing { Findings }
 pub fn find(wording: Str) -> Findings {
   var findings = pairing.find(wording)
   terms = leftovers.of(wording, findings)
-  findings.lone_figures = lone.find(terms).map(figure => figure.side(terms))
+  for amount in lone.find(terms) {
+    edit sides = if amount.is_words { findings.lone_words } else { findings.lone_figures }
+    sides.push(amount.side(terms))
+  }
+
   findings
 }

@@ -56,6 +56,9 @@ pub fn Term.is_other_currency(self) -> Bool {
 
 pub fn Term.is_any_currency(self) -> Bool { @meaning is :currency(_) or @is_other_currency() }
 
+// Whether it's a unit's name, and not a code or a sign.
+pub fn Term.is_spelled_out(self) -> Bool { @is_unit() and @text.size > "usd".size }
+
 // Whether the term at `at` names the currency of what follows it. In "ten euros" and "payable in
 // euros" it belongs with what comes before.
 pub fn begins_money(terms: [Term], at: Int) -> Bool {
@@ -74,6 +77,9 @@ pub fn begins_money(terms: [Term], at: Int) -> Bool {
 
 // A blank line before a small letter is only a page break or double spacing.
 pub fn Term.starts_paragraph(self) -> Bool { @gap == :paragraph and @casing != :lower }
+
+// On a form, a capital on a new line begins something else.
+pub fn Term.begins_field(self) -> Bool { @gap.starts_line() and @casing != :lower }
 
 // Whether it's a blank that can only be meant for words. A line may be for a name or a signature.
 pub fn Term.is_marker(self) -> Bool { @meaning == :blank and glyphs.blank_markers.has(@text) }

@@ -1,0 +1,73 @@
+// Finds how far words reach from their unit, where no bracket shows that.
+import ./numbers
+import ./numerals
+import ./phrases
+import ./terms { Term }
+
+// Returns where the words begin whose unit comes last, at `unit`.
+pub fn start(terms: [Term], unit: Int) -> Int? {
+  last = try terms.get(unit - 1)
+  is_article = numbers.is_article([last])
+  if not terms[unit].is_unit() or not (is_article or is_number(last)) { return none }
+
+  phrase = phrases.ending_at(terms, unit + 1)
+  if is_article and not (phrase is some(longer) and longer.first < unit - 1) {
+    // "A dollar" is a sum, but "a USD account" and "a sterling account" have none.
+    return if terms[unit].is_spelled_out() and terms[unit].text != "sterling" {
+      unit - 1
+    } else {
+      none
+    }
+  }
+
+  found = try phrase
+  is_position = found.stated is none and last.meaning is :ordinal(_)  // "the first dollar"
+  if found.first == unit or is_position { none } else { found.first }
+}
+
+// Returns where the number ends that follows the currency at `unit`.
+pub fn end(terms: [Term], unit: Int) -> Int? {
+  if terms[unit].meaning is not :currency(_) | :minor(_) { return none }
+
+  end = try number_end(terms, unit + 1)
+
+  // "in euros half-yearly"
+  if terms[unit + 1..end] is [only] and not is_cardinal(only) { return none }
+
+  // What can be read of "twenty-fve" is only a part of it.
+  is_cut_short = terms.get(end) is some(next)
+    and next.gap == :hyphen
+    and next.meaning == :word
+    and next.text != "only"
+  if is_cut_short { end + 1 } else { end }
+}
+
+// Returns where the longest number in words that begins at `first` ends. It takes in any number
+// words that are left over beside it, and then can't be read.
+pub fn number_end(terms: [Term], first: Int) -> Int? {
+  var limit = first
+  while limit < terms.size and limit - first <= phrases.max_terms and is_part(terms, limit) {
+    limit += 1
+  }
+
+  run = terms[first..limit]
+  cardinals = run.find_where(term => not is_cardinal(term)) else run.size
+  for size in reverse cardinals + 1..=run.size {
+    is_whole = is_number(run[size - 1]) and not (size < run.size and is_cardinal(run[size]))
+    is_garbled = cardinals > 0 and run[..size].any(term => term.meaning == :misspelled)
+    if is_whole and (is_garbled or numbers.number(run[..size]) is not none) { return first + size }
+  }
+
+  if cardinals > 0 { first + cardinals } else { none }
+}
+
+fn is_part(terms: [Term], at: Int) -> Bool {
+  (is_number(terms[at]) or phrases.is_connector(terms[at])) and not phrases.starts_afresh(terms, at)
+}
+
+// Words may have a fraction in figures, as "ten and 50/100" has.
+fn is_number(term: Term) -> Bool {
+  term.is_number_word() or (term.meaning == :numeral and numerals.is_fraction(term.text))
+}
+
+pub fn is_cardinal(term: Term) -> Bool { term.is_number_word() and term.meaning is not :ordinal(_) }
