@@ -23,6 +23,11 @@ pub fn of(wording: Str, findings: Findings) -> List<Term> {
     for edit term in all[first..at + 1] { set_aside(edit term) }
   }
 
+  // A blank would otherwise take in the words beside it, as in "● fourty dollars".
+  for edit term in all {
+    if term.meaning == :blank { set_aside(edit term) }
+  }
+
   all
 }
 

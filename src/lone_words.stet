@@ -12,17 +12,21 @@ pub fn start(terms: [Term], unit: Int) -> Int? {
 
   phrase = phrases.ending_at(terms, unit + 1)
   if is_article and not (phrase is some(longer) and longer.first < unit - 1) {
-    // "A dollar" is a sum, but "a USD account" and "a sterling account" have none.
-    return if terms[unit].is_spelled_out() and terms[unit].text != "sterling" {
-      unit - 1
-    } else {
-      none
-    }
+    return if is_one_of(last, terms[unit]) { unit - 1 } else { none }
   }
 
   found = try phrase
   is_position = found.stated is none and last.meaning is :ordinal(_)  // "the first dollar"
   if found.first == unit or is_position { none } else { found.first }
+}
+
+// "A dollar" is a sum, but "a USD account", "a sterling account" and the label in "A. Euro" aren't.
+fn is_one_of(article: Term, unit: Term) -> Bool {
+  has_full_stop = article.end - article.start > article.text.size
+  unit.is_spelled_out()
+    and unit.text != "sterling"
+    and not unit.text.ends_with("s")
+    and not has_full_stop
 }
 
 // Returns where the number ends that follows the currency at `unit`.

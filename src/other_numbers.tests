@@ -26,3 +26,44 @@ test "a measure that heads a form's next field doesn't hide a sum" {
   field = each("\nPackages 20", "\n\nYear built", "   Packages: 20", "\npackages: 20")
   expect quoted(sum + field) == sum
 }
+
+test "a date is no amount" {
+  date = each("8 January 2027", "8 May", "1st June", "8/1/27", "8.1.2027", "2027-01-08")
+  expect quoted("payable in USD {date} at noon") == ""
+  expect quoted("On {each("8 January 2027", "January 8, 2027", "8/1/27")} dollars rose") == ""
+  expect quoted("USD 500 8 January 2027, USD 25 MAY BE CHARGED") == "USD 500; USD 25"
+}
+
+test "a clause's number or a label is no amount" {
+  wording = each(
+    "payable in USD\n4.2 Notice",
+    "payable in USD\n\n5. Notice",
+    "Currency: USD\n4.2.1 notice",
+    "Currency: USD\n4.2 Notice",
+    "## 4.2 Dollars means money",
+    "Under Clause 7 dollars are paid",
+    "Under Clause Twenty-One dollars are paid",
+    "A. Euro payments",
+    "Schedule A Dollars",
+    "(1) euros (2) dollars",
+  )
+  expect quoted(wording) == ""
+}
+
+test "a sum may stand where a clause's number could" {
+  expect quoted("a fee of USD\n12.50 Each, or USD\n50. The rest") == "USD 12.50; USD 50"
+  expect quoted("12.50 Euros\n4.2 Million Euros\n4.2%") == "12.50 Euros; 4.2 Million Euros; 4.2%"
+  expect quoted("USD 500\n4.2 Notice\n4.3 USD 600") == "USD 500; USD 600"
+  expect quoted("Clause 4 100%, Section Two Euros Ten") == "100%; Euros Ten"
+  expect quoted("per Item 5 dollars, in part ten dollars") == "5 dollars; ten dollars"
+  expect quoted("Endorsement Fifty Dollars") == "Fifty Dollars"
+}
+
+test "a blank is no amount, and hides none" {
+  expect quoted("USD ____, [words] euros, ____ and 00/100 euros, ____ thousand euros, ___%") == ""
+  expect quoted("● fourty dollars\n______\nEuros Ten ______") == "fourty dollars?; Euros Ten"
+}
+
+test "a scale after a pair's bracket is a part of its sum" {
+  expect quoted("five (5) million dollars") == ""
+}

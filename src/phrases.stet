@@ -186,7 +186,7 @@ fn is_stray_currency(terms: [Term], at: Int, stated: Stated) -> Bool {
   begins_money(terms, at) and terms[at].text != "won" and stated.amount.unit is not :rate(_)
 }
 
-fn follows_determiner(terms: [Term], at: Int) -> Bool {
+pub fn follows_determiner(terms: [Term], at: Int) -> Bool {
   terms.get(at - 1)?.text
     is some("any" | "each" | "every" | "the" | "this" | "that" | "which" | "such")
 }
