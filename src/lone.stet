@@ -40,9 +40,15 @@ fn around(terms: [Term], at: Int) -> Lone? {
   unit = terms[at]
   if not (unit.is_unit() or unit.is_other_currency() or figures.is_pence(unit)) { return none }
 
-  earlier = ending_with(terms, at) else return beginning_at(terms, at)
-  later = beginning_at(terms, at) else return earlier
-  if goes_with_later(terms, earlier, later) { later } else { earlier }
+  lone = try match (ending_with(terms, at), beginning_at(terms, at)) {
+    (some(earlier), some(later)) if goes_with_later(terms, earlier, later) => some(later)
+    (earlier, later) => earlier else later
+  }
+
+  Lone {
+    ..lone,
+    first: if lone.is_words { lone.first } else { lone_figures.with_sign(terms, lone.first) },
+  }
 }
 
 // As "5%" does. The fraction in "ten and 50/100 dollars" is a part of the words.

@@ -18,6 +18,7 @@ test alone {
   "Rs. 12,00,000/- or Rs 1 Cr"        => "Rs. 12,00,000 = INR 1,200,000.00; Rs 1 Cr = INR 10,000,000.00"
   "USD: 10 000, 50p and 5 cents"      => "USD: 10 000 = USD 10,000.00; 50p = GBP 0.50; 5 cents = 5 cents"
   "1/2 of 1% or 33 1/3 per cent"      => "1/2 of 1% = 0.5%; 33 1/3 per cent = 33 1/3%"
+  "$1 500"                            => "$1 500 = 1,500.00 dollars"
   "USD: 5%, €500 100%"                => "5% = 5%; €500 = EUR 500.00; 100% = 100%"
   "€1,000\n250 cartons"               => "€1,000 = EUR 1,000.00"
   "bales of 500 pounds"               => "500 pounds = GBP 500.00"
@@ -98,4 +99,34 @@ test "won and real are money only beside their country" {
   expect quoted("No one won ten prizes, in two real cases or 5 real ones") == ""
   expect quoted("ten Korean won, Brazil Real Ten, 5 reais") == "ten Korean won; Real Ten; 5 reais"
   expect quoted("has won ten euros, or €5 in real terms") == "ten euros; €5"
+}
+
+test "a slip in a lone figure doesn't leave a part of it to be read" {
+  figure = each(
+    "€1O",
+    "€1O,000",
+    "1O,000 EUR",
+    "1O%",
+    "USD 10, 000",
+    "10, 000 USD",
+    "USD 10 00",
+    "10 00 EUR",
+    "USD. 500",
+    "$A12",
+    "€10 milion",
+    "10 milion euros",
+    "€5 hundred thousand",
+    "-$5",
+    "$-5",
+    "-0.5%",
+  )
+  expect quoted("We pay {figure} now.") == "{figure}?"
+}
+
+test "what only stands near a lone figure isn't a slip in it" {
+  expect quoted("Premium:-$5\n-$6 or 5%-10%, $10-$12") == "$5; $6; 5%; 10%; $10; $12"
+  expect quoted("€500, 100% of €600, 700 USD") == "€500; 100%; €600; 700 USD"
+  expect quoted("payable in USD. 500 cartons") == ""
+  expect quoted("USD 500{each(" B/L 7", " M/V Star", "\nB. Freight", "\nb) freight", " Cr")}")
+    == "USD 500"
 }

@@ -91,7 +91,7 @@ fn figure_ending_at(terms: [Term], end: Int) -> (Int, Stated?)? {
 }
 
 // If the figure at `at` carries on from an earlier term, returns that term's index.
-fn joined_before(terms: [Term], at: Int, could_be_money: Bool) -> Int? {
+pub fn joined_before(terms: [Term], at: Int, could_be_money: Bool) -> Int? {
   (term, before) = (terms[at], try terms.get(at - 1))
   if term.gap == :nothing and before.meaning is :word | :numeral { return at - 1 }
   if could_be_money and is_numeral(term) and begins_money(terms, at - 1) { return at - 1 }
