@@ -1,4 +1,5 @@
 // Finds the money and rates that are in no pair, by looking on both sides of each unit.
+import ./endings { has_number_after }
 import ./figures
 import ./lone_figures
 import ./lone_words
@@ -45,9 +46,13 @@ fn around(terms: [Term], at: Int) -> Lone? {
     (earlier, later) => earlier else later
   }
 
+  is_rate = terms[at].meaning is :rate(_)
+  size = lone.end - lone.first
   Lone {
     ..lone,
     first: if lone.is_words { lone.first } else { lone_figures.with_sign(terms, lone.first) },
+    end: lone.first
+      + if is_rate { size } else { endings.whole_size(terms[lone.first..], size, lone.is_words) },
   }
 }
 
@@ -79,14 +84,6 @@ fn beginning_at(terms: [Term], at: Int) -> Lone? {
   if has_own_unit { none } else { lone }
 }
 
-// Whether the currency at `at` could begin the next amount, as in "USD 500 EUR 600".
-fn has_number_after(terms: [Term], at: Int) -> Bool {
-  terms[at].is_any_currency()
-    and terms.get(at + 1) is some(next)
-    and (next.meaning == :numeral or lone_words.is_cardinal(next))
-    and (terms[at].gap.starts_line() or not next.gap.starts_line())
-}
-
 // Whether a currency that stands between two numbers is the later one's. Words get the benefit of
 // the doubt, since they mustn't pass unnoticed.
 fn goes_with_later(terms: [Term], earlier: Lone, later: Lone) -> Bool {
@@ -101,12 +98,7 @@ fn goes_with_later(terms: [Term], earlier: Lone, later: Lone) -> Bool {
 
   if unit.gap != :space { return unit.gap.starts_line() }
 
-  // But not "50 euros two times".
-  if later.is_words {
-    return not (terms[later.first + 1..later.end] is [only]
-      and only.meaning is :small(_)
-      and only.casing == :lower)
-  }
+  if later.is_words { return true }
 
   // "Layer 1 USD 500", but not "500 USD 600 USD 700 USD".
   is_chain = terms[earlier.first].text.size > 2

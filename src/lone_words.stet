@@ -2,7 +2,7 @@
 import ./numbers
 import ./numerals
 import ./phrases
-import ./terms { Term }
+import ./terms { Term, begins_money }
 
 // Returns where the words begin whose unit comes last, at `unit`.
 pub fn start(terms: [Term], unit: Int) -> Int? {
@@ -33,7 +33,9 @@ fn is_one_of(article: Term, unit: Term) -> Bool {
 pub fn end(terms: [Term], unit: Int) -> Int? {
   if terms[unit].meaning is not :currency(_) | :minor(_) { return none }
 
-  end = try number_end(terms, unit + 1)
+  end = number_end(terms, unit + 1) else {
+    return if begins_money(terms, unit) { slip_end(terms, unit + 1) } else { none }
+  }
 
   // "in euros half-yearly"
   if terms[unit + 1..end] is [only] and not is_cardinal(only) { return none }
@@ -44,6 +46,22 @@ pub fn end(terms: [Term], unit: Int) -> Int? {
     and next.meaning == :word
     and next.text != "only"
   if is_cut_short { end + 1 } else { end }
+}
+
+// If an unknown word stands where a number should, as in "Fve Hundred" or "and fve cents", returns
+// where that number ends.
+pub fn slip_end(terms: [Term], from: Int) -> Int? {
+  at = if terms.get(from)?.text == "and" { from + 1 } else { from }
+  [word, next, ..] = terms[at..] else return none
+  is_unknown = word.meaning == :word
+    and not word.starts_paragraph()
+    and not phrases.is_connector(word)
+    and word.text is not "per" | "each" | "every" | "the" | "in" | "or" | "to" | "only"
+  match next.meaning {
+    :scale(_) if is_unknown => number_end(terms, at + 1)
+    :minor(_) if is_unknown and at > from => at + 2
+    else => none
+  }
 }
 
 // Returns where the longest number in words that begins at `first` ends. It takes in any number

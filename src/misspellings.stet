@@ -1,5 +1,5 @@
 // Tells a misspelled number word from an ordinary one, so that it's reported with its amount.
-import ./currency { names }
+import ./currency { Currency, names }
 import ./vocabulary { scale_names, small_names, tens_names }
 
 // Shorter words, such as "five" and "three", are one slip away from too many others.
@@ -15,6 +15,13 @@ pub fn is_number(word: Str) -> Bool {
   is_run_together =
     tens_names.any(tens => word.strip_prefix(tens) is some(units) and small_names.has(units))
   (is_alike or is_run_together) and not real_words.has(word)
+}
+
+// Whether it's one slip from the plural of a minor unit, as "cnts" is.
+pub fn is_minor_unit(word: Str) -> Bool {
+  Currency.all.any(
+    money => money.places > 0 and differ_by_one_slip(word, money.minor_noun(is_one: false))
+  )
 }
 
 // A slip adds, drops or changes a letter, or swaps two that are side by side.
