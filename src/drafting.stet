@@ -2,20 +2,21 @@
 import ./joints
 import ./phrases
 import ./remarks
-import ./terms { Term }
+import ./terms { Term, begins_money }
 
 // Looking further than any usual side for each bracket would take quadratic time.
 const max_side_terms = 40
 
-// Each such bracket becomes a part of the term inside it.
-pub fn without_marks(take terms: List<Term>) -> List<Term> {
+// Each such bracket becomes a part of the term inside it. With `are_lone`, the amounts are in no
+// pair.
+pub fn without_marks(take terms: List<Term>, are_lone: Bool = false) -> List<Term> {
   claim every term in result { term.meaning is not :blank or (old terms).has(term) }
 
   var dropped = Set<Int>()
   for open in 0..terms.size {
     invariant every term in terms { term.meaning is not :blank or (old terms).has(term) }
 
-    close = marked_end(terms, open) else continue
+    close = marked_end(terms, open, are_lone) else continue
     dropped.extend([terms[open].start, terms[close].start])
     terms[open + 1].gap = terms[open].gap
     terms[open + 1].start = terms[open].start
@@ -27,8 +28,8 @@ pub fn without_marks(take terms: List<Term>) -> List<Term> {
 }
 
 // If the term at `open` begins such a mark, returns the index of the one that ends it. It holds a
-// part of an amount that's in a round bracket or just before one.
-fn marked_end(terms: [Term], open: Int) -> Int? {
+// part of an amount that's in a round bracket or just before one, or else is lone.
+fn marked_end(terms: [Term], open: Int, are_lone: Bool) -> Int? {
   claim if result is some(end) {
     open + 1 < end < terms.size
       and every term in terms[open + 1..end] { term.meaning is not :blank }
@@ -46,9 +47,30 @@ fn marked_end(terms: [Term], open: Int) -> Int? {
     return none
   }
 
-  is_marked = not repeats_earlier(terms, open, content)
-    and (is_in_round(terms[..open]) or leads_up_to_round(content, terms[close + 1..]))
+  is_marked = if are_lone {
+    is_lone_part(terms[..open], content, terms[close + 1..])
+  } else {
+    not repeats_earlier(terms, open, content)
+      and (is_in_round(terms[..open]) or leads_up_to_round(content, terms[close + 1..]))
+  }
+
   if is_marked { close } else { none }
+}
+
+// As in "[ten] euros", "[EUR] 5" or "EUR [5]". A footnote's number, as in "EUR 5 [1]" or "in euros
+// [1]", isn't, and nor is a whole amount.
+fn is_lone_part(before: [Term], content: [Term], after: [Term]) -> Bool {
+  if content.any(term => term.is_unit()) { return not content.any(is_number) }
+
+  has_unit_after = after is [next, ..]
+    and (next.is_unit() or next.meaning is :scale(_))
+    and not next.begins_field()
+    and not (after.size > 1 and next.is_any_currency() and is_number(after[1]))
+  has_unit_before = not before.is_empty() and begins_money(before, before.size - 1)
+  has_unit_after
+    or has_unit_before
+    or (not content.any(is_numeral)
+      and (before.last_items(2) + after.first_items(2)).any(term => term.is_number_word()))
 }
 
 // As the bracket in "ten euros [€10]" does, which is the pair's own.

@@ -7,11 +7,11 @@ import ./pairing { Findings }
 import ./terms { Term }
 
 pub fn of(wording: Str, findings: Findings) -> List<Term> {
-  var all = drafting.without_marks(terms.read(wording))
+  var all = drafting.without_marks(terms.read(wording, keeps_sums_apart: true))
   for pair in findings.pairs {
     for side in [pair.words, pair.figure] {
-      set_aside_span(edit all, side.span)
-      if side.unit is some(unit) { set_aside_span(edit all, unit) }
+      set_aside_span(edit all, without_earlier_name(all, side.span))
+      if side.unit is some(unit) { set_aside(edit all[index_at(all, unit.start)]) }
     }
   }
 
@@ -28,7 +28,22 @@ pub fn of(wording: Str, findings: Findings) -> List<Term> {
     if term.meaning == :blank { set_aside(edit term) }
   }
 
-  all
+  drafting.without_marks(all, are_lone: true)
+}
+
+// A side may have taken the currency of the words before it, as in "ten dollars 30 (thirty) days"
+// or "ten dollars $5 (five dollars)". They're a sum all the same.
+fn without_earlier_name(terms: [Term], span: Span) -> Span {
+  first = index_at(terms, span.start)
+  [name, next, ..] = terms[first..] else return span
+  before = terms.get(first - 1) else return span
+  is_shared = name.meaning is :currency(_) and not name.starts_paragraph() and match next.meaning {
+    :currency(_) => true
+    :numeral => before.is_number_word() and name.is_spelled_out() and next.gap != :nothing
+    else => false
+  }
+
+  if is_shared { Span { ..span, start: next.start } } else { span }
 }
 
 // "Korean won" is one term, but "Korea won" is two.

@@ -130,3 +130,35 @@ test "what only stands near a lone figure isn't a slip in it" {
   expect quoted("USD 500{each(" B/L 7", " M/V Star", "\nB. Freight", "\nb) freight", " Cr")}")
     == "USD 500"
 }
+
+test "two sums side by side each keep their own name for the money" {
+  (first, second) = each(
+    ("five hundred dollars", "$500"),
+    ("five hundred US dollars", "USD 500"),
+    ("500 dollars", "$600"),
+    ("500 USD", "US Dollars Five Hundred"),
+    ("ten euros", "Euros Twenty"),
+  )
+  expect quoted("{first}{each(" ", "\n")}{second}") == "{first}; {second}"
+  expect quoted("has won KRW 500, and Layer 1 CAD $500") == "KRW 500; CAD $500"
+}
+
+test "a pair doesn't hide the sum beside it by taking its currency" {
+  expect quoted("five hundred dollars\nUSD 600 (six hundred dollars)") == "five hundred dollars"
+  expect quoted("ten dollars 30 (thirty) days later") == "ten dollars"
+  expect quoted("ten (10) dollars $500") == "$500"
+}
+
+test "a draft's square brackets don't hide a lone amount" {
+  amount = each(
+    "[ten] euros",
+    "[ten] thousand euros",
+    "ten [thousand] euros",
+    "Euros [Ten]",
+    "EUR [10]",
+    "[EUR] 10",
+    "[5]%",
+  )
+  expect quoted("We pay {amount} now.") == amount
+  expect quoted("[ten euros], EUR 5 [1], in euros [2], [3] EUR 6") == "ten euros; EUR 5; EUR 6"
+}

@@ -28,15 +28,20 @@ pub spec fn Term.is_faithful(self, wording: [u8]) -> Bool {
   @meaning is not :blank or glyphs.is_blank_at(wording, @start, @end)
 }
 
-pub fn read(wording: Str) -> List<Term> {
+// With `keeps_sums_apart`, the names in "ten dollars $10" stay two terms, one for each number.
+pub fn read(wording: Str, keeps_sums_apart: Bool = false) -> List<Term> {
   claim every term in result { term.is_faithful(wording) }
 
   whole = join_broken_words(tokens.split(wording))
   var terms = List<Term>(), at = 0
   while at < whole.size {
     (term, count) = longest_phrase(whole[at..])
-    push_term(edit terms, term)
     at += count
+    if keeps_sums_apart and begins_next_sum(terms, term, whole[at..]) {
+      terms.push(term)
+    } else {
+      push_term(edit terms, term)
+    }
   }
 
   terms
@@ -178,6 +183,27 @@ fn casing_of(text: Str) -> Casing {
     :capitalized
   } else {
     :lower
+  }
+}
+
+// Whether a currency is for the number after it, though it follows another name for the same money.
+// "Layer 1 CAD $500" has only one sum.
+fn begins_next_sum(terms: [Term], term: Term, rest: [Token]) -> Bool {
+  if term.meaning is not :currency(_) or rest.is_empty() { return false }
+
+  next = longest_phrase(rest).0
+  has_number = next.is_number_word() or next.meaning == :numeral or next.text is "a" | ":"
+  if not has_number or (next.gap.starts_line() and not term.gap.starts_line()) { return false }
+
+  earlier = if terms.last()?.text == "in" { terms[..terms.size - 1] } else { terms }
+  if earlier.last()?.text is some("won" | "real") { return true }
+
+  [.., before, name] = earlier else return false
+  match before.meaning {
+    :numeral => name.is_spelled_out() or term.is_spelled_out() or term.gap.starts_line()
+    :close => earlier.last_items(5).any(word => word.is_number_word())  // "ten (10) dollars"
+    :minor(_) => true
+    else => before.is_number_word()
   }
 }
 
