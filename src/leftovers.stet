@@ -4,18 +4,21 @@ import ./drafting
 import ./other_numbers
 import ./pair { Span }
 import ./pairing { Findings }
-import ./terms { Term }
+import ./phrases
+import ./terms { Term, begins_money }
+import ./vocabulary { Meaning }
 
 pub fn of(wording: Str, findings: Findings) -> List<Term> {
   var all = drafting.without_marks(terms.read(wording, keeps_sums_apart: true))
   for pair in findings.pairs {
-    for side in [pair.words, pair.figure] {
-      set_aside_span(edit all, without_earlier_name(all, side.span))
-      if side.unit is some(unit) { set_aside(edit all[index_at(all, unit.start)]) }
-    }
+    var parts = [pair.words, pair.figure].map(side => without_earlier_name(all, side.span))
+
+    // Only the first name in "ten (10) dollars $500" is the pair's.
+    if pair.words.unit is some(unit) { parts.push(Span { ..unit, end: unit.start + 1 }) }
+    set_aside_parts(edit all, parts)
   }
 
-  for doubt in findings.doubts { set_aside_span(edit all, doubt.words) }
+  for doubt in findings.doubts { set_aside_parts(edit all, [doubt.words]) }
 
   for at in 0..all.size {
     if is_ordinary_word(all, at) { all[at].meaning = :word }
@@ -55,12 +58,32 @@ fn is_ordinary_word(terms: [Term], at: Int) -> Bool {
   }
 }
 
-fn set_aside_span(edit terms: [Term], span: Span) {
-  for at in index_at(terms, span.start)..index_at(terms, span.end) { set_aside(edit terms[at]) }
+// Sets aside the terms that begin within the parts of one pair or doubt.
+fn set_aside_parts(edit terms: [Term], parts: [Span]) {
+  ranges = parts.map(span => (index_at(terms, span.start), index_at(terms, span.end)))
+  meaning: Meaning = if ranges.any(((first, end)) => is_sum(terms, first, end)) {
+    :other_sum
+  } else {
+    :set_aside
+  }
+
+  for (first, end) in ranges {
+    for edit term in terms[first..end] { set_aside(edit term, meaning) }
+  }
+}
+
+// A pair may compare just the number of a sum, as in "Euros Ten (10)" or "five (5) million euros".
+fn is_sum(terms: [Term], first: Int, end: Int) -> Bool {
+  phrases.is_money_or_rate(terms[first..end])
+    or (first > 0 and begins_money(terms, first - 1))
+    or (terms[end..] is [close, scale, unit, ..]
+      and close.meaning == :close
+      and scale.meaning is :scale(_)
+      and unit.is_unit())
 }
 
 // Its text goes too, since a word such as "and" is known by that.
-fn set_aside(edit term: Term) {
-  term.meaning = :set_aside
+fn set_aside(edit term: Term, meaning: Meaning = :set_aside) {
+  term.meaning = meaning
   term.text = ""
 }

@@ -36,10 +36,13 @@ pub fn Lone.side(self, terms: [Term]) -> Side {
   side_of(own, if figure?.size == own.size { figure?.stated } else { none })
 }
 
+pub fn Lone.is_money(self, terms: [Term]) -> Bool {
+  not terms[@first..@end].any(term => term.meaning is :rate(_))
+}
+
 // The amount whose unit is the term at `at`.
 fn around(terms: [Term], at: Int) -> Lone? {
-  unit = terms[at]
-  if not (unit.is_unit() or unit.is_other_currency() or figures.is_pence(unit)) { return none }
+  if not phrases.is_money_or_rate(terms[at..at + 1]) { return none }
 
   lone = try match (ending_with(terms, at), beginning_at(terms, at)) {
     (some(earlier), some(later)) if goes_with_later(terms, earlier, later) => some(later)

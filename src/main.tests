@@ -401,3 +401,97 @@ test "the words before a label are lone, unless it's in doubt" with scenarios {
     }
   })
 }
+
+test "a certificate is checked, but only with --strict" with scenarios {
+  with_tool(() => {
+    write_file(
+      "a.md",
+      """
+        | Sum insured | USD 275,000.00 |
+        | **Amount in words** | US Dollars Two Hundred and Fifty-Seven Thousand Only |
+        | Invoice value | USD 257,000.00 |
+
+        """,
+    )
+    write_file(
+      "b.txt",
+      "Amount insured: EUR 48,300.00\n\nSAY: EUROS FORTY-EIGHT THOUSAND\nTHREE HUNDRED ONLY\n",
+    )
+    expect run_command("check --strict a.md b.txt") == CommandResult {
+      exit_code: 1,
+      stdout: """
+        a.md:1:17: words and figure disagree in value
+          words:  US Dollars Two Hundred and Fifty-Seven Thousand = USD 257,000.00
+          figure: USD 275,000.00 = USD 275,000.00
+        a.md: 1 pair, 1 disagrees, 1 in figures alone
+        b.txt: 1 pair, 1 agrees
+
+        """,
+    }
+
+    expect run_command("check --strict b.txt")
+      == CommandResult { stdout: "b.txt: 1 pair, 1 agrees\n" }
+    expect run_command("check --all a.md b.txt")
+      == CommandResult { stdout: "a.md: 0 pairs\nb.txt: 0 pairs\n" }
+  })
+}
+
+test "cued words take the later figure only if the earlier has no cue" with scenarios {
+  with_tool(() => {
+    input = """
+      Invoice value: GBP 1,000
+      Sum insured in words: one thousand one hundred pounds sterling
+      Sum insured in figures: GBP 1,100
+      Duty in words: nine hundred US dollars
+      Duty in figures: CAD 900
+
+      """
+    expect run_command("check --strict --all", input: input) == CommandResult {
+      exit_code: 1,
+      stdout: """
+        stdin:1:16: a figure stands alone
+          figure: GBP 1,000 = GBP 1,000.00
+        stdin:2:23: words and figure agree
+          words:  one thousand one hundred pounds sterling = GBP 1,100.00
+          figure: GBP 1,100 = GBP 1,100.00
+        stdin:4:16: words and figure disagree in currency
+          words:  nine hundred US dollars = USD 900.00
+          figure: CAD 900 = CAD 900.00
+        stdin: 2 pairs, 1 agrees, 1 disagrees, 1 in figures alone
+
+        """,
+    }
+  })
+}
+
+test "cued words that find no partner stay lone" with scenarios {
+  with_tool(() => {
+    input = """
+      Sum insured: USD 500
+      Rate: 2%
+      In words: five hundred US dollars
+
+      Freight: EUR 60
+
+      The goods are under deck.
+
+      In words: sixty euros
+
+      The fee is ten euros (EUR 10). In words: ten euros
+
+      """
+    expect run_command("check --strict", input: input) == CommandResult {
+      exit_code: 1,
+      stdout: """
+        stdin:3:11: words stand alone
+          words:  five hundred US dollars = USD 500.00
+        stdin:9:11: words stand alone
+          words:  sixty euros = EUR 60.00
+        stdin:11:42: words stand alone
+          words:  ten euros = EUR 10.00
+        stdin: 1 pair, 1 agrees, 3 in words alone, 3 in figures alone
+
+        """,
+    }
+  })
+}

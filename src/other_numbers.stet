@@ -168,7 +168,7 @@ fn rest_start(terms: [Term], at: Int) -> Int? {
       blank.meaning == :blank and word.text == "and" and numerals.is_fraction(term.text)
     _ if term.meaning == :numeral => false
     [.., last] if last.meaning == :blank => true
-    [.., figure, close] => figure.meaning == :set_aside and close.meaning == :close
+    [.., figure, close] => figure.meaning is :set_aside | :other_sum and close.meaning == :close
     else => false
   }
 

@@ -13,7 +13,7 @@ import ./terms { Term }
 // A bracket that could be a label, or a wrong figure for the words before it.
 pub data Doubt { bracket: Span, words: Span }
 
-// Each list is in the order of the wording.
+// Each list is in the order of the wording, except that a certificate's pairs come last.
 // - `labels`: the brackets that follow an amount in words, but were taken as labels beyond doubt.
 // - `stray_blanks`: the blanks that are marked for words, but have no figure.
 // - `lone_words` and `lone_figures`: the money and rates that are in no pair. Only `strict.find`

@@ -91,6 +91,8 @@ pub fn could_repeat(figure: [Term], phrase: [Term]) -> Bool {
     or (kind_of(phrase) == kind and phrase.any(term => term.is_number_word() or term.text == "a"))
 }
 
+pub fn is_money_or_rate(side: [Term]) -> Bool { kind_of(side) is not none }
+
 fn kind_of(side: [Term]) -> Kind? {
   if side.any(term => term.meaning is :rate(_)) { return :rate }
   is_money = side.any(term => term.is_unit() or term.is_other_currency() or figures.is_pence(term))

@@ -24,6 +24,7 @@ pub type Meaning =
   | word
   | mark
   | set_aside  // it has a job already, and so is no part of a lone amount
+  | other_sum  // the same, in money or a rate that's paired or in doubt
 
 pub const small_names = names("""
   zero, one, two, three, four, five, six, seven, eight, nine, ten, eleven, twelve, thirteen,
