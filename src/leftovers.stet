@@ -1,8 +1,10 @@
 // Sets aside the terms that have a job already, so that lone amounts are found only in the rest.
 import ./blanks { index_at }
 import ./drafting
+import ./endings
+import ./lone_words
 import ./other_numbers
-import ./pair { Span }
+import ./pair { Pair, Span }
 import ./pairing { Findings }
 import ./phrases
 import ./terms { Term, begins_money }
@@ -10,14 +12,7 @@ import ./vocabulary { Meaning }
 
 pub fn of(wording: Str, findings: Findings) -> List<Term> {
   var all = drafting.without_marks(terms.read(wording, keeps_sums_apart: true))
-  for pair in findings.pairs {
-    var parts = [pair.words, pair.figure].map(side => without_earlier_name(all, side.span))
-
-    // Only the first name in "ten (10) dollars $500" is the pair's.
-    if pair.words.unit is some(unit) { parts.push(Span { ..unit, end: unit.start + 1 }) }
-    set_aside_parts(edit all, parts)
-  }
-
+  for pair in findings.pairs { set_aside_parts(edit all, parts_of(all, pair)) }
   for doubt in findings.doubts { set_aside_parts(edit all, [doubt.words]) }
 
   for at in 0..all.size {
@@ -34,15 +29,36 @@ pub fn of(wording: Str, findings: Findings) -> List<Term> {
   drafting.without_marks(all, are_lone: true)
 }
 
-// A side may have taken the currency of the words before it, as in "ten dollars 30 (thirty) days"
-// or "ten dollars $5 (five dollars)". They're a sum all the same.
-fn without_earlier_name(terms: [Term], span: Span) -> Span {
+// A pair may have taken the currency of a sum beside it, which is a sum all the same.
+fn parts_of(terms: [Term], pair: Pair) -> List<Span> {
+  is_count = terms.get(index_at(terms, pair.words.span.end) + 1)?.meaning is some(:measure(_))
+  var parts =
+    [pair.words, pair.figure].map(side => without_earlier_name(terms, side.span, is_count))
+  unit = pair.words.unit else return parts
+
+  // As in "€5 (Euros Five) Euros Ten". Only the first name in "ten (10) dollars $500" is the
+  // pair's.
+  at = index_at(terms, unit.start)
+  if lone_words.end(terms, at) is none and not endings.has_number_after(terms, at) {
+    parts.push(Span { ..unit, end: unit.start + 1 })
+  }
+
+  parts
+}
+
+// As in "ten dollars $5 (five dollars)" or "500 USD 30 (thirty) days".
+fn without_earlier_name(terms: [Term], span: Span, is_count: Bool) -> Span {
   first = index_at(terms, span.start)
   [name, next, ..] = terms[first..] else return span
   before = terms.get(first - 1) else return span
   is_shared = name.meaning is :currency(_) and not name.starts_paragraph() and match next.meaning {
     :currency(_) => true
-    :numeral => before.is_number_word() and name.is_spelled_out() and next.gap != :nothing
+    :numeral => next.gap != :nothing
+      and if is_count {
+        before.is_number_word() or before.meaning == :numeral
+      } else {
+        before.is_number_word() and name.is_spelled_out()
+      }
     else => false
   }
 

@@ -59,6 +59,8 @@ test "lone words are refused as a pair's are" {
     "fourty dollars",
     "twenty thirty euros",
     "twnt-five euros",
+    "fourty hundredths per cent",
+    "ten half euros",
     "Egyptian Pounds Ten",
     "ten pounds of Egypt",
     "Euros Ten Ten",
@@ -71,6 +73,9 @@ test "lone words are refused as a pair's are" {
 test quoted {
   "between ten and twenty dollars"            => "twenty dollars"
   "ten euros, two pounds and five per cent"   => "ten euros; two pounds; five per cent"
+  "ten euros-twenty euros"                    => "ten euros; twenty euros"
+  "Euros Ten\n\nFive per cent"                => "Euros Ten; Five per cent"
+  "in two days-ten euros"                     => "ten euros"
   "Euros Ten, five per cent"                  => "Euros Ten; five per cent"
   "Euros Ten and Euros Twenty"                => "Euros Ten; Euros Twenty"
   "fourty dollars, ten dollars"               => "fourty dollars?; ten dollars"
@@ -146,7 +151,10 @@ test "two sums side by side each keep their own name for the money" {
 test "a pair doesn't hide the sum beside it by taking its currency" {
   expect quoted("five hundred dollars\nUSD 600 (six hundred dollars)") == "five hundred dollars"
   expect quoted("ten dollars 30 (thirty) days later") == "ten dollars"
+  expect quoted("500 USD 30 (thirty) days later") == "500 USD"
   expect quoted("ten (10) dollars $500") == "$500"
+  expect quoted("ten (€5) euros ten") == "euros ten"
+  expect quoted("€5 (Euros Five)\nEuros Ten, €5 (Euros Five) €6") == "Euros Ten; €6"
 }
 
 test "a draft's square brackets don't hide a lone amount" {

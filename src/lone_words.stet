@@ -15,9 +15,24 @@ pub fn start(terms: [Term], unit: Int) -> Int? {
     return if is_one_of(last, terms[unit]) { unit - 1 } else { none }
   }
 
+  // A hyphen joins on a slip, as in "twnt-five", but not the amount before, as in "5%-ten per
+  // cent".
   found = try phrase
-  is_position = found.stated is none and last.meaning is :ordinal(_)  // "the first dollar"
-  if found.first == unit or is_position { none } else { found.first }
+  is_taken = terms.get(found.first)?.meaning is none | some(:set_aside | :other_sum)
+  first = if is_taken { found.first + 1 } else { found.first }
+  if first == unit or (found.stated is none and is_position(terms[first..unit])) {
+    none
+  } else {
+    first
+  }
+}
+
+// As in "the first dollar" or "the twenty-first dollar".
+fn is_position(number: [Term]) -> Bool {
+  number is [.., last]
+    and last.meaning is :ordinal(_)
+    and not last.text.ends_with("s")
+    and number.all(term => not is_cardinal(term) or term.meaning is :tens(_))
 }
 
 // "A dollar" is a sum, but "a USD account", "a sterling account" and the label in "A. Euro" aren't.
@@ -73,15 +88,24 @@ pub fn number_end(terms: [Term], first: Int) -> Int? {
   }
 
   run = terms[first..limit]
-  cardinals = run.find_where(term => not is_cardinal(term)) else run.size
+  has_cardinal = run is [head, ..] and is_cardinal(head)
+  cardinals = if has_cardinal {
+    1 + (run[1..].find_where(term => not runs_on(term)) else run.size - 1)
+  } else {
+    0
+  }
+
   for size in reverse cardinals + 1..=run.size {
-    is_whole = is_number(run[size - 1]) and not (size < run.size and is_cardinal(run[size]))
-    is_garbled = cardinals > 0 and run[..size].any(term => term.meaning == :misspelled)
+    is_whole = is_number(run[size - 1]) and not (size < run.size and runs_on(run[size]))
+    is_garbled = has_cardinal and run[..size].any(term => term.meaning == :misspelled)
     if is_whole and (is_garbled or numbers.number(run[..size]) is not none) { return first + size }
   }
 
-  if cardinals > 0 { first + cardinals } else { none }
+  if has_cardinal { first + cardinals } else { none }
 }
+
+// A number that begins a paragraph isn't left over from the one before.
+fn runs_on(term: Term) -> Bool { is_cardinal(term) and not term.starts_paragraph() }
 
 fn is_part(terms: [Term], at: Int) -> Bool {
   (is_number(terms[at]) or phrases.is_connector(terms[at])) and not phrases.starts_afresh(terms, at)

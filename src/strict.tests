@@ -1,6 +1,7 @@
 // Each sum of money and each rate is accounted for exactly once.
 import ./pair { Span }
 import ./report
+import ./terms
 
 // The places of all the sides, doubts and lone amounts.
 fn accounted(found: Findings) -> List<Span> {
@@ -108,6 +109,34 @@ test "in any jumble, what's lone overlaps nothing, and what plain check found is
           other => other.start <= span.start and span.start < other.end and span.end <= other.end
         ),
       ) == (wording, false)
+    }
+  }
+}
+
+// Apart from "won", a clause's number and a count, the ticket lets no such words pass.
+test "in any jumble, a number word beside a unit's name is accounted for" (
+  jumbles: List<List<Ingredient>>,
+) {
+  for jumble in jumbles {
+    wording =
+      jumble.map(at => soup[at]).filter(word => word is not "won" | "Clause" | "days").join(" ")
+    places = accounted(find(wording))
+    all = terms.read(wording)
+    for at in 1..all.size {
+      (number, unit) = if all[at].is_unit() {
+        (all[at - 1], all[at])
+      } else {
+        (all[at], all[at - 1])
+      }
+
+      if number.meaning is not :small(_) | :misspelled or not unit.is_spelled_out() { continue }
+      if unit.meaning is :rate(_) and unit.start < number.start { continue }  // "per cent ten"
+      if all[at].starts_paragraph() { continue }  // A blank line and a capital may end an amount.
+
+      is_found = [number, unit].any(
+        term => places.any(span => span.start < term.end and term.start < span.end)
+      )
+      expect (wording, number.start, is_found) == (wording, number.start, true)
     }
   }
 }
