@@ -55,3 +55,18 @@ for piece in '(' '*' '_' '[_' '1' '1,' '1 ' 'a-' 'one ' 'one and ' 'USD ' 'two (
   run 1 check odd
   has_line out '  figure: 11 = 11'
 done
+
+# With --strict: 10 MB of certificates, with one sum in words alone at its very end.
+yes 'Rate 2%, notice in thirty (30) days. Sum insured: **EUR 48,300.00** Say: Euros Forty-Eight Thousand Three Hundred Only' |
+  head -n 85000 > long
+echo 'ten dollars net' >> long
+run 1 check --strict long
+has_line out 'long:85001:1: words stand alone'
+has_line out 'long: 170,000 pairs, 170,000 agree, 1 in words alone, 85,000 in figures alone'
+
+for piece in 'first euros ' 'a USD ' 'one euro ' 'euros one ' '$1 ' '1 USD ' '1 ' '1O' 'one and ' \
+  'million ' 'one days ' 'dollars $' '[one] euro ' ': ' 'say one euro in figures $1 '; do
+  { printf 'USD '; yes "$piece" | tr -d '\n' | head -c 1000000; echo ' euros. Pay six per cent'; } > odd
+  run 1 check --strict odd
+  has_line out '  words:  six per cent = 6%'
+done
