@@ -7,11 +7,23 @@ pub data Partners { words: Lone, figure: Lone }
 // Each amount is in just one of the lists.
 pub data Matched { pairs: List<Partners> = [], lone: List<Lone> = [] }
 
+pub spec fn Matched.has(self, amount: Lone) -> Bool {
+  @lone.has(amount) or any pair in @pairs { pair.words == amount or pair.figure == amount }
+}
+
 // `amounts` are in the order of the wording, so a partner can only be the one before or after. Only
 // their places are looked at, and never their values.
 pub fn find(terms: [Term], amounts: [Lone]) -> Matched {
+  // No amount is lost or counted twice.
+  claim 2 * result.pairs.size + result.lone.size == amounts.size
+  claim every amount in amounts { result.has(amount) }
+  claim every pair in result.pairs { pair.words.is_words and not pair.figure.is_words }
+
   var matched = Matched {}, at = 0
   while at < amounts.size {
+    invariant at <= amounts.size and 2 * matched.pairs.size + matched.lone.size == at
+    invariant every done in amounts[..at] { matched.has(done) }
+
     amount = amounts[at]
     is_before_free = at > 0 and matched.lone.last() == amounts[at - 1]
     earlier = if is_before_free { amounts[at - 1] } else { none }

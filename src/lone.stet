@@ -10,12 +10,17 @@ import ./terms { Term, begins_money }
 import ./words
 
 // An amount's terms run from `first` up to `end`.
-pub data Lone { first: Int, end: Int, is_words: Bool }
+pub data Lone { first: Int, end: Int, is_words: Bool } where 0 <= first < end
 
-// They're in the order of the wording, and no term is in two of them.
 pub fn find(terms: [Term]) -> List<Lone> {
+  // They're in the order of the wording, and no term is in two of them.
+  claim every at in 1..result.size { result[at - 1].end <= result[at].first }
+
   var found = List<Lone>(), from = 0
   for at in 0..terms.size {
+    invariant every earlier in found { earlier.end <= from }
+    invariant every next in 1..found.size { found[next - 1].end <= found[next].first }
+
     if at < from { continue }
 
     lone = around(terms[from..], at - from) else continue

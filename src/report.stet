@@ -18,6 +18,12 @@ pub fn listing(file: Str, wording: Str, findings: Findings, lists_all: Bool) -> 
   // Nor is a bracket that's in doubt.
   claim every doubt in findings.doubts { result.contains(doubt_text(wording, doubt)) }
 
+  // Nor are lone words, or a lone figure that can't be read.
+  claim every words in findings.lone_words { result.contains(lone_words_text(wording, words)) }
+  claim every figure in findings.lone_figures {
+    if figure.amount_alone() is none { result.contains(lone_figure_text(wording, figure)) }
+  }
+
   listed = findings.pairs.filter(pair => lists_all or pair.verdict() != :agrees)
   var entries = listed.map(pair => pair_entry(wording, pair)) + findings.doubts.map(doubt => Entry {
     start: doubt.bracket.start,
@@ -31,22 +37,13 @@ pub fn listing(file: Str, wording: Str, findings: Findings, lists_all: Bool) -> 
     })
   }
 
-  for words in findings.lone_words {
-    entries.push(Entry { start: words.span.start, text: lone_words_text(wording, words) })
-  }
-
-  for figure in findings.lone_figures {
-    if lists_all or figure.amount_alone() is none {
-      entries.push(Entry { start: figure.span.start, text: lone_figure_text(wording, figure) })
-    }
-  }
-
   if lists_all {
     for span in findings.labels {
       entries.push(Entry { start: span.start, text: "{quote(wording, span)} is taken as a label" })
     }
   }
 
+  entries += lone_entries(wording, findings, lists_all)
   entries.sort_by(entry => entry.start)
 
   // Adding to the entries and sorting them loses none.
@@ -54,7 +51,35 @@ pub fn listing(file: Str, wording: Str, findings: Findings, lists_all: Bool) -> 
     entries.any(entry => entry.text.contains(both_sides(wording, pair)))
   }
 
+  prove every doubt in findings.doubts {
+    entries.any(entry => entry.text == doubt_text(wording, doubt))
+  }
+
+  prove every entry in lone_entries(wording, findings, lists_all) { entries.has(entry) }
+
   with_positions(file, wording, entries)
+}
+
+fn lone_entries(wording: Str, findings: Findings, lists_all: Bool) -> List<Entry> {
+  claim every words in findings.lone_words {
+    result.any(entry => entry.text == lone_words_text(wording, words))
+  }
+
+  claim every figure in findings.lone_figures {
+    if figure.amount_alone() is none {
+      result.any(entry => entry.text == lone_figure_text(wording, figure))
+    }
+  }
+
+  figures = findings.lone_figures.filter(figure => lists_all or figure.amount_alone() is none)
+  findings.lone_words.map(words => Entry {
+    start: words.span.start,
+    text: lone_words_text(wording, words),
+  })
+    + figures.map(figure => Entry {
+      start: figure.span.start,
+      text: lone_figure_text(wording, figure),
+    })
 }
 
 // The entries are in the order of the wording.

@@ -1,7 +1,6 @@
 // Each sum of money and each rate is accounted for exactly once.
 import ./pair { Span }
 import ./report
-import ./terms
 
 // The places of all the sides, doubts and lone amounts.
 fn accounted(found: Findings) -> List<Span> {
