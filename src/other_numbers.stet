@@ -82,8 +82,13 @@ fn is_heading(terms: [Term], at: Int) -> Bool {
   if term.gap == :line and begins_money(terms, at - 1) and not has_one_place { return false }
   if next.gap == :nothing and next.text is "." | ")" { return next.text == "." or minor is none }
 
+  is_mid_sentence = at > 0
+    and terms[at - 1].meaning == :word
+    and terms[at - 1].casing == :lower
+    and term.gap == :line
   begins_sentence = next.casing != :lower
-    and (next.meaning is :word | :reference or (has_one_place and next.is_spelled_out()))
+    and (next.meaning is :word | :reference
+      or (has_one_place and next.is_spelled_out() and not is_mid_sentence))
   minor is not none and begins_sentence and not is_scale_or_only(next)
 }
 
@@ -126,16 +131,17 @@ fn is_day(terms: [Term], at: Int) -> Bool {
   next = terms.get(at + 1) else return false
   if next.gap == :nothing and next.text is "st" | "nd" | "rd" | "th" { return true }
 
-  has_year = terms.get(at + 2) is some(year) and could_be_year(year)
+  has_year = not next.gap.starts_line() and terms.get(at + 2) is some(year) and could_be_year(year)
   terms[at].text.size <= 2
     and is_month(next)
     and (has_year or not (at > 0 and begins_money(terms, at - 1)))
 }
 
-// As in "January 2027" or "January 8, 2027".
+// As in "January 2027", "January 8, 2027" or "in 2027 dollars".
 fn is_year(terms: [Term], at: Int) -> Bool {
   could_be_year(terms[at]) and match terms[..at] {
     [.., month] if is_month(month) => true
+    [.., word] if word.text == "in" => terms.get(at + 1) is some(next) and next.is_spelled_out()
     [.., month, day, comma] => is_month(month) and day.meaning == :numeral and comma.text == ","
     else => false
   }

@@ -31,6 +31,7 @@ test "a date is no amount" {
   date = each("8 January 2027", "8 May", "1st June", "8/1/27", "8.1.2027", "2027-01-08")
   expect quoted("payable in USD {date} at noon") == ""
   expect quoted("On {each("8 January 2027", "January 8, 2027", "8/1/27")} dollars rose") == ""
+  expect quoted("in 2027 dollars, USD 25\nJanuary 2027") == "USD 25"
   expect quoted("USD 500 8 January 2027, USD 25 MAY BE CHARGED") == "USD 500; USD 25"
 }
 
@@ -56,6 +57,7 @@ test "a sum may stand where a clause's number could" {
   expect quoted("USD 500\n4.2 Notice\n4.3 USD 600") == "USD 500; USD 600"
   expect quoted("Clause 4 100%, Section Two Euros Ten") == "100%; Euros Ten"
   expect quoted("per Item 5 dollars, in part ten dollars") == "5 dollars; ten dollars"
+  expect quoted("a rate of\n4.5 US dollars") == "4.5 US dollars"
   expect quoted("Endorsement Fifty Dollars") == "Fifty Dollars"
 }
 
