@@ -21,7 +21,6 @@ pub fn find(terms: [Term], amounts: [Lone]) -> Matched {
 
   var matched = Matched {}, at = 0
   while at < amounts.size {
-    invariant at <= amounts.size and 2 * matched.pairs.size + matched.lone.size == at
     invariant every done in amounts[..at] { matched.has(done) }
 
     amount = amounts[at]

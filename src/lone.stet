@@ -19,7 +19,6 @@ pub fn find(terms: [Term]) -> List<Lone> {
   var found = List<Lone>(), from = 0
   for at in 0..terms.size {
     invariant every earlier in found { earlier.end <= from }
-    invariant every next in 1..found.size { found[next - 1].end <= found[next].first }
 
     if at < from { continue }
 

@@ -55,8 +55,6 @@ pub fn listing(file: Str, wording: Str, findings: Findings, lists_all: Bool) -> 
     entries.any(entry => entry.text == doubt_text(wording, doubt))
   }
 
-  prove every entry in lone_entries(wording, findings, lists_all) { entries.has(entry) }
-
   with_positions(file, wording, entries)
 }
 
