@@ -100,7 +100,8 @@ fn goes_with_later(terms: [Term], earlier: Lone, later: Lone) -> Bool {
 
   // "two USD 500 notes"
   if earlier.is_words {
-    return not later.is_words and not unit.is_spelled_out() and earlier.first == later.first - 1
+    could_be_count = earlier.first == later.first - 1 or unit.gap.starts_line()
+    return could_be_count and not later.is_words and not unit.is_spelled_out()
   }
 
   if unit.gap != :space { return unit.gap.starts_line() }

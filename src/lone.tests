@@ -94,6 +94,7 @@ test "a currency between two numbers goes with just one of them" {
   expect quoted("500 USD 600 USD 700 USD") == "500 USD; 600 USD; 700 USD"
   expect quoted("500 USD\n600 EUR") == "500 USD; 600 EUR"
   expect quoted("Invoice 123\nUSD 500") == "USD 500"
+  expect quoted("Cartons: twenty-five\nUSD 500") == "USD 500"
   expect quoted("in 2027 Euros Ten") == "Euros Ten"
   expect quoted("50 euros two times") == "50 euros"
   expect quoted("five hundred dollars 500") == "five hundred dollars"
