@@ -1,7 +1,8 @@
 # Notes
 
 ## Open questions
-None.
+- Is "the $500 package limit" a sum? A number that a measure follows is never lone, so it isn't
+  counted, though rule 10 would have it counted.
 
 ## Rules that must always hold
 1. Words and figures are said to agree only if they're exactly the same amount. A cent is a
@@ -94,6 +95,16 @@ Lone amounts, with `--strict`
 - "Pounds" is money even as a weight. "Won" and "real" are money only beside their country.
 - Lone words are a problem, and so is a lone figure that can't be read. Any other lone figure is
   listed only with `--all`. The summary counts them all.
+- "A dollar" is lone words, but "a USD account", "a sterling account" and "the first dollar" aren't.
+  Words with an unknown currency's code, as in "ten THB", go unnoticed.
+- A lone amount takes in what a pair's bracket would refuse, and then can't be read: "-$5", "$5-10",
+  "$10 and 50 cents", "$10 Jamaican" or "Euros Ten Fve Hundred". "USD 500 in euros" is read.
+- A currency between two numbers goes with one of them. A code or a sign usually goes with the figure
+  after it, as in "two USD 500 notes", and a name with the words beside it.
+- A measure that heads a form's next field, as "Packages:" does, doesn't make the sum before it a
+  count. Nor is the letter in "USD 500 B/L" a scale.
+- What only finishes a pair's number or a blank's, as in "five (5) million dollars" or "____ and
+  00/100 dollars", isn't lone.
 
 Certificates, with `--strict`
 - The cues are "in words" and "say" before words, and "in figures" before a figure, in any capitals.
@@ -103,6 +114,8 @@ Certificates, with `--strict`
   figure after the words needs its cue.
 - With a figure on each side, the later is taken only if the earlier has no cue. Their values play
   no part. The two are then a pair like any other.
+- Every blank line ends a paragraph here. Money in doubt stands between two fields as other money
+  does, and a paired count doesn't.
 
 Filling
 - A unit that's written beside the blank isn't repeated, and cents are then written as "and 25/100".

@@ -33,6 +33,56 @@ These are all pairs:
 [src/currency.stet](src/currency.stet) lists the currencies, and [NOTES.md](NOTES.md) has the finer
 rules.
 
+## Accounting for every sum
+
+Plain `check` passes over a sum that's in no pair. `check --strict` checks as usual, and then accounts
+for all other money and rates.
+
+    $ echo 'Five hundred dollars net ($750)' | agree check --strict --all
+    stdin:1:1: words stand alone
+      words:  Five hundred dollars = 500.00 dollars
+    stdin:1:27: a figure stands alone
+      figure: $750 = 750.00 dollars
+    stdin: 0 pairs, 1 in words alone, 1 in figures alone
+
+An amount is *lone* if it's in no pair and its currency or rate stands directly beside its number.
+Lone words give exit code 1, since their figure may have been missed, and so does a lone figure that
+can't be read. Any other lone figure is counted, and is listed only with `--all`.
+
+It also pairs the words in one field of a certificate with the figure in another:
+
+    $ cat certificate.md
+    | Sum insured | USD 275,000.00 |
+    | **Amount in words** | US Dollars Two Hundred and Fifty-Seven Thousand Only |
+    | Invoice value | USD 257,000.00 |
+    $ agree check --strict certificate.md
+    certificate.md:1:17: words and figure disagree in value
+      words:  US Dollars Two Hundred and Fifty-Seven Thousand = USD 257,000.00
+      figure: USD 275,000.00 = USD 275,000.00
+    certificate.md: 1 pair, 1 disagrees, 1 in figures alone
+
+The words need the cue "in words" or "say", and a figure that comes after them needs "in figures".
+Only spacing, emphasis and punctuation may follow a cue. The two have to be in the same paragraph or
+in neighbouring ones, with no other money or rate between them. If there's a figure on each side, the
+later is taken only if the earlier has no cue, whichever would agree.
+
+| A false alarm | Why | Write instead |
+|-|-|-|
+| `ten dollars net ($10)`, or words with no figure | The words are in no pair. | `ten dollars ($10) net` |
+| `ten pounds` of weight | "Pounds" is always money. | `ten (10) pounds` or `ten lb` |
+| `in euros two copies` or `a dollar account` | A currency stands beside a number. | `in euros, two copies` or `an account in dollars` |
+| `Say Total Euros Ten` | A word follows the cue. | `Total, say: Euros Ten` |
+| A rate, a sum or a paragraph between a certificate's two fields | The figure is out of reach. | The two fields next to each other |
+| `Say: Euros Ten`, and then `EUR 10` | A later figure has no cue. | `In figures: EUR 10` |
+| `Euros Twenty` with `Two originals` on the next line, or `USD 500, 600 or 700` | The next number is read as more of the sum. | `Euros Twenty Only` or `USD 500, USD 600` |
+| `THB 12` | The currency isn't known, so the figure can't be read. | `twelve (12) baht`, which checks the number |
+
+These still go unnoticed:
+- Words in an unknown currency, such as "ten baht", and "won" or "real" without their country.
+- A number whose unit is missing, misspelled or set apart, as in `In words: Five Hundred Only`,
+  `ten dolars`, `Euros, Ten` or a table with its currency in the heading.
+- A sum whose number a measure follows, as in `the $500 package limit`. Write `$500 per package`.
+
 ## Filling blanks
 
     $ echo 'Pay [Words] (USD 1,205.10) within ____ (30) days.' | agree fill
@@ -64,11 +114,11 @@ is listed on standard error, and the exit codes are as for `check`.
 | A last label between a number and a measure, as in `any one (3) days lost` | The label is paired as a count. | A comma before it |
 | A clause's number, as in `five per cent (4.2)`, when no line begins with 4.2 | It's paired as a rate. | `five per cent (Clause 4.2)` |
 | A wrong figure that stands as a label would: at the start of a line, in square brackets, with a point, or in its place in a list of three | It's left alone as a label. `--all` lists it. | The figure with its unit, as in `thirty days (30 days)` |
-| A looser pair, such as `ten dollars net ($12)`, `two copies (3)`, `500 (six hundred dollars)`, `(60c)`, `(R600)` or `(6 p.c.)`, a figure with no bracket, or a full stop, a footnote mark or a table's bar before the bracket | It isn't checked. | `ten dollars ($10) net`, with the bracket beside the words and a usual sign in it |
+| A looser pair, such as `ten dollars net ($12)`, `two copies (3)`, `500 (six hundred dollars)`, `(60c)`, `(R600)` or `(6 p.c.)`, a figure with no bracket, or a full stop, a footnote mark or a table's bar before the bracket | It isn't compared. `--strict` reports its words, if they're money or a rate. | `ten dollars ($10) net`, with the bracket beside the words and a usual sign in it |
 | A currency that's set apart from its words, as in `Euros, Ten (USD 10)` | Only the numbers are compared. | `Euros Ten` or `Euros: Ten` |
-| Another currency, as in `ten baht (THB 12)` | It isn't checked. | `ten (10) baht`, which checks the number |
+| Another currency, as in `ten baht (THB 12)` | It isn't compared. `--strict` reports the figure. | `ten (10) baht`, which checks the number |
 | A page number or a header within a pair | Only the words after it are compared, if there are any. | The wording without them |
-| No pairs at all | It passes. | Nothing, but see that the summary counts the pairs that you expect |
+| No pairs at all | It passes, unless `--strict` finds a problem. | Nothing, but see that the summary counts the pairs that you expect |
 
 ## How sure you can be
 
@@ -81,13 +131,19 @@ Proved, for every input on which the command doesn't crash:
   finding its currency among the words.
 - **Exit code.** Given a valid command line, it's 0 exactly when each wording that's named was read,
   its output was written, every pair that was found agrees, no bracket was found to be in doubt, and
-  no `[words]` was found without a figure. `check` judges all of the text that it read, and `fill` the
-  text that it printed. A wording with a NUL byte is never read. Finding the pairs and the doubts is
-  only tested, and so is whether a failure exits with 1 or 2.
+  no `[words]` was found without a figure. With `--strict`, no lone words may have been found either,
+  nor a lone figure that can't be read. `check` judges all of the text that it read, and `fill` the
+  text that it printed. A wording with a NUL byte is never read. Finding the pairs, the doubts and the
+  lone amounts is only tested, and so is whether a failure exits with 1 or 2.
+- **Strict.** `--strict` keeps every pair, doubt, blank and label that plain `check` finds, unchanged,
+  and passes nothing that plain `check` fails. The amounts that it finds in the rest don't overlap one
+  another, and pairing a certificate's fields loses none and uses none twice. It passes only if each
+  of them that's in words is in a pair that agrees. Finding and reading them, keeping them apart from
+  the pairs, and choosing a partner are only tested.
 - **Report.** Every pair that was found and doesn't agree is in the printed listing, with both of its
-  sides, and so is every doubt. In a disagreement, each side stands beside its own amount. How a side
-  is quoted and an amount is written, the positions and the summary are only tested, and so is that
-  two problems that read alike are both listed.
+  sides. So is every doubt, and every lone amount that's a problem. In a disagreement, each side
+  stands beside its own amount. How a side is quoted and an amount is written, the positions and the
+  summary are only tested, and so is that two problems that read alike are both listed.
 - **Filling.** `fill` replaces nothing but the markers of blanks: `[words]` in its three spellings,
   `●`, `[●]` and underscores, with any square brackets or backslashes of their own. Every other byte
   is printed as it was, in order. Telling a blank from bold italics, a bullet or a rule, choosing its
@@ -111,6 +167,10 @@ Only tested, by examples and on generated wordings:
 - A whole number in round brackets, just after an amount in words and on its line, passes only if
   it's the same number, a clause's, or a label in a list of three or more.
 - A `●` that begins a line is kept, after any line break or indent.
+- With `--strict`, each sum and rate is found once and read whole, through emphasis and line breaks,
+  and counts, dates and clause numbers aren't taken for them. A certificate's partners are those that
+  a plain model of the rules chooses.
 
 Finding pairs and labels in prose goes by rules of thumb, so an unusual wording can be missed.
-The known cases are under [Limits](#limits). A wording of 10 MB is checked in about 1.5 s and 600 MB.
+The known cases are under [Limits](#limits). A wording of 10 MB is checked in about 1.5 s and 600 MB,
+or 3 s with `--strict`.
