@@ -44,6 +44,9 @@ fn is_introduction(before: Term, term: Term, after: Term?) -> Bool {
   }
 }
 
+// The index of the term after it. The wording may end before the bracket is closed.
+pub fn Bracket.after(self, terms: [Term]) -> Int { min(@end + 1, terms.size) }
+
 pub fn Bracket.content(self, terms: [Term]) -> [Term] { terms[@first..@end] }
 
 // Returns none if the bracket holds something other than a figure.

@@ -57,8 +57,8 @@ pub fn find(terms: [Term], all: [Bracket], candidates: Map<Int, Candidate>) -> M
     if not labels.has(open) and not list_sizes.has(open) { continue }
 
     words = candidates.get(open) else continue
-    is_clause =
-      (references.has(open) and not words.is_counting) or has_subclause(terms[bracket.end + 1..])
+    is_clause = (references.has(open) and not words.is_counting)
+      or has_subclause(terms[bracket.after(terms)..])
     is_listed = list_sizes.get(open) is some(size) and size >= min_sure_list
     found[open] = if is_clause or is_listed or not stands_as_figure(terms, bracket, words) {
       :sure
@@ -169,7 +169,7 @@ fn looks_like_label(
   // A label has its item after it, and not a comma.
   opener = terms[bracket.open]
   next = terms.get(bracket.end + 1)
-  if follows_bullet_or_rule(terms, bracket) or has_subclause(terms[bracket.end + 1..]) {
+  if follows_bullet_or_rule(terms, bracket) or has_subclause(terms[bracket.after(terms)..]) {
     return true
   }
 

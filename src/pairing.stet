@@ -63,7 +63,7 @@ pub fn find(wording: Str) -> Findings {
   var findings = Findings {}
   for (bracket, pair) in take proposed {
     if found_labels.get(bracket.open) is some(label) {
-      span = span_of(all_terms[bracket.open..bracket.end + 1])
+      span = span_of(all_terms[bracket.open..bracket.after(all_terms)])
       if label == :unsure and pair.verdict() != :agrees {
         // A measure isn't in the pair's words, but it's quoted here, as in "thirty days".
         words = Span { ..pair.words.span, end: all_terms[bracket.open - 1].end }

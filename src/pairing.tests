@@ -238,3 +238,8 @@ test "other numbers before a bracket, and other words in it, are left alone" {
   )
   expect pairs(wording) == ""
 }
+
+test "a wording may end in the middle of a label" {
+  findings = find(each("Section four [000", "000.1 is ten (000.1"))
+  expect findings.pairs.is_empty() and findings.labels.size == 1
+}
