@@ -1,8 +1,9 @@
 # Notes
 
 ## Open questions
-- Is "the $500 package limit" a sum? A number that a measure follows is never lone, so it isn't
-  counted, though rule 10 would have it counted.
+- Should `fill` write a count that `check` would then take for a label, as the (2) in "(1) send two
+  ([figure]) copies (3) pay"? That figure wouldn't pair, and could make a wrong figure near it pass
+  as the list's next label. So the blank stays, and is reported.
 
 ## Rules that must always hold
 1. Words and figures are said to agree only if they're exactly the same amount. A cent is a
@@ -12,7 +13,8 @@
 3. When words and figures disagree, I'm shown both, and neither is changed.
 4. Emphasis marks and line breaks don't hide an amount or change its value, unless a break leaves a
    figure just as a label would stand.
-5. A filled blank says exactly what its figure says, and the rest of my wording is untouched.
+5. A filled blank says exactly what the other side of its pair says, and the rest of my wording is
+   untouched.
 6. The command never reports success while a pair disagrees or can't be read.
 7. Money that's written as "250.000", and so is refused, never agrees and never fills a blank.
 8. The command never reports success while a bracket is in doubt.
@@ -21,6 +23,8 @@
     doubt or as lone.
 11. With `--strict`, the command never reports success while words stand alone.
 12. `--strict` never drops or changes a pair, a doubt or a blank that plain `check` finds.
+13. The command never reports success while a `[figure]` is left.
+14. The rules for `[figure]` change no answer of `fill` or plain `check` on a wording that has none.
 
 ## Other rules
 Reading
@@ -91,7 +95,8 @@ Lone amounts, with `--strict`
   the longest amount that stands there, and is read, quoted and refused as a side of a pair is. An
   amount in a pair's remark is lone.
 - Counts, dates, clause numbers, labels, blanks and the words of a label in doubt are never lone. Nor
-  is a number that a measure follows.
+  is a number that a measure follows, unless it's a figure that its currency touches, as in "the $500
+  package limit".
 - "Pounds" is money even as a weight. "Won" and "real" are money only beside their country.
 - Lone words are a problem, and so is a lone figure that can't be read. Any other lone figure is
   listed only with `--all`. The summary counts them all.
@@ -121,8 +126,8 @@ Filling
 - A unit that's written beside the blank isn't repeated, and cents are then written as "and 25/100".
 - A blank stays if no words make its pair agree, if its sign has no one name ("¥" or "kr"), or if its
   figure is 10^36 or more. So do two blanks in one amount, but of two side by side the second is
-  filled. A blank for a figure is never filled. Words that run on into a blank, as in "ten thousand
-  and ____", are a part of its amount, and aren't written out again.
+  filled. Underscores in a figure's place are never filled. Words that run on into a blank, as in
+  "ten thousand and ____", are a part of its amount, and aren't written out again.
 - Underscores with no figure, or with just a number after which the sentence stops and no measure
   such as "days", are taken as a line for something else, such as a signature. `[words]` with no
   figure is reported.
@@ -131,3 +136,16 @@ Filling
 - Three underscores are bold italics if they touch a word, or if they and three more enclose a
   passage in one paragraph, as in `___(€5)___`.
 - The positions that `fill` reports are those in its output.
+
+Blanks for figures
+- The marker is `[figure]`, in small letters. Markdown's backslashes, as in `\[figure\]`, are a part
+  of it. One that's inside a tag or a link is reported too.
+- It pairs where a figure of its words' own kind would, if it's all that a round bracket holds. So
+  it has no words in "(EUR [figure])", "two copies ([figure])" or "Clause four ([figure])".
+- With words that can't be read, or that have a blank, it's one pair and one unfilled blank.
+- Nothing is rounded. It stays if the decimal would never end, as for "one-third", or if money has
+  more places than its currency, as "half a yen" has. "Fifty cents" names no one currency.
+- A number after a currency is a count if a unit or a measure goes with it, as in "ten dollars thirty
+  ([figure]) days". So it is before a plural, as in "in euros two ([figure]) times", unless the
+  currency can only be its own. "Any one package" is never the count.
+- It's filled only if `check` would then pair the figure and find that it agrees.
