@@ -81,7 +81,9 @@ These still go unnoticed:
 - Words in an unknown currency, such as "ten baht", and "won" or "real" without their country.
 - A number whose unit is missing, misspelled or set apart, as in `In words: Five Hundred Only`,
   `ten dolars`, `Euros, Ten` or a table with its currency in the heading.
-- A sum whose number a measure follows, as in `the $500 package limit`. Write `$500 per package`.
+- A sum with a space after its currency and a measure after its number, as in `the USD 500 package
+  limit`. It's taken for a count, as `in USD 30 days later` is. Write `the $500 package limit` or
+  `USD 500 per package`.
 
 ## Filling blanks
 

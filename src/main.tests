@@ -495,3 +495,17 @@ test "cued words that find no partner stay lone" with scenarios {
     }
   })
 }
+
+test "a figure that its sign touches is a sum before a measure" with scenarios {
+  with_tool(() => {
+    input = "Claims are subject to the $500 package limit, and are paid in USD 30 days later.\n"
+    expect run_command("check --strict --all", input: input) == CommandResult {
+      stdout: """
+        stdin:1:27: a figure stands alone
+          figure: $500 = 500.00 dollars
+        stdin: 0 pairs, 1 in figures alone
+
+        """,
+    }
+  })
+}

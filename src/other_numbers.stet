@@ -1,6 +1,7 @@
 // Finds the numbers that are no amount, even where a currency stands beside them.
 import ./currency { names }
 import ./figures
+import ./lone_figures
 import ./numbers
 import ./numerals
 import ./phrases
@@ -26,12 +27,29 @@ pub fn start(terms: [Term], at: Int) -> Int? {
 // As in "in euros ten days later". But "Packages" may head the field after a sum on a form.
 fn count_start(terms: [Term], measure: Int) -> Int? {
   first = try (digits_start(terms[..measure]) else words_start(terms[..measure]))
+  if is_in_touched_sum(terms, first) { return none }
+
   term = terms[measure]
   has_colon = terms.get(measure + 1)?.text == ":"
   could_be_heading =
     term.begins_field() or (has_colon and (term.casing != :lower or term.gap.starts_line()))
   follows_in = terms.get(first - 2)?.text == "in" and not term.starts_paragraph()
   if could_be_heading and not follows_in { none } else { first }
+}
+
+// Enough to reach the currency from the last digits of a figure with a slip in it.
+const max_slip_terms = 6
+
+// Whether the term at `at` is in a figure that its currency touches, as in "the $500 package limit"
+// or "$10, 000". The 120 in "$500, 120 days" isn't.
+fn is_in_touched_sum(terms: [Term], at: Int) -> Bool {
+  term = terms[at]
+  could_carry_on = term.gap is :nothing | :hyphen or is_later_group(term)
+  if term.meaning != :numeral or not could_carry_on { return false }
+
+  from = max(at - max_slip_terms, 0)
+  unit = from + (terms[from..at].find_last_where(near => near.is_any_currency()) else return false)
+  terms[unit + 1].gap == :nothing and lone_figures.end(terms, unit) is some(end) and at < end
 }
 
 // The 120 in "$500 120 days" could stand alone, so it isn't taken for a group of digits.

@@ -14,8 +14,21 @@ test "a number that a measure follows is no amount" {
   expect quoted(wording) == ""
 }
 
+test "a figure that its currency touches is a sum, though a measure follows it" {
+  sum = each("$500", "US$500", "Can$500", "USD500", "Rs.500", "€1.5 million", "£10 000", "500€")
+  expect quoted("the {sum}{each(" package", "\npackage", "-package", " day")} limit") == sum
+  expect quoted("the **$**500 package limit") == "$500"
+  expect quoted("the {each("$ 500", "USD 500", "USD\n500", "USD-500")} package limit") == ""
+}
+
+test "a measure doesn't hide a slip in a figure that its currency touches" {
+  sum = each("THB500", "$10, 000", "$1O0", "$-5", "$5-10")
+  expect quoted("the {sum} package limit") == "{sum}?"
+}
+
 test "a count doesn't take the sum before it" {
   expect quoted("$500 120 days later") == "$500"
+  expect quoted("$500, 120 days later") == "$500"
   expect quoted("ten dollars thirty days later") == "ten dollars"
   expect quoted("Euros One Hundred, ten days later") == "Euros One Hundred"
   expect quoted("Euros Ten thirty days later") == "Euros Ten"

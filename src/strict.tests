@@ -20,6 +20,7 @@ table Piece      | text: Str                     | words: Int | figures: Int | o
   misspelled     | "# milion euros"              | 1          | 0            | 0           | "?"
   sign           | "£@.25"                       | 0          | 1            | 0           | "GBP @.25"
   code           | "USD @ thousand"              | 0          | 1            | 0           | "USD @,000.00"
+  touched        | "the €@ package limit"        | 0          | 1            | 0           | "EUR @.00"
   code_last      | "@ EUR"                       | 0          | 1            | 0           | "EUR @.00"
   points         | "@ basis points"              | 0          | 1            | 0           | "@ bps"
   unknown        | "THB @"                       | 0          | 1            | 0           | "?"
