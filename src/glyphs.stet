@@ -17,6 +17,16 @@ pub const blank_markers: List<Text> = [
   `\[WORDS\]`,
 ]
 
+// A blank for a figure, with or without Markdown's backslashes.
+pub const figure_markers: List<Text> = ["[figure]", `\[figure\]`, `\[figure]`]
+
+// Such a blank is one glyph, which shows as its square bracket.
+pub fn Glyph.is_figure_marker(self) -> Bool { @char == '[' and @end > @start + 1 }
+
+pub fn figure_marker_size(rest: [u8]) -> Int? {
+  figure_markers.first_where(marker => rest.starts_with(marker))?.size
+}
+
 const emphasis_tags: List<Text> = ["b", "i", "u", "em", "strong", "mark", "ins", "code", "span"]
 
 const stand_ins: List<(Text, Char)> = [
@@ -122,6 +132,7 @@ fn stand_in(rest: [u8]) -> (Char, Int)? {
     return (blank, marker.size)
   }
 
+  if figure_marker_size(rest) is some(size) { return ('[', size) }
   if rest.starts_with("[●]") { return (blank, "[●]".size) }
   if (bracketed_line_size(rest, "[", "]") else bracketed_line_size(rest, `\[`, `\]`))
       is some(size) {

@@ -3,6 +3,7 @@ import ./amount { is_plain }
 import ./blanks
 import ./brackets { Bracket, Held }
 import ./drafting
+import ./figure_blanks
 import ./joints
 import ./labels { Candidate }
 import ./pair { Pair, Side, Span, side_of, span_of }
@@ -15,7 +16,7 @@ pub data Doubt { bracket: Span, words: Span }
 
 // Each list is in the order of the wording, except that a certificate's pairs come last.
 // - `labels`: the brackets that follow an amount in words, but were taken as labels beyond doubt.
-// - `stray_blanks`: the blanks that are marked for words, but have no figure.
+// - `stray_blanks`: the blanks that are marked for words or for a figure, but are in no pair.
 // - `lone_words` and `lone_figures`: the money and rates that are in no pair. Only `strict.find`
 //   looks for them.
 pub data Findings {
@@ -82,7 +83,8 @@ pub fn find(wording: Str) -> Findings {
     }
   }
 
-  findings.stray_blanks = blanks.stray(all_terms, findings.pairs)
+  findings.stray_blanks = blanks.stray(all_terms, findings.pairs) + figure_blanks.markers(wording)
+  findings.stray_blanks.sort_by(span => span.start)
   findings
 }
 

@@ -31,10 +31,7 @@ pub fn listing(file: Str, wording: Str, findings: Findings, lists_all: Bool) -> 
   })
 
   for span in findings.stray_blanks {
-    entries.push(Entry {
-      start: span.start,
-      text: "{quote(wording, span)} has no figure of its own",
-    })
+    entries.push(Entry { start: span.start, text: stray_text(wording, span) })
   }
 
   if lists_all {
@@ -119,6 +116,11 @@ pub fn summary(file: Str, findings: Findings) -> Text {
   "{printf.replace_control_chars(file)}: {parts.join(", ")}\n"
 }
 
+fn stray_text(wording: Str, span: Span) -> Text {
+  marker = quote(wording, span)
+  "{marker} has no {if glyphs.figure_markers.has(marker) { "words" } else { "figure" }} of its own"
+}
+
 fn doubt_text(wording: Str, doubt: Doubt) -> Text {
   "{quote(wording, doubt.bracket)} could be a label or the figure for \"{quote(wording, doubt.words)}\""
 }
@@ -175,7 +177,7 @@ fn quote_side(wording: Str, side: Side) -> Text {
 fn quote(wording: Str, span: Span) -> Text {
   var text = "", at = span.start
   while glyphs.next(wording, at) is some(glyph) and glyph.start < span.end {
-    if glyph.char == glyphs.blank {
+    if glyph.char == glyphs.blank or glyph.is_figure_marker() {
       text.add(wording[glyph.start..glyph.end])
     } else if not glyph.char.is_space() and glyph.char != '>' {
       text.push_char(glyph.char)

@@ -76,6 +76,8 @@ fn read_token(wording: Str, first: Glyph, gap: Gap) -> Token {
   if first.char == glyphs.blank {
     token.kind = :blank
     token.text = wording[first.start..first.end]
+  } else if first.is_figure_marker() {
+    token.text = "[figure]"
   } else if is_letter(first.char) {
     token.finish_word(wording)
   } else if first.char.is_digit() or is_leading_point(wording, first) {
