@@ -49,6 +49,14 @@ pub fn Bracket.after(self, terms: [Term]) -> Int { min(@end + 1, terms.size) }
 
 pub fn Bracket.content(self, terms: [Term]) -> [Term] { terms[@first..@end] }
 
+// Whether it's a round bracket with a blank for a figure in it, and nothing else.
+pub fn Bracket.holds_figure_marker(self, terms: [Term]) -> Bool {
+  terms[@open + 1..@end] is [only]
+    and only.is_figure_marker()
+    and terms[@open].text == "("
+    and terms.get(@end)?.text == ")"
+}
+
 // Returns none if the bracket holds something other than a figure.
 pub fn Bracket.figure(self, terms: [Term]) -> Held? {
   content = @content(terms)

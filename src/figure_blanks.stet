@@ -1,9 +1,112 @@
-// Finds the blanks that are marked for a figure.
+// Finds the blanks that are marked for a figure, and the words that each is for.
+import ./amount { Amount, Stated }
+import ./brackets { Bracket, Held }
 import ./glyphs
-import ./pair { Span }
+import ./joints
+import ./labels { Candidate }
+import ./pair { Pair, Side, Span, side_of, span_of }
+import ./pairing
+import ./phrases { Context }
+import ./ratio
+import ./terms { Term, begins_money }
+
+// Pairs "ten euros ([figure])" wherever a figure of the words' own kind would pair. There's a
+// candidate if that figure is a plain number, which could be a clause's.
+pub fn pair_at(terms: [Term], bracket: Bracket) -> (Pair, Candidate?)? {
+  if not bracket.holds_figure_marker(terms) { return none }
+
+  (words, candidate) = if qualified_words(terms, bracket) is some(side) {
+    (side, none)
+  } else {
+    try adjacent_words(terms, bracket)
+  }
+
+  figure = Side { span: span_of(bracket.content(terms)), stated: none }
+  (Pair { words, figure, has_figure_blank: true }, candidate)
+}
+
+// As in "ten dollars any one package ([figure])". In "ten dollars any one ([figure]) package", the
+// blank is for the count.
+fn qualified_words(terms: [Term], bracket: Bracket) -> Side? {
+  end = try joints.start_before(terms, bracket.open)
+  if terms[bracket.open - 1].is_number_word() { return none }
+
+  phrase = try phrases.ending_at(terms, end)
+  own = terms[phrase.first..end]
+  is_sum = own.any(term => term.is_unit()) and phrases.could_repeat(own, own)
+  if is_sum { side_of(own, phrase.stated) } else { none }
+}
+
+// As in "ten euros ([figure])", "ten ([figure]) per cent" or "ten days ([figure])".
+fn adjacent_words(terms: [Term], bracket: Bracket) -> (Side, Candidate?)? {
+  any_number = Held { stated: Stated { amount: Amount { value: ratio.of(0) } }, size: 1 }
+  end = try pairing.words_end(terms, bracket, any_number)
+  has_measure_before = terms[end].meaning is :measure(_)
+
+  // The figure after "ten dollars for any one package" isn't meant to be 1.
+  if has_measure_before and terms[end - 1].text == "one" and terms.get(end - 2)?.text == "any" {
+    return none
+  }
+
+  unit = bracket.shared_unit(terms, terms[end - 1], any_number.stated)
+  next = terms.get(if has_measure_before { end } else { bracket.end + 1 })
+  longest = try phrases.ending_at(terms, end, Context { unit })
+  is_count = terms[end - 1].is_number_word()
+    and terms[longest.first..end].any(term => term.is_unit())
+    and (unit is not none or is_for_count(terms, longest.first, next))
+  phrase = if is_count {
+    try phrases.ending_at(terms, end, Context { unit, is_count })
+  } else {
+    longest
+  }
+
+  own = terms[phrase.first..end]
+  words = side_of(own, phrase.stated, unit)
+  if own.any(term => term.is_unit()) { return (words, none) }
+
+  is_complete = end < bracket.open
+  is_counting = unit is not none or (not is_complete and next?.meaning is some(:measure(_)))
+  (
+    words,
+    Candidate {
+      first: phrase.first,
+      stated: phrase.stated,
+      is_counting,
+      is_complete,
+      is_dotted_sum: false,
+    },
+  )
+}
+
+// Whether the last number of what reads as a sum from `first` is instead a count of `next`, as in
+// "ten dollars thirty days later" or "in euros two times". A figure would show that by its unit.
+fn is_for_count(terms: [Term], first: Int, next: read Term?) -> Bool {
+  if terms[first].text == "won" and terms[first].casing == :lower { return true }
+
+  thing = next else return false
+  has_own_currency = begins_money(terms, first)
+  match thing.meaning {
+    :measure(_) => not (has_own_currency and thing.begins_field())
+    :word => not has_own_currency and not thing.begins_field() and could_be_plural(thing.text)
+    else => false
+  }
+}
+
+fn could_be_plural(word: Str) -> Bool {
+  word.size > "was".size
+    and word.ends_with("s")
+    and not word.ends_with("ss")
+    and word is not "plus" | "minus" | "this" | "towards"
+}
+
+// The markers that are in no pair, and so have no words to be filled from.
+pub fn stray(wording: Str, pairs: [Pair]) -> List<Span> {
+  paired = Set.of(pairs.filter(pair => pair.has_figure_blank).map(pair => pair.figure.span.start))
+  markers(wording).filter(marker => not paired.has(marker.start))
+}
 
 // It goes by the bytes, so that no tag or other markup can hide a marker.
-pub fn markers(wording: Str) -> List<Span> {
+fn markers(wording: Str) -> List<Span> {
   var found = List<Span>()
   for at, byte in wording.bytes {
     if byte is not '[' | '\\' { continue }

@@ -35,7 +35,7 @@ pub fn find(terms: [Term], all: [Bracket], candidates: Map<Int, Candidate>) -> M
   for bracket in all {
     candidate = candidates.get(bracket.open)
     previous = reference_at(terms, bracket, candidate, previous)
-    if plain_number(terms, bracket) is none { continue }
+    if plain_number(terms, bracket) is none and not bracket.holds_figure_marker(terms) { continue }
 
     if previous is not none { references.add(bracket.open) }
     words = candidate else continue
@@ -160,7 +160,8 @@ fn looks_like_label(
   words: Candidate,
   clause_numbers: Set<Text>,
 ) -> Bool {
-  number = plain_number(terms, bracket) else return false
+  // A blank has no number to go by.
+  number = plain_number(terms, bracket) else return has_subclause(terms[bracket.after(terms)..])
   if clause_numbers.has(number) { return true }
 
   (major, minor) = number.cut('.')

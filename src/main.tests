@@ -509,3 +509,38 @@ test "a figure that its sign touches is a sum before a measure" with scenarios {
     }
   })
 }
+
+test "each [figure] is reported, with its words if it has any" with scenarios {
+  with_tool(() => {
+    input = "Pay ten euros ([figure]) within thirty (30) days.\nThe premium is [figure].\n"
+    expect run_command("check", input: input) == CommandResult {
+      exit_code: 1,
+      stdout: """
+        stdin:1:5: a blank isn't filled
+          words:  ten euros = EUR 10.00
+          figure: [figure]
+        stdin:2:16: [figure] has no words of its own
+        stdin: 2 pairs, 1 agrees, 2 blanks unfilled
+
+        """,
+    }
+  })
+}
+
+test "words with a [figure] aren't lone" with scenarios {
+  with_tool(() => {
+    input = "Brokerage is fifteen per cent ([figure]), and the fee is two hundred pounds.\n"
+    expect run_command("check --strict", input: input) == CommandResult {
+      exit_code: 1,
+      stdout: """
+        stdin:1:14: a blank isn't filled
+          words:  fifteen per cent = 15%
+          figure: [figure]
+        stdin:1:58: words stand alone
+          words:  two hundred pounds = GBP 200.00
+        stdin: 1 pair, 1 blank unfilled, 1 in words alone
+
+        """,
+    }
+  })
+}

@@ -67,7 +67,8 @@ pub data Blank {
   could_be_bullet: Bool,
 }
 
-pub data Pair { words: Side, figure: Side, blank: Blank? = none }
+// If it `has_figure_blank`, its figure is just the marker `[figure]`.
+pub data Pair { words: Side, figure: Side, blank: Blank? = none, has_figure_blank: Bool = false }
 
 // Whether its blank, if it has one, spans just a blank's marker.
 pub spec fn Pair.is_faithful(self, wording: [u8]) -> Bool {
@@ -85,6 +86,8 @@ pub fn Pair.verdict(self) -> Verdict {
   claim (result == :agrees)
     == (@words_amount() is some(a) and @figure_amount() is some(b) and amount.is_same_amount(a, b))
 
+  if @has_figure_blank { return :blank }
+
   words = @words_amount() else return if @blank is none { :unreadable } else { :blank }
   figure = @figure_amount() else return :unreadable
   if amount.difference(words, figure) is some(difference) {
@@ -98,9 +101,9 @@ pub fn Pair.words_amount(self) -> Amount? { completed(try @words.stated, @readab
 
 pub fn Pair.figure_amount(self) -> Amount? { completed(try @readable_figure(), @words.stated) }
 
-// Returns none if the figure is malformed, or could be read in two ways.
+// Returns none if the figure is blank or malformed, or could be read in two ways.
 pub fn Pair.readable_figure(self) -> Stated? {
-  if @has_dotted_sum() { none } else { @figure.stated }
+  if @has_figure_blank or @has_dotted_sum() { none } else { @figure.stated }
 }
 
 // Whether its figure is money such as "EUR 250.000", which may be 250 euros or 250,000.

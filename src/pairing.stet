@@ -55,6 +55,9 @@ pub fn find(wording: Str) -> Findings {
     if words_then_figure(all_terms, bracket) is some((pair, candidate)) {
       proposed.push((bracket, pair))
       candidates[bracket.open] = candidate
+    } else if figure_blanks.pair_at(all_terms, bracket) is some((pair, candidate)) {
+      proposed.push((bracket, pair))
+      if candidate is some(plain) { candidates[bracket.open] = plain }
     } else if other_pair(all_terms, bracket) is some(pair) {
       proposed.push((bracket, pair))
     }
@@ -64,6 +67,8 @@ pub fn find(wording: Str) -> Findings {
   var findings = Findings {}
   for (bracket, pair) in take proposed {
     if found_labels.get(bracket.open) is some(label) {
+      if pair.has_figure_blank { continue }  // Its marker is reported as stray.
+
       span = span_of(all_terms[bracket.open..bracket.after(all_terms)])
       if label == :unsure and pair.verdict() != :agrees {
         // A measure isn't in the pair's words, but it's quoted here, as in "thirty days".
@@ -83,7 +88,8 @@ pub fn find(wording: Str) -> Findings {
     }
   }
 
-  findings.stray_blanks = blanks.stray(all_terms, findings.pairs) + figure_blanks.markers(wording)
+  findings.stray_blanks =
+    blanks.stray(all_terms, findings.pairs) + figure_blanks.stray(wording, findings.pairs)
   findings.stray_blanks.sort_by(span => span.start)
   findings
 }
@@ -192,7 +198,7 @@ fn figure_terms(terms: [Term], bracket: Bracket, held: Held) -> [Term] {
 
 // Returns where the words would end, after stepping back over what may stand before the bracket.
 // Returns none if the two count different things, as in "one year (12 months)".
-fn words_end(terms: [Term], bracket: Bracket, held: Held) -> Int? {
+pub fn words_end(terms: [Term], bracket: Bracket, held: Held) -> Int? {
   var end = bracket.open
   if (try terms.get(end - 1)).meaning is :measure(measure) {
     is_same_measure = is_plain(held.stated) and (held.measure else measure) == measure

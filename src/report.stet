@@ -158,9 +158,11 @@ fn both_sides(wording: Str, pair: Pair) -> Text {
         == "  words:  {quote_side(wording, pair.words)} = {spelled.show()}\n  figure: {quote_side(wording, pair.figure)} = {written.show()}"
   }
 
+  are_words_blank = pair.blank is not none and pair.words_amount() is none
   words = quote_side(wording, pair.words)
-    + if pair.verdict() == :blank { "" } else { reading(pair.words_amount()) }
-  figure = quote_side(wording, pair.figure) + reading(pair.figure_amount())
+    + if are_words_blank { "" } else { reading(pair.words_amount()) }
+  figure = quote_side(wording, pair.figure)
+    + if pair.has_figure_blank { "" } else { reading(pair.figure_amount()) }
   "  words:  {words}\n  figure: {figure}"
 }
 

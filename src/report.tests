@@ -86,13 +86,17 @@ test "the report matches a model, however the wording is laid out" (
     """
 }
 
-table Line  | text: Str          | problem: Str {
-  agreeing  | "two (2) days"     | ""
-  differing | "ten (11) days"    | "words and figure disagree in value\n  words:  ten = 10\n  figure: 11 = 11"
-  reversed  | "€5 (five pounds)" | "words and figure disagree in currency\n  words:  five pounds = GBP 5.00\n  figure: €5 = EUR 5.00"
-  malformed | "one euro (€1O)"   | "words and figure can't be compared\n  words:  one euro = EUR 1.00\n  figure: €1O (can't be read)"
-  unfilled  | "[words] (5%)"     | "a blank isn't filled\n  words:  [words]\n  figure: 5% = 5%"
-  stray     | "[words] later"    | "[words] has no figure of its own"
+table Line  | text: Str                | problem: Str {
+  agreeing  | "two (2) days"           | ""
+  differing | "ten (11) days"          | "words and figure disagree in value\n  words:  ten = 10\n  figure: 11 = 11"
+  reversed  | "€5 (five pounds)"       | "words and figure disagree in currency\n  words:  five pounds = GBP 5.00\n  figure: €5 = EUR 5.00"
+  malformed | "one euro (€1O)"         | "words and figure can't be compared\n  words:  one euro = EUR 1.00\n  figure: €1O (can't be read)"
+  unfilled  | "[words] (5%)"           | "a blank isn't filled\n  words:  [words]\n  figure: 5% = 5%"
+  stray     | "[words] later"          | "[words] has no figure of its own"
+  no_figure | "a euro ([figure])"      | "a blank isn't filled\n  words:  a euro = EUR 1.00\n  figure: [figure]"
+  garbled   | "fourty ([figure]) days" | "a blank isn't filled\n  words:  fourty (can't be read)\n  figure: [figure]"
+  neither   | "[words] ([figure])"     | "a blank isn't filled\n  words:  [words]\n  figure: [figure]"
+  no_words  | "[figure] later"         | "[figure] has no words of its own"
 }
 
 // The claim on `listing` would be met if two problems that read alike were listed only once.

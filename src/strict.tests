@@ -28,6 +28,7 @@ table Piece      | text: Str                     | words: Int | figures: Int | o
   restated       | "@% (# per cent)"             | 0          | 0            | 2           | ""
   remarked       | "# euros (€@ or else £@)"     | 0          | 1            | 2           | "GBP @.00"
   blank          | "[words] (€@)"                | 0          | 0            | 2           | ""
+  figure_blank   | "# euros ([figure])"          | 0          | 0            | 2           | ""
   count          | "# copies"                    | 0          | 0            | 0           | ""
   measured       | "in euros # days later"       | 0          | 0            | 0           | ""
   date           | "in USD 8 January 2027"       | 0          | 0            | 0           | ""
@@ -71,7 +72,7 @@ test "each amount in a wording is found once and read whole, however it's laid o
   expect (wording, readings(found.lone_figures)) == (wording, figures)
   expect (wording, accounted(found).size) == (wording, words.size + figures.size + others)
   expect found.is_clean()
-    == (words.is_empty() and not figures.has("?") and not wording.contains("[words]"))
+    == (words.is_empty() and not figures.has("?") and not wording.contains("["))
 }
 
 fn readings(sides: [pair.Side]) -> List<Text> {
@@ -83,7 +84,7 @@ const soup: List<Text> = [
   "euros", "Euros", "US Dollars", "dollars", "USD", "$", "THB", "cents", "per cent", "%", "won",
   "Jamaican", "Canadian", "5", "500", "4.2", "1,000", "50/100", "m", "days", "Clause", "May",
   "____", "(", ")", "[", "]", ",", ".", ":", "-", "\n", "\n\n", "say", "in figures", "(€5)", "(2)",
-  "(ten)",
+  "(ten)", "([figure])", "[figure]",
 ]
 
 type Ingredient = Int where 0 <= it < soup.size

@@ -89,6 +89,8 @@ pub fn Term.begins_field(self) -> Bool { @gap.starts_line() and @casing != :lowe
 // Whether it's a blank that can only be meant for words. A line may be for a name or a signature.
 pub fn Term.is_marker(self) -> Bool { @meaning == :blank and glyphs.blank_markers.has(@text) }
 
+pub fn Term.is_figure_marker(self) -> Bool { @text == "[figure]" }
+
 // Mends "thou-sand", but leaves "twenty-five" as two words.
 fn join_broken_words(take pieces: List<Token>) -> List<Token> {
   claim every token in result { token.kind != :blank or (old pieces).has(token) }
