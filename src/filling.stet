@@ -1,14 +1,15 @@
-// Fills each blank with the words for its figure.
+// Fills each blank with the words for its figure, or the figure for its words.
 import ./glyphs
 import ./pair { Blank, Pair, Span }
 import ./pairing
 import ./spelling
 import ./terms { Casing }
+import ./writing
 
-// The words that take the place of a span.
-data Filling { span: Span, words: Text }
+// The words or the figure that take the place of a span.
+data Filling { span: Span, text: Text, is_figure: Bool = false }
 
-// A blank is left as it is if it could be a bullet, or if no words would make its pair agree.
+// A blank is left as it is if it could be a bullet, or if nothing would make its pair agree.
 pub fn fill(wording: Str) -> Text {
   // The result is the wording with its fillings spliced in, and every other byte kept.
   claim is_spliced(result.bytes, wording.bytes, fillings_of(wording))
@@ -35,19 +36,45 @@ fn fillings_of(wording: Str) -> List<Filling> {
     any pair in pairing.find(wording).pairs {
       pair.blank is some(blank)
         and filling.span == blank.span
-        and reads_back(wording, blank, filling.words)
+        and reads_back(wording, blank, filling.text)
     }
   }
 
-  pairing.find(wording).pairs.filter_map(pair => filling_for(wording, pair))
+  drafts = pairing.find(wording).pairs.filter_map(pair => if pair.has_figure_blank {
+    figure_filling(pair)
+  } else {
+    words_filling(wording, pair)
+  })
+
+  if drafts.any(draft => draft.is_figure) { confirmed(wording, drafts) } else { drafts }
 }
 
-fn filling_for(wording: Str, pair: Pair) -> Filling? {
+fn figure_filling(pair: Pair) -> Filling? {
+  Filling { span: pair.figure.span, text: try writing.figure_for(pair.words), is_figure: true }
+}
+
+// Leaves out each figure that isn't read back as the figure of a pair that agrees. That takes the
+// whole wording, since a list could take a count for its next label.
+fn confirmed(wording: Str, drafts: [Filling]) -> List<Filling> {
+  agreeing = pairing.find(splice(wording, drafts)).pairs.filter(pair => pair.verdict() == :agrees)
+  figures = Set.of(agreeing.map(pair => pair.figure.span))
+  var kept = List<Filling>(), growth = 0
+  for draft in drafts {
+    start = draft.span.start + growth
+    place = Span { start, end: start + draft.text.size }
+    if not draft.is_figure or figures.has(place) { kept.push(draft) }
+    growth = place.end - draft.span.end
+  }
+
+  kept
+}
+
+fn words_filling(wording: Str, pair: Pair) -> Filling? {
   // Only a blank is ever replaced, and only by words that have been read back.
   claim if result is some(filling) {
     pair.blank is some(blank)
       and filling.span == blank.span
-      and reads_back(wording, blank, filling.words)
+      and reads_back(wording, blank, filling.text)
   }
 
   // Nothing is guessed from a figure such as "EUR 250.000".
@@ -66,7 +93,7 @@ fn filling_for(wording: Str, pair: Pair) -> Filling? {
   for choice in choices {
     words = spelling.in_casing(choice, casing_of(wording[blank.span.start..blank.span.end]))
     spaced = with_spaces(wording, blank.span, words)
-    if reads_back(wording, blank, spaced) { return Filling { span: blank.span, words: spaced } }
+    if reads_back(wording, blank, spaced) { return Filling { span: blank.span, text: spaced } }
   }
 
   none
@@ -113,7 +140,7 @@ spec fn spliced(wording: [u8], fillings: [Filling]) -> [u8] {
   earlier = fillings[..fillings.size - 1]
   spliced(wording, earlier)
     + (wording.slice(end_of(earlier), last.span.start) else [])
-    + last.words.bytes
+    + last.text.bytes
 }
 
 // Whether the fillings are in order and don't overlap, and `filled` is the wording with each in the
@@ -135,7 +162,7 @@ fn splice(wording: Str, fillings: [Filling]) -> Text {
     invariant filled.bytes == spliced(wording.bytes, fillings[..at])
 
     filled.add(wording[kept_from..filling.span.start])
-    filled.add(filling.words)
+    filled.add(filling.text)
     kept_from = filling.span.end
   }
 

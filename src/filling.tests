@@ -231,3 +231,30 @@ test "whichever words of an amount are blank, what's filled reads as that amount
       == (filled, [(0, :agrees)])
   }
 }
+
+test "a figure replaces just its marker, among blanks for words" {
+  expect fill("[words] (€1), ten euros ( **[figure]** ), ____ (2) days, six ([figure]) days\r\n")
+    == "one euro (€1), ten euros ( **EUR 10.00** ), two (2) days, six (6) days\r\n"
+  expect fill(`ten euros \(\[figure\]\), two (\[figure]) days`)
+    == `ten euros \(EUR 10.00\), two (2) days`
+}
+
+test "a figure is filled among a list's labels" {
+  list = "(1) Send two ([figure]) copies.\n(2) Pay in three ([figure]) days."
+  expect fill(list) == "(1) Send two (2) copies.\n(2) Pay in three (3) days."
+}
+
+test "a figure stays blank if it wouldn't be read back as its words, and the others are filled" {
+  wording = each(
+    "one point one two five ([figure]) euros",  // 1.125 could be over a thousand.
+    "one-half ([figure]) cent",                 // 0.5 would be fifty cents.
+    "thirty days\n([figure]) Notice",
+    "(1) send two ([figure]) copies and ten (3) originals",
+    "Clause four ([figure])",
+    "[words] ([figure])",
+    "ten dollars ($____)",
+    "ten dollars (____)",
+  )
+  expect fill("a euro ([figure]). {wording}. a euro ([figure])")
+    == "a euro (EUR 1.00). {wording}. a euro (EUR 1.00)"
+}

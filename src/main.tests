@@ -544,3 +544,83 @@ test "words with a [figure] aren't lone" with scenarios {
     }
   })
 }
+
+test "fill writes the figure for a sum" with scenarios {
+  with_tool(() => {
+    input = """
+      The limit is **Two Million Five Hundred
+      Thousand US Dollars** ([figure]) any one vessel.
+      Pay ten thousand euros and five cents ([figure]), five hundred yen ([figure]) or Pounds Sterling Ninety Only (*[figure]*).
+      The deductible is five hundred dollars each and every loss ([figure]).
+
+      """
+    expect run_command("fill", input: input) == CommandResult {
+      stdout: """
+        The limit is **Two Million Five Hundred
+        Thousand US Dollars** (USD 2,500,000.00) any one vessel.
+        Pay ten thousand euros and five cents (EUR 10,000.05), five hundred yen (JPY 500) or Pounds Sterling Ninety Only (*GBP 90.00*).
+        The deductible is five hundred dollars each and every loss ($500.00).
+
+        """,
+    }
+  })
+}
+
+test "fill writes the figure for a rate" with scenarios {
+  with_tool(() => {
+    input = """
+      Brokerage is twelve and a half per cent ([figure]), and the rate is one-quarter of one per cent ([figure]).
+      War risks cost two per mille ([figure]), plus fifty basis points ([figure]). Add ten ([figure]) per cent.
+
+      """
+    expect run_command("fill", input: input) == CommandResult {
+      stdout: """
+        Brokerage is twelve and a half per cent (12.5%), and the rate is one-quarter of one per cent (0.25%).
+        War risks cost two per mille (2‰), plus fifty basis points (50 bps). Add ten (10) per cent.
+
+        """,
+    }
+  })
+}
+
+test "fill writes counts and words in one go" with scenarios {
+  with_tool(() => {
+    write_file(
+      "wording.md",
+      "Ship one thousand two hundred ([figure]) cartons within thirty ([figure]) days, for [words] (EUR 750).\n",
+    )
+    expect run_command("fill wording.md") == CommandResult {
+      stdout: "Ship one thousand two hundred (1,200) cartons within thirty (30) days, for seven hundred and fifty euros (EUR 750).\n",
+    }
+  })
+}
+
+test "a [figure] that can't be filled stays, and is reported" with scenarios {
+  with_tool(() => {
+    input = """
+      Pay ten dinars ([figure]), fourty euros ([figure]) and twenty euros ([figure]).
+      The fee is ten dollars ($____).
+
+      """
+    expect run_command("fill", input: input) == CommandResult {
+      exit_code: 1,
+      stdout: """
+        Pay ten dinars ([figure]), fourty euros ([figure]) and twenty euros (EUR 20.00).
+        The fee is ten dollars ($____).
+
+        """,
+      stderr: """
+        stdin:1:5: a blank isn't filled
+          words:  ten dinars = 10.000 dinars
+          figure: [figure]
+        stdin:1:28: a blank isn't filled
+          words:  fourty euros (can't be read)
+          figure: [figure]
+        stdin:2:12: words and figure can't be compared
+          words:  ten dollars = 10.00 dollars
+          figure: $____ (can't be read)
+
+        """,
+    }
+  })
+}
