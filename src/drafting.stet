@@ -92,9 +92,9 @@ fn leads_up_to_round(content: [Term], after: [Term]) -> Bool {
 
   held = after[round + 1..].first_items(max_side_terms)
   not (content.any(is_numeral) and after[..round].any(is_number))
-    and held.first_where(term => is_number(term) or term.meaning == :blank or term.text == ")")
+    and held.first_where(term => is_number(term) or is_any_blank(term) or term.text == ")")
       is some(first)
-    and (first.meaning == :blank or are_counterparts(content, first))
+    and (is_any_blank(first) or are_counterparts(content, first))
 }
 
 // Whether one is in words and the other in figures.
@@ -117,6 +117,8 @@ fn is_plain_part(term: Term) -> Bool {
 }
 
 fn is_number(term: Term) -> Bool { term.is_number_word() or is_numeral(term) }
+
+fn is_any_blank(term: Term) -> Bool { term.meaning == :blank or term.is_figure_marker() }
 
 fn is_numeral(term: Term) -> Bool { term.meaning == :numeral }
 

@@ -176,6 +176,8 @@ table Piece | text: Str {
   space     | " "
   newline   | "\n"
   bold      | "**"
+  to_figure | " ([figure])"
+  bare      | "[figure]"
 }
 
 fn disagreements(wording: Str) -> Int {
@@ -185,6 +187,13 @@ fn disagreements(wording: Str) -> Int {
 test "filling neither makes a disagreement nor hides one" (pieces: List<Piece>) {
   wording = pieces.map(piece => piece.text).join("")
   expect disagreements(fill(wording)) == disagreements(wording)
+}
+
+test "each [figure] is filled or reported" (pieces: List<Piece>) {
+  filled = fill(pieces.map(piece => piece.text).join(""))
+  listing = report.listing("", filled, pairing.find(filled), lists_all: false)
+  reported = listing.count("figure: [figure]\n") + listing.count(" [figure] has no words")
+  expect (filled, reported) == (filled, filled.count("[figure]"))
 }
 
 test "the currency before a blank is the blank's, and not the last bracket's" {
@@ -257,4 +266,15 @@ test "a figure stays blank if it wouldn't be read back as its words, and the oth
   )
   expect fill("a euro ([figure]). {wording}. a euro ([figure])")
     == "a euro (EUR 1.00). {wording}. a euro (EUR 1.00)"
+}
+
+test "a draft's square brackets or a highlight don't hide a figure's words" {
+  (wording, figure) = each(
+    ("[ten] euros (#)", "EUR 10.00"),
+    ("[ten euros] (#)", "EUR 10.00"),
+    ("twenty [five] (#) days", "25"),
+    (`ten euros ([#]{.mark})`, "EUR 10.00"),
+    (`twenty [five euros (#)]{.underline}`, "EUR 25.00"),
+  )
+  expect fill(wording.replace("#", each("[figure]", `\[figure\]`))) == wording.replace("#", figure)
 }

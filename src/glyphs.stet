@@ -225,9 +225,7 @@ fn markup_size(wording: [u8], at: Int) -> Int? {
   match rest[0] {
     '<' => emphasis_tag_size(rest)
     ']' => span_end_size(rest)
-    '['
-      if rest[1..].find_in(square_brackets) is some(end)
-        and span_end_size(rest[end + 1..]) is not none => 1
+    '[' if next_square(rest) is some(end) and span_end_size(rest[end..]) is not none => 1
     '=' if is_highlight(wording, at) => 2
     else => none
   }
@@ -235,6 +233,16 @@ fn markup_size(wording: [u8], at: Int) -> Int? {
 
 const square_brackets = ascii_set("[]")
 const angle_brackets = ascii_set("<>")
+
+// The next square bracket after the first byte, apart from those of a blank for a figure.
+fn next_square(rest: [u8]) -> Int? {
+  var from = 1
+  loop {
+    at = from + (try rest[from..].find_in(square_brackets))
+    start = if rest[at - 1] == '\\' { at - 1 } else { at }
+    from = start + (figure_marker_size(rest[start..]) else return at)
+  }
+}
 
 fn emphasis_tag_size(rest: [u8]) -> Int? {
   end = 1 + (try rest[1..].find_in(angle_brackets))

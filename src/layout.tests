@@ -1,4 +1,5 @@
 // Emphasis marks and line breaks don't hide an amount or change its value, whatever its form.
+import ./filling
 import ./pairing
 import ./report
 import ./spelling
@@ -120,6 +121,31 @@ test "no layout hides an amount or changes it" (count: Count, has_slip: Bool, la
       )
       expect (wording, found) == (wording, [expected])
     }
+  }
+}
+
+// W stands for a number in words, and N for the same in figures.
+table Blank      | text: Str                                  | figure: Str {
+  count          | "W ([figure]) days"                        | "N"
+  capital_count  | "W ([figure]) Business Days"               | "N"
+  thousands      | "W thousand ([figure]) cartons"            | "N,000"
+  measured       | "W days ([figure]), or"                    | "N"
+  rate           | "W and one-half per cent ([figure])"       | "N.5%"
+  shared_rate    | "W ([figure]) per cent"                    | "N"
+  points         | "W basis points per annum ([figure])"      | "N bps"
+  cheque         | "W and 50/100 dollars ([figure])"          | "$N.50"
+  currency_first | "US Dollars W thousand ([figure])"         | "USD N,000.00"
+  qualified      | "W million yen any one package ([figure])" | "JPY N,000,000"
+}
+
+test "no layout hides a blank for a figure, or changes what fills it" (
+  count: Count,
+  layout: Layout,
+) {
+  for blank in Blank.all {
+    wording = layout.apply(blank.text.replace("W", report.say(count))).0
+    expected = wording.replace("[figure]", blank.figure.replace("N", "{count}"))
+    expect filling.fill(wording) == expected
   }
 }
 

@@ -1,4 +1,7 @@
+import ./currency { Currency }
+import ./filling
 import ./pairing
+import ./report
 
 // The figure for a marker in the place of #, or after the words.
 fn written(words: Str) -> Text? {
@@ -32,4 +35,40 @@ test written {
   "one-eighth of a dollar"              => none
   "thirty-three and one-third per cent" => none
   "two-thirds"                          => none
+}
+
+type Units = Int where 0 <= it < 90_000_000_000_000
+
+// The model counts in a currency's smallest unit, and has its own words.
+table Money | major: Str       | minor: Str | prefix: Str | parts: Int | places: Size {
+  us        | "US dollars"     | "cents"    | "USD "      | 100        | 2
+  dollars   | "dollars"        | "cents"    | "$"         | 100        | 2
+  british   | "pounds"         | "pence"    | "GBP "      | 100        | 2
+  kuwaiti   | "Kuwaiti dinars" | "fils"     | "KWD "      | 1000       | 3
+  japanese  | "yen"            | ""         | "JPY "      | 1          | 0
+}
+
+test "what's filled matches a model" (sums: List<(Money, Units)>) {
+  var wording = "", expected = ""
+  for (money, units) in sums {
+    (major, minor) = (units / money.parts, units % money.parts)
+    var words = "{report.say(major)} {money.major}", figure = money.prefix + major.with_commas()
+    if minor > 0 { words.add(" and {report.say(minor)} {money.minor}") }
+    if money.places > 0 { figure.add(".{minor.zero_pad(money.places)}") }
+
+    wording.add("Pay {words} ([figure]) for {report.say(units)} ([figure]) tons.\n")
+    expected.add("Pay {words} ({figure}) for {report.say(units)} ({units.with_commas()}) tons.\n")
+  }
+
+  expect filling.fill(wording) == expected
+  expect pairing.find(expected).is_clean()
+}
+
+test "each currency is filled with its own code" {
+  for currency in Currency.all {
+    figure = "{currency.code()} 125"
+      + if currency.places > 0 { "." + "0".repeat(currency.places) } else { "" }
+    words = "{currency.code()} One Hundred and Twenty-Five"
+    expect filling.fill("{words} ([figure])") == "{words} ({figure})"
+  }
 }
