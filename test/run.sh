@@ -65,8 +65,26 @@ has_line out 'long:85001:1: words stand alone'
 has_line out 'long: 170,000 pairs, 170,000 agree, 1 in words alone, 85,000 in figures alone'
 
 for piece in 'first euros ' 'a USD ' 'one euro ' 'euros one ' '$1 ' '1 USD ' '1 ' '1O' 'one and ' \
-  'million ' 'one days ' 'dollars $' '[one] euro ' ': ' 'say one euro in figures $1 '; do
+  'million ' 'one days ' 'dollars $' '[one] euro ' ': ' 'say one euro in figures $1 ' '$1 days '; do
   { printf 'USD '; yes "$piece" | tr -d '\n' | head -c 1000000; echo ' euros. Pay six per cent'; } > odd
   run 1 check --strict odd
   has_line out '  words:  six per cent = 6%'
+done
+
+# 10 MB of blanks for figures, with one at its very end that can't be filled.
+yes '(1) A limit of **two million US dollars** ([figure]), with notice in thirty ([figure]) days of loss.' |
+  head -n 100000 > long
+echo 'ten dinars ([figure])' >> long
+run 1 fill long
+has_line out '(1) A limit of **two million US dollars** (USD 2,000,000.00), with notice in thirty (30) days of loss.'
+has_line err "long:100001:1: a blank isn't filled"
+mv out filled
+run 1 check filled
+has_line out 'filled: 200,001 pairs, 200,000 agree, 1 blank unfilled'
+
+for piece in '[figure]' '[figure' '[\[figure\]' '([figure])' 'two ([figure]) ' '(1) two ([figure]) ' \
+  '[one] euro ([figure]) '; do
+  { printf '['; yes "$piece" | tr -d '\n' | head -c 1000000; echo ' [figure]. Pay six euros ([figure])'; } > odd
+  run 1 fill odd
+  [ "$(tail -c 21 out)" = 'six euros (EUR 6.00)' ] || { echo "$piece: got $(tail -c 40 out)"; exit 1; }
 done
