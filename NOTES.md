@@ -143,6 +143,8 @@ Blanks for figures
 - It pairs where a figure of its words' own kind would, if it's all that a round bracket holds. So
   it has no words in "(EUR [figure])", "two copies ([figure])" or "Clause four ([figure])".
 - With words that can't be read, or that have a blank, it's one pair and one unfilled blank.
+- Words that carry on from a scale or a currency whose number can't be read, as "Fve Hundred and Ten
+  Euros" do, can't be read either.
 - Nothing is rounded. It stays if the decimal would never end, as for "one-third", or if money has
   more places than its currency, as "half a yen" has. "Fifty cents" names no one currency.
 - A number after a currency is a count if a unit or a measure goes with it, as in "ten dollars thirty

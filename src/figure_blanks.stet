@@ -4,9 +4,10 @@ import ./brackets { Bracket, Held }
 import ./glyphs
 import ./joints
 import ./labels { Candidate }
+import ./numbers { without_last }
 import ./pair { Pair, Side, Span, side_of, span_of }
 import ./pairing
-import ./phrases { Context }
+import ./phrases { Context, Phrase }
 import ./ratio
 import ./terms { Term, begins_money }
 
@@ -31,7 +32,7 @@ fn qualified_words(terms: [Term], bracket: Bracket) -> Side? {
   end = try joints.start_before(terms, bracket.open)
   if terms[bracket.open - 1].is_number_word() { return none }
 
-  phrase = try phrases.ending_at(terms, end)
+  phrase = with_any_slip(terms, try phrases.ending_at(terms, end))
   own = terms[phrase.first..end]
   is_sum = own.any(term => term.is_unit()) and phrases.could_repeat(own, own)
   if is_sum { side_of(own, phrase.stated) } else { none }
@@ -57,7 +58,7 @@ fn adjacent_words(terms: [Term], bracket: Bracket) -> (Side, Candidate?)? {
   phrase = if is_count {
     try phrases.ending_at(terms, end, Context { unit, is_count })
   } else {
-    longest
+    with_any_slip(terms, longest)
   }
 
   own = terms[phrase.first..end]
@@ -76,6 +77,22 @@ fn adjacent_words(terms: [Term], bracket: Bracket) -> (Side, Candidate?)? {
       is_dotted_sum: false,
     },
   )
+}
+
+// What can be read of "Fve Hundred and Ten Euros" or "fve pounds and ten pence" is only a part of
+// it. A figure would show that by disagreeing, but a blank would be filled with the part.
+fn with_any_slip(terms: [Term], phrase: Phrase) -> Phrase {
+  before = without_last(without_last(terms[..phrase.first], "and"), ",")
+  could_lead = match before.last()?.meaning {
+    some(:scale(_)) => terms.get(before.size - 2)?.text is not some("per" | ")")
+    some(:currency(_)) => phrase.stated?.form is some(:minor(_))
+    else => false
+  }
+
+  if not could_lead or terms[phrase.first].starts_paragraph() { return phrase }
+
+  earlier = phrases.ending_at(terms, before.size) else return phrase
+  if earlier.stated is none { earlier } else { phrase }
 }
 
 // Whether the last number of what reads as a sum from `first` is instead a count of `next`, as in

@@ -92,3 +92,17 @@ test "a marker has no words where a figure would have none, or where it isn't al
 test "a clause's number isn't paired with a marker" {
   expect words_for(each("Clause four #", "Clauses four # and five #", "under four #(a)")) == ""
 }
+
+test "the end of words with a slip in them isn't taken for the whole" {
+  words = each(
+    "Fve Hundred and Ten Euros #",
+    "Two Thousand Fve Hundred and Ten # days",
+    "fve thousand, two hundred euros each loss #",
+    "fve pounds and ten pence #",
+  )
+  expect words_for(words) == "?"
+
+  before =
+    each("between one thousand and", "per thousand,", "$2 million and", "five (5) million and")
+  expect words_for("{before} two thousand euros #").ends_with("EUR 2,000.00")
+}
