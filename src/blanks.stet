@@ -15,6 +15,11 @@ pub fn noted(take pair: Pair, wording: Str, terms: [Term], bracket: Bracket) -> 
     }
   }
 
+  claim if result is some(kept) {
+    kept.figure.span == (old pair).figure.span
+      and kept.has_figure_blank == (old pair).has_figure_blank
+  }
+
   first = index_at(terms, pair.words.span.start)
   words = terms[first..index_at(terms, pair.words.span.end)]
   at = words.find_last_where(term => term.meaning == :blank) else return pair

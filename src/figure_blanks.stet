@@ -5,7 +5,7 @@ import ./glyphs
 import ./joints
 import ./labels { Candidate }
 import ./numbers { without_last }
-import ./pair { Pair, Side, Span, side_of, span_of }
+import ./pair { Pair, Side, Span, side_of }
 import ./pairing
 import ./phrases { Context, Phrase }
 import ./ratio
@@ -13,7 +13,9 @@ import ./terms { Term, begins_money }
 
 // Pairs "ten euros ([figure])" wherever a figure of the words' own kind would pair. There's a
 // candidate if that figure is a plain number, which could be a clause's.
-pub fn pair_at(terms: [Term], bracket: Bracket) -> (Pair, Candidate?)? {
+pub fn pair_at(wording: Str, terms: [Term], bracket: Bracket) -> (Pair, Candidate?)? {
+  claim if result is some((pair, _)) { pair.blank is none and pair.is_faithful(wording) }
+
   if not bracket.holds_figure_marker(terms) { return none }
 
   (words, candidate) = if qualified_words(terms, bracket) is some(side) {
@@ -22,7 +24,7 @@ pub fn pair_at(terms: [Term], bracket: Bracket) -> (Pair, Candidate?)? {
     try adjacent_words(terms, bracket)
   }
 
-  figure = Side { span: span_of(bracket.content(terms)), stated: none }
+  figure = Side { span: try marker_at(wording, terms[bracket.open + 1].start), stated: none }
   (Pair { words, figure, has_figure_blank: true }, candidate)
 }
 
@@ -118,20 +120,34 @@ fn could_be_plural(word: Str) -> Bool {
 
 // The markers that are in no pair, and so have no words to be filled from.
 pub fn stray(wording: Str, pairs: [Pair]) -> List<Span> {
+  claim if wording.contains("[figure]") {
+    not result.is_empty() or any pair in pairs { pair.has_figure_blank }
+  }
+
   paired = Set.of(pairs.filter(pair => pair.has_figure_blank).map(pair => pair.figure.span.start))
   markers(wording).filter(marker => not paired.has(marker.start))
 }
 
 // It goes by the bytes, so that no tag or other markup can hide a marker.
 fn markers(wording: Str) -> List<Span> {
+  claim if wording.contains("[figure]") { not result.is_empty() }
+
   var found = List<Span>()
   for at, byte in wording.bytes {
+    invariant if found.is_empty() {
+      every start in 0..at { not appears_at(wording.bytes, "[figure]", start) }
+    }
+
     if byte is not '[' | '\\' { continue }
 
-    size = glyphs.figure_marker_size(wording.bytes[at..]) else continue
+    marker = marker_at(wording, at) else continue
     is_within_last = found.last() is some(last) and at < last.end
-    if not is_within_last { found.push(Span { start: at, end: at + size }) }
+    if not is_within_last { found.push(marker) }
   }
 
   found
+}
+
+fn marker_at(wording: Str, start: Int) -> Span? {
+  Span { start, end: start + (try glyphs.figure_marker_size(wording.bytes[start..])) }
 }

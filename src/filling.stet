@@ -28,15 +28,23 @@ pub fn fill(wording: Str) -> Text {
 fn fillings_of(wording: Str) -> List<Filling> {
   // Nothing is replaced but a blank's marker.
   claim every filling in result {
-    glyphs.is_blank_at(wording, filling.span.start, filling.span.end)
+    if filling.is_figure {
+      glyphs.is_figure_marker_at(wording, filling.span.start, filling.span.end)
+    } else {
+      glyphs.is_blank_at(wording, filling.span.start, filling.span.end)
+    }
   }
 
-  // What replaces it has been read back beside its figure.
+  // Words have been read back beside their figure, and a figure is written from its own words.
   claim every filling in result {
     any pair in pairing.find(wording).pairs {
-      pair.blank is some(blank)
-        and filling.span == blank.span
-        and reads_back(wording, blank, filling.text)
+      if filling.is_figure {
+        filling.span == pair.figure.span and writing.figure_for(pair.words) == filling.text
+      } else {
+        pair.blank is some(blank)
+          and filling.span == blank.span
+          and reads_back(wording, blank, filling.text)
+      }
     }
   }
 
@@ -50,12 +58,17 @@ fn fillings_of(wording: Str) -> List<Filling> {
 }
 
 fn figure_filling(pair: Pair) -> Filling? {
+  // Nothing is guessed from words that can't be read.
+  claim result is none or pair.words.stated is not none
+
   Filling { span: pair.figure.span, text: try writing.figure_for(pair.words), is_figure: true }
 }
 
 // Leaves out each figure that isn't read back as the figure of a pair that agrees. That takes the
 // whole wording, since a list could take a count for its next label.
 fn confirmed(wording: Str, drafts: [Filling]) -> List<Filling> {
+  claim every filling in result { drafts.has(filling) }
+
   agreeing = pairing.find(splice(wording, drafts)).pairs.filter(pair => pair.verdict() == :agrees)
   figures = Set.of(agreeing.map(pair => pair.figure.span))
   var kept = List<Filling>(), growth = 0
@@ -72,7 +85,8 @@ fn confirmed(wording: Str, drafts: [Filling]) -> List<Filling> {
 fn words_filling(wording: Str, pair: Pair) -> Filling? {
   // Only a blank is ever replaced, and only by words that have been read back.
   claim if result is some(filling) {
-    pair.blank is some(blank)
+    not filling.is_figure
+      and pair.blank is some(blank)
       and filling.span == blank.span
       and reads_back(wording, blank, filling.text)
   }

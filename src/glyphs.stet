@@ -24,6 +24,9 @@ pub const figure_markers: List<Text> = ["[figure]", `\[figure\]`, `\[figure]`]
 pub fn Glyph.is_figure_marker(self) -> Bool { @char == '[' and @end > @start + 1 }
 
 pub fn figure_marker_size(rest: [u8]) -> Int? {
+  claim if result is some(size) { 0 <= size <= rest.size and is_figure_marker(rest[..size]) }
+  claim if rest.starts_with("[figure]") { result is not none }
+
   figure_markers.first_where(marker => rest.starts_with(marker))?.size
 }
 
@@ -47,13 +50,22 @@ pub spec fn is_blank_at(wording: [u8], start: Int, end: Int) -> Bool {
   0 <= start <= end <= wording.size and is_blank_marker(wording[start..end])
 }
 
+// The same, for a blank for a figure.
+pub spec fn is_figure_marker_at(wording: [u8], start: Int, end: Int) -> Bool {
+  0 <= start <= end <= wording.size and is_figure_marker(wording[start..end])
+}
+
+spec fn is_figure_marker(text: [u8]) -> Bool {
+  text == "[figure]" or text == `\[figure\]` or text == `\[figure]`
+}
+
 pub spec fn could_have_blank(wording: [u8]) -> Bool {
   wording.has('_') or wording.has('[') or wording.contains("●")
 }
 
 // Each kind of marker has one of those three in it.
 pub proof fn blank_leaves_a_sign(wording: [u8], start: Int, end: Int) {
-  require is_blank_at(wording, start, end)
+  require is_blank_at(wording, start, end) or is_figure_marker_at(wording, start, end)
   claim could_have_blank(wording)
 }
 

@@ -90,6 +90,9 @@ fn check(file: cli.FileOrDash?, options: CheckOptions) -> Outcome {
       and out.starts_with(report.listing(name_of(file), wording, findings, options.all))
   }
 
+  // It never passes a wording that has a blank for a figure.
+  claim result != :clean or any read_wording returned wording { not wording.contains("[figure]") }
+
   wording = read_wording(file) catch e { return give_up(e) }
   findings = if options.strict { strict.find(wording) } else { pairing.find(wording) }
   name = name_of(file)
@@ -109,6 +112,9 @@ fn fill(file: cli.FileOrDash?) -> Outcome {
       and io.printed() == filled.bytes
       and (result == :clean) == pairing.find(filled).is_clean()
   }
+
+  // It never succeeds with a blank for a figure left in what it printed.
+  claim result != :clean or (io.printed() is some(out) and not out.contains("[figure]"))
 
   // The problems that are left are listed.
   claim result != :problems or any read_wording returned wording {

@@ -69,14 +69,16 @@ pub data Blank {
 
 // If it `has_figure_blank`, its figure is just the marker `[figure]`.
 pub data Pair { words: Side, figure: Side, blank: Blank? = none, has_figure_blank: Bool = false }
+  where not has_figure_blank or figure.stated is none
 
-// Whether its blank, if it has one, spans just a blank's marker.
+// Whether each blank that it has spans just a marker of its own kind.
 pub spec fn Pair.is_faithful(self, wording: [u8]) -> Bool {
-  if @blank is some(blank) {
+  (if @blank is some(blank) {
     glyphs.is_blank_at(wording, blank.span.start, blank.span.end)
-  } else {
-    true
-  }
+  })
+    and if @has_figure_blank {
+      glyphs.is_figure_marker_at(wording, @figure.span.start, @figure.span.end)
+    }
 }
 
 pub type Verdict = agrees | disagrees(Difference) | unreadable | blank
@@ -103,7 +105,7 @@ pub fn Pair.figure_amount(self) -> Amount? { completed(try @readable_figure(), @
 
 // Returns none if the figure is blank or malformed, or could be read in two ways.
 pub fn Pair.readable_figure(self) -> Stated? {
-  if @has_figure_blank or @has_dotted_sum() { none } else { @figure.stated }
+  if @has_dotted_sum() { none } else { @figure.stated }
 }
 
 // Whether its figure is money such as "EUR 250.000", which may be 250 euros or 250,000.

@@ -43,19 +43,27 @@ pub fn Findings.is_clean(self) -> Bool {
     and @pairs.all(pair => pair.verdict() == :agrees)
 }
 
+pub spec fn Findings.has_unfilled_blank(self) -> Bool {
+  not @stray_blanks.is_empty() or any pair in @pairs { pair.verdict() == :blank }
+}
+
 pub fn find(wording: Str) -> Findings {
   claim every pair in result.pairs { pair.is_faithful(wording) }
+  claim result.lone_words.is_empty() and result.lone_figures.is_empty()
+
+  // The harm to rule out: a wording passes with a blank for a figure left in it.
+  claim if wording.contains("[figure]") { result.has_unfilled_blank() and not result.is_clean() }
 
   all_terms = drafting.without_marks(terms.read(wording))
   all_brackets = brackets.find(all_terms)
   var proposed = List<(Bracket, Pair)>(), candidates = Map<Int, Candidate>()
   for bracket in all_brackets {
-    invariant every (_, pair) in proposed { pair.blank is none }
+    invariant every (_, pair) in proposed { pair.blank is none and pair.is_faithful(wording) }
 
     if words_then_figure(all_terms, bracket) is some((pair, candidate)) {
       proposed.push((bracket, pair))
       candidates[bracket.open] = candidate
-    } else if figure_blanks.pair_at(all_terms, bracket) is some((pair, candidate)) {
+    } else if figure_blanks.pair_at(wording, all_terms, bracket) is some((pair, candidate)) {
       proposed.push((bracket, pair))
       if candidate is some(plain) { candidates[bracket.open] = plain }
     } else if other_pair(all_terms, bracket) is some(pair) {
@@ -96,7 +104,7 @@ pub fn find(wording: Str) -> Findings {
 
 // The pairs whose bracket can't be a label, since it holds a unit or words.
 fn other_pair(terms: [Term], bracket: Bracket) -> Pair? {
-  claim result?.blank is none
+  claim if result is some(pair) { pair.blank is none and not pair.has_figure_blank }
 
   qualified_words_then_figure(terms, bracket)
     else misspelled_then_figure(terms, bracket)
@@ -106,7 +114,7 @@ fn other_pair(terms: [Term], bracket: Bracket) -> Pair? {
 
 // Pairs "ten dollars ($10)", "ten (10) per cent" or "ten days (10)".
 fn words_then_figure(terms: [Term], bracket: Bracket) -> (Pair, Candidate)? {
-  claim if result is some((pair, _)) { pair.blank is none }
+  claim if result is some((pair, _)) { pair.blank is none and not pair.has_figure_blank }
 
   known = bracket.figure(terms)
   if known is none and not bracket.has_unknown_currency(terms) { return none }

@@ -18,6 +18,7 @@ pub fn find(wording: Str) -> Findings {
 
   // The harm to rule out: a wording passes only because it was checked more strictly.
   claim if result.is_clean() { pairing.find(wording).is_clean() }
+  claim if wording.contains("[figure]") { result.has_unfilled_blank() }
 
   findings = pairing.find(wording)
   with_rest(findings, leftovers.of(wording, findings))
@@ -33,6 +34,10 @@ fn with_rest(take findings: Findings, terms: [Term]) -> Findings {
         }
       }
     }
+  }
+
+  claim if result.is_clean() {
+    every pair in (old findings).pairs { pair.verdict() == :agrees }
   }
 
   matched = certificates.find(terms, lone.find(terms))
