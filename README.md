@@ -1,8 +1,8 @@
 # Words and Figures Agree
 
 `agree` finds the amounts that a wording states twice, once in words and once in figures, and checks
-that their values, currencies and percentages are the same. It can also fill blanks from their
-figures. It reads UTF-8 plain text or Markdown, and never changes a file.
+that their values, currencies and percentages are the same. It can also fill a blank for either
+from the other. It reads UTF-8 plain text or Markdown, and never changes a file.
 
 Build it with `stet build`, and put `tmp/main` on your PATH as `agree`.
 
@@ -96,6 +96,24 @@ underscores, `[___]`, `[●]` and a `●` within a line get small letters. The h
 with "and" after the hundreds, "per cent" and no commas. These are all fixed. Any problem that's left
 is listed on standard error, and the exit codes are as for `check`.
 
+`[figure]` is a blank for a figure. It stands by itself in round brackets after the words, wherever a
+figure would pair with them.
+
+    $ echo 'Pay ten thousand euros ([figure]) within thirty ([figure]) days.' | agree fill
+    Pay ten thousand euros (EUR 10,000.00) within thirty (30) days.
+
+| The words | Their figure |
+|-|-|
+| `five hundred yen ([figure])` | `JPY 500`, with the currency's code and its number of decimal places |
+| `five hundred dollars each loss ([figure])` | `$500.00` |
+| `twelve and a half per cent ([figure])` | `12.5%`, and likewise `2‰` and `50 bps` |
+| `twelve hundred ([figure]) cartons` | `1,200` |
+| `ten ([figure]) per cent` | `10`, since the unit follows |
+
+A `[figure]` that can't be filled stays. `check` and `fill` report each one that's there, with exit
+code 1. Underscores in a figure's place, as in `ten dollars ($____)`, are never filled. A figure only
+repeats the words that were read, so it's no check on them.
+
 ## What it won't guess at
 
 | The wording has | What happens | Write instead |
@@ -104,6 +122,9 @@ is listed on standard error, and the exit codes are as for `check`.
 | `thirty days (3)` or `(1) send ten (2) copies` | The bracket could be a label or a wrong figure, so it's in doubt. A clause's number isn't, and nor is one of a list of three or more. | The right figure, or a comma or a line break before a true label |
 | `Egyptian Pounds Ten` or `Jamaican $10` | That country's currency isn't known, so the amount can't be read and its blank stays. | `ten (10) in Egyptian pounds`, which checks the number, or a comma after a country that's only a place |
 | `● (USD 500)` at the start of a line | It could be a bullet, so it's reported as a blank and never filled. | `[●]` for a blank, or `-` for a bullet |
+| `ten dinars ([figure])` or `fifty cents ([figure])` | Several currencies share the name, so the blank stays. Only "dollars" have a figure without their country. | `ten Kuwaiti dinars` or `fifty US cents` |
+| `one-third per cent ([figure])` or `half a yen ([figure])` | The figure would have to be rounded, so the blank stays. | The figure by hand, as in `(1/3%)` |
+| `(1) send two ([figure]) copies`, or `thirty days` with `([figure])` on the next line | The figure would be taken for a label and never checked, so the blank stays. | The figure by hand with what it counts, as in `thirty days (30 days)`, or `thirty ([figure]) days` |
 | A NUL byte, as UTF-16 has | It isn't UTF-8 text, and the exit code is 2. | The same wording, saved as UTF-8 |
 
 ## Limits
@@ -117,9 +138,9 @@ is listed on standard error, and the exit codes are as for `check`.
 | A clause's number, as in `five per cent (4.2)`, when no line begins with 4.2 | It's paired as a rate. | `five per cent (Clause 4.2)` |
 | A wrong figure that stands as a label would: at the start of a line, in square brackets, with a point, or in its place in a list of three | It's left alone as a label. `--all` lists it. | The figure with its unit, as in `thirty days (30 days)` |
 | A looser pair, such as `ten dollars net ($12)`, `two copies (3)`, `500 (six hundred dollars)`, `(60c)`, `(R600)` or `(6 p.c.)`, a figure with no bracket, or a full stop, a footnote mark or a table's bar before the bracket | It isn't compared. `--strict` reports its words, if they're money or a rate. | `ten dollars ($10) net`, with the bracket beside the words and a usual sign in it |
-| A currency that's set apart from its words, as in `Euros, Ten (USD 10)` | Only the numbers are compared. | `Euros Ten` or `Euros: Ten` |
+| A currency that's set apart from its words, as in `Euros, Ten (USD 10)` | Only the numbers are compared, and a `[figure]` gets the bare number. | `Euros Ten` or `Euros: Ten` |
 | Another currency, as in `ten baht (THB 12)` | It isn't compared. `--strict` reports the figure. | `ten (10) baht`, which checks the number |
-| A page number or a header within a pair | Only the words after it are compared, if there are any. | The wording without them |
+| A page number, a header or an unknown word within a pair's words | Only the words after it are compared, if there are any, and a `[figure]` is filled from just those. | The wording without them |
 | No pairs at all | It passes, unless `--strict` finds a problem. | Nothing, but see that the summary counts the pairs that you expect |
 
 ## How sure you can be
@@ -133,10 +154,13 @@ Proved, for every input on which the command doesn't crash:
   finding its currency among the words.
 - **Exit code.** Given a valid command line, it's 0 exactly when each wording that's named was read,
   its output was written, every pair that was found agrees, no bracket was found to be in doubt, and
-  no `[words]` was found without a figure. With `--strict`, no lone words may have been found either,
+  no marked blank was found outside a pair. With `--strict`, no lone words may have been found either,
   nor a lone figure that can't be read. `check` judges all of the text that it read, and `fill` the
   text that it printed. A wording with a NUL byte is never read. Finding the pairs, the doubts and the
   lone amounts is only tested, and so is whether a failure exits with 1 or 2.
+- **No `[figure]` left.** `check` never passes a wording that has `[figure]` anywhere in it, with or
+  without `--strict`, and `fill` never succeeds with one in what it printed. That each is listed, and
+  the same for Markdown's `\[figure\]`, are only tested.
 - **Strict.** `--strict` keeps every pair, doubt, blank and label that plain `check` finds, unchanged,
   and passes nothing that plain `check` fails. The amounts that it finds in the rest don't overlap one
   another, and pairing a certificate's fields loses none and uses none twice. It passes only if each
@@ -147,14 +171,15 @@ Proved, for every input on which the command doesn't crash:
   stands beside its own amount. How a side is quoted and an amount is written, the positions and the
   summary are only tested, and so is that two problems that read alike are both listed.
 - **Filling.** `fill` replaces nothing but the markers of blanks: `[words]` in its three spellings,
-  `●`, `[●]` and underscores, with any square brackets or backslashes of their own. Every other byte
-  is printed as it was, in order. Telling a blank from bold italics, a bullet or a rule, choosing its
-  figure, and that it does get filled are only tested.
+  `[figure]`, `●`, `[●]` and underscores, with any square brackets or backslashes of their own. Every
+  other byte is printed as it was, in order. A figure goes only where `[figure]` stood. Telling a
+  blank from bold italics, a bullet or a rule, choosing its figure or its words, and that it does get
+  filled are only tested.
 - The command only reads files.
 
 Checked on every run: the words for a blank are read back beside their figure, and are used only if
-they agree. That uses the same reader as `check`, so it can't catch a figure that's misread. The house
-style is only tested.
+they agree. So is the figure for a `[figure]`, beside its words. That uses the same reader as `check`,
+so it can't catch a figure or words that are misread. The house style is only tested.
 
 Only tested, by examples and on generated wordings:
 - Labels and clause numbers aren't paired or filled from, in flat, run-in, wrapped and nested lists,
@@ -169,10 +194,11 @@ Only tested, by examples and on generated wordings:
 - A whole number in round brackets, just after an amount in words and on its line, passes only if
   it's the same number, a clause's, or a label in a list of three or more.
 - A `●` that begins a line is kept, after any line break or indent.
+- A `[figure]` gets the figure that a plain model writes, through emphasis and line breaks.
 - With `--strict`, each sum and rate is found once and read whole, through emphasis and line breaks,
   and counts, dates and clause numbers aren't taken for them. A certificate's partners are those that
   a plain model of the rules chooses.
 
 Finding pairs and labels in prose goes by rules of thumb, so an unusual wording can be missed.
 The known cases are under [Limits](#limits). A wording of 10 MB is checked in about 1.5 s and 600 MB,
-or 3 s with `--strict`.
+or 3 s with `--strict`, and is filled in about 5 s.
