@@ -145,37 +145,39 @@ repeats the words that were read, so it's no check on them.
 
 ## How sure you can be
 
+The proofs begin with what was found in the wording. Finding the pairs, doubts, blanks and lone
+amounts, and reading their values and currencies, are only tested. So a misread amount can agree, or
+fill a blank wrongly, with exit code 0. [REVIEWS.md](REVIEWS.md) has examples.
+
 Proved, for every input on which the command doesn't crash:
-- **Comparing.** A pair agrees exactly when the two amounts that were read from it are equal, with no
-  rounding, and could be in the same currency. A side that states its own unit is compared just as
-  it was read. Reading the amounts is only tested, and so is which unit a side without one is given.
-- **Dotted thousands.** A figure that was seen to be like "250.000" never agrees as money, unless it's
-  in dinars, and one that's refused fills no blank. Seeing that shape is only tested, and so is
-  finding its currency among the words.
-- **Exit code.** Given a valid command line, it's 0 exactly when each wording that's named was read,
-  its output was written, every pair that was found agrees, no bracket was found to be in doubt, and
-  no marked blank was found outside a pair. With `--strict`, no lone words may have been found either,
-  nor a lone figure that can't be read. `check` judges all of the text that it read, and `fill` the
-  text that it printed. A wording with a NUL byte is never read. Finding the pairs, the doubts and the
-  lone amounts is only tested, and so is whether a failure exits with 1 or 2.
+- **Comparing.** A pair agrees exactly when its two amounts are equal, with no rounding, and could be
+  in the same currency. A side that states its own unit is compared just as it was read. How a side
+  without one takes the other's, as in "fifty cents (50)", is only tested.
+- **Dotted thousands.** A figure that was read as being like "250.000" never agrees as money, unless
+  it's in dinars. A figure that's refused for that reason fills no blank.
+- **Exit code.** Given a valid command line, it's 0 exactly when every wording was read, the output
+  was written and no problem was found. A problem is a pair that doesn't agree, a bracket in doubt or
+  a marked blank outside a pair. With `--strict`, so are lone words and a lone figure that can't be
+  read. `check` judges all of the text that it read, and `fill` the text that it printed. A wording
+  with a NUL byte is refused. Whether a failure exits with 1 or 2 is only tested.
 - **No `[figure]` left.** `check` never passes a wording that has `[figure]` anywhere in it, with or
   without `--strict`, and `fill` never succeeds with one in what it printed. That each is listed, and
   the same for Markdown's `\[figure\]`, are only tested.
 - **Strict.** `--strict` keeps every pair, doubt, blank and label that plain `check` finds, unchanged,
-  and passes nothing that plain `check` fails. The amounts that it finds in the rest don't overlap one
-  another, and pairing a certificate's fields loses none and uses none twice. It passes only if each
-  of them that's in words is in a pair that agrees. Finding and reading them, keeping them apart from
-  the pairs, and choosing a partner are only tested.
-- **Report.** Every pair that was found and doesn't agree is in the printed listing, with both of its
-  sides. So is every doubt, and every lone amount that's a problem. In a disagreement, each side
-  stands beside its own amount. How a side is quoted and an amount is written, the positions and the
-  summary are only tested, and so is that two problems that read alike are both listed.
+  and passes nothing that plain `check` fails. The other amounts that it finds don't overlap one
+  another, and none is used in two of a certificate's pairs. It passes only if each of them that's in
+  words is in a pair that agrees. That every sum is counted exactly once, and which fields are paired,
+  are only tested.
+- **Report.** Every disagreement is listed with both of its sides, each beside its own amount. Every
+  other pair that doesn't agree, every doubt and every lone amount that's a problem is listed too, but
+  what those entries say is only tested. So are the quoting, the way an amount is written, the
+  positions, the summary, and that two problems that read alike are both listed.
 - **Filling.** `fill` replaces nothing but the markers of blanks: `[words]` in its three spellings,
   `[figure]`, `●`, `[●]` and underscores, with any square brackets or backslashes of their own. Every
   other byte is printed as it was, in order. A figure goes only where `[figure]` stood. Telling a
   blank from bold italics, a bullet or a rule, choosing its figure or its words, and that it does get
   filled are only tested.
-- The command only reads files.
+- **Your files.** The command never writes or changes a file.
 
 Checked on every run: the words for a blank are read back beside their figure, and are used only if
 they agree. So is the figure for a `[figure]`, beside its words. That uses the same reader as `check`,
