@@ -5,7 +5,7 @@
 Tried some 650 wordings by hand, through `check`, `--strict` and `fill`: ways to write numbers, cents,
 rates and countries, `[figure]` beside other amounts, certificates, labels, markup and line breaks.
 Also tried a link, a folder, a file that's empty, cut short or not UTF-8, and `fill` piped into itself.
-Millions of random fragments gave no crash, 400 KB of each of 56 repeated pieces took 3 s at most, and
+Millions of random fragments gave no crash, 400 KB of each of 55 repeated pieces took 3 s at most, and
 10 MB is checked in about the time that README.md gives.
 
 ### Bugs, worst first
