@@ -624,3 +624,62 @@ test "a [figure] that can't be filled stays, and is reported" with scenarios {
     }
   })
 }
+
+test "fill tells the cents from the sum before them, with no \"and\" between" with scenarios {
+  with_tool(() => {
+    input = """
+      Pay US Dollars Ten Thousand Fifty Cents Only ([figure]).
+      Pay Indian Rupees One Thousand Five Hundred, Fifty Paise Only ([figure]).
+      Pay US Dollars One Hundred Twenty Five Cents ([figure]).
+      Pay Euros One Hundred Twenty, Five Cents ([figure]).
+      Pay Euros One Thousand 50/100 Only ([figure]).
+      Pay US Dollars Fifty Cents ([figure]) or one hundred and fifty US cents ([figure]).
+
+      """
+    expect run_command("fill", input: input) == CommandResult {
+      stdout: """
+        Pay US Dollars Ten Thousand Fifty Cents Only (USD 10,000.50).
+        Pay Indian Rupees One Thousand Five Hundred, Fifty Paise Only (INR 1,500.50).
+        Pay US Dollars One Hundred Twenty Five Cents (USD 100.25).
+        Pay Euros One Hundred Twenty, Five Cents (EUR 120.05).
+        Pay Euros One Thousand 50/100 Only (EUR 1,000.50).
+        Pay US Dollars Fifty Cents (USD 0.50) or one hundred and fifty US cents (USD 1.50).
+
+        """,
+    }
+  })
+}
+
+test "a certificate's cents are read, however they're written" with scenarios {
+  with_tool(() => {
+    input = """
+      Sum insured: USD 1,000.00
+      Say: US Dollars One Thousand 50/100 Only
+
+      Duty: USD 2,000.00
+      Say: US Dollars Two Thousand and Cts Fifty Only
+
+      Freight: USD 3,000.50
+      Say: Three Thousand US Dollars 50/100 Only
+
+      Tax: INR 4,000.50
+      Say: Rupees Four Thousand and Paisas Fifty Only
+
+      The fee is USD 500.25 (US Dollars Five Hundred and Cts Twenty-Five Only).
+
+      """
+    expect run_command("check --strict", input: input) == CommandResult {
+      exit_code: 1,
+      stdout: """
+        stdin:1:14: words and figure disagree in value
+          words:  US Dollars One Thousand 50/100 = USD 1,000.50
+          figure: USD 1,000.00 = USD 1,000.00
+        stdin:4:7: words and figure disagree in value
+          words:  US Dollars Two Thousand and Cts Fifty = USD 2,000.50
+          figure: USD 2,000.00 = USD 2,000.00
+        stdin: 5 pairs, 3 agree, 2 disagree
+
+        """,
+    }
+  })
+}
