@@ -25,6 +25,7 @@
 12. `--strict` never drops or changes a pair, a doubt or a blank that plain `check` finds.
 13. The command never reports success while a `[figure]` is left.
 14. The rules for `[figure]` change no answer of `fill` or plain `check` on a wording that has none.
+15. A sum never agrees or fills a blank while cents that its words state go unread.
 
 ## Other rules
 Reading
@@ -48,6 +49,12 @@ Reading
   currency ("THB 10", "NT$10") are reported.
 - The words are the longest amount that ends at the bracket, so "ten dollars and fifty pence (£0.50)"
   agrees.
+- With the currency first and no "and" before the cents, they're the longest number below a hundred
+  that ends the words, after any comma. A dinar's fils go up to a thousand. With no such number, as in
+  "US Dollars Five Hundred Cents", the sum can't be read.
+- "50/100" needs no "and" before it. "Cts" are cents and "paisas" are paise, wherever they stand.
+- In a bracket or alone, a sum can't be read if cents follow it in some other way, as in "with Fifty
+  Cents", "and 50c", "Fifty Cnts" or "and Sen Fifty". Cents after the figure's bracket are another sum.
 - A word that's one slip from "eleven" or a larger number word, as "fourty" and "milion" are, makes
   its amount unreadable. A slip in a shorter word or in a first letter, as in "fve (6) days", can
   pass unnoticed.

@@ -81,7 +81,7 @@ test "a sum's cents are read, however they're joined on and wherever it stands" 
 const odd_cents: List<Text> = [
   "with ~ Cents", "with @/100", "plus ~ Cents", "- ~ Cents", "— @/100", "Only and ~ Cents",
   "and @ / 100", "and @c", "@c", "and ~ Ct", "and Ct. ~", "~ Cnts", "and ~ Cnts", "and Cnts ~",
-  "and Sen ~", "and ~ Sen", "and Centz @", "and @",
+  "and Sen ~", "and ~ Sen", "and Centz @", "and @", "and Cents: ~", "and Kobo ~", "@ Only",
 ]
 
 test "a sum can't be read without cents that are put in an odd way" (sum: Sum) {
@@ -109,6 +109,18 @@ test "what only follows a sum isn't taken for its cents" {
     "fee.",
     "and Clause Two",
     "with two originals.",
+    "Only\n2 P&I cover",
   )
   expect verdicts("EUR 10, say Euros Ten {after}") == [:agrees]
+}
+
+test "a dinar's fils go up to a thousand, but a hundred cents after their currency can't be read" {
+  expect verdicts("Kuwaiti Dinars Ten Thousand Two Hundred Fifty Fils (KWD 10,000.250)")
+    == [:agrees]
+  expect verdicts("US Dollars Ten Thousand Five Hundred Cents (USD 105)") == [:unreadable]
+}
+
+test "a bracket before the word \"cents\" doesn't take the sum for cents" {
+  expect filling.fill("Euros Ten Thousand and Fifty ([figure]) Cents").contains("(50)")
+  expect filling.fill("Euros Ten Thousand Fifty ([figure]) Cents").contains("[figure]")
 }

@@ -97,9 +97,9 @@ pub const known_adjectives = names("""
 // After any country's adjective, each of these is that country's own money. "Won" is left out,
 // since it's a verb too.
 pub const shared_names = names("""
-  dollar, dollars, $, cent, cents, pound, pounds, £, penny, pence, franc, francs, centime, centimes,
-  krone, kroner, krona, kronor, kr, rupee, rupees, Rs, paisa, paise, dirham, dirhams, Dhs, riyal,
-  riyals, dinar, dinars, fils, peso, pesos, centavo, centavos
+  dollar, dollars, $, cent, cents, cts, pound, pounds, £, penny, pence, franc, francs, centime,
+  centimes, krone, kroner, krona, kronor, kr, rupee, rupees, Rs, paisa, paise, paisas, dirham,
+  dirhams, Dhs, riyal, riyals, dinar, dinars, fils, peso, pesos, centavo, centavos
   """)
 
 // What else tells apart the known currencies that share a name, as in "Canada dollars".

@@ -1,5 +1,6 @@
 // Finds the rest of a lone sum, after its first number and unit: its cents, and whose money it is.
 // What a pair's bracket would refuse is taken in too, so that a part of a sum can't pass for it.
+import ./cents
 import ./currency { Currencies }
 import ./lone_words { is_cardinal }
 import ./misspellings
@@ -14,7 +15,10 @@ pub fn whole_size(terms: [Term], size: Int, is_words: Bool) -> Int {
   var end = name_end(terms, size, named) else size
   end = lone_words.slip_end(terms, end) else end
   if not terms[..end].any(is_minor) {
-    end = minor_end(terms, end, named, is_words) else bare_end(terms, end, is_words) else end
+    end = minor_end(terms, end, named, is_words)
+      else (if is_words { cents.end(terms, end) } else { none })
+      else bare_end(terms, end, is_words)
+      else end
   }
 
   name_end(terms, end, named) else end
@@ -76,7 +80,7 @@ fn minor_end(terms: [Term], end: Int, named: Currencies?, is_words: Bool) -> Int
   if is_own_unit { at + 1 } else { none }
 }
 
-fn count_end(terms: [Term], first: Int) -> Int? {
+pub fn count_end(terms: [Term], first: Int) -> Int? {
   term = try terms.get(first)
   if term.meaning == :numeral or term.text == "no" {
     first + 1
@@ -121,14 +125,14 @@ fn has_own_unit(terms: [Term], end: Int) -> Bool {
 }
 
 // Whether no word carries the phrase on, as "stamp duty" does after "USD 10 Egyptian".
-fn stops_at(terms: [Term], at: Int) -> Bool {
+pub fn stops_at(terms: [Term], at: Int) -> Bool {
   next = terms.get(at) else return true
   next.meaning is :mark | :open | :close or next.text is "only" | "exactly" or next.begins_field()
 }
 
 fn is_minor(term: Term) -> Bool { term.meaning is :minor(_) }
 
-fn overlap(named: Currencies?, others: Currencies) -> Bool {
+pub fn overlap(named: Currencies?, others: Currencies) -> Bool {
   named is some(own) and currency.in_common(own, others) is not none
 }
 

@@ -25,7 +25,7 @@ pub fn is_minor_unit(word: Str) -> Bool {
 }
 
 // A slip adds, drops or changes a letter, or swaps two that are side by side.
-fn differ_by_one_slip(first: [u8], second: [u8]) -> Bool {
+pub fn differ_by_one_slip(first: [u8], second: [u8]) -> Bool {
   match (first, second) {
     ([a, ..], [b, ..]) if a == b => differ_by_one_slip(first[1..], second[1..])
     ([a, b, ..], [c, d, ..]) if a == d and b == c and first[2..] == second[2..] => true

@@ -14,6 +14,9 @@ pub fn value(numeral: Str) -> Ratio? {
 
 pub fn is_fraction(numeral: Str) -> Bool { numeral.has('/') }
 
+// Whether it gives the cents as a cheque does, as "50/100" or a dinar's "250/1000".
+pub fn is_cents(numeral: Str) -> Bool { numeral.cut('/').1 is some("100" | "1000") }
+
 // Whether a European drafter could mean thousands by its point, as in "250.000".
 pub fn is_dotted(numeral: Str) -> Bool {
   (whole, some(places)) = numeral.cut('.') else return false

@@ -2,6 +2,7 @@
 import ./amount { Stated }
 import ./figures
 import ./numerals
+import ./ratio
 import ./terms { Term, begins_money }
 import ./words
 
@@ -47,6 +48,14 @@ pub fn ending_at(terms: [Term], end: Int, context: Context = Context {}) -> Phra
   for first in start..end {
     if terms[first].text == "point" and follows_determiner(terms, first) { continue }
     stated = read(terms[first..end], context.unit) else continue
+
+    // The bracket in "Euros Ten Thousand Fifty (50) Cents" doesn't count the whole sum in cents.
+    is_after_currency = context.is_count and start > 0 and begins_money(terms, start - 1)
+    if is_after_currency
+        and stated.form is :minor(_)
+        and not stated.amount.value.is_below(ratio.of(1)) {
+      continue
+    }
 
     // $2 million
     if terms[first].is_unit() and terms[first + 1].meaning == :numeral { return none }

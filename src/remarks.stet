@@ -42,6 +42,7 @@ fn carries_on(words: [Term]) -> Bool {
     or first.is_other_currency()
     or figures.is_letter_o(first)
     or figures.abbreviated_scale(first.text) is not none
-    or words.get(1)?.meaning is some(:scale(_) | :minor(_))
+    or words[1..].first_where(term => term.meaning is not :small(_))?.meaning is some(:minor(_))
+    or words.get(1)?.meaning is some(:scale(_))
     or (first.text == "a" and words.get(1)?.meaning is some(:ordinal(_)))
 }

@@ -1,6 +1,7 @@
 // Pairs a figure with words in the bracket after it, as in "USD 500 (say five hundred dollars)".
 import ./amount { Stated, is_plain }
 import ./brackets { Bracket }
+import ./cents
 import ./figures
 import ./joints
 import ./pair { Pair, Side, side_of, span_of }
@@ -157,6 +158,7 @@ fn words_within(terms: [Term], bracket: Bracket, figure: Leading) -> Side? {
 
     if phrases.could_repeat(terms[figure.first..figure.end], run) {
       if side.named is not none and remarks.is_nationality(rest) { return garbled(content) }
+      if cents.end(content, run.size) is not none { return garbled(content) }
 
       // After words, unlike a figure, digits that follow a comma aren't a slip.
       is_aside = rest is [comma, next, ..] and comma.text is "," | ";" and is_numeral(next)

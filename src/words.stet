@@ -41,7 +41,9 @@ fn money(terms: [Term]) -> Stated? {
   value = if body.find_where(is_currency) is some(at) {
     (try count(body[..at])).plus(try remainder(body[at + 1..], currencies))
   } else if body.find_where(is_minor) is some(at) {
-    try with_minor_units(body, at, currencies)
+    try with_minor_units(body, at, currencies, follows_currency: is_currency(terms[0]))
+  } else if body is [_, .., last] and numerals.is_cents(last.text) {
+    try split_at(body, body.size - 1, currencies)
   } else {
     try count(body)
   }
@@ -65,15 +67,36 @@ pub fn named_currencies(terms: [Term]) -> Currencies? {
   fitting
 }
 
-// Reads what follows the currency in "USD ten and five cents" or "USD ten and cents five".
-fn with_minor_units(body: [Term], minor_at: Int, currencies: Currencies) -> Ratio? {
-  split = if minor_at < body.size - 1 {
-    some(minor_at)
-  } else {
-    body.find_last_where(term => term.text == "and")
+// Reads the rest of "USD ten and five cents", "USD ten and cents five" or "five cents USD".
+fn with_minor_units(
+  body: [Term],
+  minor_at: Int,
+  currencies: Currencies,
+  follows_currency: Bool,
+) -> Ratio? {
+  if minor_at < body.size - 1 { return split_at(body, minor_at, currencies) }
+
+  joint = body.find_last_where(term => term.text == "and")
+  if joint is some(at) and split_at(body, at, currencies) is some(value) { return value }
+
+  at = if follows_currency { try minor_start(body, currencies) } else { 0 }
+  if at > 0 { return split_at(body, at, currencies) }
+  amount.in_minor_units(try minor_count(body), currencies)?.amount.value
+}
+
+// With no "and" to mark them, the cents are the longest number below a hundred that ends the words,
+// after any comma. A dinar's fils go up to a thousand.
+fn minor_start(body: [Term], currencies: Currencies) -> Int? {
+  parts = ratio.of(try currency.minor_parts(currencies))
+  for at in (body.find_last_where(term => term.text == ",") else -1) + 1..body.size {
+    if minor_count(body[at..]) is some(units) and units.is_below(parts) { return at }
   }
 
-  at = split else return amount.in_minor_units(try minor_count(body), currencies)?.amount.value
+  none
+}
+
+// Reads a sum that has no currency's name in it, and whose cents begin at `at`.
+fn split_at(body: [Term], at: Int, currencies: Currencies) -> Ratio? {
   major = try count(without_last(without_last(body[..at], "and"), ","))
   major.plus(try remainder(body[at..], currencies))
 }
