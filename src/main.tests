@@ -683,3 +683,59 @@ test "a certificate's cents are read, however they're written" with scenarios {
     }
   })
 }
+
+test "a heading that ends with Point is no part of the amount below it" with scenarios {
+  with_tool(() => {
+    input = """
+      Attachment Point
+
+      Five Million US Dollars (USD 500,000)
+
+      Attachment Point
+
+      Five Per Cent (5%)
+
+      A rate of point five per cent (0.5%) applies to one point five million euros (EUR 1,500,000).
+
+      """
+    expect run_command("check", input: input) == CommandResult {
+      exit_code: 1,
+      stdout: """
+        stdin:3:1: words and figure disagree in value
+          words:  Five Million US Dollars = USD 5,000,000.00
+          figure: USD 500,000 = USD 500,000.00
+        stdin: 4 pairs, 3 agree, 1 disagrees
+
+        """,
+    }
+  })
+}
+
+test "a [figure] stays if the word point could be a noun or a decimal point" with scenarios {
+  with_tool(() => {
+    input = """
+      Attachment Point
+
+      Five Million US Dollars ([figure]).
+
+      At the discharge point thirty ([figure]) days are allowed.
+      At any one point five hundred dollars ([figure]) is the limit.
+      At the discharge point, thirty ([figure]) days are allowed.
+      The rate is zero point three seven five per cent ([figure]).
+
+      """
+    ended = run_command("fill", input: input)
+    expect ended.exit_code == 1 and ended.stderr.contains("can't be read")
+    expect ended.stdout == """
+      Attachment Point
+
+      Five Million US Dollars (USD 5,000,000.00).
+
+      At the discharge point thirty ([figure]) days are allowed.
+      At any one point five hundred dollars ([figure]) is the limit.
+      At the discharge point, thirty (30) days are allowed.
+      The rate is zero point three seven five per cent (0.375%).
+
+      """
+  })
+}
