@@ -62,6 +62,11 @@ Reading
 - A blank line ends an amount only if a capital follows it. Even then the amount is read across it
   if the word before has a capital too, and isn't in a heading such as "Section Twenty", or if a
   currency's name ends the amount.
+- A heading that ends with "point" is no part of the amount below it. It has a blank line below and a
+  capital in one of its last two words, or it begins with #. "One Point" and "of Point" end none.
+- Elsewhere, a sum or a count that directly follows "point" can't be read, unless its currency comes
+  first or the point follows a word such as "the" or "which". A rate can, even as "point five (0.5%)".
+  No amount with "hundred" after its "point" can be read.
 
 Pairing
 - Round and square brackets both count. Words belong to one pair at most.

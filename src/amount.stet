@@ -103,5 +103,7 @@ pub fn in_minor_units(count: Ratio, currencies: Currencies) -> Stated? {
   }
 }
 
+pub fn is_rate(stated: Stated?) -> Bool { stated?.amount.unit is some(:rate(_)) }
+
 // Whether it was read, and has no unit.
 pub fn is_plain(stated: Stated?) -> Bool { stated?.amount.unit == some(:number) }

@@ -88,15 +88,12 @@ pub fn number_end(terms: [Term], first: Int) -> Int? {
   }
 
   run = terms[first..limit]
-  has_cardinal = run is [head, ..] and is_cardinal(head)
-  cardinals = if has_cardinal {
-    1 + (run[1..].find_where(term => not runs_on(term)) else run.size - 1)
-  } else {
-    0
-  }
+  has_cardinal = not run.is_empty() and (is_cardinal(run[0]) or runs_on(run))
+  var cardinals = if has_cardinal { 1 } else { 0 }
+  while has_cardinal and runs_on(run[cardinals..]) { cardinals += 1 }
 
   for size in reverse cardinals + 1..=run.size {
-    is_whole = is_number(run[size - 1]) and not (size < run.size and runs_on(run[size]))
+    is_whole = is_number(run[size - 1]) and not runs_on(run[size..])
     is_garbled = has_cardinal and run[..size].any(term => term.meaning == :misspelled)
     if is_whole and (is_garbled or numbers.number(run[..size]) is not none) { return first + size }
   }
@@ -104,8 +101,13 @@ pub fn number_end(terms: [Term], first: Int) -> Int? {
   if has_cardinal { first + cardinals } else { none }
 }
 
-// A number that begins a paragraph isn't left over from the one before.
-fn runs_on(term: Term) -> Bool { is_cardinal(term) and not term.starts_paragraph() }
+// Whether `rest` begins with more of a number, or with its point. A number that begins a paragraph
+// isn't left over from the one before.
+fn runs_on(rest: [Term]) -> Bool {
+  numbers.without_first(rest, "point") is [number, ..]
+    and is_cardinal(number)
+    and not rest[0].starts_paragraph()
+}
 
 fn is_part(terms: [Term], at: Int) -> Bool {
   (is_number(terms[at]) or phrases.is_connector(terms[at])) and not phrases.starts_afresh(terms, at)

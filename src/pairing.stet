@@ -131,7 +131,8 @@ fn words_then_figure(terms: [Term], bracket: Bracket) -> (Pair, Candidate)? {
     and not could_be_dotted_sum
     and held.stated?.amount.value.is_whole() == some(true)
     and terms[end - 1].is_number_word()
-  phrase = try phrases.ending_at(terms, end, Context { unit, is_count })
+  context = Context { unit, is_count, has_rate_figure: amount.is_rate(held.stated) }
+  phrase = try phrases.ending_at(terms, end, context)
 
   if known is none and phrase.stated?.amount.unit is not some(:money(_)) { return none }
   if held.measure is not none and phrase.stated is not none and not is_plain(phrase.stated) {

@@ -4,6 +4,7 @@ import ./figures
 import ./numerals
 import ./ratio
 import ./terms { Term, begins_money }
+import ./tokens { Gap }
 import ./words
 
 // Trying each start takes quadratic time, so a run of more terms than this is reported as
@@ -16,7 +17,8 @@ pub data Phrase { first: Int, stated: Stated? }
 
 // - `unit`: one that the words share from after their bracket, as in "ten (10) per cent".
 // - `is_count`: only a plain number is wanted, as for the bracket in "ten dollars thirty (30)".
-pub data Context { unit: Term? = none, is_count: Bool = false }
+// - `has_rate_figure`: words with no unit are a rate's, as in "point five (0.5%)".
+pub data Context { unit: Term? = none, is_count: Bool = false, has_rate_figure: Bool = false }
 
 // Returns the amount whose last term is just before `end`, or none if no amount ends there.
 pub fn ending_at(terms: [Term], end: Int, context: Context = Context {}) -> Phrase? {
@@ -29,7 +31,7 @@ pub fn ending_at(terms: [Term], end: Int, context: Context = Context {}) -> Phra
 
   if not run.any(term => term.is_number_word()) {
     if end > start + 1
-        and read(terms[end - 2..end], none) is some(stated)
+        and words.read(terms[end - 2..end]) is some(stated)
         and terms[end - 2].text == "a" {
       return Phrase { first: end - 2, stated }  // "A dollar" has no number word.
     }
@@ -47,7 +49,7 @@ pub fn ending_at(terms: [Term], end: Int, context: Context = Context {}) -> Phra
 
   for first in start..end {
     if terms[first].text == "point" and follows_determiner(terms, first) { continue }
-    stated = read(terms[first..end], context.unit) else continue
+    stated = read(terms[first..end], context) else continue
 
     // The bracket in "Euros Ten Thousand Fifty (50) Cents" doesn't count the whole sum in cents.
     is_after_currency = context.is_count and start > 0 and begins_money(terms, start - 1)
@@ -65,6 +67,13 @@ pub fn ending_at(terms: [Term], end: Int, context: Context = Context {}) -> Phra
       return garbled
     }
 
+    // These may be just a decimal's places. A rate's are read with their point, if they can be.
+    if first > start and could_be_decimal_point(terms, first - 1) {
+      is_rate = amount.is_rate(stated) or (context.has_rate_figure and amount.is_plain(stated))
+      has_number_before = first - 1 > start and is_stray_number(terms, first - 2)
+      if not is_rate or has_number_before or words.has_hundred(terms[first..end]) { return garbled }
+    }
+
     // The cents in "Sri Lankan Rupees Ten and Fifty Cents" are that country's too.
     if stated.form is :minor(_) and terms[start..first].any(term => term.is_foreign) {
       return garbled
@@ -78,16 +87,21 @@ pub fn ending_at(terms: [Term], end: Int, context: Context = Context {}) -> Phra
   if last.meaning is :ordinal(_) { none } else { garbled }
 }
 
-// All of a run, apart from any connectors that it begins with.
+// All of a run, apart from any connectors that it begins with. A decimal point is kept.
 fn unread(terms: [Term], start: Int, end: Int) -> Phrase? {
-  Phrase {
-    first: start + (try terms[start..end].find_where(term => not is_connector(term))),
-    stated: none,
-  }
+  first = start + (try terms[start..end].find_where(term => not is_connector(term)))
+  has_point = first > start and could_be_decimal_point(terms, first - 1)
+  Phrase { first: if has_point { first - 1 } else { first }, stated: none }
 }
 
-pub fn read(phrase: [Term], unit: Term?) -> Stated? {
-  if unit is some(shared) { words.read(phrase + [shared]) } else { words.read(phrase) }
+// The word is only a noun in "at which point five" and "the attachment point of five".
+fn could_be_decimal_point(terms: [Term], at: Int) -> Bool {
+  terms[at].text == "point" and terms[at + 1].is_number_word() and not follows_determiner(terms, at)
+}
+
+pub fn read(phrase: [Term], context: Context) -> Stated? {
+  if context.unit is some(shared) { return words.read(phrase + [shared]) }
+  words.read(phrase, context.has_rate_figure)
 }
 
 type Kind = money | rate
@@ -161,12 +175,28 @@ fn stands_alone(rest: [Term]) -> Bool {
 
 // Whether a term begins a paragraph, or the line after a heading such as "Section Twenty".
 pub fn starts_afresh(terms: [Term], at: Int) -> Bool {
+  if terms[at].gap.starts_line() and is_heading_with_point(terms[..at], terms[at].gap) {
+    return true
+  }
+
   follows_heading = terms.get(at - 2) is some(heading)
     and heading.meaning == :reference
     and heading.gap.starts_line()
     and heading.casing != :lower
   if terms[at].starts_paragraph() { return follows_heading or not could_span_break(terms, at) }
   terms[at].gap == :line and follows_heading
+}
+
+// Whether the terms end with a heading such as "Attachment Point", with `gap` below it. "One Point"
+// and "a rate of point" go on after a page break.
+fn is_heading_with_point(terms: [Term], gap: Gap) -> Bool {
+  [.., word, point] = terms else return false
+  at = terms.size - 2
+  is_any_one = word.text == "one" and follows_determiner(terms, at)
+  if point.text != "point" or (is_amount_term(terms, at) and not is_any_one) { return false }
+
+  (gap == :paragraph and (point.casing != :lower or word.casing != :lower))
+    or terms.last_where(term => term.gap.starts_line())?.text == "#"
 }
 
 // In an amount that's written in capitals, a capital after a blank line shows nothing.

@@ -144,7 +144,8 @@ fn words_within(terms: [Term], bracket: Bracket, figure: Leading) -> Side? {
       none
     }
 
-    stated = if run.size > phrases.max_terms { none } else { phrases.read(run, unit) }
+    context = phrases.Context { unit, has_rate_figure: amount.is_rate(figure.stated) }
+    stated = if run.size > phrases.max_terms { none } else { phrases.read(run, context) }
     side = side_of(run, stated, unit)
     is_position = stated is none and run[run.size - 1].meaning is :ordinal(_)
     if rest.is_empty() and bracket.is_closed and not is_position { return side }

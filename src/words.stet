@@ -6,9 +6,15 @@ import ./numerals
 import ./ratio { Ratio }
 import ./terms { Term }
 
-// Returns none unless all of the terms make one amount.
-pub fn read(terms: [Term]) -> Stated? {
+// Returns none unless all of the terms make one amount. With `has_rate_figure`, words that have no
+// unit are a rate's.
+pub fn read(terms: [Term], has_rate_figure: Bool = false) -> Stated? {
   last = try terms.last()
+  if terms.find_where(term => term.text == "point") is some(at) {
+    // The word could be a noun, as in "any one point five hundred" or "discharge point thirty".
+    if has_hundred(terms[at..]) or (at == 0 and not is_rate(terms, has_rate_figure)) { return none }
+  }
+
   if last.meaning is :rate(rate) {
     return Stated {
       amount: Amount { value: try count(terms[..terms.size - 1]), unit: :rate(rate) },
@@ -19,6 +25,13 @@ pub fn read(terms: [Term]) -> Stated? {
 
   form: amount.Form = if numbers.fraction(terms) is none { :ordinary } else { :fraction }
   Stated { amount: Amount { value: try numbers.number(terms) }, form }
+}
+
+pub fn has_hundred(terms: [Term]) -> Bool { terms.any(term => term.text == "hundred") }
+
+fn is_rate(terms: [Term], has_rate_figure: Bool) -> Bool {
+  unit = terms.last_where(term => term.is_unit()) else return has_rate_figure
+  unit.meaning is :rate(_)
 }
 
 // Reads what comes before a unit, where "a" and "half a" are numbers too.
