@@ -739,3 +739,26 @@ test "a [figure] stays if the word point could be a noun or a decimal point" wit
       """
   })
 }
+
+test "a shipping abbreviation after a sum isn't its scale" with scenarios {
+  with_tool(() => {
+    input = """
+      A fee of [words] (USD 50 B/L fee).
+      Freight of [words] (USD 25 M/T).
+      A survey at [words] (USD 500 M/V Aurora).
+      A limit of [words] (USD 5M/vessel).
+      A limit of [words] (USD 2 M).
+
+      """
+    expect run_command("fill", input: input) == CommandResult {
+      stdout: """
+        A fee of fifty US dollars (USD 50 B/L fee).
+        Freight of twenty-five US dollars (USD 25 M/T).
+        A survey at five hundred US dollars (USD 500 M/V Aurora).
+        A limit of five million US dollars (USD 5M/vessel).
+        A limit of two million US dollars (USD 2 M).
+
+        """,
+    }
+  })
+}
