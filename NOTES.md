@@ -26,6 +26,7 @@
 13. The command never reports success while a `[figure]` is left.
 14. The rules for `[figure]` change no answer of `fill` or plain `check` on a wording that has none.
 15. A sum never agrees or fills a blank while cents that its words state go unread.
+16. A sum in figures never has one value in a pair and another alone.
 
 ## Other rules
 Reading
@@ -43,6 +44,10 @@ Reading
   can't be read, unless it has a scale or its currency has three decimal places. That goes for cents
   too, and where only the words name the currency, as in "ten thousand euros (10.000)". Any other
   point is a decimal point.
+- A K, M or B that touches a sum's digits is a scale. After a space it isn't if it begins an
+  abbreviation, as in "USD 50 B/L", "USD 500 M.V." or "USD 5 M/vessel", or labels an item on a new
+  line, as in "B. Freight". Digits that would be two numbers alone, as in "USD 500 120 days", can't be
+  read as a pair's figure.
 - Commas have to group digits in the Western or the Indian way. A billion is a thousand million.
 - Amounts have no sign. "(-$5)" can't be read, and "(-18)" isn't paired. Nor are ordinals.
 - Garbled words ("twenty thirty"), malformed figures ("1O,000", "USD 10, 000") and a figure's unknown
@@ -119,7 +124,7 @@ Lone amounts, with `--strict`
 - A currency between two numbers goes with one of them. A code or a sign usually goes with the figure
   after it, as in "two USD 500 notes", and a name with the words beside it.
 - A measure that heads a form's next field, as "Packages:" does, doesn't make the sum before it a
-  count. Nor is the letter in "USD 500 B/L" a scale.
+  count.
 - What only finishes a pair's number or a blank's, as in "five (5) million dollars" or "____ and
   00/100 dollars", isn't lone.
 

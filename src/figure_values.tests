@@ -4,11 +4,16 @@ import ./strict
 
 fn value_of(side: read Side?) -> Text? { (try (try side).amount_alone()).value.show() }
 
-// The value of the first figure in the wording, if it can be read, whether it's paired or lone.
-fn value_in(wording: Str) -> Text? {
-  found = strict.find(wording)
-  figures = found.pairs.map(pair => pair.figure) + found.lone_figures
-  value_of(figures.min_by(side => side.span.start))
+// The value of the lone figure that follows "We pay", if it can be read.
+fn value_alone(text: Str) -> Text? {
+  figures = strict.find("We pay {text} now.").lone_figures
+  value_of(figures.first_where(side => side.span.start <= "We pay (".size))
+}
+
+// The same for the figure in a pair, which has to begin where `figure` does.
+fn value_paired(shape: Str, figure: Str) -> Text? {
+  pair = try strict.find(shape.replace("F", figure)).pairs.first()
+  if pair.figure.span.start == shape.find('F') { value_of(pair.figure) } else { none }
 }
 
 const heads: List<Text> = ["USD 5", "$25", "EUR 1,500", "Rs. 2.5", "£1 500"]
@@ -36,12 +41,9 @@ test "a figure has one value in a bracket, before one and alone" (
     var figure = copy heads[head]
     for (gap, tail) in pieces {
       figure.add(gap.text + tails[tail])
-      for (alone, paired) in [
-        ("We pay ({figure}) now.", "We pay [words] ({figure}) now."),
-        ("We pay {figure} (net).", "We pay {figure} ([words])."),
-      ] {
-        if (value_in(alone), value_in(paired)) is (some(lone_value), some(paired_value)) {
-          expect (paired, paired_value) == (paired, lone_value)
+      for (alone, shape) in [("({figure})", "[words] (F)"), ("{figure} (net)", "F ([words])")] {
+        if (value_alone(alone), value_paired(shape, figure)) is (some(lone), some(paired)) {
+          expect (figure, shape, paired) == (figure, shape, lone)
         }
       }
     }
@@ -65,7 +67,6 @@ test "a letter after a sum is its scale, unless it begins an abbreviation or lab
     ("USD 5\nM Any One Vessel", "5,000,000"),
     ("5\nM USD", "5,000,000"),
   )
-  expect value_in("We pay {figure} now.") == value
-  expect strict.find("We pay [words] ({figure}).").pairs.map(pair => value_of(pair.figure))
-    == [some("{value}")]
+  expect value_alone(figure) == value
+  expect value_paired("[words] (F)", figure) == value
 }

@@ -1,5 +1,6 @@
 // Reads an amount in figures, such as "US$1.5m" or "33 1/3%".
 import ./amount { Amount, Stated }
+import ./lone_figures
 import ./numerals
 import ./ratio { Ratio }
 import ./terms { Term }
@@ -20,6 +21,8 @@ pub fn read_start(terms: [Term]) -> Figure? {
   }
 
   (number, number_size) = try read_number(rest)
+  if has_currency and not lone_figures.is_one_number(terms, 1 + number_size) { return none }
+
   var value = number, is_dotted = numerals.is_dotted(rest[0].text)
   rest = rest[number_size..]
 
@@ -86,7 +89,11 @@ fn read_number(terms: [Term]) -> (Ratio, Int)? {
 fn scale_of(term: Term, is_money: Bool, first: Term) -> Size? {
   if term.meaning is :scale(exponent) { return exponent }
   if term.text == "cr" and first.meaning == :currency([:inr]) { return 7 }
-  if is_money { abbreviated_scale(term.text) } else { none }
+  if is_money { short_scale(term) } else { none }
+}
+
+pub fn short_scale(term: Term) -> Size? {
+  if term.is_initial { none } else { abbreviated_scale(term.text) }
 }
 
 pub table abbreviated_scale(text: Str) -> Size? {

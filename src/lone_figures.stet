@@ -2,13 +2,14 @@
 // so that the figure is refused and not read in part.
 import ./figures
 import ./numerals
+import ./other_numbers
 import ./restated
 import ./terms { Term, begins_money }
 
 // Returns where the figure begins whose unit comes last, at `unit`.
 pub fn start(terms: [Term], unit: Int) -> Int? {
   var numeral = unit - 1
-  while numeral > 0 and (is_scale(terms, numeral) or figures.is_letter_o(terms[numeral])) {
+  while numeral > 0 and (is_scale(terms[numeral]) or figures.is_letter_o(terms[numeral])) {
     numeral -= 1
   }
 
@@ -39,8 +40,16 @@ pub fn end(terms: [Term], unit: Int) -> Int? {
 
   var at = numeral + 1
   while more_digits(terms, at) is some(next) { at = next }
-  while at < terms.size and (is_scale(terms, at) or is_crore(terms, unit, at)) { at += 1 }
+  while at < terms.size and (is_scale(terms[at]) or is_crore(terms, unit, at)) { at += 1 }
   at
+}
+
+// Whether the numerals after the currency that the terms begin with, up to `end`, would be one
+// number in a lone figure too. Those in "USD 500 120 days" wouldn't.
+pub fn is_one_number(terms: [Term], end: Int) -> Bool {
+  next = terms[end..].find_where(term => term.meaning is not :scale(_))
+  count = if next is some(size) { other_numbers.start(terms, end + size) } else { none }
+  every at in 2..end { is_next_group(terms, at) and count != at }
 }
 
 // As in "$A12", "$-5" or "USD. 500".
@@ -54,14 +63,8 @@ fn has_intruder(terms: [Term], unit: Int) -> Bool {
   number.gap == :nothing and (between.meaning == :word or between.text is "-" | "−")
 }
 
-// The letters in "B/L", "M/V" and a label at the margin aren't scales.
-fn is_scale(terms: [Term], at: Int) -> Bool {
-  term = terms[at]
-  if figures.abbreviated_scale(term.text) is none { return term.meaning is :scale(_) | :misspelled }
-  if term.text.size > 1 or term.gap == :nothing { return true }
-
-  is_label = term.begins_field() or (term.gap.starts_line() and term.text != "m")
-  not is_label and terms.get(at + 1)?.text != "/"
+fn is_scale(term: Term) -> Bool {
+  term.meaning is :scale(_) | :misspelled or figures.short_scale(term) is not none
 }
 
 // Elsewhere "Cr" is a credit.

@@ -37,11 +37,10 @@ fn is_position(number: [Term]) -> Bool {
 
 // "A dollar" is a sum, but "a USD account", "a sterling account" and the label in "A. Euro" aren't.
 fn is_one_of(article: Term, unit: Term) -> Bool {
-  has_full_stop = article.end - article.start > article.text.size
   unit.is_spelled_out()
     and unit.text != "sterling"
     and not unit.text.ends_with("s")
-    and not has_full_stop
+    and not article.has_full_stop()
 }
 
 // Returns where the number ends that follows the currency at `unit`.

@@ -41,7 +41,7 @@ fn carries_on(words: [Term]) -> Bool {
   first.meaning is :numeral | :scale(_) | :misspelled | :currency(_) | :minor(_)
     or first.is_other_currency()
     or figures.is_letter_o(first)
-    or figures.abbreviated_scale(first.text) is not none
+    or figures.short_scale(first) is not none
     or words[1..].first_where(term => term.meaning is not :small(_))?.meaning is some(:minor(_))
     or words.get(1)?.meaning is some(:scale(_))
     or (first.text == "a" and words.get(1)?.meaning is some(:ordinal(_)))

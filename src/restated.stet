@@ -53,7 +53,10 @@ fn figure_before(terms: [Term], limit: Int, bracket: Bracket) -> Leading? {
 
   is_count = measure is not none or terms.get(bracket.end + 1)?.meaning is some(:measure(_))
   (first, stated) = try whole_figure(terms, end, is_count)
-  Leading { first, end, stated, measure }
+
+  // The measure in "USD 500 120 days" shows that it's two numbers.
+  is_whole = figures.read_start(terms[first..limit]) is not none
+  Leading { first, end, stated: if is_whole { stated } else { none }, measure }
 }
 
 // Returns where the figure that ends at `end` begins, and its amount unless it's malformed.

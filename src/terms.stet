@@ -2,6 +2,7 @@
 import unicode
 import ./currency
 import ./glyphs
+import ./initials
 import ./misspellings
 import ./numerals
 import ./tokens { Gap, Token }
@@ -13,6 +14,7 @@ pub type Casing = lower | capitalized | upper
 // - `start` and `end` are byte offsets in the wording.
 // - `is_foreign` is true of money that isn't the currency it looks like, such as "Egyptian pounds",
 //   and of such a country's adjective.
+// - `is_initial` is true of a letter that only looks like a scale, as the B of "USD 50 B/L" does.
 pub data Term {
   meaning: Meaning,
   text: Text,
@@ -21,6 +23,7 @@ pub data Term {
   start: Int,
   end: Int,
   is_foreign: Bool = false,
+  is_initial: Bool = false,
 }
 
 // Whether a term that's a blank spans just a blank's marker.
@@ -35,8 +38,9 @@ pub fn read(wording: Str, keeps_sums_apart: Bool = false) -> List<Term> {
   whole = join_broken_words(tokens.split(wording))
   var terms = List<Term>(), at = 0
   while at < whole.size {
-    (term, count) = longest_phrase(whole[at..])
+    var (term, count) = longest_phrase(whole[at..])
     at += count
+    term.is_initial = initials.is_initial(terms, term, whole[at..])
     if keeps_sums_apart and begins_next_sum(terms, term, whole[at..]) {
       terms.push(term)
     } else {
@@ -85,6 +89,9 @@ pub fn Term.starts_paragraph(self) -> Bool { @gap == :paragraph and @casing != :
 
 // On a form, a capital on a new line begins something else.
 pub fn Term.begins_field(self) -> Bool { @gap.starts_line() and @casing != :lower }
+
+// An initial's term takes in its full stop.
+pub fn Term.has_full_stop(self) -> Bool { @end - @start > @text.size }
 
 // Whether it's a blank that can only be meant for words. A line may be for a name or a signature.
 pub fn Term.is_marker(self) -> Bool { @meaning == :blank and glyphs.blank_markers.has(@text) }
