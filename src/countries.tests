@@ -159,3 +159,7 @@ test "a word or a country that doesn't name the money changes nothing" {
   )
   expect verdicts(wording) == [:agrees]
 }
+
+test "a figure that's marked Can. is Canadian dollars" {
+  expect verdicts("ten thousand US dollars ($10,000 Can.)") == [:disagrees(:currency)]
+}

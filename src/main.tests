@@ -762,3 +762,29 @@ test "a shipping abbreviation after a sum isn't its scale" with scenarios {
     }
   })
 }
+
+test "a country's initials mean the same with full stops" with scenarios {
+  with_tool(() => {
+    input = """
+      H.K. Dollars Ten Thousand (USD 10,000).
+      Pay N.Z. $10,000 (ten thousand US dollars).
+      Pay ten thousand Hong Kong dollars (H.K.$10,000).
+      Pay ten thousand N.Z. dollars (NZD 10,000).
+      Pay ten pesos (MXN 10).
+
+      """
+    expect run_command("check", input: input) == CommandResult {
+      exit_code: 1,
+      stdout: """
+        stdin:1:1: words and figure disagree in currency
+          words:  H.K. Dollars Ten Thousand = HKD 10,000.00
+          figure: USD 10,000 = USD 10,000.00
+        stdin:2:5: words and figure disagree in currency
+          words:  ten thousand US dollars = USD 10,000.00
+          figure: N.Z. $10,000 = NZD 10,000.00
+        stdin: 5 pairs, 3 agree, 2 disagree
+
+        """,
+    }
+  })
+}
