@@ -2,6 +2,7 @@
 import ./filling
 import ./pair { Verdict }
 import ./pairing
+import ./strict
 
 fn verdicts(wording: Str) -> List<Verdict> {
   pairing.find(wording).pairs.map(pair => pair.verdict())
@@ -162,4 +163,110 @@ test "a word or a country that doesn't name the money changes nothing" {
 
 test "a figure that's marked Can. is Canadian dollars" {
   expect verdicts("ten thousand US dollars ($10,000 Can.)") == [:disagrees(:currency)]
+}
+
+// Each name in the tables that's a country's initials, with its money and the code of that money or
+// of a namesake.
+fn initialed() -> List<(Text, Text, Text)> {
+  var all = List<(Text, Text, Text)>()
+  for money in currency.Currency.all {
+    signs = currency.names(money.signs).filter_map(sign => sign.strip_suffix("$"))
+    for name in currency.names(money.countries) + signs {
+      all.push((name, money.noun(is_one: false), money.code()))
+    }
+  }
+
+  for others in namesakes {
+    noun = currency.names(others.nouns)[0]
+    code = currency.Currency.all.first_where(money => money.noun(is_one: true) == noun)?.code()
+    for name in currency.names(others.adjectives) + currency.names(others.places) {
+      all.push((name, noun, code else panic("it has a namesake")))
+    }
+  }
+
+  all.filter(((name, _, _)) => name.size > 1 and name.bytes.all(byte => byte is 'A'..='Z'))
+}
+
+// What's made of each amount in the wording, whether it's paired or alone.
+fn readings(wording: Str) -> List<Text> {
+  found = strict.find(wording)
+  sides =
+    found.pairs.flat_map(pair => [pair.words, pair.figure]) + found.lone_words + found.lone_figures
+  sides.map(side => side.amount_alone()?.show() else "?")
+}
+
+// ^ stands for a country, # for the name of its money and ¤ for a code.
+const country_shapes: List<Text> = [
+  "^ # Ten (¤ 10)",
+  "ten ^ # (¤ 10)",
+  "ten # ^ (¤ 10)",
+  "ten # in ^ currency (¤ 10)",
+  "¤ 10 (^ # Ten)",
+  "¤ 10, say ^ # Ten Only",
+  "^$10 (ten dollars)",
+  "^ $10 (ten dollars)",
+  "ten dollars (^$10)",
+  "ten dollars ($10 ^)",
+  "ten # (10 ^ #)",
+]
+
+test "any country's initials are read the same with full stops as without" {
+  for (name, noun, code) in initialed() {
+    dotted = name.chars.map(letter => "{letter}.").join("")
+    for shape in country_shapes {
+      wording = "We pay {shape.replace("#", noun).replace("¤", code)}"
+      expect (dotted, shape, readings(wording.replace("^", dotted)))
+        == (dotted, shape, readings(wording.replace("^", name)))
+    }
+  }
+}
+
+test "dollars agree with their own country's figure alone, however briefly it's named" {
+  (country, own) = each(
+    ("H. K.", "HKD"),
+    ("N.Z", "NZD"),
+    ("Can.", "CAD"),
+    ("CAN", "CAD"),
+    ("Cdn.", "CAD"),
+    ("Aust.", "AUD"),
+  )
+  for code in [own, "USD"] {
+    expected: Verdict = if code == own { :agrees } else { :disagrees(:currency) }
+    for shape in [
+      "^ Dollars Ten (¤ 10)",
+      "ten ^ dollars (¤ 10)",
+      "ten dollars ^ (¤ 10)",
+      "^ $10 (¤ Ten)",
+      "^$10 (¤ Ten)",
+      "¤ Ten ($10 ^)",
+    ] {
+      wording = "We pay {shape.replace("^", country).replace("¤", code)}."
+      expect (wording, verdicts(wording)) == (wording, [expected])
+    }
+  }
+}
+
+test "nor does money pass as another country's in these ways" {
+  wording = each(
+    "HK.$10 (ten US dollars)",
+    "H.K.D. Ten (USD 10)",
+    "ten million US dollars ($10m Can.)",
+    "ten dollars in lawful money of Canada (USD 10)",
+    "ten US dollars ($10 in lawful money of Canada)",
+    "ten pounds in lawful money of Egypt (GBP 10)",
+  )
+  expect verdicts(wording) is [:disagrees(:currency) | :unreadable]
+}
+
+test "a word or a label isn't taken for a country" {
+  wording = each(
+    "ten US dollars ($10 can be deducted)",
+    "TEN US DOLLARS ($10 CAN BE DEDUCTED)",
+    "as soon as we can. $10 (ten US dollars)",
+    "ten US dollars per Can ($10)",
+    "shipped to NZ. $10 (ten US dollars)",
+    "Option C A$10 (ten Australian dollars)",
+    "Option C. A$10 (ten Australian dollars)",
+  )
+  expect verdicts(wording) == [:agrees]
 }
