@@ -36,7 +36,10 @@ Reading
   Pounds", "Egypt Pounds", "pounds of Egypt", "Egyptian £10" and "$10 Jamaican" do. src/countries.stet
   lists those countries. Nor can "Canadian Pounds", or "(Dollars Ten Canadian)" with its country last.
 - A country's name counts only beside the name of its own money, so "to Egypt Dollars Ten" and "to
-  Jamaica $10" are any dollars. "Canada Dollars" are Canadian.
+  Jamaica $10" are any dollars. "Canada Dollars" and "dollars in lawful money of
+  Canada" are Canadian.
+- A country's initials mean the same with full stops as without. "Cdn." and "Aust." name countries
+  too, and so does "Can." if it has a capital and stands beside dollars or a sum.
 - A side with no unit takes the other's. A lone fraction beside a rate of 1 or more is a proportion,
   so "one-half (50%)" agrees. Per cent, per mille and basis points are compared as proportions.
 - Nothing is rounded, so "one-third (33.33%)" disagrees.

@@ -250,9 +250,11 @@ test "nor does money pass as another country's in these ways" {
   wording = each(
     "HK.$10 (ten US dollars)",
     "H.K.D. Ten (USD 10)",
+    "ten US dollars ($10 Can each loss)",
+    "ten US dollars ($10 in Can. funds)",
     "ten million US dollars ($10m Can.)",
     "ten dollars in lawful money of Canada (USD 10)",
-    "ten US dollars ($10 in lawful money of Canada)",
+    "USD 10 (ten dollars, in lawful money of Canada)",
     "ten pounds in lawful money of Egypt (GBP 10)",
   )
   expect verdicts(wording) is [:disagrees(:currency) | :unreadable]
@@ -269,4 +271,11 @@ test "a word or a label isn't taken for a country" {
     "Option C. A$10 (ten Australian dollars)",
   )
   expect verdicts(wording) == [:agrees]
+}
+
+test "a country's initials in a qualifier don't hide a pair, unless they could name its money" {
+  country = each("N.Z.", "NZ")
+  expect verdicts("ten dollars {each("any one", "per day in a")} {country} port ($12)")
+    == [:disagrees(:value)]
+  expect verdicts("ten dollars in {country} money (USD 10)") == []
 }

@@ -7,7 +7,7 @@
 pub table Currency | nouns: Str             | signs: Str                           | countries: Str            | minor: Str                  | places: Size {
   usd              | "dollar, dollars"      | "$"                                  | "US, U.S., USA, U.S.A., United States, American" | "cent, cents, cts, ¢" | 2
   cad              | "dollar, dollars"      | "$, C$, CA$, Can$"                   | "Canadian, Cdn"           | "cent, cents, cts, ¢"       | 2
-  aud              | "dollar, dollars"      | "$, A$, AU$"                         | "Australian"              | "cent, cents, cts, ¢"       | 2
+  aud              | "dollar, dollars"      | "$, A$, AU$"                         | "Australian, Aust"        | "cent, cents, cts, ¢"       | 2
   nzd              | "dollar, dollars"      | "$"                                  | "New Zealand, NZ"         | "cent, cents, cts, ¢"       | 2
   sgd              | "dollar, dollars"      | "$, S$, SG$"                         | "Singapore"               | "cent, cents, cts, ¢"       | 2
   hkd              | "dollar, dollars"      | "$"                                  | "Hong Kong, HK"           | "cent, cents, cts, ¢"       | 2

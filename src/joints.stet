@@ -36,7 +36,12 @@ fn qualifier_start(terms: [Term], end: Int) -> Int? {
   for at in reverse max(end - max_words, 1)..end {
     if not is_neutral(terms, at) { break }
     is_per_annum = terms[at].text == "p" and terms[at].gap != :nothing and terms[at + 1].text == "a"
-    if is_per_annum or terms[at].text is "per" | "each" | "any" | "every" | "a" | "in" | "of" {
+
+    // The country in "ten dollars in NZ money" is a part of the amount.
+    could_name_money = terms[at..end].any(term => term.meaning is :country(_))
+    if is_per_annum
+        or terms[at].text is "per" | "each" | "any" | "every" | "a"
+        or (terms[at].text is "in" | "of" and not could_name_money) {
       start = at
     }
   }
@@ -48,7 +53,9 @@ fn is_neutral(terms: [Term], at: Int) -> Bool {
   term = terms[at]
   is_idiom = (terms[at - 1].text[..], term.text[..]) is ("each", "and") | ("any", "one")
   is_ordinary = term.meaning is :word | :measure(_) | :reference and not changes_amount(term.text)
-  (is_idiom or is_ordinary) and not term.starts_paragraph()
+  is_initials =
+    term.meaning is :country(_) and term.casing == :upper and term.text.size <= "usa".size
+  (is_idiom or is_ordinary or is_initials) and not term.starts_paragraph()
 }
 
 // After one of these, a figure is likely to be some other amount.

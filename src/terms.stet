@@ -5,6 +5,7 @@ import ./glyphs
 import ./initials
 import ./misspellings
 import ./numerals
+import ./short_names
 import ./tokens { Gap, Token }
 import ./vocabulary { Meaning, english }
 
@@ -35,7 +36,7 @@ pub spec fn Term.is_faithful(self, wording: [u8]) -> Bool {
 pub fn read(wording: Str, keeps_sums_apart: Bool = false) -> List<Term> {
   claim every term in result { term.is_faithful(wording) }
 
-  whole = join_broken_words(tokens.split(wording))
+  whole = short_names.joined(join_broken_words(tokens.split(wording)))
   var terms = List<Term>(), at = 0
   while at < whole.size {
     var (term, count) = longest_phrase(whole[at..])

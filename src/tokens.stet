@@ -11,7 +11,7 @@ pub type Gap = nothing | hyphen | space | line | paragraph
 pub data Token { kind: Kind, text: Text, gap: Gap, start: Int, end: Int }
 
 // A full stop after one of these, or after an initial, doesn't end a sentence.
-const abbreviations: List<Text> = ["rs", "dhs", "kr", "sfr", "stg", "cts"]
+const abbreviations: List<Text> = ["rs", "dhs", "kr", "sfr", "stg", "cts", "cdn", "aust"]
 
 // Whether a token that's a blank spans just a blank's marker.
 pub spec fn Token.is_faithful(self, wording: [u8]) -> Bool {

@@ -214,7 +214,10 @@ fn with_places(nouns: Str, places: Str) -> List<Text> {
   var phrases = List<Text>()
   for place in countries.spellings(places) {
     for noun in names(nouns) {
-      phrases.extend(["{place} {noun}", "{noun} of {place}", "{noun} of the {place}"])
+      phrases.push("{place} {noun}")
+      for link in [" of", " in lawful money of", ", in lawful money of"] {
+        phrases.extend(["{noun}{link} {place}", "{noun}{link} the {place}"])
+      }
     }
   }
 
