@@ -788,3 +788,30 @@ test "a country's initials mean the same with full stops" with scenarios {
     }
   })
 }
+
+test "a [figure] stays after a name that several countries' money has" with scenarios {
+  with_tool(() => {
+    input = """
+      Pay ten thousand pesos ([figure]) in Manila.
+      Pay ten francs ([figure]), one riyal ([figure]), ten dirhams ([figure]) or ten kronor ([figure]).
+      Pay Rupees Twelve Lakh Only ([figure]).
+      Pay ten Mexican pesos ([figure]), Indian Rupees Ten ([figure]) or ten pounds ([figure]).
+      Pay ten thousand H.K. dollars ([figure]).
+      Pay [words] ($10,000 Can.).
+      Pay [words] (Rs. 500).
+
+      """
+    ended = run_command("fill", input: input)
+    expect ended.exit_code == 1 and ended.stderr.contains("a blank isn't filled")
+    expect ended.stdout == """
+      Pay ten thousand pesos ([figure]) in Manila.
+      Pay ten francs ([figure]), one riyal ([figure]), ten dirhams ([figure]) or ten kronor ([figure]).
+      Pay Rupees Twelve Lakh Only ([figure]).
+      Pay ten Mexican pesos (MXN 10.00), Indian Rupees Ten (INR 10.00) or ten pounds (GBP 10.00).
+      Pay ten thousand H.K. dollars (HKD 10,000.00).
+      Pay ten thousand Canadian dollars ($10,000 Can.).
+      Pay five hundred Indian rupees (Rs. 500).
+
+      """
+  })
+}
