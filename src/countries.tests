@@ -279,3 +279,43 @@ test "a country's initials in a qualifier don't hide a pair, unless they could n
     == [:disagrees(:value)]
   expect verdicts("ten dollars in {country} money (USD 10)") == []
 }
+
+// Each name that another country's money has too. The owner takes the others for one country's.
+fn shared_nouns() -> List<Str> {
+  namesakes
+    .flat_map(others => currency.names(others.nouns))
+    .filter(noun => noun is not "pound" | "pounds" | "yuan" | "won")
+}
+
+test "fill never chooses a country for a name that several share" {
+  for noun in shared_nouns() {
+    for words in ["ten {noun}", "{noun.upper_ascii()} TEN ONLY", "ten {noun} any one vessel"] {
+      filled = filling.fill("{words} ([figure]) in Manila")
+      figure = if noun.starts_with("dollar") { "$10.00" } else { "[figure]" }
+      expect filled == "{words} ({figure}) in Manila"
+    }
+
+    // The words are just "ten" and a name.
+    words = filling.fill("[words] (10 {noun})").cut('(').0
+    expect (noun, words.words().count()) == (noun, 2)
+  }
+}
+
+test "a shared name is filled once its country is named" {
+  (words, figure) = each(
+    ("ten Mexican pesos", "MXN 10.00"),
+    ("ten pesos of Mexico", "MXN 10.00"),
+    ("ten pesos in Mexican currency", "MXN 10.00"),
+    ("ten pesos and five Mexican centavos", "MXN 10.05"),
+    ("ten francs Swiss", "CHF 10.00"),
+    ("CHF Ten Francs", "CHF 10.00"),
+    ("India Rupees Ten", "INR 10.00"),
+    ("Rs. Ten", "INR 10.00"),
+    ("Saudi Arabian Riyals Ten", "SAR 10.00"),
+    ("United Arab Emirates Dirhams Ten", "AED 10.00"),
+    ("ten dirhams of the United Arab Emirates", "AED 10.00"),
+    ("ten kronor SEK", "SEK 10.00"),
+    ("ten pounds", "GBP 10.00"),
+  )
+  expect filling.fill("{words} ([figure])") == "{words} ({figure})"
+}
