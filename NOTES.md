@@ -167,6 +167,8 @@ Blanks for figures
   Euros" do, can't be read either.
 - Nothing is rounded. It stays if the decimal would never end, as for "one-third", or if money has
   more places than its currency, as "half a yen" has. "Fifty cents" names no one currency.
+- It stays after plain pesos, francs, rupees, riyals, dirhams or kronor, until a country, a code or a
+  sign such as "Rs." says whose they are. A `[words]` for "(500 pesos)" gets just "pesos".
 - A number after a currency is a count if a unit or a measure goes with it, as in "ten dollars thirty
   ([figure]) days". So it is before a plural, as in "in euros two ([figure]) times", unless the
   currency can only be its own. "Any one package" is never the count.

@@ -17,9 +17,17 @@ pub type Parts = u64 where it > 0
 // How an amount was put: as a lone fraction, as so many of a minor unit, or in any other way.
 pub type Form = fraction | minor(Parts) | ordinary
 
-// One side of a pair, as it reads without the other. `is_dotted` is true of a figure such as
-// "250.000", with no scale, whose point could mark its thousands.
-pub data Stated { amount: Amount, form: Form = :ordinary, is_dotted: Bool = false }
+// One side of a pair, as it reads without the other.
+// - `is_dotted` is true of a figure such as "250.000", with no scale, whose point could mark its
+//   thousands.
+// - `lacks_country` is true of money such as plain "pesos". It's compared as the one known currency
+//   of that name, but no blank is filled with that country.
+pub data Stated {
+  amount: Amount,
+  form: Form = :ordinary,
+  is_dotted: Bool = false,
+  lacks_country: Bool = false,
+}
 
 pub table Difference | text: Str {
   value              | "in value"

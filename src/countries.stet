@@ -1,5 +1,7 @@
 // The countries that share a currency's name. Each list is split by `currency.names`.
 import ./currency { Currency, names }
+import ./terms { Term }
+import ./tokens { Token }
 
 // Countries whose money is or was called by `nouns`, and isn't a currency that the command knows.
 pub data Namesakes { nouns: Text, adjectives: Text, places: Text }
@@ -115,6 +117,29 @@ pub const known_places: List<(Currency, Text)> = [
   (:kwd, "Kuwait"),
   (:bhd, "Bahrain"),
 ]
+
+// The known currencies whose plain name is as likely to mean an unknown one. With each is what may
+// end its country's name, as in "Saudi Arabian riyals" or "pesos of Mexico".
+const doubtful_names: List<(Currency, Text)> = [
+  (:chf, "switzerland"),
+  (:sek, "sweden"),
+  (:inr, "india"),
+  (:aed, "emirates, dubai"),
+  (:sar, "arabia, arabian, ksa"),
+  (:mxn, "mexico"),
+]
+
+const links = names("of, the, in, lawful, money, kingdom, saudi, united, arab")
+
+// Whether it's such a name as "pesos", with no country on either side of it.
+pub fn lacks_country(before: [Term], name: Term, after: [Token]) -> Bool {
+  :currency([money]) = name.meaning else return false
+  (_, places) = doubtful_names.first_where(((doubtful, _)) => doubtful == money) else return false
+  if not names(money.nouns).has(name.text) { return false }
+
+  later = after.first_where(token => not links.has(token.text.lower_ascii()))?.text.lower_ascii()
+  not names(places).any(place => before.last()?.text == place or later == place)
+}
 
 // Splits one of the lists, and adds the short ways to write "Saint" and "and".
 pub fn spellings(list: Str) -> List<Text> {

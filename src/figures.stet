@@ -59,7 +59,8 @@ pub fn read_start(terms: [Term]) -> Figure? {
     }
   }
 
-  Figure { stated: Stated { ..stated, is_dotted }, size }
+  lacks_country = words.lacks_country(terms[..size])
+  Figure { stated: Stated { ..stated, is_dotted, lacks_country }, size }
 }
 
 // Reads "1,250.50", "1 250" or "33 1/3" from the start, and says how many terms it takes.

@@ -13,7 +13,7 @@ pub fn with_unit(figure: Stated) -> Text? {
   match figure.amount.unit {
     :number => number(figure)
     :rate(rate) => "{try number(figure)} {if is_one(value) { rate.singular } else { rate.plural }}"
-    :money(currencies) => money(value, currencies)
+    :money(currencies) => money(value, currencies, figure.lacks_country)
   }
 }
 
@@ -141,19 +141,20 @@ fn split(value: Ratio, currencies: Currencies) -> Sum? {
   Sum { major: mixed.whole, minor: Int(count), parts }
 }
 
-fn money(value: Ratio, currencies: Currencies) -> Text? {
+fn money(value: Ratio, currencies: Currencies, lacks_country: Bool) -> Text? {
   sum = split(value, currencies)
-    else return "{try (as_decimal(value) else as_fraction(value))} {try name(currencies, is_one: false)}"
+    else return "{try (as_decimal(value) else as_fraction(value))} {try name(currencies, lacks_country, is_one: false)}"
 
-  major = "{try whole(sum.major)} {try name(currencies, is_one: sum.major.to_u64() == some(1))}"
+  major = "{try whole(sum.major)} {try name(currencies, lacks_country, is_one: sum.major.to_u64() == some(1))}"
   if sum.minor == 0 { return major }
   "{major} and {below_thousand(sum.minor)} {currencies[0].minor_noun(is_one: sum.minor == 1)}"
 }
 
 // "$" is just dollars, but there's no one name for "¥", which may be yen or yuan.
-fn name(currencies: Currencies, is_one: Bool) -> Text? {
+fn name(currencies: Currencies, lacks_country: Bool, is_one: Bool) -> Text? {
   noun = currencies[0].noun(is_one)
   match currencies {
+    _ if lacks_country => noun
     [:gbp] => "{noun} sterling"
     [only] if currency.names(only.countries).first() is some(country) => "{country} {noun}"
     _ if currencies.all(other => other.noun(is_one) == noun) => noun

@@ -1,5 +1,6 @@
 // Turns a wording into terms: tokens, or phrases of several, with what they mean.
 import unicode
+import ./countries
 import ./currency
 import ./glyphs
 import ./initials
@@ -16,6 +17,8 @@ pub type Casing = lower | capitalized | upper
 // - `is_foreign` is true of money that isn't the currency it looks like, such as "Egyptian pounds",
 //   and of such a country's adjective.
 // - `is_initial` is true of a letter that only looks like a scale, as the B of "USD 50 B/L" does.
+// - `lacks_country` is true of a name such as "pesos", which only may be the currency that it
+//   means.
 pub data Term {
   meaning: Meaning,
   text: Text,
@@ -25,6 +28,7 @@ pub data Term {
   end: Int,
   is_foreign: Bool = false,
   is_initial: Bool = false,
+  lacks_country: Bool = false,
 }
 
 // Whether a term that's a blank spans just a blank's marker.
@@ -42,6 +46,7 @@ pub fn read(wording: Str, keeps_sums_apart: Bool = false) -> List<Term> {
     var (term, count) = longest_phrase(whole[at..])
     at += count
     term.is_initial = initials.is_initial(terms, term, whole[at..])
+    term.lacks_country = countries.lacks_country(terms, term, whole[at..])
     if keeps_sums_apart and begins_next_sum(terms, term, whole[at..]) {
       terms.push(term)
     } else {
@@ -241,6 +246,7 @@ fn push_term(edit terms: List<Term>, take term: Term) {
     terms[at].meaning = :currency(both)
     terms[at].end = term.end
     if term.is_foreign { terms[at].is_foreign = true }
+    if not term.lacks_country { terms[at].lacks_country = false }
   } else if term.text is "th" | "ths" | "rd" | "rds"
       and terms.last() is some(last)
       and last.meaning == :numeral

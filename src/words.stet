@@ -61,7 +61,16 @@ fn money(terms: [Term]) -> Stated? {
     try count(body)
   }
 
-  Stated { amount: Amount { value, unit: :money(currencies) } }
+  Stated { amount: Amount { value, unit: :money(currencies) }, lacks_country: lacks_country(terms) }
+}
+
+// As "ten pesos and five centavos" does, but not "MXN ten pesos" or "five Mexican centavos".
+pub fn lacks_country(terms: [Term]) -> Bool {
+  terms.any(term => term.lacks_country) and not terms.any(term => match term.meaning {
+    :currency(_) | :country(_) => not term.lacks_country
+    :minor(_) => term.text.has(' ')
+    else => false
+  })
 }
 
 fn is_currency(term: Term) -> Bool { term.meaning is :currency(_) }

@@ -16,6 +16,7 @@ pub fn figure_for(words: Side) -> Text? {
   match stated.amount.unit {
     :number => decimal(value)
     :rate(rate) => "{try decimal(value)}{rate.sign}"
+    :money(_) if stated.lacks_country => none
     :money(currencies) => money(value, currencies)
   }
 }

@@ -13,7 +13,7 @@ test written {
   "ten thousand euros"                  => "EUR 10,000.00"
   "five hundred yen"                    => "JPY 500"
   "ten Kuwaiti dinars and five fils"    => "KWD 10.005"
-  "Rupees Twelve Lakh Only"             => "INR 1,200,000.00"
+  "Indian Rupees Twelve Lakh Only"      => "INR 1,200,000.00"
   "fifty pence"                         => "GBP 0.50"
   "zero US dollars"                     => "USD 0.00"
   "Ten and 50/100 Dollars"              => "$10.50"
@@ -27,6 +27,7 @@ test written {
   "ten and 50/100 # euros"              => "10.5"
   "fifty # cents"                       => "50"
   "ten dinars"                          => none
+  "Rupees Twelve Lakh Only"             => none
   "ten kroner"                          => none
   "fifty cents"                         => none
   "ten Jamaican dollars"                => none
