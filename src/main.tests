@@ -815,3 +815,26 @@ test "a [figure] stays after a name that several countries' money has" with scen
       """
   })
 }
+
+test "a fraction of a million is one amount, even as a count" with scenarios {
+  with_tool(() => {
+    input = """
+      Ship a quarter of a million (1,000,000) tonnes.
+      Ship three quarters of a million (750,000) tonnes.
+      Pay one quarter of a million (250,000) US dollars.
+      Add one-half of one (1) per cent.
+      Allow one-half of thirty (30) days.
+
+      """
+    expect run_command("check", input: input) == CommandResult {
+      exit_code: 1,
+      stdout: """
+        stdin:1:6: words and figure disagree in value
+          words:  a quarter of a million = 250,000
+          figure: 1,000,000 = 1,000,000
+        stdin: 5 pairs, 4 agree, 1 disagrees
+
+        """,
+    }
+  })
+}
