@@ -1,0 +1,67 @@
+// A fraction "of a" hundred, thousand or million is one amount, whatever it counts.
+import ./filling
+import ./pair { Verdict }
+import ./pairing
+
+fn verdicts(wording: Str) -> List<Verdict> {
+  pairing.find(wording).pairs.map(pair => pair.verdict())
+}
+
+table Fraction | words: Str       | hundredths: Int {
+  half         | "half"           | 50
+  one_half     | "one-half"       | 50
+  quarter      | "a quarter"      | 25
+  quarters     | "Three Quarters" | 75
+  tenths       | "seven-tenths"   | 70
+  digits       | "2/5"            | 40
+}
+
+table Scale | words: Str         | hundreds: Int {
+  hundred   | "hundred"          | 1
+  thousand  | "thousand"         | 10
+  lakh      | "lakh"             | 1000
+  two_words | "hundred thousand" | 1000
+  million   | "Million"          | 10_000
+  billion   | "billion"          | 10_000_000
+}
+
+// W stands for the words, and F for a plain number.
+const places: List<Text> = [
+  "W (F) tonnes",
+  "W (F) bags",
+  "W tonnes (F)",
+  "W (F tonnes)",
+  "W (F) US dollars",
+  "W euros (€F)",
+  "Euros W (€F)",
+  "F (W) tonnes",
+  "ten euros for W (F) tonnes",
+]
+
+test "a fraction of a scale agrees with its own value, and not with the whole" {
+  (fraction, scale) = (each(Fraction.all), each(Scale.all))
+  words = "{fraction.words} of a {scale.words}"
+  (part, whole) = (fraction.hundredths * scale.hundreds, 100 * scale.hundreds)
+  for place in places {
+    for (figure, verdict) in [(part, Verdict.agrees), (whole, Verdict.disagrees(:value))] {
+      wording = "Ship {place.replace("F", figure.with_commas()).replace("W", words)}."
+      expect (wording, verdicts(wording)) == (wording, [verdict])
+    }
+  }
+
+  expect filling.fill("{words} ([figure]) tonnes") == "{words} ({part.with_commas()}) tonnes"
+}
+
+test "a fraction of some other number is no part of it" {
+  wording = each(
+    "one-half of one (1) per cent",
+    "one-half of thirty (30) days",
+    "one-half of one hundred (100) days",
+    "one-half of a hundred and twenty (120) days",
+    "ten per cent of a million (1,000,000) tonnes",
+    "a total of a million (1,000,000) tonnes",
+    "the first of a hundred (100) shipments",
+    "two of a hundred (100) bags",
+  )
+  expect verdicts(wording) == [:agrees]
+}
