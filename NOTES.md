@@ -42,6 +42,8 @@ Reading
   too, and so does "Can." if it has a capital and stands beside dollars or a sum.
 - A side with no unit takes the other's. A lone fraction beside a rate of 1 or more is a proportion,
   so "one-half (50%)" agrees. Per cent, per mille and basis points are compared as proportions.
+- A fraction "of a" hundred, thousand, million or the like is one amount, even as a count. A count
+  leaves out a fraction of any other number, as in "one-half of one hundred (100) days".
 - Nothing is rounded, so "one-third (33.33%)" disagrees.
 - Money that's written as one to three digits, not beginning with 0, a point and just three more
   can't be read, unless it has a scale or its currency has three decimal places. That goes for cents

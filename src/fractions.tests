@@ -43,6 +43,8 @@ test "a fraction of a scale agrees with its own value, and not with the whole" {
   words = "{fraction.words} of a {scale.words}"
   (part, whole) = (fraction.hundredths * scale.hundreds, 100 * scale.hundreds)
   for place in places {
+    if fraction == :digits and place.starts_with("Euros") { continue }  // "Euros 2/5" is a figure.
+
     for (figure, verdict) in [(part, Verdict.agrees), (whole, Verdict.disagrees(:value))] {
       wording = "Ship {place.replace("F", figure.with_commas()).replace("W", words)}."
       expect (wording, verdicts(wording)) == (wording, [verdict])
@@ -64,4 +66,9 @@ test "a fraction of some other number is no part of it" {
     "two of a hundred (100) bags",
   )
   expect verdicts(wording) == [:agrees]
+}
+
+test "a whole number before the fraction isn't lost either" {
+  expect verdicts("one and a quarter of a million (1,250,000) {each("tonnes", "euros")}")
+    == [:agrees]
 }

@@ -107,13 +107,16 @@ fn denominator(terms: [Term]) -> (u64, Int)? {
   if last.text is "first" | "firsts" | "second" | "seconds" { none } else { (parts, 1) }
 }
 
-// Reads "one and a half million", "a quarter of a million" or "1.5 million".
+// Reads "one and a half million", "a quarter of a hundred thousand" or "1.5 million".
 fn scaled(terms: [Term]) -> Ratio? {
   :scale(exponent) = (try terms.last()).meaning else return none
   before = terms[..terms.size - 1]
   count = match before {
     [only] if only.meaning == :numeral => numerals.value(only.text)
-    else => decimal(before) else mixed(before) else fraction_of_one(before)
+    [.., article, smaller] if is_article([article]) and 0 < exponent_of(smaller) < exponent =>
+      scaled(before)
+    else =>
+      decimal(before) else mixed(before) else fraction_of_one(before) else mixed_of_one(before)
   }
 
   (try count).times(ratio.power_of_ten(exponent))
@@ -124,6 +127,17 @@ pub fn fraction_of_one(terms: [Term]) -> Ratio? {
   last = try terms.last()
   if last.text is not "a" | "an" | "one" { return fraction(terms) }
   fraction(without_last(terms[..terms.size - 1], "of"))
+}
+
+// The same for "one and a quarter of a million". "One million and a quarter of a million" is two.
+fn mixed_of_one(terms: [Term]) -> Ratio? {
+  [.., of, article] = terms else return none
+  has_scale = terms.any(term => exponent_of(term) > 0)
+  if of.text == "of" and is_article([article]) and not has_scale {
+    mixed(terms[..terms.size - 2])
+  } else {
+    none
+  }
 }
 
 pub fn is_article(terms: [Term]) -> Bool { terms is [only] and only.text is "a" | "an" }

@@ -1,6 +1,7 @@
 // Finds where a spelled-out amount begins, given where it ends.
 import ./amount { Stated }
 import ./figures
+import ./numbers
 import ./numerals
 import ./ratio
 import ./terms { Term, begins_money }
@@ -164,7 +165,17 @@ fn run_start(terms: [Term], end: Int, is_count: Bool) -> Int {
 // Whether the term at `at` is no part of a count. "Egyptian Pounds Ten" doesn't pass as one.
 fn is_before_count(terms: [Term], at: Int) -> Bool {
   term = terms[at]
-  (term.is_unit() or term.text == "of") and not (term.is_foreign and begins_money(terms, at))
+  if term.text == "of" { return not joins_fraction_to_scale(terms, at) }
+  term.is_unit() and not (term.is_foreign and begins_money(terms, at))
+}
+
+// As the "of" in "a quarter of a million" does, but not the one in "one-half of thirty".
+fn joins_fraction_to_scale(terms: [Term], of: Int) -> Bool {
+  before = terms.get(of - 1) else return false
+  (before.meaning is :ordinal(_) or numerals.is_fraction(before.text))
+    and terms[of + 1..] is [article, scale, ..]
+    and numbers.is_article([article])
+    and scale.meaning is :scale(_)
 }
 
 // Whether the terms after a blank need nothing from it, as in "Signed ______ Ten dollars".
