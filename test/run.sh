@@ -50,7 +50,8 @@ has_line out 'filled: 220,001 pairs, 220,000 agree, 1 disagrees'
 # piece that isn't ASCII has to divide 1,000,000, or a character could be cut in two.
 for piece in '(' '*' '_' '[_' '1' '1,' '1 ' 'a-' 'one ' 'one and ' 'USD ' 'two (3) ' 'one (1) (2) ' \
   '(1) one (1) (2) one (2) ' 'two (2) days (4) ' ' ___(' ')___ ' '\[_' '[1] ' '([1] ' '[a' '<b ' \
-  '1O' '1, 000' '/- (' 'ten days (3) ' 'Egyptian Pounds ' 'EUR 1.000 (ten) ' '● ($50) '; do
+  '1O' '1, 000' '/- (' 'ten days (3) ' 'Egyptian Pounds ' 'EUR 1.000 (ten) ' '● ($50) ' \
+  'H.K.' '1 Can. ' 'pesos of ' 'M/' 'point one ' 'Euros One One Cents (' 'half of a hundred '; do
   { printf 'ten ('; yes "$piece" | tr -d '\n' | head -c 1000000; echo ' (5) ten (11) days'; } > odd
   run 1 check odd
   has_line out '  figure: 11 = 11'
@@ -65,7 +66,8 @@ has_line out 'long:85001:1: words stand alone'
 has_line out 'long: 170,000 pairs, 170,000 agree, 1 in words alone, 85,000 in figures alone'
 
 for piece in 'first euros ' 'a USD ' 'one euro ' 'euros one ' '$1 ' '1 USD ' '1 ' '1O' 'one and ' \
-  'million ' 'one days ' 'dollars $' '[one] euro ' ': ' 'say one euro in figures $1 ' '$1 days '; do
+  'million ' 'one days ' 'dollars $' '[one] euro ' ': ' 'say one euro in figures $1 ' '$1 days ' \
+  'one point ' 'euros one and cts ' '$1 B/L '; do
   { printf 'USD '; yes "$piece" | tr -d '\n' | head -c 1000000; echo ' euros. Pay six per cent'; } > odd
   run 1 check --strict odd
   has_line out '  words:  six per cent = 6%'
