@@ -1,9 +1,14 @@
 # Notes
 
 ## Open questions
-- Should `fill` write a count that `check` would then take for a label, as the (2) in "(1) send two
-  ([figure]) copies (3) pay"? That figure wouldn't pair, and could make a wrong figure near it pass
-  as the list's next label. So the blank stays, and is reported.
+- Is "USD 5 M/vessel", with a space, five dollars? That's what `--strict` has always made of it, as of
+  "USD 25 M/T", so a pair now does too.
+- A letter that's wrapped onto a new line is a scale in a bracket, by rule 4. Outside one, the "M." of
+  "USD 5 M." may then stand just as a label would, and isn't. Is it right that rule 16 gives way there?
+- Should a `[figure]` stay after plain "won" or "yuan", or after just "fifty paise" or "fifty centimes"?
+  Other countries have those too, but the ticket doesn't name them, so they're filled as before.
+- Are a dinar's fils the longest number below a thousand? The ticket's "below a hundred" is for cents,
+  so "Kuwaiti Dinars Ten Thousand Two Hundred Fifty Fils" is read as KWD 10,000.250.
 
 ## Rules that must always hold
 1. Words and figures are said to agree only if they're exactly the same amount. A cent is a
@@ -84,6 +89,7 @@ Pairing
 - Up to six words such as "per annum" or "each and every loss" may stand before the bracket, as may a
   colon, a dash or "only.", and a remark may follow the amount in it. The two then pair only if both
   are money or both are rates. A figure at such a distance isn't paired with words that have a remark.
+  A country may be among those words only by its initials, as in "any one NZ port".
   If the bracket goes on with more of its amount, as in "($10 and 50 cents)", it can't be read.
 - A dotted number that begins a line, as in "4.2 (one)", is a clause's and isn't paired with the words
   after it, unless the line before ends with an ordinary word in small letters.
@@ -174,4 +180,5 @@ Blanks for figures
 - A number after a currency is a count if a unit or a measure goes with it, as in "ten dollars thirty
   ([figure]) days". So it is before a plural, as in "in euros two ([figure]) times", unless the
   currency can only be its own. "Any one package" is never the count.
-- It's filled only if `check` would then pair the figure and find that it agrees.
+- It's filled only if `check` would then pair the figure and find that it agrees. So a count that
+  would be taken for a label, as in "(1) send two ([figure]) copies (3) pay", stays and is reported.

@@ -75,6 +75,7 @@ later is taken only if the earlier has no cue, whichever would agree.
 | A rate, a sum or a paragraph between a certificate's two fields | The figure is out of reach. | The two fields next to each other |
 | `Say: Euros Ten`, and then `EUR 10` | A later figure has no cue. | `In figures: EUR 10` |
 | `Euros Twenty` with `Two originals` on the next line, or `USD 500, 600 or 700` | The next number is read as more of the sum. | `Euros Twenty Only` or `USD 500, USD 600` |
+| `500 cts` for cartons or carats | "Cts" are cents. | `500 cartons` |
 | `THB 12` | The currency isn't known, so the figure can't be read. | `twelve (12) baht`, which checks the number |
 
 These still go unnoticed:
@@ -122,7 +123,7 @@ repeats the words that were read, so it's no check on them.
 | `thirty days (3)` or `(1) send ten (2) copies` | The bracket could be a label or a wrong figure, so it's in doubt. A clause's number isn't, and nor is one of a list of three or more. | The right figure, or a comma or a line break before a true label |
 | `Egyptian Pounds Ten` or `Jamaican $10` | That country's currency isn't known, so the amount can't be read and its blank stays. | `ten (10) in Egyptian pounds`, which checks the number, or a comma after a country that's only a place |
 | `● (USD 500)` at the start of a line | It could be a bullet, so it's reported as a blank and never filled. | `[●]` for a blank, or `-` for a bullet |
-| `ten dinars ([figure])` or `fifty cents ([figure])` | Several currencies share the name, so the blank stays. Only "dollars" have a figure without their country. | `ten Kuwaiti dinars` or `fifty US cents` |
+| `ten dinars ([figure])` or `fifty cents ([figure])` | Several currencies share the name, so the blank stays. Plain "dollars" get a `$`. | `ten Kuwaiti dinars` or `fifty US cents` |
 | `one-third per cent ([figure])` or `half a yen ([figure])` | The figure would have to be rounded, so the blank stays. | The figure by hand, as in `(1/3%)` |
 | `(1) send two ([figure]) copies`, or `thirty days` with `([figure])` on the next line | The figure would be taken for a label and never checked, so the blank stays. | The figure by hand with what it counts, as in `thirty days (30 days)`, or `thirty ([figure]) days` |
 | A NUL byte, as UTF-16 has | It isn't UTF-8 text, and the exit code is 2. | The same wording, saved as UTF-8 |
@@ -141,6 +142,16 @@ repeats the words that were read, so it's no check on them.
 | A currency that's set apart from its words, as in `Euros, Ten (USD 10)` | Only the numbers are compared, and a `[figure]` gets the bare number. | `Euros Ten` or `Euros: Ten` |
 | Another currency, as in `ten baht (THB 12)` | It isn't compared. `--strict` reports the figure. | `ten (10) baht`, which checks the number |
 | A page number, a header or an unknown word within a pair's words | Only the words after it are compared, if there are any, and a `[figure]` is filled from just those. | The wording without them |
+| The currency first and no "and" before the cents, as in `US Dollars One Hundred Twenty Five Cents` | The cents are the longest number below a hundred that ends the words, after any comma, so that's USD 100.25. With no such number the sum can't be read. | `US Dollars One Hundred Twenty and Five Cents` for USD 120.05 |
+| Cents that are put in another way, as in `with Fifty Cents`, `and 50c` or `and Sen Fifty` | In a bracket or a certificate the sum can't be read. Before a bracket, only its end is compared or filled from, if anything is. | `and Fifty Cents`, `and Cts Fifty` or `50/100` |
+| Cents that are set apart, as in `ten dollars ($10) and fifty cents`, or that follow their number with a name that isn't recognized, as in `Dollars Ten Thousand Fifty Kobo` | They aren't taken as that sum's cents. | `ten dollars and fifty cents ($10.50)` |
+| A sum or a count straight after "point", as in `the discharge point thirty (30) days` | The word could be a noun or a decimal point, so the amount can't be read and its blank stays. A heading with a blank line below it is no part of the amount. | `the discharge point, thirty (30) days`, or `zero point three` |
+| "Hundred" after "point", as in `any one point five hundred dollars` | The amount can't be read, even as a rate, and its blank stays. | `any one point, five hundred dollars`, or digit by digit, as in `zero point three seven five per cent` |
+| The noun "point" before a rate or between two numbers, as in `discharge point five per cent` or `any one point five million dollars` | It's read as a decimal point. | A comma after the noun |
+| `USD 5 M/vessel` | After a space, the letter is taken for an abbreviation like `M/T` or `B/L`, so that's five dollars. | `USD 5M/vessel` or `USD 5 million per vessel` |
+| Plain pesos, francs, rupees, riyals, dirhams or kronor | Several countries have them, so a `[figure]` stays, and `[words]` names no country. `check` compares them as MXN, CHF, INR, SAR, AED and SEK. | The country, as in `ten Mexican pesos`, or the code |
+| Plain `pounds`, or `Rs.` | They're sterling and Indian rupees, even in a blank. | For another country's, `ten (10) in Egyptian pounds` |
+| A country that's named in some other way, as in `JA Dollars`, `($10, Canadian)` or `($10 in lawful money of Canada)` | They're any dollars. The initials that are known, such as `HK` and `NZ`, count with or without full stops, and so does `Can.` | `Canadian dollars` or `(CAD 10)` |
 | No pairs at all | It passes, unless `--strict` finds a problem. | Nothing, but see that the summary counts the pairs that you expect |
 
 ## How sure you can be
@@ -192,7 +203,13 @@ Only tested, by examples and on generated wordings:
 - "Only", "any one vessel", punctuation and a draft's square brackets don't hide a pair.
 - Each currency agrees with its own figures and with no other's.
 - Money that's named as another country's doesn't agree or fill a blank, in either order of pair.
-  [src/countries.stet](src/countries.stet) lists the countries that are recognized.
+  [src/countries.stet](src/countries.stet) lists the countries that are recognized. Their initials
+  read the same with full stops, and no blank gets a country for a name such as "pesos".
+- A sum's cents are read, or else the sum can't be, in a bracket and in a certificate, apart from
+  the limits above.
+- The noun "point" doesn't change a sum or a count, apart from the limits above.
+- A sum in figures has the same value in a pair as it has alone in the same place.
+- A fraction "of a" hundred, thousand or million is one amount, as a count and as money.
 - A whole number in round brackets, just after an amount in words and on its line, passes only if
   it's the same number, a clause's, or a label in a list of three or more.
 - A `●` that begins a line is kept, after any line break or indent.

@@ -1,5 +1,8 @@
 # Reviews
 
+Since mended: bugs 1, 3, 4 and 6 of the first review, and 1, 2 and 11 of the second. So is the first
+review's question about plain pesos. The rest stand.
+
 ## 2027-01-08, at cfe7463
 
 Tried some 650 wordings by hand, through `check`, `--strict` and `fill`: ways to write numbers, cents,
