@@ -18,8 +18,6 @@ pub fn joined(take pieces: List<Token>) -> List<Token> {
   claim every token in result { token.kind != :blank or (old pieces).has(token) }
 
   for at in 0..pieces.size {
-    invariant every token in pieces { token.kind != :blank or (old pieces).has(token) }
-
     if pieces[at].kind != :word { continue }
 
     rest = pieces[at..]
