@@ -1,37 +1,24 @@
 # Notes
 
-## Open questions
-- Is "USD 5 M/vessel", with a space, five dollars? That's what `--strict` has always made of it, as of
-  "USD 25 M/T", so a pair now does too.
-- A letter that's wrapped onto a new line is a scale in a bracket, by rule 4. Outside one, the "M." of
-  "USD 5 M." may then stand just as a label would, and isn't. Is it right that rule 16 gives way there?
-- Should a `[figure]` stay after plain "won" or "yuan", or after just "fifty paise" or "fifty centimes"?
-  Other countries have those too, but the ticket doesn't name them, so they're filled as before.
-- Are a dinar's fils the longest number below a thousand? The ticket's "below a hundred" is for cents,
-  so "Kuwaiti Dinars Ten Thousand Two Hundred Fifty Fils" is read as KWD 10,000.250.
-
 ## Rules that must always hold
 1. Words and figures are said to agree only if they're exactly the same amount. A cent is a
-   difference, and so is another currency.
-2. A clause number or a list label is never paired as an amount, apart from the shapes that README.md
-   gives as limits.
+   difference, and so is another currency or another country's money.
+2. A clause number or a list label is never paired as an amount.
 3. When words and figures disagree, I'm shown both, and neither is changed.
 4. Emphasis marks and line breaks don't hide an amount or change its value, unless a break leaves a
    figure just as a label would stand.
 5. A filled blank says exactly what the other side of its pair says, and the rest of my wording is
    untouched.
-6. The command never reports success while a pair disagrees or can't be read.
-7. Money that's written as "250.000", and so is refused, never agrees and never fills a blank.
-8. The command never reports success while a bracket is in doubt.
-9. Money named as one country's never agrees with another's.
-10. With `--strict`, each sum of money and each rate is accounted for exactly once: in a pair, in a
-    doubt or as lone.
-11. With `--strict`, the command never reports success while words stand alone.
-12. `--strict` never drops or changes a pair, a doubt or a blank that plain `check` finds.
-13. The command never reports success while a `[figure]` is left.
-14. The rules for `[figure]` change no answer of `fill` or plain `check` on a wording that has none.
-15. A sum never agrees or fills a blank while cents that its words state go unread.
-16. A sum in figures never has one value in a pair and another alone.
+6. The command never reports success while a pair disagrees or can't be read, a bracket is in doubt
+   or a `[figure]` is left. With `--strict`, nor does it while words stand alone.
+7. A sum never agrees or fills a blank if it's refused for being written as "250.000", or while cents
+   that its words state go unread.
+8. `--strict` accounts for each sum of money and each rate exactly once: in a pair, in a doubt or as
+   lone. It never drops or changes a pair, a doubt or a blank that plain `check` finds.
+9. A sum in figures never has one value in a pair and another alone. Rule 4 outranks this one for an
+   "M." that's wrapped onto a new line, which is a scale in a bracket and can be a label outside one.
+
+Rules 1, 2, 4, 5, 7 and 8 have known exceptions, which [README.md](README.md) gives.
 
 ## Other rules
 Reading
@@ -55,9 +42,9 @@ Reading
   too, and where only the words name the currency, as in "ten thousand euros (10.000)". Any other
   point is a decimal point.
 - A K, M or B that touches a sum's digits is a scale. After a space it isn't if it begins an
-  abbreviation, as in "USD 50 B/L", "USD 500 M.V." or "USD 5 M/vessel", or labels an item on a new
-  line, as in "B. Freight". Digits that would be two numbers alone, as in "USD 500 120 days", can't be
-  read as a pair's figure.
+  abbreviation, as in "USD 50 B/L" or "USD 500 M.V.", or labels an item on a new line, as in
+  "B. Freight". Digits that would be two numbers alone, as in "USD 500 120 days", can't be read as a
+  pair's figure.
 - Commas have to group digits in the Western or the Indian way. A billion is a thousand million.
 - Amounts have no sign. "(-$5)" can't be read, and "(-18)" isn't paired. Nor are ordinals.
 - Garbled words ("twenty thirty"), malformed figures ("1O,000", "USD 10, 000") and a figure's unknown
@@ -177,6 +164,8 @@ Blanks for figures
   more places than its currency, as "half a yen" has. "Fifty cents" names no one currency.
 - It stays after plain pesos, francs, rupees, riyals, dirhams or kronor, until a country, a code or a
   sign such as "Rs." says whose they are. A `[words]` for "(500 pesos)" gets just "pesos".
+- Plain won, yuan, paise and centimes are filled as KRW, CNY, INR and CHF, though other countries
+  have them too.
 - A number after a currency is a count if a unit or a measure goes with it, as in "ten dollars thirty
   ([figure]) days". So it is before a plural, as in "in euros two ([figure]) times", unless the
   currency can only be its own. "Any one package" is never the count.
