@@ -838,3 +838,211 @@ test "a fraction of a million is one amount, even as a count" with scenarios {
     }
   })
 }
+
+test "cents that are put in an odd way can't be read, but what only follows a sum isn't cents"
+    with scenarios {
+  with_tool(() => {
+    input = """
+      Sum insured: USD 1,000.00
+      Say: US Dollars One Thousand with Fifty Cents Only
+
+      Duty: USD 2,000.00
+      Say: US Dollars Two Thousand and No Cents Only
+      3/3 originals
+
+      The fee is EUR 10 (Euros Ten and 50c).
+
+      """
+    expect run_command("check --strict", input: input) == CommandResult {
+      exit_code: 1,
+      stdout: """
+        stdin:1:14: words and figure can't be compared
+          words:  US Dollars One Thousand with Fifty Cents (can't be read)
+          figure: USD 1,000.00 = USD 1,000.00
+        stdin:8:12: words and figure can't be compared
+          words:  Euros Ten and 50c (can't be read)
+          figure: EUR 10 = EUR 10.00
+        stdin: 3 pairs, 1 agrees, 2 can't be read
+
+        """,
+    }
+  })
+}
+
+test "a country counts by its name, its adjective or its abbreviation, but the verb \"can\" doesn't"
+    with scenarios {
+  with_tool(() => {
+    input = """
+      Pay ten dollars in lawful money of Canada (USD 10).
+      Pay Aust. Dollars Ten (NZD 10).
+      Pay Canadian Pounds Ten (GBP 10).
+      Pay Kuwait Dinars Ten (KWD 10).
+      Pay ten US dollars ($10 can be deducted).
+
+      """
+    expect run_command("check", input: input) == CommandResult {
+      exit_code: 1,
+      stdout: """
+        stdin:1:5: words and figure disagree in currency
+          words:  ten dollars in lawful money of Canada = CAD 10.00
+          figure: USD 10 = USD 10.00
+        stdin:2:5: words and figure disagree in currency
+          words:  Aust. Dollars Ten = AUD 10.00
+          figure: NZD 10 = NZD 10.00
+        stdin:3:5: words and figure can't be compared
+          words:  Canadian Pounds Ten (can't be read)
+          figure: GBP 10 = GBP 10.00
+        stdin: 5 pairs, 2 agree, 2 disagree, 1 can't be read
+
+        """,
+    }
+  })
+}
+
+test "fill takes a country from either side of the money's name, or from its cents" with scenarios {
+  with_tool(() => {
+    input = """
+      Pay ten pesos of Mexico ([figure]) or Saudi Arabian Riyals Ten ([figure]).
+      Pay ten pesos and five Mexican centavos ([figure]).
+      Pay ten yuan ([figure]) or fifty paise ([figure]).
+      Pay Kuwaiti Dinars Ten Thousand Two Hundred Fifty Fils ([figure]).
+      Pay [words] (500 pesos).
+
+      """
+    expect run_command("fill", input: input) == CommandResult {
+      stdout: """
+        Pay ten pesos of Mexico (MXN 10.00) or Saudi Arabian Riyals Ten (SAR 10.00).
+        Pay ten pesos and five Mexican centavos (MXN 10.05).
+        Pay ten yuan (CNY 10.00) or fifty paise (INR 0.50).
+        Pay Kuwaiti Dinars Ten Thousand Two Hundred Fifty Fils (KWD 10,000.250).
+        Pay five hundred pesos (500 pesos).
+
+        """,
+    }
+  })
+}
+
+test "the word point is a decimal point in a rate, and a noun after \"which\" or in a heading"
+    with scenarios {
+  with_tool(() => {
+    input = """
+      Interest is at a rate of point five (0.5%).
+      At which point five (5) days are allowed.
+      The rate is zero point three hundred per cent (0.3%).
+
+      ## Attachment point
+      five million euros (€5m)
+
+      """
+    expect run_command("check", input: input) == CommandResult {
+      exit_code: 1,
+      stdout: """
+        stdin:3:13: words and figure can't be compared
+          words:  zero point three hundred per cent (can't be read)
+          figure: 0.3% = 0.3%
+        stdin: 4 pairs, 3 agree, 1 can't be read
+
+        """,
+    }
+  })
+}
+
+test "garbled words, a remark and a draft's square brackets don't hide a pair" with scenarios {
+  with_tool(() => {
+    input = """
+      Notice is twenty thirty (30) days.
+      The fee is EUR 40 (fourty euros).
+      Storage is EUR 10 (twenty euros a day).
+      Cover lasts one year (12 months).
+      Claim within [thirty] ([31]) days.
+
+      """
+    expect run_command("check", input: input) == CommandResult {
+      exit_code: 1,
+      stdout: """
+        stdin:1:11: words and figure can't be compared
+          words:  twenty thirty (can't be read)
+          figure: 30 = 30
+        stdin:2:12: words and figure can't be compared
+          words:  fourty euros (can't be read)
+          figure: EUR 40 = EUR 40.00
+        stdin:3:12: words and figure disagree in value
+          words:  twenty euros = EUR 20.00
+          figure: EUR 10 = EUR 10.00
+        stdin:5:14: words and figure disagree in value
+          words:  [thirty] = 30
+          figure: [31] = 31
+        stdin: 4 pairs, 2 disagree, 2 can't be read
+
+        """,
+    }
+  })
+}
+
+test "fill follows a marker's capitals and a unit that's written, and leaves a signature's line"
+    with scenarios {
+  with_tool(() => {
+    input = """
+      Pay [Words] (£21), with [WORDS] (2½%) interest.
+      Add ____ (5) per cent, and US Dollars ____ only (USD 5.25).
+      Witness ______ (1)
+
+      """
+    expect run_command("fill", input: input) == CommandResult {
+      stdout: """
+        Pay Twenty-One Pounds Sterling (£21), with TWO POINT FIVE PER CENT (2½%) interest.
+        Add five (5) per cent, and US Dollars five and 25/100 only (USD 5.25).
+        Witness ______ (1)
+
+        """,
+    }
+  })
+}
+
+test "a [figure] gets a count or a sum by what it stands beside, or stays" with scenarios {
+  with_tool(() => {
+    input = """
+      Pay in euros thirty ([figure]) days later.
+      Pay ten euros any one package ([figure]).
+      See Clause four ([figure]).
+      Brokerage is one-third per cent ([figure]).
+
+      """
+    expect run_command("fill", input: input) == CommandResult {
+      exit_code: 1,
+      stdout: """
+        Pay in euros thirty (30) days later.
+        Pay ten euros any one package (EUR 10.00).
+        See Clause four ([figure]).
+        Brokerage is one-third per cent ([figure]).
+
+        """,
+      stderr: """
+        stdin:3:18: [figure] has no words of its own
+        stdin:4:14: a blank isn't filled
+          words:  one-third per cent = 1/3%
+          figure: [figure]
+
+        """,
+    }
+  })
+}
+
+test "a missing file between two others doesn't stop either from being reported" with scenarios {
+  with_tool(() => {
+    write_file("a.md", "Pay ten euros (EUR 10.01).\n")
+    write_file("b.md", "Send two (2) copies.\n")
+    expect run_command("check a.md missing.md b.md") == CommandResult {
+      exit_code: 2,
+      stdout: """
+        a.md:1:5: words and figure disagree in value
+          words:  ten euros = EUR 10.00
+          figure: EUR 10.01 = EUR 10.01
+        a.md: 1 pair, 1 disagrees
+        b.md: 1 pair, 1 agrees
+
+        """,
+      stderr: "agree: missing.md: no such file or folder\n",
+    }
+  })
+}
