@@ -60,6 +60,11 @@ pub fn in_common(first: Currencies, second: Currencies) -> Currencies? {
   if shared.is_empty() { none } else { shared }
 }
 
+// Whether the money that's named, if any is, could be one of the others.
+pub fn overlap(named: Currencies?, others: Currencies) -> Bool {
+  named is some(own) and in_common(own, others) is not none
+}
+
 pub fn Currency.noun(self, is_one: Bool) -> Str {
   names(@nouns)[if is_one { 0 } else { 1 }]
 }

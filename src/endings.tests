@@ -63,3 +63,22 @@ test quoted {
   "USD 500 US Dollars Five Hundred"           => "USD 500; US Dollars Five Hundred"
   "USD 500\nfive hundred dollars"             => "USD 500; five hundred dollars"
 }
+
+test "a sum in words takes in more forms of cents than a figure does" {
+  (cents, after_words, after_figure) = each(
+    ("and 5 cents", true, true),
+    (", and 1/2", true, true),
+    (", 5 cents", true, false),
+    ("with 50/100", true, false),
+    ("and 50 / 100", true, false),
+    ("and 1/2 ct", true, false),
+    ("and fifty", true, false),
+    ("and fifty fence", true, false),
+    ("with 1/2", false, false),
+    ("and 1/2 a day", false, false),
+    ("and 5/100 of it", false, false),
+  )
+  for (sum, is_taken) in [("ten euros", after_words), ("€10", after_figure)] {
+    expect quoted("We pay {sum} {cents}.").starts_with("{sum} {cents}") == is_taken
+  }
+}

@@ -17,15 +17,13 @@ pub fn is_number(word: Str) -> Bool {
   (is_alike or is_run_together) and not real_words.has(word)
 }
 
-// Whether it's one slip from the plural of a minor unit, as "cnts" is.
-pub fn is_minor_unit(word: Str) -> Bool {
-  Currency.all.any(
-    money => money.places > 0 and differ_by_one_slip(word, money.minor_noun(is_one: false))
-  )
+// Whether it's one slip from the plural of the currency's minor unit, as "cnts" is.
+pub fn is_minor_unit(word: Str, money: Currency) -> Bool {
+  money.places > 0 and differ_by_one_slip(word, money.minor_noun(is_one: false))
 }
 
 // A slip adds, drops or changes a letter, or swaps two that are side by side.
-pub fn differ_by_one_slip(first: [u8], second: [u8]) -> Bool {
+fn differ_by_one_slip(first: [u8], second: [u8]) -> Bool {
   match (first, second) {
     ([a, ..], [b, ..]) if a == b => differ_by_one_slip(first[1..], second[1..])
     ([a, b, ..], [c, d, ..]) if a == d and b == c and first[2..] == second[2..] => true

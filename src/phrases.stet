@@ -198,6 +198,12 @@ pub fn starts_afresh(terms: [Term], at: Int) -> Bool {
   terms[at].gap == :line and follows_heading
 }
 
+// Whether no word carries the phrase on, as "stamp duty" does after "USD 10 Egyptian".
+pub fn stops_at(terms: [Term], at: Int) -> Bool {
+  next = terms.get(at) else return true
+  next.meaning is :mark | :open | :close or next.text is "only" | "exactly" or next.begins_field()
+}
+
 // Whether the terms end with a heading such as "Attachment Point", with `gap` below it. "One Point"
 // and "a rate of point" go on after a page break.
 fn is_heading_with_point(terms: [Term], gap: Gap) -> Bool {

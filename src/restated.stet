@@ -162,7 +162,9 @@ fn words_within(terms: [Term], bracket: Bracket, figure: Leading) -> Side? {
 
     if phrases.could_repeat(terms[figure.first..figure.end], run) {
       if side.named is not none and remarks.is_nationality(rest) { return garbled(content) }
-      if cents.end(content, run.size) is not none { return garbled(content) }
+      if cents.end(content, run.size, is_words: true, named: side.named) is not none {
+        return garbled(content)
+      }
 
       // After words, unlike a figure, digits that follow a comma aren't a slip.
       is_aside = rest is [comma, next, ..] and comma.text is "," | ";" and is_numeral(next)

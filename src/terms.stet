@@ -64,6 +64,8 @@ pub fn Term.is_number_word(self) -> Bool {
 
 pub fn Term.is_unit(self) -> Bool { @meaning is :currency(_) | :minor(_) | :rate(_) }
 
+pub fn Term.is_minor(self) -> Bool { @meaning is :minor(_) }
+
 // Whether it's the code of a currency that can't be read, such as THB.
 pub fn Term.is_other_currency(self) -> Bool {
   @casing == :upper and @text.size == 3 and currency.other_codes.has(@text.upper_ascii())

@@ -53,7 +53,7 @@ fn money(terms: [Term]) -> Stated? {
 
   value = if body.find_where(is_currency) is some(at) {
     (try count(body[..at])).plus(try remainder(body[at + 1..], currencies))
-  } else if body.find_where(is_minor) is some(at) {
+  } else if body.find_where(term => term.is_minor()) is some(at) {
     try with_minor_units(body, at, currencies, follows_currency: is_currency(terms[0]))
   } else if body is [_, .., last] and numerals.is_cents(last.text) {
     try split_at(body, body.size - 1, currencies)
@@ -74,8 +74,6 @@ pub fn lacks_country(terms: [Term]) -> Bool {
 }
 
 fn is_currency(term: Term) -> Bool { term.meaning is :currency(_) }
-
-fn is_minor(term: Term) -> Bool { term.meaning is :minor(_) }
 
 // The currencies that fit every name in the terms. None fits "ten dollars and five pence".
 pub fn named_currencies(terms: [Term]) -> Currencies? {
@@ -142,8 +140,8 @@ fn remainder(terms: [Term], currencies: Currencies) -> Ratio? {
 // Reads "fifty cents", "cents fifty", "50 cents" or "no cents".
 fn minor_count(terms: [Term]) -> Ratio? {
   rest = match terms {
-    [.., last] if is_minor(last) => terms[..terms.size - 1]
-    [first, ..] if is_minor(first) => terms[1..]
+    [.., last] if last.is_minor() => terms[..terms.size - 1]
+    [first, ..] if first.is_minor() => terms[1..]
     else => return none
   }
 
