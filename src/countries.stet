@@ -1,7 +1,63 @@
-// The countries that share a currency's name. Each list is split by `currency.names`.
+// The countries that money may be named by. Each list is split by `currency.names`.
 import ./currency { Currency, names }
-import ./terms { Term }
-import ./tokens { Token }
+
+// What a currency's name means when no country goes with it.
+pub type PlainName =
+  | own       // just this currency, as "yen" does
+  | shared    // any of several known currencies, as "dollars" does
+  | doubtful  // this one, though an unknown one is as likely, as with "pesos"
+  | ordinary  // perhaps no money at all, as with "won"
+
+// The countries whose currencies are known.
+// - `adjective`: before other money, as in "Canadian pounds", it makes that money unknown.
+// - `abbreviation`: one more qualifier, whose full stop doesn't end a sentence.
+// - `qualifiers`: what may go with any name or sign of its money. The house style uses the first.
+// - `other_names`: what says whose money it is only beside the plain name, as in "Canada dollars".
+//   Unless that name is shared, each is the last word of a country's name.
+pub table Country | money: Currency | plain_name: PlainName | adjective: Str | abbreviation: Str
+    | qualifiers: Str | other_names: Str {
+  united_states | :usd | :shared   | "American"      | ""     | "US, U.S., USA, U.S.A., United States, American" | "America, United States, United States of America"
+  canada        | :cad | :shared   | "Canadian"      | "Cdn"  | "Canadian"             | "Canada"
+  australia     | :aud | :shared   | "Australian"    | "Aust" | "Australian"           | "Australia"
+  new_zealand   | :nzd | :shared   | ""              | ""     | "New Zealand, NZ"      | "New Zealand"
+  singapore     | :sgd | :shared   | "Singaporean"   | ""     | "Singapore"            | "Singapore"
+  hong_kong     | :hkd | :shared   | ""              | ""     | "Hong Kong, HK"        | "Hong Kong, Hongkong"
+  britain       | :gbp | :own      | "British"       | ""     | "British, GB, UK"      | ""
+  switzerland   | :chf | :doubtful | "Swiss"         | ""     | "Swiss"                | "Switzerland"
+  norway        | :nok | :shared   | "Norwegian"     | ""     | "Norwegian"            | "Norway"
+  denmark       | :dkk | :shared   | "Danish"        | ""     | "Danish"               | "Denmark"
+  sweden        | :sek | :doubtful | "Swedish"       | ""     | "Swedish"              | "Sweden"
+  japan         | :jpy | :own      | "Japanese"      | ""     | "Japanese"             | ""
+  china         | :cny | :own      | "Chinese"       | ""     | "Chinese"              | ""
+  south_korea   | :krw | :ordinary | "Korean"        | ""     | "South Korean, Korean" | "Korea"
+  india         | :inr | :doubtful | "Indian"        | ""     | "Indian"               | "India"
+  emirates      | :aed | :doubtful | "Emirati"       | ""     | "UAE, Emirati"         | "Emirates, Dubai"
+  saudi_arabia  | :sar | :doubtful | "Saudi"         | ""     | "Saudi"                | "Arabia, Arabian, KSA"
+  kuwait        | :kwd | :shared   | "Kuwaiti"       | ""     | "Kuwaiti"              | "Kuwait"
+  bahrain       | :bhd | :shared   | "Bahraini"      | ""     | "Bahraini"             | "Bahrain"
+  south_africa  | :zar | :own      | "South African" | ""     | "South African"        | ""
+  brazil        | :brl | :ordinary | "Brazilian"     | ""     | "Brazilian"            | "Brazil"
+  mexico        | :mxn | :doubtful | "Mexican"       | ""     | "Mexican"              | "Mexico"
+}
+
+// What may stand between a plain name and the last word of its country's, as in "dirhams of the
+// United Arab Emirates".
+pub const links = names("of, the, in, lawful, money, kingdom, saudi, united, arab")
+
+pub fn of(money: Currency) -> Country? {
+  Country.all.first_where(country => country.money == money)
+}
+
+// All that may qualify the money's names and signs, with the house style's first.
+pub fn qualifiers_of(money: Currency) -> List<Str> {
+  country = of(money) else return []
+  names(country.qualifiers) + names(country.abbreviation)
+}
+
+// Whether the word is one of its other names, in any capitals.
+pub fn Country.is_called(self, word: Str) -> Bool {
+  names(@other_names).any(name => name.equals_no_case_ascii(word))
+}
 
 // Countries whose money is or was called by `nouns`, and isn't a currency that the command knows.
 pub data Namesakes { nouns: Text, adjectives: Text, places: Text }
@@ -90,12 +146,6 @@ pub const namesakes: List<Namesakes> = [
   },
 ]
 
-// The adjectives of the countries whose currencies are known.
-pub const known_adjectives = names("""
-  American, Australian, Bahraini, Brazilian, British, Canadian, Chinese, Danish, Emirati, Indian,
-  Japanese, Korean, Kuwaiti, Mexican, Norwegian, Saudi, Singaporean, South African, Swedish, Swiss
-  """)
-
 // After any country's adjective, each of these is that country's own money. "Won" is left out,
 // since it's a verb too.
 pub const shared_names = names("""
@@ -103,43 +153,6 @@ pub const shared_names = names("""
   centimes, krone, kroner, krona, kronor, kr, rupee, rupees, Rs, paisa, paise, paisas, dirham,
   dirhams, Dhs, riyal, riyals, dinar, dinars, fils, peso, pesos, centavo, centavos
   """)
-
-// What else tells apart the known currencies that share a name, as in "Canada dollars".
-pub const known_places: List<(Currency, Text)> = [
-  (:usd, "America, United States, United States of America"),
-  (:cad, "Canada"),
-  (:aud, "Australia"),
-  (:nzd, "New Zealand"),
-  (:sgd, "Singapore, Singaporean"),
-  (:hkd, "Hong Kong, Hongkong"),
-  (:nok, "Norway"),
-  (:dkk, "Denmark"),
-  (:kwd, "Kuwait"),
-  (:bhd, "Bahrain"),
-]
-
-// The known currencies whose plain name is as likely to mean an unknown one. With each is what may
-// end its country's name, as in "Saudi Arabian riyals" or "pesos of Mexico".
-const doubtful_names: List<(Currency, Text)> = [
-  (:chf, "switzerland"),
-  (:sek, "sweden"),
-  (:inr, "india"),
-  (:aed, "emirates, dubai"),
-  (:sar, "arabia, arabian, ksa"),
-  (:mxn, "mexico"),
-]
-
-const links = names("of, the, in, lawful, money, kingdom, saudi, united, arab")
-
-// Whether it's such a name as "pesos", with no country on either side of it.
-pub fn lacks_country(before: [Term], name: Term, after: [Token]) -> Bool {
-  :currency([money]) = name.meaning else return false
-  (_, places) = doubtful_names.first_where(((doubtful, _)) => doubtful == money) else return false
-  if not names(money.nouns).has(name.text) { return false }
-
-  later = after.first_where(token => not links.has(token.text.lower_ascii()))?.text.lower_ascii()
-  not names(places).any(place => before.last()?.text == place or later == place)
-}
 
 // Splits one of the lists, and adds the short ways to write "Saint" and "and".
 pub fn spellings(list: Str) -> List<Text> {

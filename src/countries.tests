@@ -171,7 +171,7 @@ fn initialed() -> List<(Text, Text, Text)> {
   var all = List<(Text, Text, Text)>()
   for money in currency.Currency.all {
     signs = currency.names(money.signs).filter_map(sign => sign.strip_suffix("$"))
-    for name in currency.names(money.countries) + signs {
+    for name in qualifiers_of(money) + signs {
       all.push((name, money.noun(is_one: false), money.code()))
     }
   }

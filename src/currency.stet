@@ -1,34 +1,34 @@
-// The currencies that the command knows, and what a policy may call them.
+// The currencies that the command knows, and what a policy may call them. Their countries are in
+// countries.stet.
 
 // - `nouns`: the singular and the plural, and then any other names.
 // - `signs`: what may stand beside a figure, apart from the code.
-// - `countries`: what may qualify a noun or a sign. The house style uses the first.
 // - `minor`: the smallest unit, named as in `nouns`. `places` is its number of decimal places.
-pub table Currency | nouns: Str             | signs: Str                           | countries: Str            | minor: Str                  | places: Size {
-  usd              | "dollar, dollars"      | "$"                                  | "US, U.S., USA, U.S.A., United States, American" | "cent, cents, cts, ¢" | 2
-  cad              | "dollar, dollars"      | "$, C$, CA$, Can$"                   | "Canadian, Cdn"           | "cent, cents, cts, ¢"       | 2
-  aud              | "dollar, dollars"      | "$, A$, AU$"                         | "Australian, Aust"        | "cent, cents, cts, ¢"       | 2
-  nzd              | "dollar, dollars"      | "$"                                  | "New Zealand, NZ"         | "cent, cents, cts, ¢"       | 2
-  sgd              | "dollar, dollars"      | "$, S$, SG$"                         | "Singapore"               | "cent, cents, cts, ¢"       | 2
-  hkd              | "dollar, dollars"      | "$"                                  | "Hong Kong, HK"           | "cent, cents, cts, ¢"       | 2
-  gbp              | "pound, pounds, sterling, pound sterling, pounds sterling" | "£, stg" | "British, GB, UK" | "penny, pence"              | 2
-  eur              | "euro, euros"          | "€"                                  | ""                        | "cent, cents, euro cent, euro cents, cts, ¢" | 2
-  chf              | "franc, francs"        | "SFr"                                | "Swiss"                   | "centime, centimes, rappen" | 2
-  nok              | "krone, kroner"        | "kr, NKr"                            | "Norwegian"               | "øre, øre"                  | 2
-  dkk              | "krone, kroner"        | "kr, DKr"                            | "Danish"                  | "øre, øre"                  | 2
-  sek              | "krona, kronor"        | "kr, SKr"                            | "Swedish"                 | "öre, öre"                  | 2
-  jpy              | "yen, yen"             | "¥"                                  | "Japanese"                | ""                          | 0
-  cny              | "yuan, yuan, renminbi" | "¥, RMB"                             | "Chinese"                 | "fen, fen"                  | 2
-  krw              | "won, won"             | "₩"                                  | "South Korean, Korean"    | ""                          | 0
-  inr              | "rupee, rupees"        | "₹, Rs"                              | "Indian"                  | "paisa, paise, paisas"      | 2
-  aed              | "dirham, dirhams"      | "Dhs"                                | "UAE, Emirati"            | "fils, fils"                | 2
-  sar              | "riyal, riyals"        | ""                                   | "Saudi"                   | "halala, halalas"           | 2
-  kwd              | "dinar, dinars"        | "KD"                                 | "Kuwaiti"                 | "fils, fils"                | 3
-  bhd              | "dinar, dinars"        | "BD"                                 | "Bahraini"                | "fils, fils"                | 3
-  zar              | "rand, rand"           | ""                                   | "South African"           | "cent, cents, cts, ¢"       | 2
-  brl              | "real, reais"          | "R$"                                 | "Brazilian"               | "centavo, centavos"         | 2
-  mxn              | "peso, pesos"          | "MX$"                                | "Mexican"                 | "centavo, centavos"         | 2
-  xdr              | "Special Drawing Right, Special Drawing Rights, SDRs" | "SDR" | ""                        | ""                          | 0
+pub table Currency | nouns: Str             | signs: Str                           | minor: Str                  | places: Size {
+  usd              | "dollar, dollars"      | "$"                                  | "cent, cents, cts, ¢"       | 2
+  cad              | "dollar, dollars"      | "$, C$, CA$, Can$"                   | "cent, cents, cts, ¢"       | 2
+  aud              | "dollar, dollars"      | "$, A$, AU$"                         | "cent, cents, cts, ¢"       | 2
+  nzd              | "dollar, dollars"      | "$"                                  | "cent, cents, cts, ¢"       | 2
+  sgd              | "dollar, dollars"      | "$, S$, SG$"                         | "cent, cents, cts, ¢"       | 2
+  hkd              | "dollar, dollars"      | "$"                                  | "cent, cents, cts, ¢"       | 2
+  gbp              | "pound, pounds, sterling, pound sterling, pounds sterling" | "£, stg" | "penny, pence"      | 2
+  eur              | "euro, euros"          | "€"                                  | "cent, cents, euro cent, euro cents, cts, ¢" | 2
+  chf              | "franc, francs"        | "SFr"                                | "centime, centimes, rappen" | 2
+  nok              | "krone, kroner"        | "kr, NKr"                            | "øre, øre"                  | 2
+  dkk              | "krone, kroner"        | "kr, DKr"                            | "øre, øre"                  | 2
+  sek              | "krona, kronor"        | "kr, SKr"                            | "öre, öre"                  | 2
+  jpy              | "yen, yen"             | "¥"                                  | ""                          | 0
+  cny              | "yuan, yuan, renminbi" | "¥, RMB"                             | "fen, fen"                  | 2
+  krw              | "won, won"             | "₩"                                  | ""                          | 0
+  inr              | "rupee, rupees"        | "₹, Rs"                              | "paisa, paise, paisas"      | 2
+  aed              | "dirham, dirhams"      | "Dhs"                                | "fils, fils"                | 2
+  sar              | "riyal, riyals"        | ""                                   | "halala, halalas"           | 2
+  kwd              | "dinar, dinars"        | "KD"                                 | "fils, fils"                | 3
+  bhd              | "dinar, dinars"        | "BD"                                 | "fils, fils"                | 3
+  zar              | "rand, rand"           | ""                                   | "cent, cents, cts, ¢"       | 2
+  brl              | "real, reais"          | "R$"                                 | "centavo, centavos"         | 2
+  mxn              | "peso, pesos"          | "MX$"                                | "centavo, centavos"         | 2
+  xdr              | "Special Drawing Right, Special Drawing Rights, SDRs" | "SDR" | ""                          | 0
 }
 
 // The codes of the currencies that it doesn't know, apart from ALL and TOP, which are words too.

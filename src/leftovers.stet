@@ -1,5 +1,6 @@
 // Sets aside the terms that have a job already, so that lone amounts are found only in the rest.
 import ./blanks { index_at }
+import ./countries
 import ./drafting
 import ./endings
 import ./lone_words
@@ -65,13 +66,13 @@ fn without_earlier_name(terms: [Term], span: Span, is_count: Bool) -> Span {
   if is_shared { Span { ..span, start: next.start } } else { span }
 }
 
-// "Korean won" is one term, but "Korea won" is two.
+// Whether it's "won" or "real" with no country. "Korean won" is one term, but "Korea won" is two.
 fn is_ordinary_word(terms: [Term], at: Int) -> Bool {
-  match terms[at].text {
-    "won" => terms.get(at - 1)?.text != "korea"
-    "real" => terms.get(at - 1)?.text != "brazil"
-    else => false
-  }
+  :currency([money]) = terms[at].meaning else return false
+  country = countries.of(money) else return false
+  country.plain_name == :ordinary
+    and terms[at].text == money.noun(is_one: true)
+    and not (terms.get(at - 1) is some(before) and country.is_called(before.text))
 }
 
 // Sets aside the terms that begin within the parts of one pair or doubt.

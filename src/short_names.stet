@@ -1,5 +1,5 @@
 // Makes one word of a country's short name and its full stops, so that "H.K." is read as "HK" is.
-import ./countries
+import ./countries { Country }
 import ./currency { Currency, names }
 import ./figures
 import ./tokens { Token }
@@ -60,7 +60,8 @@ fn before_sign(rest: [Token]) -> (Text, Int)? {
   if is_name { (rest[0].text, 2) } else { none }
 }
 
-// "Can." is Canada only with a capital and beside money. "Can" mustn't read as a verb either.
+// "Can." is Canada only with a capital and beside money, where it doesn't read as a verb. So the
+// vocabulary can't have it, and it's replaced by the abbreviation that the vocabulary does have.
 fn canada(before: [Token], rest: [Token]) -> (Text, Int)? {
   if rest[0].text is not "Can" | "CAN" { return none }
 
@@ -72,7 +73,7 @@ fn canada(before: [Token], rest: [Token]) -> (Text, Int)? {
     and next?.text.lower_ascii() is not some("per" | "each" | "any")
   follows = before.last_where(token => not is_in_number(token)) is some(name)
     and english.meaning(name.text.lower_ascii()) is some(:currency(_))
-  if leads or (follows and not could_be_verb) { ("Cdn", size) } else { none }
+  if leads or (follows and not could_be_verb) { (Country.canada.abbreviation, size) } else { none }
 }
 
 fn is_in_number(token: Token) -> Bool {
@@ -95,7 +96,7 @@ fn touches_sign(after: [Token]) -> Bool {
 fn country_names() -> List<Text> {
   var all = List<Text>()
   for money in Currency.all {
-    for name in names(money.countries) {
+    for name in countries.qualifiers_of(money) {
       all.push(name)
       if money.code().starts_with(name) { all.push(money.code()) }
     }

@@ -2,6 +2,7 @@
 import big { Nat }
 import unicode
 import ./amount { Stated }
+import ./countries
 import ./currency { Currencies, Currency }
 import ./ratio { Ratio }
 import ./terms { Casing }
@@ -156,7 +157,7 @@ fn name(currencies: Currencies, lacks_country: Bool, is_one: Bool) -> Text? {
   match currencies {
     _ if lacks_country => noun
     [:gbp] => "{noun} sterling"
-    [only] if currency.names(only.countries).first() is some(country) => "{country} {noun}"
+    [only] if countries.qualifiers_of(only).first() is some(country) => "{country} {noun}"
     _ if currencies.all(other => other.noun(is_one) == noun) => noun
     else => none
   }

@@ -46,7 +46,7 @@ pub fn read(wording: Str, keeps_sums_apart: Bool = false) -> List<Term> {
     var (term, count) = longest_phrase(whole[at..])
     at += count
     term.is_initial = initials.is_initial(terms, term, whole[at..])
-    term.lacks_country = countries.lacks_country(terms, term, whole[at..])
+    term.lacks_country = is_doubtful_name(terms, term, whole[at..])
     if keeps_sums_apart and begins_next_sum(terms, term, whole[at..]) {
       terms.push(term)
     } else {
@@ -201,6 +201,19 @@ fn casing_of(text: Str) -> Casing {
   } else {
     :lower
   }
+}
+
+// Whether it's such a name as "pesos", with no country on either side of it.
+fn is_doubtful_name(before: [Term], name: Term, after: [Token]) -> Bool {
+  :currency([money]) = name.meaning else return false
+  country = countries.of(money) else return false
+  if country.plain_name != :doubtful or not currency.names(money.nouns).has(name.text) {
+    return false
+  }
+
+  later = after.first_where(token => not countries.links.has(token.text.lower_ascii()))
+  not (before.last() is some(earlier) and country.is_called(earlier.text))
+    and not (later is some(word) and country.is_called(word.text))
 }
 
 // Whether a currency is for the number after it, though it follows another name for the same money.

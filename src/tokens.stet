@@ -1,5 +1,7 @@
 // Splits a wording into words, numerals, blanks and punctuation marks.
 import unicode
+import ./countries { Country }
+import ./currency { names }
 import ./glyphs { Glyph }
 
 pub type Kind = word | numeral | blank | mark
@@ -11,7 +13,9 @@ pub type Gap = nothing | hyphen | space | line | paragraph
 pub data Token { kind: Kind, text: Text, gap: Gap, start: Int, end: Int }
 
 // A full stop after one of these, or after an initial, doesn't end a sentence.
-const abbreviations: List<Text> = ["rs", "dhs", "kr", "sfr", "stg", "cts", "cdn", "aust"]
+const abbreviations = (
+  names("Rs, Dhs, kr, SFr, stg, cts") + Country.all.flat_map(country => names(country.abbreviation))
+).map(name => name.lower_ascii())
 
 // Whether a token that's a blank spans just a blank's marker.
 pub spec fn Token.is_faithful(self, wording: [u8]) -> Bool {

@@ -1,7 +1,7 @@
 // The words and phrases that matter in an amount, and what each means.
 import unicode
 import ./amount { Rate }
-import ./countries { Namesakes }
+import ./countries { Country, Namesakes }
 import ./currency { Currencies, Currency, names }
 import ./tokens { Token }
 
@@ -93,7 +93,8 @@ pub type Vocabulary {
   meanings: Map<Text, Meaning> = Map(),
   openings: Set<Text> = Set(),  // the starts of phrases, up to each token but the last
   words: Set<Text> = Set(),
-  foreign: Set<Text> = Set(),  // the phrases that name money of no known currency by its country
+  foreign: Set<Text> = Set(),   // the phrases that name money of no known currency by its country
+  national: Set<Text> = Set(),  // the minor units' phrases that have a known country in them
 }
   // No word or phrase is ever taken as a blank, and so none is ever replaced.
   claim every _, meaning in @meanings { meaning is not :blank }
@@ -108,6 +109,11 @@ pub fn Vocabulary.is_opening(self, phrase: Str) -> Bool { @openings.has(phrase) 
 
 pub fn Vocabulary.is_foreign(self, phrase: Str) -> Bool { @foreign.has(phrase) }
 
+// Whether a phrase for a minor unit has a country in it, as "Mexican centavos" has.
+pub fn Vocabulary.has_country(self, phrase: Str) -> Bool {
+  @national.has(phrase) or @is_foreign(phrase)
+}
+
 // Adds a token to a phrase, in the form that's looked up. "A$" is a currency, but "a $" isn't.
 pub fn extend_phrase(edit phrase: Text, token: Token) {
   if not phrase.is_empty() and not (token.text == "$" and token.gap == :nothing) {
@@ -115,6 +121,12 @@ pub fn extend_phrase(edit phrase: Text, token: Token) {
   }
 
   phrase.add(unicode.lower(token.text))
+}
+
+fn phrase_of(name: Str) -> Text {
+  var phrase = ""
+  for token in tokens.split(name) { extend_phrase(edit phrase, token) }
+  phrase
 }
 
 fn build() -> Vocabulary {
@@ -159,10 +171,14 @@ fn Vocabulary.add_currency(edit self, currency: Currency) {
   for name in names(currency.minor) { @add(name, :minor([currency])) }
   for name in names(currency.nouns) + names(currency.signs) { @add(name, meaning) }
 
-  for country in names(currency.countries) {
+  for country in countries.qualifiers_of(currency) {
     @add(country, :country([currency]))
     for word in money_words { @add("{country} {word}", meaning) }
-    for name in names(currency.minor) { @add("{country} {name}", :minor([currency])) }
+    for name in names(currency.minor) {
+      @add("{country} {name}", :minor([currency]))
+      @national.add(phrase_of("{country} {name}"))
+    }
+
     for noun in names(currency.nouns) {
       for phrase in ["{country} {noun}", "{noun} {country}", "{noun} of the {country}"] {
         @add(phrase, meaning)
@@ -180,12 +196,25 @@ fn Vocabulary.add_currency(edit self, currency: Currency) {
 
 // The known currencies have to be there already, since a phrase that's one of theirs isn't foreign.
 fn Vocabulary.add_countries(edit self) {
-  for (currency, places) in countries.known_places {
-    for phrase in with_places(currency.nouns, places) { @add(phrase, :currency([currency])) }
+  for country in Country.all {
+    if country.plain_name == :shared { @add_other_names(country) }
   }
 
-  for adjective in countries.known_adjectives { @add_adjective(adjective) }
+  for adjective in Country.all.flat_map(country => names(country.adjective)) {
+    @add_adjective(adjective)
+  }
+
   for namesakes in countries.namesakes { @add_namesakes(namesakes) }
+}
+
+// An adjective that isn't a qualifier, such as "Singaporean", counts just as another name does.
+fn Vocabulary.add_other_names(edit self, country: Country) {
+  is_qualifier = names(country.qualifiers).has(country.adjective)
+  for list in [country.other_names, if is_qualifier { "" } else { country.adjective }] {
+    for phrase in with_places(country.money.nouns, list) {
+      @add(phrase, :currency([country.money]))
+    }
+  }
 }
 
 fn Vocabulary.add_namesakes(edit self, namesakes: Namesakes) {
@@ -226,8 +255,7 @@ fn with_places(nouns: Str, places: Str) -> List<Text> {
 
 // It means what it would without its country, so that its pair is found in the same way.
 fn Vocabulary.add_foreign(edit self, name: Str, meaning: Meaning) {
-  var phrase = ""
-  for token in tokens.split(name) { extend_phrase(edit phrase, token) }
+  phrase = phrase_of(name)
   if @meanings.has(phrase) { return }
 
   @add(name, meaning)

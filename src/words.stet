@@ -5,6 +5,7 @@ import ./numbers { without_first, without_last }
 import ./numerals
 import ./ratio { Ratio }
 import ./terms { Term }
+import ./vocabulary { english }
 
 // Returns none unless all of the terms make one amount. With `has_rate_figure`, words that have no
 // unit are a rate's.
@@ -68,7 +69,7 @@ fn money(terms: [Term]) -> Stated? {
 pub fn lacks_country(terms: [Term]) -> Bool {
   terms.any(term => term.lacks_country) and not terms.any(term => match term.meaning {
     :currency(_) | :country(_) => not term.lacks_country
-    :minor(_) => term.text.has(' ')
+    :minor(_) => english.has_country(term.text)
     else => false
   })
 }
