@@ -94,7 +94,7 @@ fn scale_of(term: Term, is_money: Bool, first: Term) -> Size? {
 }
 
 pub fn short_scale(term: Term) -> Size? {
-  if term.is_initial { none } else { abbreviated_scale(term.text) }
+  if term.is_false_scale { none } else { abbreviated_scale(term.text) }
 }
 
 pub table abbreviated_scale(text: Str) -> Size? {

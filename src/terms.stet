@@ -3,7 +3,7 @@ import unicode
 import ./countries
 import ./currency
 import ./glyphs
-import ./initials
+import ./scale_letters
 import ./misspellings
 import ./numerals
 import ./short_names
@@ -16,7 +16,7 @@ pub type Casing = lower | capitalized | upper
 // - `start` and `end` are byte offsets in the wording.
 // - `is_foreign` is true of money that isn't the currency it looks like, such as "Egyptian pounds",
 //   and of such a country's adjective.
-// - `is_initial` is true of a letter that only looks like a scale, as the B of "USD 50 B/L" does.
+// - `is_false_scale` is true of a letter that only looks like a scale, as in "USD 50 B/L".
 // - `lacks_country` is true of a name such as "pesos", which only may be the currency that it
 //   means.
 pub data Term {
@@ -27,7 +27,7 @@ pub data Term {
   start: Int,
   end: Int,
   is_foreign: Bool = false,
-  is_initial: Bool = false,
+  is_false_scale: Bool = false,
   lacks_country: Bool = false,
 }
 
@@ -45,7 +45,7 @@ pub fn read(wording: Str, keeps_sums_apart: Bool = false) -> List<Term> {
   while at < whole.size {
     var (term, count) = longest_phrase(whole[at..])
     at += count
-    term.is_initial = initials.is_initial(terms, term, whole[at..])
+    term.is_false_scale = scale_letters.is_false_scale(terms, term, whole[at..])
     term.lacks_country = is_doubtful_name(terms, term, whole[at..])
     if keeps_sums_apart and begins_next_sum(terms, term, whole[at..]) {
       terms.push(term)

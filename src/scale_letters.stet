@@ -1,5 +1,5 @@
-// Tells what a letter by itself stands for. It's decided once, as the wording is read, so that it's
-// the same in a pair and alone.
+// Tells the scale in "USD 5 M" from a letter that only looks like one. It's decided once, as the
+// wording is read, so that it's the same in a pair and alone.
 import ./terms { Term }
 import ./tokens { Token }
 import ./vocabulary { english }
@@ -8,7 +8,7 @@ import ./vocabulary { english }
 const max_figure_terms = 12
 
 // Whether the word could be a scale, but begins an abbreviation such as "B/L" or labels an item.
-pub fn is_initial(before: [Term], word: Term, after: [Token]) -> Bool {
+pub fn is_false_scale(before: [Term], word: Term, after: [Token]) -> Bool {
   if word.text is not "k" | "m" | "b" or word.gap == :nothing { return false }
 
   next = after.first() else return false
