@@ -5,7 +5,8 @@ import ./lone_words { is_cardinal }
 import ./misspellings
 import ./numbers { without_first, without_last }
 import ./numerals
-import ./phrases { stops_at }
+import ./phrases
+import ./roles { stops_at }
 import ./terms { Term }
 import ./words { named_currencies }
 

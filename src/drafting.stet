@@ -1,7 +1,7 @@
 // Reads through the square brackets that mark a draft's open points, as in "[ten] ([10]) days".
 import ./joints
-import ./phrases
 import ./remarks
+import ./roles
 import ./terms { Term, begins_money }
 
 // Looking further than any usual side for each bracket would take quadratic time.
@@ -112,7 +112,7 @@ fn is_plain_part(term: Term) -> Bool {
   is_number(term)
     or term.is_unit()
     or term.meaning is :measure(_)
-    or phrases.is_connector(term)
+    or roles.is_connector(term)
     or remarks.is_flourish(term)
 }
 

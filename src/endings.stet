@@ -3,7 +3,7 @@
 import ./cents
 import ./currency { Currencies, overlap }
 import ./lone_words
-import ./phrases { stops_at }
+import ./roles { stops_at }
 import ./terms { Term }
 import ./words { named_currencies }
 

@@ -2,6 +2,7 @@
 import ./numbers
 import ./numerals
 import ./phrases
+import ./roles
 import ./terms { Term, begins_money }
 
 // Returns where the words begin whose unit comes last, at `unit`.
@@ -69,7 +70,7 @@ pub fn slip_end(terms: [Term], from: Int) -> Int? {
   [word, next, ..] = terms[at..] else return none
   is_unknown = word.meaning == :word
     and not word.starts_paragraph()
-    and not phrases.is_connector(word)
+    and not roles.is_connector(word)
     and word.text is not "per" | "each" | "every" | "the" | "in" | "or" | "to" | "only"
   match next.meaning {
     :scale(_) if is_unknown => number_end(terms, at + 1)
@@ -109,7 +110,7 @@ fn runs_on(rest: [Term]) -> Bool {
 }
 
 fn is_part(terms: [Term], at: Int) -> Bool {
-  (is_number(terms[at]) or phrases.is_connector(terms[at])) and not phrases.starts_afresh(terms, at)
+  (is_number(terms[at]) or roles.is_connector(terms[at])) and not phrases.starts_afresh(terms, at)
 }
 
 // Words may have a fraction in figures, as "ten and 50/100" has.

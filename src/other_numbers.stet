@@ -5,6 +5,7 @@ import ./lone_figures
 import ./numbers
 import ./numerals
 import ./phrases
+import ./roles
 import ./terms { Term, begins_money }
 
 const months = names("""
@@ -76,7 +77,7 @@ fn words_start(before: [Term]) -> Int? {
 
   near = before.last_items(phrases.max_terms)
   other = near.find_last_where(
-    term => term.text == "," or not (term.is_number_word() or phrases.is_connector(term))
+    term => term.text == "," or not (term.is_number_word() or roles.is_connector(term))
   )
   for first in before.size - near.size + (other else -1) + 1..before.size {
     if numbers.number(before[first..]) is not none { return first }
@@ -128,7 +129,7 @@ fn clause_start(terms: [Term], at: Int) -> Int? {
   is_numbered = reference.meaning == :reference
     and (reference.casing != :lower or reference.text == "clause")
     and not terms[first].gap.starts_line()
-    and not phrases.follows_determiner(terms, first - 1)
+    and not roles.follows_determiner(terms, first - 1)
     and terms.get(first - 2)?.text is not some("per" | "one" | "in")
   is_name = next.meaning is :currency(_) and next.is_spelled_out()
   ends_here = if term.meaning == :numeral {

@@ -3,9 +3,10 @@ import ./amount { Stated }
 import ./figures
 import ./numbers
 import ./numerals
+import ./points
 import ./ratio
+import ./roles { is_amount_term, is_connector }
 import ./terms { Term, begins_money }
-import ./tokens { Gap }
 import ./words
 
 // Trying each start takes quadratic time, so a run of more terms than this is reported as
@@ -29,75 +30,72 @@ pub fn ending_at(terms: [Term], end: Int, context: Context = Context {}) -> Phra
   start = run_start(terms, end, context.is_count)
   run = terms[start..end]
   if run.any(term => term.meaning == :blank) { return unread(terms, start, end) }
-
-  if not run.any(term => term.is_number_word()) {
-    if end > start + 1
-        and words.read(terms[end - 2..end]) is some(stated)
-        and terms[end - 2].text == "a" {
-      return Phrase { first: end - 2, stated }  // "A dollar" has no number word.
-    }
-
-    if last.is_foreign { return Phrase { first: end - 1, stated: none } }
-    return if lacks_its_number(terms, end - 1) {
-      Phrase { first: end - 2, stated: none }
-    } else {
-      none
-    }
+  if not run.any(term => term.is_number_word()) { return without_number_word(terms, start, end) }
+  if run.size > max_terms or run.any(term => term.meaning == :misspelled) {
+    return unread(terms, start, end)
   }
 
-  garbled = unread(terms, start, end)
-  if run.size > max_terms or run.any(term => term.meaning == :misspelled) { return garbled }
+  (first, stated) = longest_reading(terms, start, end, context)
+    else return if last.meaning is :ordinal(_) { none } else { unread(terms, start, end) }
 
+  // "$2 million" is a figure.
+  if terms[first].is_unit() and terms[first + 1].meaning == :numeral { return none }
+  is_part = could_be_part(terms[..end], start, first, stated)
+    or points.could_be_places(terms[..end], start, first, stated, context.has_rate_figure)
+  if is_part { return unread(terms, start, end) }
+
+  // What can be read of "twnt-five" is only a part of it.
+  if terms[first].gap == :hyphen { return Phrase { first: first - 1, stated: none } }
+  Phrase { first, stated }
+}
+
+// As in "a dollar", or in "Jamaican dollars" and "fve dollars", which can't be read.
+fn without_number_word(terms: [Term], start: Int, end: Int) -> Phrase? {
+  if end > start + 1
+      and terms[end - 2].text == "a"
+      and words.read(terms[end - 2..end]) is some(stated) {
+    return Phrase { first: end - 2, stated }
+  }
+
+  if terms[end - 1].is_foreign { return Phrase { first: end - 1, stated: none } }
+  if lacks_its_number(terms, end - 1) { Phrase { first: end - 2, stated: none } } else { none }
+}
+
+// Returns where the longest amount that ends the run begins, and what it reads as.
+fn longest_reading(terms: [Term], start: Int, end: Int, context: Context) -> (Int, Stated)? {
+  // The bracket in "Euros Ten Thousand Fifty (50) Cents" doesn't count the whole sum in cents.
+  follows_currency = context.is_count and start > 0 and begins_money(terms, start - 1)
   for first in start..end {
-    if terms[first].text == "point" and follows_determiner(terms, first) { continue }
+    if points.is_noun(terms, first) { continue }
+
     stated = read(terms[first..end], context) else continue
-
-    // The bracket in "Euros Ten Thousand Fifty (50) Cents" doesn't count the whole sum in cents.
-    is_after_currency = context.is_count and start > 0 and begins_money(terms, start - 1)
-    if is_after_currency
-        and stated.form is :minor(_)
-        and not stated.amount.value.is_below(ratio.of(1)) {
-      continue
-    }
-
-    // $2 million
-    if terms[first].is_unit() and terms[first + 1].meaning == :numeral { return none }
-    if first > start
-        and not terms[first].starts_paragraph()
-        and (is_stray_number(terms, first - 1) or is_stray_currency(terms, first - 1, stated)) {
-      return garbled
-    }
-
-    // These may be just a decimal's places. A rate's are read with their point, if they can be.
-    if first > start and could_be_decimal_point(terms, first - 1) {
-      is_rate = amount.is_rate(stated) or (context.has_rate_figure and amount.is_plain(stated))
-      has_number_before = first - 1 > start and is_stray_number(terms, first - 2)
-      if not is_rate or has_number_before or words.has_hundred(terms[first..end]) { return garbled }
-    }
-
-    // The cents in "Sri Lankan Rupees Ten and Fifty Cents" are that country's too.
-    if stated.form is :minor(_) and terms[start..first].any(term => term.is_foreign) {
-      return garbled
-    }
-
-    // What can be read of "twnt-five" is only a part of it.
-    if terms[first].gap == :hyphen { return Phrase { first: first - 1, stated: none } }
-    return Phrase { first, stated }
+    if not (follows_currency and is_too_many_cents(stated)) { return (first, stated) }
   }
 
-  if last.meaning is :ordinal(_) { none } else { garbled }
+  none
+}
+
+fn is_too_many_cents(stated: Stated) -> Bool {
+  stated.form is :minor(_) and not stated.amount.value.is_below(ratio.of(1))
+}
+
+// Whether the amount from `first` on may be only a part of the run from `start` on.
+fn could_be_part(terms: [Term], start: Int, first: Int, stated: Stated) -> Bool {
+  if first == start { return false }
+
+  follows_stray = not terms[first].starts_paragraph()
+    and (roles.is_stray_number(terms, first - 1)
+      or roles.is_stray_currency(terms, first - 1, stated))
+
+  // The cents in "Sri Lankan Rupees Ten and Fifty Cents" are that country's too.
+  follows_stray or (stated.form is :minor(_) and terms[start..first].any(term => term.is_foreign))
 }
 
 // All of a run, apart from any connectors that it begins with. A decimal point is kept.
 fn unread(terms: [Term], start: Int, end: Int) -> Phrase? {
   first = start + (try terms[start..end].find_where(term => not is_connector(term)))
-  has_point = first > start and could_be_decimal_point(terms, first - 1)
+  has_point = first > start and points.could_be_decimal(terms, first - 1)
   Phrase { first: if has_point { first - 1 } else { first }, stated: none }
-}
-
-// The word is only a noun in "at which point five" and "the attachment point of five".
-fn could_be_decimal_point(terms: [Term], at: Int) -> Bool {
-  terms[at].text == "point" and terms[at + 1].is_number_word() and not follows_determiner(terms, at)
 }
 
 pub fn read(phrase: [Term], context: Context) -> Stated? {
@@ -130,21 +128,6 @@ pub fn is_misspelled_currency(word: Term, figure: Stated?) -> Bool {
     and currencies.any(
       currency => word.text.starts_with(currency.noun(is_one: true).first_bytes(3))
     )
-}
-
-pub fn is_connector(term: Term) -> Bool {
-  term.text is "and" | "," | "of" | "a" | "an" | "point" | "no"
-}
-
-// Whether it could be part of an amount in words. A numeral can, as in "and 50/100" or "5 cents".
-pub fn is_amount_term(terms: [Term], at: Int) -> Bool {
-  term = terms[at]
-  if term.meaning == :numeral {
-    return numerals.is_fraction(term.text)
-      or terms.get(at + 1)?.meaning is some(:scale(_) | :minor(_))
-  }
-
-  term.is_number_word() or term.is_unit() or is_connector(term) or term.meaning == :blank
 }
 
 // Goes back over the terms that could belong to the amount, and at most one more than `max_terms`.
@@ -186,9 +169,7 @@ fn stands_alone(rest: [Term]) -> Bool {
 
 // Whether a term begins a paragraph, or the line after a heading such as "Section Twenty".
 pub fn starts_afresh(terms: [Term], at: Int) -> Bool {
-  if terms[at].gap.starts_line() and is_heading_with_point(terms[..at], terms[at].gap) {
-    return true
-  }
+  if terms[at].gap.starts_line() and points.ends_heading(terms[..at], terms[at].gap) { return true }
 
   follows_heading = terms.get(at - 2) is some(heading)
     and heading.meaning == :reference
@@ -196,24 +177,6 @@ pub fn starts_afresh(terms: [Term], at: Int) -> Bool {
     and heading.casing != :lower
   if terms[at].starts_paragraph() { return follows_heading or not could_span_break(terms, at) }
   terms[at].gap == :line and follows_heading
-}
-
-// Whether no word carries the phrase on, as "stamp duty" does after "USD 10 Egyptian".
-pub fn stops_at(terms: [Term], at: Int) -> Bool {
-  next = terms.get(at) else return true
-  next.meaning is :mark | :open | :close or next.text is "only" | "exactly" or next.begins_field()
-}
-
-// Whether the terms end with a heading such as "Attachment Point", with `gap` below it. "One Point"
-// and "a rate of point" go on after a page break.
-fn is_heading_with_point(terms: [Term], gap: Gap) -> Bool {
-  [.., word, point] = terms else return false
-  at = terms.size - 2
-  is_any_one = word.text == "one" and follows_determiner(terms, at)
-  if point.text != "point" or (is_amount_term(terms, at) and not is_any_one) { return false }
-
-  (gap == :paragraph and (point.casing != :lower or word.casing != :lower))
-    or terms.last_where(term => term.gap.starts_line())?.text == "#"
 }
 
 // In an amount that's written in capitals, a capital after a blank line shows nothing.
@@ -228,25 +191,6 @@ fn could_span_break(terms: [Term], at: Int) -> Bool {
 
   if before.casing == :lower or before.meaning == :misspelled { return false }
   not before.is_unit() or begins_money(terms, at - 1) or terms[at].text == "and"
-}
-
-// Whether the term at `at` is a number that's left over beside the amount, as a hurried edit leaves
-// "twenty thirty days". The numbers in "any one", "Section Two" and "the first" have a job.
-fn is_stray_number(terms: [Term], at: Int) -> Bool {
-  terms[at].meaning is :small(_) | :tens(_) | :scale(_)
-    and not (terms[at].text == "one" and follows_determiner(terms, at))
-    and terms.get(at - 1)?.meaning != some(:reference)
-}
-
-// Whether the term at `at` names a second currency for the amount, as in "US dollars ten euros". It
-// may instead be the verb in "has won ten euros", or head a rate, as in "Euros: five per cent".
-fn is_stray_currency(terms: [Term], at: Int, stated: Stated) -> Bool {
-  begins_money(terms, at) and terms[at].text != "won" and stated.amount.unit is not :rate(_)
-}
-
-pub fn follows_determiner(terms: [Term], at: Int) -> Bool {
-  terms.get(at - 1)?.text
-    is some("any" | "each" | "every" | "the" | "this" | "that" | "which" | "such")
 }
 
 // Whether a unit's name follows a word that should be its number, as in "fve dollars".

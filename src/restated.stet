@@ -7,6 +7,7 @@ import ./joints
 import ./pair { Pair, Side, side_of, span_of }
 import ./phrases
 import ./remarks
+import ./roles
 import ./terms { Term, begins_money }
 
 // The figure before a bracket runs from `first` up to `end`. `stated` is none if it's malformed.
@@ -132,9 +133,9 @@ fn is_numeral(term: Term) -> Bool { term.meaning == :numeral }
 fn words_within(terms: [Term], bracket: Bracket, figure: Leading) -> Side? {
   content = content_of(terms, bracket)
   foreign =
-    List.filled_by(content.size, at => at).filter(at => not phrases.is_amount_term(content, at))
+    List.filled_by(content.size, at => at).filter(at => not roles.is_amount_term(content, at))
   leading = content[..foreign.first() else content.size]
-  run = leading[..(leading.find_last_where(term => not phrases.is_connector(term)) else -1) + 1]
+  run = leading[..(leading.find_last_where(term => not roles.is_connector(term)) else -1) + 1]
   rest = content[run.size..]
 
   // Once it's filled, a blank before an inner bracket could pair with that one's figure instead.

@@ -3,6 +3,7 @@ import ./amount { Amount, Stated }
 import ./currency { Currencies }
 import ./numbers { without_first, without_last }
 import ./numerals
+import ./points
 import ./ratio { Ratio }
 import ./terms { Term }
 import ./vocabulary { english }
@@ -11,10 +12,7 @@ import ./vocabulary { english }
 // unit are a rate's.
 pub fn read(terms: [Term], has_rate_figure: Bool = false) -> Stated? {
   last = try terms.last()
-  if terms.find_where(term => term.text == "point") is some(at) {
-    // The word could be a noun, as in "any one point five hundred" or "discharge point thirty".
-    if has_hundred(terms[at..]) or (at == 0 and not is_rate(terms, has_rate_figure)) { return none }
-  }
+  if points.could_have_noun(terms, has_rate_figure) { return none }
 
   if last.meaning is :rate(rate) {
     return Stated {
@@ -26,13 +24,6 @@ pub fn read(terms: [Term], has_rate_figure: Bool = false) -> Stated? {
 
   form: amount.Form = if numbers.fraction(terms) is none { :ordinary } else { :fraction }
   Stated { amount: Amount { value: try numbers.number(terms) }, form }
-}
-
-pub fn has_hundred(terms: [Term]) -> Bool { terms.any(term => term.text == "hundred") }
-
-fn is_rate(terms: [Term], has_rate_figure: Bool) -> Bool {
-  unit = terms.last_where(term => term.is_unit()) else return has_rate_figure
-  unit.meaning is :rate(_)
 }
 
 // Reads what comes before a unit, where "a" and "half a" are numbers too.
