@@ -132,58 +132,94 @@ fn is_numeral(term: Term) -> Bool { term.meaning == :numeral }
 // The amount in words that the bracket begins with. Any other words after it are a remark.
 fn words_within(terms: [Term], bracket: Bracket, figure: Leading) -> Side? {
   content = content_of(terms, bracket)
-  foreign =
-    List.filled_by(content.size, at => at).filter(at => not roles.is_amount_term(content, at))
-  leading = content[..foreign.first() else content.size]
-  run = leading[..(leading.find_last_where(term => not roles.is_connector(term)) else -1) + 1]
-  rest = content[run.size..]
+  run = leading_run(content)
+  has_blank = run.any(term => term.meaning == :blank)
 
   // Once it's filled, a blank before an inner bracket could pair with that one's figure instead.
-  if not bracket.is_closed and run.any(term => term.meaning == :blank) { return none }
+  if has_blank and not bracket.is_closed { return none }
+  if not has_blank and not run.any(term => term.is_number_word()) { return misspelled(content) }
 
-  if run.any(term => term.is_number_word() or term.meaning == :blank) {
-    unit = if rest.is_empty() {
-      bracket.shared_unit(terms, run[run.size - 1], figure.stated)
-    } else {
-      none
-    }
+  reading = read_run(terms, bracket, figure, run)
+  match rest_of(terms, bracket, figure, reading) {
+    :harmless => reading.side
+    :more => garbled(content)
+    :unrelated => misspelled(content)
+  }
+}
 
-    context = phrases.Context { unit, has_rate_figure: amount.is_rate(figure.stated) }
-    stated = if run.size > phrases.max_terms { none } else { phrases.read(run, context) }
-    side = side_of(run, stated, unit)
-    is_position = stated is none and run[run.size - 1].meaning is :ordinal(_)
-    if rest.is_empty() and bracket.is_closed and not is_position { return side }
-    if rest is [only] and only.meaning is :measure(name) and figure.measure == some(name) {
-      return side
-    }
+// The words that a bracket begins with, which take `size` terms. `is_position` is true of words
+// such as "first".
+data Reading { side: Side, size: Int, is_position: Bool }
 
-    if rest is [word] and phrases.is_misspelled_currency(word, figure.stated) {
-      return garbled(content)
-    }
+fn read_run(terms: [Term], bracket: Bracket, figure: Leading, run: [Term]) -> Reading {
+  last = run[run.size - 1]
+  is_all = run.size == content_of(terms, bracket).size
+  unit = if is_all { bracket.shared_unit(terms, last, figure.stated) } else { none }
+  context = phrases.Context { unit, has_rate_figure: amount.is_rate(figure.stated) }
+  stated = if run.size > phrases.max_terms { none } else { phrases.read(run, context) }
+  Reading {
+    side: side_of(run, stated, unit),
+    size: run.size,
+    is_position: stated is none and last.meaning is :ordinal(_),
+  }
+}
 
-    if phrases.could_repeat(terms[figure.first..figure.end], run) {
-      if side.named is not none and remarks.is_nationality(rest) { return garbled(content) }
-      if cents.end(content, run.size, is_words: true, named: side.named) is not none {
-        return garbled(content)
-      }
+// What the rest of a bracket makes of the words that it begins with.
+type Rest =
+  | harmless   // it's nothing, the figure's own measure or a remark
+  | more       // it's more of their amount, which then can't be read
+  | unrelated  // they don't repeat the figure, as in "€500 (two vessels)"
 
-      // After words, unlike a figure, digits that follow a comma aren't a slip.
-      is_aside = rest is [comma, next, ..] and comma.text is "," | ";" and is_numeral(next)
-      return if is_aside or remarks.is_remark(rest, bracket.is_closed) {
-        side
-      } else {
-        garbled(content)
-      }
-    }
+fn rest_of(terms: [Term], bracket: Bracket, figure: Leading, words: Reading) -> Rest {
+  content = content_of(terms, bracket)
+  match content[words.size..] {
+    [] if bracket.is_closed and not words.is_position => :harmless
+    [only] if only.meaning is :measure(name) and figure.measure == some(name) => :harmless
+    [word] if phrases.is_misspelled_currency(word, figure.stated) => :more
+    _ if not phrases.could_repeat(terms[figure.first..figure.end], content[..words.size]) =>
+      :unrelated
+    _ if words.is_whole(content, bracket.is_closed) => :harmless
+    else => :more
+  }
+}
+
+// Whether the words need nothing from the rest of the content.
+fn Reading.is_whole(self, content: [Term], is_closed: Bool) -> Bool {
+  (rest, named) = (content[@size..], @side.named)
+  if named is not none and remarks.is_nationality(rest) { return false }
+  if cents.end(content, @size, is_words: true, named: named) is not none { return false }
+
+  // After words, unlike a figure, digits that follow a comma aren't a slip.
+  is_aside = rest is [comma, next, ..] and comma.text is "," | ";" and is_numeral(next)
+  is_aside or remarks.is_remark(rest, is_closed)
+}
+
+// The terms that the content begins with and an amount could have, without any connectors at their
+// end.
+fn leading_run(content: [Term]) -> [Term] {
+  leading = content[..other_term_from(content, 0) else content.size]
+  leading[..(leading.find_last_where(term => not roles.is_connector(term)) else -1) + 1]
+}
+
+// The index of the next term that no amount in words could have.
+fn other_term_from(content: [Term], from: Int) -> Int? {
+  for at in from..content.size {
+    if not roles.is_amount_term(content, at) { return at }
   }
 
-  // One unknown word among the amount's is a misspelling, unless an amount follows it whole, as in
-  // "(minimum ten dollars)".
-  [misspelled] = foreign else return none
+  none
+}
+
+// One unknown word among an amount's is a misspelling, unless an amount follows it whole, as in
+// "(minimum ten dollars)".
+fn misspelled(content: [Term]) -> Side? {
+  unknown = try other_term_from(content, 0)
+  if other_term_from(content, unknown + 1) is not none { return none }
+
   tail = try phrases.ending_at(content, content.size)
-  is_garbled = content[misspelled].meaning == :word
+  is_garbled = content[unknown].meaning == :word
     and content[content.size - 1].is_unit()
-    and (tail.stated is none or misspelled > 0)
+    and (tail.stated is none or unknown > 0)
   if is_garbled { garbled(content) } else { none }
 }
 
