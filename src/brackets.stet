@@ -95,11 +95,11 @@ pub fn Bracket.has_unknown_currency(self, terms: [Term]) -> Bool {
 }
 
 // The unit after the bracket, if the words end without one and it doesn't begin another amount.
-pub fn Bracket.shared_unit(self, terms: [Term], last_word: Term, figure: Stated?) -> Term? {
+pub fn Bracket.shared_unit(self, terms: [Term], last_word: Term, has_plain_figure: Bool) -> Term? {
   unit = try terms.get(@end + 1)
   if not @is_closed or not unit.is_unit() or last_word.is_unit() { return none }
 
-  is_prefix = amount.is_plain(figure)
+  is_prefix = has_plain_figure
     and unit.meaning is :currency(_)
     and terms.get(@end + 2) is some(next)
     and not next.gap.starts_line()

@@ -1,14 +1,12 @@
 // Finds the blanks that are marked for a figure, and the words that each is for.
-import ./amount { Amount, Stated }
-import ./brackets { Bracket, Held }
+import ./adjacent
+import ./brackets { Bracket }
 import ./glyphs
 import ./joints
 import ./labels { Candidate }
 import ./numbers { without_last }
 import ./pair { Pair, Side, Span, side_of }
-import ./pairing
 import ./phrases { Context, Phrase }
-import ./ratio
 import ./terms { Term, begins_money }
 
 // Pairs "ten euros ([figure])" wherever a figure of the words' own kind would pair. There's a
@@ -42,8 +40,8 @@ fn qualified_words(terms: [Term], bracket: Bracket) -> Side? {
 
 // As in "ten euros ([figure])", "ten ([figure]) per cent" or "ten days ([figure])".
 fn adjacent_words(terms: [Term], bracket: Bracket) -> (Side, Candidate?)? {
-  any_number = Held { stated: Stated { amount: Amount { value: ratio.of(0) } }, size: 1 }
-  end = try pairing.words_end(terms, bracket, any_number)
+  place = try adjacent.place(terms, bracket, is_plain: true)
+  (end, unit) = (place.end, place.unit)
   has_measure_before = terms[end].meaning is :measure(_)
 
   // The figure after "ten dollars for any one package" isn't meant to be 1.
@@ -51,7 +49,6 @@ fn adjacent_words(terms: [Term], bracket: Bracket) -> (Side, Candidate?)? {
     return none
   }
 
-  unit = bracket.shared_unit(terms, terms[end - 1], any_number.stated)
   next = terms.get(if has_measure_before { end } else { bracket.end + 1 })
   longest = try phrases.ending_at(terms, end, Context { unit })
   is_count = terms[end - 1].is_number_word()
@@ -63,22 +60,8 @@ fn adjacent_words(terms: [Term], bracket: Bracket) -> (Side, Candidate?)? {
     with_any_slip(terms, longest)
   }
 
-  own = terms[phrase.first..end]
-  words = side_of(own, phrase.stated, unit)
-  if own.any(term => term.is_unit()) { return (words, none) }
-
-  is_complete = end < bracket.open
-  is_counting = unit is not none or (not is_complete and next?.meaning is some(:measure(_)))
-  (
-    words,
-    Candidate {
-      first: phrase.first,
-      stated: phrase.stated,
-      is_counting,
-      is_complete,
-      is_dotted_sum: false,
-    },
-  )
+  has_unit = terms[phrase.first..end].any(term => term.is_unit())
+  (place.words(terms, phrase), if has_unit { none } else { place.candidate(phrase) })
 }
 
 // What can be read of "Fve Hundred and Ten Euros" or "fve pounds and ten pence" is only a part of

@@ -1,4 +1,5 @@
 // Decides which words and figures in a wording form pairs.
+import ./adjacent
 import ./amount { is_plain }
 import ./blanks
 import ./brackets { Bracket, Held }
@@ -120,13 +121,12 @@ fn words_then_figure(terms: [Term], bracket: Bracket) -> (Pair, Candidate)? {
   if known is none and not bracket.has_unknown_currency(terms) { return none }
 
   held = known else Held { stated: none, size: bracket.end - bracket.first }
-  end = try words_end(terms, bracket, held)
-  unit = bracket.shared_unit(terms, terms[end - 1], held.stated)
-  has_measure_after = terms.get(bracket.end + 1)?.meaning is some(:measure(_))
+  place = try adjacent.place(terms, bracket, is_plain(held.stated), held.measure)
+  (end, unit) = (place.end, place.unit)
 
   // "Euros Ten (10.000)" doesn't pass as a count.
   could_be_dotted_sum =
-    held.stated?.is_dotted == some(true) and unit is none and not has_measure_after
+    held.stated?.is_dotted == some(true) and unit is none and not place.has_measure_after
   is_count = is_plain(held.stated)
     and not could_be_dotted_sum
     and held.stated?.amount.value.is_whole() == some(true)
@@ -144,25 +144,8 @@ fn words_then_figure(terms: [Term], bracket: Bracket) -> (Pair, Candidate)? {
     return none
   }
 
-  pair = Pair {
-    words: side_of(terms[phrase.first..end], phrase.stated, unit),
-    figure: figure_side(terms, bracket, held),
-  }
-
-  is_complete = end < bracket.open or terms[end - 1].is_unit()
-  is_measured = not is_complete and has_measure_after
-  is_counting = unit is not none or is_measured
-  is_dotted_sum = pair.has_dotted_sum()
-  (
-    pair,
-    Candidate {
-      first: phrase.first,
-      stated: phrase.stated,
-      is_counting,
-      is_complete,
-      is_dotted_sum,
-    },
-  )
+  pair = Pair { words: place.words(terms, phrase), figure: figure_side(terms, bracket, held) }
+  (pair, place.candidate(phrase, pair.has_dotted_sum()))
 }
 
 // Pairs "ten dollars any one vessel ($10)" or "five per cent per annum (5%)". At that distance,
@@ -203,23 +186,4 @@ fn figure_side(terms: [Term], bracket: Bracket, held: Held) -> Side {
 
 fn figure_terms(terms: [Term], bracket: Bracket, held: Held) -> [Term] {
   bracket.content(terms)[..held.size]
-}
-
-// Returns where the words would end, after stepping back over what may stand before the bracket.
-// Returns none if the two count different things, as in "one year (12 months)".
-pub fn words_end(terms: [Term], bracket: Bracket, held: Held) -> Int? {
-  var end = bracket.open
-  if (try terms.get(end - 1)).meaning is :measure(measure) {
-    is_same_measure = is_plain(held.stated) and (held.measure else measure) == measure
-    return if is_same_measure and end > 1 { end - 1 } else { none }
-  }
-
-  // Punctuation before a plain number marks it as a label. "per cent." is an abbreviation.
-  if not is_plain(held.stated) and end > 1 {
-    is_abbreviated = terms[end - 1].text == "." and terms[end - 2].text == "per cent"
-    if is_abbreviated or terms[end - 1].text == "," { end -= 1 }
-  }
-
-  if end > 1 and terms[end - 1].text is "only" | "exactly" { end -= 1 }
-  end
 }

@@ -154,7 +154,7 @@ data Reading { side: Side, size: Int, is_position: Bool }
 fn read_run(terms: [Term], bracket: Bracket, figure: Leading, run: [Term]) -> Reading {
   last = run[run.size - 1]
   is_all = run.size == content_of(terms, bracket).size
-  unit = if is_all { bracket.shared_unit(terms, last, figure.stated) } else { none }
+  unit = if is_all { bracket.shared_unit(terms, last, is_plain(figure.stated)) } else { none }
   context = phrases.Context { unit, has_rate_figure: amount.is_rate(figure.stated) }
   stated = if run.size > phrases.max_terms { none } else { phrases.read(run, context) }
   Reading {
