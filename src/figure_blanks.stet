@@ -12,7 +12,7 @@ import ./terms { Term, begins_money }
 // Pairs "ten euros ([figure])" wherever a figure of the words' own kind would pair. There's a
 // candidate if that figure is a plain number, which could be a clause's.
 pub fn pair_at(wording: Str, terms: [Term], bracket: Bracket) -> (Pair, Candidate?)? {
-  claim if result is some((pair, _)) { pair.blank is none and pair.is_faithful(wording) }
+  claim if result is some((pair, _)) { pair.words_blank is none and pair.is_faithful(wording) }
 
   if not bracket.holds_figure_marker(terms) { return none }
 

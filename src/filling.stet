@@ -1,6 +1,6 @@
 // Fills each blank with the words for its figure, or the figure for its words.
 import ./glyphs
-import ./pair { Blank, Pair, Span }
+import ./pair { Pair, Span, WordsBlank }
 import ./pairing
 import ./spelling
 import ./terms { Casing }
@@ -41,7 +41,7 @@ fn fillings_of(wording: Str) -> List<Filling> {
       if filling.is_figure {
         filling.span == pair.figure.span and writing.figure_for(pair.words) == filling.text
       } else {
-        pair.blank is some(blank)
+        pair.words_blank is some(blank)
           and filling.span == blank.span
           and reads_back(wording, blank, filling.text)
       }
@@ -86,7 +86,7 @@ fn words_filling(wording: Str, pair: Pair) -> Filling? {
   // Only a blank is ever replaced, and only by words that have been read back.
   claim if result is some(filling) {
     not filling.is_figure
-      and pair.blank is some(blank)
+      and pair.words_blank is some(blank)
       and filling.span == blank.span
       and reads_back(wording, blank, filling.text)
   }
@@ -94,7 +94,7 @@ fn words_filling(wording: Str, pair: Pair) -> Filling? {
   // Nothing is guessed from a figure such as "EUR 250.000".
   claim result is none or not pair.has_dotted_sum()
 
-  blank = try pair.blank
+  blank = try pair.words_blank
   if blank.could_be_bullet { return none }
 
   figure = try pair.readable_figure()
@@ -128,7 +128,7 @@ fn with_spaces(wording: Str, blank: Span, words: Str) -> Text {
 
 // Whether the passage, with these words in its blank, has a pair that agrees and takes in all of
 // them, and any number that they carry on from.
-fn reads_back(wording: Str, blank: Blank, words: Str) -> Bool {
+fn reads_back(wording: Str, blank: WordsBlank, words: Str) -> Bool {
   before = wording[blank.passage.start..blank.span.start]
   after = wording[blank.span.end..blank.passage.end]
   start = if blank.carries_on_from is some(offset) {

@@ -4,11 +4,11 @@ import unicode
 // A character, and the bytes of the wording that it stands for.
 pub data Glyph { char: Char, start: Int, end: Int }
 
-// Stands for a whole marked blank. One that's typed in the wording is a blank too.
+// Stands for a whole blank for words. One that's typed in the wording is a blank too.
 pub const blank: Char = '●'
 
-// A blank's spelling chooses the capitals of what fills it.
-pub const blank_markers: List<Text> = [
+// A blank for words. Its spelling chooses the capitals of what fills it.
+pub const words_markers: List<Text> = [
   "[words]",
   "[Words]",
   "[WORDS]",
@@ -140,7 +140,7 @@ fn stand_in(rest: [u8]) -> (Char, Int)? {
     0 <= size <= rest.size and is_blank_marker(rest[..size])
   }
 
-  if blank_markers.first_where(marker => rest.starts_with(marker)) is some(marker) {
+  if words_markers.first_where(marker => rest.starts_with(marker)) is some(marker) {
     return (blank, marker.size)
   }
 

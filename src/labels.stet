@@ -190,7 +190,7 @@ fn follows_bullet_or_rule(terms: [Term], bracket: Bracket) -> Bool {
   before = terms.get(bracket.open - 1) else return false
   before.meaning == :blank
     and before.gap.starts_line()
-    and not before.is_marker()
+    and not before.is_words_marker()
     and (before.text == "●" or terms[bracket.open].gap.starts_line())
 }
 

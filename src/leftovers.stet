@@ -1,5 +1,4 @@
 // Sets aside the terms that have a job already, so that lone amounts are found only in the rest.
-import ./blanks { index_at }
 import ./countries
 import ./drafting
 import ./endings
@@ -8,7 +7,7 @@ import ./other_numbers
 import ./pair { Pair, Span }
 import ./pairing { Findings }
 import ./phrases
-import ./terms { Term, begins_money }
+import ./terms { Term, begins_money, index_at }
 import ./vocabulary { Meaning }
 
 pub fn of(wording: Str, findings: Findings) -> List<Term> {

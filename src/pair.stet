@@ -59,7 +59,7 @@ fn Side.is_dotted_sum(self, money: Currencies?) -> Bool {
 // - `passage` is enough of the wording to read the pair again, once the blank is filled.
 // - `carries_on_from` is the offset of a number that it's joined to, as in "ten thousand and ____".
 // - `could_be_bullet` is true of a bare ● that begins a line.
-pub data Blank {
+pub data WordsBlank {
   span: Span,
   has_unit: Bool,
   passage: Span,
@@ -68,12 +68,16 @@ pub data Blank {
 }
 
 // If it `has_figure_blank`, its figure is just the marker `[figure]`.
-pub data Pair { words: Side, figure: Side, blank: Blank? = none, has_figure_blank: Bool = false }
-  where not has_figure_blank or figure.stated is none
+pub data Pair {
+  words: Side,
+  figure: Side,
+  words_blank: WordsBlank? = none,
+  has_figure_blank: Bool = false,
+} where not has_figure_blank or figure.stated is none
 
 // Whether each blank that it has spans just a marker of its own kind.
 pub spec fn Pair.is_faithful(self, wording: [u8]) -> Bool {
-  (if @blank is some(blank) {
+  (if @words_blank is some(blank) {
     glyphs.is_blank_at(wording, blank.span.start, blank.span.end)
   })
     and if @has_figure_blank {
@@ -90,7 +94,7 @@ pub fn Pair.verdict(self) -> Verdict {
 
   if @has_figure_blank { return :blank }
 
-  words = @words_amount() else return if @blank is none { :unreadable } else { :blank }
+  words = @words_amount() else return if @words_blank is none { :unreadable } else { :blank }
   figure = @figure_amount() else return :unreadable
   if amount.difference(words, figure) is some(difference) {
     :disagrees(difference)

@@ -1,7 +1,6 @@
 // Decides which words and figures in a wording form pairs.
 import ./adjacent
 import ./amount { is_plain }
-import ./blanks
 import ./brackets { Bracket, Held }
 import ./drafting
 import ./figure_blanks
@@ -11,6 +10,7 @@ import ./pair { Pair, Side, Span, side_of, span_of }
 import ./phrases { Context, could_repeat }
 import ./restated
 import ./terms { Term }
+import ./words_blanks
 
 // A bracket that could be a label, or a wrong figure for the words before it.
 pub data Doubt { bracket: Span, words: Span }
@@ -59,7 +59,7 @@ pub fn find(wording: Str) -> Findings {
   all_brackets = brackets.find(all_terms)
   var proposed = List<(Bracket, Pair)>(), candidates = Map<Int, Candidate>()
   for bracket in all_brackets {
-    invariant every (_, pair) in proposed { pair.blank is none and pair.is_faithful(wording) }
+    invariant every (_, pair) in proposed { pair.words_blank is none and pair.is_faithful(wording) }
 
     if words_then_figure(all_terms, bracket) is some((pair, candidate)) {
       proposed.push((bracket, pair))
@@ -86,7 +86,7 @@ pub fn find(wording: Str) -> Findings {
       } else {
         findings.labels.push(span)
       }
-    } else if blanks.noted(pair, wording, all_terms, bracket) is some(kept) {
+    } else if words_blanks.noted(pair, wording, all_terms, bracket) is some(kept) {
       // The words in "€7 (five euros (€5))" go with the figure that follows them, and not with
       // both.
       if findings.pairs.last() is some(last) and last.words.span.end > kept.words.span.start {
@@ -98,14 +98,14 @@ pub fn find(wording: Str) -> Findings {
   }
 
   findings.stray_blanks =
-    blanks.stray(all_terms, findings.pairs) + figure_blanks.stray(wording, findings.pairs)
+    words_blanks.stray(all_terms, findings.pairs) + figure_blanks.stray(wording, findings.pairs)
   findings.stray_blanks.sort_by(span => span.start)
   findings
 }
 
 // The pairs whose bracket can't be a label, since it holds a unit or words.
 fn other_pair(terms: [Term], bracket: Bracket) -> Pair? {
-  claim if result is some(pair) { pair.blank is none and not pair.has_figure_blank }
+  claim if result is some(pair) { pair.words_blank is none and not pair.has_figure_blank }
 
   qualified_words_then_figure(terms, bracket)
     else misspelled_then_figure(terms, bracket)
@@ -115,7 +115,7 @@ fn other_pair(terms: [Term], bracket: Bracket) -> Pair? {
 
 // Pairs "ten dollars ($10)", "ten (10) per cent" or "ten days (10)".
 fn words_then_figure(terms: [Term], bracket: Bracket) -> (Pair, Candidate)? {
-  claim if result is some((pair, _)) { pair.blank is none and not pair.has_figure_blank }
+  claim if result is some((pair, _)) { pair.words_blank is none and not pair.has_figure_blank }
 
   known = bracket.figure(terms)
   if known is none and not bracket.has_unknown_currency(terms) { return none }
@@ -156,7 +156,10 @@ fn qualified_words_then_figure(terms: [Term], bracket: Bracket) -> Pair? {
   phrase = try phrases.ending_at(terms, end)
 
   // At that distance a line may be for something else, as in "M/V ______ of London ($10)".
-  if not terms[phrase.first..end].any(term => term.is_unit() or term.is_marker()) { return none }
+  if not terms[phrase.first..end].any(term => term.is_unit() or term.is_words_marker()) {
+    return none
+  }
+
   if not could_repeat(figure_terms(terms, bracket, held), terms[phrase.first..end]) { return none }
 
   Pair {

@@ -158,7 +158,7 @@ fn both_sides(wording: Str, pair: Pair) -> Text {
         == "  words:  {quote_side(wording, pair.words)} = {spelled.show()}\n  figure: {quote_side(wording, pair.figure)} = {written.show()}"
   }
 
-  are_words_blank = pair.blank is not none and pair.words_amount() is none
+  are_words_blank = pair.words_blank is not none and pair.words_amount() is none
   words = quote_side(wording, pair.words)
     + if are_words_blank { "" } else { reading(pair.words_amount()) }
   figure = quote_side(wording, pair.figure)

@@ -3,9 +3,9 @@ import unicode
 import ./countries
 import ./currency
 import ./glyphs
-import ./scale_letters
 import ./misspellings
 import ./numerals
+import ./scale_letters
 import ./short_names
 import ./tokens { Gap, Token }
 import ./vocabulary { Meaning, english }
@@ -102,9 +102,14 @@ pub fn Term.begins_field(self) -> Bool { @gap.starts_line() and @casing != :lowe
 pub fn Term.has_full_stop(self) -> Bool { @end - @start > @text.size }
 
 // Whether it's a blank that can only be meant for words. A line may be for a name or a signature.
-pub fn Term.is_marker(self) -> Bool { @meaning == :blank and glyphs.blank_markers.has(@text) }
+pub fn Term.is_words_marker(self) -> Bool { @meaning == :blank and glyphs.words_markers.has(@text) }
 
 pub fn Term.is_figure_marker(self) -> Bool { @text == "[figure]" }
+
+// The index of the first term that begins at or after a byte offset.
+pub fn index_at(terms: [Term], offset: Int) -> Int {
+  terms.partition_point(term => term.start < offset)
+}
 
 // Mends "thou-sand", but leaves "twenty-five" as two words.
 fn join_broken_words(take pieces: List<Token>) -> List<Token> {

@@ -18,7 +18,7 @@ pub type Meaning =
   | rate(Rate)
   | measure(Text)  // days, tonnes and so on, in the singular
   | reference      // clause, schedule and so on
-  | blank
+  | blank          // for words, since a blank for a figure is a mark
   | open
   | close
   | word

@@ -1,15 +1,15 @@
-// Finds the blank among a pair's words.
+// Finds the blanks for words: the one among a pair's words, and those that are in no pair.
 import ./amount
 import ./brackets { Bracket }
 import ./numbers
-import ./pair { Blank, Pair, Span, span_of }
-import ./terms { Term }
+import ./pair { WordsBlank, Pair, Span, span_of }
+import ./terms { Term, index_at }
 import ./tokens
 
 // Returns the pair with its blank noted, if it has one. Returns none if that turns out to be a line
 // for something else, as in "Witness ______ (1)".
 pub fn noted(take pair: Pair, wording: Str, terms: [Term], bracket: Bracket) -> Pair? {
-  claim if (old pair).blank is none and result?.blank is some(blank) {
+  claim if (old pair).words_blank is none and result?.words_blank is some(blank) {
     any term in terms {
       term.meaning is :blank and blank.span.start == term.start and blank.span.end == term.end
     }
@@ -32,7 +32,7 @@ pub fn noted(take pair: Pair, wording: Str, terms: [Term], bracket: Bracket) -> 
   is_bare = amount.is_plain(pair.figure.stated)
     and not has_unit
     and not terms[start..bracket.end].any(is_counted)
-  if is_bare and not is_in_sentence and not words[at].is_marker() { return none }
+  if is_bare and not is_in_sentence and not words[at].is_words_marker() { return none }
 
   // The term after the pair can change how it reads, as "per cent" does.
   passage = span_of(terms[context_start(terms, start)..min(bracket.end + 2, terms.size)])
@@ -40,7 +40,7 @@ pub fn noted(take pair: Pair, wording: Str, terms: [Term], bracket: Bracket) -> 
   could_be_bullet = words[at].text == "●" and begins_line(wording, terms, first + at)
   Pair {
     ..pair,
-    blank: Blank {
+    words_blank: WordsBlank {
       span: span_of([words[at]]),
       has_unit,
       passage,
@@ -90,13 +90,10 @@ fn carries_on(term: Term) -> Bool {
 pub fn stray(terms: [Term], pairs: [Pair]) -> List<Span> {
   var paired = Set<Int>()
   for pair in pairs {
-    if pair.blank is some(blank) { paired.add(blank.span.start) }
+    if pair.words_blank is some(blank) { paired.add(blank.span.start) }
   }
 
-  terms.filter(term => term.is_marker() and not paired.has(term.start)).map(term => span_of([term]))
-}
-
-// The index of the first term that begins at or after a byte offset.
-pub fn index_at(terms: [Term], offset: Int) -> Int {
-  terms.partition_point(term => term.start < offset)
+  terms
+    .filter(term => term.is_words_marker() and not paired.has(term.start))
+    .map(term => span_of([term]))
 }
