@@ -43,7 +43,7 @@ fn marked_end(terms: [Term], open: Int, are_lone: Bool) -> Int? {
     + (try terms[open + 1..].first_items(max_side_terms)
       .find_where(term => term.meaning is :blank or not is_plain_part(term)))
   content = terms[open + 1..close]
-  if terms[close].text != "]" or not content.any(term => is_number(term) or term.is_unit()) {
+  if terms[close].text != "]" or not content.any(term => term.is_number() or term.is_unit()) {
     return none
   }
 
@@ -60,23 +60,23 @@ fn marked_end(terms: [Term], open: Int, are_lone: Bool) -> Int? {
 // As in "[ten] euros", "[EUR] 5" or "EUR [5]". A footnote's number, as in "EUR 5 [1]" or "in euros
 // [1]", isn't, and nor is a whole amount.
 fn is_lone_part(before: [Term], content: [Term], after: [Term]) -> Bool {
-  if content.any(term => term.is_unit()) { return not content.any(is_number) }
+  if content.any(term => term.is_unit()) { return not content.any(Term.is_number) }
 
   has_unit_after = after is [next, ..]
     and (next.is_unit() or next.meaning is :scale(_))
     and not next.begins_field()
-    and not (after.size > 1 and next.is_any_currency() and is_number(after[1]))
+    and not (after.size > 1 and next.is_any_currency() and after[1].is_number())
   has_unit_before = not before.is_empty() and begins_money(before, before.size - 1)
   has_unit_after
     or has_unit_before
-    or (not content.any(is_numeral)
+    or (not content.any(Term.is_numeral)
       and (before.last_items(2) + after.first_items(2)).any(term => term.is_number_word()))
 }
 
 // As the bracket in "ten euros [€10]" does, which is the pair's own.
 fn repeats_earlier(terms: [Term], open: Int, content: [Term]) -> Bool {
   earlier = terms[..joints.start_before(terms, open) else open].last_items(max_side_terms)
-  earlier.last_where(term => is_number(term) or not is_plain_part(term)) is some(last)
+  earlier.last_where(term => term.is_number() or not is_plain_part(term)) is some(last)
     and are_counterparts(content, last)
 }
 
@@ -88,20 +88,20 @@ fn is_in_round(before: [Term]) -> Bool {
 fn leads_up_to_round(content: [Term], after: [Term]) -> Bool {
   round = after.first_items(max_side_terms).find_where(ends_side) else return false
   if after[round].text != "(" { return false }
-  if not content.any(is_number) { return true }
+  if not content.any(Term.is_number) { return true }
 
   held = after[round + 1..].first_items(max_side_terms)
-  not (content.any(is_numeral) and after[..round].any(is_number))
-    and held.first_where(term => is_number(term) or is_any_blank(term) or term.text == ")")
+  not (content.any(Term.is_numeral) and after[..round].any(Term.is_number))
+    and held.first_where(term => term.is_number() or is_any_blank(term) or term.text == ")")
       is some(first)
     and (is_any_blank(first) or are_counterparts(content, first))
 }
 
 // Whether one is in words and the other in figures.
 fn are_counterparts(content: [Term], other: Term) -> Bool {
-  is_number(other)
-    and content.first_where(is_number) is some(own)
-    and is_numeral(own) != is_numeral(other)
+  other.is_number()
+    and content.first_where(Term.is_number) is some(own)
+    and own.is_numeral() != other.is_numeral()
 }
 
 fn ends_side(term: Term) -> Bool {
@@ -109,17 +109,13 @@ fn ends_side(term: Term) -> Bool {
 }
 
 fn is_plain_part(term: Term) -> Bool {
-  is_number(term)
+  term.is_number()
     or term.is_unit()
     or term.meaning is :measure(_)
     or roles.is_connector(term)
     or remarks.is_flourish(term)
 }
 
-fn is_number(term: Term) -> Bool { term.is_number_word() or is_numeral(term) }
-
 fn is_any_blank(term: Term) -> Bool { term.meaning == :blank or term.is_figure_marker() }
-
-fn is_numeral(term: Term) -> Bool { term.meaning == :numeral }
 
 fn is_square(term: Term) -> Bool { term.text is "[" | "]" }

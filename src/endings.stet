@@ -12,7 +12,7 @@ pub fn whole_size(terms: [Term], size: Int, is_words: Bool) -> Int {
   named = named_currencies(terms[..size])
   var end = name_end(terms, size, named) else size
   end = lone_words.slip_end(terms, end) else end
-  has_cents = terms[..end].any(term => term.is_minor())
+  has_cents = terms[..end].any(Term.is_minor)
   if not has_cents { end = cents.end(terms, end, is_words, named) else end }
 
   name_end(terms, end, named) else end

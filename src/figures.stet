@@ -7,6 +7,9 @@ import ./terms { Term }
 import ./vocabulary
 import ./words
 
+// Enough for a currency, a quintillion in spaced groups, a fraction and a unit.
+pub const max_terms = 12
+
 // `size` is the number of terms that it takes.
 pub data Figure { stated: Stated, size: Int }
 
@@ -85,12 +88,16 @@ fn read_number(terms: [Term]) -> (Ratio, Int)? {
   (value, terms.size - rest.size)
 }
 
-// Only money is abbreviated, since "2m" alone is two metres. "Cr" is a crore if the figure begins
-// with rupees, and otherwise a credit.
+// Only money is abbreviated, since "2m" alone is two metres.
 fn scale_of(term: Term, is_money: Bool, first: Term) -> Size? {
   if term.meaning is :scale(exponent) { return exponent }
-  if term.text == "cr" and first.meaning == :currency([:inr]) { return 7 }
+  if is_crore(term, first) { return 7 }
   if is_money { short_scale(term) } else { none }
+}
+
+// "Cr" is a crore if its figure's `first` term is rupees, and otherwise a credit.
+pub fn is_crore(term: Term, first: Term) -> Bool {
+  term.text == "cr" and first.meaning == :currency([:inr])
 }
 
 pub fn short_scale(term: Term) -> Size? {

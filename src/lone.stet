@@ -85,10 +85,10 @@ fn beginning_at(terms: [Term], at: Int) -> Lone? {
   }
 
   next = terms.get(lone.end) else return lone
-  has_own_unit = not next.begins_field()
+  is_for_next_unit = not next.begins_field()
     and (next.meaning is :rate(_)
       or (next.is_unit() and not begins_money(terms, at) and not has_number_after(terms, lone.end)))
-  if has_own_unit { none } else { lone }
+  if is_for_next_unit { none } else { lone }
 }
 
 // Whether a currency that stands between two numbers is the later one's. Words get the benefit of

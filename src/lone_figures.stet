@@ -40,7 +40,10 @@ pub fn end(terms: [Term], unit: Int) -> Int? {
 
   var at = numeral + 1
   while more_digits(terms, at) is some(next) { at = next }
-  while at < terms.size and (is_scale(terms[at]) or is_crore(terms, unit, at)) { at += 1 }
+  while at < terms.size and (is_scale(terms[at]) or figures.is_crore(terms[at], terms[unit])) {
+    at += 1
+  }
+
   at
 }
 
@@ -67,18 +70,13 @@ fn is_scale(term: Term) -> Bool {
   term.meaning is :scale(_) | :misspelled or figures.short_scale(term) is not none
 }
 
-// Elsewhere "Cr" is a credit.
-fn is_crore(terms: [Term], unit: Int, at: Int) -> Bool {
-  terms[at].text == "cr" and terms[unit].meaning == :currency([:inr])
-}
-
 // If the digits before `at` carry on, as in "10 000", "1O0" or "10, 000", returns where to.
 fn more_digits(terms: [Term], at: Int) -> Int? {
   term = try terms.get(at)
   if term.text == "," {
     is_joined = at + 1 < terms.size
       and restated.joined_before(terms, at + 1, could_be_money: true) == at - 1
-      and not has_own_unit(terms, at + 1)
+      and not begins_next_figure(terms, at + 1)
     return if is_joined { at + 2 } else { none }
   }
 
@@ -89,7 +87,9 @@ fn more_digits(terms: [Term], at: Int) -> Int? {
 // As in "USD 10 000" or "$2 1/2". A new line may instead begin with a number of its own.
 fn is_next_group(terms: [Term], at: Int) -> Bool {
   (before, term) = (terms[at - 1], terms[at])
-  if term.meaning != :numeral or term.gap == :paragraph or has_own_unit(terms, at) { return false }
+  if term.meaning != :numeral or term.gap == :paragraph or begins_next_figure(terms, at) {
+    return false
+  }
 
   before.meaning == :numeral
     and (term.gap != :line
@@ -97,8 +97,8 @@ fn is_next_group(terms: [Term], at: Int) -> Bool {
         and (numerals.is_fraction(term.text) or term.text.cut('.').0.size == 3)))
 }
 
-// As the second number in "€500 100%" or "€500, 600 USD" has, but not in "$1 500 CAD".
-fn has_own_unit(terms: [Term], numeral: Int) -> Bool {
+// As the second number in "€500 100%" or "€500, 600 USD" does, but not in "$1 500 CAD".
+fn begins_next_figure(terms: [Term], numeral: Int) -> Bool {
   unit = terms.get(numeral + 1) else return false
   unit.meaning is :rate(_) | :minor(_)
     or (unit.is_any_currency()

@@ -9,7 +9,7 @@ import ./terms { Term, begins_money }
 pub fn start(terms: [Term], unit: Int) -> Int? {
   last = try terms.get(unit - 1)
   is_article = numbers.is_article([last])
-  if not terms[unit].is_unit() or not (is_article or is_number(last)) { return none }
+  if not terms[unit].is_unit() or not (is_article or could_be_in_number(last)) { return none }
 
   phrase = phrases.ending_at(terms, unit + 1)
   if is_article and not (phrase is some(longer) and longer.first < unit - 1) {
@@ -93,7 +93,7 @@ pub fn number_end(terms: [Term], first: Int) -> Int? {
   while has_cardinal and runs_on(run[cardinals..]) { cardinals += 1 }
 
   for size in reverse cardinals + 1..=run.size {
-    is_whole = is_number(run[size - 1]) and not runs_on(run[size..])
+    is_whole = could_be_in_number(run[size - 1]) and not runs_on(run[size..])
     is_garbled = has_cardinal and run[..size].any(term => term.meaning == :misspelled)
     if is_whole and (is_garbled or numbers.number(run[..size]) is not none) { return first + size }
   }
@@ -110,11 +110,12 @@ fn runs_on(rest: [Term]) -> Bool {
 }
 
 fn is_part(terms: [Term], at: Int) -> Bool {
-  (is_number(terms[at]) or roles.is_connector(terms[at])) and not phrases.starts_afresh(terms, at)
+  (could_be_in_number(terms[at]) or roles.is_connector(terms[at]))
+    and not phrases.starts_afresh(terms, at)
 }
 
 // Words may have a fraction in figures, as "ten and 50/100" has.
-fn is_number(term: Term) -> Bool {
+fn could_be_in_number(term: Term) -> Bool {
   term.is_number_word() or (term.meaning == :numeral and numerals.is_fraction(term.text))
 }
 

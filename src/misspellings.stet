@@ -10,7 +10,7 @@ const real_words =
 
 // Whether a word that isn't in the vocabulary was meant for a number, as "fourty" and "twentyfive"
 // were. It's in small letters, and its first is taken to be right.
-pub fn is_number(word: Str) -> Bool {
+pub fn is_meant_for_number(word: Str) -> Bool {
   is_alike = long_names.any(name => name[0] == word[0] and differ_by_one_slip(word, name))
   is_run_together =
     tens_names.any(tens => word.strip_prefix(tens) is some(units) and small_names.has(units))
@@ -32,7 +32,7 @@ fn differ_by_one_slip(first: [u8], second: [u8]) -> Bool {
   }
 }
 
-test is_number {
+test is_meant_for_number {
   "fourty"     => true
   "ninty"      => true
   "hundered"   => true

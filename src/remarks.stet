@@ -23,8 +23,8 @@ pub fn is_remark(after: [Term], is_closed: Bool) -> Bool {
     [first, ..] if first.text is "per" | "each" | "every" | "a" => true
     [first, next, ..] if first.text == "in" and next.meaning is :currency(_) => next.text == "real"
     [first, next, ..] if first.text is "and" | "to" =>
-      not next.is_number_word() and not carries_on(words[1..])
-    else => not carries_on(words)
+      not next.is_number_word() and not continues_amount(words[1..])
+    else => not continues_amount(words)
   }
 }
 
@@ -36,7 +36,7 @@ pub fn is_nationality(after: [Term]) -> Bool {
 }
 
 // As "50 cents", "TWD", "a half" and "fve hundred" do, but not "one way" or "first loss".
-fn carries_on(words: [Term]) -> Bool {
+fn continues_amount(words: [Term]) -> Bool {
   first = words[0]
   first.meaning is :numeral | :scale(_) | :misspelled | :currency(_) | :minor(_)
     or first.is_other_currency()

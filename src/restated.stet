@@ -13,9 +13,6 @@ import ./terms { Term, begins_money }
 // The figure before a bracket runs from `first` up to `end`. `stated` is none if it's malformed.
 data Leading { first: Int, end: Int, stated: Stated?, measure: Text? }
 
-// Enough for a currency, a quintillion in spaced groups, a fraction and a unit.
-const max_figure_terms = 12
-
 pub fn figure_then_words(terms: [Term], bracket: Bracket) -> Pair? {
   figure = try figure_before(terms, bracket.open, bracket)
   words = try words_within(terms, bracket, figure)
@@ -75,20 +72,20 @@ pub fn whole_figure(terms: [Term], end: Int, is_count: Bool) -> (Int, Stated?)? 
 
 // Returns where the longest figure that ends there begins, and its amount unless it's malformed.
 fn figure_ending_at(terms: [Term], end: Int) -> (Int, Stated?)? {
-  from = max(end - max_figure_terms, 0)
+  from = max(end - figures.max_terms, 0)
   for first in from..end {
     if figures.read_start(terms[first..end]) is some(figure) and figure.size == end - first {
       return (first, figure.stated)
     }
 
     // Such as "USD 10 00".
-    if terms[first].is_unit() and first + 1 < end and terms[first + 1..end].all(is_numeral) {
+    if terms[first].is_unit() and first + 1 < end and terms[first + 1..end].all(Term.is_numeral) {
       return (first, none)
     }
   }
 
   // Such as "10,00%", but not a clause's number or a date.
-  numeral = from + (try terms[from..end].find_last_where(is_numeral))
+  numeral = from + (try terms[from..end].find_last_where(Term.is_numeral))
   is_malformed = terms[numeral + 1..end].all(
     term => term.is_unit() or term.is_other_currency() or figures.is_letter_o(term)
   ) and figures.is_attempted(terms[numeral..end])
@@ -99,14 +96,14 @@ fn figure_ending_at(terms: [Term], end: Int) -> (Int, Stated?)? {
 pub fn joined_before(terms: [Term], at: Int, could_be_money: Bool) -> Int? {
   (term, before) = (terms[at], try terms.get(at - 1))
   if term.gap == :nothing and before.meaning is :word | :numeral { return at - 1 }
-  if could_be_money and is_numeral(term) and begins_money(terms, at - 1) { return at - 1 }
+  if could_be_money and term.is_numeral() and begins_money(terms, at - 1) { return at - 1 }
 
   earlier = try terms.get(at - 2)
   is_joined = before.gap == :nothing and match before.text {
     "," if term.gap == :nothing => is_digits(earlier) and is_digits(term)
     "," => could_be_money and could_be_groups(terms, at - 2, term)
     "." => could_be_money
-      and is_numeral(term)
+      and term.is_numeral()
       and not term.gap.starts_line()
       and earlier.text.size <= "usd".size
       and begins_money(terms, at - 2)
@@ -118,16 +115,14 @@ pub fn joined_before(terms: [Term], at: Int, could_be_money: Bool) -> Int? {
 
 // As in "10, 000", but not "2027, 500" or "Clause 4, 500".
 fn could_be_groups(terms: [Term], at: Int, next: Term) -> Bool {
-  is_numeral(terms[at])
-    and is_numeral(next)
+  terms[at].is_numeral()
+    and next.is_numeral()
     and terms[at].text.cut(',').0.size <= 3
     and next.text.cut(',').0.cut('.').0.size == 3
     and terms.get(at - 1)?.meaning != some(:reference)
 }
 
-fn is_digits(term: Term) -> Bool { is_numeral(term) or figures.is_letter_o(term) }
-
-fn is_numeral(term: Term) -> Bool { term.meaning == :numeral }
+fn is_digits(term: Term) -> Bool { term.is_numeral() or figures.is_letter_o(term) }
 
 // The amount in words that the bracket begins with. Any other words after it are a remark.
 fn words_within(terms: [Term], bracket: Bracket, figure: Leading) -> Side? {
@@ -190,7 +185,7 @@ fn Reading.is_whole(self, content: [Term], is_closed: Bool) -> Bool {
   if cents.end(content, @size, is_words: true, named: named) is not none { return false }
 
   // After words, unlike a figure, digits that follow a comma aren't a slip.
-  is_aside = rest is [comma, next, ..] and comma.text is "," | ";" and is_numeral(next)
+  is_aside = rest is [comma, next, ..] and comma.text is "," | ";" and next.is_numeral()
   is_aside or remarks.is_remark(rest, is_closed)
 }
 
@@ -228,7 +223,7 @@ fn garbled(words: [Term]) -> Side { side_of(words, none) }
 // Whether a plain figure is a clause's number, a year or the like, as in "Layer 1 (ten dollars)".
 fn is_other_number(terms: [Term], figure: Leading, pair: Pair) -> Bool {
   (numeral, words) = (terms[figure.first], pair.words)
-  has_own_unit = words.unit is none and not is_plain(words.stated) and words.stated is not none
+  are_money_or_rate = words.unit is none and not is_plain(words.stated) and words.stated is not none
   is_mid_sentence = terms.get(figure.first - 1) is some(before)
     and before.meaning == :word
     and before.casing == :lower
@@ -241,6 +236,6 @@ fn is_other_number(terms: [Term], figure: Leading, pair: Pair) -> Bool {
     and words.unit is none
   not looks_like_sum
     and (follows_reference
-      or (has_own_unit and not pair.has_dotted_sum())
+      or (are_money_or_rate and not pair.has_dotted_sum())
       or (is_heading and words.unit is none))
 }

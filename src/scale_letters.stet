@@ -1,11 +1,9 @@
 // Tells the scale in "USD 5 M" from a letter that only looks like one. It's decided once, as the
 // wording is read, so that it's the same in a pair and alone.
+import ./figures
 import ./terms { Term }
 import ./tokens { Token }
 import ./vocabulary { english }
-
-// Enough to reach back over a figure to its bracket.
-const max_figure_terms = 12
 
 // Whether the word could be a scale, but begins an abbreviation such as "B/L" or labels an item.
 pub fn is_false_scale(before: [Term], word: Term, after: [Token]) -> Bool {
@@ -24,7 +22,7 @@ fn is_wrapped_scale(before: [Term], letter: Term, after: [Token]) -> Bool {
   next = after[0]
   if letter.has_full_stop() and next.kind == :word { return false }
 
-  bracket = before.last_items(max_figure_terms).last_where(term => term.meaning is :open | :close)
+  bracket = before.last_items(figures.max_terms).last_where(term => term.meaning is :open | :close)
   text = next.text.lower_ascii()
   bracket?.meaning == some(:open)
     or text is "(" | "," | "only" | "per" | "each" | "any"

@@ -56,7 +56,8 @@ fn dotted(rest: [Token]) -> (Text, Int)? {
 
 // As in "HK.$10". With a space after it, the full stop may end a sentence.
 fn before_sign(rest: [Token]) -> (Text, Int)? {
-  is_name = has_full_stop(rest) and touches_sign(rest[2..]) and country_initials.has(rest[0].text)
+  is_name =
+    has_stop_after_word(rest) and touches_sign(rest[2..]) and country_initials.has(rest[0].text)
   if is_name { (rest[0].text, 2) } else { none }
 }
 
@@ -65,7 +66,7 @@ fn before_sign(rest: [Token]) -> (Text, Int)? {
 fn canada(before: [Token], rest: [Token]) -> (Text, Int)? {
   if rest[0].text is not "Can" | "CAN" { return none }
 
-  size = if has_full_stop(rest) { 2 } else { 1 }
+  size = if has_stop_after_word(rest) { 2 } else { 1 }
   next = rest.get(size)
   leads = next?.text.lower_ascii() is some("$" | "dollar" | "dollars" | "currency" | "funds")
   could_be_verb = size == 1
@@ -84,7 +85,8 @@ fn is_in_number(token: Token) -> Bool {
     or figures.abbreviated_scale(word) is not none
 }
 
-fn has_full_stop(rest: [Token]) -> Bool {
+// Whether the second token is a full stop that touches the first.
+fn has_stop_after_word(rest: [Token]) -> Bool {
   rest is [_, stop, ..] and stop.text == "." and stop.gap == :nothing
 }
 

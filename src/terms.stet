@@ -62,6 +62,11 @@ pub fn Term.is_number_word(self) -> Bool {
   @meaning is :small(_) | :tens(_) | :scale(_) | :ordinal(_) | :misspelled
 }
 
+pub fn Term.is_numeral(self) -> Bool { @meaning == :numeral }
+
+// Whether it's a number or a part of one, in words or in digits.
+pub fn Term.is_number(self) -> Bool { @is_number_word() or @is_numeral() }
+
 pub fn Term.is_unit(self) -> Bool { @meaning is :currency(_) | :minor(_) | :rate(_) }
 
 pub fn Term.is_minor(self) -> Bool { @meaning is :minor(_) }
@@ -142,9 +147,9 @@ fn join_broken_words(take pieces: List<Token>) -> List<Token> {
 // Whether they're the halves of a known word, or of a number such as "twenty-five".
 fn belong_together(first: Token, second: Token) -> Bool {
   (head, tail) = (first.text.lower_ascii(), second.text.lower_ascii())
-  is_number = english.meaning(head) is some(:tens(_))
+  is_compound = english.meaning(head) is some(:tens(_))
     and english.meaning(tail) is some(:small(_) | :ordinal(_))
-  first.kind == :word and second.kind == :word and (is_number or english.has_word(head + tail))
+  first.kind == :word and second.kind == :word and (is_compound or english.has_word(head + tail))
 }
 
 // Returns the term that `rest` begins with, and how many tokens it takes.
@@ -175,7 +180,10 @@ fn longest_phrase(rest: [Token]) -> (Term, Int) {
     if not english.is_opening(phrase) { break }
   }
 
-  if term.meaning == :word and misspellings.is_number(term.text) { term.meaning = :misspelled }
+  if term.meaning == :word and misspellings.is_meant_for_number(term.text) {
+    term.meaning = :misspelled
+  }
+
   (term, count)
 }
 
@@ -227,7 +235,7 @@ fn begins_next_sum(terms: [Term], term: Term, rest: [Token]) -> Bool {
   if term.meaning is not :currency(_) or rest.is_empty() { return false }
 
   next = longest_phrase(rest).0
-  has_number = next.is_number_word() or next.meaning == :numeral or next.text is "a" | ":"
+  has_number = next.is_number() or next.text is "a" | ":"
   if not has_number or (next.gap.starts_line() and not term.gap.starts_line()) { return false }
 
   earlier = if terms.last()?.text == "in" { terms[..terms.size - 1] } else { terms }
@@ -249,8 +257,7 @@ fn push_term(edit terms: List<Term>, take term: Term) {
     kept.meaning is not :blank or (old terms).has(kept) or kept == old term
   }
 
-  is_number = term.is_number_word() or term.meaning is :numeral | :blank
-  if is_number
+  if (term.is_number() or term.meaning == :blank)
       and terms is [.., _, colon]
       and colon.text == ":"
       and begins_money(terms, terms.size - 2) {

@@ -45,7 +45,7 @@ fn money(terms: [Term]) -> Stated? {
 
   value = if body.find_where(is_currency) is some(at) {
     (try count(body[..at])).plus(try remainder(body[at + 1..], currencies))
-  } else if body.find_where(term => term.is_minor()) is some(at) {
+  } else if body.find_where(Term.is_minor) is some(at) {
     try with_minor_units(body, at, currencies, follows_currency: is_currency(terms[0]))
   } else if body is [_, .., last] and numerals.is_cents(last.text) {
     try split_at(body, body.size - 1, currencies)

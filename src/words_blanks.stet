@@ -27,7 +27,7 @@ pub fn noted(take pair: Pair, wording: Str, terms: [Term], bracket: Bracket) -> 
   has_unit = pair.words.unit is not none
     or words[at..].any(term => term.is_unit())
     or words.get(at - 1)?.meaning is some(:currency(_) | :minor(_))
-  is_in_sentence = terms.get(bracket.end + 1) is some(next) and carries_on(next)
+  is_in_sentence = terms.get(bracket.end + 1) is some(next) and continues_sentence(next)
   start = min(first, index_at(terms, pair.figure.span.start))
   is_bare = amount.is_plain(pair.figure.stated)
     and not has_unit
@@ -78,7 +78,7 @@ fn is_counted(term: Term) -> Bool { term.meaning is :measure(_) and term.text.en
 
 // Whether a sentence runs on into this term. On a new line, a capital begins something else, unless
 // it's a measure's, as in "Business Days".
-fn carries_on(term: Term) -> Bool {
+fn continues_sentence(term: Term) -> Bool {
   match term.meaning {
     :measure(_) => term.gap != :paragraph or term.casing == :lower
     :word => not term.gap.starts_line() or term.casing == :lower
