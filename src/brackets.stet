@@ -1,5 +1,6 @@
 // Finds the brackets in a wording, and reads the figure that one holds.
 import ./amount { Stated }
+import ./currency
 import ./figures
 import ./remarks
 import ./terms { Term }
@@ -87,7 +88,8 @@ pub fn Bracket.figure(self, terms: [Term]) -> Held? {
 // Whether it holds a figure in a currency that isn't known, such as "(THB 500)" or "(NT$500)".
 pub fn Bracket.has_unknown_currency(self, terms: [Term]) -> Bool {
   match @content(terms) {
-    [code, number] => code.casing == :upper and code.text.size == 3 and number.meaning == :numeral
+    [code, number] =>
+      code.casing == :upper and code.text.size == currency.code_size and number.meaning == :numeral
     [code, sign, number] =>
       code.casing == :upper and sign.text == "$" and number.meaning == :numeral
     else => false

@@ -45,6 +45,9 @@ pub const other_codes = names("""
 // The currencies that a name could mean. "Dollars" and "$" don't say which dollar.
 pub type Currencies = List<Currency> where it.size > 0
 
+// A code such as USD has three letters. What's longer is taken for a name that's spelled out.
+pub const code_size = 3
+
 pub fn Currency.code(self) -> Text { @name.upper_ascii() }
 
 // Splits one of the table's lists.

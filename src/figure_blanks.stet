@@ -94,8 +94,11 @@ fn is_for_count(terms: [Term], first: Int, next: read Term?) -> Bool {
   }
 }
 
+// Shorter words that end with an s, such as "is", "was" and "has", are seldom plurals.
+const min_plural_size = 4
+
 fn could_be_plural(word: Str) -> Bool {
-  word.size > "was".size
+  word.size >= min_plural_size
     and word.ends_with("s")
     and not word.ends_with("ss")
     and word is not "plus" | "minus" | "this" | "towards"

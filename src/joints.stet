@@ -4,6 +4,9 @@ import ./terms { Term }
 
 const max_words = 6
 
+// As in USA. A longer word in capitals, such as SWISS, is a country's name.
+const max_initials = 3
+
 // Returns where the amount would end, or none if nothing of the kind is before the bracket.
 pub fn start_before(terms: [Term], open: Int) -> Int? {
   qualifier_end = closing_start(terms, open)
@@ -54,7 +57,7 @@ fn is_neutral(terms: [Term], at: Int) -> Bool {
   is_idiom = (terms[at - 1].text[..], term.text[..]) is ("each", "and") | ("any", "one")
   is_ordinary = term.meaning is :word | :measure(_) | :reference and not changes_amount(term.text)
   is_initials =
-    term.meaning is :country(_) and term.casing == :upper and term.text.size <= "usa".size
+    term.meaning is :country(_) and term.casing == :upper and term.text.size <= max_initials
   (is_idiom or is_ordinary or is_initials) and not term.starts_paragraph()
 }
 

@@ -2,6 +2,7 @@
 import ./amount { Stated, is_plain }
 import ./brackets { Bracket }
 import ./cents
+import ./currency
 import ./figures
 import ./joints
 import ./pair { Pair, Side, side_of, span_of }
@@ -102,10 +103,11 @@ pub fn joined_before(terms: [Term], at: Int, could_be_money: Bool) -> Int? {
   is_joined = before.gap == :nothing and match before.text {
     "," if term.gap == :nothing => is_digits(earlier) and is_digits(term)
     "," => could_be_money and could_be_groups(terms, at - 2, term)
+    // A full stop after a code may be a slip, as in "USD. 500". After a name it ends a sentence.
     "." => could_be_money
       and term.is_numeral()
       and not term.gap.starts_line()
-      and earlier.text.size <= "usd".size
+      and earlier.text.size <= currency.code_size
       and begins_money(terms, at - 2)
     else => false
   }

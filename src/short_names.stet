@@ -5,7 +5,8 @@ import ./figures
 import ./tokens { Token }
 import ./vocabulary { english }
 
-const max_letters = "DPRK".size
+// The longest initials in countries.stet are DPRK.
+const max_letters = 4
 
 const country_initials = initials_among(country_names())
 

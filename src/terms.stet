@@ -73,13 +73,15 @@ pub fn Term.is_minor(self) -> Bool { @meaning is :minor(_) }
 
 // Whether it's the code of a currency that can't be read, such as THB.
 pub fn Term.is_other_currency(self) -> Bool {
-  @casing == :upper and @text.size == 3 and currency.other_codes.has(@text.upper_ascii())
+  @casing == :upper
+    and @text.size == currency.code_size
+    and currency.other_codes.has(@text.upper_ascii())
 }
 
 pub fn Term.is_any_currency(self) -> Bool { @meaning is :currency(_) or @is_other_currency() }
 
 // Whether it's a unit's name, and not a code or a sign.
-pub fn Term.is_spelled_out(self) -> Bool { @is_unit() and @text.size > "usd".size }
+pub fn Term.is_spelled_out(self) -> Bool { @is_unit() and @text.size > currency.code_size }
 
 // Whether the term at `at` names the currency of what follows it. In "ten euros" and "payable in
 // euros" it belongs with what comes before.
