@@ -48,11 +48,13 @@ pub fn of(money: Currency) -> Country? {
   Country.all.first_where(country => country.money == money)
 }
 
-// All that may qualify the money's names and signs, with the house style's first.
+// All that may qualify the money's names and signs.
 pub fn qualifiers_of(money: Currency) -> List<Str> {
   country = of(money) else return []
   names(country.qualifiers) + names(country.abbreviation)
 }
+
+pub fn Country.house_name(self) -> Str { @qualifiers.cut(',').0 }
 
 // Whether the word is one of its other names, in any capitals.
 pub fn Country.is_called(self, word: Str) -> Bool {

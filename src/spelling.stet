@@ -157,7 +157,7 @@ fn name(currencies: Currencies, lacks_country: Bool, is_one: Bool) -> Text? {
   match currencies {
     _ if lacks_country => noun
     [:gbp] => "{noun} sterling"
-    [only] if countries.qualifiers_of(only).first() is some(country) => "{country} {noun}"
+    [only] if countries.of(only) is some(country) => "{country.house_name()} {noun}"
     _ if currencies.all(other => other.noun(is_one) == noun) => noun
     else => none
   }
