@@ -1,7 +1,7 @@
 // A sum never agrees or fills a blank while cents that its words state go unread.
 import ./filling
 import ./pair { Verdict }
-import ./report
+import ./speller { say }
 import ./strict
 
 fn verdicts(wording: Str) -> List<Verdict> {
@@ -22,7 +22,7 @@ fn Sum.worded(self, form: Str) -> Text {
 }
 
 fn Sum.spelled(self, number: Int) -> Text {
-  report.say(number)
+  say(number)
     .replace("-", if @has_hyphens { "-" } else { " " })
     .replace("hundred ", if @has_ands { "hundred and " } else { "hundred " })
     .replace("and thousand", "thousand")

@@ -1,6 +1,7 @@
 // A wording doesn't pass while a bracket could be either a label or a wrong figure.
 import ./pairing
 import ./report
+import ./speller { say }
 
 // What's said of the brackets in doubt, without their positions.
 fn doubts(wording: Str) -> List<Text> {
@@ -39,7 +40,7 @@ test "outside a longer list, a whole number after words passes just if it's the 
   for (before, after) in settings {
     for amount in amounts {
       for gap in gaps {
-        words = amount.replace("#", report.say(number))
+        words = amount.replace("#", say(number))
         wording = "{before}{words}{gap}({figure}){after}"
           .replace("@", "{figure - 1}")
           .replace("^", "{figure + 1}")

@@ -1,4 +1,5 @@
 import ./report
+import ./speller { say }
 
 test fill {
   "**[words]** (USD 1,200.50)\r\n"          => "**one thousand two hundred US dollars and fifty cents** (USD 1,200.50)\r\n"
@@ -220,10 +221,10 @@ test "whichever words of an amount are blank, what's filled reads as that amount
   more: Place,
   has_commas: Bool,
 ) {
-  spoken = report.say(major).replace("hundred ", "hundred and ").replace("-", "- ")
+  spoken = say(major).replace("hundred ", "hundred and ").replace("-", "- ")
   pieces = sum.text
     .replace("f", minor.zero_pad(2))
-    .replace("w", report.say(minor))
+    .replace("w", say(minor))
     .replace("W", if has_commas { spoken.replace("thousand ", "thousand, ") } else { spoken })
     .words()
     .list()

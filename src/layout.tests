@@ -1,7 +1,7 @@
 // Emphasis marks and line breaks don't hide an amount or change its value, whatever its form.
 import ./filling
 import ./pairing
-import ./report
+import ./speller { say }
 import ./spelling
 import ./terms { Casing }
 
@@ -100,7 +100,7 @@ fn could_be_label(form: Form, figure: Int, before_bracket: Break) -> Bool {
 test "no layout hides an amount or changes it" (count: Count, has_slip: Bool, layout: Layout) {
   figure = if has_slip { count + 1 } else { count }
   for form in Form.all {
-    text = form.text.replace("W", report.say(count)).replace("F", "{figure}")
+    text = form.text.replace("W", say(count)).replace("F", "{figure}")
     (wording, before_bracket) = layout.apply(text)
     findings = pairing.find(wording)
     found = findings.pairs.map(pair => {
@@ -143,7 +143,7 @@ test "no layout hides a blank for a figure, or changes what fills it" (
   layout: Layout,
 ) {
   for blank in Blank.all {
-    wording = layout.apply(blank.text.replace("W", report.say(count))).0
+    wording = layout.apply(blank.text.replace("W", say(count))).0
     expected = wording.replace("[figure]", blank.figure.replace("N", "{count}"))
     expect filling.fill(wording) == expected
   }
@@ -167,7 +167,7 @@ test "no break cuts a sum short, whatever its capitals" (
   breaks: [Break; 12],
   has_soft_hyphens: Bool,
 ) {
-  cased = spelling.in_casing(wording.text.replace("W", report.say(sum)), casing)
+  cased = spelling.in_casing(wording.text.replace("W", say(sum)), casing)
   var laid_out = "We pay"
   for at, word in cased.words().list() {
     gap = breaks[at % 12]

@@ -2,7 +2,7 @@
 // can't be a decimal's places, the amount is read rightly or not at all.
 import ./filling
 import ./pair { Verdict }
-import ./report
+import ./speller { say }
 import ./spelling
 import ./strict
 import ./terms { Casing }
@@ -36,7 +36,7 @@ fn Number.value(self) -> Int {
 
 fn Kind.sides(self, number: Int, casing: Casing = :lower) -> (Text, Text) {
   (
-    spelling.in_casing(@words.replace("#", report.say(number)), casing),
+    spelling.in_casing(@words.replace("#", say(number)), casing),
     @figure.replace("@", number.with_commas()),
   )
 }
@@ -98,7 +98,7 @@ test "no amount with a hundred after its point can be read" (
   rest: Group?,
   scale: Bool,
 ) {
-  number = report.say(100 * hundreds + (rest else 0) % 100) + if scale { " thousand" } else { "" }
+  number = say(100 * hundreds + (rest else 0) % 100) + if scale { " thousand" } else { "" }
   for lead in ["point", "zero point", "one point", "twenty-five point"] {
     for place in places {
       wording = place.replace("W", "{lead} {number}")

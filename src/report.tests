@@ -1,30 +1,6 @@
-// Compares the whole report with a plain model, which writes its own words in American style and
-// works in whole cents.
+// Compares the whole report with a plain model, which has its own words and works in whole cents.
 import ./pairing
-
-const ones = "zero one two three four five six seven eight nine ten eleven twelve thirteen fourteen fifteen sixteen seventeen eighteen nineteen".words()
-  .list()
-
-const tens = "- - twenty thirty forty fifty sixty seventy eighty ninety".words().list()
-
-const scales: List<(Int, Text)> = [
-  (1_000_000_000, "billion"),
-  (1_000_000, "million"),
-  (1000, "thousand"),
-  (100, "hundred"),
-]
-
-pub fn say(number: Int) -> Text {
-  for (size, name) in scales {
-    if number >= size {
-      return "{say(number / size)} {name}"
-        + if number % size == 0 { "" } else { " {say(number % size)}" }
-    }
-  }
-
-  if number < 20 { return ones[number] }
-  tens[number / 10] + if number % 10 == 0 { "" } else { "-{ones[number % 10]}" }
-}
+import ./speller { say }
 
 type Cents = Int where 0 <= it < 90_000_000_000_000
 

@@ -2,7 +2,7 @@
 import ./filling
 import ./pair { Verdict }
 import ./pairing
-import ./report
+import ./speller { say }
 
 fn verdicts(wording: Str) -> List<Verdict> {
   pairing.find(wording).pairs.map(pair => pair.verdict())
@@ -49,7 +49,7 @@ test "an amount with a mistyped word can't be read, whatever its figure" (
   letter_place: Place,
   order: Order,
 ) {
-  var words = report.say(count).replace("-", " ").words().map(word => "{word}")
+  var words = say(count).replace("-", " ").words().map(word => "{word}")
   edit word = words[word_place % words.size]
   slip = mistyped(word, typo, letter_place)
   if (word.size <= 5 and not word.ends_with("ty")) or slip == word { return }
@@ -83,7 +83,7 @@ table Tail     | figures: Str           | words: Str             | is_remark: Bo
 type Head = Int where 2 <= it <= 99
 
 test "an amount agrees with its first part alone just if the rest is a remark" (head: Head) {
-  words = report.say(head)
+  words = say(head)
   for tail in Tail.all {
     for wording in [
       "{words} US dollars (${head}{tail.figures})",
@@ -137,7 +137,7 @@ test "a letter O in a figure is reported, with or without its sign" (
   at = place % digits.size
   if digits[at] == ',' { return }
 
-  wording = order.with_sides(report.say(count), "{digits[..at]}O{digits[at + 1..]}")
+  wording = order.with_sides(say(count), "{digits[..at]}O{digits[at + 1..]}")
   expect (wording, verdicts(wording)) == (wording, [:unreadable])
 }
 
@@ -149,7 +149,7 @@ const figure_forms: List<Text> = [
 
 // A bracket shows where a side begins, so what's read there is all of it.
 test "a figure reads the same before a bracket as in one" (count: Thousands, has_space: Bool) {
-  words = "{report.say(count)} US dollars"
+  words = "{say(count)} US dollars"
   digits = count.with_commas().replace(",", if has_space { ", " } else { "," })
   for form in figure_forms {
     figure = form.replace("F", digits)
@@ -161,7 +161,7 @@ test "a figure reads the same before a bracket as in one" (count: Thousands, has
 
 test "words read the same before a bracket as in one" (count: Count) {
   for lead in ["Euros ", "Euros: ", "EUR:\n", "US Dollars: "] {
-    (words, figure) = (lead + report.say(count), "USD {count}")
+    (words, figure) = (lead + say(count), "USD {count}")
     expected: List<Verdict> = [if lead.starts_with("US") { :agrees } else { :disagrees(:currency) }]
     expect (words, verdicts("We pay {words} ({figure}).")) == (words, expected)
     expect (words, verdicts("We pay {figure} ({words}).")) == (words, expected)

@@ -1,6 +1,6 @@
 // Each sum of money and each rate is accounted for exactly once.
 import ./pair { Span }
-import ./report
+import ./speller { say }
 
 // The places of all the sides, doubts and lone amounts.
 fn accounted(found: Findings) -> List<Span> {
@@ -60,7 +60,7 @@ test "each amount in a wording is found once and read whole, however it's laid o
 ) {
   var wording = "We pay ", words = List<Text>(), figures = List<Text>(), others = 0
   for (piece, count, joint, spacing) in pieces {
-    text = piece.text.replace("#", report.say(count)).replace("@", "{count}")
+    text = piece.text.replace("#", say(count)).replace("@", "{count}")
     wording.add(text.replace(" ", spacing.text) + joint.text)
     if piece.words > 0 { words.push(piece.reading.replace("@", "{count}")) }
     if piece.figures > 0 { figures.push(piece.reading.replace("@", "{count}")) }

@@ -2,7 +2,7 @@
 import ./currency { Currency }
 import ./filling
 import ./pairing
-import ./report
+import ./speller { say }
 
 // Whether each pair's figure was read, and whether it agrees.
 fn outcomes(wording: Str) -> List<(Bool, Bool)> {
@@ -38,7 +38,7 @@ fn worded(form: Str, words: Str, figure: Str, code: Str = "") -> Text {
 }
 
 fn as_decimal(whole: Int, places: Str) -> Text {
-  "{report.say(whole)} point {places.bytes.map(digit => report.say(digit - '0')).join(" ")}"
+  "{say(whole)} point {places.bytes.map(digit => say(digit - '0')).join(" ")}"
 }
 
 test "a sum that could be read two ways neither agrees nor fills a blank" (
@@ -51,7 +51,7 @@ test "a sum that could be read two ways neither agrees nor fills a blank" (
   if code is "KWD" | "BHD" { return }
 
   for form in sums {
-    for words in [as_decimal(whole, places), report.say(whole * 1000 + thousandths), "[words]"] {
+    for words in [as_decimal(whole, places), say(whole * 1000 + thousandths), "[words]"] {
       wording = worded(form, words, figure, code)
       expect (wording, outcomes(wording)) == (wording, refused)
       expect filling.fill(wording) == wording
@@ -71,7 +71,7 @@ test "any other point is a decimal point" (whole: Whole, thousandths: Thousandth
     worded("# (@) per cent", words, figure),
     worded("# (@) times", words, figure),
     worded("in euros, # (@) times", words, figure),
-    worded("in euros # (@) tonnes", report.say(whole), "{whole}.000"),
+    worded("in euros # (@) tonnes", say(whole), "{whole}.000"),
     worded("# euros (EUR @0)", words, figure),
     worded("# euros (EUR 0@)", words, figure),
     worded("one thousand # euros (EUR @)", words, "{1000 + whole}.{places}"),

@@ -1,7 +1,7 @@
 import ./currency { Currency }
 import ./filling
 import ./pairing
-import ./report
+import ./speller { say }
 
 // The figure for a marker in the place of #, or after the words.
 fn written(words: Str) -> Text? {
@@ -53,12 +53,12 @@ test "what's filled matches a model" (sums: List<(Money, Units)>) {
   var wording = "", expected = ""
   for (money, units) in sums {
     (major, minor) = (units / money.parts, units % money.parts)
-    var words = "{report.say(major)} {money.major}", figure = money.prefix + major.with_commas()
-    if minor > 0 { words.add(" and {report.say(minor)} {money.minor}") }
+    var words = "{say(major)} {money.major}", figure = money.prefix + major.with_commas()
+    if minor > 0 { words.add(" and {say(minor)} {money.minor}") }
     if money.places > 0 { figure.add(".{minor.zero_pad(money.places)}") }
 
-    wording.add("Pay {words} ([figure]) for {report.say(units)} ([figure]) tons.\n")
-    expected.add("Pay {words} ({figure}) for {report.say(units)} ({units.with_commas()}) tons.\n")
+    wording.add("Pay {words} ([figure]) for {say(units)} ([figure]) tons.\n")
+    expected.add("Pay {words} ({figure}) for {say(units)} ({units.with_commas()}) tons.\n")
   }
 
   expect filling.fill(wording) == expected
