@@ -1,12 +1,8 @@
 // A sum never agrees or fills a blank while cents that its words state go unread.
 import ./filling
+import ./helpers { strict_verdicts }
 import ./pair { Verdict }
 import ./speller { say }
-import ./strict
-
-fn verdicts(wording: Str) -> List<Verdict> {
-  strict.find(wording).pairs.map(pair => pair.verdict())
-}
 
 type Units = Int where 1 <= it <= 2_000_000_000
 type Cents = Int where 1 <= it <= 99
@@ -71,7 +67,7 @@ test "a sum's cents are read, however they're joined on and wherever it stands" 
     for place in places {
       for (figure, verdict) in [(exact, Verdict.agrees), (whole, Verdict.disagrees(:value))] {
         wording = place.replace("F", figure).replace("W", words)
-        expect (wording, verdicts(wording)) == (wording, [verdict])
+        expect (wording, strict_verdicts(wording)) == (wording, [verdict])
       }
     }
   }
@@ -89,7 +85,7 @@ test "a sum can't be read without cents that are put in an odd way" (sum: Sum) {
     for form in ["US Dollars # {cents}", "# US Dollars {cents}"] {
       for place in places[1..] {
         wording = place.replace("F", "USD {sum.units}").replace("W", sum.worded(form))
-        expect (wording, verdicts(wording)) == (wording, [:unreadable])
+        expect (wording, strict_verdicts(wording)) == (wording, [:unreadable])
       }
 
       // Before a bracket they're in no pair, or only their last part is.
@@ -111,13 +107,13 @@ test "what only follows a sum isn't taken for its cents" {
     "with two originals.",
     "Only\n2 P&I cover",
   )
-  expect verdicts("EUR 10, say Euros Ten {after}") == [:agrees]
+  expect strict_verdicts("EUR 10, say Euros Ten {after}") == [:agrees]
 }
 
 test "a dinar's fils go up to a thousand, but a hundred cents after their currency can't be read" {
-  expect verdicts("Kuwaiti Dinars Ten Thousand Two Hundred Fifty Fils (KWD 10,000.250)")
+  expect strict_verdicts("Kuwaiti Dinars Ten Thousand Two Hundred Fifty Fils (KWD 10,000.250)")
     == [:agrees]
-  expect verdicts("US Dollars Ten Thousand Five Hundred Cents (USD 105)") == [:unreadable]
+  expect strict_verdicts("US Dollars Ten Thousand Five Hundred Cents (USD 105)") == [:unreadable]
 }
 
 test "a bracket before the word \"cents\" doesn't take the sum for cents" {

@@ -80,8 +80,8 @@ table Field   | text: Str                 | is_words: Bool | is_figure: Bool | i
   prose       | "Goods: under deck"       | false          | false           | false         | false
 }
 
-// Follows the ticket's words, and tries every field as a partner. Each figure is its field's
-// number.
+// Follows the rules in README.md and NOTES.md, and tries every field as a partner. Each figure is
+// its field's number.
 test "partners are chosen as a plain model chooses them" (fields: List<(Field, Bool)>) {
   wording = List
     .filled_by(fields.size, at => {

@@ -1,12 +1,9 @@
 // Money that's named as one country's never agrees with another's.
 import ./filling
+import ./helpers { readings, verdicts }
 import ./pair { Verdict }
 import ./pairing
 import ./strict
-
-fn verdicts(wording: Str) -> List<Verdict> {
-  pairing.find(wording).pairs.map(pair => pair.verdict())
-}
 
 // These are written out again, so that a slip in the table of countries isn't in the test too.
 // `code` is that of a known currency with the same name.
@@ -188,11 +185,10 @@ fn initialed() -> List<(Text, Text, Text)> {
 }
 
 // What's made of each amount in the wording, whether it's paired or alone.
-fn readings(wording: Str) -> List<Text> {
+fn all_readings(wording: Str) -> List<Text> {
   found = strict.find(wording)
-  sides =
-    found.pairs.flat_map(pair => [pair.words, pair.figure]) + found.lone_words + found.lone_figures
-  sides.map(side => side.amount_alone()?.show() else "?")
+  paired = found.pairs.flat_map(pair => [pair.words, pair.figure])
+  readings(paired + found.lone_words + found.lone_figures)
 }
 
 // ^ stands for a country, # for the name of its money and ¤ for a code.
@@ -215,8 +211,8 @@ test "any country's initials are read the same with full stops as without" {
     dotted = name.chars.map(letter => "{letter}.").join("")
     for shape in country_shapes {
       wording = "We pay {shape.replace("#", noun).replace("¤", code)}"
-      expect (dotted, shape, readings(wording.replace("^", dotted)))
-        == (dotted, shape, readings(wording.replace("^", name)))
+      expect (dotted, shape, all_readings(wording.replace("^", dotted)))
+        == (dotted, shape, all_readings(wording.replace("^", name)))
     }
   }
 }

@@ -1,11 +1,5 @@
 import ./filling
-import ./pairing
-
-fn readings(wording: Str) -> List<(Text?, Text?)> {
-  pairing.find(wording).pairs.map(pair => {
-    (pair.words_amount().map(words => words.show()), pair.figure_amount().map(sum => sum.show()))
-  })
-}
+import ./helpers { pairs }
 
 // A side as it's settled, and the ways that a draft may mark it.
 data Marked { plain: Text, drafts: List<Text> }
@@ -34,12 +28,12 @@ const sides: List<(Marked, Marked)> = [
 
 test "a pair reads the same, whichever parts of it a draft marks" {
   for (words, figure) in sides {
-    expected = readings("We pay {words.plain} ({figure.plain}) now.")
-    expect expected.size == 1
+    expected = pairs("We pay {words.plain} ({figure.plain}) now.")
+    expect expected.contains(" ≠ ") and not expected.contains(";")
     for spelled in words.drafts + [words.plain] {
       for written in figure.drafts + [figure.plain] {
         for wording in ["We pay {spelled} ({written}) now.", "We pay {written} ({spelled}) now."] {
-          expect (wording, readings(wording)) == (wording, expected)
+          expect (wording, pairs(wording)) == (wording, expected)
         }
       }
     }
@@ -50,13 +44,13 @@ test "a pair's own square brackets still count" {
   pair =
     each("ten euros [€12]", "€12 [ten euros]", "ten euros a day [€12]", "€12 a day [ten euros]")
   for wording in ["{pair} (the Fee)", "(1) {pair} (2) costs", "({pair})"] {
-    expect (wording, readings(wording)) == (wording, [("EUR 10.00", "EUR 12.00")])
+    expect (wording, pairs(wording)) == (wording, "EUR 10.00 ≠ EUR 12.00")
   }
 }
 
 test "a label or a footnote's number before a pair isn't a part of it" {
   pair = each("100 (one hundred)", "one hundred (100)", "[100] (one hundred)")
-  expect readings("[1] costs [2] {pair} days") == [("100", "100")]
+  expect pairs("[1] costs [2] {pair} days") == "100 = 100"
 }
 
 test "a blank is filled from a marked figure" {

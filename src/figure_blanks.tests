@@ -1,3 +1,4 @@
+import ./helpers { show_amount, verdicts }
 import ./pairing
 import ./report
 import ./strict
@@ -30,7 +31,7 @@ test "nothing else is a marker" {
 
 test "a marker in a remark doesn't hide a disagreement" {
   wording = each("ten euros (€12, or [figure])", "€12 (ten euros or [figure])")
-  expect pairing.find(wording).pairs.map(pair => pair.verdict()) == [:disagrees(:value)]
+  expect verdicts(wording) == [:disagrees(:value)]
 }
 
 // What the words for each blank read as, where # stands for the marker in its brackets.
@@ -40,7 +41,7 @@ fn words_for(wording: Str) -> Text {
   expect findings.pairs.count(pair => pair.has_figure_blank) + findings.stray_blanks.size
     == wording.count("#") + wording.count("[figure]")
 
-  findings.pairs.map(pair => pair.words_amount().map(words => words.show()) else "?").join("; ")
+  findings.pairs.map(pair => show_amount(pair.words_amount())).join("; ")
 }
 
 test words_for {

@@ -1,3 +1,4 @@
+import ./helpers { verdicts }
 import ./report
 import ./speller { say }
 
@@ -145,8 +146,7 @@ test "a ● that begins a line is kept and reported, wherever a [●] would be f
       (bulleted, marked) = (pair.replace("#", "●"), pair.replace("#", "[●]"))
       wording = line_end + indent + bulleted
       expect fill(wording) == wording
-      expect (wording, pairing.find(wording).pairs.map(found => found.verdict()))
-        == (wording, [:blank])
+      expect (wording, verdicts(wording)) == (wording, [:blank])
 
       // A count that a hyphen joins to a word can't be read back, as "twnt-five" can't.
       is_joined_count = line_end.ends_with("-\n") and pair.starts_with("# (500)")

@@ -1,11 +1,7 @@
 // A fraction "of a" hundred, thousand or million is one amount, whatever it counts.
 import ./filling
+import ./helpers { verdicts }
 import ./pair { Verdict }
-import ./pairing
-
-fn verdicts(wording: Str) -> List<Verdict> {
-  pairing.find(wording).pairs.map(pair => pair.verdict())
-}
 
 table Fraction | words: Str       | hundredths: Int {
   half         | "half"           | 50

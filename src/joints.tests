@@ -1,22 +1,22 @@
 // Whatever may stand around one side of a pair may stand around the other, in either order.
 import ./filling
-import ./pairing
+import ./helpers { pairs }
 
 data Sides { words: Text, figure: Text, reading: Text }
 
 const sums: List<Sides> = [
-  Sides { words: "ten euros", figure: "€12", reading: "EUR 10.00, EUR 12.00" },
+  Sides { words: "ten euros", figure: "€12", reading: "EUR 10.00 ≠ EUR 12.00" },
   Sides {
     words: "Euros Ten Thousand",
     figure: "EUR 1.2m",
-    reading: "EUR 10,000.00, EUR 1,200,000.00",
+    reading: "EUR 10,000.00 ≠ EUR 1,200,000.00",
   },
   Sides {
     words: "ten and 50/100ths euros",
     figure: "1,200 EUR",
-    reading: "EUR 10.50, EUR 1,200.00",
+    reading: "EUR 10.50 ≠ EUR 1,200.00",
   },
-  Sides { words: "five per cent", figure: "6%", reading: "5%, 6%" },
+  Sides { words: "five per cent", figure: "6%", reading: "5% ≠ 6%" },
 ]
 
 const closings: List<Text> = ["", " only", " only.", " exactly", "/-", ".--", ",-", "/- only"]
@@ -34,14 +34,6 @@ const separators: List<Text> = [" ", ", ", ": ", " - ", " — "]
 const introductions: List<Text> = [
   "", "say: ", "Say Total ", "amount in words - ", "only ", "i.e. ",
 ]
-
-fn readings(wording: Str) -> List<Text> {
-  pairing.find(wording).pairs.map(pair => {
-    [pair.words_amount(), pair.figure_amount()]
-      .map(side => side.map(sum => sum.show()) else "?")
-      .join(", ")
-  })
-}
 
 // Everything that may come between the first side and the second.
 fn joints() -> List<Text> {
@@ -66,7 +58,7 @@ test "a pair is found in either order, whatever joins its sides" {
         "Pay {sum.words}{joint}{sum.figure}).",
         "Pay {sum.figure}{joint}{sum.words}).",
       ] {
-        expect (wording, readings(wording)) == (wording, [sum.reading])
+        expect (wording, pairs(wording)) == (wording, sum.reading)
       }
     }
   }
@@ -88,7 +80,7 @@ test "a sum in a bracket may be closed too" {
       "€1,200 (ten euros{closing})",
       "€1,200 (ten{closing})",
     ] {
-      expect (wording, readings(wording)) == (wording, ["EUR 10.00, EUR 1,200.00"])
+      expect (wording, pairs(wording)) == (wording, "EUR 10.00 ≠ EUR 1,200.00")
     }
   }
 }

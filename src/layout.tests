@@ -1,5 +1,6 @@
 // Emphasis marks and line breaks don't hide an amount or change its value, whatever its form.
 import ./filling
+import ./helpers { pairs, verdicts }
 import ./pairing
 import ./speller { say }
 import ./spelling
@@ -102,24 +103,12 @@ test "no layout hides an amount or changes it" (count: Count, has_slip: Bool, la
   for form in Form.all {
     text = form.text.replace("W", say(count)).replace("F", "{figure}")
     (wording, before_bracket) = layout.apply(text)
-    findings = pairing.find(wording)
-    found = findings.pairs.map(pair => {
-      (
-        pair.words_amount().map(words => words.show()),
-        pair.figure_amount().map(sum => sum.show()),
-        pair.verdict() == :agrees,
-      )
-    })
-
     if could_be_label(form, figure, before_bracket) {
-      expect (wording, found, findings.labels.size) == (wording, [], 1)
+      expect (wording, pairs(wording), pairing.find(wording).labels.size) == (wording, "", 1)
     } else {
-      expected = (
-        some(form.reading.replace("N", "{count}")),
-        some(form.reading.replace("N", "{figure}")),
-        not has_slip,
-      )
-      expect (wording, found) == (wording, [expected])
+      sides = [count, figure].map(number => form.reading.replace("N", "{number}"))
+      expect (wording, pairs(wording))
+        == (wording, sides.join(if has_slip { " ≠ " } else { " = " }))
     }
   }
 }
@@ -177,13 +166,11 @@ test "no break cuts a sum short, whatever its capitals" (
   }
 
   laid_out.add(" ({wording.sign}{sum})")
-  found = pairing.find(laid_out).pairs.map(pair => pair.verdict() == :agrees)
-  expect (laid_out, found) == (laid_out, [true])
+  expect (laid_out, verdicts(laid_out)) == (laid_out, [:agrees])
 }
 
 test "a heading or an earlier paragraph isn't taken into an amount" {
   before = each("Section Twenty", "PART TWO", "Layer One", "a fee of twenty", "Two Euros")
   sum = each("Five Hundred Euros (€500)", "Euros Fifty (€50)")
-  found = pairing.find("{before}\n\n{sum}").pairs
-  expect found.map(pair => pair.verdict() == :agrees) == [true]
+  expect verdicts("{before}\n\n{sum}") == [:agrees]
 }

@@ -1,13 +1,4 @@
-// Shows each pair as its two amounts, with = between them if they agree.
-fn pairs(wording: Str) -> Text {
-  find(wording).pairs
-    .map(pair => {
-      words = pair.words_amount().map(amount => amount.show()) else "?"
-      figure = pair.figure_amount().map(amount => amount.show()) else "?"
-      "{words} {if pair.verdict() == :agrees { "=" } else { "≠" }} {figure}"
-    })
-    .join("; ")
-}
+import ./helpers { pairs }
 
 test "words pair with the figure in the bracket after them" {
   expect pairs("ten euros (€10) or five pounds [£6]")

@@ -1,15 +1,11 @@
 // The word "point" never makes an amount another one. If it could be a noun, or the number after it
 // can't be a decimal's places, the amount is read rightly or not at all.
 import ./filling
-import ./pair { Verdict }
+import ./helpers { strict_verdicts }
 import ./speller { say }
 import ./spelling
 import ./strict
 import ./terms { Casing }
-
-fn verdicts(wording: Str) -> List<Verdict> {
-  strict.find(wording).pairs.map(pair => pair.verdict())
-}
 
 // # stands for a number in words, and @ for it in figures. `after` follows the bracket.
 table Kind | words: Str   | figure: Str | after: Str {
@@ -61,7 +57,7 @@ test "an amount keeps its value after a point that's plainly a noun" (
   for noun in nouns {
     whole = "{noun}{words} ({figure}){kind.after}"
     expect filling.fill("{noun}{words} ([figure]){kind.after}") == whole
-    expect (whole, verdicts(whole)) == (whole, [:agrees])
+    expect (whole, strict_verdicts(whole)) == (whole, [:agrees])
     expect (noun, filling.fill("{noun}[words] ({figure}){kind.after}").has('[')) == (noun, false)
   }
 }
@@ -102,7 +98,7 @@ test "no amount with a hundred after its point can be read" (
   for lead in ["point", "zero point", "one point", "twenty-five point"] {
     for place in places {
       wording = place.replace("W", "{lead} {number}")
-      expect (wording, verdicts(wording)) == (wording, [:unreadable])
+      expect (wording, strict_verdicts(wording)) == (wording, [:unreadable])
     }
   }
 }
@@ -118,5 +114,5 @@ test "a point that can only be a decimal's is read" {
     "One Point\n\nFive Million Euros (€1.5m)",
     "Euros Point Five Million (€500,000)",
   )
-  expect verdicts(wording) == [:agrees]
+  expect strict_verdicts(wording) == [:agrees]
 }

@@ -1,12 +1,8 @@
 // A slip of the pen is reported. It doesn't hide a pair, or leave a part of a side to agree alone.
 import ./filling
+import ./helpers { verdicts }
 import ./pair { Verdict }
-import ./pairing
 import ./speller { say }
-
-fn verdicts(wording: Str) -> List<Verdict> {
-  pairing.find(wording).pairs.map(pair => pair.verdict())
-}
 
 type Count = Int where 1 <= it <= 2_000_000_000
 type Place = Int where 0 <= it <= 30

@@ -1,4 +1,5 @@
 // Each sum of money and each rate is accounted for exactly once.
+import ./helpers { readings }
 import ./pair { Span }
 import ./speller { say }
 
@@ -75,10 +76,6 @@ test "each amount in a wording is found once and read whole, however it's laid o
     == (words.is_empty() and not figures.has("?") and not wording.contains("["))
 }
 
-fn readings(sides: [pair.Side]) -> List<Text> {
-  sides.map(side => side.amount_alone().map(amount => amount.show()) else "?")
-}
-
 const soup: List<Text> = [
   "ten", "Five Hundred", "one", "fourty", "half", "million", "a", "and", "of", "in", "only", "fee",
   "euros", "Euros", "US Dollars", "dollars", "USD", "$", "THB", "cents", "per cent", "%", "won",
@@ -114,7 +111,7 @@ test "in any jumble, what's lone overlaps nothing, and what plain check found is
   }
 }
 
-// Apart from "won", a clause's number and a count, the ticket lets no such words pass.
+// No such words may pass, apart from "won", a clause's number and a count.
 test "in any jumble, a number word beside a unit's name is accounted for" (
   jumbles: List<List<Ingredient>>,
 ) {
