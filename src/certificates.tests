@@ -1,3 +1,4 @@
+import ./helpers { worded }
 import ./pair { Verdict }
 import ./pairing
 import ./strict
@@ -68,16 +69,16 @@ test "a certificate's pair is judged like any other" {
   }
 }
 
-table Field   | text: Str                 | is_words: Bool | is_figure: Bool | is_cued: Bool | is_sum: Bool {
-  figure      | "Value: €#"               | false          | true            | false         | true
-  cued_figure | "Sum in figures: €#"      | false          | true            | true          | true
-  words       | "Fee: Euros Two"          | true           | false           | false         | true
-  cued_words  | "Sum in words: Euros Two" | true           | false           | true          | true
-  rate        | "Rate in figures: 2%"     | false          | false           | false         | true
-  cued_rate   | "Say: two per cent"       | false          | false           | false         | true
-  paired      | "Duty: two euros (€2)"    | false          | false           | false         | true
-  count       | "Notice: two (2) days"    | false          | false           | false         | false
-  prose       | "Goods: under deck"       | false          | false           | false         | false
+table Field   | text: Str                   | is_words: Bool | is_figure: Bool | is_cued: Bool | is_sum: Bool {
+  figure      | "Value: €<figure>"          | false          | true            | false         | true
+  cued_figure | "Sum in figures: €<figure>" | false          | true            | true          | true
+  words       | "Fee: Euros Two"            | true           | false           | false         | true
+  cued_words  | "Sum in words: Euros Two"   | true           | false           | true          | true
+  rate        | "Rate in figures: 2%"       | false          | false           | false         | true
+  cued_rate   | "Say: two per cent"         | false          | false           | false         | true
+  paired      | "Duty: two euros (€2)"      | false          | false           | false         | true
+  count       | "Notice: two (2) days"      | false          | false           | false         | false
+  prose       | "Goods: under deck"         | false          | false           | false         | false
 }
 
 // Follows the rules in README.md and NOTES.md, and tries every field as a partner. Each figure is
@@ -86,7 +87,7 @@ test "partners are chosen as a plain model chooses them" (fields: List<(Field, B
   wording = List
     .filled_by(fields.size, at => {
       (field, begins_paragraph) = fields[at]
-      "{if begins_paragraph { "\n\n" } else { "\n" }}{field.text.replace("#", "{at}")}"
+      "{if begins_paragraph { "\n\n" } else { "\n" }}{worded(field.text, figure: "{at}")}"
     })
     .join("")
 

@@ -1,6 +1,6 @@
 // Money that's named as one country's never agrees with another's.
 import ./filling
-import ./helpers { readings, verdicts }
+import ./helpers { readings, verdicts, worded }
 import ./pair { Verdict }
 import ./pairing
 import ./strict
@@ -29,23 +29,22 @@ table Money   | noun: Str | code: Str | adjective: Str   | place: Str {
   chile       | "Pesos"   | "MXN"     | "Chilean"        | "Chile"
 }
 
-// # stands for the money's name, ~ for a number in words, @ for it in figures, and ¤ for a code.
 const shapes: List<Text> = [
-  "# ~ (¤ @)",
-  "#: ~ Only (¤ @)",
-  "# ~ (@)",
-  "~ # (¤ @)",
-  "~ # (@)",
-  "~ # any one vessel (¤ @)",
-  "~ (¤ @) #",
-  "¤ @ (# ~)",
-  "¤ @ (say ~ # only)",
-  "¤ @ any one vessel (# ~ Only)",
-  "@ (# ~)",
+  "<money> <words> (<code> <figure>)",
+  "<money>: <words> Only (<code> <figure>)",
+  "<money> <words> (<figure>)",
+  "<words> <money> (<code> <figure>)",
+  "<words> <money> (<figure>)",
+  "<words> <money> any one vessel (<code> <figure>)",
+  "<words> (<code> <figure>) <money>",
+  "<code> <figure> (<money> <words>)",
+  "<code> <figure> (say <words> <money> only)",
+  "<code> <figure> any one vessel (<money> <words> Only)",
+  "<figure> (<money> <words>)",
 ]
 
-fn worded(shape: Str, name: Str, code: Str, number: Str = "Ten Thousand") -> Text {
-  "We pay {shape.replace("#", name).replace("~", number).replace("¤", code).replace("@", "10,000")}."
+fn sentence(shape: Str, name: Str, code: Str, number: Str = "Ten Thousand") -> Text {
+  "We pay {worded(shape, number, "10,000").replace("<money>", name).replace("<code>", code)}."
 }
 
 type Naming = adjective | place | adjective_after | of_place
@@ -77,7 +76,7 @@ test "an unknown country's money is quoted whole, can't be read and isn't filled
 ) {
   name = styled(money.called(naming), style)
   for shape in shapes {
-    wording = worded(shape, name, money.code)
+    wording = sentence(shape, name, money.code)
     expect (wording, verdicts(wording)) == (wording, [:unreadable])
 
     words = pairing.find(wording).pairs[0].words
@@ -85,7 +84,7 @@ test "an unknown country's money is quoted whole, can't be read and isn't filled
     expect (wording, wording[span.start..span.end].contains(name.trim_chars("*")))
       == (wording, true)
 
-    draft = worded(shape, name, money.code, "[words]")
+    draft = sentence(shape, name, money.code, "[words]")
     expect filling.fill(draft) == draft
   }
 }
@@ -131,9 +130,9 @@ test "a known country's money agrees with its own figures alone, however the cou
     ("Kuwait Dinars", "KWD", "BHD"),
     ("Dinars of Bahrain", "BHD", "KWD"),
   )
-  for shape in shapes.filter(shape => shape.contains("¤")) {
-    expect verdicts(worded(shape, name, own)) == [:agrees]
-    expect verdicts(worded(shape, name, other)) == [:disagrees(:currency)]
+  for shape in shapes.filter(shape => shape.contains("<code>")) {
+    expect verdicts(sentence(shape, name, own)) == [:agrees]
+    expect verdicts(sentence(shape, name, other)) == [:disagrees(:currency)]
   }
 }
 
@@ -191,28 +190,27 @@ fn all_readings(wording: Str) -> List<Text> {
   readings(paired + found.lone_words + found.lone_figures)
 }
 
-// ^ stands for a country, # for the name of its money and ¤ for a code.
 const country_shapes: List<Text> = [
-  "^ # Ten (¤ 10)",
-  "ten ^ # (¤ 10)",
-  "ten # ^ (¤ 10)",
-  "ten # in ^ currency (¤ 10)",
-  "¤ 10 (^ # Ten)",
-  "¤ 10, say ^ # Ten Only",
-  "^$10 (ten dollars)",
-  "^ $10 (ten dollars)",
-  "ten dollars (^$10)",
-  "ten dollars ($10 ^)",
-  "ten # (10 ^ #)",
+  "<country> <money> Ten (<code> 10)",
+  "ten <country> <money> (<code> 10)",
+  "ten <money> <country> (<code> 10)",
+  "ten <money> in <country> currency (<code> 10)",
+  "<code> 10 (<country> <money> Ten)",
+  "<code> 10, say <country> <money> Ten Only",
+  "<country>$10 (ten dollars)",
+  "<country> $10 (ten dollars)",
+  "ten dollars (<country>$10)",
+  "ten dollars ($10 <country>)",
+  "ten <money> (10 <country> <money>)",
 ]
 
 test "any country's initials are read the same with full stops as without" {
   for (name, noun, code) in initialed() {
     dotted = name.chars.map(letter => "{letter}.").join("")
     for shape in country_shapes {
-      wording = "We pay {shape.replace("#", noun).replace("¤", code)}"
-      expect (dotted, shape, all_readings(wording.replace("^", dotted)))
-        == (dotted, shape, all_readings(wording.replace("^", name)))
+      wording = "We pay {shape.replace("<money>", noun).replace("<code>", code)}"
+      expect (dotted, shape, all_readings(wording.replace("<country>", dotted)))
+        == (dotted, shape, all_readings(wording.replace("<country>", name)))
     }
   }
 }
@@ -229,14 +227,14 @@ test "dollars agree with their own country's figure alone, however briefly it's 
   for code in [own, "USD"] {
     expected: Verdict = if code == own { :agrees } else { :disagrees(:currency) }
     for shape in [
-      "^ Dollars Ten (¤ 10)",
-      "ten ^ dollars (¤ 10)",
-      "ten dollars ^ (¤ 10)",
-      "^ $10 (¤ Ten)",
-      "^$10 (¤ Ten)",
-      "¤ Ten ($10 ^)",
+      "<country> Dollars Ten (<code> 10)",
+      "ten <country> dollars (<code> 10)",
+      "ten dollars <country> (<code> 10)",
+      "<country> $10 (<code> Ten)",
+      "<country>$10 (<code> Ten)",
+      "<code> Ten ($10 <country>)",
     ] {
-      wording = "We pay {shape.replace("^", country).replace("¤", code)}."
+      wording = "We pay {shape.replace("<country>", country).replace("<code>", code)}."
       expect (wording, verdicts(wording)) == (wording, [expected])
     }
   }

@@ -1,4 +1,5 @@
 // A wording doesn't pass while a bracket could be either a label or a wrong figure.
+import ./helpers { worded }
 import ./pairing
 import ./report
 import ./speller { say }
@@ -15,20 +16,26 @@ fn doubts(wording: Str) -> List<Text> {
 type Count = Int where 1 <= it <= 1200
 type Small = Int where 1 <= it <= 12
 
-// # stands for a number in words.
-const amounts: List<Text> = ["#", "# days", "**# euros**", "# per cent", "Rupees # Only", "# pence"]
+const amounts: List<Text> = [
+  "<words>",
+  "<words> days",
+  "**<words> euros**",
+  "<words> per cent",
+  "Rupees <words> Only",
+  "<words> pence",
+]
 
 const gaps: List<Text> = [" ", "", "  ", "&nbsp;", " **"]
 
-// What comes before the words and after the bracket, where @ is the number before the bracket's and
-// ^ is the one after. None of them makes a list of three.
+// What comes before the words and after the bracket, with the labels that would be <previous> and
+// <next> to the bracket's number. None of them makes a list of three.
 const settings: List<(Text, Text)> = [
   ("We pay ", "."),
-  ("(@) Send ", " copies."),
-  ("Perils: (@) send ", " copies."),
-  ("Send ", " copies; (^) pay."),
+  ("(<previous>) Send ", " copies."),
+  ("Perils: (<previous>) send ", " copies."),
+  ("Send ", " copies; (<next>) pay."),
   ("(1) Pay.\n(2) Send ", " copies.\n(3) Wait."),
-  ("See (a) and Clause (@). Send ", ", or"),
+  ("See (a) and Clause (<previous>). Send ", ", or"),
 ]
 
 test "outside a longer list, a whole number after words passes just if it's the same number" (
@@ -40,10 +47,10 @@ test "outside a longer list, a whole number after words passes just if it's the 
   for (before, after) in settings {
     for amount in amounts {
       for gap in gaps {
-        words = amount.replace("#", say(number))
+        words = worded(amount, say(number))
         wording = "{before}{words}{gap}({figure}){after}"
-          .replace("@", "{figure - 1}")
-          .replace("^", "{figure + 1}")
+          .replace("<previous>", "{figure - 1}")
+          .replace("<next>", "{figure + 1}")
         expect (wording, pairing.find(wording).is_clean()) == (wording, number == figure)
       }
     }

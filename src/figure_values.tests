@@ -1,4 +1,5 @@
 // A sum in figures never has one value in a pair and another alone.
+import ./helpers { worded }
 import ./pair { Side }
 import ./strict
 
@@ -12,8 +13,8 @@ fn value_alone(text: Str) -> Text? {
 
 // The same for the figure in a pair, which has to begin where `figure` does.
 fn value_paired(shape: Str, figure: Str) -> Text? {
-  pair = try strict.find(shape.replace("F", figure)).pairs.first()
-  if pair.figure.span.start == shape.find('F') { value_of(pair.figure) } else { none }
+  pair = try strict.find(worded(shape, figure: figure)).pairs.first()
+  if pair.figure.span.start == shape.find_bytes("<figure>") { value_of(pair.figure) } else { none }
 }
 
 const heads: List<Text> = ["USD 5", "$25", "EUR 1,500", "Rs. 2.5", "£1 500"]
@@ -41,7 +42,10 @@ test "a figure has one value in a bracket, before one and alone" (
     var figure = copy heads[head]
     for (gap, tail) in pieces {
       figure.add(gap.text + tails[tail])
-      for (alone, shape) in [("({figure})", "[words] (F)"), ("{figure} (net)", "F ([words])")] {
+      for (alone, shape) in [
+        ("({figure})", "[words] (<figure>)"),
+        ("{figure} (net)", "<figure> ([words])"),
+      ] {
         if (value_alone(alone), value_paired(shape, figure)) is (some(lone), some(paired)) {
           expect (figure, shape, paired) == (figure, shape, lone)
         }
@@ -68,5 +72,5 @@ test "a letter after a sum is its scale, unless it begins an abbreviation or lab
     ("5\nM USD", "5,000,000"),
   )
   expect value_alone(figure) == value
-  expect value_paired("[words] (F)", figure) == value
+  expect value_paired("[words] (<figure>)", figure) == value
 }

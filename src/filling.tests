@@ -1,4 +1,4 @@
-import ./helpers { verdicts }
+import ./helpers { verdicts, worded }
 import ./report
 import ./speller { say }
 
@@ -205,11 +205,11 @@ type Major = Int where 1 <= it <= 9_999_999
 type Minor = Int where 1 <= it <= 99
 type Place = Int where 0 <= it <= 20
 
-// W and w stand for the major and minor units in words, and f for the minor units in figures.
+// The major units go in <words>. The minor go in <cents> as words, and in <figure> as digits.
 table Sum        | text: Str {
-  plain          | "W dollars and w cents"
-  cheque         | "W and f/100 dollars"
-  currency_first | "dollars W and cents w"
+  plain          | "<words> dollars and <cents> cents"
+  cheque         | "<words> and <figure>/100 dollars"
+  currency_first | "dollars <words> and cents <cents>"
 }
 
 // A blank takes the place of the words from `from` on, over `more` others.
@@ -222,12 +222,8 @@ test "whichever words of an amount are blank, what's filled reads as that amount
   has_commas: Bool,
 ) {
   spoken = say(major).replace("hundred ", "hundred and ").replace("-", "- ")
-  pieces = sum.text
-    .replace("f", minor.zero_pad(2))
-    .replace("w", say(minor))
-    .replace("W", if has_commas { spoken.replace("thousand ", "thousand, ") } else { spoken })
-    .words()
-    .list()
+  units = if has_commas { spoken.replace("thousand ", "thousand, ") } else { spoken }
+  pieces = worded(sum.text, units, minor.zero_pad(2)).replace("<cents>", say(minor)).words().list()
   first = from % pieces.size
   kept = pieces[..first] + ["____"] + pieces[min(first + more + 1, pieces.size)..]
   wording = "{kept.join(" ").replace("- ", "-")} (${major}.{minor.zero_pad(2)})"

@@ -1,6 +1,6 @@
 // A fraction "of a" hundred, thousand or million is one amount, whatever it counts.
 import ./filling
-import ./helpers { verdicts }
+import ./helpers { verdicts, worded }
 import ./pair { Verdict }
 
 table Fraction | words: Str       | hundredths: Int {
@@ -21,17 +21,17 @@ table Scale | words: Str         | hundreds: Int {
   billion   | "billion"          | 10_000_000
 }
 
-// W stands for the words, and F for a plain number.
+// Each figure is a plain number.
 const places: List<Text> = [
-  "W (F) tonnes",
-  "W (F) bags",
-  "W tonnes (F)",
-  "W (F tonnes)",
-  "W (F) US dollars",
-  "W euros (€F)",
-  "Euros W (€F)",
-  "F (W) tonnes",
-  "ten euros for W (F) tonnes",
+  "<words> (<figure>) tonnes",
+  "<words> (<figure>) bags",
+  "<words> tonnes (<figure>)",
+  "<words> (<figure> tonnes)",
+  "<words> (<figure>) US dollars",
+  "<words> euros (€<figure>)",
+  "Euros <words> (€<figure>)",
+  "<figure> (<words>) tonnes",
+  "ten euros for <words> (<figure>) tonnes",
 ]
 
 test "a fraction of a scale agrees with its own value, and not with the whole" {
@@ -42,7 +42,7 @@ test "a fraction of a scale agrees with its own value, and not with the whole" {
     if fraction == :digits and place.starts_with("Euros") { continue }  // "Euros 2/5" is a figure.
 
     for (figure, verdict) in [(part, Verdict.agrees), (whole, Verdict.disagrees(:value))] {
-      wording = "Ship {place.replace("F", figure.with_commas()).replace("W", words)}."
+      wording = "Ship {worded(place, words, figure.with_commas())}."
       expect (wording, verdicts(wording)) == (wording, [verdict])
     }
   }

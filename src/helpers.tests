@@ -4,6 +4,12 @@ import ./pair { Side, Verdict }
 import ./pairing
 import ./strict
 
+// Fills in a template. In every test, <words> stands for a number or an amount in words, <figure>
+// for one in figures, and # for a blank. Any other placeholder is named too, as <code> is.
+pub fn worded(template: Str, words: Str = "", figure: Str = "") -> Text {
+  template.replace("<words>", words).replace("<figure>", figure)
+}
+
 // The verdict on each pair that plain `check` finds.
 pub fn verdicts(wording: Str) -> List<Verdict> {
   pairing.find(wording).pairs.map(pair => pair.verdict())

@@ -1,34 +1,34 @@
 // Emphasis marks and line breaks don't hide an amount or change its value, whatever its form.
 import ./filling
-import ./helpers { pairs, verdicts }
+import ./helpers { pairs, verdicts, worded }
 import ./pairing
 import ./speller { say }
 import ./spelling
 import ./terms { Casing }
 
-// W stands for a number in words and F for one in figures. N stands for either, once it's read.
-table Form         | text: Str                                | reading: Str {
-  count            | "W (F) days"                             | "N"
-  capital_count    | "W (F) Business Days"                    | "N"
-  things           | "W (F) copies"                           | "N"
-  measured         | "W days (F) of loss"                     | "N"
-  measured_at_end  | "W days (F), or"                         | "N"
-  measured_twice   | "W metric tons (F MT)"                   | "N"
-  restated_count   | "F (W) days"                             | "N"
-  rate             | "W per cent (F%)"                        | "N%"
-  shared_rate      | "W (F) per cent"                         | "N%"
-  yearly_rate      | "W per cent per annum (F per cent)"      | "N%"
-  restated_rate    | "F% (W per cent)"                        | "N%"
-  points           | "W basis points (F bps)"                 | "N bps"
-  mixed_rate       | "W and one-half per cent (F 1/2%)"       | "N.5%"
-  mixed            | "W and three-quarters (F¾) metres"       | "N.75"
-  thirds           | "W and two-thirds (F 2/3) shares"        | "N 2/3"
-  decimal          | "W point two five (F.25) times"          | "N.25"
-  restated_decimal | "F.5 (W and a half) times"               | "N.5"
-  cheque           | "W and 50/100 euros (€F.50)"             | "EUR N.50"
-  shared_money     | "W (F) euros"                            | "EUR N.00"
-  currency_first   | "US Dollars W thousand only (USD F,000)" | "USD N,000.00"
-  qualified        | "W million euros any one vessel (€Fm)"   | "EUR N,000,000.00"
+// `reading` is that of either side, with its own number in it.
+table Form         | text: Str                                        | reading: Str {
+  count            | "<words> (<figure>) days"                        | "<figure>"
+  capital_count    | "<words> (<figure>) Business Days"               | "<figure>"
+  things           | "<words> (<figure>) copies"                      | "<figure>"
+  measured         | "<words> days (<figure>) of loss"                | "<figure>"
+  measured_at_end  | "<words> days (<figure>), or"                    | "<figure>"
+  measured_twice   | "<words> metric tons (<figure> MT)"              | "<figure>"
+  restated_count   | "<figure> (<words>) days"                        | "<figure>"
+  rate             | "<words> per cent (<figure>%)"                   | "<figure>%"
+  shared_rate      | "<words> (<figure>) per cent"                    | "<figure>%"
+  yearly_rate      | "<words> per cent per annum (<figure> per cent)" | "<figure>%"
+  restated_rate    | "<figure>% (<words> per cent)"                   | "<figure>%"
+  points           | "<words> basis points (<figure> bps)"            | "<figure> bps"
+  mixed_rate       | "<words> and one-half per cent (<figure> 1/2%)"  | "<figure>.5%"
+  mixed            | "<words> and three-quarters (<figure>¾) metres"  | "<figure>.75"
+  thirds           | "<words> and two-thirds (<figure> 2/3) shares"   | "<figure> 2/3"
+  decimal          | "<words> point two five (<figure>.25) times"     | "<figure>.25"
+  restated_decimal | "<figure>.5 (<words> and a half) times"          | "<figure>.5"
+  cheque           | "<words> and 50/100 euros (€<figure>.50)"        | "EUR <figure>.50"
+  shared_money     | "<words> (<figure>) euros"                       | "EUR <figure>.00"
+  currency_first   | "US Dollars <words> thousand only (USD <figure>,000)" | "USD <figure>,000.00"
+  qualified        | "<words> million euros any one vessel (€<figure>m)" | "EUR <figure>,000,000.00"
 }
 
 // What's put in place of a space.
@@ -101,30 +101,29 @@ fn could_be_label(form: Form, figure: Int, before_bracket: Break) -> Bool {
 test "no layout hides an amount or changes it" (count: Count, has_slip: Bool, layout: Layout) {
   figure = if has_slip { count + 1 } else { count }
   for form in Form.all {
-    text = form.text.replace("W", say(count)).replace("F", "{figure}")
+    text = worded(form.text, say(count), "{figure}")
     (wording, before_bracket) = layout.apply(text)
     if could_be_label(form, figure, before_bracket) {
       expect (wording, pairs(wording), pairing.find(wording).labels.size) == (wording, "", 1)
     } else {
-      sides = [count, figure].map(number => form.reading.replace("N", "{number}"))
+      sides = [count, figure].map(number => worded(form.reading, figure: "{number}"))
       expect (wording, pairs(wording))
         == (wording, sides.join(if has_slip { " ≠ " } else { " = " }))
     }
   }
 }
 
-// W stands for a number in words, and N for the same in figures.
-table Blank      | text: Str                                  | figure: Str {
-  count          | "W ([figure]) days"                        | "N"
-  capital_count  | "W ([figure]) Business Days"               | "N"
-  thousands      | "W thousand ([figure]) cartons"            | "N,000"
-  measured       | "W days ([figure]), or"                    | "N"
-  rate           | "W and one-half per cent ([figure])"       | "N.5%"
-  shared_rate    | "W ([figure]) per cent"                    | "N"
-  points         | "W basis points per annum ([figure])"      | "N bps"
-  cheque         | "W and 50/100 dollars ([figure])"          | "$N.50"
-  currency_first | "US Dollars W thousand ([figure])"         | "USD N,000.00"
-  qualified      | "W million yen any one package ([figure])" | "JPY N,000,000"
+table Blank      | text: Str                                        | figure: Str {
+  count          | "<words> ([figure]) days"                        | "<figure>"
+  capital_count  | "<words> ([figure]) Business Days"               | "<figure>"
+  thousands      | "<words> thousand ([figure]) cartons"            | "<figure>,000"
+  measured       | "<words> days ([figure]), or"                    | "<figure>"
+  rate           | "<words> and one-half per cent ([figure])"       | "<figure>.5%"
+  shared_rate    | "<words> ([figure]) per cent"                    | "<figure>"
+  points         | "<words> basis points per annum ([figure])"      | "<figure> bps"
+  cheque         | "<words> and 50/100 dollars ([figure])"          | "$<figure>.50"
+  currency_first | "US Dollars <words> thousand ([figure])"         | "USD <figure>,000.00"
+  qualified      | "<words> million yen any one package ([figure])" | "JPY <figure>,000,000"
 }
 
 test "no layout hides a blank for a figure, or changes what fills it" (
@@ -132,20 +131,19 @@ test "no layout hides a blank for a figure, or changes what fills it" (
   layout: Layout,
 ) {
   for blank in Blank.all {
-    wording = layout.apply(blank.text.replace("W", say(count))).0
-    expected = wording.replace("[figure]", blank.figure.replace("N", "{count}"))
+    wording = layout.apply(worded(blank.text, say(count))).0
+    expected = wording.replace("[figure]", worded(blank.figure, figure: "{count}"))
     expect filling.fill(wording) == expected
   }
 }
 
 type Sum = Int where 1 <= it <= 2_000_000_000
 
-// W stands for a number in words.
-table Wording    | text: Str                 | sign: Str {
-  euros          | "W euros"                 | "€"
-  american       | "W US dollars"            | "$"
-  sterling       | "W pounds sterling only"  | "£"
-  currency_first | "Canadian dollars W only" | "CAD "
+table Wording    | text: Str                       | sign: Str {
+  euros          | "<words> euros"                 | "€"
+  american       | "<words> US dollars"            | "$"
+  sterling       | "<words> pounds sterling only"  | "£"
+  currency_first | "Canadian dollars <words> only" | "CAD "
 }
 
 // A break takes the place of each space, follows each hyphen, and splits each "thousand".
@@ -156,7 +154,7 @@ test "no break cuts a sum short, whatever its capitals" (
   breaks: [Break; 12],
   has_soft_hyphens: Bool,
 ) {
-  cased = spelling.in_casing(wording.text.replace("W", say(sum)), casing)
+  cased = spelling.in_casing(worded(wording.text, say(sum)), casing)
   var laid_out = "We pay"
   for at, word in cased.words().list() {
     gap = breaks[at % 12]

@@ -1,17 +1,17 @@
 // The word "point" never makes an amount another one. If it could be a noun, or the number after it
 // can't be a decimal's places, the amount is read rightly or not at all.
 import ./filling
-import ./helpers { strict_verdicts }
+import ./helpers { strict_verdicts, worded }
 import ./speller { say }
 import ./spelling
 import ./strict
 import ./terms { Casing }
 
-// # stands for a number in words, and @ for it in figures. `after` follows the bracket.
-table Kind | words: Str   | figure: Str | after: Str {
-  sum      | "# euros"    | "EUR @.00"  | ""
-  count    | "#"          | "@"         | " days"
-  rate     | "# per cent" | "@%"        | ""
+// `after` follows the bracket.
+table Kind | words: Str         | figure: Str       | after: Str {
+  sum      | "<words> euros"    | "EUR <figure>.00" | ""
+  count    | "<words>"          | "<figure>"        | " days"
+  rate     | "<words> per cent" | "<figure>%"       | ""
 }
 
 type Digit = Int where 1 <= it <= 9
@@ -32,8 +32,8 @@ fn Number.value(self) -> Int {
 
 fn Kind.sides(self, number: Int, casing: Casing = :lower) -> (Text, Text) {
   (
-    spelling.in_casing(@words.replace("#", say(number)), casing),
-    @figure.replace("@", number.with_commas()),
+    spelling.in_casing(worded(@words, say(number)), casing),
+    worded(@figure, figure: number.with_commas()),
   )
 }
 
@@ -76,17 +76,16 @@ test "a sum or a count after a point that could be either is read rightly or not
   }
 }
 
-// W stands for the words.
 const places: List<Text> = [
-  "At W (5) days",
-  "At W per cent (5%)",
-  "At W (5) per cent",
-  "At 5% (W per cent)",
-  "At W euros (€5)",
-  "At Euros W (€5)",
-  "At €5 (W euros)",
-  "€5, say W euros",
-  "€5, say Euros W Only",
+  "At <words> (5) days",
+  "At <words> per cent (5%)",
+  "At <words> (5) per cent",
+  "At 5% (<words> per cent)",
+  "At <words> euros (€5)",
+  "At Euros <words> (€5)",
+  "At €5 (<words> euros)",
+  "€5, say <words> euros",
+  "€5, say Euros <words> Only",
 ]
 
 test "no amount with a hundred after its point can be read" (
@@ -97,7 +96,7 @@ test "no amount with a hundred after its point can be read" (
   number = say(100 * hundreds + (rest else 0) % 100) + if scale { " thousand" } else { "" }
   for lead in ["point", "zero point", "one point", "twenty-five point"] {
     for place in places {
-      wording = place.replace("W", "{lead} {number}")
+      wording = worded(place, "{lead} {number}")
       expect (wording, strict_verdicts(wording)) == (wording, [:unreadable])
     }
   }

@@ -1,6 +1,6 @@
 // A slip of the pen is reported. It doesn't hide a pair, or leave a part of a side to agree alone.
 import ./filling
-import ./helpers { verdicts }
+import ./helpers { verdicts, worded }
 import ./pair { Verdict }
 import ./speller { say }
 
@@ -22,18 +22,17 @@ fn mistyped(word: Str, typo: Typo, place: Place) -> Text {
   word[..at] + middle + word[at + 2..]
 }
 
-// W stands for a number in words, and F for one in figures.
 table Order       | text: Str {
-  count           | "W (F) days"
-  restated_count  | "F (W) days"
-  money           | "W euros (€F)"
-  currency_first  | "Euros W Only (EUR F)"
-  restated_money  | "€F (W euros)"
-  restated_prefix | "EUR F (Euros W Only)"
+  count           | "<words> (<figure>) days"
+  restated_count  | "<figure> (<words>) days"
+  money           | "<words> euros (€<figure>)"
+  currency_first  | "Euros <words> Only (EUR <figure>)"
+  restated_money  | "€<figure> (<words> euros)"
+  restated_prefix | "EUR <figure> (Euros <words> Only)"
 }
 
 fn Order.with_sides(self, words: Str, figure: Str) -> Text {
-  "We pay {@text.replace("F", figure).replace("W", words)}."
+  "We pay {worded(@text, words, figure)}."
 }
 
 // A word of five letters or fewer is too like other words, unless it's one of the tens.
@@ -94,13 +93,13 @@ test "an amount agrees with its first part alone just if the rest is a remark" (
   }
 }
 
-// Each way to join two sides, where W and F have their units.
+// Each way to join two sides that have their units.
 table Joining       | text: Str {
-  adjacent          | "W (F)"
-  qualified         | "W any one vessel (F)"
-  remarked          | "W (F each loss)"
-  restated          | "F (W)"
-  restated_remarked | "F (W each loss)"
+  adjacent          | "<words> (<figure>)"
+  qualified         | "<words> any one vessel (<figure>)"
+  remarked          | "<words> (<figure> each loss)"
+  restated          | "<figure> (<words>)"
+  restated_remarked | "<figure> (<words> each loss)"
 }
 
 const garbled_words: List<Text> = [
@@ -117,7 +116,7 @@ test "a side that can't be read is reported, however it's joined to the other" {
   sides = garbled_words.map(words => (words, "€10"))
     + malformed_figures.map(figure => ("ten euros", figure))
   for (words, figure) in sides {
-    wording = "We pay {joining.text.replace("F", figure).replace("W", words)}."
+    wording = "We pay {worded(joining.text, words, figure)}."
     expect (wording, verdicts(wording)) == (wording, [:unreadable])
   }
 }
@@ -137,10 +136,9 @@ test "a letter O in a figure is reported, with or without its sign" (
   expect (wording, verdicts(wording)) == (wording, [:unreadable])
 }
 
-// F stands for a number in figures.
 const figure_forms: List<Text> = [
-  "$F", "US$F", "USD F", "USD: F", "USD. F", "F USD", "EUR: F", "NT$F", "THB F", "F THB",
-  "EUR F USD",
+  "$<figure>", "US$<figure>", "USD <figure>", "USD: <figure>", "USD. <figure>", "<figure> USD",
+  "EUR: <figure>", "NT$<figure>", "THB <figure>", "<figure> THB", "EUR <figure> USD",
 ]
 
 // A bracket shows where a side begins, so what's read there is all of it.
@@ -148,7 +146,7 @@ test "a figure reads the same before a bracket as in one" (count: Thousands, has
   words = "{say(count)} US dollars"
   digits = count.with_commas().replace(",", if has_space { ", " } else { "," })
   for form in figure_forms {
-    figure = form.replace("F", digits)
+    figure = worded(form, figure: digits)
     within = verdicts("We pay {words} ({figure}).")
     expect (figure, within.size) == (figure, 1)
     expect (figure, verdicts("We pay {figure} ({words}).")) == (figure, within)

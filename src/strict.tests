@@ -1,5 +1,5 @@
 // Each sum of money and each rate is accounted for exactly once.
-import ./helpers { readings }
+import ./helpers { readings, worded }
 import ./pair { Span }
 import ./speller { say }
 
@@ -10,30 +10,30 @@ fn accounted(found: Findings) -> List<Span> {
     + (found.lone_words + found.lone_figures).map(side => side.span)
 }
 
-// # stands for a number in words, and @ for one in figures. `reading` is that of a lone amount.
-table Piece      | text: Str                     | words: Int | figures: Int | others: Int | reading: Str {
-  money          | "# euros"                     | 1          | 0            | 0           | "EUR @.00"
-  cents          | "# US dollars and five cents" | 1          | 0            | 0           | "USD @.05"
-  currency_first | "Canadian Dollars # Only"     | 1          | 0            | 0           | "CAD @.00"
-  cheque         | "# and 50/100 euros"          | 1          | 0            | 0           | "EUR @.50"
-  rate           | "# and a half per cent"       | 1          | 0            | 0           | "@.5%"
-  foreign        | "Egyptian Pounds #"           | 1          | 0            | 0           | "?"
-  misspelled     | "# milion euros"              | 1          | 0            | 0           | "?"
-  sign           | "£@.25"                       | 0          | 1            | 0           | "GBP @.25"
-  code           | "USD @ thousand"              | 0          | 1            | 0           | "USD @,000.00"
-  touched        | "the €@ package limit"        | 0          | 1            | 0           | "EUR @.00"
-  code_last      | "@ EUR"                       | 0          | 1            | 0           | "EUR @.00"
-  points         | "@ basis points"              | 0          | 1            | 0           | "@ bps"
-  unknown        | "THB @"                       | 0          | 1            | 0           | "?"
-  paired         | "# euros (€@)"                | 0          | 0            | 2           | ""
-  restated       | "@% (# per cent)"             | 0          | 0            | 2           | ""
-  remarked       | "# euros (€@ or else £@)"     | 0          | 1            | 2           | "GBP @.00"
-  blank          | "[words] (€@)"                | 0          | 0            | 2           | ""
-  figure_blank   | "# euros ([figure])"          | 0          | 0            | 2           | ""
-  count          | "# copies"                    | 0          | 0            | 0           | ""
-  measured       | "in euros # days later"       | 0          | 0            | 0           | ""
-  date           | "in USD 8 January 2027"       | 0          | 0            | 0           | ""
-  clause         | "Clause @"                    | 0          | 0            | 0           | ""
+// `reading` is that of a lone amount.
+table Piece      | text: Str                                     | words: Int | figures: Int | others: Int | reading: Str {
+  money          | "<words> euros"                               | 1          | 0            | 0           | "EUR <figure>.00"
+  cents          | "<words> US dollars and five cents"           | 1          | 0            | 0           | "USD <figure>.05"
+  currency_first | "Canadian Dollars <words> Only"               | 1          | 0            | 0           | "CAD <figure>.00"
+  cheque         | "<words> and 50/100 euros"                    | 1          | 0            | 0           | "EUR <figure>.50"
+  rate           | "<words> and a half per cent"                 | 1          | 0            | 0           | "<figure>.5%"
+  foreign        | "Egyptian Pounds <words>"                     | 1          | 0            | 0           | "?"
+  misspelled     | "<words> milion euros"                        | 1          | 0            | 0           | "?"
+  sign           | "£<figure>.25"                                | 0          | 1            | 0           | "GBP <figure>.25"
+  code           | "USD <figure> thousand"                       | 0          | 1            | 0           | "USD <figure>,000.00"
+  touched        | "the €<figure> package limit"                 | 0          | 1            | 0           | "EUR <figure>.00"
+  code_last      | "<figure> EUR"                                | 0          | 1            | 0           | "EUR <figure>.00"
+  points         | "<figure> basis points"                       | 0          | 1            | 0           | "<figure> bps"
+  unknown        | "THB <figure>"                                | 0          | 1            | 0           | "?"
+  paired         | "<words> euros (€<figure>)"                   | 0          | 0            | 2           | ""
+  restated       | "<figure>% (<words> per cent)"                | 0          | 0            | 2           | ""
+  remarked       | "<words> euros (€<figure> or else £<figure>)" | 0          | 1            | 2           | "GBP <figure>.00"
+  blank          | "[words] (€<figure>)"                         | 0          | 0            | 2           | ""
+  figure_blank   | "<words> euros ([figure])"                    | 0          | 0            | 2           | ""
+  count          | "<words> copies"                              | 0          | 0            | 0           | ""
+  measured       | "in euros <words> days later"                 | 0          | 0            | 0           | ""
+  date           | "in USD 8 January 2027"                       | 0          | 0            | 0           | ""
+  clause         | "Clause <figure>"                             | 0          | 0            | 0           | ""
 }
 
 table Joint | text: Str {
@@ -61,10 +61,10 @@ test "each amount in a wording is found once and read whole, however it's laid o
 ) {
   var wording = "We pay ", words = List<Text>(), figures = List<Text>(), others = 0
   for (piece, count, joint, spacing) in pieces {
-    text = piece.text.replace("#", say(count)).replace("@", "{count}")
+    text = worded(piece.text, say(count), "{count}")
     wording.add(text.replace(" ", spacing.text) + joint.text)
-    if piece.words > 0 { words.push(piece.reading.replace("@", "{count}")) }
-    if piece.figures > 0 { figures.push(piece.reading.replace("@", "{count}")) }
+    if piece.words > 0 { words.push(worded(piece.reading, figure: "{count}")) }
+    if piece.figures > 0 { figures.push(worded(piece.reading, figure: "{count}")) }
     others += piece.others
   }
 

@@ -1,6 +1,7 @@
 // The point in a sum of money is never guessed at, since "250.000" may mean a quarter of a million.
 import ./currency { Currency }
 import ./filling
+import ./helpers { worded }
 import ./pairing
 import ./speller { say }
 
@@ -13,28 +14,27 @@ fn outcomes(wording: Str) -> List<(Bool, Bool)> {
 const refused: List<(Bool, Bool)> = [(false, false)]
 const agreed: List<(Bool, Bool)> = [(true, true)]
 
-// # stands for a number in words, @ for one in figures, and ¤ for a currency's code.
 const sums: List<Text> = [
-  "# ¤ (¤ @)",
-  "# (@ ¤)",
-  "# ¤ (¤ **@** each loss)",
-  "# ¤ any one vessel (¤\n@,-)",
-  "# ¤ (@)",
-  "# ¤\n(@)",
-  "# ¤ only [@]",
-  "¤ # (@/-)",
-  "# (@) ¤",
-  "¤ @ (#)",
-  "@ ¤ any one vessel (# ¤)",
-  "@ (# ¤)",
-  "@ (#) ¤",
+  "<words> <code> (<code> <figure>)",
+  "<words> (<figure> <code>)",
+  "<words> <code> (<code> **<figure>** each loss)",
+  "<words> <code> any one vessel (<code>\n<figure>,-)",
+  "<words> <code> (<figure>)",
+  "<words> <code>\n(<figure>)",
+  "<words> <code> only [<figure>]",
+  "<code> <words> (<figure>/-)",
+  "<words> (<figure>) <code>",
+  "<code> <figure> (<words>)",
+  "<figure> <code> any one vessel (<words> <code>)",
+  "<figure> (<words> <code>)",
+  "<figure> (<words>) <code>",
 ]
 
 type Whole = Int where 1 <= it <= 999
 type Thousandths = Int where 0 <= it <= 999
 
-fn worded(form: Str, words: Str, figure: Str, code: Str = "") -> Text {
-  "We pay {form.replace("#", words).replace("@", figure).replace("¤", code)} now."
+fn sentence(form: Str, words: Str, figure: Str, code: Str = "") -> Text {
+  "We pay {worded(form, words, figure).replace("<code>", code)} now."
 }
 
 fn as_decimal(whole: Int, places: Str) -> Text {
@@ -52,7 +52,7 @@ test "a sum that could be read two ways neither agrees nor fills a blank" (
 
   for form in sums {
     for words in [as_decimal(whole, places), say(whole * 1000 + thousandths), "[words]"] {
-      wording = worded(form, words, figure, code)
+      wording = sentence(form, words, figure, code)
       expect (wording, outcomes(wording)) == (wording, refused)
       expect filling.fill(wording) == wording
     }
@@ -63,29 +63,38 @@ test "any other point is a decimal point" (whole: Whole, thousandths: Thousandth
   places = thousandths.zero_pad(3)
   (words, figure) = (as_decimal(whole, places), "{whole}.{places}")
   for wording in [
-    worded("# dinars (KWD @)", words, figure),
-    worded("# (@) Bahraini dinars", words, figure),
-    worded("# million euros (EUR @ million)", words, figure),
-    worded("€@m (# million euros)", words, figure),
-    worded("# per cent (@%)", words, figure),
-    worded("# (@) per cent", words, figure),
-    worded("# (@) times", words, figure),
-    worded("in euros, # (@) times", words, figure),
-    worded("in euros # (@) tonnes", say(whole), "{whole}.000"),
-    worded("# euros (EUR @0)", words, figure),
-    worded("# euros (EUR 0@)", words, figure),
-    worded("one thousand # euros (EUR @)", words, "{1000 + whole}.{places}"),
-    worded("# euros (EUR @)", as_decimal(0, places), "0.{places}"),
-    worded("# euros (EUR @)", as_decimal(whole, places[..2]), "{whole}.{places[..2]}"),
+    sentence("<words> dinars (KWD <figure>)", words, figure),
+    sentence("<words> (<figure>) Bahraini dinars", words, figure),
+    sentence("<words> million euros (EUR <figure> million)", words, figure),
+    sentence("€<figure>m (<words> million euros)", words, figure),
+    sentence("<words> per cent (<figure>%)", words, figure),
+    sentence("<words> (<figure>) per cent", words, figure),
+    sentence("<words> (<figure>) times", words, figure),
+    sentence("in euros, <words> (<figure>) times", words, figure),
+    sentence("in euros <words> (<figure>) tonnes", say(whole), "{whole}.000"),
+    sentence("<words> euros (EUR <figure>0)", words, figure),
+    sentence("<words> euros (EUR 0<figure>)", words, figure),
+    sentence("one thousand <words> euros (EUR <figure>)", words, "{1000 + whole}.{places}"),
+    sentence("<words> euros (EUR <figure>)", as_decimal(0, places), "0.{places}"),
+    sentence(
+      "<words> euros (EUR <figure>)",
+      as_decimal(whole, places[..2]),
+      "{whole}.{places[..2]}",
+    ),
   ] {
     expect (wording, outcomes(wording)) == (wording, agreed)
   }
 }
 
 test "a blank is still filled from a count or a rate with three places" {
-  form = each("# (@) times", "in euros, # (@) times", "# per cent (@)", "# (@) per cent")
-  expect filling.fill(worded(form, "____", "1.125"))
-    == worded(form, "one point one two five", "1.125")
+  form = each(
+    "<words> (<figure>) times",
+    "in euros, <words> (<figure>) times",
+    "<words> per cent (<figure>)",
+    "<words> (<figure>) per cent",
+  )
+  expect filling.fill(sentence(form, "____", "1.125"))
+    == sentence(form, "one point one two five", "1.125")
 }
 
 test "dotted thousands are refused beside any name for money" {
