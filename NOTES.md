@@ -18,24 +18,24 @@
 9. A sum in figures never has one value in a pair and another alone. Rule 4 outranks this one for an
    "M." that's wrapped onto a new line, which is a scale in a bracket and can be a label outside one.
 
-Rules 1, 2, 4, 5, 7 and 8 have known exceptions, which [README.md](README.md) gives.
+Rules 1, 2, 4, 5, 7 and 8 have known exceptions. README.md gives them under
+[Known faults](README.md#known-faults) and [Looking up a wording](README.md#looking-up-a-wording).
 
 ## Other rules
+These are the ones that neither SPEC.md nor README.md gives.
+
 Reading
-- A wording with a NUL byte isn't taken as UTF-8, and exits with 2.
 - "Dollars" and "$" agree with any dollar, and likewise for other shared names and signs.
-- A side can't be read if it names the money of a country whose currency isn't known, as "Egyptian
-  Pounds", "Egypt Pounds", "pounds of Egypt", "Egyptian £10" and "$10 Jamaican" do. src/countries.stet
-  lists those countries. Nor can "Canadian Pounds", or "(Dollars Ten Canadian)" with its country last.
+- "Egypt Pounds", "pounds of Egypt" and "$10 Jamaican" can't be read, just as "Egyptian Pounds" can't.
+  Nor can "Canadian Pounds", or "(Dollars Ten Canadian)" with its country last.
 - A country's name counts only beside the name of its own money, so "to Egypt Dollars Ten" and "to
-  Jamaica $10" are any dollars. "Canada Dollars" and "dollars in lawful money of
-  Canada" are Canadian.
-- A country's initials mean the same with full stops as without. "Cdn." and "Aust." name countries
-  too, and so does "Can." if it has a capital and stands beside dollars or a sum.
+  Jamaica $10" are any dollars. "Canada Dollars" and "dollars in lawful money of Canada" are Canadian.
+- "Cdn." and "Aust." name countries. "Can." does only if it has a capital and stands beside dollars
+  or a sum.
 - A side with no unit takes the other's. A lone fraction beside a rate of 1 or more is a proportion,
   so "one-half (50%)" agrees. Per cent, per mille and basis points are compared as proportions.
-- A fraction "of a" hundred, thousand, million or the like is one amount, even as a count. A count
-  leaves out a fraction of any other number, as in "one-half of one hundred (100) days".
+- A count leaves out a fraction of a number other than "a hundred", "a million" or the like, as in
+  "one-half of one hundred (100) days".
 - Nothing is rounded, so "one-third (33.33%)" disagrees.
 - Money that's written as one to three digits, not beginning with 0, a point and just three more
   can't be read, unless it has a scale or its currency has three decimal places. That goes for cents
@@ -49,26 +49,18 @@ Reading
 - Amounts have no sign. "(-$5)" can't be read, and "(-18)" isn't paired. Nor are ordinals.
 - Garbled words ("twenty thirty"), malformed figures ("1O,000", "USD 10, 000") and a figure's unknown
   currency ("THB 10", "NT$10") are reported.
-- The words are the longest amount that ends at the bracket, so "ten dollars and fifty pence (£0.50)"
-  agrees.
-- With the currency first and no "and" before the cents, they're the longest number below a hundred
-  that ends the words, after any comma. A dinar's fils go up to a thousand. With no such number, as in
-  "US Dollars Five Hundred Cents", the sum can't be read.
-- "50/100" needs no "and" before it. "Cts" are cents and "paisas" are paise, wherever they stand.
-- In a bracket or alone, a sum can't be read if cents follow it in some other way, as in "with Fifty
-  Cents", "and 50c", "Fifty Cnts" or "and Sen Fifty". Cents after the figure's bracket are another sum.
+- The words are the longest amount that ends at the bracket.
+- "50/100" needs no "and" before it, and "paisas" are paise wherever they stand.
 - A word that's one slip from "eleven" or a larger number word, as "fourty" and "milion" are, makes
-  its amount unreadable. A slip in a shorter word or in a first letter, as in "fve (6) days", can
-  pass unnoticed.
+  its amount unreadable.
 - A run of over 200 number words, or a figure of over 5,000 digits, can't be read.
 - A blank line ends an amount only if a capital follows it. Even then the amount is read across it
   if the word before has a capital too, and isn't in a heading such as "Section Twenty", or if a
   currency's name ends the amount.
-- A heading that ends with "point" is no part of the amount below it. It has a blank line below and a
-  capital in one of its last two words, or it begins with #. "One Point" and "of Point" end none.
-- Elsewhere, a sum or a count that directly follows "point" can't be read, unless its currency comes
-  first or the point follows a word such as "the" or "which". A rate can, even as "point five (0.5%)".
-  No amount with "hundred" after its "point" can be read.
+- "Point" ends a heading if its line begins with #, or if it has a blank line below and a capital in
+  one of its last two words. "One Point" and "of Point" end none.
+- A sum or a count can be read straight after "point" if its currency comes first, or if the point
+  follows a word such as "the" or "which". A rate can, even as "point five (0.5%)".
 
 Pairing
 - Round and square brackets both count. Words belong to one pair at most.
@@ -98,23 +90,15 @@ figure with a currency, a per cent sign or a thousands comma is never a label.
 - A unit before it doesn't count in those two cases if it's money and the number is like "10.000".
 
 Doubts
-- A label is in doubt if it's a whole number in round brackets that follows an amount in words on the
-  same line, and isn't the same number. That doesn't go for a clause's, as in "Clause Four (2)" or
-  "(2)(a)", or for one of a list of three or more. It's a problem, but it isn't paired.
-- A measure, "only" and a draft's square brackets count as a part of those words. Words that can't be
-  read are never the same number, and words with a blank leave no doubt.
+- A label in doubt isn't paired. One with a subclause, as in "(2)(a)", is a clause's and isn't in doubt.
+- A measure, "only" and a draft's square brackets count as a part of the words before a label. Words
+  that can't be read are never the same number as the label, and words with a blank leave no doubt.
 - An inner list's labels are counted by themselves, and a run-in list ends with its paragraph.
 
 Lone amounts, with `--strict`
-- A lone amount is money or a rate that's in no pair, with its unit directly beside its number. It's
-  the longest amount that stands there, and is read, quoted and refused as a side of a pair is. An
-  amount in a pair's remark is lone.
-- Counts, dates, clause numbers, labels, blanks and the words of a label in doubt are never lone. Nor
-  is a number that a measure follows, unless it's a figure that its currency touches, as in "the $500
-  package limit".
-- "Pounds" is money even as a weight. "Won" and "real" are money only beside their country.
-- Lone words are a problem, and so is a lone figure that can't be read. Any other lone figure is
-  listed only with `--all`. The summary counts them all.
+- A lone amount is the longest that stands there, and is read, quoted and refused as a side of a pair
+  is. An amount in a pair's remark is lone.
+- Labels, blanks and the words of a label in doubt are never lone.
 - "A dollar" is lone words, but "a USD account", "a sterling account" and "the first dollar" aren't.
   Words with an unknown currency's code, as in "ten THB", go unnoticed.
 - A lone amount takes in what a pair's bracket would refuse, and then can't be read: "-$5", "$5-10",
@@ -127,13 +111,9 @@ Lone amounts, with `--strict`
   00/100 dollars", isn't lone.
 
 Certificates, with `--strict`
-- The cues are "in words" and "say" before words, and "in figures" before a figure, in any capitals.
-  Only spaces, line breaks, emphasis, punctuation and a table's bars may come before the amount.
+- A cue may be in any capitals.
 - Cued lone words of money, from the top down, each take a lone figure of money that's still free.
-  It's in their paragraph or the next on either side, with no other money or rate between them. A
-  figure after the words needs its cue.
-- With a figure on each side, the later is taken only if the earlier has no cue. Their values play
-  no part. The two are then a pair like any other.
+  The two are then a pair like any other.
 - Every blank line ends a paragraph here. Money in doubt stands between two fields as other money
   does, and a paired count doesn't.
 
@@ -141,33 +121,26 @@ Filling
 - A unit that's written beside the blank isn't repeated, and cents are then written as "and 25/100".
 - A blank stays if no words make its pair agree, if its sign has no one name ("¥" or "kr"), or if its
   figure is 10^36 or more. So do two blanks in one amount, but of two side by side the second is
-  filled. Underscores in a figure's place are never filled. Words that run on into a blank, as in
-  "ten thousand and ____", are a part of its amount, and aren't written out again.
+  filled. Words that run on into a blank, as in "ten thousand and ____", are a part of its amount,
+  and aren't written out again.
 - Underscores with no figure, or with just a number after which the sentence stops and no measure
   such as "days", are taken as a line for something else, such as a signature. `[words]` with no
   figure is reported.
-- A bare ● that begins a line is never filled, even after an indent, a quotation's > or emphasis. If
-  it has a figure it's still reported as a blank.
+- A bare ● begins its line even after an indent, a quotation's > or emphasis. It's reported as a
+  blank only if it has a figure.
 - Three underscores are bold italics if they touch a word, or if they and three more enclose a
   passage in one paragraph, as in `___(€5)___`.
 - The positions that `fill` reports are those in its output.
 
 Blanks for figures
-- The marker is `[figure]`, in small letters. Markdown's backslashes, as in `\[figure\]`, are a part
-  of it. One that's inside a tag or a link is reported too.
-- It pairs where a figure of its words' own kind would, if it's all that a round bracket holds. So
-  it has no words in "(EUR [figure])", "two copies ([figure])" or "Clause four ([figure])".
-- With words that can't be read, or that have a blank, it's one pair and one unfilled blank.
+- Markdown's backslashes, as in `\[figure\]`, are a part of the marker. One that's inside a tag or a
+  link is reported too.
+- A marker has no words in "(EUR [figure])", "two copies ([figure])" or "Clause four ([figure])".
+- With words that can't be read, or that have a blank, a marker is one pair and one unfilled blank.
 - Words that carry on from a scale or a currency whose number can't be read, as "Fve Hundred and Ten
   Euros" do, can't be read either.
-- Nothing is rounded. It stays if the decimal would never end, as for "one-third", or if money has
-  more places than its currency, as "half a yen" has. "Fifty cents" names no one currency.
-- It stays after plain pesos, francs, rupees, riyals, dirhams or kronor, until a country, a code or a
-  sign such as "Rs." says whose they are. A `[words]` for "(500 pesos)" gets just "pesos".
 - Plain won, yuan, paise and centimes are filled as KRW, CNY, INR and CHF, though other countries
   have them too.
 - A number after a currency is a count if a unit or a measure goes with it, as in "ten dollars thirty
   ([figure]) days". So it is before a plural, as in "in euros two ([figure]) times", unless the
   currency can only be its own. "Any one package" is never the count.
-- It's filled only if `check` would then pair the figure and find that it agrees. So a count that
-  would be taken for a label, as in "(1) send two ([figure]) copies (3) pay", stays and is reported.
